@@ -1,0 +1,36 @@
+# Notes
+
+## Open questions
+- **Is a due day a date?** Hires start on different dates, so it's taken to be a working day of each hire's own: "day 3" is their third.
+- **May a hire read ahead?** The brief says that no day's reading exceeds the limit, so they may not. A coordinator can raise the limit of someone who wants more.
+- **What does "can't fit" cover?** Both a post that's longer than the daily limit, which is never planned, and one that finds no room by its due day, which is planned late. Both are reported.
+- **Are public holidays working days?** The brief names only weekends, so they are. Reading that's missed on one is planned again, as on any other day.
+- **Is every post for every hire?** The brief has no audiences, so it is.
+
+## Rules that always hold
+Who may see and do what:
+- A **hire** sees their own list, plan and finished reading, and nothing about another hire.
+- An **author** sees every post, writes posts, and changes only their own. They see counts of hires, and never which hire has read what.
+- A **coordinator** does what an author does, to anyone's post. Only a coordinator invites people, gives roles, sets a start date or a daily limit, and sees each hire's plan.
+- A visitor sees only the sign-in form.
+
+Reading:
+- No day's reading exceeds my daily limit. What I've already read today counts toward it.
+- I get no reading on a Saturday or a Sunday, or before my start date.
+- A post never opens for me before I've read its prerequisites.
+- Only I can mark my reading done. A coordinator can't do it for me.
+- What I've read never comes back, whatever happens to the post or to my schedule.
+- Every post that I haven't read is either in my plan or reported to the coordinator.
+
+Posts:
+- Nobody can post in someone else's name.
+- No post waits for itself, even by way of others, or for a post that has been withdrawn.
+
+## Other rules
+- Posts are planned earliest due first, and the older first if they tie. A prerequisite counts as due when the earliest post that needs it is.
+- Each post takes the first day that has room for all of it. So a short post may fill a gap ahead of a long one that's due sooner, but never delays it.
+- A post may be on the same day as its prerequisite, and is locked until that's ticked off.
+- A hire can open only what's on today's list, and what they've already read.
+- A tick can't be undone.
+- Each hire has a time zone, which says when their day begins. If their start date is on a weekend, day 1 is the Monday after.
+- If a limit is lowered below what has been read today, that reading stands, and today gets no more.
