@@ -34,3 +34,4 @@ Posts:
 - A tick can't be undone.
 - Each hire has a time zone, which says when their day begins. If their start date is on a weekend, day 1 is the Monday after.
 - If a limit is lowered below what has been read today, that reading stands, and today gets no more.
+- A post is withdrawn and never deleted. It can't be withdrawn while another needs it. Those who had read it keep their tick, but can no longer open it.

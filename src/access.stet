@@ -2,8 +2,9 @@
 // test the user themselves.
 import calls
 import server/backend { User }
+import server/private_rows
 import ./roles { Role }
-import ./rows { Post }
+import ./rows { Post, PostText }
 import ./state { State }
 
 // ## Authors
@@ -20,4 +21,30 @@ pub fn check_is_author(user: User) {
 pub fn all_posts(db: State, user: User) -> Map<Text, Post> {
   check_is_author(user)
   db.posts.all().to_map()
+}
+
+pub fn post(db: State, user: User, id: Str) -> Post {
+  check_is_author(user)
+  db.posts.get(id) else fail calls.not_found("There's no such post.")
+}
+
+pub fn may_change(user: User, saved: Post) -> Bool {
+  user.role >= Role.coordinator.rank() or saved.author_id == user.id
+}
+
+pub fn post_to_change(db: State, user: User, id: Str) -> Post {
+  saved = post(db, user, id)
+  if not may_change(user, saved) {
+    fail calls.forbidden("Only its author or a coordinator can change this post.")
+  }
+
+  saved
+}
+
+pub fn text_for_author(db: State, user: User, id: Str) -> PostText {
+  claim if succeeds { user.role >= Role.author.rank() }
+
+  check_is_author(user)
+  stored = db.texts.get(id) else fail calls.not_found("There's no such post.")
+  stored.read(private_rows.read_as(stored.owner)) else panic("it's read as its owner")
 }

@@ -1,8 +1,13 @@
 // The posts, as authors and coordinators work on them.
+import calls { Edit, Seen }
 import fields
-import server/backend { User }
+import unicode
+import server/backend { Tx, User }
+import server/private_rows { Private }
 import ./access
 import ./account
+import ./prerequisites
+import ./rows { Department, Post, PostText, Timing, Title }
 import ./state { State }
 
 pub data ListedPost {
@@ -25,4 +30,104 @@ export query list(user: User, db: State) -> List<ListedPost> {
     minutes: post.timing.minutes,
     due_day: post.timing.due_day,
   })
+}
+
+// What an author fills in.
+pub data Details { title: Title, department: Department, text: PostText, timing: Timing }
+
+// A post as someone saw it when they chose to withdraw or restore it.
+pub data Version { id: Text, details: Details, is_withdrawn: Bool }
+
+pub data ShownPost { version: Version, author: Text, may_change: Bool }
+
+export query one(user: User, db: State, id: Text) -> ShownPost {
+  post = access.post(db, user, id)
+  ShownPost {
+    version: version_of(db, user, id),
+    author: account.name_of(db, post.author_id),
+    may_change: access.may_change(user, post),
+  }
+}
+
+fn version_of(db: State, user: User, id: Str) -> Version {
+  Post { title, department, timing, is_withdrawn, .. } = access.post(db, user, id)
+  text = access.text_for_author(db, user, id)
+  Version { id, details: Details { title, department, text, timing }, is_withdrawn }
+}
+
+export mutation add(user: User, edit db: State, edit tx: Tx, details: Details) -> Text {
+  id = tx.new_id()
+  Details { title, department, text, timing } = tidied(details)
+  check_prerequisites(access.all_posts(db, user), id, timing)
+  db.posts.insert(id, Post { author_id: user.id, title, department, timing, timed_at: tx.now })
+  db.texts.insert(id, Private(user.id, text))
+  id
+}
+
+export mutation update(
+  user: User,
+  edit db: State,
+  edit tx: Tx,
+  id: Text,
+  change: Edit<Details>,
+) -> Details {
+  saved = access.post_to_change(db, user, id)
+  details = tidied(change.over(version_of(db, user, id).details))
+  Details { title, department, text, timing } = details
+  check_prerequisites(access.all_posts(db, user), id, timing)
+
+  timed_at: Moment = if timing == saved.timing { saved.timed_at } else { tx.now }
+  db.posts.put(id, Post { ..saved, title, department, timing, timed_at })
+  db.texts.put(id, Private(saved.author_id, text))
+  details
+}
+
+// Takes a post out of every plan. Those who have read it keep their tick.
+export mutation withdraw(user: User, edit db: State, seen: Seen<Version>) {
+  id = seen.value.id
+  saved = access.post_to_change(db, user, id)
+  seen.check_unchanged(version_of(db, user, id))
+  if prerequisites.waiting_for(access.all_posts(db, user), id).first() is some(later) {
+    fail calls.invalid(
+      "“{later.title}” needs this post to be read first, so it can't be withdrawn."
+    )
+  }
+
+  db.posts.put(id, Post { ..saved, is_withdrawn: true })
+}
+
+export mutation restore(user: User, edit db: State, edit tx: Tx, seen: Seen<Version>) {
+  id = seen.value.id
+  saved = access.post_to_change(db, user, id)
+  seen.check_unchanged(version_of(db, user, id))
+  if not saved.is_withdrawn { return }
+  check_prerequisites(access.all_posts(db, user), id, saved.timing)
+  db.posts.put(id, Post { ..saved, is_withdrawn: false, timed_at: tx.now })
+}
+
+// Otherwise a stray space would make a second department, or a prerequisite could be listed twice.
+fn tidied(take details: Details) -> Details {
+  details.department = Department.of(unicode.trim(details.department))
+    else fail calls.invalid("Enter a department.", field: "department")
+  var listed = Set<Text>()
+  details.timing.prerequisites.retain(id => listed.add(id))
+  details
+}
+
+// Refuses prerequisites that would keep the post `id` locked for ever.
+fn check_prerequisites(posts: Map<Text, Post>, id: Str, timing: Timing) {
+  for needed_id in timing.prerequisites {
+    if needed_id == id { fail calls.invalid("A post can't be its own prerequisite.") }
+    needed =
+      posts.get(needed_id) else fail calls.invalid("One of those prerequisites doesn't exist.")
+    if needed.is_withdrawn {
+      fail calls.invalid("“{needed.title}” has been withdrawn, so it can't be a prerequisite.")
+    }
+
+    if prerequisites.all_before(posts, needed_id).has(id) {
+      fail calls.invalid(
+        "“{needed.title}” already waits for this post, so neither would ever open."
+      )
+    }
+  }
 }

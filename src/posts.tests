@@ -1,11 +1,130 @@
-import server/scenarios
+import server/scenarios { TestClient, kill, start }
 import ./main { play }
 import ./people { invited }
+import ./rows { DueDay, Minutes }
+import ./account { signed_in }
+
+fn details_of(title: Title, minutes: Minutes, due_day: DueDay, needs: List<Text> = []) -> Details {
+  timing = Timing { minutes, due_day, prerequisites: needs }
+  Details { title, department: "People", text: "All about {title}.", timing }
+}
+
+// Returns the new post's id.
+pub fn posted(
+  author: TestClient,
+  title: Title,
+  minutes: Minutes = 10,
+  due: DueDay = 1,
+  needs: List<Text> = [],
+) -> Text {
+  author.send(Server.posts.add(details_of(title, minutes, due, needs)))
+}
+
+pub fn seen_by(author: TestClient, id: Str) -> Seen<Version> {
+  Seen.of(author.send(Server.posts.one(id)).version)
+}
+
+pub fn edit_post(author: TestClient, id: Str, make_edit: fn(edit Details)) {
+  saved = copy seen_by(author, id).value.details
+  var edited = copy saved
+  make_edit(edit edited)
+  _ = author.send(Server.posts.update(id, Edit.of(saved, edited)))
+}
 
 test "only authors and coordinators can list the posts" with scenarios {
   play(() => {
     expect invited("ann", :author).0.send(Server.posts.list()).is_empty()
     expect invited("hal").0.send(Server.posts.list()) fails e
       and e.message == "Only authors and coordinators can work on posts."
+  })
+}
+
+test "a hire can't write a post, or open one as an author would" with scenarios {
+  play(() => {
+    (id, (hal, _)) = (posted(signed_in("admin"), "Welcome"), invited("hal"))
+    expect posted(hal, "Mine") fails e and e.kind is :forbidden
+    expect hal.send(Server.posts.one(id)) fails e and e.kind is :forbidden
+  })
+}
+
+test "a post is added once, even if it's sent again after the server is killed" with scenarios {
+  play(() => {
+    (ann, _) = invited("ann", :author)
+    same_call = ann.with_header("idempotency-key", "k1")
+    id = posted(same_call, "Welcome")
+    kill()
+    start([])
+    expect posted(same_call, "Welcome") == id
+    expect ann.send(Server.posts.list()).size == 1
+  })
+}
+
+test "another author can read a post but not change it, and a coordinator can" with scenarios {
+  play(() => {
+    ((ann, _), (bo, _)) = (invited("ann", :author), invited("bo", :author))
+    id = posted(ann, "Welcome")
+    expect not bo.send(Server.posts.one(id)).may_change
+    expect edit_post(bo, id, post => post.title = "Mine") fails e and e.kind is :forbidden
+    expect bo.send(Server.posts.withdraw(seen_by(bo, id))) fails e and e.kind is :forbidden
+    expect bo.send(Server.posts.restore(seen_by(bo, id))) fails e and e.kind is :forbidden
+
+    edit_post(signed_in("admin"), id, post => post.text = "Hello")
+    shown = ann.send(Server.posts.one(id))
+    expect shown.version.details.text == "Hello" and shown.author == "ann" and shown.may_change
+  })
+}
+
+test "prerequisites can't go round in a circle, or name a post that isn't there" with scenarios {
+  play(() => {
+    ann = signed_in("admin")
+    first = posted(ann, "First")
+    third = posted(ann, "Third", needs: [posted(ann, "Second", needs: [first])])
+    expect edit_post(ann, first, post => post.timing.prerequisites = [third]) fails e
+      and e.message == "“Third” already waits for this post, so neither would ever open."
+    expect edit_post(ann, first, post => post.timing.prerequisites = [first]) fails e
+      and e.message == "A post can't be its own prerequisite."
+    expect posted(ann, "Fourth", needs: ["nothing"]) fails e
+      and e.message == "One of those prerequisites doesn't exist."
+  })
+}
+
+test "a department is trimmed, and a prerequisite is listed once" with scenarios {
+  play(() => {
+    ann = signed_in("admin")
+    first = posted(ann, "First")
+    second = posted(ann, "Second", needs: [first, first])
+    edit_post(ann, second, post => post.department = " IT ")
+    saved = copy seen_by(ann, second).value.details
+    expect saved.department == "IT" and saved.timing.prerequisites == [first]
+  })
+}
+
+test "a post isn't withdrawn while another needs it, or restored before its prerequisite"
+    with scenarios {
+  play(() => {
+    ann = signed_in("admin")
+    first = posted(ann, "First")
+    second = posted(ann, "Second", needs: [first])
+    expect ann.send(Server.posts.withdraw(seen_by(ann, first))) fails e
+      and e.message == "“Second” needs this post to be read first, so it can't be withdrawn."
+
+    for id in [second, first] { ann.send(Server.posts.withdraw(seen_by(ann, id))) }
+    expect ann.send(Server.posts.restore(seen_by(ann, second))) fails e
+      and e.message == "“First” has been withdrawn, so it can't be a prerequisite."
+    for id in [first, second] { ann.send(Server.posts.restore(seen_by(ann, id))) }
+    expect not seen_by(ann, second).value.is_withdrawn
+  })
+}
+
+test "a screen that's out of date can't overwrite a post or withdraw it" with scenarios {
+  play(() => {
+    ann = signed_in("admin")
+    id = posted(ann, "Welcome")
+    stale = seen_by(ann, id)
+    edit_post(ann, id, post => post.title = "Hello")
+
+    change = Edit.of(stale.value.details, details_of("Hi", 10, 1))
+    expect ann.send(Server.posts.update(id, change)) fails e and e.code == "changed_elsewhere"
+    expect ann.send(Server.posts.withdraw(stale)) fails e and e.code == "changed_elsewhere"
   })
 }

@@ -11,6 +11,9 @@ pub type Title = Text
 pub type Department = Text
   where not it.is_blank() and it.char_count() <= 30, "Enter a department of up to 30 characters."
 
+pub type PostText = Text
+  where not it.is_blank() and it.char_count() <= 50_000, "Write up to 50,000 characters."
+
 pub type Minutes = Int where 1 <= it <= 480, "Enter from 1 to 480 minutes."
 
 // One of a hire's working days. Their first is day 1.

@@ -1,15 +1,19 @@
 // What the server saves, and the rules that it follows. Rows are held in memory, and each change is
 // synced to a log on disk before the reply is sent.
 import server/members
+import server/private_rows { Private }
 import server/saved_state
 import server/store
+import ./prerequisites
 import ./roles { Role }
-import ./rows { Post, UserName }
+import ./rows { Post, PostText, UserName }
 
 pub type State {
   // By user id. Show these to others, and not email addresses.
   pub names: store.Table<Text, UserName> = store.Table(),
   pub posts: store.Table<Text, Post> = store.Table(),  // by id, which puts the oldest first
+  // By post id, and owned by the post's author. Only access.stet can look inside one.
+  pub texts: store.Table<Text, Private<PostText>> = store.Table(),
 }
 
 pub State is store.Tables
@@ -34,7 +38,7 @@ pub State is saved_state.Stored {
   // This runs after every change, and if a rule is broken, nothing is saved. Each `proved require`
   // also has `stet prove` show that no mutation can break that rule.
   fn rules(before: State, after: State, edit tx: saved_state.Tx) {
-    State { names, posts } = after
+    State { names, posts, texts } = after
     is_coordinator = tx.role >= Role.coordinator.rank()
 
     only_own_name = names.all_changes(before.names, (member_id, _, _) => member_id == tx.user_id)
@@ -54,5 +58,37 @@ pub State is saved_state.Stored {
     kept_only_own_posts =
       tx.keeps_rule("only its author or a coordinator can write a post", only_own_posts)
     proved require kept_only_own_posts
+
+    only_own_texts = texts.all_changes(before.texts, (id, _, _) => {
+      is_coordinator or (tx.role >= Role.author.rank() and posts.get(id)?.author_id == tx.user_id)
+    })
+
+    kept_only_own_texts =
+      tx.keeps_rule("only its author or a coordinator can write a post's text", only_own_texts)
+    proved require kept_only_own_texts
+  }
+
+  // These are tested after every change too, and on the rows that a new release starts with.
+  fn invariants(before: State, after: State, edit checks: saved_state.Checks) {
+    posts = after.posts
+
+    has_no_circle = posts.all_changes(before.posts, (id, _, _) => {
+      not prerequisites.all_before(posts.all().to_map(), id).has(id)
+    })
+
+    checks.guard_rule("no post waits for itself", has_no_circle)
+
+    waits_for_live_posts = posts.all_changes(before.posts, (id, _, new_post) => {
+      if new_post is some(post) and not post.is_withdrawn {
+        post.timing.prerequisites.all(needed => after.is_live(needed))
+      } else {
+        prerequisites.waiting_for(posts.all().to_map(), id).is_empty()
+      }
+    })
+
+    checks.guard_rule("no post waits for one that's withdrawn", waits_for_live_posts)
   }
 }
+
+// Whether there's such a post, and it isn't withdrawn.
+pub fn State.is_live(self, post_id: Str) -> Bool { @posts.get(post_id)?.is_withdrawn == false }

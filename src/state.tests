@@ -48,3 +48,23 @@ test "only its author or a coordinator can write a post" {
   expect not is_allowed("bo", :author, db => db.posts.put("first", longer))
   expect not is_allowed("ann", :hire, db => db.posts.put(each("first", "new"), longer))
 }
+
+test "only its author or a coordinator can write a post's text" {
+  text = Private<PostText>.new("ann", "Hello")
+  expect is_allowed("ann", :author, db => db.texts.put("first", text))
+  expect is_allowed("bo", :coordinator, db => db.texts.put("first", text))
+  expect not is_allowed("bo", :author, db => db.texts.put("first", text))
+  expect not is_allowed("ann", :hire, db => db.texts.put("first", text))
+}
+
+test "no post waits for itself" {
+  in_a_circle = post_by("ann", needs: [each("first", "second")])
+  expect not is_allowed("ann", :author, db => db.posts.put("first", in_a_circle))
+}
+
+test "no post waits for one that's withdrawn" {
+  withdrawn = Post { ..post_by("ann"), is_withdrawn: true }
+  expect is_allowed("ann", :author, db => db.posts.put("second", withdrawn))
+  expect not is_allowed("ann", :author, db => db.posts.put("first", withdrawn))
+  expect not is_allowed("ann", :author, db => db.posts.put("new", post_by("ann", needs: ["gone"])))
+}
