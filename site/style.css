@@ -11,6 +11,17 @@
 .brand svg { color: var(--primary-text) }
 .account-link { display: flex; align-items: center; gap: 0.5rem; color: inherit; text-decoration: none }
 
+/* Layouts that several screens share */
+.facts { display: flex; flex-wrap: wrap; align-items: center; gap: 0.25rem 0.5rem }
+.two-lines { display: grid; gap: 0.1rem }
+.with-aside { display: grid; gap: 2rem; align-items: start; grid-template-columns: minmax(0, 1fr) }
+@media (min-width: 56rem) { .with-aside { grid-template-columns: minmax(0, 1fr) 20rem } }
+.with-aside > aside { --gap: 1.5rem }
+.with-aside > aside h2 { font-size: 1.05rem }
+.related { display: grid; gap: 0.4rem; justify-items: start }
+.paper { display: grid; gap: 1.5rem; padding: clamp(1.25rem, 4vw, 2.75rem) }
+.paper h1 { margin-bottom: 0.6rem; font-size: clamp(1.5rem, 4vw, 2rem); overflow-wrap: anywhere }
+
 /* Signing in */
 .doorway { max-width: 28rem; padding-top: 12vh }
 .doorway > hgroup { text-align: center }

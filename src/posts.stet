@@ -17,6 +17,8 @@ pub data ListedPost {
   author: Text,
   minutes: Int,
   due_day: Int,
+  needs: Text,  // the titles of its prerequisites
+  is_withdrawn: Bool,
 }
 
 pub ListedPost is fields.Fields
@@ -29,6 +31,8 @@ export query list(user: User, db: State) -> List<ListedPost> {
     author: account.name_of(db, post.author_id),
     minutes: post.timing.minutes,
     due_day: post.timing.due_day,
+    needs: post.timing.prerequisites.map(needed => access.post(db, user, needed).title).join(", "),
+    is_withdrawn: post.is_withdrawn,
   })
 }
 
@@ -38,14 +42,28 @@ pub data Details { title: Title, department: Department, text: PostText, timing:
 // A post as someone saw it when they chose to withdraw or restore it.
 pub data Version { id: Text, details: Details, is_withdrawn: Bool }
 
-pub data ShownPost { version: Version, author: Text, may_change: Bool }
+pub data PostLink { key id: Text, title: Text }
+
+pub data ShownPost {
+  version: Version,
+  author: Text,
+  may_change: Bool,
+  needs: List<PostLink>,
+  unlocks: List<PostLink>,
+}
 
 export query one(user: User, db: State, id: Text) -> ShownPost {
   post = access.post(db, user, id)
+  waiting = prerequisites.waiting_for(access.all_posts(db, user), id)
   ShownPost {
     version: version_of(db, user, id),
     author: account.name_of(db, post.author_id),
     may_change: access.may_change(user, post),
+    needs: post.timing.prerequisites.map(needed => PostLink {
+      id: needed,
+      title: access.post(db, user, needed).title,
+    }),
+    unlocks: waiting.map((later_id, later) => PostLink { id: later_id, title: later.title }),
   }
 }
 
@@ -87,7 +105,7 @@ export mutation withdraw(user: User, edit db: State, seen: Seen<Version>) {
   id = seen.value.id
   saved = access.post_to_change(db, user, id)
   seen.check_unchanged(version_of(db, user, id))
-  if prerequisites.waiting_for(access.all_posts(db, user), id).first() is some(later) {
+  if prerequisites.waiting_for(access.all_posts(db, user), id).values().first() is some(later) {
     fail calls.invalid(
       "“{later.title}” needs this post to be read first, so it can't be withdrawn."
     )

@@ -1,3 +1,4 @@
+import test_tabs { css }
 import server/scenarios { TestClient, kill, start }
 import ./main { play }
 import ./people { invited }
@@ -126,5 +127,45 @@ test "a screen that's out of date can't overwrite a post or withdraw it" with sc
     change = Edit.of(stale.value.details, details_of("Hi", 10, 1))
     expect ann.send(Server.posts.update(id, change)) fails e and e.code == "changed_elsewhere"
     expect ann.send(Server.posts.withdraw(stale)) fails e and e.code == "changed_elsewhere"
+  })
+}
+
+// ## Through the page
+
+test "the table is in order of due day, and its total leaves out what's withdrawn"
+    with scenarios, test_tabs {
+  play(() => {
+    (ann, _) = invited("ann", :author)
+    welcome = posted(ann, "Welcome", minutes: 5, due: 2)
+    _ = posted(ann, "Payroll", minutes: 15, due: 10, needs: [welcome])
+    _ = posted(ann, "Parking", minutes: 7, due: 1)
+
+    tab = ann.open_tab("/")
+    tab.click("Parking")
+    expect tab.is_visible("ann · 7 min · due on day 1") and tab.is_visible("All about Parking.")
+    tab.click("Withdraw")
+    tab.click("Withdraw it")
+    tab.click("Posts")
+    expect tab.texts(css(".row-link")) == ["Parking", "Welcome", "Payroll"]
+    expect tab.is_visible("After Welcome") and tab.count(css(".badge", text: "Withdrawn")) == 1
+    expect tab.is_visible("2 posts for every hire, 20 min of reading in all")
+
+    tab.click("Parking")
+    tab.click("Restore")
+    tab.click("Posts")
+    expect tab.is_visible("3 posts for every hire, 27 min of reading in all")
+  })
+}
+
+test "a post links to its neighbors, and offers another author no buttons"
+    with scenarios, test_tabs {
+  play(() => {
+    admin = signed_in("admin")
+    second = posted(admin, "Second", needs: [posted(admin, "First")])
+    _ = posted(admin, "Third", needs: [second])
+    tab = invited("bo", :author).0.open_tab("/posts/{second}")
+    expect tab.texts(css("[aria-label='Read first'] a")) == ["First"]
+    expect tab.texts(css("[aria-label='Unlocks'] a")) == ["Third"]
+    expect not tab.is_visible("Withdraw")
   })
 }

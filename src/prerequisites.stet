@@ -18,6 +18,6 @@ pub fn all_before(posts: Map<Text, Post>, id: Str) -> Set<Text> {
 }
 
 // The posts that name this one as a prerequisite, apart from those that are withdrawn.
-pub fn waiting_for(posts: Map<Text, Post>, id: Str) -> List<Post> {
-  posts.values().filter(post => not post.is_withdrawn and post.timing.prerequisites.has(id))
+pub fn waiting_for(posts: Map<Text, Post>, id: Str) -> Map<Text, Post> {
+  posts.filter((_, post) => not post.is_withdrawn and post.timing.prerequisites.has(id))
 }

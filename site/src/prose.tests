@@ -1,0 +1,28 @@
+expect blocks("# Pay\nIt's monthly.\n\n- Bank\n- Tax\nThat's all.") == [
+  :heading("Pay"),
+  :paragraph("It's monthly."),
+  :bullets(["Bank", "Tax"]),
+  :paragraph("That's all."),
+]
+
+expect blocks(" \n").is_empty()
+
+expect spans("See (https://a.example/b). Or http://c.example") == [
+  :words("See ("), :address("https://a.example/b"), :words("). Or "), :address("http://c.example"),
+  :words(""),
+]
+
+expect spans("javascript:alert(1)") == [:words("javascript:alert(1)")]
+
+test "finding the links loses none of the line" (before: Text, after: Text) {
+  line = "{before}https://{after}"
+  pieces = spans(line).map(span => match span {
+    :words(text) | :address(text) => copy text
+  })
+
+  expect pieces.join("") == line
+}
+
+expect minutes_to_read("") == 1
+expect minutes_to_read("word ".repeat(400)) == 2
+expect minutes_to_read("word ".repeat(401)) == 3
