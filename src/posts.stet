@@ -67,6 +67,11 @@ export query one(user: User, db: State, id: Text) -> ShownPost {
   }
 }
 
+export query details_to_edit(user: User, db: State, id: Text) -> Details {
+  _ = access.post_to_change(db, user, id)
+  version_of(db, user, id).details
+}
+
 fn version_of(db: State, user: User, id: Str) -> Version {
   Post { title, department, timing, is_withdrawn, .. } = access.post(db, user, id)
   text = access.text_for_author(db, user, id)

@@ -1,5 +1,5 @@
 import test_tabs { css }
-import server/scenarios { TestClient, kill, start }
+import server/scenarios { TestClient, kill, start, wait }
 import ./main { play }
 import ./people { invited }
 import ./rows { DueDay, Minutes }
@@ -166,6 +166,49 @@ test "a post links to its neighbors, and offers another author no buttons"
     tab = invited("bo", :author).0.open_tab("/posts/{second}")
     expect tab.texts(css("[aria-label='Read first'] a")) == ["First"]
     expect tab.texts(css("[aria-label='Unlocks'] a")) == ["Third"]
-    expect not tab.is_visible("Withdraw")
+    expect not tab.is_visible("Withdraw") and not tab.is_visible("Edit")
+    tab.visit("/posts/{second}/edit")
+    expect tab.is_visible("Only its author or a coordinator can change this post.")
+  })
+}
+
+test "an author writes a post with a prerequisite, mends a mistake, and edits it"
+    with scenarios, test_tabs {
+  play(() => {
+    (ann, _) = invited("ann", :author)
+    _ = posted(ann, "Welcome")
+    tab = ann.open_tab("/")
+    tab.click("Write a post")
+    tab.type("Title", "Laptops")
+    tab.type("Department", "IT")
+    tab.type("Text", "# Setting up\n- See https://it.example/start.")
+    tab.type("Reading time in minutes", "0")
+    tab.type("Due on working day", "3")
+    tab.type("Must be read first", "wel")
+    tab.click(css("[role=option]", text: "Welcome"))
+    tab.click("Post it")
+    expect tab.is_visible("Enter from 1 to 480 minutes.")
+    tab.type("Reading time in minutes", "12")
+    tab.click("Post it")
+    expect tab.is_visible("ann · 12 min · due on day 3") and tab.is_visible("IT")
+    expect tab.texts(css("[aria-label='Read first'] a")) == ["Welcome"]
+    expect tab.attribute(css(".prose li a"), "href") == "https://it.example/start"
+
+    tab.click("Edit")
+    tab.type("Due on working day", "4")
+    tab.click(css(".chip-remove"))
+    tab.click("Save")
+    expect tab.is_visible("ann · 12 min · due on day 4")
+      and tab.is_visible("It has no prerequisites.")
+  })
+}
+
+test "a half-written post survives a reload" with scenarios, test_tabs {
+  play(() => {
+    tab = signed_in("admin").open_tab("/posts/new")
+    tab.type("Text", "Dear all")
+    wait(2s)
+    tab.reload()
+    expect tab.value("Text") == "Dear all"
   })
 }

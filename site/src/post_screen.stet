@@ -49,6 +49,9 @@ view Actions(post: ShownPost) {
   }
 
   <div class="row">
+    <a class="button primary" href="/posts/{post.version.id}/edit">
+      <Icon name={icons.pen_line}/>"Edit"
+    </a>
     if post.version.is_withdrawn {
       <button on.click={await Server.posts.restore(@decision.seen)}>"Restore"</button>
     } else {

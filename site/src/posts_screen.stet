@@ -1,4 +1,5 @@
 // Every department's posts, for authors and coordinators.
+import icons { Icon }
 import extra/data_table { DataTable }
 import ../../src/posts
 import ./layout { Shell }
@@ -24,6 +25,7 @@ view PostsScreen() at "/posts" in Shell {
         "{@current.size.with_noun("post", "posts")} for every hire, {@current.sum(post => post.minutes)} min of reading in all"
       </p>
     </hgroup>
+    <a class="button primary" href="/posts/new"><Icon name={icons.pen_line}/>"Write a post"</a>
   </header>
   <DataTable
     table={@table}

@@ -1,0 +1,85 @@
+// The fields of a post that's being written or edited.
+import editing { Draft }
+import text_search
+import widgets/combobox { Option }
+import ../../src/posts { Details, ListedPost }
+import ../../src/rows { Department }
+import ./layout { Field }
+import ./prose
+
+// The children are the form's buttons.
+pub view PostFields(edit post: Draft<Details>, others: List<ListedPost>, children: view()) {
+  <div class="card stack">
+    <Field label="Title" value={edit @post.title} required/>
+    <DepartmentField department={edit @post.department} others={others}/>
+    <div>
+      <label>"Text" <textarea value={edit @post.text} required></textarea></label>
+      <small class="muted">
+        "Begin a line with # for a heading, or - for a list. Web addresses become links."
+      </small>
+    </div>
+  </div>
+  <aside class="stack">
+    <div>
+      <Field
+        label="Reading time in minutes"
+        type="number"
+        value={edit @post.timing.minutes}
+        required
+      />
+      <small class="muted">
+        "The text alone takes about {prose.minutes_to_read(@post.text.text())} min."
+      </small>
+    </div>
+    <div>
+      <Field label="Due on working day" type="number" value={edit @post.timing.due_day} required/>
+      <small class="muted">"Day 1 is each hire's first. Weekends don't count."</small>
+    </div>
+    <PrerequisitesField ids={edit @post.timing.prerequisites} others={others}/>
+    <div class="row">children()</div>
+  </aside>
+}
+
+// Suggests the departments that have already posted, so that each is spelled in one way.
+view DepartmentField(edit department: Draft<Department>, others: List<ListedPost>) {
+  live known = Set.of(others.map(post => post.department)).keys().sorted()
+
+  <div>
+    <label>
+      "Department"
+      <combobox.Combobox
+        text={@department.text()}
+        options={@known.filter(name => text_search.contains(name, @department.text()))}
+        no_options=""
+        form-part={edit @department}
+        on.input={editing.enter(edit @department, value)}
+        on.pick={editing.enter(edit @department, value)}
+      >
+        view row(name) { {name} }
+      </combobox.Combobox>
+    </label>
+  </div>
+}
+
+view PrerequisitesField(edit ids: Draft<List<Text>>, others: List<ListedPost>) {
+  var search = ""
+  live chosen = (@ids.value() else []).filter_map(
+    id => others.first_where(post => post.id == id).map(option_for)
+  )
+  live offered =
+    others.filter(post => not post.is_withdrawn and text_search.contains(post.title, @search))
+
+  <div class="two-lines">
+    <label for="prerequisites">"Must be read first"</label>
+    <combobox.MultiSelect
+      id="prerequisites"
+      placeholder="Find a post"
+      chosen={@chosen}
+      options={@offered.map(option_for)}
+      on.search={@search = value}
+      on.change={@ids.set(value.map(option => option.value))}
+    />
+  </div>
+}
+
+fn option_for(post: ListedPost) -> Option { Option { value: post.id, label: post.title } }
