@@ -35,3 +35,5 @@ Posts:
 - Each hire has a time zone, which says when their day begins. If their start date is on a weekend, day 1 is the Monday after.
 - If a limit is lowered below what has been read today, that reading stands, and today gets no more.
 - A post is withdrawn and never deleted. It can't be withdrawn while another needs it. Those who had read it keep their tick, but can no longer open it.
+- A new start date has to be within a year of today.
+- A hire keeps getting new posts until a coordinator finishes their onboarding. Disabling them or giving them another role does that too. A finished hire can still open what they've read.

@@ -1,10 +1,10 @@
 // Who may see and do what. Queries and mutations get their rows from these functions, and don't
 // test the user themselves.
 import calls
-import server/backend { User }
+import server/backend { Staff, User }
 import server/private_rows
 import ./roles { Role }
-import ./rows { Post, PostText }
+import ./rows { Hire, Post, PostText }
 import ./state { State }
 
 // ## Authors
@@ -47,4 +47,13 @@ pub fn text_for_author(db: State, user: User, id: Str) -> PostText {
   check_is_author(user)
   stored = db.texts.get(id) else fail calls.not_found("There's no such post.")
   stored.read(private_rows.read_as(stored.owner)) else panic("it's read as its owner")
+}
+
+// ## Coordinators
+// Only a coordinator's request has a Staff to pass to these.
+
+pub fn all_hires(db: State, _: Staff) -> Map<Text, Hire> { db.hires.all().to_map() }
+
+pub fn hire(db: State, _: Staff, id: Str) -> Hire {
+  db.hires.get(id) else fail calls.not_found("There's no such hire.")
 }

@@ -31,7 +31,9 @@ test "only a coordinator can tell what someone's email address is" with scenario
 }
 
 // List what a lower role may use after `except`, so that a route that's added later is refused too.
-const not_for_authors = "/_calls/people/*"
+const not_for_authors = """
+  /_calls/* except /_calls/posts/* /_calls/account/* /_calls/reset/* /_calls/session /_calls/sign_out
+  """
 
 // This is called for each of two users, on one server. If the test can't make an export work, it
 // prints a line to add here, and a release waits for that.
@@ -43,7 +45,7 @@ fn set_up_users(name: Str) -> Customer {
   Customer {
     people: [user],
     staff: [copy admin, copy author],
-    staff_only: ["/_calls/people/*", "/_calls/posts/*"],
+    staff_only: ["/_calls/hires/*", "/_calls/people/*", "/_calls/posts/*"],
     refused: [(signed_out, "/_calls/account/me"), (author, not_for_authors)],
     leavers: [(leaver, admin.new_call(Server.people.set_disabled(leaver_id, true)))],
   }

@@ -55,36 +55,54 @@ export mutation invite(_: Staff, name: UserName, email: Text, role: Role) -> Aft
   After(Invitation { name, email, role })
 }
 
-data Invitation { name: UserName, email: Text, role: Role }
+pub data Invitation { name: UserName, email: Text, role: Role }
 
 Invitation is backend.Change {
   fn save(self, staff: Staff, edit db: State, edit tx: Tx) {
-    member = password_reset.invite(edit tx, @email, members.as_staff(staff), database)
-    members.set_role(edit tx, member.id, @role.rank(), members.as_staff(staff), database)
-    db.names.put(member.id, @name)
+    _ = add_invitee(staff, edit db, edit tx, self)
   }
+}
+
+// Returns their account's id.
+pub fn add_invitee(staff: Staff, edit db: State, edit tx: Tx, invitation: Invitation) -> Text {
+  member = password_reset.invite(edit tx, invitation.email, members.as_staff(staff), database)
+  give_role(staff, edit db, edit tx, member.id, invitation.role)
+  db.names.put(member.id, invitation.name)
+  member.id
+}
+
+fn give_role(staff: Staff, edit db: State, edit tx: Tx, id: Str, role: Role) {
+  members.set_role(edit tx, id, role.rank(), members.as_staff(staff), database)
+  if role is not :hire { stop_planning(edit db, id) }
+}
+
+// Someone who has left, or is no longer a hire, shouldn't be reported as ever further behind.
+fn stop_planning(edit db: State, id: Str) {
+  _ = db.hires.update(id, hire => { hire.is_finished = true })
 }
 
 // Removes someone who hasn't accepted, which ends their link and frees their address.
 export mutation withdraw(staff: Staff, edit db: State, edit tx: Tx, id: Text) {
   members.withdraw_invitation(edit tx, id, members.as_staff(staff), database)
   db.names.remove(id)
+  db.hires.remove(id)
 }
 
-export mutation set_role(staff: Staff, edit _db: State, edit tx: Tx, id: Text, role: Role) {
-  members.set_role(edit tx, id, role.rank(), members.as_staff(staff), database)
+export mutation set_role(staff: Staff, edit db: State, edit tx: Tx, id: Text, role: Role) {
+  give_role(staff, edit db, edit tx, id, role)
 }
 
 // For someone who has left. They're signed out and can't sign in, and their rows stay.
 export mutation set_disabled(
   staff: Staff,
-  edit _db: State,
+  edit db: State,
   edit tx: Tx,
   id: Text,
   is_disabled: Bool,
 ) {
   if is_disabled {
     members.disable(edit tx, id, members.as_staff(staff), database)
+    stop_planning(edit db, id)
   } else {
     members.enable(edit tx, id, members.as_staff(staff), database)
   }

@@ -1,4 +1,6 @@
 // The rows that the server saves. A form shows the message that follows each `where`.
+import time { Date }
+import tzdata
 
 pub type UserName = Text
   where not it.is_blank() and it.char_count() <= 100, "Enter a name of up to 100 characters."
@@ -31,4 +33,37 @@ pub data Post {
   // for the days before that.
   timed_at: Moment,
   is_withdrawn: Bool = false,
+}
+
+// ## Hires
+
+// What a coordinator sets. `zone` is a name such as Europe/Berlin.
+pub data Schedule { start: Date, daily_limit: Minutes = 30, zone: Text }
+
+// A limit that applied to the days before `until`.
+pub data PastLimit { until: Date, minutes: Minutes }
+
+pub data Hire {
+  schedule: Schedule,
+  // Oldest first. Without these, raising a limit would make earlier days look half used.
+  past_limits: List<PastLimit> = [],
+  // A hire whose first weeks are over gets no more reading, even if there are new posts.
+  is_finished: Bool = false,
+}
+
+pub fn Hire.today(self, now: Moment) -> Date {
+  zone = tzdata.load(@schedule.zone) else panic("a zone is checked before it's saved")
+  zone.to_local(now).date
+}
+
+pub fn Hire.limit_on(self, date: Date) -> Minutes {
+  @past_limits.first_where(limit => date < limit.until)?.minutes else @schedule.daily_limit
+}
+
+pub fn Hire.reschedule(edit self, schedule: Schedule, now: Moment) {
+  old_limit = @schedule.daily_limit
+  @schedule = schedule
+  if schedule.daily_limit != old_limit {
+    @past_limits.push(PastLimit { until: @today(now), minutes: old_limit })
+  }
 }

@@ -6,7 +6,7 @@ import server/saved_state
 import server/store
 import ./prerequisites
 import ./roles { Role }
-import ./rows { Post, PostText, UserName }
+import ./rows { Hire, Post, PostText, UserName }
 
 pub type State {
   // By user id. Show these to others, and not email addresses.
@@ -14,6 +14,7 @@ pub type State {
   pub posts: store.Table<Text, Post> = store.Table(),  // by id, which puts the oldest first
   // By post id, and owned by the post's author. Only access.stet can look inside one.
   pub texts: store.Table<Text, Private<PostText>> = store.Table(),
+  pub hires: store.Table<Text, Hire> = store.Table(),  // by user id
 }
 
 pub State is store.Tables
@@ -38,7 +39,7 @@ pub State is saved_state.Stored {
   // This runs after every change, and if a rule is broken, nothing is saved. Each `proved require`
   // also has `stet prove` show that no mutation can break that rule.
   fn rules(before: State, after: State, edit tx: saved_state.Tx) {
-    State { names, posts, texts } = after
+    State { names, posts, texts, hires } = after
     is_coordinator = tx.role >= Role.coordinator.rank()
 
     only_own_name = names.all_changes(before.names, (member_id, _, _) => member_id == tx.user_id)
@@ -66,6 +67,10 @@ pub State is saved_state.Stored {
     kept_only_own_texts =
       tx.keeps_rule("only its author or a coordinator can write a post's text", only_own_texts)
     proved require kept_only_own_texts
+
+    by_coordinator = hires.all_changes(before.hires, (_, _, _) => is_coordinator)
+    kept_by_coordinator = tx.keeps_rule("only a coordinator can set a schedule", by_coordinator)
+    proved require kept_by_coordinator
   }
 
   // These are tested after every change too, and on the rows that a new release starts with.

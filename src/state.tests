@@ -1,6 +1,7 @@
 // These tests break each rule in `State.rules` on purpose. The mutations never do, so nothing else
 // would notice if a rule were weakened or removed.
-import ./rows { Minutes, Timing }
+import ./rows { Minutes, Schedule, Timing }
+import ./workdays { march }
 
 fn post_by(author_id: Str, minutes: Minutes = 10, needs: List<Text> = []) -> Post {
   Post {
@@ -67,4 +68,10 @@ test "no post waits for one that's withdrawn" {
   expect is_allowed("ann", :author, db => db.posts.put("second", withdrawn))
   expect not is_allowed("ann", :author, db => db.posts.put("first", withdrawn))
   expect not is_allowed("ann", :author, db => db.posts.put("new", post_by("ann", needs: ["gone"])))
+}
+
+test "only a coordinator can set a schedule" {
+  hire = Hire { schedule: Schedule { start: march(1), daily_limit: 60, zone: "UTC" } }
+  expect is_allowed("cy", :coordinator, db => db.hires.put("hal", hire))
+  expect not is_allowed("hal", each(Role.hire, Role.author), db => db.hires.put("hal", hire))
 }

@@ -1,0 +1,102 @@
+import server/scenarios { TestClient, anonymous, checkpoint }
+import ./account { mailed_code, signed_in }
+import ./main { play }
+import ./people { invited }
+import ./reset
+import ./rows { Minutes }
+import ./workdays { march }
+
+// Returns a hire whom the coordinator has added, and their id.
+pub fn hired(
+  name: UserName,
+  limit: Minutes = 30,
+  start: time.Date = march(1),
+  zone: Str = "UTC",
+) -> (TestClient, Text) {
+  (admin, since) = (signed_in("admin"), checkpoint())
+  schedule = Schedule { start, daily_limit: limit, zone }
+  id = admin.send(Server.hires.add(NewHire { name, email: "{name}@example.com", schedule }))
+  anonymous().send(Server.reset.set_password(mailed_code(name, since), "a-password"))
+  (signed_in(name), id)
+}
+
+pub fn edit_schedule(admin: TestClient, id: Str, make_edit: fn(edit Schedule)) {
+  saved = admin.send(Server.hires.profile(id)).schedule
+  var edited = copy saved
+  make_edit(edit edited)
+  _ = admin.send(Server.hires.reschedule(id, Edit.of(saved, edited)))
+}
+
+const usual = Schedule { start: march(1), zone: "UTC" }
+
+test "neither a hire nor an author can see or change a schedule" with scenarios {
+  play(() => {
+    (hal, id) = hired("hal")
+    for caller in [hal, invited("ann", :author).0] {
+      change = Edit.of(usual, Schedule { ..usual, daily_limit: 480 })
+      expect caller.send(Server.hires.reschedule(id, change)) fails e and e.kind is :forbidden
+      expect caller.send(Server.hires.set_finished(id, true)) fails e and e.kind is :forbidden
+      expect caller.send(Server.hires.profile(id)) fails e and e.kind is :forbidden
+    }
+  })
+}
+
+test "a mistyped year or time zone is refused, and nobody is invited" with scenarios {
+  play(() => {
+    (admin, long_ago) = (signed_in("admin"), time.Date { year: 27, month: 3, day: 1 })
+    expect hired("hal", start: long_ago) fails e and e.message.contains("within a year")
+    expect hired("hal", zone: "Mars") fails e and e.message.contains("time zone")
+    expect admin.send(Server.people.list()).size == 1
+
+    (_, id) = hired("hal")
+    expect edit_schedule(admin, id, it => it.start = long_ago) fails e
+      and e.message.contains("within a year")
+    expect edit_schedule(admin, id, it => it.zone = "Mars") fails e
+      and e.message.contains("time zone")
+  })
+}
+
+test "one coordinator can't overwrite a schedule that another has just set" with scenarios {
+  play(() => {
+    (admin, (_, id)) = (signed_in("admin"), hired("hal"))
+    edit_schedule(admin, id, it => it.daily_limit = 45)
+    stale = Edit.of(usual, Schedule { ..usual, start: march(2) })
+    expect admin.send(Server.hires.reschedule(id, stale)) fails e and e.code == "changed_elsewhere"
+    expect admin.send(Server.hires.enroll(id, usual)) fails e
+      and e.message.contains("already been added")
+  })
+}
+
+test "a hire who is disabled or given another role is finished, and can't be resumed"
+    with scenarios {
+  play(() => {
+    (admin, (_, id)) = (signed_in("admin"), hired("hal"))
+    admin.send(each(Server.people.set_disabled(id, true), Server.people.set_role(id, :author)))
+    expect admin.send(Server.hires.profile(id)).is_finished
+    expect admin.send(Server.hires.set_finished(id, false)) fails e
+      and e.message.contains("role of hire")
+  })
+}
+
+test "withdrawing a hire's invitation removes their schedule" with scenarios {
+  play(() => {
+    admin = signed_in("admin")
+    id = admin.send(Server.hires.add(NewHire {
+      name: "Hal",
+      email: "hal@example.com",
+      schedule: usual,
+    }))
+
+    admin.send(Server.people.withdraw(id))
+    expect admin.send(Server.hires.profile(id)) fails e and e.kind is :not_found
+  })
+}
+
+test "a day keeps the limit that it ended with" {
+  var hire = Hire { schedule: usual }
+  for (day, daily_limit) in [(3, 40), (3, 50), (5, 10)] {
+    hire.reschedule(Schedule { ..usual, daily_limit }, march(day).start_of_day())
+  }
+
+  expect [2, 3, 4, 5, 9].map(day => Int(hire.limit_on(march(day)))) == [30, 50, 50, 10, 10]
+}
