@@ -21,3 +21,27 @@ pub fn all_before(posts: Map<Text, Post>, id: Str) -> Set<Text> {
 pub fn waiting_for(posts: Map<Text, Post>, id: Str) -> Map<Text, Post> {
   posts.filter((_, post) => not post.is_withdrawn and post.timing.prerequisites.has(id))
 }
+
+// The posts that aren't withdrawn, earliest due first, with each prerequisite moved up to just
+// before the first post that needs it. This doesn't depend on what a hire has read, so ticking a
+// post off can't reshuffle the rest of their day.
+pub fn in_reading_order(posts: Map<Text, Post>) -> Map<Text, Post> {
+  var ordered = Map<Text, Post>(), visited = Set<Text>()
+  var stack = latest_due_first(posts, posts.keys())
+  while stack.pop() is some(id) {
+    post = posts.get(id) else continue
+    if post.is_withdrawn or ordered.has(id) { continue }
+    if visited.add(id) {
+      stack.push(id)  // It comes up again once its prerequisites have their places.
+      stack.append(latest_due_first(posts, post.timing.prerequisites))
+    } else {
+      ordered[id] = post
+    }
+  }
+
+  ordered
+}
+
+fn latest_due_first(posts: Map<Text, Post>, ids: [Text]) -> List<Text> {
+  ids.sorted_by(id => (posts.get(id)?.timing.due_day else 1, copy id)).reversed()
+}

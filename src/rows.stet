@@ -67,3 +67,7 @@ pub fn Hire.reschedule(edit self, schedule: Schedule, now: Moment) {
     @past_limits.push(PastLimit { until: @today(now), minutes: old_limit })
   }
 }
+
+// A post that a hire has ticked off. It keeps the minutes that the post took then, so a later edit
+// can't change what was read on that date.
+pub data Reading { hire_id: Text, date: Date, minutes: Minutes }

@@ -1,0 +1,87 @@
+// A hire's plan. It's never saved, but is worked out from what they've read whenever it's needed,
+// so it can't be out of date, and a hire who falls behind is planned again with no job to run.
+import time { Date }
+import ./packing { Item, Room, Slot, minutes_on }
+import ./rows { Hire, Post, Reading }
+import ./workdays
+
+// All that a plan is made from.
+pub data Progress {
+  hire: Hire,
+  today: Date,
+  posts: Map<Text, Post>,        // by id, in reading order
+  readings: Map<Text, Reading>,  // by post id
+}
+
+// Gives each unread post a working day from today on, or none if it can't fit.
+pub fn Progress.plan(self) -> List<Slot> {
+  // What has been read never comes back, and nothing else is dropped.
+  claim result.map(slot => slot.item.id) == @unread_ids()
+  claim every slot in result { not @readings.has(slot.item.id) }
+
+  // No day is given reading that takes it over the limit, counting what was already read on it.
+  claim every day: Int {
+    minutes_on(result, day) <= max(0, @hire.schedule.daily_limit - @minutes_read_on(day))
+  }
+
+  // Nothing is planned for a day that has gone, or for before the hire starts.
+  claim every slot in result {
+    if slot.day is some(day) { day >= 1 and day >= @day_on(@today) }
+  }
+
+  items = @unread_ids().map(id => @item(id, first_day: @current_day()))
+  packing.pack(items, @room_left())
+}
+
+// The posts that the hire still has to read, in reading order.
+pub fn Progress.unread_ids(self) -> List<Text> {
+  claim every id: Text {
+    result.has(id) == (not @hire.is_finished and @posts.has(id) and not @readings.has(id))
+  }
+
+  @posts.keys().filter(id => not @hire.is_finished and not @readings.has(id))
+}
+
+pub fn Progress.post(self, id: Str) -> read Post {
+  @posts.get(id) else panic("there's no such post")
+}
+
+pub fn Progress.item(self, id: Str, first_day: Int) -> Item {
+  timing = @post(id).timing
+  needs = timing.prerequisites.filter(needed => not @readings.has(needed))
+  Item { id, minutes: timing.minutes, needs, first_day }
+}
+
+// What each day has left, once the reading that was done on it is taken off.
+pub fn Progress.room_left(self) -> Room {
+  claim every day: Int {
+    result.on(day) == max(0, @hire.schedule.daily_limit - @minutes_read_on(day))
+  }
+
+  limit: Int = @hire.schedule.daily_limit
+  var spare = Map<Int, Int>()
+  readings = @readings.values()
+  for done, reading in readings {
+    invariant every day: Int {
+      (spare.get(day) else limit) == limit - readings[..done].sum(it => @minutes_toward(it, day))
+    }
+
+    spare.get_or_insert(@day_on(reading.date), limit) -= reading.minutes
+  }
+
+  Room { spare, limit }
+}
+
+spec fn Progress.minutes_read_on(self, day: Int) -> Int {
+  @readings.values().sum(reading => @minutes_toward(reading, day))
+}
+
+spec fn Progress.minutes_toward(self, reading: Reading, day: Int) -> Int {
+  if @day_on(reading.date) == day { reading.minutes } else { 0 }
+}
+
+// Today's number, or the next working day's if today isn't one.
+pub fn Progress.current_day(self) -> Int { max(1, @day_on(@today)) }
+
+pub fn Progress.day_on(self, date: Date) -> Int { workdays.day_on(@hire.schedule.start, date) }
+pub fn Progress.date_of(self, day: Int) -> Date { workdays.date_of(@hire.schedule.start, day) }

@@ -1,0 +1,136 @@
+import ./prerequisites
+import ./rows { DueDay, Minutes, Schedule, Timing }
+import ./workdays { march }
+
+// In these tests a post's title is also its id.
+pub fn post(
+  title: Str,
+  minutes: Minutes,
+  due: DueDay,
+  needs: List<Text> = [],
+  posted: Date = march(1),
+) -> Post {
+  timing = Timing { minutes, due_day: due, prerequisites: needs }
+  Post { author_id: "ann", title, department: "People", timing, timed_at: posted.start_of_day() }
+}
+
+// A hire who has 30 minutes a day, and has read nothing.
+pub fn starting(posts: [Post], today: Date = march(1), start: Date = march(1)) -> Progress {
+  Progress {
+    hire: Hire { schedule: Schedule { start, daily_limit: 30, zone: "UTC" } },
+    today,
+    posts: prerequisites.in_reading_order(Map.of(posts, it => (Text(it.title), copy it))),
+    readings: Map(),
+  }
+}
+
+pub fn tick(edit progress: Progress, id: Str) {
+  minutes = progress.post(id).timing.minutes
+  progress.readings[id] = Reading { hire_id: "hal", date: progress.today, minutes }
+}
+
+// Each post with its date in March, as in "a 1, b 2".
+fn dates(progress: Progress) -> Text {
+  progress.plan()
+    .map(slot => match slot.day {
+      some(day) => "{slot.item.id} {progress.date_of(day).day}"
+      none => "{slot.item.id} never"
+    })
+    .join(", ")
+}
+
+test "posts go earliest due first, and the older first if they tie" {
+  expect dates(starting([post("a", 30, 9), post("b", 30, 2), post("c", 30, 2)])) == "b 1, c 2, a 3"
+}
+
+test "a prerequisite that's due later is moved up, with its own prerequisites" {
+  posts = [post("a", 30, 9), post("b", 30, 8, ["a"]), post("c", 30, 4), post("d", 30, 3, ["b"])]
+  expect dates(starting(posts)) == "a 1, b 2, d 3, c 4"
+}
+
+const three_days = [post("a", 30, 1), post("b", 30, 2), post("c", 30, 3)]
+
+test "weekends get nothing, and nor do the days before the start" {
+  expect dates(starting(three_days, start: march(4))) == "a 4, b 5, c 8"
+  expect dates(starting(three_days, today: march(6))) == "a 8, b 9, c 10"
+}
+
+test "what's missed is planned again, and what's read isn't" {
+  var progress = starting(three_days)
+  tick(edit progress, "a")
+  expect dates(progress) == "b 2, c 3"
+  progress.today = march(5)
+  expect dates(progress) == "b 5, c 8"
+}
+
+test "a limit that's lowered below today's reading leaves today with no more" {
+  var progress = starting([post("a", 20, 1), post("b", 5, 1), post("c", 15, 1)])
+  tick(edit progress, "a")
+  progress.hire.schedule.daily_limit = 10
+  expect dates(progress) == "b 2, c never"
+}
+
+// ## Generated posts
+
+type SomeMinutes = Int where 1 <= it <= 33
+type SomeDay = Int where 1 <= it <= 8
+pub data Sketch { minutes: SomeMinutes, due: SomeDay, needs: List<u8> }
+
+// A post only needs ones before it in the list, so there's no circle. The ids are in another order.
+pub fn posts_from(sketches: [Sketch]) -> List<Post> {
+  var posts = List<Post>()
+  for i, sketch in sketches[..min(sketches.size, 20)] {
+    needs =
+      sketch.needs[..min(sketch.needs.size, min(i, 2))].map(n => Text(posts[Int(n) % i].title))
+    posts.push(post("{(i * 7 + 5) % 20}", sketch.minutes, sketch.due, needs))
+  }
+
+  posts
+}
+
+// Fills one day at a time, as a person with the list in their hand would. It returns each post's
+// date.
+fn plan_by_hand(progress: Progress) -> Map<Text, Date> {
+  var planned = Map<Text, Date>()
+  for date in march(1).through(march(31)).filter(it => it.weekday() < 6) {
+    var left = 30
+    for id, it in progress.posts {
+      is_open = it.timing.prerequisites.all(needed => planned.has(needed))
+      if planned.has(id) or not is_open or it.timing.minutes > left { continue }
+      planned[id] = date
+      left -= it.timing.minutes
+    }
+  }
+
+  planned
+}
+
+test "the plan is the one that's made by hand" (sketches: List<Sketch>) {
+  posts = posts_from(sketches)
+  progress = starting(posts)
+  by_hand = plan_by_hand(progress)
+  expect progress.plan().size == posts.size
+  for slot in progress.plan() {
+    expect slot.day.map(day => progress.date_of(day)) == by_hand.get(slot.item.id)
+  }
+}
+
+test "for a hire who keeps up, no tick and no new day moves any post" (
+  sketches: List<Sketch>,
+  from_the_end: Bool,
+) {
+  var progress = starting(posts_from(sketches))
+  first_plan = Map.of(progress.plan(), slot => (copy slot.item.id, slot.day))
+  for day in 1..=progress.posts.size {
+    progress.today = progress.date_of(day)
+    loop {
+      plan = progress.plan()
+      expect plan.all(slot => first_plan.get(slot.item.id) == some(slot.day))
+      open = plan.filter(slot => slot.day == day and slot.item.needs.is_empty())
+      next = (if from_the_end { open.last() } else { open.first() }) else break
+      tick(edit progress, next.item.id)
+    }
+  }
+
+  expect progress.plan().all(slot => slot.day is none)
+}
