@@ -1,10 +1,13 @@
 // Who may see and do what. Queries and mutations get their rows from these functions, and don't
 // test the user themselves.
 import calls
+import time
 import server/backend { Staff, User }
 import server/private_rows
+import ./plan { Progress }
+import ./prerequisites
 import ./roles { Role }
-import ./rows { Hire, Post, PostText }
+import ./rows { Hire, Post, PostText, Reading }
 import ./state { State }
 
 // ## Authors
@@ -56,4 +59,55 @@ pub fn all_hires(db: State, _: Staff) -> Map<Text, Hire> { db.hires.all().to_map
 
 pub fn hire(db: State, _: Staff, id: Str) -> Hire {
   db.hires.get(id) else fail calls.not_found("There's no such hire.")
+}
+
+// ## Hires
+
+// This is none until a coordinator has given them a schedule.
+pub fn own_progress(db: State, user: User, now: Moment) -> Progress? {
+  progress_of(db, user.id, try db.hires.get(user.id), now)
+}
+
+fn progress_of(db: State, hire_id: Str, saved: Hire, now: Moment) -> Progress {
+  var readings = Map<Text, Reading>()
+  for row in db.readings.all().under(hire_id) { readings[row.key().1] = row.value() }
+  posts = prerequisites.in_reading_order(db.posts.all().to_map())
+  Progress { hire: saved, today: saved.today(now), posts, readings }
+}
+
+// A hire can open what they've already read, and what's ready on today's list.
+pub fn text_for_hire(db: State, user: User, id: Str, now: Moment) -> PostText {
+  claim if succeeds {
+    db.has_read(user.id, id) or db.has_read_prerequisites(user.id, id)
+  }
+
+  progress = own_progress(db, user, now) else fail calls.forbidden("You don't have a reading list.")
+  if not db.is_live(id) {
+    fail calls.not_found("That post has been withdrawn, or never existed.")
+  }
+
+  if not db.has_read(user.id, id) {
+    if not db.has_read_prerequisites(user.id, id) {
+      fail calls.forbidden("Read “{progress.titles_needed_for(id).join("” and “")}” first.")
+    }
+
+    check_is_for_today(progress, id)
+  }
+
+  stored = db.texts.get(id) else panic("a post is saved with its text")
+  stored.read(private_rows.read_as(stored.owner)) else panic("it's read as its owner")
+}
+
+fn check_is_for_today(progress: Progress, id: Str) {
+  slot = progress.plan().first_where(it => it.item.id == id)
+    else fail calls.forbidden("Your onboarding is finished, so there's no more to read.")
+  day = slot.day else fail calls.forbidden(
+    "That post can't fit in your daily limit. Your coordinator can see that."
+  )
+  date = progress.date_of(day)
+  if date != progress.today {
+    fail calls.forbidden(
+      "That isn't on today's list. It's planned for {time.month_names[date.month - 1]} {date.day}."
+    )
+  }
 }

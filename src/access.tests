@@ -1,9 +1,12 @@
 import server/access_test { Customer }
-import server/scenarios { anonymous }
+import server/scenarios { TestClient, anonymous }
 import server/two_worlds
 import ./account { joined, signed_in }
+import ./hires { hired, usual }
 import ./main { play }
 import ./people { invited }
+import ./posts { Details, details_of, posted }
+import ./reading { as_opened, read_through }
 
 // This fails if a hire can see or change what's another's, or if a role can use what isn't meant
 // for it. It finds each export by itself.
@@ -12,6 +15,9 @@ test "each route keeps users apart" with scenarios {
   access_test.run(play, set_up_users, [
     :shared("/_calls/account/join"),
     :shared("/_calls/reset/*"),
+    // Every post is for every hire, so the same post works for them all.
+    :shared_input("/_calls/reading/*", "id"),
+    :shared_input("/_calls/reading/mark_read", "seen"),
   ])
 }
 
@@ -20,14 +26,50 @@ test "each route keeps users apart" with scenarios {
 test "only a coordinator can tell what someone's email address is" with scenarios {
   set_time_limit(5m)
   two_worlds.run(play, worlds => {
-    (admin, (bo, _)) = (signed_in("admin"), invited("bo", :author))
+    (admin, (bo, bo_id)) = (signed_in("admin"), invited("bo", :author))
     _ = worlds.secretly_either(
       owner: admin,
       outsiders: [bo, anonymous()],
       () => admin.post_call(Server.people.invite("Ann", "ann@example.com", :hire)),
       () => admin.post_call(Server.people.invite("Ann", "amy@example.com", :hire)),
     )
+    _ = posted(bo, "Welcome")
+    try_to_enroll([bo, anonymous()], bo_id)
   })
+}
+
+test "a hire can't tell what another has read" with scenarios {
+  set_time_limit(5m)
+  two_worlds.run(play, worlds => {
+    ((hal, hal_id), (ivy, _)) = (hired("hal"), hired("ivy"))
+    id = posted(signed_in("admin"), "Welcome")
+    tick = Server.reading.mark_read(as_opened(hal, id))
+    _ = worlds.secretly(owner: hal, outsiders: [ivy, anonymous()], () => hal.post_call(tick))
+    read_through(ivy, id)
+    try_to_enroll([ivy, anonymous()], hal_id)
+  })
+}
+
+test "a hire can't tell what a locked post says" with scenarios {
+  set_time_limit(5m)
+  two_worlds.run(play, worlds => {
+    (admin, (hal, hal_id)) = (signed_in("admin"), hired("hal"))
+    (first, second) = (posted(admin, "First"), posted(admin, "Second"))
+    locked = details_of("Locked", 5, 1, needs: [first, second])
+    _ = worlds.secretly_either(
+      owner: admin,
+      outsiders: [hal, anonymous()],
+      () => admin.post_call(Server.posts.add(locked)),
+      () => admin.post_call(Server.posts.add(Details { ..locked, text: "Something else" })),
+    )
+    read_through(hal, first)
+    try_to_enroll([hal, anonymous()], hal_id)
+  })
+}
+
+// two_worlds makes up a call to every other mutation by itself.
+fn try_to_enroll(outsiders: [TestClient], id: Str) {
+  for outsider in outsiders { _ = outsider.post_call(Server.hires.enroll(id, usual)) }
 }
 
 // List what a lower role may use after `except`, so that a route that's added later is refused too.
@@ -38,10 +80,14 @@ const not_for_authors = """
 // This is called for each of two users, on one server. If the test can't make an export work, it
 // prints a line to add here, and a release waits for that.
 fn set_up_users(name: Str) -> Customer {
-  (user, signed_out, admin) = (joined(name), joined("old-{name}"), signed_in("admin"))
+  // The test makes up many posts, which would crowd the ones below out of a short day.
+  (user, _) = hired(name, limit: 480)
+  (signed_out, admin) = (joined("old-{name}"), signed_in("admin"))
   expect signed_out.post("/_calls/sign_out", "").status() == 204
   (author, _) = invited("author-{name}", :author)
   (leaver, leaver_id) = invited("left-{name}", :coordinator)
+  read_through(user, posted(admin, "Welcome", 5))
+  _ = posted(admin, "Payroll", 5)
   Customer {
     people: [user],
     staff: [copy admin, copy author],

@@ -27,7 +27,7 @@ pub fn edit_schedule(admin: TestClient, id: Str, make_edit: fn(edit Schedule)) {
   _ = admin.send(Server.hires.reschedule(id, Edit.of(saved, edited)))
 }
 
-const usual = Schedule { start: march(1), zone: "UTC" }
+pub const usual = Schedule { start: march(1), zone: "UTC" }
 
 test "neither a hire nor an author can see or change a schedule" with scenarios {
   play(() => {

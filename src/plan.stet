@@ -47,9 +47,15 @@ pub fn Progress.post(self, id: Str) -> read Post {
 }
 
 pub fn Progress.item(self, id: Str, first_day: Int) -> Item {
-  timing = @post(id).timing
-  needs = timing.prerequisites.filter(needed => not @readings.has(needed))
-  Item { id, minutes: timing.minutes, needs, first_day }
+  Item { id, minutes: @post(id).timing.minutes, needs: @unread_prerequisites(id), first_day }
+}
+
+fn Progress.unread_prerequisites(self, id: Str) -> List<Text> {
+  @post(id).timing.prerequisites.filter(needed => not @readings.has(needed))
+}
+
+pub fn Progress.titles_needed_for(self, id: Str) -> List<Text> {
+  @unread_prerequisites(id).map(needed => Text(@post(needed).title))
 }
 
 // What each day has left, once the reading that was done on it is taken off.

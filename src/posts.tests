@@ -5,7 +5,12 @@ import ./people { invited }
 import ./rows { DueDay, Minutes }
 import ./account { signed_in }
 
-fn details_of(title: Title, minutes: Minutes, due_day: DueDay, needs: List<Text> = []) -> Details {
+pub fn details_of(
+  title: Title,
+  minutes: Minutes,
+  due_day: DueDay,
+  needs: List<Text> = [],
+) -> Details {
   timing = Timing { minutes, due_day, prerequisites: needs }
   Details { title, department: "People", text: "All about {title}.", timing }
 }

@@ -1,12 +1,13 @@
 // What the server saves, and the rules that it follows. Rows are held in memory, and each change is
 // synced to a log on disk before the reply is sent.
+import time { Date }
 import server/members
 import server/private_rows { Private }
 import server/saved_state
 import server/store
 import ./prerequisites
 import ./roles { Role }
-import ./rows { Hire, Post, PostText, UserName }
+import ./rows { Hire, Post, PostText, Reading, UserName }
 
 pub type State {
   // By user id. Show these to others, and not email addresses.
@@ -14,7 +15,9 @@ pub type State {
   pub posts: store.Table<Text, Post> = store.Table(),  // by id, which puts the oldest first
   // By post id, and owned by the post's author. Only access.stet can look inside one.
   pub texts: store.Table<Text, Private<PostText>> = store.Table(),
-  pub hires: store.Table<Text, Hire> = store.Table(),  // by user id
+  pub hires: store.Table<Text, Hire> = store.Table(),                 // by user id
+  pub readings: store.Table<(Text, Text), Reading> = store.Table(),   // by hire id and post id
+  pub minutes_read: store.Table<(Text, Date), Size> = store.Table(),  // by hire id and date
 }
 
 pub State is store.Tables
@@ -39,7 +42,7 @@ pub State is saved_state.Stored {
   // This runs after every change, and if a rule is broken, nothing is saved. Each `proved require`
   // also has `stet prove` show that no mutation can break that rule.
   fn rules(before: State, after: State, edit tx: saved_state.Tx) {
-    State { names, posts, texts, hires } = after
+    State { names, posts, texts, hires, readings, minutes_read } = after
     is_coordinator = tx.role >= Role.coordinator.rank()
 
     only_own_name = names.all_changes(before.names, (member_id, _, _) => member_id == tx.user_id)
@@ -71,11 +74,61 @@ pub State is saved_state.Stored {
     by_coordinator = hires.all_changes(before.hires, (_, _, _) => is_coordinator)
     kept_by_coordinator = tx.keeps_rule("only a coordinator can set a schedule", by_coordinator)
     proved require kept_by_coordinator
+
+    only_own_ticks = readings.all_changes(before.readings, ((hire_id, _), _, reading) => {
+      hire_id == tx.user_id and reading?.hire_id == tx.user_id
+    })
+
+    kept_only_own_ticks = tx.keeps_rule("only the hire can mark their reading done", only_own_ticks)
+    proved require kept_only_own_ticks
+
+    ticks_last = readings.all_old_rows(before.readings, _ => false)
+    kept_ticks_last = tx.keeps_rule("what's been read never comes back", ticks_last)
+    proved require kept_ticks_last
+
+    in_order = readings.all_changes(before.readings, ((hire_id, post_id), _, _) => {
+      before.has_read_prerequisites(hire_id, post_id)
+    })
+
+    kept_in_order = tx.keeps_rule("no post is read before its prerequisites", in_order)
+    proved require kept_in_order
+
+    on_working_day = readings.all_changes(before.readings, ((hire_id, _), _, new_reading) => {
+      new_reading is some(reading)
+        and hires.get(hire_id) is some(hire)
+        and reading.date == hire.today(tx.now)
+        and reading.date.weekday() <= 5
+        and reading.date >= hire.schedule.start
+    })
+
+    kept_on_working_day =
+      tx.keeps_rule("reading is only done on the hire's working days", on_working_day)
+    proved require kept_on_working_day
+
+    // An invariant keeps each day's total right, and this limits it.
+    within_limit = minutes_read.all_changes(before.minutes_read, ((hire_id, _), _, total) => {
+      hires.get(hire_id) is some(hire) and (total else 0) <= hire.schedule.daily_limit
+    })
+
+    kept_within_limit = tx.keeps_rule("no day's reading exceeds the limit", within_limit)
+    proved require kept_within_limit
   }
 
   // These are tested after every change too, and on the rows that a new release starts with.
   fn invariants(before: State, after: State, edit checks: saved_state.Checks) {
-    posts = after.posts
+    State { posts, readings, minutes_read, .. } = after
+
+    totals_add_up = readings.totals_match(
+      before.readings,
+      key: reading => (copy reading.hire_id, reading.date),
+      amount: reading => reading.minutes,
+      totals: minutes_read,
+      totals_before: before.minutes_read,
+      total: total => total,
+    )
+    kept_totals_add_up =
+      checks.keeps_rule("a day's total is the sum of its readings", totals_add_up)
+    proved require kept_totals_add_up
 
     has_no_circle = posts.all_changes(before.posts, (id, _, _) => {
       not prerequisites.all_before(posts.all().to_map(), id).has(id)
@@ -97,3 +150,17 @@ pub State is saved_state.Stored {
 
 // Whether there's such a post, and it isn't withdrawn.
 pub fn State.is_live(self, post_id: Str) -> Bool { @posts.get(post_id)?.is_withdrawn == false }
+
+pub fn State.has_read(self, hire_id: Str, post_id: Str) -> Bool {
+  @readings.has((hire_id, post_id))
+}
+
+pub fn State.has_read_prerequisites(self, hire_id: Str, post_id: Str) -> Bool {
+  // The rules and the code both call this, so only this claim would notice a mistake in it.
+  claim result
+    == (@posts.row(post_id) is some(post) and every needed in post.timing.prerequisites {
+      @readings.row((hire_id, needed)) is not none
+    })
+
+  @posts.get(post_id) is some(post) and post.timing.prerequisites.all(id => @has_read(hire_id, id))
+}

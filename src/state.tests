@@ -13,17 +13,27 @@ fn post_by(author_id: Str, minutes: Minutes = 10, needs: List<Text> = []) -> Pos
   }
 }
 
-// Ann has written two posts, and the second needs the first.
+// Ann has written two posts, and the second needs the first. Hal has 30 minutes a day from Tuesday.
 fn sample_state() -> State {
   var sample = State {}
   sample.posts.insert("first", post_by("ann"))
   sample.posts.insert("second", post_by("ann", needs: ["first"]))
+  sample.hires.insert("hal", Hire { schedule: Schedule { start: march(2), zone: "UTC" } })
   sample
 }
 
 fn is_allowed(user_id: Str, role: Role, make_edit: fn(edit State)) -> Bool {
-  before = sample_state()
-  var after = copy before, tx = saved_state.fake_tx(user_id, Moment.epoch(), role.rank())
+  is_allowed_from(sample_state(), march(2), user_id, role, make_edit)
+}
+
+fn is_allowed_from(
+  before: State,
+  today: Date,
+  user_id: Str,
+  role: Role,
+  make_edit: fn(edit State),
+) -> Bool {
+  var after = copy before, tx = saved_state.fake_tx(user_id, today.start_of_day(), role.rank())
   make_edit(edit after)
   saved_state.run_rules(before, after, edit tx)
   tx.broken_rule is none
@@ -74,4 +84,56 @@ test "only a coordinator can set a schedule" {
   hire = Hire { schedule: Schedule { start: march(1), daily_limit: 60, zone: "UTC" } }
   expect is_allowed("cy", :coordinator, db => db.hires.put("hal", hire))
   expect not is_allowed("hal", each(Role.hire, Role.author), db => db.hires.put("hal", hire))
+}
+
+// Records that Hal has read a post, without any of the mutation's checks.
+fn force_tick(edit db: State, post_id: Str, minutes: Minutes = 10, date: Date = march(2)) {
+  db.readings.insert(("hal", post_id), Reading { hire_id: "hal", date, minutes })
+  db.minutes_read.put(("hal", date), (db.minutes_read.get(("hal", date)) else 0) + minutes)
+}
+
+fn is_allowed_after_first_tick(make_edit: fn(edit State)) -> Bool {
+  var before = sample_state()
+  force_tick(edit before, "first")
+  is_allowed_from(before, march(2), "hal", :hire, make_edit)
+}
+
+test "only the hire can mark their reading done" {
+  expect is_allowed("hal", :hire, db => force_tick(edit db, "first"))
+  expect not is_allowed("cy", each(Role.hire, Role.coordinator), db => force_tick(edit db, "first"))
+}
+
+test "what's been read never comes back" {
+  expect not is_allowed_after_first_tick(db => {
+    db.readings.remove(("hal", "first"))
+    db.minutes_read.remove(("hal", march(2)))
+    if each(true, false) { force_tick(edit db, "first", minutes: 5) }
+  })
+}
+
+test "no post is read before its prerequisites" {
+  expect not is_allowed("hal", :hire, db => force_tick(edit db, "second"))
+  expect is_allowed_after_first_tick(db => force_tick(edit db, "second"))
+}
+
+test "reading is only done on the hire's working days" {
+  date = march(each(1, 2, 5, 6, 7))
+  is_taken = is_allowed_from(
+    sample_state(),
+    date,
+    "hal",
+    :hire,
+    db => force_tick(edit db, "first", date: date),
+  )
+  expect is_taken == (date.day is 2 | 5)
+  expect not is_allowed("hal", :hire, db => force_tick(edit db, "first", date: march(3)))
+}
+
+test "no day's reading exceeds the limit" {
+  expect is_allowed_after_first_tick(db => force_tick(edit db, "second", minutes: 20))
+  expect not is_allowed_after_first_tick(db => force_tick(edit db, "second", minutes: 21))
+}
+
+test "a day's total is the sum of its readings" {
+  expect not is_allowed_after_first_tick(db => db.minutes_read.put(("hal", march(2)), 0))
 }

@@ -1,0 +1,54 @@
+// A hire opens their posts and ticks them off. None of these takes a hire's id, so nobody can ask
+// about another person's reading, or do it for them.
+import calls { Seen }
+import time { Date }
+import server/backend { Now, Tx, User }
+import ./access
+import ./account
+import ./rows { Minutes, Reading }
+import ./state { State }
+import ./workdays
+
+// A post as the hire read it. If its author changes this meanwhile, the tick is refused once.
+pub data Content { id: Text, title: Text, text: Text, minutes: Minutes }
+
+pub data OpenPost { content: Content, department: Text, author: Text, read_on: Date? }
+
+export query open(user: User, db: State, now: Now, id: Text) -> OpenPost {
+  opened(db, user, id, now)
+}
+
+fn opened(db: State, user: User, id: Str, now: Moment) -> OpenPost {
+  text = access.text_for_hire(db, user, id, now)
+  post = db.posts.get(id) else panic("its text has just been found")
+  OpenPost {
+    content: Content { id, title: post.title, text, minutes: post.timing.minutes },
+    department: post.department,
+    author: account.name_of(db, post.author_id),
+    read_on: db.readings.get((user.id, id))?.date,
+  }
+}
+
+export mutation mark_read(user: User, edit db: State, edit tx: Tx, seen: Seen<Content>) {
+  id = seen.value.id
+  if db.has_read(user.id, id) { return }  // They've ticked it on another device.
+  content = opened(db, user, id, tx.now).content
+  seen.check_unchanged(
+    content,
+    message: "This post has just been edited. Look it over, and mark it again.",
+  )
+
+  // The plan only offers what passes these tests. Making them here too means that the rules about
+  // saved reading don't depend on the planner.
+  hire = db.hires.get(user.id) else panic("only a hire can open a post")
+  date = hire.today(tx.now)
+  total = (db.minutes_read.get((user.id, date)) else 0) + content.minutes
+  if not workdays.is_working_day(date)
+      or date < hire.schedule.start
+      or total > hire.schedule.daily_limit {
+    fail calls.forbidden("There's no room for that post today.")
+  }
+
+  db.readings.insert((user.id, id), Reading { hire_id: user.id, date, minutes: content.minutes })
+  db.minutes_read.put((user.id, date), total)
+}
