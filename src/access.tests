@@ -12,7 +12,7 @@ import ./reading { as_opened, read_through }
 // for it. It finds each export by itself.
 test "each route keeps users apart" with scenarios {
   set_time_limit(5m)
-  access_test.run(play, set_up_users, [
+  access_test.run(play_with_posts, set_up_users, [
     :shared("/_calls/account/join"),
     :shared("/_calls/reset/*"),
     // Every post is for every hire, so the same post works for them all.
@@ -73,21 +73,30 @@ fn try_to_enroll(outsiders: [TestClient], id: Str) {
 }
 
 // List what a lower role may use after `except`, so that a route that's added later is refused too.
+// An author who was once a hire keeps their own finished reading.
 const not_for_authors = """
-  /_calls/* except /_calls/posts/* /_calls/account/* /_calls/reset/* /_calls/session /_calls/sign_out
+  /_calls/* except /_calls/posts/* /_calls/account/* /_calls/reset/*
+  /_calls/reading/* /_calls/session /_calls/sign_out
   """
+
+// Posts are for every hire, so they belong to neither user's set-up.
+fn play_with_posts(scene: fn()) {
+  play(() => {
+    admin = signed_in("admin")
+    _ = posted(admin, "Pensions", needs: [posted(admin, "Welcome"), posted(admin, "Payroll")])
+    scene()
+  })
+}
 
 // This is called for each of two users, on one server. If the test can't make an export work, it
 // prints a line to add here, and a release waits for that.
 fn set_up_users(name: Str) -> Customer {
-  // The test makes up many posts, which would crowd the ones below out of a short day.
-  (user, _) = hired(name, limit: 480)
+  (user, _) = hired(name)
   (signed_out, admin) = (joined("old-{name}"), signed_in("admin"))
   expect signed_out.post("/_calls/sign_out", "").status() == 204
   (author, _) = invited("author-{name}", :author)
   (leaver, leaver_id) = invited("left-{name}", :coordinator)
-  read_through(user, posted(admin, "Welcome", 5))
-  _ = posted(admin, "Payroll", 5)
+  read_through(user, user.send(Server.reading.my_agenda())?.today.entries[0].id else "")
   Customer {
     people: [user],
     staff: [copy admin, copy author],

@@ -36,10 +36,12 @@ pub fn Progress.plan(self) -> List<Slot> {
 // The posts that the hire still has to read, in reading order.
 pub fn Progress.unread_ids(self) -> List<Text> {
   claim every id: Text {
-    result.has(id) == (not @hire.is_finished and @posts.has(id) and not @readings.has(id))
+    result.has(id)
+      == (not @hire.is_finished and @posts.get(id)?.is_withdrawn == false and not @readings.has(id))
   }
 
-  @posts.keys().filter(id => not @hire.is_finished and not @readings.has(id))
+  if @hire.is_finished { return [] }
+  @posts.keys().filter(id => not @post(id).is_withdrawn and not @readings.has(id))
 }
 
 pub fn Progress.post(self, id: Str) -> read Post {

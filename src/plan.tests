@@ -48,6 +48,11 @@ test "a prerequisite that's due later is moved up, with its own prerequisites" {
   expect dates(starting(posts)) == "a 1, b 2, d 3, c 4"
 }
 
+test "a withdrawn post isn't planned, and doesn't move its prerequisites up" {
+  withdrawn = Post { ..post("c", 30, 1, ["a"]), is_withdrawn: true }
+  expect dates(starting([post("a", 30, 9), post("b", 30, 2), withdrawn])) == "b 1, a 2"
+}
+
 const three_days = [post("a", 30, 1), post("b", 30, 2), post("c", 30, 3)]
 
 test "weekends get nothing, and nor do the days before the start" {

@@ -22,16 +22,16 @@ pub fn waiting_for(posts: Map<Text, Post>, id: Str) -> Map<Text, Post> {
   posts.filter((_, post) => not post.is_withdrawn and post.timing.prerequisites.has(id))
 }
 
-// The posts that aren't withdrawn, earliest due first, with each prerequisite moved up to just
-// before the first post that needs it. This doesn't depend on what a hire has read, so ticking a
-// post off can't reshuffle the rest of their day.
+// The same posts, earliest due first, with each prerequisite moved up to just before the first post
+// that needs it. This doesn't depend on what a hire has read, so ticking a post off can't reshuffle
+// the rest of their day.
 pub fn in_reading_order(posts: Map<Text, Post>) -> Map<Text, Post> {
   var ordered = Map<Text, Post>(), visited = Set<Text>()
   var stack = latest_due_first(posts, posts.keys())
   while stack.pop() is some(id) {
     post = posts.get(id) else continue
-    if post.is_withdrawn or ordered.has(id) { continue }
-    if visited.add(id) {
+    if ordered.has(id) { continue }
+    if not post.is_withdrawn and visited.add(id) {
       stack.push(id)  // It comes up again once its prerequisites have their places.
       stack.append(latest_due_first(posts, post.timing.prerequisites))
     } else {

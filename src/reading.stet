@@ -5,9 +5,15 @@ import time { Date }
 import server/backend { Now, Tx, User }
 import ./access
 import ./account
+import ./agenda { Agenda }
 import ./rows { Minutes, Reading }
 import ./state { State }
 import ./workdays
+
+// This is none until a coordinator has given them a schedule.
+export query my_agenda(user: User, db: State, now: Now) -> Agenda? {
+  Agenda(try access.own_progress(db, user, now))
+}
 
 // A post as the hire read it. If its author changes this meanwhile, the tick is refused once.
 pub data Content { id: Text, title: Text, text: Text, minutes: Minutes }

@@ -10,8 +10,10 @@ import ./people_screen
 import ./post_editor
 import ./post_screen
 import ./posts_screen
+import ./read_screen
 import ./reset_screens
 import ./sign_in { SignInForm }
+import ./today_screen
 
 // The page's settings, which an ordinary app leaves as they are.
 const config = site.Config {}
@@ -21,7 +23,7 @@ view Home() at "/" in Shell {
   live me = await Server.account.me()
 
   task go_on {
-    if @me.role is not :hire { router.replace("/posts") }
+    if @me.role is :hire { router.replace("/today") } else { router.replace("/posts") }
   }
 }
 

@@ -41,7 +41,9 @@ pub view Shell(children: view()) in Layout {
     <header>
       <Brand/>
       <nav>
-        if @me.role is not :hire {
+        if @me.role is :hire {
+          <NavLink to="today"><Icon name={icons.sun}/>"Today"</NavLink>
+        } else {
           <NavLink to="posts"><Icon name={icons.newspaper}/>"Posts"</NavLink>
         }
         if @me.role is :coordinator {
