@@ -133,3 +133,24 @@ fn headline_for(hire: scenarios.TestClient) -> Text {
   tab.close()
   shown
 }
+
+test "the calendar has each post on its day, with the day's total and what's late" {
+  play(() => {
+    post_five()
+    _ = posted(signed_in("admin"), "Handbook", 31)
+    (hal, _) = hired("hal", start: march(3))
+    wait(48h)
+    read_through(hal, hal.send(Server.reading.my_agenda())?.today.entries[0].id else "")
+    wait(24h)
+
+    tab = hal.open_tab("/plan")
+    expect tab.texts(css(".day:not(.free) h3, .load, .title, .state")).join("|")
+      == "Wed, Mar 3|10 of 30 min|Welcome|Read|"
+        + "Today|18 of 30 min|Laptop|Due Wed, Mar 3|Lunch|"
+        + "Fri, Mar 5|20 of 30 min|Payroll|Due Thu, Mar 4|"
+        + "Mon, Mar 8|25 of 30 min|Values"
+    expect tab.count(css(".day")) == 10
+      and tab.texts(css(".day a")) == ["Welcome", "Laptop", "Lunch"]
+    expect tab.has_text(css(".alert"), "Your daily limit leaves no day for “Handbook”.")
+  })
+}

@@ -7,6 +7,7 @@ import ../../src/account
 import ./layout { Doorway, Shell }
 import ./account_screen
 import ./people_screen
+import ./plan_screen
 import ./post_editor
 import ./post_screen
 import ./posts_screen

@@ -43,6 +43,7 @@ pub view Shell(children: view()) in Layout {
       <nav>
         if @me.role is :hire {
           <NavLink to="today"><Icon name={icons.sun}/>"Today"</NavLink>
+          <NavLink to="plan"><Icon name={icons.calendar_days}/>"My plan"</NavLink>
         } else {
           <NavLink to="posts"><Icon name={icons.newspaper}/>"Posts"</NavLink>
         }

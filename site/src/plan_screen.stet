@@ -1,0 +1,28 @@
+// All of a hire's reading, where they can also go back to what they've read.
+import locale
+import ../../src/reading
+import ./calendar { Calendar }
+import ./layout { Shell }
+import ./today_screen { NoSchedule }
+
+view PlanScreen() at "/plan" in Shell {
+  live found = await Server.reading.my_agenda()
+
+  <title>"My plan"</title>
+  <hgroup>
+    <h1>"My plan"</h1>
+    <p>"What's due soonest comes first. You can open anything that you've read again."</p>
+  </hgroup>
+  if @found is some(agenda) {
+    if not agenda.unplanned.is_empty() {
+      titles = locale.list(agenda.unplanned.map(entry => "“{entry.title}”"))
+      <p class="alert">
+        "Your daily limit leaves no day for {titles}. Your coordinator can see that."
+      </p>
+    }
+    if agenda.days.is_empty() { <p class="empty">"Nothing is planned for you."</p> }
+    <Calendar agenda={agenda} has_links={true}/>
+  } else {
+    <NoSchedule/>
+  }
+}
