@@ -3,21 +3,22 @@
 @palette { color: #0b6e8f; gray: warm }
 
 :root {
+  --font-size: 15px;
   --radius: 0.7rem;
   --font-heading: "Iowan Old Style", Charter, "Bitstream Charter", Georgia, serif;
 }
 
 .brand { font-family: var(--font-heading); font-size: 1.15rem }
-.brand svg { color: var(--primary-text) }
 .account-link { display: flex; align-items: center; gap: 0.5rem; color: inherit; text-decoration: none }
 
 /* Layouts that several screens share */
+h2 { font-family: var(--font-heading); font-size: 1.2rem }
+a.row-link { font-weight: 600 }
 .facts { display: flex; flex-wrap: wrap; align-items: center; gap: 0.25rem 0.5rem }
 .two-lines { display: grid; gap: 0.1rem }
-.with-aside { display: grid; gap: 2rem; align-items: start; grid-template-columns: minmax(0, 1fr) }
+.with-aside { display: grid; max-width: none; gap: 2rem; align-items: start; grid-template-columns: minmax(0, 1fr) }
 @media (min-width: 56rem) { .with-aside { grid-template-columns: minmax(0, 1fr) 20rem } }
 .with-aside > aside { --gap: 1.5rem }
-.with-aside > aside h2 { font-size: 1.05rem }
 .related { display: grid; gap: 0.4rem; justify-items: start }
 .paper { display: grid; gap: 1.5rem; padding: clamp(1.25rem, 4vw, 2.75rem) }
 .paper h1 { margin-bottom: 0.6rem; font-size: clamp(1.5rem, 4vw, 2rem); overflow-wrap: anywhere }
@@ -26,7 +27,6 @@
 .doorway { max-width: 28rem; padding-top: 12vh }
 .doorway > hgroup { text-align: center }
 .doorway .brand { display: inline-flex; align-items: center; justify-content: center; gap: 0.5rem; font-size: 2rem; color: inherit; text-decoration: none }
-.doorway .brand svg { width: 2rem; height: 2rem }
 .sign-in { width: 100%; max-width: 24rem; margin-inline: auto }
 .signed-out { visibility: hidden }
 .sign-in-again { width: 26rem; border: 0; background: none; box-shadow: none }

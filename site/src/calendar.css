@@ -1,4 +1,5 @@
 .weeks, .week { display: grid; gap: 0.6rem }
+.weeks { margin-top: 1rem }
 .week { margin: 0; padding: 0; list-style: none }
 
 .day {
@@ -16,6 +17,7 @@ progress { grid-column: 1 / -1; width: 100%; height: 0.25rem }
 .post.done { background: var(--success-soft) }
 .post.late { background: var(--warning-soft) }
 .title { font-size: 0.88rem; font-weight: 550; line-height: 1.3; overflow-wrap: anywhere }
+a.title:not(:hover) { text-decoration: none }
 .state { display: flex; align-items: center; gap: 0.25rem }
 
 @media (min-width: 52rem) { .week { grid-template-columns: repeat(5, minmax(0, 1fr)) } }

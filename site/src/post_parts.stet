@@ -1,9 +1,15 @@
 // The parts of a post that look the same to hires, authors and coordinators.
 import ./prose
 
-// A department's color comes from its name, so it's the same on every screen.
 pub view DepartmentBadge(name: Str) {
-  <span class="badge hue-{name.bytes.sum(byte => Int(byte)) % 6 + 1}">{name}</span>
+  <span class="badge hue-{hue_for(name)}">{name}</span>
+}
+
+// A department's color comes from its name, so it's the same on every screen.
+fn hue_for(name: Str) -> Int {
+  var hash = 0
+  for byte in name.bytes { hash = (hash * 31 + Int(byte)) % 349 }
+  hash % 6 + 1
 }
 
 pub view Prose(text: Str) {
