@@ -37,3 +37,5 @@ Posts:
 - A post is withdrawn and never deleted. It can't be withdrawn while another needs it. Those who had read it keep their tick, but can no longer open it.
 - A new start date has to be within a year of today.
 - A hire keeps getting new posts until a coordinator finishes their onboarding. Disabling them or giving them another role does that too. A finished hire can still open what they've read.
+- A hire is "behind" by the unread minutes that their earlier days had room for. Days before a post was written or retimed, or before their start date was set, don't count, and each day is judged by the limit that it had.
+- A late post is put down to falling behind only if it would otherwise be on time.

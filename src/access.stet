@@ -72,7 +72,7 @@ fn progress_of(db: State, hire_id: Str, saved: Hire, now: Moment) -> Progress {
   var readings = Map<Text, Reading>()
   for row in db.readings.all().under(hire_id) { readings[row.key().1] = row.value() }
   posts = prerequisites.in_reading_order(db.posts.all().to_map())
-  Progress { hire: saved, today: saved.today(now), posts, readings }
+  Progress { hire: saved, today: saved.date_at(now), posts, readings }
 }
 
 // A hire can open what they've already read, and what's ready on today's list.

@@ -46,7 +46,7 @@ export mutation enroll(_: Staff, edit db: State, edit tx: Tx, id: Text, schedule
 
   check_zone(schedule.zone)
   check_start(schedule.start, tx.now)
-  db.hires.insert(id, Hire { schedule })
+  db.hires.insert(id, Hire { schedule, scheduled_at: tx.now })
 }
 
 export mutation reschedule(
@@ -72,9 +72,14 @@ export mutation set_finished(
   id: Text,
   is_finished: Bool,
 ) {
-  hire = access.hire(db, staff, id)
-  if not is_finished { check_is_hire(tx, id) }
-  db.hires.put(id, Hire { ..hire, is_finished })
+  var hire = access.hire(db, staff, id)
+  if hire.is_finished and not is_finished {
+    check_is_hire(tx, id)
+    hire.scheduled_at = tx.now
+  }
+
+  hire.is_finished = is_finished
+  db.hires.put(id, hire)
 }
 
 fn check_is_hire(tx: Tx, id: Str) {

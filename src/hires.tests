@@ -93,7 +93,7 @@ test "withdrawing a hire's invitation removes their schedule" with scenarios {
 }
 
 test "a day keeps the limit that it ended with" {
-  var hire = Hire { schedule: usual }
+  var hire = Hire { schedule: usual, scheduled_at: Moment.epoch() }
   for (day, daily_limit) in [(3, 40), (3, 50), (5, 10)] {
     hire.reschedule(Schedule { ..usual, daily_limit }, march(day).start_of_day())
   }

@@ -13,6 +13,8 @@ pub data Room { spare: Map<Int, Int>, limit: Int }
 
 pub fn Room.on(self, day: Int) -> Int { max(0, @spare.get(day) else @limit) }
 
+pub fn Room.add(edit self, day: Int, minutes: Int) { @spare.get_or_insert(day, @limit) += minutes }
+
 pub spec fn minutes_on(slots: [Slot], day: Int) -> Int {
   slots.sum(slot => if slot.day == day { slot.item.minutes } else { 0 })
 }

@@ -17,7 +17,10 @@ pub fn post(
 // A hire who has 30 minutes a day, and has read nothing.
 pub fn starting(posts: [Post], today: Date = march(1), start: Date = march(1)) -> Progress {
   Progress {
-    hire: Hire { schedule: Schedule { start, daily_limit: 30, zone: "UTC" } },
+    hire: Hire {
+      schedule: Schedule { start, daily_limit: 30, zone: "UTC" },
+      scheduled_at: Moment.epoch(),
+    },
     today,
     posts: prerequisites.in_reading_order(Map.of(posts, it => (Text(it.title), copy it))),
     readings: Map(),

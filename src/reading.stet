@@ -47,7 +47,7 @@ export mutation mark_read(user: User, edit db: State, edit tx: Tx, seen: Seen<Co
   // The plan only offers what passes these tests. Making them here too means that the rules about
   // saved reading don't depend on the planner.
   hire = db.hires.get(user.id) else panic("only a hire can open a post")
-  date = hire.today(tx.now)
+  date = hire.date_at(tx.now)
   total = (db.minutes_read.get((user.id, date)) else 0) + content.minutes
   if not workdays.is_working_day(date)
       or date < hire.schedule.start

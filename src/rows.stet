@@ -45,15 +45,19 @@ pub data PastLimit { until: Date, minutes: Minutes }
 
 pub data Hire {
   schedule: Schedule,
+  // When their start date was set, or their plan was resumed. They aren't counted as behind for the
+  // days before that.
+  scheduled_at: Moment,
   // Oldest first. Without these, raising a limit would make earlier days look half used.
   past_limits: List<PastLimit> = [],
   // A hire whose first weeks are over gets no more reading, even if there are new posts.
   is_finished: Bool = false,
 }
 
-pub fn Hire.today(self, now: Moment) -> Date {
+// The date where the hire is.
+pub fn Hire.date_at(self, moment: Moment) -> Date {
   zone = tzdata.load(@schedule.zone) else panic("a zone is checked before it's saved")
-  zone.to_local(now).date
+  zone.to_local(moment).date
 }
 
 pub fn Hire.limit_on(self, date: Date) -> Minutes {
@@ -62,9 +66,10 @@ pub fn Hire.limit_on(self, date: Date) -> Minutes {
 
 pub fn Hire.reschedule(edit self, schedule: Schedule, now: Moment) {
   old_limit = @schedule.daily_limit
+  if schedule.start != @schedule.start { @scheduled_at = now }
   @schedule = schedule
   if schedule.daily_limit != old_limit {
-    @past_limits.push(PastLimit { until: @today(now), minutes: old_limit })
+    @past_limits.push(PastLimit { until: @date_at(now), minutes: old_limit })
   }
 }
 

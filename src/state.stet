@@ -96,7 +96,7 @@ pub State is saved_state.Stored {
     on_working_day = readings.all_changes(before.readings, ((hire_id, _), _, new_reading) => {
       new_reading is some(reading)
         and hires.get(hire_id) is some(hire)
-        and reading.date == hire.today(tx.now)
+        and reading.date == hire.date_at(tx.now)
         and reading.date.weekday() <= 5
         and reading.date >= hire.schedule.start
     })

@@ -18,7 +18,11 @@ fn sample_state() -> State {
   var sample = State {}
   sample.posts.insert("first", post_by("ann"))
   sample.posts.insert("second", post_by("ann", needs: ["first"]))
-  sample.hires.insert("hal", Hire { schedule: Schedule { start: march(2), zone: "UTC" } })
+  sample.hires.insert("hal", Hire {
+    schedule: Schedule { start: march(2), zone: "UTC" },
+    scheduled_at: Moment.epoch(),
+  })
+
   sample
 }
 
@@ -81,7 +85,11 @@ test "no post waits for one that's withdrawn" {
 }
 
 test "only a coordinator can set a schedule" {
-  hire = Hire { schedule: Schedule { start: march(1), daily_limit: 60, zone: "UTC" } }
+  hire = Hire {
+    schedule: Schedule { start: march(1), daily_limit: 60, zone: "UTC" },
+    scheduled_at: Moment.epoch(),
+  }
+
   expect is_allowed("cy", :coordinator, db => db.hires.put("hal", hire))
   expect not is_allowed("hal", each(Role.hire, Role.author), db => db.hires.put("hal", hire))
 }

@@ -1,0 +1,97 @@
+// Which of a hire's posts will be late or can't fit, and why.
+import time { Date }
+import ./hindsight { Hindsight }
+import ./packing { Slot }
+import ./plan { Progress }
+import ./rows { Post }
+
+pub type Cause =
+  | too_long(limit: Int)
+  | needs_too_long(title: Text)  // It waits for this post, which is over the limit.
+  | posted_late(on: Date)
+  | scheduled_late(on: Date)    // The hire's plan only began then.
+  | fell_behind                 // It would be on time if they had kept up.
+  | waits_for(title: Text)      // This prerequisite has no room until after the due day.
+  | crowded(free_minutes: Int)  // That's the most that any day could spare in time.
+
+// `planned` is none for a post that can't fit.
+pub data Trouble {
+  key post_id: Text,
+  title: Text,
+  minutes: Int,
+  due: Date,
+  planned: Date?,
+  cause: Cause,
+}
+
+pub fn troubles(progress: Progress) -> List<Trouble> {
+  // Just the posts that have no day, or one after they're due, are reported.
+  claim result.map(trouble => trouble.post_id) == in_trouble(progress).map(slot => slot.item.id)
+
+  hindsight = Hindsight(progress)
+  in_trouble(progress).map(slot => {
+    post = progress.post(slot.item.id)
+    Trouble {
+      post_id: slot.item.id,
+      title: post.title,
+      minutes: slot.item.minutes,
+      due: progress.date_of(post.timing.due_day),
+      planned: slot.day.map(day => progress.date_of(day)),
+      cause: if slot.day is none {
+        why_unplanned(progress, hindsight, slot.item.id)
+      } else {
+        why_late(progress, hindsight, slot.item.id)
+      },
+    }
+  })
+}
+
+pub fn in_trouble(progress: Progress) -> List<Slot> {
+  // No unread post goes unnoticed.
+  claim every id in progress.unread_ids() {
+    result.any(slot => slot.item.id == id)
+      or progress.plan().any(
+        slot => slot.item.id == id
+          and slot.day is some(day)
+          and day <= progress.post(id).timing.due_day
+      )
+  }
+
+  progress.plan().filter(slot => match slot.day {
+    some(day) => day > progress.post(slot.item.id).timing.due_day
+    none => true
+  })
+}
+
+// The unread minutes that earlier days had room for.
+pub fn minutes_behind(progress: Progress) -> Int {
+  Hindsight(progress).unread_minutes_before(progress.current_day())
+}
+
+fn why_unplanned(progress: Progress, hindsight: Hindsight, id: Str) -> Cause {
+  limit = progress.hire.schedule.daily_limit
+  var blocker: Text = id
+  while progress.post(blocker).timing.minutes <= limit {
+    blocker = progress.post(blocker).timing.prerequisites
+        .first_where(it => not hindsight.has_day(it))
+      else panic("a post that's short enough is only left out along with a prerequisite")
+  }
+
+  if blocker == id { :too_long(limit) } else { :needs_too_long(progress.post(blocker).title) }
+}
+
+fn why_late(progress: Progress, hindsight: Hindsight, id: Str) -> Cause {
+  Post { timing, timed_at, .. } = progress.post(id)
+  scheduled = progress.hire.date_at(progress.hire.scheduled_at)
+  if progress.day_on(scheduled) > timing.due_day { return :scheduled_late(scheduled) }
+
+  posted = progress.hire.date_at(timed_at)
+  if progress.day_on(posted) > timing.due_day { return :posted_late(posted) }
+
+  if hindsight.is_done_by(id, timing.due_day) { return :fell_behind }
+
+  match timing.prerequisites.first_where(it => not hindsight.is_done_by(it, timing.due_day)) {
+    some(needed) => :waits_for(progress.post(needed).title)
+    none => :crowded(hindsight.most_free_for(progress, id))
+  }
+}

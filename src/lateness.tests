@@ -1,0 +1,99 @@
+import ./plan { Sketch, post, posts_from, starting, tick }
+import ./rows { Schedule }
+import ./workdays { march }
+
+fn causes(progress: Progress) -> List<(Text, Cause)> {
+  troubles(progress).map(trouble => (copy trouble.title, copy trouble.cause))
+}
+
+test "a post on its due day is on time, and one on the day after is crowded out" {
+  progress = starting([post("a", 25, 1), post("b", 22, 2), post("c", 10, 2), post("d", 8, 9)])
+  expect causes(progress) == [("c", :crowded(8))]
+  expect troubles(progress)[0].due == march(2) and troubles(progress)[0].planned == march(3)
+}
+
+test "room that comes before a prerequisite is no use" {
+  progress = starting([post("a", 10, 1), post("b", 27, 2), post("c", 10, 2, ["b"])])
+  expect causes(progress) == [("c", :crowded(3))]
+}
+
+test "a post that's too long is named for all that waits on it" {
+  progress = starting([
+    post("ok", 30, 1),
+    post("a", 31, 5),
+    post("b", 5, 5, ["ok", "a"]),
+    post("c", 5, 5, ["b"]),
+  ])
+  expect causes(progress)
+    == [("a", :too_long(30)), ("b", :needs_too_long("a")), ("c", :needs_too_long("a"))]
+}
+
+test "a post can be late for a prerequisite that isn't" {
+  progress = starting([post("a", 20, 1), post("b", 20, 5), post("c", 5, 1, ["b"])])
+  expect causes(progress) == [("c", :waits_for("b"))]
+}
+
+test "falling behind is blamed only for what would have been on time" {
+  var progress = starting([post("a", 10, 1), post("b", 20, 1), post("c", 30, 2), post("d", 30, 2)])
+  tick(edit progress, "a")
+  expect minutes_behind(progress) == 0
+  progress.today = march(2)
+  expect causes(progress) == [("b", :fell_behind), ("c", :fell_behind), ("d", :crowded(0))]
+  expect minutes_behind(progress) == 20
+}
+
+test "a hire who reads a prerequisite a day late is still behind on what follows it" {
+  var progress = starting([post("a", 30, 1), post("b", 30, 2, ["a"])], today: march(2))
+  tick(edit progress, "a")
+  expect causes(progress) == [("b", :fell_behind)]
+}
+
+test "a hire isn't behind for a gap that came before a prerequisite could be read" {
+  var progress = starting([post("a", 10, 1), post("b", 25, 2), post("c", 10, 3, ["b"])])
+  tick(edit progress, "a")
+  progress.today = march(2)
+  tick(edit progress, "b")
+  expect minutes_behind(progress) == 0
+}
+
+test "a hire isn't behind on the days before a post was written" {
+  progress = starting(
+    [post("a", 10, 2, posted: march(3)), post("b", 10, 3, posted: march(3))],
+    today: march(3),
+  )
+  expect causes(progress) == [("a", :posted_late(march(3)))] and minutes_behind(progress) == 0
+}
+
+test "a hire isn't behind on the days before they were added" {
+  var progress = starting([post("a", 10, 2)], today: march(3))
+  progress.hire.scheduled_at = march(3).start_of_day()
+  expect causes(progress) == [("a", :scheduled_late(march(3)))] and minutes_behind(progress) == 0
+}
+
+test "raising a limit doesn't put a hire behind" {
+  var progress = starting([post("a", 45, 2)], today: march(3))
+  progress.hire.reschedule(
+    Schedule { ..progress.hire.schedule, daily_limit: 60 },
+    march(3).start_of_day(),
+  )
+  expect causes(progress) == [("a", :crowded(30))] and minutes_behind(progress) == 0
+}
+
+test "every reason holds up, and a hire who keeps up is never behind" (
+  sketches: List<Sketch>,
+  reads_on: [Bool; 6],
+) {
+  var progress = starting(posts_from(sketches)), has_skipped = false
+  for i, reads in reads_on {
+    progress.today = progress.date_of(i + 1)
+    expect has_skipped or minutes_behind(progress) == 0
+    for trouble in troubles(progress) {
+      if trouble.cause is :crowded(free) { expect free < trouble.minutes }
+      if trouble.cause is :fell_behind { expect has_skipped }
+    }
+
+    for slot in progress.plan().filter(it => it.day == i + 1) {
+      if reads { tick(edit progress, slot.item.id) } else { has_skipped = true }
+    }
+  }
+}
