@@ -55,7 +55,14 @@ pub fn text_for_author(db: State, user: User, id: Str) -> PostText {
 // ## Coordinators
 // Only a coordinator's request has a Staff to pass to these.
 
-pub fn all_hires(db: State, _: Staff) -> Map<Text, Hire> { db.hires.all().to_map() }
+// Every hire's progress, by their id.
+pub fn all_progress(db: State, _: Staff, now: Moment) -> Map<Text, Progress> {
+  posts = posts_in_order(db)
+  Map.of(
+    db.hires.all().to_list(),
+    ((id, saved)) => (copy id, progress_of(db, id, saved, posts, now)),
+  )
+}
 
 pub fn hire(db: State, _: Staff, id: Str) -> Hire {
   db.hires.get(id) else fail calls.not_found("There's no such hire.")
@@ -65,13 +72,22 @@ pub fn hire(db: State, _: Staff, id: Str) -> Hire {
 
 // This is none until a coordinator has given them a schedule.
 pub fn own_progress(db: State, user: User, now: Moment) -> Progress? {
-  progress_of(db, user.id, try db.hires.get(user.id), now)
+  progress_of(db, user.id, try db.hires.get(user.id), posts_in_order(db), now)
 }
 
-fn progress_of(db: State, hire_id: Str, saved: Hire, now: Moment) -> Progress {
+fn posts_in_order(db: State) -> Map<Text, Post> {
+  prerequisites.in_reading_order(db.posts.all().to_map())
+}
+
+fn progress_of(
+  db: State,
+  hire_id: Str,
+  saved: Hire,
+  posts: Map<Text, Post>,
+  now: Moment,
+) -> Progress {
   var readings = Map<Text, Reading>()
   for row in db.readings.all().under(hire_id) { readings[row.key().1] = row.value() }
-  posts = prerequisites.in_reading_order(db.posts.all().to_map())
   Progress { hire: saved, today: saved.date_at(now), posts, readings }
 }
 

@@ -100,7 +100,7 @@ fn set_up_users(name: Str) -> Customer {
   Customer {
     people: [user],
     staff: [copy admin, copy author],
-    staff_only: ["/_calls/hires/*", "/_calls/people/*", "/_calls/posts/*"],
+    staff_only: ["/_calls/hires/*", "/_calls/people/*", "/_calls/posts/*", "/_calls/reports/*"],
     refused: [(signed_out, "/_calls/account/me"), (author, not_for_authors)],
     leavers: [(leaver, admin.new_call(Server.people.set_disabled(leaver_id, true)))],
   }

@@ -7,6 +7,7 @@ import ./hires
 import ./people
 import ./posts
 import ./reading
+import ./reports
 import ./reset
 import ./state { database }
 
@@ -24,6 +25,7 @@ pub fn add(edit router: backend.Router) {
   people.add_routes(edit router)
   posts.add_routes(edit router)
   reading.add_routes(edit router)
+  reports.add_routes(edit router)
   reset.add_routes(edit router)
   backend.add_sign_out(edit router, database)
   router.background(() => account_mail.send_codes(database))

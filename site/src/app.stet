@@ -6,6 +6,7 @@ import site
 import ../../src/account
 import ./layout { Doorway, Shell }
 import ./account_screen
+import ./hires_screen
 import ./people_screen
 import ./plan_screen
 import ./post_editor
@@ -24,7 +25,11 @@ view Home() at "/" in Shell {
   live me = await Server.account.me()
 
   task go_on {
-    if @me.role is :hire { router.replace("/today") } else { router.replace("/posts") }
+    match @me.role {
+      :hire => router.replace("/today")
+      :author => router.replace("/posts")
+      :coordinator => router.replace("/hires")
+    }
   }
 }
 

@@ -13,7 +13,7 @@ pub view Calendar(agenda: Agenda, has_links: Bool = false) {
       <ol class="week" aria-label="Week of {wording.short_date(monday)}">
         for offset in 0..5 {
           date = monday.plus_days(offset) else continue
-          day = agenda.days.first_where(it => it.date == date)
+          day: read Day? = agenda.days.first_where(it => it.date == date)
           <li
             class="day"
             class.free={day is none}

@@ -41,6 +41,9 @@ pub view Shell(children: view()) in Layout {
     <header>
       <Brand/>
       <nav>
+        if @me.role is :coordinator {
+          <NavLink to="hires"><Icon name={icons.sprout}/>"Hires"</NavLink>
+        }
         if @me.role is :hire {
           <NavLink to="today"><Icon name={icons.sun}/>"Today"</NavLink>
           <NavLink to="plan"><Icon name={icons.calendar_days}/>"My plan"</NavLink>

@@ -3,15 +3,23 @@ import editing { Draft }
 import text_search
 import widgets/combobox { Option }
 import ../../src/posts { Details, ListedPost }
-import ../../src/rows { Department }
 import ./layout { Field }
 import ./prose
+import ./suggesting_field { SuggestingField }
 
 // The children are the form's buttons.
 pub view PostFields(edit post: Draft<Details>, others: List<ListedPost>, children: view()) {
+  live departments = Set.of(others.map(other => other.department)).keys().sorted()
+
   <div class="card stack">
     <Field label="Title" value={edit @post.title} required/>
-    <DepartmentField department={edit @post.department} others={others}/>
+    <SuggestingField
+      label="Department"
+      text={@post.department.text()}
+      form-part={edit @post.department}
+      on.enter={editing.enter(edit @post.department, value)}
+      choices={@departments}
+    />
     <div>
       <label>"Text" <textarea value={edit @post.text} required></textarea></label>
       <small class="muted">
@@ -38,27 +46,6 @@ pub view PostFields(edit post: Draft<Details>, others: List<ListedPost>, childre
     <PrerequisitesField ids={edit @post.timing.prerequisites} others={others}/>
     <div class="row">children()</div>
   </aside>
-}
-
-// Suggests the departments that have already posted, so that each is spelled in one way.
-view DepartmentField(edit department: Draft<Department>, others: List<ListedPost>) {
-  live known = Set.of(others.map(post => post.department)).keys().sorted()
-
-  <div>
-    <label>
-      "Department"
-      <combobox.Combobox
-        text={@department.text()}
-        options={@known.filter(name => text_search.contains(name, @department.text()))}
-        no_options=""
-        form-part={edit @department}
-        on.input={editing.enter(edit @department, value)}
-        on.pick={editing.enter(edit @department, value)}
-      >
-        view row(name) { {name} }
-      </combobox.Combobox>
-    </label>
-  </div>
 }
 
 view PrerequisitesField(edit ids: Draft<List<Text>>, others: List<ListedPost>) {

@@ -1,0 +1,66 @@
+// What a coordinator sees on their screens.
+import test_tabs { BrowserTab, css }
+import server/scenarios { wait }
+import ./account { signed_in }
+import ./hires { hired }
+import ./main { play }
+import ./posts { posted }
+import ./reading { read_through }
+import ./workdays { march }
+
+with scenarios, test_tabs
+
+// It ends on Tuesday. Hal has kept up, but Handbook is too long for him. Ivy read only Welcome of
+// Monday's three posts. Jo starts next week, and Kit's onboarding is finished.
+pub fn set_up_company() {
+  admin = signed_in("admin")
+  (welcome, laptop) = (posted(admin, "Welcome", 10, due: 1), posted(admin, "Laptop", 15, due: 1))
+  _ = posted(admin, "Payroll", 12, due: 2)
+  _ = posted(admin, "Quiz", 5, due: 4, needs: [posted(admin, "Handbook", 35, due: 3)])
+
+  admin.send(Server.hires.set_finished(hired("kit").1, true))
+  _ = hired("jo", limit: 45, start: march(8))
+  ((ivy, _), (hal, _)) = (hired("ivy", limit: 40), hired("hal"))
+  for id in [copy welcome, laptop] { read_through(hal, id) }
+  read_through(ivy, welcome)
+  wait(24h)
+}
+
+pub fn column(tab: BrowserTab, number: Int) -> List<Text> {
+  tab.texts(css("tbody td:nth-child({number})"))
+}
+
+test "the table has each hire's figures, with those who need help first" {
+  play(() => {
+    set_up_company()
+    tab = signed_in("admin").open_tab("/")
+    expect tab.texts(css(".name")) == ["hal", "ivy", "jo", "kit"]
+    expect column(tab, 2) == ["Mar 1, 2027", "Mar 1, 2027", "Mar 8, 2027", "Mar 1, 2027"]
+    expect column(tab, 3) == ["30 min", "40 min", "45 min", "30 min"]
+    expect column(tab, 4) == ["2 of 5", "1 of 5", "0 of 5", "0 of 0"]
+    expect column(tab, 5) == ["–", "27 min", "–", "–"]
+    expect column(tab, 6) == ["2 can't fit", "1 late", "On track", "Finished"]
+    expect tab.texts(css(".stats dd")) == ["3", "1", "1", "1"]
+  })
+}
+
+test "a coordinator adds a hire, and is told of each slip" {
+  play(() => {
+    tab = signed_in("admin").open_tab("/")
+    expect tab.has_text(css("main"), "There are no hires yet.")
+    tab.click("Add a hire")
+    tab.type("Name", "Hal")
+    tab.type("Email", "admin@example.com")
+    tab.type(css("dialog [type=date]"), "2072-03-08")
+    tab.type("Time zone", "new york")
+    tab.click(css("[role=option]", text: "America/New_York"))
+    tab.click("Add and invite")
+    expect tab.is_visible("That name or email address already has an account.")
+    tab.type("Email", "hal@example.com")
+    tab.click("Add and invite")
+    expect tab.is_visible("Choose a start date within a year of today.")
+    tab.type(css("dialog [type=date]"), "2027-03-08")
+    tab.click("Add and invite")
+    expect column(tab, 2) == ["Mar 8, 2027"] and column(tab, 3) == ["30 min"]
+  })
+}
