@@ -68,6 +68,10 @@ pub fn hire(db: State, _: Staff, id: Str) -> Hire {
   db.hires.get(id) else fail calls.not_found("There's no such hire.")
 }
 
+pub fn hire_progress(db: State, staff: Staff, id: Str, now: Moment) -> Progress {
+  progress_of(db, id, hire(db, staff, id), posts_in_order(db), now)
+}
+
 // ## Hires
 
 // This is none until a coordinator has given them a schedule.

@@ -4,7 +4,8 @@ import time { Date }
 import server/backend { Now, Staff }
 import ./access
 import ./account
-import ./lateness
+import ./agenda { Agenda }
+import ./lateness { Trouble }
 import ./plan { Progress }
 import ./state { State }
 
@@ -60,4 +61,15 @@ table standing(is_finished: Bool, has_unfit: Bool, has_late: Bool, has_read_all:
   _    | _    | true | _    => :late
   _    | _    | _    | true => :all_read
   _    | _    | _    | _    => :on_track
+}
+
+pub data Report { summary: Summary, troubles: List<Trouble>, agenda: Agenda }
+
+export query one(staff: Staff, db: State, now: Now, id: Text) -> Report {
+  progress = access.hire_progress(db, staff, id, now)
+  Report {
+    summary: Summary(db, id, progress),
+    troubles: lateness.troubles(progress),
+    agenda: Agenda(progress),
+  }
 }

@@ -34,7 +34,7 @@ test "the table has each hire's figures, with those who need help first" {
   play(() => {
     set_up_company()
     tab = signed_in("admin").open_tab("/")
-    expect tab.texts(css(".name")) == ["hal", "ivy", "jo", "kit"]
+    expect tab.texts(css(".row-link")) == ["hal", "ivy", "jo", "kit"]
     expect column(tab, 2) == ["Mar 1, 2027", "Mar 1, 2027", "Mar 8, 2027", "Mar 1, 2027"]
     expect column(tab, 3) == ["30 min", "40 min", "45 min", "30 min"]
     expect column(tab, 4) == ["2 of 5", "1 of 5", "0 of 5", "0 of 0"]
@@ -62,5 +62,63 @@ test "a coordinator adds a hire, and is told of each slip" {
     tab.type(css("dialog [type=date]"), "2027-03-08")
     tab.click("Add and invite")
     expect column(tab, 2) == ["Mar 8, 2027"] and column(tab, 3) == ["30 min"]
+  })
+}
+
+fn reasons(tab: BrowserTab) -> List<Text> { tab.texts(css(".trouble a, .why, .when > *")) }
+
+test "a hire who has fallen behind is shown with the post that it makes late" {
+  play(() => {
+    set_up_company()
+    tab = signed_in("admin").open_tab("/")
+    tab.click("ivy")
+    expect tab.texts(css(".stats dd")) == ["1 of 5", "27 min", "1", "Wed, Mar 3"]
+    expect reasons(tab) == [
+      "Laptop",
+      "They've fallen behind. It would be on time if they had kept up.",
+      "Due Mon, Mar 1",
+      "Planned for Tue, Mar 2",
+    ]
+    expect tab.texts(css(".load")) == ["10 of 40 min", "27 of 40 min", "40 of 40 min"]
+    expect tab.count(css(".day a")) == 0
+  })
+}
+
+test "posts that can't fit are reported until the limit is raised" {
+  play(() => {
+    set_up_company()
+    tab = signed_in("admin").open_tab("/")
+    tab.click("hal")
+    expect reasons(tab) == [
+      "Handbook",
+      "It takes 35 min, and their daily limit is 30.",
+      "Due Wed, Mar 3",
+      "Can't fit",
+      "Quiz",
+      "It has to follow “Handbook”, which is longer than their daily limit.",
+      "Due Thu, Mar 4",
+      "Can't fit",
+    ]
+
+    tab.click("Change schedule")
+    tab.type("Daily limit in minutes", "36")
+    tab.click("Save and plan again")
+    expect reasons(tab).is_empty() and tab.is_visible("From Monday, Mar 1 · 36 min a day · UTC")
+    expect tab.texts(css(".load"))
+      == ["25 of 30 min", "12 of 36 min", "35 of 36 min", "5 of 36 min"]
+  })
+}
+
+test "a hire who is finished and then resumed isn't behind for the days between" {
+  play(() => {
+    set_up_company()
+    tab = signed_in("admin").open_tab("/")
+    tab.click("ivy")
+    tab.click("Finish onboarding")
+    tab.click("Finish it")
+    expect tab.texts(css(".stats dd")) == ["1 of 1", "0 min", "0", "Mon, Mar 1"]
+    wait(1s)
+    tab.click("Resume onboarding")
+    expect tab.texts(css(".stats dd")) == ["1 of 5", "0 min", "1", "Wed, Mar 3"]
   })
 }

@@ -6,6 +6,7 @@ import site
 import ../../src/account
 import ./layout { Doorway, Shell }
 import ./account_screen
+import ./hire_screen
 import ./hires_screen
 import ./people_screen
 import ./plan_screen

@@ -3,9 +3,9 @@ import editing { Draft }
 import locale
 import widgets/dialog
 import widgets/toasts
-import ../../src/hires { NewHire }
+import ../../src/hires { NewHire, Profile }
 import ../../src/rows { Schedule }
-import ./layout { Field }
+import ./layout { Field, FormButtons }
 import ./suggesting_field { SuggestingField }
 
 pub view AddHireDialog(on.close) {
@@ -25,10 +25,26 @@ pub view AddHireDialog(on.close) {
       <Field label="Name" value={edit @draft.name} required autocomplete="off"/>
       <Field label="Email" type="email" value={edit @draft.email} required autocomplete="off"/>
       <ScheduleFields schedule={edit @draft.schedule}/>
-      <footer>
-        <button type="button" on.click={on.close()}>"Cancel"</button>
-        <button class="primary">"Add and invite"</button>
-      </footer>
+      <FormButtons accept="Add and invite" on.cancel={on.close()}/>
+    </form>
+  </dialog.Dialog>
+}
+
+pub view RescheduleDialog(hire: Profile, on.close) {
+  var draft = Draft.of(hire.schedule)
+
+  <dialog.Dialog aria-label="{hire.name}'s schedule" on.close={on.close()}>
+    <form
+      edits={edit @draft}
+      key={hire.id}
+      on.submit={
+        await Server.hires.reschedule(hire.id, form)
+        on.close()
+      }
+    >
+      <h2>"{hire.name}'s schedule"</h2>
+      <ScheduleFields schedule={edit @draft}/>
+      <FormButtons accept="Save and plan again" on.cancel={on.close()}/>
     </form>
   </dialog.Dialog>
 }

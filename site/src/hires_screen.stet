@@ -54,7 +54,7 @@ view HiresTable(everyone: List<Summary>) {
       match field {
         "name" => <span class="facts">
           <Avatar name={hire.name}/>
-          <span class="name">{hire.name}</span>
+          <a class="row-link" href="/hires/{hire.id}">{hire.name}</a>
         </span>
         "start" => "{locale.date(hire.start)}"
         "daily_limit" => "{hire.daily_limit} min"

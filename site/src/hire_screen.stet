@@ -1,0 +1,91 @@
+// One hire's plan, as a coordinator sees it, with what will be late and why.
+import icons { Icon }
+import widgets/dialog
+import ../../src/hires { Profile }
+import ../../src/reports { Report }
+import ./calendar { Calendar }
+import ./hire_forms { RescheduleDialog }
+import ./layout { Shell }
+import ./trouble_row { TroubleRow }
+import ./wording
+
+view HireScreen(id: Text) at "/hires/{id}" in Shell {
+  live hire = await Server.hires.profile(id)
+  live report = await Server.reports.one(id)
+
+  <title>{@hire.name}</title>
+  <Heading hire={@hire}/>
+  <Figures report={@report}/>
+  if not @report.troubles.is_empty() {
+    <section>
+      <h2>"What won't be on time, and why"</h2>
+      <ul class="list">
+        for trouble in @report.troubles {
+          <TroubleRow trouble={trouble}>
+            <a href="/posts/{trouble.post_id}">{trouble.title}</a>
+          </TroubleRow>
+        }
+      </ul>
+    </section>
+  }
+  <section>
+    <h2>"Day by day"</h2>
+    if @report.agenda.days.is_empty() {
+      <p class="empty">"Nothing has been read, and nothing is planned."</p>
+    }
+    <Calendar agenda={@report.agenda}/>
+  </section>
+}
+
+view Heading(hire: Profile) {
+  live schedule = hire.schedule
+  var is_editing = false
+
+  fn finish() {
+    is_sure = await dialog.confirm(
+      "Finish {hire.name}'s onboarding?",
+      detail: "They'll get no more reading, and can still open what they've read.",
+      accept: "Finish it",
+    )
+    if is_sure { await Server.hires.set_finished(hire.id, true) }
+  }
+
+  <header>
+    <hgroup>
+      <h1>{hire.name}</h1>
+      <p>
+        if hire.is_finished { "Finished · " }
+        "From {wording.long_date(@schedule.start)} · {@schedule.daily_limit} min a day · {@schedule.zone}"
+      </p>
+    </hgroup>
+    if hire.is_finished {
+      <button on.click={await Server.hires.set_finished(hire.id, false)}>
+        "Resume onboarding"
+      </button>
+    } else {
+      <button on.click={await finish()}>
+        <Icon name={icons.graduation_cap}/>"Finish onboarding"
+      </button>
+    }
+    <button class="primary" on.click={@is_editing = true}>
+      <Icon name={icons.calendar_cog}/>"Change schedule"
+    </button>
+  </header>
+  if @is_editing {
+    <RescheduleDialog hire={hire} on.close={@is_editing = false}/>
+  }
+}
+
+view Figures(report: Report) {
+  live summary = report.summary
+
+  <dl class="stats">
+    <div><dt>"Posts read"</dt><dd>"{@summary.read_count} of {@summary.post_count}"</dd></div>
+    <div><dt>"Behind by"</dt><dd>"{@summary.minutes_behind} min"</dd></div>
+    <div><dt>"Late or can't fit"</dt><dd>"{report.troubles.size}"</dd></div>
+    <div>
+      <dt>"Last day with reading"</dt>
+      <dd>{report.agenda.days.last().map(day => wording.short_date(day.date)) else "–"}</dd>
+    </div>
+  </dl>
+}

@@ -1,0 +1,34 @@
+// Says when a post will be read, and why that isn't in time.
+import ../../src/lateness { Trouble }
+import ./wording { short_date }
+
+// The children say what the row is about, which is a post or a hire.
+pub view TroubleRow(trouble: Trouble, children: view()) {
+  <li class="trouble">
+    <div class="two-lines">
+      <strong>children()</strong>
+      <span class="why">{explain(trouble)}</span>
+    </div>
+    <span class="when facts">
+      <small class="muted">"Due {short_date(trouble.due)}"</small>
+      match trouble.planned {
+        some(date) => <span class="badge warning">"Planned for {short_date(date)}"</span>
+        none => <span class="badge danger">"Can't fit"</span>
+      }
+    </span>
+  </li>
+}
+
+fn explain(trouble: Trouble) -> Text {
+  match trouble.cause {
+    :too_long(limit) => "It takes {trouble.minutes} min, and their daily limit is {limit}."
+    :needs_too_long(title) => "It has to follow “{title}”, which is longer than their daily limit."
+    :posted_late(date) => "It was posted or retimed on {short_date(date)}, after it was due."
+    :scheduled_late(date) => "Their plan only began on {short_date(date)}, after this was due."
+    :fell_behind => "They've fallen behind. It would be on time if they had kept up."
+    :waits_for(title) => "It has to follow “{title}”, which only finds room after this is due."
+    :crowded(0) => "Other posts fill every day on which it could be read in time."
+    :crowded(free) =>
+      "It takes {trouble.minutes} min, and no day that's early enough has over {free} free."
+  }
+}
