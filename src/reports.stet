@@ -4,6 +4,7 @@ import time { Date }
 import server/backend { Now, Staff }
 import ./access
 import ./account
+import ./advice { Advice }
 import ./agenda { Agenda }
 import ./lateness { Trouble }
 import ./plan { Progress }
@@ -63,13 +64,14 @@ table standing(is_finished: Bool, has_unfit: Bool, has_late: Bool, has_read_all:
   _    | _    | _    | _    => :on_track
 }
 
-pub data Report { summary: Summary, troubles: List<Trouble>, agenda: Agenda }
+pub data Report { summary: Summary, troubles: List<Trouble>, advice: Advice?, agenda: Agenda }
 
 export query one(staff: Staff, db: State, now: Now, id: Text) -> Report {
   progress = access.hire_progress(db, staff, id, now)
   Report {
     summary: Summary(db, id, progress),
     troubles: lateness.troubles(progress),
+    advice: advice.better_limit(progress),
     agenda: Agenda(progress),
   }
 }

@@ -122,3 +122,17 @@ test "a hire who is finished and then resumed isn't behind for the days between"
     expect tab.texts(css(".stats dd")) == ["1 of 5", "0 min", "1", "Wed, Mar 3"]
   })
 }
+
+test "a coordinator takes the suggested limit with one click" {
+  play(() => {
+    set_up_company()
+    tab = signed_in("admin").open_tab("/")
+    tab.click("hal")
+    expect tab.is_visible("At 35 min a day, every post would be on time.")
+    _ = posted(signed_in("admin"), "Afterthought", 5, due: 1)
+    wait(5s)
+    expect tab.is_visible("At 35 min a day, every post would have a day, and 1 would be late.")
+    tab.click("Raise the limit to 35 min")
+    expect tab.texts(css(".trouble a")) == ["Afterthought"] and tab.count(css(".suggestion")) == 0
+  })
+}

@@ -1,8 +1,11 @@
 // One hire's plan, as a coordinator sees it, with what will be late and why.
+import calls { Edit }
 import icons { Icon }
 import widgets/dialog
+import ../../src/advice { Advice }
 import ../../src/hires { Profile }
 import ../../src/reports { Report }
+import ../../src/rows { Schedule }
 import ./calendar { Calendar }
 import ./hire_forms { RescheduleDialog }
 import ./layout { Shell }
@@ -19,6 +22,7 @@ view HireScreen(id: Text) at "/hires/{id}" in Shell {
   if not @report.troubles.is_empty() {
     <section>
       <h2>"What won't be on time, and why"</h2>
+      if @report.advice is some(advice) { <Suggestion hire={@hire} advice={advice}/> }
       <ul class="list">
         for trouble in @report.troubles {
           <TroubleRow trouble={trouble}>
@@ -88,4 +92,23 @@ view Figures(report: Report) {
       <dd>{report.agenda.days.last().map(day => wording.short_date(day.date)) else "–"}</dd>
     </div>
   </dl>
+}
+
+view Suggestion(hire: Profile, advice: Advice) {
+  live raised = Schedule { ..hire.schedule, daily_limit: advice.daily_limit }
+
+  <div class="suggestion">
+    <Icon name={icons.lightbulb}/>
+    <p>
+      "At {advice.daily_limit} min a day, "
+      if advice.late_count == 0 {
+        "every post would be on time."
+      } else {
+        "every post would have a day, and {advice.late_count} would be late."
+      }
+    </p>
+    <button on.click={_ = await Server.hires.reschedule(hire.id, Edit.of(hire.schedule, @raised))}>
+      "Raise the limit to {advice.daily_limit} min"
+    </button>
+  </div>
 }
