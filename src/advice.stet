@@ -8,21 +8,22 @@ pub data Advice { daily_limit: Minutes, unfit_count: Int, late_count: Int }
 
 // The lowest round limit that does as well as any, or none if no higher limit would help. It stops
 // at twice the present one unless a post is longer still, since the point is to keep days short.
-pub fn better_limit(progress: Progress) -> Advice? {
-  present = outcome(progress, progress.hire.schedule.daily_limit)
+pub fn better_limit(take progress: Progress) -> Advice? {
+  limit = progress.hire.schedule.daily_limit
+  present = outcome(edit progress, limit)
   if present.unfit_count + present.late_count == 0 { return none }
 
   longest = progress.unread_ids().map(id => Int(progress.post(id).timing.minutes)).max() else 0
   var best = present
-  for fives in present.daily_limit / 5 + 1..=max(present.daily_limit * 2, longest).ceil_div(5) {
-    tried = outcome(progress, Minutes.of(fives * 5) else break)
+  for fives in limit / 5 + 1..=max(limit * 2, longest).ceil_div(5) {
+    tried = outcome(edit progress, Minutes.of(fives * 5) else break)
     if (tried.unfit_count, tried.late_count) < (best.unfit_count, best.late_count) { best = tried }
   }
 
   if best == present { none } else { best }
 }
 
-fn outcome(take progress: Progress, daily_limit: Minutes) -> Advice {
+fn outcome(edit progress: Progress, daily_limit: Minutes) -> Advice {
   progress.hire.schedule.daily_limit = daily_limit
   in_trouble = lateness.in_trouble(progress)
   unfit_count = in_trouble.count(slot => slot.day is none)
