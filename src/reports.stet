@@ -8,6 +8,7 @@ import ./advice { Advice }
 import ./agenda { Agenda }
 import ./lateness { Trouble }
 import ./plan { Progress }
+import ./rows { Post }
 import ./state { State }
 
 // These are in order of how much they need a coordinator.
@@ -74,4 +75,44 @@ export query one(staff: Staff, db: State, now: Now, id: Text) -> Report {
     advice: advice.better_limit(progress),
     agenda: Agenda(progress),
   }
+}
+
+pub data LateHire { key id: Text, name: Text, trouble: Trouble }
+
+pub data LatePost {
+  key id: Text,
+  title: Text,
+  department: Text,
+  author: Text,
+  minutes: Int,
+  due_day: Int,
+  hires: List<LateHire> = [],
+}
+
+// The posts that can't fit for someone come first, and then those that are late for the most hires.
+export query late_posts(staff: Staff, db: State, now: Now) -> List<LatePost> {
+  var by_post = Map<Text, LatePost>()
+  for id, progress in access.all_progress(db, staff, now) {
+    for trouble in lateness.troubles(progress) {
+      edit listed = by_post.get_or_insert(trouble.post_id, LatePost(db, progress, trouble.post_id))
+      listed.hires.push(LateHire { id, name: account.name_of(db, id), trouble })
+    }
+  }
+
+  by_post.values().sorted_by(post => {
+    fits_everyone = post.hires.all(hire => hire.trouble.planned is not none)
+    (fits_everyone, -post.hires.size, post.due_day)
+  })
+}
+
+fn LatePost.new(db: State, progress: Progress, id: Str) -> LatePost {
+  Post { title, department, author_id, timing, .. } = progress.post(id)
+  author = account.name_of(db, author_id)
+  LatePost { id, title, department, author, minutes: timing.minutes, due_day: timing.due_day }
+}
+
+// Every screen shows this, so that a coordinator needn't go looking.
+export query late_post_count(staff: Staff, db: State, now: Now) -> Int {
+  slots = access.all_progress(db, staff, now).values().flat_map(lateness.in_trouble)
+  Set.of(slots.map(slot => copy slot.item.id)).size
 }

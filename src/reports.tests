@@ -136,3 +136,20 @@ test "a coordinator takes the suggested limit with one click" {
     expect tab.texts(css(".trouble a")) == ["Afterthought"] and tab.count(css(".suggestion")) == 0
   })
 }
+
+test "each late post is listed once, with the hires that it's late for" {
+  play(() => {
+    empty = signed_in("admin").open_tab("/late")
+    expect empty.is_visible("Every unread post fits, and is planned in time.")
+    empty.close()
+
+    set_up_company()
+    _ = hired("lu", limit: 34, start: march(2))
+    tab = signed_in("admin").open_tab("/late")
+    expect tab.texts(css("article a"))
+      == ["Handbook", "hal", "lu", "Quiz", "hal", "lu", "Laptop", "ivy"]
+    expect tab.is_visible("Coordinator · 35 min · due on day 3")
+    expect tab.texts(css(".why"))[1] == "It takes 35 min, and their daily limit is 34."
+    expect tab.texts(css("nav .badge")) == ["3"]
+  })
+}

@@ -8,6 +8,7 @@ import ./layout { Doorway, Shell }
 import ./account_screen
 import ./hire_screen
 import ./hires_screen
+import ./late_screen
 import ./people_screen
 import ./plan_screen
 import ./post_editor

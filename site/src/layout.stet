@@ -6,6 +6,7 @@ import router
 import widgets/dialog
 import widgets/toasts
 import ../../src/account
+import ../../src/reports
 import ./sign_in { SignInAgain }
 
 // Goes around every screen.
@@ -43,6 +44,7 @@ pub view Shell(children: view()) in Layout {
       <nav>
         if @me.role is :coordinator {
           <NavLink to="hires"><Icon name={icons.sprout}/>"Hires"</NavLink>
+          <LateLink/>
         }
         if @me.role is :hire {
           <NavLink to="today"><Icon name={icons.sun}/>"Today"</NavLink>
@@ -79,6 +81,16 @@ view NavLink(to: Str, children: view()) {
   <a href="/{to}" aria-current={if router.segments().first() == to { "page" }}>
     children()
   </a>
+}
+
+view LateLink() {
+  live count = Server.reports.late_post_count()
+
+  <NavLink to="late">
+    <Icon name={icons.clock_alert}/>
+    "Late posts"
+    if @count is some(late) and late > 0 { <span class="badge warning">"{late}"</span> }
+  </NavLink>
 }
 
 // An input and its label. If what's typed is refused, Stet puts the reason after the label, inside
