@@ -10,7 +10,7 @@
 ## Rules that always hold
 Who may see and do what:
 - A **hire** sees their own list, plan and finished reading, and nothing about another hire.
-- An **author** sees every post, writes posts, and changes only their own. They see counts of hires, and never which hire has read what.
+- An **author** sees every post, writes posts, and changes only their own. They see how many hires have read a post or will be late with it, but not their names.
 - A **coordinator** does what an author does, to anyone's post. Only a coordinator invites people, gives roles, sets a start date or a daily limit, and sees each hire's plan.
 - A visitor sees only the sign-in form.
 

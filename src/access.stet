@@ -52,6 +52,14 @@ pub fn text_for_author(db: State, user: User, id: Str) -> PostText {
   stored.read(private_rows.read_as(stored.owner)) else panic("it's read as its owner")
 }
 
+// The progress of each hire who isn't finished. Show an author only counts that are made from it.
+pub fn current_progress(db: State, user: User, now: Moment) -> List<Progress> {
+  check_is_author(user)
+  posts = posts_in_order(db)
+  current = db.hires.all().to_list().filter(((_, saved)) => not saved.is_finished)
+  current.map(((id, saved)) => progress_of(db, id, saved, posts, now))
+}
+
 // ## Coordinators
 // Only a coordinator's request has a Staff to pass to these.
 

@@ -138,7 +138,7 @@ fn tidied(take details: Details) -> Details {
 }
 
 // Refuses prerequisites that would keep the post `id` locked for ever.
-fn check_prerequisites(posts: Map<Text, Post>, id: Str, timing: Timing) {
+pub fn check_prerequisites(posts: Map<Text, Post>, id: Str, timing: Timing) {
   for needed_id in timing.prerequisites {
     if needed_id == id { fail calls.invalid("A post can't be its own prerequisite.") }
     needed =

@@ -6,6 +6,7 @@ import ./account_mail
 import ./hires
 import ./people
 import ./posts
+import ./reach
 import ./reading
 import ./reports
 import ./reset
@@ -24,6 +25,7 @@ pub fn add(edit router: backend.Router) {
   hires.add_routes(edit router)
   people.add_routes(edit router)
   posts.add_routes(edit router)
+  reach.add_routes(edit router)
   reading.add_routes(edit router)
   reports.add_routes(edit router)
   reset.add_routes(edit router)

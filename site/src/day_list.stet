@@ -1,6 +1,5 @@
 // One day's posts, as a hire sees them.
 import icons { Icon }
-import locale
 import time { Date }
 import ../../src/agenda { Day, Entry }
 import ./post_parts { DepartmentBadge }
@@ -52,5 +51,5 @@ fn note(entry: Entry, today: Date) -> Text {
   if entry.is_read { return "read" }
   due = wording.due(entry.due, today)
   if entry.waits_for.is_empty() { return due }
-  "{due} · opens after {locale.list(entry.waits_for.map(title => "“{title}”"))}"
+  "{due} · opens after {wording.quoted(entry.waits_for)}"
 }

@@ -1,9 +1,9 @@
 // All of a hire's reading, where they can also go back to what they've read.
-import locale
 import ../../src/reading
 import ./calendar { Calendar }
 import ./layout { Shell }
 import ./today_screen { NoSchedule }
+import ./wording
 
 view PlanScreen() at "/plan" in Shell {
   live found = await Server.reading.my_agenda()
@@ -15,7 +15,7 @@ view PlanScreen() at "/plan" in Shell {
   </hgroup>
   if @found is some(agenda) {
     if not agenda.unplanned.is_empty() {
-      titles = locale.list(agenda.unplanned.map(entry => "“{entry.title}”"))
+      titles = wording.quoted(agenda.unplanned.map(entry => entry.title))
       <p class="alert">
         "Your daily limit leaves no day for {titles}. Your coordinator can see that."
       </p>

@@ -57,7 +57,7 @@ view EditPostScreen(id: Text) at "/posts/{id}/edit" in Shell {
       router.push("/posts/{id}")
     }
   >
-    <PostFields post={edit @draft} others={@listed.filter(post => post.id != id)}>
+    <PostFields post={edit @draft} others={@listed.filter(post => post.id != id)} id={id}>
       <button class="primary">"Save"</button>
       <button
         type="button"

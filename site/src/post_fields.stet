@@ -5,10 +5,16 @@ import widgets/combobox { Option }
 import ../../src/posts { Details, ListedPost }
 import ./layout { Field }
 import ./prose
+import ./reach_panels { ForecastPanel }
 import ./suggesting_field { SuggestingField }
 
-// The children are the form's buttons.
-pub view PostFields(edit post: Draft<Details>, others: List<ListedPost>, children: view()) {
+// `id` is none for a new post, and the children are the form's buttons.
+pub view PostFields(
+  edit post: Draft<Details>,
+  others: List<ListedPost>,
+  id: Text? = none,
+  children: view(),
+) {
   live departments = Set.of(others.map(other => other.department)).keys().sorted()
 
   <div class="card stack">
@@ -45,6 +51,7 @@ pub view PostFields(edit post: Draft<Details>, others: List<ListedPost>, childre
     </div>
     <PrerequisitesField ids={edit @post.timing.prerequisites} others={others}/>
     <div class="row">children()</div>
+    if @post.timing.value() is some(timing) { <ForecastPanel id={id} timing={timing}/> }
   </aside>
 }
 

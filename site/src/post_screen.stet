@@ -3,11 +3,14 @@ import calls
 import icons { Icon }
 import widgets/dialog
 import ../../src/posts { ShownPost }
+import ../../src/reach
 import ./layout { Shell }
 import ./post_parts { DepartmentBadge, Prose }
+import ./reach_panels { ReachPanel }
 
 view PostScreen(id: Text) at "/posts/{id}" in Shell {
   live post = await Server.posts.one(id)
+  live counts = await Server.reach.of_post(id)
   live details = @post.version.details
 
   <title>{@details.title}</title>
@@ -29,6 +32,7 @@ view PostScreen(id: Text) at "/posts/{id}" in Shell {
     </article>
     <aside class="stack">
       if @post.may_change { <Actions post={@post}/> }
+      <ReachPanel heading="Current hires" reach={@counts}/>
       <Related heading="Read first" links={@post.needs} empty="It has no prerequisites."/>
       <Related heading="Unlocks" links={@post.unlocks} empty="No other post waits for it."/>
     </aside>

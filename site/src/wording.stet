@@ -1,4 +1,4 @@
-// How dates are written on every screen.
+// How dates and titles are written on every screen.
 import locale
 import time { Date }
 
@@ -16,3 +16,5 @@ pub fn due(date: Date, today: Date) -> Text {
   if date == today { return "due today" }
   if date < today { "was due {short_date(date)}" } else { "due {short_date(date)}" }
 }
+
+pub fn quoted(titles: [Text]) -> Text { locale.list(titles.map(title => "“{title}”")) }

@@ -1,0 +1,75 @@
+// How a post fares with the current hires, in counts that an author may see.
+import server/backend { Now, User }
+import ./access
+import ./lateness
+import ./plan { Progress }
+import ./posts
+import ./prerequisites
+import ./rows { Post, Timing }
+import ./state { State }
+
+// Each hire is counted in just one of these.
+pub data Reach { have_read: Int = 0, on_time: Int = 0, late: Int = 0, unfit: Int = 0 }
+
+export query of_post(user: User, db: State, now: Now, id: Text) -> Reach {
+  var reach = Reach {}
+  for progress in access.current_progress(db, user, now) { reach.count(progress, id) }
+  reach
+}
+
+fn Reach.count(edit self, progress: Progress, id: Str) {
+  if progress.readings.has(id) { @have_read += 1 }
+  slot = progress.plan().first_where(it => it.item.id == id) else return
+  match slot.day {
+    none => @unfit += 1
+    some(day) if day > progress.post(id).timing.due_day => @late += 1
+    some(_) => @on_time += 1
+  }
+}
+
+// `pushed_late` has the titles of other posts that would no longer be on time for someone.
+pub data Forecast { reach: Reach, pushed_late: List<Text> }
+
+// This sorts after every saved id, as the new post's own will.
+const unsaved_id = "~"
+
+// What would happen if the post `id`, or a new one, were saved with this timing. It's none if the
+// post would be refused, or is withdrawn.
+export query forecast(user: User, db: State, now: Now, id: Text?, timing: Timing) -> Forecast? {
+  post_id: Text = id else unsaved_id
+  var all_posts = access.all_posts(db, user)
+  if id is not none and not db.is_live(post_id) { return none }
+  posts.check_prerequisites(all_posts, post_id, timing) catch _ { return none }
+
+  all_posts[post_id] = Post {
+    author_id: user.id,
+    title: "Draft",
+    department: "Draft",
+    timing,
+    timed_at: now,
+  }
+
+  compare(
+    access.current_progress(db, user, now),
+    prerequisites.in_reading_order(all_posts),
+    post_id,
+  )
+}
+
+fn compare(take hires: List<Progress>, changed: Map<Text, Post>, id: Str) -> Forecast {
+  var reach = Reach {}, pushed = Set<Text>()
+  for edit progress in hires {
+    before = troubled_ids(progress)
+    progress.posts = copy changed
+    reach.count(progress, id)
+    for other in troubled_ids(progress) {
+      if other != id and not before.has(other) { pushed.add(progress.post(other).title) }
+    }
+  }
+
+  Forecast { reach, pushed_late: pushed.keys() }
+}
+
+fn troubled_ids(progress: Progress) -> Set<Text> {
+  Set.of(lateness.in_trouble(progress).map(slot => copy slot.item.id))
+}

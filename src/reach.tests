@@ -1,0 +1,54 @@
+import test_tabs { css }
+import server/scenarios { wait }
+import ./account { signed_in }
+import ./hires { hired }
+import ./main { play }
+import ./people { invited }
+import ./posts { posted }
+import ./reports { set_up_company }
+
+with scenarios, test_tabs
+
+test "an author sees how each post fares with the hires who aren't finished" {
+  play(() => {
+    set_up_company()
+    tab = invited("ann", :author).0.open_tab("/")
+    tab.click("Laptop")
+    expect tab.texts(css(".reach p")) == ["Read by 1 hire", "On time for 1 hire", "Late for 1 hire"]
+    tab.click("Posts")
+    tab.click("Handbook")
+    expect tab.texts(css(".reach p")) == ["On time for 2 hires", "Can't fit for 1 hire"]
+  })
+}
+
+test "an author is told before posting whose post theirs would make late" {
+  play(() => {
+    set_up_company()
+    tab = invited("ann", :author).0.open_tab("/posts/new")
+    tab.type("Reading time in minutes", "20")
+    tab.type("Due on working day", "1")
+    wait(1s)
+
+    // Payroll no longer fits on Ivy's Tuesday, and then leaves no room for Handbook on Wednesday.
+    expect tab.texts(css(".reach p")) == [
+      "On time for 1 hire",
+      "Late for 2 hires",
+      "“Payroll” and “Handbook” would no longer be on time for someone.",
+    ]
+    tab.type("Due on working day", "5")
+    wait(1s)
+    expect tab.texts(css(".reach p")) == ["On time for 3 hires"]
+  })
+}
+
+test "a new post is forecast behind the older ones that are due on the same day" {
+  play(() => {
+    (admin, _) = (signed_in("admin"), hired("hal"))
+    id = posted(admin, "Welcome", 20)
+    timing = Timing { minutes: 25, due_day: 1, prerequisites: [] }
+    expect admin.send(Server.reach.forecast(none, timing))
+      == Forecast { reach: Reach { late: 1 }, pushed_late: [] }
+    expect admin.send(Server.reach.forecast(id, timing))?.reach == Reach { on_time: 1 }
+    expect admin.send(Server.reach.forecast(id, Timing { ..timing, prerequisites: [id] })) is none
+  })
+}
