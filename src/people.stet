@@ -3,6 +3,8 @@
 //
 // Nothing here sets a password or an address, since whoever can do that can sign in as anyone, and
 // read what's private to them. People choose their own passwords, by a link that's mailed to them.
+import calls
+import fields
 import server/backend { After, Staff, Tx }
 import server/members
 import server/password_reset
@@ -32,8 +34,11 @@ pub data Person {
   role: Role,
   is_invited: Bool,
   is_disabled: Bool,
+  needs_schedule: Bool,
   may_change: Bool,
 }
+
+pub Person is fields.Fields
 
 export query list(staff: Staff) -> List<Person> {
   database.members().list().items.map(member => Person {
@@ -43,6 +48,7 @@ export query list(staff: Staff) -> List<Person> {
     role: roles.with_rank(member.role),
     is_invited: member.invited,
     is_disabled: member.disabled,
+    needs_schedule: member.role == Role.hire.rank() and not database.state().hires.has(member.id),
     may_change: member.id != staff.id,
   })
 }
@@ -79,6 +85,25 @@ fn give_role(staff: Staff, edit db: State, edit tx: Tx, id: Str, role: Role) {
 // Someone who has left, or is no longer a hire, shouldn't be reported as ever further behind.
 fn stop_planning(edit db: State, id: Str) {
   _ = db.hires.update(id, hire => { hire.is_finished = true })
+}
+
+// Mails a new link. It takes no role, so a screen that's out of date can't bring back an old one.
+export mutation invite_again(_: Staff, id: Text) -> After<Reminder, ()> {
+  account_mail.check_can_send()
+  After(Reminder { id })
+}
+
+data Reminder { id: Text }
+
+Reminder is backend.Change {
+  fn save(self, staff: Staff, edit _db: State, edit tx: Tx) {
+    member = tx.members.get(@id) else fail calls.not_found("That invitation has been withdrawn.")
+    if not member.invited {
+      fail calls.invalid("They've already accepted their invitation.")
+    }
+
+    _ = password_reset.invite(edit tx, member.name, members.as_staff(staff), database)
+  }
 }
 
 // Removes someone who hasn't accepted, which ends their link and frees their address.

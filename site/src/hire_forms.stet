@@ -30,6 +30,26 @@ pub view AddHireDialog(on.close) {
   </dialog.Dialog>
 }
 
+// For someone who became a hire after they had an account.
+pub view EnrollDialog(id: Text, name: Text, on.close) {
+  var draft = Draft<Schedule>.blank().preset((edit schedule) => schedule.zone.set(own_zone()))
+
+  <dialog.Dialog aria-label="{name}'s schedule" on.close={on.close()}>
+    <form
+      edits={edit @draft}
+      key={id}
+      on.submit={
+        await Server.hires.enroll(id, form)
+        on.close()
+      }
+    >
+      <h2>"{name}'s schedule"</h2>
+      <ScheduleFields schedule={edit @draft}/>
+      <FormButtons accept="Make their plan" on.cancel={on.close()}/>
+    </form>
+  </dialog.Dialog>
+}
+
 pub view RescheduleDialog(hire: Profile, on.close) {
   var draft = Draft.of(hire.schedule)
 

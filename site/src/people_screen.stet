@@ -1,72 +1,117 @@
-// The coordinators' list of accounts.
+// The coordinators' table of accounts.
+import avatar { Avatar }
+import icons { Icon }
+import extra/data_table { DataTable }
+import widgets/dialog
+import widgets/menus { Menu, MenuItem }
+import widgets/toasts
 import ../../src/people { Person }
 import ../../src/roles { Role }
-import ./layout { Field, Shell }
+import ./hire_forms { EnrollDialog }
+import ./layout { Field, FormButtons, Shell }
 
 view PeopleScreen() at "/people" in Shell {
   live everyone = await Server.people.list()
+  live columns = [
+    data_table.column("name", "Name"),
+    data_table.column("email", "Email"),
+    data_table.column("role", "Role", filter: true),
+    data_table.column("status", "Status", has_data: false),
+    data_table.actions_column("Actions"),
+  ]
+  live table = data_table.table(@everyone, person => person.id, @columns, default_sort: "name")
+  var is_inviting = false
+  var enrolling: Person? = none
 
   <title>"People"</title>
-  <h1>"People"</h1>
-  <ul class="list">
-    for person in @everyone { <PersonRow person={person}/> }
-  </ul>
-  <h2>"Invite someone"</h2>
-  <form
-    class="card"
-    on.submit={
-      await Server.people.invite(form)
-      form.reset()
+  <header>
+    <hgroup>
+      <h1>"People"</h1>
+      <p>"Hires read, authors write, and coordinators set the pace."</p>
+    </hgroup>
+    <button class="primary" on.click={@is_inviting = true}>
+      <Icon name={icons.mail}/>"Invite a colleague"
+    </button>
+  </header>
+  <DataTable table={@table} label="Accounts">
+    view cell(person, field) {
+      match field {
+        "name" => <span class="facts">
+          <Avatar name={person.name}/><strong>{person.name}</strong>
+        </span>
+        "status" => <Status person={person} on.enroll={@enrolling = person}/>
+        "actions" => if person.may_change { <PersonMenu person={person}/> }
+        else => "{@table.cell_text(person, field)}"
+      }
     }
-  >
-    <Field label="Their name" name="name" required autocomplete="off"/>
-    <Field label="Their email" name="email" type="email" required autocomplete="off"/>
-    <label>
-      "Their role"
-      <select name="role">
-        for role in Role.all key role {
-          <option value={role}>{role.name}</option>
-        }
-      </select>
-    </label>
-    <p class="muted">"A coordinator can demote or disable any other, including you."</p>
-    <button class="primary">"Invite"</button>
-  </form>
+  </DataTable>
+  if @is_inviting { <InviteDialog on.close={@is_inviting = false}/> }
+  if @enrolling is some(person) {
+    <EnrollDialog id={person.id} name={person.name} on.close={@enrolling = none}/>
+  }
 }
 
-view PersonRow(person: Person) {
-  <li tabindex="-1">
-    <div>
-      "{person.name} ({person.email})"
-      <small>
-        {person.role.name}
-        if person.is_invited { ", invited" }
-      </small>
-    </div>
-    if person.may_change {
-      for role in Role.all.filter(it => it != person.role) key role {
-        <button
-          aria-label="Make {person.email} {role.name}"
-          on.click={await Server.people.set_role(person.id, role)}
-        >
-          "Make {role.name}"
-        </button>
-      }
-      verb = if person.is_disabled { "Enable" } else { "Disable" }
-      <button
-        aria-label="{verb} {person.email}"
-        on.click={await Server.people.set_disabled(person.id, not person.is_disabled)}
-      >
-        {verb}
-      </button>
-      if person.is_invited {
-        <button
-          aria-label="Delete {person.email}"
-          on.click={await Server.people.withdraw(person.id)}
-        >
-          "Delete"
-        </button>
-      }
+view Status(person: Person, on.enroll) {
+  if person.is_disabled {
+    <span class="status">"Disabled"</span>
+  } else if person.needs_schedule {
+    <button class="small" on.click={on.enroll()}>"Set a start date"</button>
+  } else if person.is_invited {
+    <span class="status warning">"Invited"</span>
+  } else {
+    <span class="status success">"Active"</span>
+  }
+}
+
+view PersonMenu(person: Person) {
+  fn invite_again() {
+    await Server.people.invite_again(person.id)
+    toasts.show("A new invitation is on its way.", kind: :success)
+  }
+
+  <Menu class="ghost icon" aria-label="Change {person.email}">
+    view label() { <Icon name={icons.ellipsis}/> }
+    for role in Role.all.filter(it => it != person.role) key role {
+      <MenuItem on.click={await Server.people.set_role(person.id, role)}>
+        "Make {role.name}"
+      </MenuItem>
     }
-  </li>
+    if person.is_invited and not person.is_disabled {
+      <MenuItem on.click={await invite_again()}>"Send the invitation again"</MenuItem>
+      <MenuItem on.click={await Server.people.withdraw(person.id)}>
+        "Withdraw the invitation"
+      </MenuItem>
+    } else {
+      <MenuItem on.click={await Server.people.set_disabled(person.id, not person.is_disabled)}>
+        if person.is_disabled { "Enable" } else { "Disable" }
+      </MenuItem>
+    }
+  </Menu>
+}
+
+view InviteDialog(on.close) {
+  <dialog.Dialog aria-label="New colleague" on.close={on.close()}>
+    <form
+      on.submit={
+        await Server.people.invite(form)
+        toasts.show("Their invitation is on its way.", kind: :success)
+        on.close()
+      }
+    >
+      <h2>"New colleague"</h2>
+      <Field label="Their name" name="name" required autocomplete="off"/>
+      <Field label="Their email" name="email" type="email" required autocomplete="off"/>
+      <label>
+        "Their role"
+        <select name="role">
+          <option value={Role.author}>"Author"</option>
+          <option value={Role.coordinator}>"Coordinator"</option>
+        </select>
+      </label>
+      <small class="muted">
+        "A coordinator can demote or disable any other, including you. To invite a hire, go to Hires."
+      </small>
+      <FormButtons accept="Invite" on.cancel={on.close()}/>
+    </form>
+  </dialog.Dialog>
 }
