@@ -1,3 +1,3 @@
 .suggestion { display: flex; flex-wrap: wrap; align-items: center; gap: 0.6rem; padding: 0.6rem 0.9rem; border-radius: var(--radius); background: var(--selected) }
-.suggestion p { flex: 1 1 14rem; max-width: none }
+.suggestion p { flex: 1 1 14rem; max-width: none; margin: 0 }
 .suggestion button { background: var(--card); box-shadow: 0 0 0 1px var(--border) }

@@ -10,7 +10,7 @@ import ../../src/reports
 import ./sign_in { SignInAgain }
 
 // Goes around every screen.
-view Layout(children: view()) {
+pub view Layout(children: view()) {
   <title>"First Weeks"</title>
   if Server.session_ended { <SignInAgain/> }
 
@@ -22,7 +22,9 @@ view Layout(children: view()) {
 }
 
 // Goes around the screens that a visitor can reach.
-pub view Doorway(children: view()) in Layout {
+pub view Doorway(children: view()) in Layout { <Centered>children()</Centered> }
+
+pub view Centered(children: view()) {
   <main class="flow narrow doorway">
     <hgroup>
       <Brand/>

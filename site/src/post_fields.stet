@@ -67,7 +67,7 @@ view PrerequisitesField(edit ids: Draft<List<Text>>, others: List<ListedPost>) {
     <label for="prerequisites">"Must be read first"</label>
     <combobox.MultiSelect
       id="prerequisites"
-      placeholder="Find a post"
+      placeholder={if @chosen.is_empty() { "Find a post" }}
       chosen={@chosen}
       options={@offered.map(option_for)}
       on.search={@search = value}
