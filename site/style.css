@@ -26,12 +26,13 @@ a.row-link { font-weight: 600 }
 .related > * { margin: 0 }
 .paper { display: grid; gap: 1.5rem; padding: clamp(1.25rem, 4vw, 2.75rem) }
 .paper h1 { margin-bottom: 0.6rem; font-size: clamp(1.5rem, 4vw, 2rem); overflow-wrap: anywhere }
+.refusal { width: 100%; max-width: 30rem; margin: 12vh auto }
 
 /* Signing in */
 .doorway { max-width: 28rem; padding-top: 12vh }
 .doorway > hgroup { margin-bottom: 1rem; text-align: center }
-.doorway h1 { font-size: 1.4rem }
-.doorway .brand { display: inline-flex; align-items: center; justify-content: center; gap: 0.5rem; font-size: 2rem; color: inherit; text-decoration: none }
+.doorway h1, .refusal h1 { font-size: 1.4rem }
+.doorway .brand { display: inline-flex; align-items: center; justify-content: center; gap: 0.5rem; font-size: 2rem; font-weight: 700; color: var(--primary-text); text-decoration: none }
 .sign-in { width: 100%; max-width: 24rem; margin-inline: auto }
 .signed-out { visibility: hidden }
 .sign-in-again { width: 26rem; border: 0; background: none; box-shadow: none }
