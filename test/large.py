@@ -1,0 +1,78 @@
+#!/usr/bin/env python3
+"""Fills the built server as a large company would, and checks that the reports still come."""
+import datetime
+import json
+import os
+import subprocess
+import time
+import urllib.error
+import urllib.request
+
+POSTS, HIRES = 200, 200
+URL = os.environ["URL"].rstrip("/")
+cookie = ""
+
+
+def call(export, **arguments):
+    global cookie
+    headers = {"content-type": "application/json", "origin": URL, "cookie": cookie}
+    body = json.dumps(arguments, ensure_ascii=False).encode()
+    with urllib.request.urlopen(urllib.request.Request(f"{URL}/_calls/{export}", body, headers), timeout=30) as reply:
+        cookie = "; ".join(it.split(";")[0] for it in reply.headers.get_all("set-cookie", [])) or cookie
+        return json.loads(reply.read() or "null")
+
+
+def timed(export, **arguments):
+    start = time.monotonic()
+    result = call(export, **arguments)
+    print(f"{export}: {time.monotonic() - start:.2f} s")
+    return result
+
+
+def wait_for_server():
+    for _ in range(300):
+        try:
+            return urllib.request.urlopen(f"{URL}/healthz").close()
+        except urllib.error.URLError:
+            time.sleep(0.1)
+    raise SystemExit("The server didn't start.")
+
+
+def details(text, needs):
+    timing = {"minutes": 10, "due_day": 60, "prerequisites": needs}
+    return {"title": "A post", "department": "People", "text": text, "timing": timing}
+
+
+def check():
+    call("account/sign_in", email="admin@example.com", password="a-password")
+
+    # An edit sends the text twice, so this is the largest request that the page can make.
+    longest, edited = details("🌱" * 50_000, []), details("🌿" * 50_000, [])
+    post = call("posts/add", details=longest)
+    assert call("posts/update", id=post, change={"was": longest, "now": edited}) == edited
+
+    # The posts make one chain. At three a day, 180 fit by day 60, and the other 20 are late.
+    for _ in range(POSTS - 1):
+        post = call("posts/add", details=details("Hello", [post]))
+
+    start = datetime.date.today() + datetime.timedelta(days=7)
+    schedule = {"start": start.isoformat(), "daily_limit": 30, "zone": "Europe/Berlin"}
+    for n in range(HIRES):
+        hire = call("hires/add", hire={"name": "A hire", "email": f"{n}@example.com", "schedule": schedule})
+
+    assert [it["late_count"] for it in timed("reports/everyone")] == [20] * HIRES
+    assert [len(it["hires"]) for it in timed("reports/late_posts")] == [HIRES] * 20
+    assert timed("reports/late_post_count") == 20
+    assert timed("reports/one", id=hire)["advice"]["daily_limit"] == 40
+    assert timed("reach/forecast", id=None, timing=longest["timing"])["reach"]["late"] == HIRES
+
+
+settings = {"ADMIN_EMAIL": "admin@example.com", "ADMIN_PASSWORD": "a-password", "SMTP": "log"}
+with open("server.log", "w") as log:
+    server = subprocess.Popen([os.environ["PROGRAM"]], env=os.environ | settings, stdout=log, stderr=log)
+try:
+    wait_for_server()
+    check()
+finally:
+    server.terminate()
+    server.wait()
