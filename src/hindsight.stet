@@ -1,13 +1,15 @@
 // The plan that a hire would have now if they had filled each earlier day. A post that's late even
 // in this plan isn't late because of them.
+import time { Date }
+import zone { Zone }
 import ./packing { Room, Slot }
 import ./plan { Progress }
 
 // `days` has a day for each post that's read or can fit, and `slots` has just the unread ones.
-pub type Hindsight { days: Map<Text, Int>, slots: List<Slot>, room: Room }
+pub type Hindsight { days: Map<Text, Int>, slots: List<Slot>, room: Room, zone: Zone }
 
 pub fn Hindsight.new(progress: Progress) -> Hindsight {
-  var made = Hindsight { days: Map(), slots: [], room: room_as_it_was(progress) }
+  var made = Hindsight { days: Map(), slots: [], room: room_as_it_was(progress), zone: progress.hire.zone() }
   for id, _ in progress.posts { made.move_up_if_read(progress, id) }
 
   items = progress.unread_ids().map(id => progress.item(id, made.first_chance(progress, id)))
@@ -44,10 +46,12 @@ fn Hindsight.move_up_if_read(edit self, progress: Progress, id: Str) {
 // done.
 fn Hindsight.first_chance(self, progress: Progress, id: Str) -> Int {
   post = progress.post(id)
-  both_existed = progress.hire.date_at(max(post.timed_at, progress.hire.scheduled_at))
+  both_existed = @date_at(max(post.timed_at, progress.hire.scheduled_at))
   days_needed = post.timing.prerequisites.filter_map(needed => @days.get(needed))
   max(max(1, progress.day_on(both_existed)), days_needed.max() else 1)
 }
+
+pub fn Hindsight.date_at(self, moment: Moment) -> Date { @zone.to_local(moment).date }
 
 pub fn Hindsight.has_day(self, id: Str) -> Bool { @days.has(id) }
 

@@ -82,10 +82,10 @@ fn why_unplanned(progress: Progress, hindsight: Hindsight, id: Str) -> Cause {
 
 fn why_late(progress: Progress, hindsight: Hindsight, id: Str) -> Cause {
   Post { timing, timed_at, .. } = progress.post(id)
-  scheduled = progress.hire.date_at(progress.hire.scheduled_at)
+  scheduled = hindsight.date_at(progress.hire.scheduled_at)
   if progress.day_on(scheduled) > timing.due_day { return :scheduled_late(scheduled) }
 
-  posted = progress.hire.date_at(timed_at)
+  posted = hindsight.date_at(timed_at)
   if progress.day_on(posted) > timing.due_day { return :posted_late(posted) }
 
   if hindsight.is_done_by(id, timing.due_day) { return :fell_behind }

@@ -1,6 +1,7 @@
 // The rows that the server saves. A form shows the message that follows each `where`.
 import time { Date }
 import tzdata
+import zone { Zone }
 
 pub type UserName = Text
   where not it.is_blank() and it.char_count() <= 100, "Enter a name of up to 100 characters."
@@ -54,11 +55,11 @@ pub data Hire {
   is_finished: Bool = false,
 }
 
+// This takes a while, so keep the result if there are many moments to convert.
+pub fn Hire.zone(self) -> Zone { tzdata.load(@schedule.zone) else panic("a zone is checked before it's saved") }
+
 // The date where the hire is.
-pub fn Hire.date_at(self, moment: Moment) -> Date {
-  zone = tzdata.load(@schedule.zone) else panic("a zone is checked before it's saved")
-  zone.to_local(moment).date
-}
+pub fn Hire.date_at(self, moment: Moment) -> Date { @zone().to_local(moment).date }
 
 pub fn Hire.limit_on(self, date: Date) -> Minutes {
   @past_limits.first_where(limit => date < limit.until)?.minutes else @schedule.daily_limit
