@@ -106,7 +106,7 @@ fn progress_of(
 // A hire can open what they've already read, and what's ready on today's list.
 pub fn text_for_hire(db: State, user: User, id: Str, now: Moment) -> PostText {
   claim if succeeds {
-    db.has_read(user.id, id) or db.has_read_prerequisites(user.id, id)
+    db.readings.row((user.id, id)) is not none or db.has_read_prerequisites(user.id, id)
   }
 
   progress = own_progress(db, user, now) else fail calls.forbidden("You don't have a reading list.")

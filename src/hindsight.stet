@@ -9,7 +9,13 @@ import ./plan { Progress }
 pub type Hindsight { days: Map<Text, Int>, slots: List<Slot>, room: Room, zone: Zone }
 
 pub fn Hindsight.new(progress: Progress) -> Hindsight {
-  var made = Hindsight { days: Map(), slots: [], room: room_as_it_was(progress), zone: progress.hire.zone() }
+  var made = Hindsight {
+    days: Map(),
+    slots: [],
+    room: room_as_it_was(progress),
+    zone: progress.hire.zone(),
+  }
+
   for id, _ in progress.posts { made.move_up_if_read(progress, id) }
 
   items = progress.unread_ids().map(id => progress.item(id, made.first_chance(progress, id)))

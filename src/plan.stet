@@ -20,6 +20,10 @@ pub fn Progress.plan(self) -> List<Slot> {
   claim every slot in result { not @readings.has(slot.item.id) }
 
   // No day is given reading that takes it over the limit, counting what was already read on it.
+  claim every slot in result {
+    @posts.get(slot.item.id)?.timing.minutes == slot.item.minutes
+  }
+
   claim every day: Int {
     minutes_on(result, day) <= max(0, @hire.schedule.daily_limit - @minutes_read_on(day))
   }

@@ -56,7 +56,9 @@ pub data Hire {
 }
 
 // This takes a while, so keep the result if there are many moments to convert.
-pub fn Hire.zone(self) -> Zone { tzdata.load(@schedule.zone) else panic("a zone is checked before it's saved") }
+pub fn Hire.zone(self) -> Zone {
+  tzdata.load(@schedule.zone) else panic("a zone is checked before it's saved")
+}
 
 // The date where the hire is.
 pub fn Hire.date_at(self, moment: Moment) -> Date { @zone().to_local(moment).date }

@@ -42,76 +42,18 @@ pub State is saved_state.Stored {
   // This runs after every change, and if a rule is broken, nothing is saved. Each `proved require`
   // also has `stet prove` show that no mutation can break that rule.
   fn rules(before: State, after: State, edit tx: saved_state.Tx) {
-    State { names, posts, texts, hires, readings, minutes_read } = after
+    State { names, hires, posts: _, texts: _, readings: _, minutes_read: _ } = after
     is_coordinator = tx.role >= Role.coordinator.rank()
 
     only_own_name = names.all_changes(before.names, (member_id, _, _) => member_id == tx.user_id)
     tx.guard_rule("only a coordinator can set someone else's name", only_own_name or is_coordinator)
 
-    in_own_name = posts.all_changes(before.posts, (_, old_post, new_post) => {
-      new_post is some(post) and post.author_id == (old_post?.author_id else tx.user_id)
-    })
-
-    kept_in_own_name = tx.keeps_rule("a post stays in the name of whoever wrote it", in_own_name)
-    proved require kept_in_own_name
-
-    only_own_posts = posts.all_changes(before.posts, (_, _, post) => {
-      is_coordinator or (tx.role >= Role.author.rank() and post?.author_id == tx.user_id)
-    })
-
-    kept_only_own_posts =
-      tx.keeps_rule("only its author or a coordinator can write a post", only_own_posts)
-    proved require kept_only_own_posts
-
-    only_own_texts = texts.all_changes(before.texts, (id, _, _) => {
-      is_coordinator or (tx.role >= Role.author.rank() and posts.get(id)?.author_id == tx.user_id)
-    })
-
-    kept_only_own_texts =
-      tx.keeps_rule("only its author or a coordinator can write a post's text", only_own_texts)
-    proved require kept_only_own_texts
-
     by_coordinator = hires.all_changes(before.hires, (_, _, _) => is_coordinator)
     kept_by_coordinator = tx.keeps_rule("only a coordinator can set a schedule", by_coordinator)
     proved require kept_by_coordinator
 
-    only_own_ticks = readings.all_changes(before.readings, ((hire_id, _), _, reading) => {
-      hire_id == tx.user_id and reading?.hire_id == tx.user_id
-    })
-
-    kept_only_own_ticks = tx.keeps_rule("only the hire can mark their reading done", only_own_ticks)
-    proved require kept_only_own_ticks
-
-    ticks_last = readings.all_old_rows(before.readings, _ => false)
-    kept_ticks_last = tx.keeps_rule("what's been read never comes back", ticks_last)
-    proved require kept_ticks_last
-
-    in_order = readings.all_changes(before.readings, ((hire_id, post_id), _, _) => {
-      before.has_read_prerequisites(hire_id, post_id)
-    })
-
-    kept_in_order = tx.keeps_rule("no post is read before its prerequisites", in_order)
-    proved require kept_in_order
-
-    on_working_day = readings.all_changes(before.readings, ((hire_id, _), _, new_reading) => {
-      new_reading is some(reading)
-        and hires.get(hire_id) is some(hire)
-        and reading.date == hire.date_at(tx.now)
-        and reading.date.weekday() <= 5
-        and reading.date >= hire.schedule.start
-    })
-
-    kept_on_working_day =
-      tx.keeps_rule("reading is only done on the hire's working days", on_working_day)
-    proved require kept_on_working_day
-
-    // An invariant keeps each day's total right, and this limits it.
-    within_limit = minutes_read.all_changes(before.minutes_read, ((hire_id, _), _, total) => {
-      hires.get(hire_id) is some(hire) and (total else 0) <= hire.schedule.daily_limit
-    })
-
-    kept_within_limit = tx.keeps_rule("no day's reading exceeds the limit", within_limit)
-    proved require kept_within_limit
+    rules_for_posts(before, after, edit tx)
+    rules_for_reading(before, after, edit tx)
   }
 
   // These are tested after every change too, and on the rows that a new release starts with.
@@ -146,6 +88,76 @@ pub State is saved_state.Stored {
 
     checks.guard_rule("no post waits for one that's withdrawn", waits_for_live_posts)
   }
+}
+
+fn rules_for_posts(before: State, after: State, edit tx: saved_state.Tx) {
+  State { posts, texts, .. } = after
+  is_coordinator = tx.role >= Role.coordinator.rank()
+
+  in_own_name = posts.all_changes(before.posts, (_, old_post, new_post) => {
+    new_post is some(post) and post.author_id == (old_post?.author_id else tx.user_id)
+  })
+
+  kept_in_own_name = tx.keeps_rule("a post stays in the name of whoever wrote it", in_own_name)
+  proved require kept_in_own_name
+
+  only_own_posts = posts.all_changes(before.posts, (_, _, post) => {
+    is_coordinator or (tx.role >= Role.author.rank() and post?.author_id == tx.user_id)
+  })
+
+  kept_only_own_posts =
+    tx.keeps_rule("only its author or a coordinator can write a post", only_own_posts)
+  proved require kept_only_own_posts
+
+  only_own_texts = texts.all_changes(before.texts, (id, _, _) => {
+    is_coordinator or (tx.role >= Role.author.rank() and posts.get(id)?.author_id == tx.user_id)
+  })
+
+  kept_only_own_texts =
+    tx.keeps_rule("only its author or a coordinator can write a post's text", only_own_texts)
+  proved require kept_only_own_texts
+}
+
+fn rules_for_reading(before: State, after: State, edit tx: saved_state.Tx) {
+  State { hires, readings, minutes_read, .. } = after
+
+  only_own_ticks = readings.all_changes(before.readings, ((hire_id, _), _, reading) => {
+    hire_id == tx.user_id and reading?.hire_id == tx.user_id
+  })
+
+  kept_only_own_ticks = tx.keeps_rule("only the hire can mark their reading done", only_own_ticks)
+  proved require kept_only_own_ticks
+
+  ticks_last = readings.all_old_rows(before.readings, _ => false)
+  kept_ticks_last = tx.keeps_rule("what's been read never comes back", ticks_last)
+  proved require kept_ticks_last
+
+  in_order = readings.all_changes(before.readings, ((hire_id, post_id), _, _) => {
+    before.has_read_prerequisites(hire_id, post_id)
+  })
+
+  kept_in_order = tx.keeps_rule("no post is read before its prerequisites", in_order)
+  proved require kept_in_order
+
+  on_working_day = readings.all_changes(before.readings, ((hire_id, _), _, new_reading) => {
+    new_reading is some(reading)
+      and hires.get(hire_id) is some(hire)
+      and reading.date == hire.date_at(tx.now)
+      and reading.date.weekday() <= 5
+      and reading.date >= hire.schedule.start
+  })
+
+  kept_on_working_day =
+    tx.keeps_rule("reading is only done on the hire's working days", on_working_day)
+  proved require kept_on_working_day
+
+  // An invariant keeps each day's total right, and this limits it.
+  within_limit = minutes_read.all_changes(before.minutes_read, ((hire_id, _), _, total) => {
+    hires.get(hire_id) is some(hire) and (total else 0) <= hire.schedule.daily_limit
+  })
+
+  kept_within_limit = tx.keeps_rule("no day's reading exceeds the limit", within_limit)
+  proved require kept_within_limit
 }
 
 // Whether there's such a post, and it isn't withdrawn.

@@ -89,7 +89,9 @@ view Figures(report: Report) {
     <div><dt>"Late or can't fit"</dt><dd>"{report.troubles.size}"</dd></div>
     <div>
       <dt>"Last day with reading"</dt>
-      <dd>{report.agenda.days.last().map(day => wording.short_date(day.date)) else "–"}</dd>
+      <dd>
+        if report.agenda.days.last() is some(day) { "{wording.short_date(day.date)}" } else { "–" }
+      </dd>
     </div>
   </dl>
 }
