@@ -152,5 +152,16 @@ test "the calendar has each post on its day, with the day's total and what's lat
     expect tab.count(css(".day")) == 10
       and tab.texts(css(".day a")) == ["Welcome", "Laptop", "Lunch"]
     expect tab.has_text(css(".alert"), "Your daily limit leaves no day for “Handbook”.")
+    tab.visit("/today")
+    expect tab.is_visible("You've read 1 of 6 posts.")
+  })
+}
+
+test "a link to a locked post says what to read first" {
+  play(() => {
+    admin = signed_in("admin")
+    id = posted(admin, "Vault", needs: [posted(admin, "Keys")])
+    tab = hired("hal").0.open_tab("/read/{id}")
+    expect headline(tab) == "Read “Keys” first." and not tab.screen().contains("All about")
   })
 }

@@ -2,9 +2,9 @@
 import test_tabs { BrowserTab, css }
 import server/scenarios { wait }
 import ./account { signed_in }
-import ./hires { hired }
+import ./hires { edit_schedule, hired }
 import ./main { play }
-import ./posts { posted }
+import ./posts { edit_post, posted, seen_by }
 import ./reading { read_through }
 import ./workdays { march }
 
@@ -151,5 +151,50 @@ test "each late post is listed once, with the hires that it's late for" {
     expect tab.is_visible("Coordinator · 35 min · due on day 3")
     expect tab.texts(css(".why"))[1] == "It takes 35 min, and their daily limit is 34."
     expect tab.texts(css("nav .badge")) == ["3"]
+  })
+}
+
+test "what can't fit is listed first, then what's late for most, and each total is its own" {
+  play(() => {
+    admin = signed_in("admin")
+    for title in ["A", "B", "C"] { _ = posted(admin, title, 20, due: 1) }
+    _ = posted(admin, "Long", 35, due: 9)
+    _ = (hired("hal"), hired("ivy", limit: 40), hired("jo", limit: 60))
+
+    tab = admin.open_tab("/")
+    expect tab.texts(css(".stats dd")) == ["3", "0", "2", "1"]
+    tab.visit("/late")
+    expect tab.texts(css("article a")) == ["Long", "hal", "C", "hal", "ivy", "B", "hal"]
+  })
+}
+
+test "a hire who has read everything is shown so, with what they read late" {
+  play(() => {
+    (admin, (hal, _)) = (signed_in("admin"), hired("hal"))
+    ids = [posted(admin, "A", due: 1), posted(admin, "B", due: 2)]
+    wait(24h)
+    for id in ids { read_through(hal, id) }
+    tab = admin.open_tab("/")
+    expect column(tab, 6) == ["All read"]
+    tab.click("hal")
+    expect tab.texts(css(".state")) == ["Read late", "Read"]
+  })
+}
+
+test "a hire isn't blamed for a post that's retimed or restored, or for a start that's moved" {
+  play(() => {
+    (admin, (_, id)) = (signed_in("admin"), hired("hal", start: march(2)))
+    (reworded, retimed, restored) =
+      (posted(admin, "A"), posted(admin, "B", due: 9), posted(admin, "C"))
+    admin.send(Server.posts.withdraw(seen_by(admin, restored)))
+    wait(48h)
+    edit_post(admin, reworded, post => post.text = "Other words")
+    edit_post(admin, retimed, post => post.timing.due_day = 1)
+    admin.send(Server.posts.restore(seen_by(admin, restored)))
+    expect admin.send(Server.reports.one(id)).troubles.map(it => copy it.cause)
+      == [:fell_behind, :posted_late(march(3)), :posted_late(march(3))]
+
+    edit_schedule(admin, id, it => it.start = march(1))
+    expect admin.send(Server.reports.one(id)).troubles[0].cause == :scheduled_late(march(3))
   })
 }
