@@ -12,7 +12,7 @@ Who may see and do what:
 - A **hire** sees their own list, plan and finished reading, and nothing about another hire.
 - An **author** sees every post, writes posts, and changes only their own. They see how many hires have read a post or will be late with it, but not their names.
 - A **coordinator** does what an author does, to anyone's post. Only a coordinator invites people, gives roles, sets a start date or a daily limit, and sees each hire's plan.
-- A visitor sees only the sign-in form.
+- A visitor can only sign in, or choose a password by a mailed link.
 
 Reading:
 - No day's reading exceeds my daily limit. What I've already read today counts toward it.
@@ -27,16 +27,18 @@ Posts:
 - No post waits for itself, even by way of others, or for a post that has been withdrawn.
 
 ## Other rules
-- Posts are planned earliest due first, and the older first if they tie. A prerequisite moves up to just before the first post that needs it.
+- Posts are planned earliest due first, and the older first if they tie. A prerequisite moves up to just before the first post that needs it, even if that one can't fit.
 - Each post takes the first day that has room for all of it. So a short post may fill a gap ahead of a long one that's due sooner, but never delays it.
 - A post may be on the same day as its prerequisite, and is locked until that's ticked off.
 - A hire can open only what's on today's list, and what they've already read.
-- A tick can't be undone.
+- A new post or a new schedule takes effect at once, so it can move an unread post off today's list.
+- A post is ticked off at its end, and a tick can't be undone.
 - Each hire has a time zone, which says when their day begins. If their start date is on a weekend, day 1 is the Monday after.
 - If a limit is lowered below what has been read today, that reading stands, and today gets no more.
 - A post is withdrawn and never deleted. It can't be withdrawn while another needs it. Those who had read it keep their tick, but can no longer open it.
+- A reading time and a daily limit are from 1 to 480 minutes, a due day is from 1 to 90, and a post has up to 50,000 characters.
 - A new start date has to be within a year of today.
-- A hire keeps getting new posts until a coordinator finishes their onboarding. Disabling them or giving them another role does that too. A finished hire can still open what they've read.
+- A hire keeps getting new posts until a coordinator finishes their onboarding. Disabling them or giving them another role does that too. A finished hire can still open what they've read, and gets no more until a coordinator resumes it.
 - A hire is "behind" by the unread minutes that their earlier days had room for. Days before a post was written or retimed, or before their start date was set, don't count, and each day is judged by the limit that it had.
 - A late post is put down to falling behind only if it would otherwise be on time.
 - The limit that's suggested to a coordinator is a multiple of 5, and at most about twice the present one unless a post is longer than that.
