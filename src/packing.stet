@@ -29,6 +29,9 @@ pub fn pack(items: [Item], room: Room) -> List<Slot> {
   // Nothing comes before its first day, or before an item that it needs.
   claim every i, slot in result { is_not_early(slot, result[..i]) }
 
+  // Nothing is put off: the items ahead of it left too little room on each earlier day.
+  claim every i, slot in result { is_not_put_off(slot, result[..i], room) }
+
   // An item is left out only if it has to be.
   claim every i, slot in result {
     (slot.day is not none) == can_fit(slot.item, result[..i], room)
@@ -40,6 +43,7 @@ pub fn pack(items: [Item], room: Room) -> List<Slot> {
     invariant every day: Int { (filled.get(day) else 0) <= room.on(day) }
     invariant every id: Text { days.get(id) == day_of(slots, id) }
     invariant every i, slot in slots { is_not_early(slot, slots[..i]) }
+    invariant every i, slot in slots { is_not_put_off(slot, slots[..i], room) }
     invariant every i, slot in slots {
       (slot.day is not none) == can_fit(slot.item, slots[..i], room)
     }
@@ -65,6 +69,13 @@ fn first_day_for(item: Item, room: Room, filled: Map<Int, Int>, days: Map<Text, 
       and item.needs.all(id => days.get(id) is some(needed) and needed <= day)
   }
 
+  claim if result is some(day) {
+    every sooner in item.first_day..day {
+      (filled.get(sooner) else 0) + item.minutes > room.on(sooner)
+        or item.needs.any(id => days.get(id) is some(needed) and needed > sooner)
+    }
+  }
+
   if item.minutes > room.limit { return none }
   var day = item.first_day
   for id in item.needs { day = max(day, try days.get(id)) }
@@ -82,7 +93,16 @@ spec fn is_not_early(slot: Slot, earlier: [Slot]) -> Bool {
     and slot.item.needs.all(id => day_of(earlier, id) is some(needed) and needed <= day)
 }
 
-spec fn day_of(slots: [Slot], id: Text) -> Int? {
+spec fn is_not_put_off(slot: Slot, earlier: [Slot], room: Room) -> Bool {
+  day = slot.day else return true
+  every sooner in slot.item.first_day..day {
+    minutes_on(earlier, sooner) + slot.item.minutes > room.on(sooner)
+      or slot.item.needs.any(id => day_of(earlier, id) is some(needed) and needed > sooner)
+  }
+}
+
+// The day that these slots give to the item `id`, if they give it one.
+pub spec fn day_of(slots: [Slot], id: Text) -> Int? {
   last = try slots.last()
   if last.item.id == id and last.day is not none {
     last.day

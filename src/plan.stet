@@ -1,7 +1,7 @@
 // A hire's plan. It's never saved, but is worked out from what they've read whenever it's needed,
 // so it can't be out of date, and a hire who falls behind is planned again with no job to run.
 import time { Date }
-import ./packing { Item, Room, Slot, minutes_on }
+import ./packing { Item, Room, Slot, day_of, minutes_on }
 import ./rows { Hire, Post, Reading }
 import ./workdays
 
@@ -33,8 +33,47 @@ pub fn Progress.plan(self) -> List<Slot> {
     if slot.day is some(day) { day >= 1 and day >= @day_on(@today) }
   }
 
+  // A post comes after each of its unread prerequisites, on the same day or a later one.
+  claim every i, slot in result {
+    if slot.day is some(day) { @is_unlocked_by(slot.item.id, day, result[..i]) }
+  }
+
+  // A post takes the first day that it can. On each one before, it's still locked, or what was read
+  // and the posts ahead of it leave too little room.
+  claim every i, slot in result {
+    if slot.day is some(day) {
+      every sooner in max(1, @day_on(@today))..day {
+        not @is_unlocked_by(slot.item.id, sooner, result[..i])
+          or @minutes_read_on(sooner) + minutes_on(result[..i], sooner) + slot.item.minutes
+            > @hire.schedule.daily_limit
+      }
+    }
+  }
+
+  // A post is left out just if it's over the limit, or the posts ahead of it never unlock it.
+  claim every i, slot in result {
+    (slot.day is none)
+      == (slot.item.minutes > @hire.schedule.daily_limit
+        or not @is_unlocked_by(slot.item.id, Int.max_value(), result[..i]))
+  }
+
   items = @unread_ids().map(id => @item(id, first_day: @current_day()))
-  packing.pack(items, @room_left())
+  slots = packing.pack(items, @room_left())
+  prove every slot in slots { slot.item.first_day == max(1, @day_on(@today)) }
+  prove every slot in slots {
+    @posts.get(slot.item.id) is some(post) and every needed in slot.item.needs {
+      post.timing.prerequisites.has(needed) and not @readings.has(needed)
+    }
+  }
+
+  slots
+}
+
+// Whether each of the post's prerequisites is read, or is planned in `ahead` by that day.
+spec fn Progress.is_unlocked_by(self, id: Text, day: Int, ahead: [Slot]) -> Bool {
+  @posts.get(id) is some(post) and every needed in post.timing.prerequisites {
+    @readings.has(needed) or (day_of(ahead, needed) is some(planned) and planned <= day)
+  }
 }
 
 // The posts that the hire still has to read, in reading order.
@@ -57,6 +96,13 @@ pub fn Progress.item(self, id: Str, first_day: Int) -> Item {
 }
 
 fn Progress.unread_prerequisites(self, id: Str) -> List<Text> {
+  claim every needed: Text {
+    result.has(needed)
+      == (@posts.get(id) is some(post)
+        and post.timing.prerequisites.has(needed)
+        and not @readings.has(needed))
+  }
+
   @post(id).timing.prerequisites.filter(needed => not @readings.has(needed))
 }
 
@@ -66,6 +112,7 @@ pub fn Progress.titles_needed_for(self, id: Str) -> List<Text> {
 
 // What each day has left, once the reading that was done on it is taken off.
 pub fn Progress.room_left(self) -> Room {
+  claim result.limit == @hire.schedule.daily_limit
   claim every day: Int {
     result.on(day) == max(0, @hire.schedule.daily_limit - @minutes_read_on(day))
   }
