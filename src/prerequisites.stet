@@ -51,15 +51,66 @@ pub fn in_reading_order(posts: Map<Text, Post>) -> Map<Text, Post> {
   // No post is lost, added or changed. A Map's `==` ignores its order.
   claim result == posts
 
+  // A post that no other needs never goes ahead of one that's due sooner, or that ties and is
+  // older.
+  claim every id, _ in result { keeps_its_turn(posts, result, id) }
+
+  // Unless there's a circle, a post comes after all of its prerequisites.
+  claim every depths: Map<Text, Int> {
+    if shows_no_circle(depths, posts) {
+      every id, _ in result { follows_prerequisites(posts, result, id) }
+    }
+  }
+
   var ordered = Map<Text, Post>(), visited = Set<Text>()
   var stack = latest_due_first(posts, posts.keys())
+  spec var waits_at = SpecMap<Text, Int>()  // where each visited post was put back on the stack
   while stack.pop() is some(id) {
     invariant every placed, post in ordered { posts.get(placed) == post }
     invariant every saved, _ in posts { ordered.has(saved) or stack.has(saved) }
 
+    invariant every placed, _ in ordered { keeps_its_turn(posts, ordered, placed) }
+    invariant every i, later in stack {
+      every sooner, _ in posts {
+        if not is_needed(posts, later) and is_due_before(posts, sooner, later) {
+          ordered.has(sooner) or is_above(stack, i, sooner)
+        }
+      }
+    }
+
+    invariant every waiting in visited {
+      ordered.has(waiting)
+        or (waits_at.get(waiting) is some(i)
+          and 0 <= i < stack.size
+          and stack[i] == waiting
+          and posts.get(waiting) is some(post)
+          and every needed in post.timing.prerequisites {
+            not posts.has(needed) or ordered.has(needed) or is_above(stack, i, needed)
+          })
+    }
+
+    invariant every depths: Map<Text, Int> {
+      every waiting in visited {
+        if shows_no_circle(depths, posts)
+            and not ordered.has(waiting)
+            and waits_at.get(waiting) is some(i) {
+          every j, above in stack {
+            j <= i or (depths.get(above) else 0) < (depths.get(waiting) else 0)
+          }
+        }
+      }
+    }
+
+    invariant every depths: Map<Text, Int> {
+      if shows_no_circle(depths, posts) {
+        every placed, _ in ordered { follows_prerequisites(posts, ordered, placed) }
+      }
+    }
+
     post = posts.get(id) else continue
     if ordered.has(id) { continue }
     if not post.is_withdrawn and visited.add(id) {
+      spec waits_at = waits_at.with_entry(id, stack.size)
       stack.push(id)  // It comes up again once its prerequisites have their places.
       stack.append(latest_due_first(posts, post.timing.prerequisites))
     } else {
@@ -72,6 +123,51 @@ pub fn in_reading_order(posts: Map<Text, Post>) -> Map<Text, Post> {
 
 fn latest_due_first(posts: Map<Text, Post>, ids: [Text]) -> List<Text> {
   claim every id: Text { result.has(id) == ids.has(id) }
+  claim every j in 0..result.size {
+    every i in 0..j { not is_due_before(posts, result[i], result[j]) }
+  }
 
   ids.sorted_by(id => (posts.get(id)?.timing.due_day else 1, copy id)).reversed()
+}
+
+// An older post has a lower id.
+spec fn is_due_before(posts: Map<Text, Post>, id: Text, other_id: Text) -> Bool {
+  posts.get(id) is some(post)
+    and posts.get(other_id) is some(other)
+    and (post.timing.due_day < other.timing.due_day
+      or (post.timing.due_day == other.timing.due_day and id < other_id))
+}
+
+spec fn is_needed(posts: Map<Text, Post>, id: Text) -> Bool {
+  any _, post in posts { not post.is_withdrawn and post.timing.prerequisites.has(id) }
+}
+
+spec fn keeps_its_turn(posts: Map<Text, Post>, ordered: Map<Text, Post>, id: Text) -> Bool {
+  is_needed(posts, id) or every other, _ in posts {
+    if is_due_before(posts, other, id) { comes_before(ordered, other, id) }
+  }
+}
+
+// Each post is deeper than its prerequisites. There are such depths just if there's no circle.
+spec fn shows_no_circle(depths: Map<Text, Int>, posts: Map<Text, Post>) -> Bool {
+  every id, post in posts {
+    every needed in post.timing.prerequisites {
+      (depths.get(needed) else 0) < (depths.get(id) else 0)
+    }
+  }
+}
+
+spec fn follows_prerequisites(posts: Map<Text, Post>, ordered: Map<Text, Post>, id: Text) -> Bool {
+  post = posts.get(id) else return false
+  post.is_withdrawn or every needed in post.timing.prerequisites {
+    if posts.has(needed) { comes_before(ordered, needed, id) }
+  }
+}
+
+spec fn comes_before(ordered: Map<Text, Post>, id: Text, later_id: Text) -> Bool {
+  ordered.position(id) is some(at) and ordered.position(later_id) is some(later) and at < later
+}
+
+spec fn is_above(stack: [Text], i: Int, id: Text) -> Bool {
+  any j, above in stack { j > i and above == id }
 }
