@@ -54,6 +54,14 @@ pub fn text_for_author(db: State, user: User, id: Str) -> PostText {
 
 // The progress of each hire who isn't finished. Show an author only counts that are made from it.
 pub fn current_progress(db: State, user: User, now: Moment) -> List<Progress> {
+  claim if succeeds {
+    every id: Text {
+      if db.hires.row(id)?.is_finished == false {
+        any progress in result { is_progress_of(progress, db, id, now) }
+      }
+    }
+  }
+
   check_is_author(user)
   posts = posts_in_order(db)
   current = db.hires.all().to_list().filter(((_, saved)) => not saved.is_finished)
@@ -65,6 +73,9 @@ pub fn current_progress(db: State, user: User, now: Moment) -> List<Progress> {
 
 // Every hire's progress, by their id.
 pub fn all_progress(db: State, _: Staff, now: Moment) -> Map<Text, Progress> {
+  claim every id: Text { result.has(id) == (db.hires.row(id) is not none) }
+  claim every id, progress in result { is_progress_of(progress, db, id, now) }
+
   posts = posts_in_order(db)
   Map.of(
     db.hires.all().to_list(),
@@ -77,6 +88,9 @@ pub fn hire(db: State, _: Staff, id: Str) -> Hire {
 }
 
 pub fn hire_progress(db: State, staff: Staff, id: Str, now: Moment) -> Progress {
+  claim succeeds == (db.hires.row(id) is not none)
+  claim if succeeds { is_progress_of(result, db, id, now) }
+
   progress_of(db, id, hire(db, staff, id), posts_in_order(db), now)
 }
 
@@ -84,10 +98,27 @@ pub fn hire_progress(db: State, staff: Staff, id: Str, now: Moment) -> Progress 
 
 // This is none until a coordinator has given them a schedule.
 pub fn own_progress(db: State, user: User, now: Moment) -> Progress? {
+  claim (result is none) == (db.hires.row(user.id) is none)
+  claim if result is some(progress) { is_progress_of(progress, db, user.id, now) }
+
   progress_of(db, user.id, try db.hires.get(user.id), posts_in_order(db), now)
 }
 
+// A plan is made from this hire's schedule, every saved post, and all of their ticks and no others.
+pub spec fn is_progress_of(progress: Progress, db: State, hire_id: Str, now: Moment) -> Bool {
+  db.hires.row(hire_id) == progress.hire
+    and progress.today == progress.hire.date_at(now)
+    and has_all_posts_in_order(progress.posts, db)
+    and every id: Text { progress.readings.get(id) == db.readings.row((hire_id, id)) }
+}
+
+spec fn has_all_posts_in_order(posts: Map<Text, Post>, db: State) -> Bool {
+  prerequisites.is_in_reading_order(posts) and every id: Text { posts.get(id) == db.posts.row(id) }
+}
+
 fn posts_in_order(db: State) -> Map<Text, Post> {
+  claim has_all_posts_in_order(result, db)
+
   prerequisites.in_reading_order(db.posts.all().to_map())
 }
 
@@ -98,8 +129,21 @@ fn progress_of(
   posts: Map<Text, Post>,
   now: Moment,
 ) -> Progress {
+  proved require db.hires.row(hire_id) == saved and has_all_posts_in_order(posts, db)
+  claim is_progress_of(result, db, hire_id, now)
+
   var readings = Map<Text, Reading>()
-  for row in db.readings.all().under(hire_id) { readings[row.key().1] = row.value() }
+  for row in db.readings.all().under(hire_id) {
+    invariant every id, reading in readings { db.readings.row((hire_id, id)) == reading }
+    invariant every id: Text {
+      db.readings.row((hire_id, id)) is none
+        or readings.has(id)
+        or _rest.rows_left().has((hire_id, id))
+    }
+
+    readings[row.key().1] = row.value()
+  }
+
   Progress { hire: saved, today: saved.date_at(now), posts, readings }
 }
 

@@ -50,17 +50,7 @@ pub fn waiting_for(posts: Map<Text, Post>, id: Str) -> Map<Text, Post> {
 pub fn in_reading_order(posts: Map<Text, Post>) -> Map<Text, Post> {
   // No post is lost, added or changed. A Map's `==` ignores its order.
   claim result == posts
-
-  // A post that no other needs never goes ahead of one that's due sooner, or that ties and is
-  // older.
-  claim every id, _ in result { keeps_its_turn(posts, result, id) }
-
-  // Unless there's a circle, a post comes after all of its prerequisites.
-  claim every depths: Map<Text, Int> {
-    if shows_no_circle(depths, posts) {
-      every id, _ in result { follows_prerequisites(posts, result, id) }
-    }
-  }
+  claim is_in_reading_order(result)
 
   var ordered = Map<Text, Post>(), visited = Set<Text>()
   var stack = latest_due_first(posts, posts.keys())
@@ -118,6 +108,16 @@ pub fn in_reading_order(posts: Map<Text, Post>) -> Map<Text, Post> {
     }
   }
 
+  prove every id: Text { ordered.get(id) == posts.get(id) }
+  prove every id: Text {
+    if is_needed(posts, id) { is_needed(ordered, id) }
+  }
+
+  prove every id, _ in ordered { keeps_its_turn(ordered, ordered, id) }
+  prove every depths: Map<Text, Int> {
+    if shows_no_circle(depths, ordered) { shows_no_circle(depths, posts) }
+  }
+
   ordered
 }
 
@@ -128,6 +128,20 @@ fn latest_due_first(posts: Map<Text, Post>, ids: [Text]) -> List<Text> {
   }
 
   ids.sorted_by(id => (posts.get(id)?.timing.due_day else 1, copy id)).reversed()
+}
+
+pub spec fn is_in_reading_order(posts: Map<Text, Post>) -> Bool {
+  opaque
+
+  // A post that no other needs never goes ahead of one that's due sooner, or ties and is older.
+  is_by_due_day = every id, _ in posts { keeps_its_turn(posts, posts, id) }
+
+  // Unless there's a circle, a post comes after all of its prerequisites.
+  is_by_due_day and every depths: Map<Text, Int> {
+    if shows_no_circle(depths, posts) {
+      every id, _ in posts { follows_prerequisites(posts, posts, id) }
+    }
+  }
 }
 
 // An older post has a lower id.
