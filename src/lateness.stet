@@ -28,6 +28,14 @@ pub fn troubles(progress: Progress) -> List<Trouble> {
   // Just the posts that have no day, or one after they're due, are reported.
   claim result.map(trouble => trouble.post_id) == in_trouble(progress).map(slot => slot.item.id)
 
+  claim every j in 0..result.size {
+    every i in 0..j { result[i].post_id != result[j].post_id }
+  }
+
+  // A post is said not to fit just if it has no day.
+  claim result.map(trouble => trouble.planned is none)
+    == in_trouble(progress).map(slot => slot.day is none)
+
   hindsight = Hindsight(progress)
   in_trouble(progress).map(slot => {
     post = progress.post(slot.item.id)
@@ -55,6 +63,17 @@ pub fn in_trouble(progress: Progress) -> List<Slot> {
           and slot.day is some(day)
           and day <= progress.post(id).timing.due_day
       )
+  }
+
+  // No post is reported if it's on time, and none is reported twice.
+  claim every slot in result {
+    progress.plan().has(slot)
+      and progress.posts.get(slot.item.id) is some(post)
+      and (slot.day else Int.max_value()) > post.timing.due_day
+  }
+
+  claim every j in 0..result.size {
+    every i in 0..j { result[i].item.id != result[j].item.id }
   }
 
   progress.plan().filter(slot => match slot.day {

@@ -19,6 +19,11 @@ pub fn Progress.plan(self) -> List<Slot> {
   claim result.map(slot => slot.item.id) == @unread_ids()
   claim every slot in result { not @readings.has(slot.item.id) }
 
+  // No post is planned twice.
+  claim every j in 0..result.size {
+    every i in 0..j { result[i].item.id != result[j].item.id }
+  }
+
   // No day is given reading that takes it over the limit, counting what was already read on it.
   claim every slot in result {
     @posts.get(slot.item.id)?.timing.minutes == slot.item.minutes
@@ -81,6 +86,10 @@ pub fn Progress.unread_ids(self) -> List<Text> {
   claim every id: Text {
     result.has(id)
       == (not @hire.is_finished and @posts.get(id)?.is_withdrawn == false and not @readings.has(id))
+  }
+
+  claim every j in 0..result.size {
+    every i in 0..j { result[i] != result[j] }
   }
 
   if @hire.is_finished { return [] }

@@ -12,6 +12,11 @@ import ./workdays
 
 // This is none until a coordinator has given them a schedule.
 export query my_agenda(user: User, db: State, now: Now) -> Agenda? {
+  claim succeeds and match access.own_progress(db, user, now) {
+    some(progress) => result is some(agenda) and agenda.shows(progress)
+    none => result is none
+  }
+
   Agenda(try access.own_progress(db, user, now))
 }
 

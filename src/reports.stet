@@ -68,6 +68,11 @@ table standing(is_finished: Bool, has_unfit: Bool, has_late: Bool, has_read_all:
 pub data Report { summary: Summary, troubles: List<Trouble>, advice: Advice?, agenda: Agenda }
 
 export query one(staff: Staff, db: State, now: Now, id: Text) -> Report {
+  claim succeeds == (db.hires.row(id) is not none)
+  claim if succeeds and access.hire_progress(db, staff, id, now) returns theirs {
+    result.agenda.shows(theirs) and result.troubles == lateness.troubles(theirs)
+  }
+
   progress = access.hire_progress(db, staff, id, now)
   Report {
     summary: Summary(db, id, progress),
@@ -91,18 +96,108 @@ pub data LatePost {
 
 // The posts that can't fit for someone come first, and then those that are late for the most hires.
 export query late_posts(staff: Staff, db: State, now: Now) -> List<LatePost> {
-  var by_post = Map<Text, LatePost>()
-  for id, progress in access.all_progress(db, staff, now) {
-    for trouble in lateness.troubles(progress) {
-      edit listed = by_post.get_or_insert(trouble.post_id, LatePost(db, progress, trouble.post_id))
-      listed.hires.push(LateHire { id, name: account.name_of(db, id), trouble })
+  // No post is listed twice, or with nobody under it.
+  claim succeeds and every j in 0..result.size {
+    every i in 0..j { result[i].id != result[j].id }
+  }
+
+  claim succeeds and every post in result { not post.hires.is_empty() }
+
+  // A post has just the hires for whom it's late or can't fit, each once.
+  spec all_hires = access.all_progress(db, staff, now)
+  claim succeeds and every post in result {
+    every id: Text {
+      post.times_listed(id)
+        == if all_hires.get(id) is some(progress) and is_troubled(progress, post.id) {
+          1
+        } else {
+          0
+        }
     }
+  }
+
+  // Every post that's late or can't fit for someone is listed.
+  claim succeeds and every _, progress in all_hires {
+    every post_id: Text {
+      if is_troubled(progress, post_id) {
+        any post in result { post.id == post_id }
+      }
+    }
+  }
+
+  var by_post = Map<Text, LatePost>()
+  hires = access.all_progress(db, staff, now)
+  for id, progress in hires {
+    invariant is_by_own_id(by_post)
+    invariant every post_id: Text {
+      every hire_id: Text {
+        times_under(by_post, post_id, hire_id)
+          == if not _rest.has(hire_id)
+              and hires.get(hire_id) is some(theirs)
+              and is_troubled(theirs, post_id) {
+                1
+              } else {
+                0
+              }
+      }
+    }
+
+    list_hire(edit by_post, db, id, progress)
   }
 
   by_post.values().sorted_by(post => {
     fits_everyone = post.hires.all(hire => hire.trouble.planned is not none)
     (fits_everyone, -post.hires.size, post.due_day)
   })
+}
+
+// Puts the hire under each post that's late or can't fit for them.
+fn list_hire(edit by_post: Map<Text, LatePost>, db: State, id: Str, progress: Progress) {
+  proved require is_by_own_id(by_post)
+  claim is_by_own_id(by_post)
+  claim every post_id: Text {
+    every hire_id: Text {
+      times_under(by_post, post_id, hire_id)
+        == times_under(old by_post, post_id, hire_id)
+          + if hire_id == id and is_troubled(progress, post_id) { 1 } else { 0 }
+    }
+  }
+
+  troubles = lateness.troubles(progress)
+  for done, trouble in troubles {
+    invariant is_by_own_id(by_post)
+    invariant every post_id: Text {
+      every hire_id: Text {
+        times_under(by_post, post_id, hire_id)
+          == times_under(old by_post, post_id, hire_id)
+            + if hire_id == id and (any i in 0..done { troubles[i].post_id == post_id }) {
+              1
+            } else {
+              0
+            }
+      }
+    }
+
+    edit listed = by_post.get_or_insert(trouble.post_id, LatePost(db, progress, trouble.post_id))
+    listed.hires.push(LateHire { id, name: account.name_of(db, id), trouble })
+  }
+}
+
+spec fn is_troubled(progress: Progress, post_id: Str) -> Bool {
+  lateness.in_trouble(progress).any(slot => slot.item.id == post_id)
+}
+
+spec fn is_by_own_id(by_post: Map<Text, LatePost>) -> Bool {
+  every id, post in by_post { post.id == id and not post.hires.is_empty() }
+}
+
+spec fn times_under(by_post: Map<Text, LatePost>, post_id: Text, hire_id: Text) -> Int {
+  post = by_post.get(post_id) else return 0
+  post.times_listed(hire_id)
+}
+
+spec fn LatePost.times_listed(self, hire_id: Text) -> Int {
+  @hires.count(hire => hire.id == hire_id)
 }
 
 fn LatePost.new(db: State, progress: Progress, id: Str) -> LatePost {

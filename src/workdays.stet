@@ -13,6 +13,11 @@ pub fn date_of(start: Date, day: Int) -> Date {
   claim if day >= 1 { result.day_number() >= start.day_number() }
   claim day_on(start, result) == day
 
+  // No two weekdays have the same number.
+  claim every other: Date {
+    if other.weekday() <= 5 and day_on(start, other) == day { other == result }
+  }
+
   weekdays = weekdays_before(start) + day - 1
   Date.from_day_number(a_monday + weekdays.floor_div(5) * 7 + weekdays.floor_mod(5))
 }
