@@ -1,3 +1,4 @@
+import ./by_hand
 import ./prerequisites
 import ./rows { DueDay, Minutes, Schedule, Timing }
 import ./workdays { march }
@@ -51,6 +52,12 @@ test "a prerequisite that's due later is moved up, with its own prerequisites" {
   expect dates(starting(posts)) == "a 1, b 2, d 3, c 4"
 }
 
+test "a post's prerequisites go earliest due first too, however its author listed them" {
+  needs: List<Text> = each(["a", "b", "c"], ["c", "b", "a"])
+  posts = [post("a", 30, 9), post("b", 30, 8), post("c", 30, 8), post("d", 30, 1, needs)]
+  expect dates(starting(posts)) == "b 1, c 2, a 3, d 4"
+}
+
 test "a withdrawn post isn't planned, and doesn't move its prerequisites up" {
   withdrawn = Post { ..post("c", 30, 1, ["a"]), is_withdrawn: true }
   expect dates(starting([post("a", 30, 9), post("b", 30, 2), withdrawn])) == "b 1, a 2"
@@ -96,31 +103,46 @@ pub fn posts_from(sketches: [Sketch]) -> List<Post> {
   posts
 }
 
-// Fills one day at a time, as a person with the list in their hand would. It returns each post's
-// date.
-fn plan_by_hand(progress: Progress) -> Map<Text, Date> {
-  var planned = Map<Text, Date>()
-  for date in march(1).through(march(31)).filter(it => it.weekday() < 6) {
-    var left = 30
-    for id, it in progress.posts {
-      is_open = it.timing.prerequisites.all(needed => planned.has(needed))
-      if planned.has(id) or not is_open or it.timing.minutes > left { continue }
-      planned[id] = date
-      left -= it.timing.minutes
-    }
-  }
-
-  planned
+fn expect_plan_by_hand(progress: Progress, posts: [Post]) {
+  by_id = Map.of(posts, it => (Text(it.title), copy it))
+  planned =
+    progress.plan().map(slot => (copy slot.item.id, slot.day.map(day => progress.date_of(day))))
+  expect planned == by_hand.plan(by_id, progress.hire.schedule, progress.readings, progress.today)
 }
 
-test "the plan is the one that's made by hand" (sketches: List<Sketch>) {
+test "the first plan is the one that's made by hand" (sketches: List<Sketch>) {
   posts = posts_from(sketches)
-  progress = starting(posts)
-  by_hand = plan_by_hand(progress)
-  expect progress.plan().size == posts.size
-  for slot in progress.plan() {
-    expect slot.day.map(day => progress.date_of(day)) == by_hand.get(slot.item.id)
+  expect_plan_by_hand(starting(posts), posts)
+}
+
+pub type SomeLimit = Int where 1 <= it <= 60
+pub type DayInMarch = Int where 1 <= it <= 14
+
+// After an edit or a new schedule, a tick can have other minutes than its post, be dated before the
+// start or after today, or be for a post whose prerequisites are unread. So any tick is drawn.
+data Fate { is_withdrawn: Bool, ticked: (DayInMarch, SomeMinutes)? }
+
+test "so is the plan on any day, for any schedule, whatever is read or withdrawn" (
+  drawn: List<(Sketch, Fate)>,
+  limit: SomeLimit,
+  start: DayInMarch,
+  today: DayInMarch,
+) {
+  var posts = posts_from(drawn.map(it => copy it.0))
+  for i in reverse 0..posts.size {
+    is_needed = posts.any(it => not it.is_withdrawn and it.timing.prerequisites.has(posts[i].title))
+    posts[i].is_withdrawn = drawn[i].1.is_withdrawn and not is_needed
   }
+
+  var progress = starting(posts, march(today), march(start))
+  progress.hire.schedule.daily_limit = limit
+  for i, it in posts {
+    (day, minutes) = drawn[i].1.ticked else continue
+    if march(day).weekday() > 5 { continue }  // `State.rules` refuses a tick on a weekend.
+    progress.readings[it.title] = Reading { hire_id: "hal", date: march(day), minutes }
+  }
+
+  expect_plan_by_hand(progress, posts)
 }
 
 test "for a hire who keeps up, no tick and no new day moves any post" (

@@ -1,0 +1,60 @@
+// A plain planner, written from NOTES.md, for the real one to be compared with. It mustn't call any
+// of the program's code, or one slip would change both.
+import time { Date }
+import ./rows { Post, Reading, Schedule }
+
+// The ids of the posts that aren't withdrawn, in the order that they should be read.
+pub fn order(posts: Map<Text, Post>) -> List<Text> {
+  live_ids = posts.filter((_, post) => not post.is_withdrawn).keys()
+  var ordered = List<Text>()
+  loop {
+    var next = due_soonest(posts, live_ids, ordered) else return ordered
+    while due_soonest(posts, posts[next].timing.prerequisites, ordered) is some(needed) {
+      next = needed
+    }
+
+    ordered.push(next)
+  }
+}
+
+fn due_soonest(posts: Map<Text, Post>, ids: [Text], taken: [Text]) -> Text? {
+  ids.filter(id => not taken.has(id)).min_by(id => (posts[id].timing.due_day, copy id))
+}
+
+// Fills one date at a time, as a person with the list and a calendar would. It returns the unread
+// posts in order, each with its date if it gets one.
+pub fn plan(
+  posts: Map<Text, Post>,
+  schedule: Schedule,
+  readings: Map<Text, Reading>,
+  today: Date,
+) -> List<(Text, Date?)> {
+  unread = order(posts).filter(id => not readings.has(id))
+  var planned = Map<Text, Date>()
+  for date in weekdays_from(max(today, schedule.start), posts.size) {
+    var left: Int = schedule.daily_limit
+    for _, reading in readings {
+      if reading.date == date { left -= reading.minutes }
+    }
+
+    for id in unread {
+      timing = posts[id].timing
+      is_open = timing.prerequisites.all(needed => readings.has(needed) or planned.has(needed))
+      if planned.has(id) or not is_open or timing.minutes > left { continue }
+      planned[id] = date
+      left -= timing.minutes
+    }
+  }
+
+  unread.map(id => (copy id, planned.get(id)))
+}
+
+pub fn weekdays_from(first: Date, count: Int) -> List<Date> {
+  var dates = List<Date>(), date = first
+  while dates.size < count {
+    if date.weekday() < 6 { dates.push(date) }
+    date = date.plus_days(1) else panic("tests stay in this century")
+  }
+
+  dates
+}
