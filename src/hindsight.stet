@@ -1,12 +1,16 @@
-// The plan that a hire would have now if they had filled each earlier day. A post that's late even
-// in this plan isn't late because of them.
+// The plan that a hire would have now if they had read each day's whole list, ever since they last
+// had nothing to catch up on. A post that's late even in this plan isn't late because of them.
 import time { Date }
 import zone { Zone }
-import ./packing { Room, Slot }
+import ./packing { Item, Room, Slot }
 import ./plan { Progress }
 
-// `days` has a day for each post that's read or can fit, and `slots` has just the unread ones.
+// `days` has a day for each post that's read or can fit. Some ticks are kept where they were, and
+// `room` is what those leave. `slots` has the other posts, planned again, in reading order.
 pub type Hindsight { days: Map<Text, Int>, slots: List<Slot>, room: Room, zone: Zone }
+
+// A post that has no day yet. Its item needs all of its prerequisites, even those that were read.
+data Waiting { item: Item, read_on: Int? }
 
 pub fn Hindsight.new(progress: Progress) -> Hindsight {
   var made = Hindsight {
@@ -16,45 +20,123 @@ pub fn Hindsight.new(progress: Progress) -> Hindsight {
     zone: progress.hire.zone(),
   }
 
-  for id, _ in progress.posts { made.move_up_if_read(progress, id) }
+  var waiting = made.posts_to_plan(progress)
+  var caught_up_on = 0  // when the hire had really read all that this plan has so far
+  for day in 1..progress.current_day() {
+    if caught_up_on < day {
+      made.keep_ticks(edit waiting, day, (_, read_on) => read_on <= day)
+    }
 
-  items = progress.unread_ids().map(id => progress.item(id, made.first_chance(progress, id)))
-  made.slots = packing.pack(items, made.room)
-  for slot in made.slots {
-    if slot.day is some(day) { made.days[slot.item.id] = day }
+    caught_up_on = max(caught_up_on, made.fill(edit waiting, day))
   }
 
+  made.plan_the_rest(waiting, progress.current_day(), caught_up_on)
+  made.slots.sort_by(slot => progress.posts.position(slot.item.id) else panic("it's one of them"))
   made
 }
 
 // Each earlier day is judged by the limit that it had.
 fn room_as_it_was(progress: Progress) -> Room {
-  var room = progress.room_left()
+  var room = Room { spare: Map(), limit: progress.hire.schedule.daily_limit }
   for day in 1..progress.current_day() {
-    room.add(day, progress.hire.limit_on(progress.date_of(day)) - room.limit)
+    room.spare[day] = progress.hire.limit_on(progress.date_of(day))
   }
 
   room
 }
 
-// A post that was read later than it could have been took that day's room from the others.
-fn Hindsight.move_up_if_read(edit self, progress: Progress, id: Str) {
-  reading = progress.readings.get(id) else return
-  read_on = progress.day_on(reading.date)
-  var day = min(@first_chance(progress, id), read_on)
-  while day < read_on and @room.on(day) < reading.minutes { day += 1 }
-  @room.add(read_on, reading.minutes)
-  @room.add(day, -reading.minutes)
-  @days[id] = day
+// A tick is kept if its post has since been withdrawn or retimed, or the plan has begun again,
+// since what it was planned from isn't known any more.
+fn Hindsight.posts_to_plan(edit self, progress: Progress) -> List<Waiting> {
+  var waiting = List<Waiting>()
+  for id, post in progress.posts {
+    reading = progress.readings.get(id)
+    item = Item {
+      id,
+      minutes: reading?.minutes else post.timing.minutes,
+      needs: post.timing.prerequisites,
+      first_day: @first_day_for(progress, id),
+    }
+
+    if reading.map(it => progress.day_on(it.date)) is some(read_on) {
+      has_changed = post.is_withdrawn
+        or item.first_day > read_on
+        or item.needs.any(needed => not progress.readings.has(needed))
+      if has_changed {
+        @keep(item, read_on, read_on)
+      } else {
+        waiting.push(Waiting { item, read_on })
+      }
+    } else if not post.is_withdrawn
+        and not progress.hire.is_finished
+        and item.minutes <= @room.limit {
+      waiting.push(Waiting { item, read_on: none })
+    }
+  }
+
+  waiting
 }
 
-// The first day on which both the post and the hire's plan existed, and its prerequisites were
-// done.
-fn Hindsight.first_chance(self, progress: Progress, id: Str) -> Int {
-  post = progress.post(id)
-  both_existed = @date_at(max(post.timed_at, progress.hire.scheduled_at))
-  days_needed = post.timing.prerequisites.filter_map(needed => @days.get(needed))
-  max(max(1, progress.day_on(both_existed)), days_needed.max() else 1)
+fn Hindsight.keep_ticks(
+  edit self,
+  edit waiting: List<Waiting>,
+  day: Int,
+  should_keep: fn(Item, Int) -> Bool,
+) {
+  waiting.retain(post => {
+    read_on = post.read_on else return true
+    if not should_keep(post.item, read_on) { return true }
+    @keep(post.item, read_on, day)
+    false
+  })
+}
+
+// The post takes its room from the day when it was read, and unlocks others from `done_by` on.
+fn Hindsight.keep(edit self, item: Item, read_on: Int, done_by: Int) {
+  @room.add(read_on, -item.minutes)
+  @days[item.id] = done_by
+}
+
+// Gives an earlier day all that it has room for. It returns the day by which the hire had really
+// read those posts, which is the largest Int if they still haven't.
+fn Hindsight.fill(edit self, edit waiting: List<Waiting>, day: Int) -> Int {
+  var left = @room.on(day), all_read_on = 0
+  waiting.retain(post => {
+    item = post.item
+    if item.minutes > left or item.first_day > day { return true }
+    if not item.needs.all(needed => @is_done_by(needed, day)) { return true }
+    left -= item.minutes
+    all_read_on = max(all_read_on, post.read_on else Int.max_value())
+    @place(Slot { item, day })
+    false
+  })
+
+  all_read_on
+}
+
+fn Hindsight.plan_the_rest(edit self, take waiting: List<Waiting>, today: Int, caught_up_on: Int) {
+  // A post that was read under a higher limit would get no day now.
+  limit = @room.limit
+  @keep_ticks(edit waiting, today, (item, _) => caught_up_on < today or item.minutes > limit)
+
+  items = waiting.map(post => Item {
+    ..post.item,
+    needs: post.item.needs.filter(needed => not @has_day(needed)),
+    first_day: today,
+  })
+
+  for slot in packing.pack(items, @room) { @place(slot) }
+}
+
+fn Hindsight.place(edit self, take slot: Slot) {
+  if slot.day is some(day) { @days[slot.item.id] = day }
+  @slots.push(slot)
+}
+
+// The first day on which both the post and the hire's plan existed.
+fn Hindsight.first_day_for(self, progress: Progress, id: Str) -> Int {
+  both_existed = @date_at(max(progress.post(id).timed_at, progress.hire.scheduled_at))
+  max(1, progress.day_on(both_existed))
 }
 
 pub fn Hindsight.date_at(self, moment: Moment) -> Date { @zone.to_local(moment).date }
@@ -65,8 +147,12 @@ pub fn Hindsight.is_done_by(self, id: Str, last_day: Int) -> Bool {
   @days.get(id) is some(day) and day <= last_day
 }
 
-pub fn Hindsight.unread_minutes_before(self, today: Int) -> Int {
-  @slots.filter(slot => slot.day is some(day) and day < today).sum(slot => Int(slot.item.minutes))
+pub fn Hindsight.unread_minutes_before_today(self, progress: Progress) -> Int {
+  today = progress.current_day()
+  @slots.sum(slot => {
+    is_missed = slot.day is some(day) and day < today and not progress.readings.has(slot.item.id)
+    if is_missed { Int(slot.item.minutes) } else { 0 }
+  })
 }
 
 // The most that the posts ahead of this one leave free, on any day when it could be read in time.
@@ -77,8 +163,10 @@ pub fn Hindsight.most_free_for(self, progress: Progress, id: Str) -> Int {
     if slot.day is some(day) { left.add(day, -slot.item.minutes) }
   }
 
+  timing = progress.post(id).timing
+  unlocked_on = timing.prerequisites.filter_map(needed => @days.get(needed)).max() else 1
   var most = 0
-  for day in @first_chance(progress, id)..=progress.post(id).timing.due_day {
+  for day in max(@first_day_for(progress, id), unlocked_on)..=timing.due_day {
     most = max(most, left.on(day))
   }
 

@@ -84,7 +84,7 @@ pub fn in_trouble(progress: Progress) -> List<Slot> {
 
 // The unread minutes that earlier days had room for.
 pub fn minutes_behind(progress: Progress) -> Int {
-  Hindsight(progress).unread_minutes_before(progress.current_day())
+  Hindsight(progress).unread_minutes_before_today(progress)
 }
 
 fn why_unplanned(progress: Progress, hindsight: Hindsight, id: Str) -> Cause {

@@ -48,6 +48,35 @@ test "a hire who reads a prerequisite a day late is still behind on what follows
   expect causes(progress) == [("b", :fell_behind)]
 }
 
+test "reading a less urgent post first doesn't excuse the one that was skipped" {
+  var progress = starting([post("a", 20, 1), post("b", 10, 1), post("c", 10, 2)])
+  tick(edit progress, "b")
+  progress.today = march(2)
+  tick(edit progress, "c")
+  expect causes(progress) == [("a", :fell_behind)] and minutes_behind(progress) == 20
+}
+
+test "a hire who skips a day isn't blamed for a post that had no room in time anyway" {
+  posts = [post("a", 20, 1), post("b", 25, 2), post("c", 10, 2), post("d", 10, 2)]
+  var progress = starting(posts, today: march(2))
+  for id in ["a", "c"] { tick(edit progress, id) }
+  progress.today = march(3)
+  tick(edit progress, "b")
+  expect causes(progress) == [("d", :crowded(5))] and minutes_behind(progress) == 0
+}
+
+test "a hire who has caught up isn't blamed for a post that comes once their day is full" {
+  var progress = starting(
+    [post("a", 10, 1), post("b", 30, 9, posted: march(3)), post("c", 30, 3, posted: march(3))],
+    today: march(2),
+  )
+  tick(edit progress, "a")
+  progress.today = march(3)
+  tick(edit progress, "b")
+  progress.today = march(4)
+  expect causes(progress) == [("c", :crowded(0))] and minutes_behind(progress) == 0
+}
+
 test "a hire isn't behind for a gap that came before a prerequisite could be read" {
   var progress = starting([post("a", 10, 1), post("b", 25, 2), post("c", 10, 3, ["b"])])
   tick(edit progress, "a")
