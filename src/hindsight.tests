@@ -1,7 +1,9 @@
 // Generated weeks, in which a hire has a twin who never leaves anything on a day's list. How far
 // behind the hire is, and what's put down to that, are compared with how the twin really fared.
-import ./lateness { minutes_behind, troubles }
-import ./plan { DayInMarch, Sketch, SomeLimit, posts_from, starting, tick }
+import ./lateness { Trouble, minutes_behind, troubles }
+import ./plan { DayInMarch, Sketch, SomeLimit, post, posts_from, starting, tick }
+import ./prerequisites
+import ./rows { Post, Schedule }
 import ./workdays { march }
 
 // The posts on today's list that aren't locked.
@@ -10,6 +12,11 @@ fn ready(progress: Progress) -> List<Text> {
     .filter(slot => slot.day is some(day) and progress.date_of(day) == progress.today)
     .filter(slot => slot.item.needs.is_empty())
     .map(slot => copy slot.item.id)
+}
+
+fn read_one(edit progress: Progress, n: u8) {
+  open = ready(progress)
+  if not open.is_empty() { tick(edit progress, open[Int(n) % open.size]) }
 }
 
 fn read_all(edit progress: Progress) {
@@ -24,13 +31,15 @@ fn minutes_missed(hire: Progress, twin: Progress) -> Int {
 fn expect_judged_by_twin(hire: Progress, twin: Progress) {
   expect minutes_behind(hire) == minutes_missed(hire, twin)
   for trouble in troubles(hire) {
-    is_on_time_for_twin = match twin.readings.get(trouble.post_id) {
-      some(reading) => reading.date <= trouble.due
-      none => troubles(twin).all(it => it.post_id != trouble.post_id)
-    }
-
-    expect (trouble.cause is :fell_behind) == is_on_time_for_twin
+    expect (trouble.cause is :fell_behind) == gets_to(twin, trouble.post_id, trouble.due)
   }
+}
+
+// Whether they read the post by that date, or are planned to.
+fn gets_to(progress: Progress, id: Str, date: Date) -> Bool {
+  if progress.readings.get(id) is some(reading) { return reading.date <= date }
+  progress.plan()
+    .any(it => it.item.id == id and it.day is some(day) and progress.date_of(day) <= date)
 }
 
 type Event = nothing | read_one(u8) | read_all
@@ -50,10 +59,7 @@ test "a hire is behind by just what their twin has read, and is blamed for just 
     for event in events {
       match event {
         :nothing => {}
-        :read_one(n) => {
-          open = ready(hire)
-          if not open.is_empty() { tick(edit hire, open[Int(n) % open.size]) }
-        }
+        :read_one(n) => read_one(edit hire, n)
         :read_all => read_all(edit hire)
       }
 
@@ -61,5 +67,183 @@ test "a hire is behind by just what their twin has read, and is blamed for just 
     }
 
     read_all(edit twin)
+  }
+}
+
+// ## With changes along the way
+
+// Samoa and Kiribati are 25 hours apart, so a move can skip a whole date.
+pub table Place | zone: Str {
+  london        | "UTC"
+  samoa         | "Pacific/Pago_Pago"
+  california    | "America/Los_Angeles"
+  auckland      | "Pacific/Auckland"
+  kiribati      | "Pacific/Kiritimati"
+}
+
+type Step =
+  | nothing
+  | read_one(u8)
+  | read_all
+  | add(Sketch)
+  | retime(u8, Sketch)
+  | withdraw_or_restore(u8)
+  | set_limit(SomeLimit)
+  | set_start(DayInMarch)
+  | move_to(Place)
+  | finish_or_resume
+
+// A hire who isn't behind is their own twin. If a post changes after they've missed something, no
+// twin can say how far behind they are, since their past is judged by the posts as they are now.
+type Pace = never_behind | caught_up | behind(twin: Progress) | unknown
+
+data Weeks {
+  now: Moment,
+  hire: Progress,
+  pace: Pace = :never_behind,
+  began_on: Date = march(1),
+  timed_on: Map<Text, Date> = Map(),  // for the posts that came or changed along the way
+  limits: Map<Date, Int> = Map(),     // what each date has ended with, since the last move
+}
+
+fn Weeks.take_step(edit self, step: Step) {
+  schedule = copy @hire.hire.schedule
+  match step {
+    :nothing => {}
+    :read_one(n) => read_one(edit @hire, n)
+    :read_all => read_all(edit @hire)
+    :add(sketch) => @write("new {@hire.posts.size}", sketch)
+    :retime(n, sketch) => @write(@pick(n), sketch)
+    :withdraw_or_restore(n) => {
+      saved = copy @hire.post(@pick(n))
+      @save(Post { ..saved, is_withdrawn: not saved.is_withdrawn })
+    }
+    :set_limit(daily_limit) => @reschedule(Schedule { ..schedule, daily_limit })
+    :set_start(day) => @reschedule(Schedule { ..schedule, start: march(day) })
+    :move_to(place) => @reschedule(Schedule { ..schedule, zone: place.zone })
+    :finish_or_resume => {
+      @hire.hire.set_finished(not @hire.hire.is_finished, @now)
+      @begin_again()
+    }
+  }
+}
+
+fn Weeks.pick(self, n: u8) -> Text { copy @hire.posts.key_at(Int(n) % @hire.posts.size) }
+
+fn Weeks.write(edit self, id: Str, sketch: Sketch) {
+  needs = sketch.needs[..min(sketch.needs.size, 2)].map(n => @pick(n))
+  @save(post(id, sketch.minutes, sketch.due, needs))
+}
+
+// This does nothing if the server would refuse the change.
+fn Weeks.save(edit self, take changed: Post) {
+  id = Text(changed.title)
+  var posts = copy @hire.posts
+  if not changed.is_withdrawn { changed.timed_at = @now }
+  posts[id] = changed
+  needs_withdrawn = posts.any((_, it) => {
+    not it.is_withdrawn and it.timing.prerequisites.any(needed => posts[needed].is_withdrawn)
+  })
+
+  if needs_withdrawn or prerequisites.all_before(posts, id).has(id) { return }
+
+  if @hire.posts.has(id) or not changed.timing.prerequisites.is_empty() { @lose_twin() }
+  @timed_on[id] = @hire.today
+  @hire.posts = prerequisites.in_reading_order(posts)
+}
+
+fn Weeks.reschedule(edit self, schedule: Schedule) {
+  was = copy @hire.hire.schedule
+  @hire.hire.reschedule(schedule, @now)
+  if schedule.start != was.start or schedule.zone != was.zone { @begin_again() }
+  if schedule.zone != was.zone { @limits.clear() }
+
+  changes_what_fits = @hire.posts.any((_, it) => {
+    (it.timing.minutes <= was.daily_limit) != (it.timing.minutes <= schedule.daily_limit)
+  })
+
+  if changes_what_fits { @lose_twin() }
+}
+
+fn Weeks.begin_again(edit self) {
+  today = @hire.hire.date_at(@now)
+  @began_on = max(@began_on, max(@hire.today, today))
+  @hire.today = today
+  @pace = :never_behind
+}
+
+fn Weeks.lose_twin(edit self) {
+  if @pace is not :never_behind { @pace = :unknown }
+}
+
+fn Weeks.twin(self) -> Progress? {
+  match @pace {
+    :never_behind | :caught_up => @hire
+    :behind(twin) => Progress { ..@hire, readings: twin.readings }
+    :unknown => none
+  }
+}
+
+fn Weeks.wait(edit self, time: Duration, keeps_up: Bool) {
+  @now += time
+  next_date = @hire.hire.date_at(@now)
+  if next_date == @hire.today { return }
+
+  if keeps_up { read_all(edit @hire) }
+  if @hire.today >= @began_on { @let_twin_read() }
+  @limits[@hire.today] = @hire.hire.schedule.daily_limit
+  @hire.today = next_date
+}
+
+fn Weeks.let_twin_read(edit self) {
+  var twin = @twin() else return
+  read_all(edit twin)
+  if minutes_missed(@hire, twin) > 0 {
+    @pace = :behind(twin)
+  } else if @pace is :behind(_) {
+    @pace = :caught_up
+  }
+}
+
+fn Weeks.is_true(self, trouble: Trouble) -> Bool {
+  (limit, needs) =
+    (@hire.hire.schedule.daily_limit, @hire.post(trouble.post_id).timing.prerequisites)
+  is_late = trouble.planned is some(date) and date > trouble.due
+  match trouble.cause {
+    :too_long(said) => trouble.planned is none and said == limit and trouble.minutes > limit
+    :needs_too_long(id) => trouble.planned is none
+      and prerequisites.all_before(@hire.posts, trouble.post_id).has(id)
+      and not @hire.readings.has(id)
+      and @hire.post(id).timing.minutes > limit
+    :posted_late(date) => is_late and date > trouble.due and @timed_on.get(trouble.post_id) == date
+    :scheduled_late(date) => is_late and date > trouble.due and date == @began_on
+    :fell_behind => is_late
+    :waits_for(id) =>
+      is_late and needs.has(id) and not (@twin() is some(twin) and gets_to(twin, id, trouble.due))
+    :crowded(free) => is_late and free < trouble.minutes
+  }
+}
+
+test "that holds, and so does every reason, as posts, limits, start dates and time zones change" (
+  sketches: [Sketch; 6],
+  steps: [[Step; 2]; 36],
+  keeps_up: Bool,
+) {
+  var weeks = Weeks {
+    now: march(1).start_of_day() + 2h + 30m,
+    hire: starting(posts_from(sketches)),
+  }
+
+  for pair in steps {
+    for step in pair {
+      weeks.take_step(step)
+      hire = weeks.hire
+      if weeks.twin() is some(twin) { expect_judged_by_twin(hire, twin) }
+      expect troubles(hire).filter(trouble => not weeks.is_true(trouble)) == []
+      expect hire.hire.limit_on(hire.today) == hire.hire.schedule.daily_limit
+      expect weeks.limits.all((date, limit) => hire.hire.limit_on(date) == limit)
+    }
+
+    weeks.wait(8h, keeps_up)
   }
 }

@@ -73,12 +73,8 @@ export mutation set_finished(
   is_finished: Bool,
 ) {
   var hire = access.hire(db, staff, id)
-  if hire.is_finished and not is_finished {
-    check_is_hire(tx, id)
-    hire.scheduled_at = tx.now
-  }
-
-  hire.is_finished = is_finished
+  if hire.is_finished and not is_finished { check_is_hire(tx, id) }
+  hire.set_finished(is_finished, tx.now)
   db.hires.put(id, hire)
 }
 

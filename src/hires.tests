@@ -100,3 +100,11 @@ test "a day keeps the limit that it ended with" {
 
   expect [2, 3, 4, 5, 9].map(day => Int(hire.limit_on(march(day)))) == [30, 50, 50, 10, 10]
 }
+
+test "today has the present limit, even if a move west takes the hire back to yesterday" {
+  var hire = Hire { schedule: usual, scheduled_at: Moment.epoch() }
+  now = march(2).start_of_day()
+  hire.reschedule(Schedule { ..usual, daily_limit: 60 }, now)
+  hire.reschedule(Schedule { ..hire.schedule, zone: "America/Los_Angeles" }, now)
+  expect hire.date_at(now) == march(1) and hire.limit_on(march(1)) == 60
+}

@@ -9,7 +9,7 @@ pub type Cause =
   | too_long(limit: Int)
   | needs_too_long(title: Text)  // It waits for this post, which is over the limit.
   | posted_late(on: Date)
-  | scheduled_late(on: Date)    // The hire's plan only began then.
+  | scheduled_late(on: Date)    // The hire's plan began, or began again, then.
   | fell_behind                 // It would be on time if they had kept up.
   | waits_for(title: Text)      // This prerequisite has no room until after the due day.
   | crowded(free_minutes: Int)  // That's the most that any day could spare in time.

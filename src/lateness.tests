@@ -108,6 +108,27 @@ test "raising a limit doesn't put a hire behind" {
   expect causes(progress) == [("a", :crowded(30))] and minutes_behind(progress) == 0
 }
 
+test "a move to another time zone doesn't put a hire behind on a day before a post was written" {
+  // It was posted at midnight in London, when it was still Monday in California.
+  var progress = starting([post("a", 10, 1, posted: march(2))], today: march(2))
+  moved = Schedule { ..progress.hire.schedule, zone: "America/Los_Angeles" }
+  progress.hire.reschedule(moved, march(2).start_of_day() + 12h)
+  expect causes(progress) == [("a", :scheduled_late(march(2)))] and minutes_behind(progress) == 0
+}
+
+test "withdrawing a post that a hire has read doesn't put them behind" {
+  var posts = [post("a", 20, 1), post("b", 20, 3), post("c", 10, 2, ["b"]), post("d", 10, 4, ["b"])]
+  var progress = starting(posts)
+  tick(edit progress, "a")
+  progress.today = march(2)
+  for id in ["b", "c"] { tick(edit progress, id) }
+  posts[2].is_withdrawn = true
+  expect minutes_behind(Progress {
+    ..starting(posts, today: march(3)),
+    readings: progress.readings,
+  }) == 0
+}
+
 test "every reason holds up, and a hire who keeps up is never behind" (
   sketches: List<Sketch>,
   reads_on: [Bool; 6],

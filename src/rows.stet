@@ -46,8 +46,8 @@ pub data PastLimit { until: Date, minutes: Minutes }
 
 pub data Hire {
   schedule: Schedule,
-  // When their start date was set, or their plan was resumed. They aren't counted as behind for the
-  // days before that.
+  // When their start date or time zone was set, or their plan was resumed. They aren't counted as
+  // behind for the days before that.
   scheduled_at: Moment,
   // Oldest first. Without these, raising a limit would make earlier days look half used.
   past_limits: List<PastLimit> = [],
@@ -68,12 +68,26 @@ pub fn Hire.limit_on(self, date: Date) -> Minutes {
 }
 
 pub fn Hire.reschedule(edit self, schedule: Schedule, now: Moment) {
-  old_limit = @schedule.daily_limit
-  if schedule.start != @schedule.start { @scheduled_at = now }
+  was = copy @schedule
+  reached = @date_at(max(now, @scheduled_at))
   @schedule = schedule
-  if schedule.daily_limit != old_limit {
-    @past_limits.push(PastLimit { until: @date_at(now), minutes: old_limit })
+  today = @date_at(now)
+
+  // A move west can take a hire back to yesterday. That day has the present limit again, and they
+  // aren't counted as behind until they're back at the date that they had reached.
+  if schedule.start != was.start or schedule.zone != was.zone {
+    @scheduled_at = max(now, @zone().start_of_day(reached))
   }
+
+  for edit limit in @past_limits { limit.until = min(limit.until, today) }
+  if schedule.daily_limit != was.daily_limit {
+    @past_limits.push(PastLimit { until: today, minutes: was.daily_limit })
+  }
+}
+
+pub fn Hire.set_finished(edit self, is_finished: Bool, now: Moment) {
+  if @is_finished and not is_finished { @scheduled_at = max(now, @scheduled_at) }
+  @is_finished = is_finished
 }
 
 // A post that a hire has ticked off. It keeps the minutes that the post took then, so a later edit

@@ -24,7 +24,8 @@ fn explain(trouble: Trouble) -> Text {
     :too_long(limit) => "It takes {trouble.minutes} min, and their daily limit is {limit}."
     :needs_too_long(title) => "It has to follow “{title}”, which is longer than their daily limit."
     :posted_late(date) => "It was posted or retimed on {short_date(date)}, after it was due."
-    :scheduled_late(date) => "Their plan only began on {short_date(date)}, after this was due."
+    :scheduled_late(date) =>
+      "Their plan began, or began again, on {short_date(date)}, after this was due."
     :fell_behind => "They've fallen behind. It would be on time if they had kept up."
     :waits_for(title) => "It has to follow “{title}”, which only finds room after this is due."
     :crowded(0) => "Other posts fill every day on which it could be read in time."

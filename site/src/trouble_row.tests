@@ -19,4 +19,6 @@ expect why(:waits_for("Keys"))
   == "It has to follow “Keys”, which only finds room after this is due."
 
 expect why(:posted_late(friday)) == "It was posted or retimed on Fri, Mar 5, after it was due."
-expect why(:scheduled_late(friday)) == "Their plan only began on Fri, Mar 5, after this was due."
+
+expect why(:scheduled_late(friday))
+  == "Their plan began, or began again, on Fri, Mar 5, after this was due."
