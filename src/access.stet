@@ -153,6 +153,13 @@ pub fn text_for_hire(db: State, user: User, id: Str, now: Moment) -> PostText {
     db.readings.row((user.id, id)) is not none or db.has_read_prerequisites(user.id, id)
   }
 
+  // It opens whenever it should, and an unread post opens on no other day than its own.
+  claim succeeds
+    == (own_progress(db, user, now) is some(own)
+      and db.posts.row(id)?.is_withdrawn == false
+      and (db.readings.row((user.id, id)) is not none
+        or (db.has_read_prerequisites(user.id, id) and is_for_today(own, id))))
+
   progress = own_progress(db, user, now) else fail calls.forbidden("You don't have a reading list.")
   if not db.is_live(id) {
     fail calls.not_found("That post has been withdrawn, or never existed.")
@@ -170,7 +177,15 @@ pub fn text_for_hire(db: State, user: User, id: Str, now: Moment) -> PostText {
   stored.read(private_rows.read_as(stored.owner)) else panic("it's read as its owner")
 }
 
+spec fn is_for_today(progress: Progress, id: Str) -> Bool {
+  progress.today.weekday() <= 5 and any slot in progress.plan() {
+    slot.item.id == id and slot.day == progress.day_on(progress.today)
+  }
+}
+
 fn check_is_for_today(progress: Progress, id: Str) {
+  claim succeeds == is_for_today(progress, id)
+
   slot = progress.plan().first_where(it => it.item.id == id)
     else fail calls.forbidden("Your onboarding is finished, so there's no more to read.")
   day = slot.day else fail calls.forbidden(

@@ -41,6 +41,9 @@ spec fn has_prerequisites_of(ids: Set<Text>, posts: Map<Text, Post>, id: Str) ->
 
 // The posts that name this one as a prerequisite, apart from those that are withdrawn.
 pub fn waiting_for(posts: Map<Text, Post>, id: Str) -> Map<Text, Post> {
+  // Both the refusal to withdraw a post and the rule behind it rely on this.
+  claim result.is_empty() == (not is_needed(posts, id))
+
   posts.filter((_, post) => not post.is_withdrawn and post.timing.prerequisites.has(id))
 }
 
@@ -152,7 +155,7 @@ spec fn is_due_before(posts: Map<Text, Post>, id: Text, other_id: Text) -> Bool 
       or (post.timing.due_day == other.timing.due_day and id < other_id))
 }
 
-spec fn is_needed(posts: Map<Text, Post>, id: Text) -> Bool {
+spec fn is_needed(posts: Map<Text, Post>, id: Str) -> Bool {
   any _, post in posts { not post.is_withdrawn and post.timing.prerequisites.has(id) }
 }
 

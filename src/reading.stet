@@ -41,6 +41,14 @@ fn opened(db: State, user: User, id: Str, now: Moment) -> OpenPost {
 }
 
 export mutation mark_read(user: User, edit db: State, edit tx: Tx, seen: Seen<Content>) {
+  // A tick that's accepted is saved. A new one counts for the post's whole reading time, which the
+  // rule about the daily limit takes on trust.
+  claim if succeeds {
+    db.readings.row((user.id, seen.value.id)) is some(reading)
+      and ((old db).has_read(user.id, seen.value.id)
+        or db.posts.row(seen.value.id)?.timing.minutes == reading.minutes)
+  }
+
   id = seen.value.id
   if db.has_read(user.id, id) { return }  // They've ticked it on another device.
   content = opened(db, user, id, tx.now).content

@@ -45,8 +45,11 @@ pub State is saved_state.Stored {
     State { names, hires, posts: _, texts: _, readings: _, minutes_read: _ } = after
     is_coordinator = tx.role >= Role.coordinator.rank()
 
-    only_own_name = names.all_changes(before.names, (member_id, _, _) => member_id == tx.user_id)
-    tx.guard_rule("only a coordinator can set someone else's name", only_own_name or is_coordinator)
+    only_own_name = is_coordinator
+      or names.all_changes(before.names, (member_id, _, _) => member_id == tx.user_id)
+    kept_only_own_name =
+      tx.keeps_rule("only a coordinator can set someone else's name", only_own_name)
+    proved require kept_only_own_name
 
     by_coordinator = hires.all_changes(before.hires, (_, _, _) => is_coordinator)
     kept_by_coordinator = tx.keeps_rule("only a coordinator can set a schedule", by_coordinator)
@@ -54,6 +57,11 @@ pub State is saved_state.Stored {
 
     rules_for_posts(before, after, edit tx)
     rules_for_reading(before, after, edit tx)
+
+    // `invariants` guards this, and tests it on the rows that a release starts with.
+    if not tx.skips_proof {
+      proved require if before.waits_only_for_live_posts() { after.waits_only_for_live_posts() }
+    }
   }
 
   // These are tested after every change too, and on the rows that a new release starts with.
@@ -89,6 +97,17 @@ pub State is saved_state.Stored {
     checks.guard_rule("no post waits for one that's withdrawn", waits_for_live_posts)
   }
 }
+
+// No post waits for one that's withdrawn, or isn't there.
+spec fn State.waits_only_for_live_posts(self) -> Bool {
+  every id: Text {
+    if @posts.row(id) is some(post) and not post.is_withdrawn {
+      every needed in post.timing.prerequisites { @posts.row(needed)?.is_withdrawn == false }
+    }
+  }
+}
+
+pub proof fn new_state_waits_for_nothing() { claim State {}.waits_only_for_live_posts() }
 
 fn rules_for_posts(before: State, after: State, edit tx: saved_state.Tx) {
   State { posts, texts, .. } = after

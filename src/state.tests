@@ -82,6 +82,16 @@ test "no post waits for one that's withdrawn" {
   expect is_allowed("ann", :author, db => db.posts.put("second", withdrawn))
   expect not is_allowed("ann", :author, db => db.posts.put("first", withdrawn))
   expect not is_allowed("ann", :author, db => db.posts.put("new", post_by("ann", needs: ["gone"])))
+
+  var before = sample_state()
+  before.posts.put("second", withdrawn)
+  is_needed = each(true, false)
+  is_taken = is_allowed_from(before, march(2), "ann", :author, db => {
+    db.posts.put("second", Post { ..withdrawn, title: "Edited" })
+    if is_needed { db.posts.put("new", post_by("ann", needs: ["second"])) }
+  })
+
+  expect is_taken != is_needed
 }
 
 test "only a coordinator can set a schedule" {
