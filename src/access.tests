@@ -1,3 +1,4 @@
+import calls { Edit }
 import server/access_test { Customer }
 import server/scenarios { TestClient, anonymous }
 import server/two_worlds
@@ -5,7 +6,7 @@ import ./account { joined, signed_in }
 import ./hires { hired, usual }
 import ./main { play }
 import ./people { invited }
-import ./posts { Details, details_of, posted }
+import ./posts { Details, details_of, posted, seen_by }
 import ./reading { as_opened, read_through }
 
 // This fails if a hire can see or change what's another's, or if a role can use what isn't meant
@@ -35,6 +36,23 @@ test "only a coordinator can tell what someone's email address is" with scenario
     )
     _ = posted(bo, "Welcome")
     try_to_enroll([bo, anonymous()], bo_id)
+  })
+}
+
+test "only a coordinator can tell a hire's name, even if a post is late for them" with scenarios {
+  set_time_limit(5m)
+  two_worlds.run(play, worlds => {
+    ((hal, hal_id), (ivy, _), (bo, _)) =
+      (hired("hal", limit: 15), hired("ivy"), invited("bo", :author))
+    (first, _) = (posted(bo, "First"), posted(bo, "Second"))
+    for hire in [copy hal, copy ivy] { read_through(hire, first) }
+    _ = worlds.secretly_either(
+      owner: hal,
+      outsiders: [bo, ivy],
+      () => hal.post_call(Server.account.rename(Edit.of("hal", "Harold"))),
+      () => hal.post_call(Server.account.rename(Edit.of("hal", "Halima"))),
+    )
+    try_to_enroll([bo, ivy], hal_id)
   })
 }
 
@@ -91,12 +109,17 @@ fn play_with_posts(scene: fn()) {
 // This is called for each of two users, on one server. If the test can't make an export work, it
 // prints a line to add here, and a release waits for that.
 fn set_up_users(name: Str) -> Customer {
-  (user, _) = hired(name)
+  (user, _) = hired(name, limit: 480)  // so that the posts which the test adds don't fill the day
   (signed_out, admin) = (joined("old-{name}"), signed_in("admin"))
   expect signed_out.post("/_calls/sign_out", "").status() == 204
   (author, _) = invited("author-{name}", :author)
   (leaver, leaver_id) = invited("left-{name}", :coordinator)
   read_through(user, user.send(Server.reading.my_agenda())?.today.entries[0].id else "")
+
+  // Once it's withdrawn, a post is only on the agenda of whoever had read it.
+  own_post = posted(admin, "Read by {name}", minutes: 1)
+  read_through(user, own_post)
+  admin.send(Server.posts.withdraw(seen_by(admin, own_post)))
   Customer {
     people: [user],
     staff: [copy admin, copy author],

@@ -1,0 +1,61 @@
+// Proves that some replies don't depend on what their caller may not see. Each function asks,
+// changes the secret, and asks again. Nothing calls them. A query that isn't named here is left to
+// the tests in access.tests, which find every export by themselves.
+import server/backend { Now, User }
+import server/private_rows { Private }
+import ./posts
+import ./reach
+import ./reading
+import ./rows { PostText, Timing, UserName }
+import ./state { State }
+
+// A refusal could give a secret away too.
+type Outcome<T, E> = replied(T) | refused(E)
+
+fn outcome<T, E>(ask: fn() -> T fails E) -> Outcome<T, E> {
+  :replied(ask() catch refusal { return :refused(refusal) })
+}
+
+// While a post is locked for a hire, its text makes no difference to their agenda, or to what they
+// get by opening any post.
+pub fn hides_locked_text(
+  edit db: State,
+  hire: User,
+  now: Now,
+  asked_id: Text,
+  locked_id: Str,
+  other_text: Private<PostText>,
+) -> ProofOnly<Bool> fails nothing {
+  claim result
+
+  if db.readings.has((hire.id, locked_id)) or db.has_read_prerequisites(hire.id, locked_id) {
+    return proof_only(true)
+  }
+
+  agenda = outcome(() => reading.my_agenda(hire, db, now))
+  opened = outcome(() => reading.open(hire, db, now, asked_id))
+  db.texts.put(locked_id, other_text)
+  other_agenda = outcome(() => reading.my_agenda(hire, db, now))
+  other_opened = outcome(() => reading.open(hire, db, now, asked_id))
+  proof_only(identical(agenda, other_agenda) and identical(opened, other_opened))
+}
+
+// A hire's name makes no difference to what an author is told about how a post fares.
+pub fn hides_names_in_reach(
+  edit db: State,
+  author: User,
+  now: Now,
+  asked_id: Text,
+  draft: (Text?, Timing),
+  hire_id: Str,
+  other_name: UserName,
+) -> ProofOnly<Bool> fails nothing {
+  claim result
+
+  counts = outcome(() => reach.of_post(author, db, now, asked_id))
+  forecast = outcome(() => reach.forecast(author, db, now, draft.0, draft.1))
+  db.names.put(hire_id, other_name)
+  other_counts = outcome(() => reach.of_post(author, db, now, asked_id))
+  other_forecast = outcome(() => reach.forecast(author, db, now, draft.0, draft.1))
+  proof_only(identical(counts, other_counts) and identical(forecast, other_forecast))
+}
