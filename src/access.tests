@@ -114,10 +114,11 @@ fn set_up_users(name: Str) -> Customer {
   expect signed_out.post("/_calls/sign_out", "").status() == 204
   (author, _) = invited("author-{name}", :author)
   (leaver, leaver_id) = invited("left-{name}", :coordinator)
-  read_through(user, user.send(Server.reading.my_agenda())?.today.entries[0].id else "")
+  first_two = [0, 1].map(i => user.send(Server.reading.my_agenda())?.today.entries[i].id else "")
+  for id in first_two { read_through(user, id) }
 
   // Once it's withdrawn, a post is only on the agenda of whoever had read it.
-  own_post = posted(admin, "Read by {name}", minutes: 1)
+  own_post = posted(admin, "Read by {name}", minutes: 1, needs: first_two)
   read_through(user, own_post)
   admin.send(Server.posts.withdraw(seen_by(admin, own_post)))
   Customer {

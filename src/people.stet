@@ -55,8 +55,13 @@ export query list(staff: Staff) -> List<Person> {
 
 // Adds a member, and mails them a link. Until they've used it, inviting them again sends a new one.
 // Checking the mail settings needs a port, which a transaction can't use. So this returns `After`,
-// and Invitation's `save` is the transaction.
-export mutation invite(_: Staff, name: UserName, email: Text, role: Role) -> After<Invitation, ()> {
+// and Invitation's `save` is the transaction. The caller gets their id.
+export mutation invite(
+  _: Staff,
+  name: UserName,
+  email: Text,
+  role: Role,
+) -> After<Invitation, Text> {
   account_mail.check_can_send()
   After(Invitation { name, email, role })
 }
@@ -64,8 +69,8 @@ export mutation invite(_: Staff, name: UserName, email: Text, role: Role) -> Aft
 pub data Invitation { name: UserName, email: Text, role: Role }
 
 Invitation is backend.Change {
-  fn save(self, staff: Staff, edit db: State, edit tx: Tx) {
-    _ = add_invitee(staff, edit db, edit tx, self)
+  fn save(self, staff: Staff, edit db: State, edit tx: Tx) -> Text {
+    add_invitee(staff, edit db, edit tx, self)
   }
 }
 

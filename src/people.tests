@@ -9,9 +9,9 @@ import ./roles { Role }
 // Returns someone whom the coordinator has invited, and their account's id.
 pub fn invited(name: Str, role: Role = :hire) -> (TestClient, Text) {
   (admin, since) = (signed_in("admin"), checkpoint())
-  admin.send(Server.people.invite(name, "{name}@example.com", role))
+  id = admin.send(Server.people.invite(name, "{name}@example.com", role))
   anonymous().send(Server.reset.set_password(mailed_code(name, since), "a-password"))
-  (signed_in(name), id_of(admin, name))
+  (signed_in(name), id)
 }
 
 fn id_of(staff: TestClient, name: Str) -> Text {
@@ -76,7 +76,7 @@ test "someone who is made a hire is given a start date from the table" with scen
 
 test "an invitation can be sent again until it's accepted" with scenarios, test_tabs {
   play(() => {
-    signed_in("admin").send(Server.people.invite("ann", "ann@example.com", :author))
+    _ = signed_in("admin").send(Server.people.invite("ann", "ann@example.com", :author))
     wait(1h)
     (admin, since) = (signed_in("admin"), checkpoint())
     office = admin.open_tab("/people")

@@ -93,7 +93,7 @@ view InviteDialog(on.close) {
   <dialog.Dialog aria-label="New colleague" on.close={on.close()}>
     <form
       on.submit={
-        await Server.people.invite(form)
+        _ = await Server.people.invite(form)
         toasts.show("Their invitation is on its way.", kind: :success)
         on.close()
       }

@@ -1,0 +1,58 @@
+// Sends thousands of generated requests, and fails if one breaks a rule, panics or gets a 500.
+import calls { Edit }
+import server/access_test { Customer }
+import server/request_search
+import server/scenarios
+import ./account { signed_in }
+import ./hires { NewHire, edit_schedule, hired, usual }
+import ./main { play }
+import ./people { invited }
+import ./posts { edit_post, posted, seen_by }
+import ./reading { read_through }
+
+test "no request breaks a rule" with scenarios {
+  set_time_limit(5m)
+
+  // Joining is always refused, and a password needs a code from a mail, which the search can't
+  // read.
+  cannot_save = ["POST /_calls/account/join", "POST /_calls/reset/set_password"]
+
+  // A seed takes about 12 seconds, so this tries 8 of the 128.
+  request_search.run(play, u8(each(0..8)), set_up_department, except: cannot_save)
+}
+
+// Only `people` send the search's requests, so all three roles are there. It copies the requests
+// that it sees here, so this makes each change whose arguments it couldn't guess.
+fn set_up_department(name: Str) -> Customer {
+  (coordinator, _) = invited("coordinator-{name}", :coordinator)
+  ((author, _), (hire, hire_id)) = (invited("author-{name}", :author), hired(name))
+
+  first = posted(author, "First for {name}", 2)
+  second = posted(author, "Second for {name}", 3, needs: [first])
+  third = posted(author, "Third for {name}", 30, needs: [first, second])
+  edit_post(author, third, post => post.timing.due_day = 2)
+  author.send(Server.posts.withdraw(seen_by(author, third)))
+  author.send(Server.posts.restore(seen_by(author, third)))
+  read_through(hire, first)
+
+  edit_schedule(coordinator, hire_id, it => it.daily_limit = 20)
+  edit_schedule(coordinator, hire_id, it => it.zone = "America/Los_Angeles")
+  unscheduled = ["enrolled", "waiting", "also-waiting"].map(it => {
+    coordinator.send(Server.people.invite(name, "{it}-{name}@example.com", :hire))
+  })
+
+  coordinator.send(Server.hires.enroll(unscheduled[0], usual))
+  _ = hire.send(Server.account.rename(Edit.of(name, "Hire {name}")))
+
+  [gone, _] = ["gone", "pending"].map(it => {
+    coordinator.send(Server.hires.add(NewHire {
+      name,
+      email: "{it}-{name}@example.com",
+      schedule: usual,
+    }))
+  }) else panic("two were added")
+
+  coordinator.send(Server.people.invite_again(gone))
+  coordinator.send(Server.people.withdraw(gone))
+  Customer { people: [coordinator, author, hire] }
+}
