@@ -1,0 +1,313 @@
+// The whole server is compared with a plain model: which requests it accepts, and then what each
+// hire and the coordinator are shown.
+import calls { Edit, Seen }
+import tasks
+import time { Date }
+import tzdata
+import server/scenarios { Reply, TestClient, kill, start, wait }
+import ./account { signed_in }
+import ./agenda { Agenda }
+import ./by_hand
+import ./hindsight { Place }
+import ./hires { hired, usual }
+import ./main { play }
+import ./plan { DayInMarch, Sketch, SomeLimit }
+import ./posts { Details, Version, posted }
+import ./reading { Content }
+import ./reports
+import ./rows { Post, Reading, Schedule, Timing }
+import ./workdays { march }
+
+with scenarios
+
+type Who = hal | ivy
+
+data Reader {
+  id: Text,
+  schedule: Schedule = usual,
+  is_finished: Bool = false,
+  readings: Map<Text, Reading> = Map(),
+}
+
+data Model { posts: Map<Text, Post> = Map(), hires: List<Reader> }
+
+// Each has what its sender's screen showed, which may be out of date by the time that it arrives.
+type Request =
+  | tick(Who, Content)
+  | add(Timing)
+  | retime(Version, Timing)
+  | set_withdrawn(Version, Bool)
+  | reschedule(Who, Schedule, Schedule)
+  | set_finished(Who, Bool)
+
+// ## The model
+
+fn Reader.today(self) -> Date {
+  tzdata.load(@schedule.zone)?.to_local(Clock.now()).date else panic("there's no such zone")
+}
+
+fn Model.plan_for(self, hire: Reader) -> List<(Text, Date?)> {
+  if hire.is_finished { return [] }
+  by_hand.plan(@posts, hire.schedule, hire.readings, hire.today())
+}
+
+fn Model.can_open(self, hire: Reader, id: Str) -> Bool {
+  if hire.readings.has(id) { return not @posts[id].is_withdrawn }
+  @plan_for(hire).any(((it, date)) => it == id and date == hire.today())
+    and @posts[id].timing.prerequisites.all(needed => hire.readings.has(needed))
+}
+
+fn Model.leads_to(self, id: Str, target: Str) -> Bool {
+  id == target or @posts[id].timing.prerequisites.any(needed => @leads_to(needed, target))
+}
+
+fn Model.may_have(self, id: Str, timing: Timing) -> Bool {
+  timing.prerequisites.all(needed => not @posts[needed].is_withdrawn and not @leads_to(needed, id))
+}
+
+fn details_with(timing: Timing) -> Details {
+  Details { title: "A post", department: "People", text: "Hello", timing }
+}
+
+fn Model.version(self, id: Str) -> Version {
+  Version { id, details: details_with(@posts[id].timing), is_withdrawn: @posts[id].is_withdrawn }
+}
+
+// Returns whether the request is accepted. A new post gets `new_id`.
+fn Model.accept(edit self, request: Request, new_id: Str) -> Bool {
+  match request {
+    :tick(who, Content { id, minutes, .. }) => {
+      hire = copy @hires[Int(who)]
+      if hire.readings.has(id) { return true }
+      if not @can_open(hire, id) or minutes != @posts[id].timing.minutes { return false }
+      @hires[Int(who)].readings[id] = Reading { hire_id: hire.id, date: hire.today(), minutes }
+    }
+    :add(timing) => {
+      if not @may_have(new_id, timing) { return false }
+      @posts[new_id] = Post {
+        author_id: "",
+        title: "A post",
+        department: "People",
+        timing,
+        timed_at: Moment.epoch(),
+      }
+    }
+    :retime(seen, timing) => {
+      if @posts[seen.id].timing != seen.details.timing { return false }
+      if not @may_have(seen.id, timing) { return false }
+      @posts[seen.id].timing = timing
+    }
+    :set_withdrawn(seen, is_withdrawn) => {
+      is_blocked = if is_withdrawn {
+        @posts.any((_, it) => not it.is_withdrawn and it.timing.prerequisites.has(seen.id))
+      } else {
+        not @may_have(seen.id, seen.details.timing)
+      }
+
+      if is_blocked or seen != @version(seen.id) { return false }
+      @posts[seen.id].is_withdrawn = is_withdrawn
+    }
+    :reschedule(who, seen, schedule) => {
+      edit hire = @hires[Int(who)]
+      if hire.schedule != seen { return false }
+      hire.schedule = schedule
+    }
+    :set_finished(who, is_finished) => @hires[Int(who)].is_finished = is_finished
+  }
+
+  true
+}
+
+// ## What's shown
+
+data Line { id: Text, date: Date?, minutes: Int, is_read: Bool, is_locked: Bool }
+
+data Shown {
+  schedule: Schedule,
+  agenda: List<Line>,  // by date and then in reading order, with what can't fit last
+  today: List<Text>,
+  opens: List<Text>,
+  late: List<(Text, Date?)>,
+}
+
+fn Model.shown_for(self, hire: Reader) -> Shown {
+  plan = @plan_for(hire)
+  var agenda = hire.readings
+    .map((id, it) => Line {
+      id,
+      date: it.date,
+      minutes: it.minutes,
+      is_read: true,
+      is_locked: false,
+    })
+    .sorted_by(line => copy line.id)
+  for (id, date) in plan {
+    Timing { minutes, prerequisites, .. } = @posts[id].timing
+    is_locked = prerequisites.any(needed => not hire.readings.has(needed))
+    agenda.push(Line { id, date, minutes, is_read: false, is_locked })
+  }
+
+  agenda.sort_by(line => line.date?.day_number() else Int.max_value())
+  Shown {
+    schedule: hire.schedule,
+    today: agenda.filter(line => line.date == hire.today()).map(line => copy line.id).sorted(),
+    agenda,
+    opens: @posts.keys().filter(id => @can_open(hire, id)),
+    late: plan.filter(((id, date)) => {
+      in_time = by_hand.weekdays_from(hire.schedule.start, @posts[id].timing.due_day)
+      not in_time.any(it => date == it)
+    }),
+  }
+}
+
+// Within a day, the model doesn't say where the posts that are read go, so this puts them first.
+fn lines_of(agenda: Agenda) -> List<Line> {
+  days =
+    agenda.days.map(day => (some(day.date), copy day.entries)) + [(none, copy agenda.unplanned)]
+  days.flat_map(((date, entries)) => {
+    in_order = entries.filter(it => it.is_read).sorted_by(it => copy it.id)
+      + entries.filter(it => not it.is_read)
+    in_order.map(it => Line {
+      id: it.id,
+      date,
+      minutes: it.minutes,
+      is_read: it.is_read,
+      is_locked: not it.waits_for.is_empty(),
+    })
+  })
+}
+
+// ## The server
+
+data Company { admin: TestClient, hires: List<TestClient> }
+
+// Two hires, and four posts of 10 minutes that are due on day 1. The second needs the first.
+fn set_up() -> (Company, Model) {
+  ((hal, hal_id), (ivy, ivy_id)) = (hired("hal"), hired("ivy"))
+  company = Company { admin: signed_in("admin"), hires: [hal, ivy] }
+  var model = Model { hires: [Reader { id: hal_id }, Reader { id: ivy_id }] }
+  for i in 0..4 {
+    sketch = Sketch { minutes: 10, due: 1, needs: if i == 1 { [0] } else { [] } }
+    company.send_to_both(edit model, :add(sketch))
+  }
+
+  (company, model)
+}
+
+fn Company.send(self, model: Model, request: Request) -> Reply {
+  reply = match request {
+    :tick(who, content) => @hires[Int(who)].post_call(Server.reading.mark_read(Seen.of(content)))
+    :add(timing) => @admin.post_call(Server.posts.add(details_with(timing)))
+    :retime(seen, timing) =>
+      @admin.post_call(Server.posts.update(seen.id, Edit.of(seen.details, details_with(timing))))
+    :set_withdrawn(seen, true) => @admin.post_call(Server.posts.withdraw(Seen.of(seen)))
+    :set_withdrawn(seen, false) => @admin.post_call(Server.posts.restore(Seen.of(seen)))
+    :reschedule(who, seen, schedule) =>
+      @admin.post_call(Server.hires.reschedule(model.hires[Int(who)].id, Edit.of(seen, schedule)))
+    :set_finished(who, is_finished) =>
+      @admin.post_call(Server.hires.set_finished(model.hires[Int(who)].id, is_finished))
+  }
+
+  expect reply.status() < 500
+  reply
+}
+
+fn Model.agrees_with(edit self, request: Request, reply: Reply) -> Bool {
+  @accept(request, new_id: reply.body.replace("\"", "")) == (reply.status() == 200)
+}
+
+fn Company.send_to_both(self, edit model: Model, action: Action) {
+  request = model.request_for(action)
+  agrees = model.agrees_with(request, @send(model, request))
+  expect agrees
+}
+
+// This also expects the coordinator's reports to agree with each other, and with each hire's
+// agenda.
+fn Company.shown(self, model: Model) -> List<Shown> {
+  (late_posts, everyone) =
+    (@admin.send(Server.reports.late_posts()), @admin.send(Server.reports.everyone()))
+  expect @admin.send(Server.reports.late_post_count()) == late_posts.size
+  Who.all.map(who => {
+    (hire, id) = (copy @hires[Int(who)], copy model.hires[Int(who)].id)
+    report = @admin.send(Server.reports.one(id))
+    expect hire.send(Server.reading.my_agenda()) == report.agenda and everyone.has(report.summary)
+
+    listed = late_posts.flat_map(post => post.hires.filter(it => it.id == id))
+    expect listed.map(it => copy it.trouble).sorted_by(it => copy it.post_id)
+      == report.troubles.sorted_by(it => copy it.post_id)
+    expect report.summary.unfit_count == report.troubles.count(it => it.planned is none)
+    expect report.summary.late_count == report.troubles.count(it => it.planned is not none)
+    Shown {
+      schedule: @admin.send(Server.hires.profile(id)).schedule,
+      agenda: lines_of(report.agenda),
+      today: report.agenda.today.entries.map(it => copy it.id).sorted(),
+      opens: model.posts.keys()
+        .filter(it => hire.post_call(Server.reading.open(it)).status() == 200),
+      late: report.troubles.map(it => (copy it.post_id, it.planned)),
+    }
+  })
+}
+
+// ## Generated requests
+
+// A number picks one of the posts.
+type Action =
+  | tick(Who, u8)
+  | tick_next(Who)
+  | add(Sketch)
+  | retime(u8, Sketch)
+  | withdraw_or_restore(u8)
+  | set_limit(Who, SomeLimit)
+  | set_start(Who, DayInMarch)
+  | move_to(Who, Place)
+  | set_finished(Who, Bool)
+
+fn Model.request_for(self, action: Action) -> Request {
+  match action {
+    :tick(who, n) => @tick(who, @pick(n))
+    :tick_next(who) => @tick(who, @plan_for(@hires[Int(who)]).first()?.0 else @pick(0))
+    :add(sketch) => :add(@timing(sketch))
+    :retime(n, sketch) => :retime(@version(@pick(n)), @timing(sketch))
+    :withdraw_or_restore(n) => :set_withdrawn(@version(@pick(n)), not @posts[@pick(n)].is_withdrawn)
+    :set_limit(who, limit) => @reschedule(who, it => it.daily_limit = limit)
+    :set_start(who, day) => @reschedule(who, it => it.start = march(day))
+    :move_to(who, place) => @reschedule(who, it => it.zone = place.zone)
+    :set_finished(who, is_finished) => :set_finished(who, is_finished)
+  }
+}
+
+fn Model.pick(self, n: u8) -> Text { copy @posts.key_at(Int(n) % @posts.size) }
+
+fn Model.timing(self, sketch: Sketch) -> Timing {
+  needs = sketch.needs[..min(sketch.needs.size, 2)].map(n => @pick(n))
+  Timing { minutes: sketch.minutes, due_day: sketch.due, prerequisites: Set.of(needs).keys() }
+}
+
+fn Model.tick(self, who: Who, id: Str) -> Request {
+  :tick(who, Content { id, title: "A post", text: "Hello", minutes: @posts[id].timing.minutes })
+}
+
+fn Model.reschedule(self, who: Who, make_edit: fn(edit Schedule)) -> Request {
+  var edited = copy @hires[Int(who)].schedule
+  make_edit(edit edited)
+  :reschedule(who, @hires[Int(who)].schedule, edited)
+}
+
+type Hours = Int where 0 <= it <= 40
+data Round { actions: [Action; 3], then_wait: Hours, is_down_meanwhile: Bool }
+
+test "the server accepts and shows just what the model does" (rounds: [Round; 8]) {
+  set_time_limit(5m)
+  play(() => {
+    (company, first_model) = set_up()
+    var model = first_model
+    for round in rounds {
+      for action in round.actions { company.send_to_both(edit model, action) }
+      expect company.shown(model) == model.hires.map(hire => model.shown_for(hire))
+      if round.is_down_meanwhile { kill() }
+      wait(1h * round.then_wait)
+      if round.is_down_meanwhile { start([]) }
+    }
+  })
+}
