@@ -1,5 +1,5 @@
 // The whole server is compared with a plain model: which requests it accepts, and then what each
-// hire and the coordinator are shown.
+// hire and the coordinator are shown. Requests that race have to end as some order of them would.
 import calls { Edit, Seen }
 import tasks
 import time { Date }
@@ -309,5 +309,93 @@ test "the server accepts and shows just what the model does" (rounds: [Round; 8]
       wait(1h * round.then_wait)
       if round.is_down_meanwhile { start([]) }
     }
+  })
+}
+
+// ## Races
+
+// Hal has read post 3, so 20 minutes are left today. Post 1 needs post 0.
+const races: List<List<Action>> = [
+  // The lower limit has room for only one of the ticks, and one of them is sent twice.
+  [:tick(:hal, 0), :tick(:hal, 0), :tick(:hal, 2), :set_limit(:hal, 20)],
+  // A post races its prerequisite, which the other hire is ticking too.
+  [:tick(:hal, 0), :tick(:hal, 1), :tick(:ivy, 0), :set_finished(:hal, true)],
+  // A post is ticked as it's locked and withdrawn, and as the hire's date becomes Sunday.
+  [
+    :tick(:hal, 2),
+    :retime(2, Sketch { minutes: 10, due: 1, needs: [0] }),
+    :withdraw_or_restore(2),
+    :move_to(:hal, :samoa),
+  ],
+  // Each of these is fine alone. Together they'd make a circle, or need a withdrawn post.
+  [
+    :retime(2, Sketch { minutes: 10, due: 1, needs: [1] }),
+    :retime(0, Sketch { minutes: 10, due: 1, needs: [2] }),
+    :withdraw_or_restore(2),
+    :add(Sketch { minutes: 10, due: 1, needs: [2] }),
+  ],
+]
+
+fn orders_of(count: Int) -> List<List<Int>> {
+  if count == 0 { return [[]] }
+  orders_of(count - 1).flat_map(order => List.filled_by(count, at => {
+    var longer = copy order
+    longer.insert(at, count - 1)
+    longer
+  }))
+}
+
+// Every request is made from the same screens. Some order of them has to explain each caller's
+// reply, and all that's shown afterward. It returns the orders that do.
+fn race(
+  actions: [Action],
+  send_all: fn(Company, Model, [Request]) -> List<Reply>,
+) -> List<List<Int>> {
+  (company, first_model) = set_up()
+  var model = first_model
+  for action in [Action.set_limit(:hal, 40), :tick(:hal, 3), :set_limit(:hal, 30)] {
+    company.send_to_both(edit model, action)
+  }
+
+  requests = actions.map(action => model.request_for(action))
+  replies = send_all(company, model, requests)
+
+  endings = orders_of(requests.size).filter_map(order => {
+    var ending = copy model
+    for i in order {
+      if not ending.agrees_with(requests[i], replies[i]) { return none }
+    }
+
+    some((copy order, ending))
+  })
+
+  expect not endings.is_empty()
+  shown = company.shown(endings[0].1)
+  fitting = endings.filter(((_, ending)) => ending.hires.map(it => ending.shown_for(it)) == shown)
+  expect not fitting.is_empty()
+  fitting.map(((order, _)) => copy order)
+}
+
+test "requests that are sent together end as some order of them would" {
+  actions = races[each(0..races.size)]
+  play(() => {
+    _ = race(actions, (company, model, requests) => {
+      simulate(only: [], () => tasks.map_index(4, i => company.send(model, requests[i])))
+    })
+  })
+}
+
+// A simulation only has time for a dozen orders, so this tries all 24, overlapping and apart.
+test "so do requests that arrive in every order" {
+  set_time_limit(5m)
+  actions = races[each(0..races.size)]
+  (order, gap) = (copy orders_of(4)[each(0..24)], each(0.1ms, 1s))
+  play(() => {
+    explained_by = race(actions, (company, model, requests) => tasks.map_index(4, i => {
+      wait(gap * (order.find(i) else panic("an order has every request")))
+      company.send(model, requests[i])
+    }))
+
+    expect gap < 1s or explained_by.has(order)
   })
 }

@@ -127,9 +127,10 @@ test "ticks that race with each other and with a lower limit are each counted on
     (admin, (hal, hal_id)) = (signed_in("admin"), hired("hal"))
     ids = ["A", "B", "C"].map(title => posted(admin, title, 10))
     ticks = [0, 0, 1, 1].map(i => Server.reading.mark_read(as_opened(hal, ids[i])))
+    first = each(0..5)  // Each caller takes a turn at being started first.
     simulate(only: [], () => {
       _ = tasks.map_index(5, i => {
-        if ticks.get(i) is some(tick) {
+        if ticks.get((first + i) % 5) is some(tick) {
           hal.send(tick)
         } else {
           edit_schedule(admin, hal_id, it => it.daily_limit = 20)
