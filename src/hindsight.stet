@@ -45,8 +45,8 @@ fn room_as_it_was(progress: Progress) -> Room {
   room
 }
 
-// A tick is kept if its post has since been withdrawn or retimed, or the plan has begun again,
-// since what it was planned from isn't known any more.
+// A tick is kept if its post has since been retimed, or the plan has begun again, since what it was
+// planned from isn't known any more.
 fn Hindsight.posts_to_plan(edit self, progress: Progress) -> List<Waiting> {
   var waiting = List<Waiting>()
   for id, post in progress.posts {
@@ -59,9 +59,8 @@ fn Hindsight.posts_to_plan(edit self, progress: Progress) -> List<Waiting> {
     }
 
     if reading.map(it => progress.day_on(it.date)) is some(read_on) {
-      has_changed = post.is_withdrawn
-        or item.first_day > read_on
-        or item.needs.any(needed => not progress.readings.has(needed))
+      has_changed =
+        item.first_day > read_on or item.needs.any(needed => not progress.readings.has(needed))
       if has_changed {
         @keep(item, read_on, read_on)
       } else {

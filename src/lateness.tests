@@ -129,6 +129,46 @@ test "withdrawing a post that a hire has read doesn't put them behind" {
   }) == 0
 }
 
+test "changing a post that was read late doesn't add to what a hire is blamed for" {
+  var posts = [post("a", 30, 1), post("b", 30, 2), post("c", 30, 2), post("long", 99, 9)]
+  var progress = starting(posts, today: march(2))
+  tick(edit progress, "a")
+  posts[0] = each(post("a", 5, 1, posted: march(3)), post("a", 30, 1, ["long"], posted: march(2)))
+  changed = Progress { ..starting(posts, today: march(3)), readings: progress.readings }
+  expect causes(changed).filter(it => it.1 is :fell_behind) == [("b", :fell_behind)]
+  expect minutes_behind(changed) == 30
+}
+
+test "nor does withdrawing it" {
+  var progress = starting([post("a", 30, 1), post("b", 30, 1)], today: march(2))
+  tick(edit progress, "a")
+  progress.posts["a"].is_withdrawn = true
+  expect causes(progress) == [("b", :crowded(0))] and minutes_behind(progress) == 0
+}
+
+test "a post that was read under a higher limit isn't said to block another" {
+  posts = [
+    post("missed", 5, 9),
+    post("read", 45, 9, posted: march(2)),
+    post("long", 99, 9),
+    post("blocked", 5, 9, ["read", "long"]),
+  ]
+  var progress = starting(posts, today: march(2))
+  tick(edit progress, "read")
+  expect causes(progress) == [("long", :too_long(30)), ("blocked", :needs_too_long("long"))]
+}
+
+test "a less urgent post that would fill a missed day doesn't count against what's free" {
+  progress = starting([post("a", 25, 1), post("b", 10, 1), post("c", 5, 9)], today: march(2))
+  expect causes(progress) == [("a", :fell_behind), ("b", :crowded(5))]
+}
+
+test "resuming a hire who isn't finished doesn't excuse what they've missed" {
+  var progress = starting([post("a", 10, 1)], today: march(2))
+  progress.hire.set_finished(false, march(2).start_of_day())
+  expect minutes_behind(progress) == 10
+}
+
 test "every reason holds up, and a hire who keeps up is never behind" (
   sketches: List<Sketch>,
   reads_on: [Bool; 6],
