@@ -103,6 +103,9 @@ spec fn is_not_put_off(slot: Slot, earlier: [Slot], room: Room) -> Bool {
 
 // The day that these slots give to the item `id`, if they give it one.
 pub spec fn day_of(slots: [Slot], id: Text) -> Int? {
+  claim (result is not none) == any slot in slots { slot.item.id == id and slot.day is not none }
+  claim (result else 0) <= Int.max_value()
+
   last = try slots.last()
   if last.item.id == id and last.day is not none {
     last.day

@@ -2,6 +2,7 @@
 // so it can't be out of date, and a hire who falls behind is planned again with no job to run.
 import time { Date }
 import ./packing { Item, Room, Slot, day_of, minutes_on }
+import ./prerequisites
 import ./rows { Hire, Post, Reading }
 import ./workdays
 
@@ -18,6 +19,13 @@ pub fn Progress.plan(self) -> List<Slot> {
   // What has been read never comes back, and nothing else is dropped.
   claim result.map(slot => slot.item.id) == @unread_ids()
   claim every slot in result { not @readings.has(slot.item.id) }
+
+  // The posts stay in reading order.
+  claim every j in 0..result.size {
+    every i in 0..j {
+      prerequisites.comes_before(@posts, result[i].item.id, result[j].item.id)
+    }
+  }
 
   // No post is planned twice.
   claim every j in 0..result.size {
@@ -74,6 +82,43 @@ pub fn Progress.plan(self) -> List<Slot> {
   slots
 }
 
+// No hire is kept from a post that they could read: one that's short enough is only left out along
+// with a prerequisite. `State.invariants` checks the two things that this asks of the saved posts.
+pub proof fn leaves_out_only_what_cannot_fit(
+  progress: Progress,
+  depths: Map<Text, Int>,
+  plan: List<Slot>,
+  at: Int,
+) {
+  require prerequisites.is_in_reading_order(progress.posts)
+  require prerequisites.shows_no_circle(depths, progress.posts)
+  require every _, post in progress.posts {
+    post.is_withdrawn or every needed in post.timing.prerequisites {
+      progress.posts.get(needed)?.is_withdrawn == false
+    }
+  }
+
+  require progress.plan() returns _ and progress.plan() == plan
+  require plan.get(at) is some(slot) and slot.day is none
+  require plan[at].item.minutes <= progress.hire.schedule.daily_limit
+
+  claim progress.posts.get(plan[at].item.id) is some(post) and any other in plan {
+    other.day is none and post.timing.prerequisites.has(other.item.id)
+  }
+
+  id = plan[at].item.id
+  prove progress.posts.get(id)?.is_withdrawn == false
+  needs = progress.posts[id].timing.prerequisites
+  prove every needed in needs { prerequisites.comes_before(progress.posts, needed, id) }
+  prove every needed in needs {
+    progress.readings.has(needed) or any i, other in plan { i < at and other.item.id == needed }
+  }
+
+  prove every i in 0..at {
+    plan[..at][i].day is none or day_of(plan[..at], plan[i].item.id) is not none
+  }
+}
+
 // Whether each of the post's prerequisites is read, or is planned in `ahead` by that day.
 spec fn Progress.is_unlocked_by(self, id: Text, day: Int, ahead: [Slot]) -> Bool {
   @posts.get(id) is some(post) and every needed in post.timing.prerequisites {
@@ -89,7 +134,7 @@ pub fn Progress.unread_ids(self) -> List<Text> {
   }
 
   claim every j in 0..result.size {
-    every i in 0..j { result[i] != result[j] }
+    every i in 0..j { prerequisites.comes_before(@posts, result[i], result[j]) }
   }
 
   if @hire.is_finished { return [] }

@@ -166,7 +166,7 @@ spec fn keeps_its_turn(posts: Map<Text, Post>, ordered: Map<Text, Post>, id: Tex
 }
 
 // Each post is deeper than its prerequisites. There are such depths just if there's no circle.
-spec fn shows_no_circle(depths: Map<Text, Int>, posts: Map<Text, Post>) -> Bool {
+pub spec fn shows_no_circle(depths: Map<Text, Int>, posts: Map<Text, Post>) -> Bool {
   every id, post in posts {
     every needed in post.timing.prerequisites {
       (depths.get(needed) else 0) < (depths.get(id) else 0)
@@ -181,7 +181,7 @@ spec fn follows_prerequisites(posts: Map<Text, Post>, ordered: Map<Text, Post>, 
   }
 }
 
-spec fn comes_before(ordered: Map<Text, Post>, id: Text, later_id: Text) -> Bool {
+pub spec fn comes_before(ordered: Map<Text, Post>, id: Text, later_id: Text) -> Bool {
   ordered.position(id) is some(at) and ordered.position(later_id) is some(later) and at < later
 }
 
