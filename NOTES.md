@@ -5,6 +5,7 @@
 - **May a hire read ahead?** The brief says that no day's reading exceeds the limit, so they may not. A coordinator can raise the limit of someone who wants more.
 - **What does "can't fit" cover?** Both a post that's longer than the daily limit, which is never planned, and one that finds no room by its due day, which is planned late. Both are reported.
 - **Are public holidays working days?** The brief names only weekends, so they are. Reading that's missed on one is planned again, as on any other day.
+- **Should a new time zone forgive what a hire has missed?** It does, as a new start date does, since their earlier days were cut by another clock. Their late posts are still reported.
 - **Is every post for every hire?** The brief has no audiences, so it is.
 
 ## Rules that always hold

@@ -82,7 +82,7 @@ pub fn in_trouble(progress: Progress) -> List<Slot> {
   })
 }
 
-// The unread minutes that earlier days had room for.
+// The unread minutes that they'd have read before today if they had kept up.
 pub fn minutes_behind(progress: Progress) -> Int {
   Hindsight(progress).unread_minutes_before_today(progress)
 }
