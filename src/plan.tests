@@ -63,6 +63,22 @@ test "a withdrawn post isn't planned, and doesn't move its prerequisites up" {
   expect dates(starting([post("a", 30, 9), post("b", 30, 2), withdrawn])) == "b 1, a 2"
 }
 
+test "nor does a post that can't fit, until the limit is raised" {
+  long_one = each(post("c", 60, 1, ["a"]), post("c", 60, 9))
+  var progress =
+    starting([post("a", 30, 9), post("b", 30, 2), long_one, post("d", 30, 1, ["a", "c"])])
+  expect progress.plan().filter(it => it.day is not none).map(it => copy it.item.id) == ["b", "a"]
+  progress.hire.schedule.daily_limit = 60
+  expect dates(progress) == "a 1, c 2, d 3, b 1"
+}
+
+test "nor does a post that was given a prerequisite after the hire had read it" {
+  posts = [post("a", 30, 9), post("b", 30, 3), post("c", 30, 1, ["a"]), post("d", 30, 2, ["c"])]
+  var progress = starting(posts)
+  tick(edit progress, "c")
+  expect dates(progress) == "d 2, b 3, a 4"
+}
+
 const three_days = [post("a", 30, 1), post("b", 30, 2), post("c", 30, 3)]
 
 test "weekends get nothing, and nor do the days before the start" {
