@@ -138,12 +138,15 @@ pub type DayInMarch = Int where 1 <= it <= 14
 // start or after today, or be for a post whose prerequisites are unread. So any tick is drawn.
 data Fate { is_withdrawn: Bool, ticked: (DayInMarch, SomeMinutes)? }
 
-test "so is the plan on any day, for any schedule, whatever is read or withdrawn" (
+data Situation {
   drawn: List<(Sketch, Fate)>,
   limit: SomeLimit,
   start: DayInMarch,
   today: DayInMarch,
-) {
+}
+
+fn Situation.set_up(self) -> (Progress, List<Post>) {
+  Situation { drawn, limit, start, today } = self
   var posts = posts_from(drawn.map(it => copy it.0))
   for i in reverse 0..posts.size {
     is_needed = posts.any(it => not it.is_withdrawn and it.timing.prerequisites.has(posts[i].title))
@@ -158,7 +161,32 @@ test "so is the plan on any day, for any schedule, whatever is read or withdrawn
     progress.readings[it.title] = Reading { hire_id: "hal", date: march(day), minutes }
   }
 
+  (progress, posts)
+}
+
+test "so is the plan on any day, for any schedule, whatever is read or withdrawn" (
+  situation: Situation,
+) {
+  (progress, posts) = situation.set_up()
   expect_plan_by_hand(progress, posts)
+}
+
+// This is from the brief alone, so it holds even if both planners follow a mistaken rule.
+test "a post goes ahead of one that's due sooner only to unlock a post that's as urgent" (
+  situation: Situation,
+) {
+  (progress, _) = situation.set_up()
+  planned = progress.plan().filter(it => it.day is not none).map(it => copy it.item.id)
+  needed_by = planned.map(id => day_needed(progress.posts, planned, id))
+  expect needed_by == needed_by.sorted()
+}
+
+// The earliest due day of this post and the planned ones that wait for it.
+fn day_needed(posts: Map<Text, Post>, planned: [Text], id: Str) -> Int {
+  waiting = planned.filter(other => posts[other].timing.prerequisites.has(id))
+  var day: Int = posts[id].timing.due_day
+  for other in waiting { day = min(day, day_needed(posts, planned, other)) }
+  day
 }
 
 test "for a hire who keeps up, no tick and no new day moves any post" (
