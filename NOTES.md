@@ -28,7 +28,7 @@ Posts:
 - No post waits for itself, even by way of others, or for a post that has been withdrawn.
 
 ## Other rules
-- Posts are planned earliest due first, and the older first if they tie. A prerequisite moves up to just before the first post that needs it, even if that one can't fit.
+- Posts are planned earliest due first, and the older first if they tie. A prerequisite moves up to just before the first post that needs it, unless the hire has read that one, or it can't fit for them.
 - Each post takes the first day that has room for all of it. So a short post may fill a gap ahead of a long one that's due sooner, but never delays it.
 - A post may be on the same day as its prerequisite, and is locked until that's ticked off.
 - A hire can open only what's on today's list, and what they've already read.

@@ -5,7 +5,6 @@ import time
 import server/backend { Staff, User }
 import server/private_rows
 import ./plan { Progress }
-import ./prerequisites
 import ./roles { Role }
 import ./rows { Hire, Post, PostText, Reading }
 import ./state { State }
@@ -63,9 +62,8 @@ pub fn current_progress(db: State, user: User, now: Moment) -> List<Progress> {
   }
 
   check_is_author(user)
-  posts = posts_in_order(db)
   current = db.hires.all().to_list().filter(((_, saved)) => not saved.is_finished)
-  current.map(((id, saved)) => progress_of(db, id, saved, posts, now))
+  current.map(((id, saved)) => progress_of(db, id, saved, now))
 }
 
 // ## Coordinators
@@ -76,11 +74,7 @@ pub fn all_progress(db: State, _: Staff, now: Moment) -> Map<Text, Progress> {
   claim every id: Text { result.has(id) == (db.hires.row(id) is not none) }
   claim every id, progress in result { is_progress_of(progress, db, id, now) }
 
-  posts = posts_in_order(db)
-  Map.of(
-    db.hires.all().to_list(),
-    ((id, saved)) => (copy id, progress_of(db, id, saved, posts, now)),
-  )
+  Map.of(db.hires.all().to_list(), ((id, saved)) => (copy id, progress_of(db, id, saved, now)))
 }
 
 pub fn hire(db: State, _: Staff, id: Str) -> Hire {
@@ -91,7 +85,7 @@ pub fn hire_progress(db: State, staff: Staff, id: Str, now: Moment) -> Progress 
   claim succeeds == (db.hires.row(id) is not none)
   claim if succeeds { is_progress_of(result, db, id, now) }
 
-  progress_of(db, id, hire(db, staff, id), posts_in_order(db), now)
+  progress_of(db, id, hire(db, staff, id), now)
 }
 
 // ## Hires
@@ -101,35 +95,19 @@ pub fn own_progress(db: State, user: User, now: Moment) -> Progress? {
   claim (result is none) == (db.hires.row(user.id) is none)
   claim if result is some(progress) { is_progress_of(progress, db, user.id, now) }
 
-  progress_of(db, user.id, try db.hires.get(user.id), posts_in_order(db), now)
+  progress_of(db, user.id, try db.hires.get(user.id), now)
 }
 
 // A plan is made from this hire's schedule, every saved post, and all of their ticks and no others.
 pub spec fn is_progress_of(progress: Progress, db: State, hire_id: Str, now: Moment) -> Bool {
   db.hires.row(hire_id) == progress.hire
     and progress.today == progress.hire.date_at(now)
-    and has_all_posts_in_order(progress.posts, db)
+    and every id: Text { progress.posts.get(id) == db.posts.row(id) }
     and every id: Text { progress.readings.get(id) == db.readings.row((hire_id, id)) }
 }
 
-spec fn has_all_posts_in_order(posts: Map<Text, Post>, db: State) -> Bool {
-  prerequisites.is_in_reading_order(posts) and every id: Text { posts.get(id) == db.posts.row(id) }
-}
-
-fn posts_in_order(db: State) -> Map<Text, Post> {
-  claim has_all_posts_in_order(result, db)
-
-  prerequisites.in_reading_order(db.posts.all().to_map())
-}
-
-fn progress_of(
-  db: State,
-  hire_id: Str,
-  saved: Hire,
-  posts: Map<Text, Post>,
-  now: Moment,
-) -> Progress {
-  proved require db.hires.row(hire_id) == saved and has_all_posts_in_order(posts, db)
+fn progress_of(db: State, hire_id: Str, saved: Hire, now: Moment) -> Progress {
+  proved require db.hires.row(hire_id) == saved
   claim is_progress_of(result, db, hire_id, now)
 
   var readings = Map<Text, Reading>()
@@ -144,7 +122,7 @@ fn progress_of(
     readings[row.key().1] = row.value()
   }
 
-  Progress { hire: saved, today: saved.date_at(now), posts, readings }
+  Progress { hire: saved, today: saved.date_at(now), posts: db.posts.all().to_map(), readings }
 }
 
 // A hire can open what they've already read, and what's ready on today's list.

@@ -38,10 +38,13 @@ test "the advice is what trying each higher limit by hand would give" (
 ) {
   var progress = starting(posts_from(sketches))
   progress.hire.schedule.daily_limit = limit
-  tick(edit progress, copy progress.posts.key_at(0))
+  tick(edit progress, copy progress.unread_ids()[0])
 
   var highest = limit * 2
-  for id in progress.posts.keys()[1..] { highest = max(highest, progress.posts[id].timing.minutes) }
+  for id in progress.posts.keys().filter(it => not progress.readings.has(it)) {
+    highest = max(highest, progress.posts[id].timing.minutes)
+  }
+
   var tried: List<Advice> = [outcome_by_hand(progress, limit)]
   for higher in limit + 1..highest + 5 {
     if higher % 5 == 0 { tried.push(outcome_by_hand(progress, higher)) }

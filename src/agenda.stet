@@ -30,7 +30,8 @@ pub fn Agenda.new(progress: Progress) -> Agenda {
   plan = progress.plan()
   planned = days_by_id(plan)
   var by_date = Map<Date, List<Entry>>(), unplanned = List<Entry>()
-  for id, _ in progress.posts {
+  order = progress.reading_order()
+  for id in order {
     invariant every date: Date {
       every post_id: Text {
         times_listed(by_date.get(date) else [], post_id)

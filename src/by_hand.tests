@@ -3,18 +3,26 @@
 import time { Date }
 import ./rows { Post, Reading, Schedule }
 
-// The ids of the posts that aren't withdrawn, in the order that they should be read.
-pub fn order(posts: Map<Text, Post>) -> List<Text> {
-  live_ids = posts.filter((_, post) => not post.is_withdrawn).keys()
+// The ids of the unread posts, in the order that they should be read.
+fn order(unread: Map<Text, Post>, limit: Int) -> List<Text> {
   var ordered = List<Text>()
   loop {
-    var next = due_soonest(posts, live_ids, ordered) else return ordered
-    while due_soonest(posts, posts[next].timing.prerequisites, ordered) is some(needed) {
-      next = needed
+    var next = due_soonest(unread, unread.keys(), ordered) else return ordered
+    while fits(unread, next, limit) {
+      next = due_soonest(unread, still_needed(unread, next), ordered) else break
     }
 
     ordered.push(next)
   }
+}
+
+fn still_needed(unread: Map<Text, Post>, id: Str) -> List<Text> {
+  unread[id].timing.prerequisites.filter(needed => unread.has(needed))
+}
+
+fn fits(unread: Map<Text, Post>, id: Str, limit: Int) -> Bool {
+  unread[id].timing.minutes <= limit
+    and still_needed(unread, id).all(needed => fits(unread, needed, limit))
 }
 
 fn due_soonest(posts: Map<Text, Post>, ids: [Text], taken: [Text]) -> Text? {
@@ -29,7 +37,10 @@ pub fn plan(
   readings: Map<Text, Reading>,
   today: Date,
 ) -> List<(Text, Date?)> {
-  unread = order(posts).filter(id => not readings.has(id))
+  unread = order(
+    posts.filter((id, post) => not post.is_withdrawn and not readings.has(id)),
+    schedule.daily_limit,
+  )
   var planned = Map<Text, Date>()
   for date in weekdays_from(max(today, schedule.start), posts.size) {
     var left: Int = schedule.daily_limit

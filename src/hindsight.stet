@@ -20,7 +20,8 @@ pub fn Hindsight.new(progress: Progress) -> Hindsight {
     zone: progress.hire.zone(),
   }
 
-  var waiting = made.posts_to_plan(progress)
+  order = progress.reading_order()
+  var waiting = made.posts_to_plan(progress, order)
   var caught_up_on = 0  // when the hire had really read all that this plan has so far
   for day in 1..progress.current_day() {
     if caught_up_on < day {
@@ -31,7 +32,7 @@ pub fn Hindsight.new(progress: Progress) -> Hindsight {
   }
 
   made.plan_the_rest(waiting, progress.current_day(), caught_up_on)
-  made.slots.sort_by(slot => progress.posts.position(slot.item.id) else panic("it's one of them"))
+  made.slots.sort_by(slot => order.position(slot.item.id) else panic("it's one of them"))
   made
 }
 
@@ -47,9 +48,10 @@ fn room_as_it_was(progress: Progress) -> Room {
 
 // A tick is kept if its post has since been retimed, or the plan has begun again, since what it was
 // planned from isn't known any more.
-fn Hindsight.posts_to_plan(edit self, progress: Progress) -> List<Waiting> {
+fn Hindsight.posts_to_plan(edit self, progress: Progress, order: Set<Text>) -> List<Waiting> {
   var waiting = List<Waiting>()
-  for id, post in progress.posts {
+  for id in order {
+    post = progress.post(id)
     reading = progress.readings.get(id)
     item = Item {
       id,

@@ -149,7 +149,7 @@ fn Weeks.save(edit self, take changed: Post) {
 
   if @hire.posts.has(id) or not changed.timing.prerequisites.is_empty() { @lose_twin() }
   @timed_on[id] = @hire.today
-  @hire.posts = prerequisites.in_reading_order(posts)
+  @hire.posts = posts
 }
 
 fn Weeks.reschedule(edit self, schedule: Schedule) {

@@ -155,7 +155,7 @@ test "a post that was read under a higher limit isn't said to block another" {
   ]
   var progress = starting(posts, today: march(2))
   tick(edit progress, "read")
-  expect causes(progress) == [("long", :too_long(30)), ("blocked", :needs_too_long("long"))]
+  expect causes(progress) == [("blocked", :needs_too_long("long")), ("long", :too_long(30))]
 }
 
 test "a less urgent post that would fill a missed day doesn't count against what's free" {

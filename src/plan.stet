@@ -10,7 +10,7 @@ import ./workdays
 pub data Progress {
   hire: Hire,
   today: Date,
-  posts: Map<Text, Post>,        // by id, in reading order
+  posts: Map<Text, Post>,        // by id
   readings: Map<Text, Reading>,  // by post id
 }
 
@@ -23,7 +23,7 @@ pub fn Progress.plan(self) -> List<Slot> {
   // The posts stay in reading order.
   claim every j in 0..result.size {
     every i in 0..j {
-      prerequisites.comes_before(@posts, result[i].item.id, result[j].item.id)
+      prerequisites.comes_before(@reading_order(), result[i].item.id, result[j].item.id)
     }
   }
 
@@ -90,7 +90,6 @@ pub proof fn leaves_out_only_what_cannot_fit(
   plan: List<Slot>,
   at: Int,
 ) {
-  require prerequisites.is_in_reading_order(progress.posts)
   require prerequisites.shows_no_circle(depths, progress.posts)
   require every _, post in progress.posts {
     post.is_withdrawn or every needed in post.timing.prerequisites {
@@ -109,7 +108,21 @@ pub proof fn leaves_out_only_what_cannot_fit(
   id = plan[at].item.id
   prove progress.posts.get(id)?.is_withdrawn == false
   needs = progress.posts[id].timing.prerequisites
-  prove every needed in needs { prerequisites.comes_before(progress.posts, needed, id) }
+  unfit = progress.unfit_ids()
+  if unfit.has(id) {
+    gives_no_day_to_unfit(progress, plan, plan.size)
+    prove any needed in needs { unfit.has(needed) and not progress.readings.has(needed) }
+    prove every needed in needs {
+      progress.readings.has(needed) or any other in plan { other.item.id == needed }
+    }
+
+    return
+  }
+
+  prove every needed in needs {
+    prerequisites.comes_before(progress.reading_order(), needed, id)
+  }
+
   prove every needed in needs {
     progress.readings.has(needed) or any i, other in plan { i < at and other.item.id == needed }
   }
@@ -117,6 +130,17 @@ pub proof fn leaves_out_only_what_cannot_fit(
   prove every i in 0..at {
     plan[..at][i].day is none or day_of(plan[..at], plan[i].item.id) is not none
   }
+}
+
+proof fn gives_no_day_to_unfit(progress: Progress, plan: List<Slot>, count: Int) {
+  require progress.plan() returns _ and progress.plan() == plan
+  require progress.unfit_ids() returns _
+  require 0 <= count <= plan.size
+  claim every i in 0..count {
+    if progress.unfit_ids().has(plan[i].item.id) { plan[i].day is none }
+  }
+
+  if count > 0 { gives_no_day_to_unfit(progress, plan, count - 1) }
 }
 
 // Whether each of the post's prerequisites is read, or is planned in `ahead` by that day.
@@ -134,11 +158,60 @@ pub fn Progress.unread_ids(self) -> List<Text> {
   }
 
   claim every j in 0..result.size {
-    every i in 0..j { prerequisites.comes_before(@posts, result[i], result[j]) }
+    every i in 0..j {
+      prerequisites.comes_before(@reading_order(), result[i], result[j])
+    }
   }
 
   if @hire.is_finished { return [] }
-  @posts.keys().filter(id => not @post(id).is_withdrawn and not @readings.has(id))
+  @reading_order().keys().filter(id => not @post(id).is_withdrawn and not @readings.has(id))
+}
+
+// Every post's id. A post keeps its place when it's ticked off, so that can't reshuffle the day.
+pub fn Progress.reading_order(self) -> Set<Text> {
+  // A post that no other needs never goes ahead of one that's due sooner, or ties and is older.
+  claim every id in result { prerequisites.keeps_its_turn(@posts, Set(), result, id) }
+
+  prerequisites.reading_order(@posts, set_aside: @read_out_of_order().union(@unfit_ids()))
+}
+
+// The posts that were given a prerequisite after the hire had read them.
+fn Progress.read_out_of_order(self) -> Set<Text> {
+  claim every id in result { @readings.has(id) }
+
+  var ids = Set<Text>()
+  for id, post in @posts {
+    reading = @readings.get(id) else continue
+    was_in_order = post.timing.prerequisites.all(needed => {
+      @readings.get(needed) is some(earlier) and earlier.date <= reading.date
+    })
+
+    if not was_in_order { ids.add(id) }
+  }
+
+  ids
+}
+
+// The unread posts that are over the limit, or wait for one that is.
+fn Progress.unfit_ids(self) -> Set<Text> {
+  claim every id in result { @is_unfit(id, result) }
+
+  var unfit = Set<Text>()
+  if not @posts.any((id, _) => @is_unfit(id, unfit)) { return unfit }
+  for id in prerequisites.reading_order(@posts, set_aside: Set()) {
+    invariant every found in unfit { @is_unfit(found, unfit) }
+
+    if @is_unfit(id, unfit) { unfit.add(id) }
+  }
+
+  unfit
+}
+
+fn Progress.is_unfit(self, id: Str, known_unfit: Set<Text>) -> Bool {
+  post = @posts.get(id) else return false
+  not @readings.has(id)
+    and (post.timing.minutes > @hire.schedule.daily_limit
+      or post.timing.prerequisites.any(needed => known_unfit.has(needed)))
 }
 
 pub fn Progress.post(self, id: Str) -> read Post {

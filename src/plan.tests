@@ -1,5 +1,4 @@
 import ./by_hand
-import ./prerequisites
 import ./rows { DueDay, Minutes, Schedule, Timing }
 import ./workdays { march }
 
@@ -23,7 +22,7 @@ pub fn starting(posts: [Post], today: Date = march(1), start: Date = march(1)) -
       scheduled_at: Moment.epoch(),
     },
     today,
-    posts: prerequisites.in_reading_order(Map.of(posts, it => (Text(it.title), copy it))),
+    posts: Map.of(posts, it => (Text(it.title), copy it)),
     readings: Map(),
   }
 }
@@ -195,11 +194,13 @@ test "for a hire who keeps up, no tick and no new day moves any post" (
 ) {
   var progress = starting(posts_from(sketches))
   first_plan = Map.of(progress.plan(), slot => (copy slot.item.id, slot.day))
+  first_order = progress.reading_order().keys()
   for day in 1..=progress.posts.size {
     progress.today = progress.date_of(day)
     loop {
       plan = progress.plan()
       expect plan.all(slot => first_plan.get(slot.item.id) == some(slot.day))
+      expect progress.reading_order().keys() == first_order
       open = plan.filter(slot => slot.day == day and slot.item.needs.is_empty())
       next = (if from_the_end { open.last() } else { open.first() }) else break
       tick(edit progress, next.item.id)

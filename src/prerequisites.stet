@@ -47,25 +47,35 @@ pub fn waiting_for(posts: Map<Text, Post>, id: Str) -> Map<Text, Post> {
   posts.filter((_, post) => not post.is_withdrawn and post.timing.prerequisites.has(id))
 }
 
-// The same posts, earliest due first, with each prerequisite moved up to just before the first post
-// that needs it. This doesn't depend on what a hire has read, so ticking a post off can't reshuffle
-// the rest of their day.
-pub fn in_reading_order(posts: Map<Text, Post>) -> Map<Text, Post> {
-  // No post is lost, added or changed. A Map's `==` ignores its order.
-  claim result == posts
-  claim is_in_reading_order(result)
+// The posts' ids, earliest due first, with each prerequisite moved up to just before the first post
+// that needs it. Nothing moves up for a post that's withdrawn, or is in `set_aside`.
+pub fn reading_order(posts: Map<Text, Post>, set_aside: Set<Text>) -> Set<Text> {
+  // No post is lost or added.
+  claim every id: Text { result.has(id) == posts.has(id) }
 
-  var ordered = Map<Text, Post>(), visited = Set<Text>()
+  // A post goes ahead of one that's due sooner, or ties and is older, only if it may move up.
+  claim every id in result { keeps_its_turn(posts, set_aside, result, id) }
+
+  // Unless there's a circle, a post that isn't set aside comes after all of its prerequisites.
+  claim every depths: Map<Text, Int> {
+    if shows_no_circle(depths, posts) {
+      every id in result {
+        set_aside.has(id) or follows_prerequisites(posts, result, id)
+      }
+    }
+  }
+
+  var ordered = Set<Text>(), visited = Set<Text>()
   var stack = latest_due_first(posts, posts.keys())
   spec var waits_at = SpecMap<Text, Int>()  // where each visited post was put back on the stack
   while stack.pop() is some(id) {
-    invariant every placed, post in ordered { posts.get(placed) == post }
+    invariant every placed in ordered { posts.has(placed) }
     invariant every saved, _ in posts { ordered.has(saved) or stack.has(saved) }
 
-    invariant every placed, _ in ordered { keeps_its_turn(posts, ordered, placed) }
+    invariant every placed in ordered { keeps_its_turn(posts, set_aside, ordered, placed) }
     invariant every i, later in stack {
       every sooner, _ in posts {
-        if not is_needed(posts, later) and is_due_before(posts, sooner, later) {
+        if not may_move_up(posts, set_aside, later) and is_due_before(posts, sooner, later) {
           ordered.has(sooner) or is_above(stack, i, sooner)
         }
       }
@@ -96,29 +106,21 @@ pub fn in_reading_order(posts: Map<Text, Post>) -> Map<Text, Post> {
 
     invariant every depths: Map<Text, Int> {
       if shows_no_circle(depths, posts) {
-        every placed, _ in ordered { follows_prerequisites(posts, ordered, placed) }
+        every placed in ordered {
+          set_aside.has(placed) or follows_prerequisites(posts, ordered, placed)
+        }
       }
     }
 
     post = posts.get(id) else continue
     if ordered.has(id) { continue }
-    if not post.is_withdrawn and visited.add(id) {
+    if not post.is_withdrawn and not set_aside.has(id) and visited.add(id) {
       spec waits_at = waits_at.with_entry(id, stack.size)
       stack.push(id)  // It comes up again once its prerequisites have their places.
       stack.append(latest_due_first(posts, post.timing.prerequisites))
     } else {
-      ordered[id] = post
+      ordered.add(id)
     }
-  }
-
-  prove every id: Text { ordered.get(id) == posts.get(id) }
-  prove every id: Text {
-    if is_needed(posts, id) { is_needed(ordered, id) }
-  }
-
-  prove every id, _ in ordered { keeps_its_turn(ordered, ordered, id) }
-  prove every depths: Map<Text, Int> {
-    if shows_no_circle(depths, ordered) { shows_no_circle(depths, posts) }
   }
 
   ordered
@@ -133,20 +135,6 @@ fn latest_due_first(posts: Map<Text, Post>, ids: [Text]) -> List<Text> {
   ids.sorted_by(id => (posts.get(id)?.timing.due_day else 1, copy id)).reversed()
 }
 
-pub spec fn is_in_reading_order(posts: Map<Text, Post>) -> Bool {
-  opaque
-
-  // A post that no other needs never goes ahead of one that's due sooner, or ties and is older.
-  is_by_due_day = every id, _ in posts { keeps_its_turn(posts, posts, id) }
-
-  // Unless there's a circle, a post comes after all of its prerequisites.
-  is_by_due_day and every depths: Map<Text, Int> {
-    if shows_no_circle(depths, posts) {
-      every id, _ in posts { follows_prerequisites(posts, posts, id) }
-    }
-  }
-}
-
 // An older post has a lower id.
 spec fn is_due_before(posts: Map<Text, Post>, id: Text, other_id: Text) -> Bool {
   posts.get(id) is some(post)
@@ -159,8 +147,19 @@ spec fn is_needed(posts: Map<Text, Post>, id: Str) -> Bool {
   any _, post in posts { not post.is_withdrawn and post.timing.prerequisites.has(id) }
 }
 
-spec fn keeps_its_turn(posts: Map<Text, Post>, ordered: Map<Text, Post>, id: Text) -> Bool {
-  is_needed(posts, id) or every other, _ in posts {
+spec fn may_move_up(posts: Map<Text, Post>, set_aside: Set<Text>, id: Str) -> Bool {
+  any later, post in posts {
+    not post.is_withdrawn and not set_aside.has(later) and post.timing.prerequisites.has(id)
+  }
+}
+
+pub spec fn keeps_its_turn(
+  posts: Map<Text, Post>,
+  set_aside: Set<Text>,
+  ordered: Set<Text>,
+  id: Text,
+) -> Bool {
+  may_move_up(posts, set_aside, id) or every other, _ in posts {
     if is_due_before(posts, other, id) { comes_before(ordered, other, id) }
   }
 }
@@ -174,14 +173,14 @@ pub spec fn shows_no_circle(depths: Map<Text, Int>, posts: Map<Text, Post>) -> B
   }
 }
 
-spec fn follows_prerequisites(posts: Map<Text, Post>, ordered: Map<Text, Post>, id: Text) -> Bool {
+spec fn follows_prerequisites(posts: Map<Text, Post>, ordered: Set<Text>, id: Text) -> Bool {
   post = posts.get(id) else return false
   post.is_withdrawn or every needed in post.timing.prerequisites {
     if posts.has(needed) { comes_before(ordered, needed, id) }
   }
 }
 
-pub spec fn comes_before(ordered: Map<Text, Post>, id: Text, later_id: Text) -> Bool {
+pub spec fn comes_before(ordered: Set<Text>, id: Text, later_id: Text) -> Bool {
   ordered.position(id) is some(at) and ordered.position(later_id) is some(later) and at < later
 }
 

@@ -4,7 +4,6 @@ import ./access
 import ./lateness
 import ./plan { Progress }
 import ./posts
-import ./prerequisites
 import ./rows { Post, Timing }
 import ./state { State }
 
@@ -49,11 +48,7 @@ export query forecast(user: User, db: State, now: Now, id: Text?, timing: Timing
     timed_at: now,
   }
 
-  compare(
-    access.current_progress(db, user, now),
-    prerequisites.in_reading_order(all_posts),
-    post_id,
-  )
+  compare(access.current_progress(db, user, now), all_posts, post_id)
 }
 
 fn compare(take hires: List<Progress>, changed: Map<Text, Post>, id: Str) -> Forecast {
