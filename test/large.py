@@ -8,7 +8,7 @@ import time
 import urllib.error
 import urllib.request
 
-POSTS, HIRES = 200, 200
+POSTS, HIRES, FINISHED_HIRES = 200, 200, 4000
 URL = os.environ["URL"].rstrip("/")
 cookie = ""
 
@@ -65,6 +65,13 @@ def check():
     assert timed("reports/late_post_count") == 20
     assert timed("reports/one", id=hire)["advice"]["daily_limit"] == 40
     assert timed("reach/forecast", id=None, timing=longest["timing"])["reach"]["late"] == HIRES
+
+    # Finished hires are never removed, so they pile up over the years.
+    for n in range(HIRES, HIRES + FINISHED_HIRES):
+        hire = call("hires/add", hire={"name": "A hire", "email": f"{n}@example.com", "schedule": schedule})
+        call("hires/set_finished", id=hire, is_finished=True)
+
+    assert len(timed("reports/everyone")) == HIRES + FINISHED_HIRES
 
 
 settings = {"ADMIN_EMAIL": "admin@example.com", "ADMIN_PASSWORD": "a-password", "SMTP": "log"}
