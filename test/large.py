@@ -8,7 +8,8 @@ import time
 import urllib.error
 import urllib.request
 
-POSTS, HIRES, FINISHED_HIRES = 200, 200, 4000
+# A request hasn't enough memory for a copy of these posts for each of these hires.
+POSTS, HIRES = 200, 2000
 URL = os.environ["URL"].rstrip("/")
 cookie = ""
 
@@ -40,7 +41,7 @@ def wait_for_server():
 
 def details(text, needs):
     timing = {"minutes": 10, "due_day": 60, "prerequisites": needs}
-    return {"title": "A post", "department": "People", "text": text, "timing": timing}
+    return {"title": "🌱" * 100, "department": "🌱" * 30, "text": text, "timing": timing}
 
 
 def check():
@@ -57,21 +58,27 @@ def check():
 
     start = datetime.date.today() + datetime.timedelta(days=7)
     schedule = {"start": start.isoformat(), "daily_limit": 30, "zone": "Europe/Berlin"}
-    for n in range(HIRES):
-        hire = call("hires/add", hire={"name": "A hire", "email": f"{n}@example.com", "schedule": schedule})
-
-    assert [it["late_count"] for it in timed("reports/everyone")] == [20] * HIRES
-    assert [len(it["hires"]) for it in timed("reports/late_posts")] == [HIRES] * 20
-    assert timed("reports/late_post_count") == 20
-    assert timed("reports/one", id=hire)["advice"]["daily_limit"] == 40
-    assert timed("reach/forecast", id=None, timing=longest["timing"])["reach"]["late"] == HIRES
+    hires = [
+        call("hires/add", hire={"name": "A hire", "email": f"{n}@example.com", "schedule": schedule})
+        for n in range(HIRES)
+    ]
+    assert timed("reports/one", id=hires[0])["advice"]["daily_limit"] == 40
+    check_reports(post, current=HIRES)
 
     # Finished hires are never removed, so they pile up over the years.
-    for n in range(HIRES, HIRES + FINISHED_HIRES):
-        hire = call("hires/add", hire={"name": "A hire", "email": f"{n}@example.com", "schedule": schedule})
+    for hire in hires[200:]:
         call("hires/set_finished", id=hire, is_finished=True)
+    check_reports(post, current=200)
 
-    assert len(timed("reports/everyone")) == HIRES + FINISHED_HIRES
+
+def check_reports(last_post, current):
+    """Asks each query that covers all the hires."""
+    assert len(timed("people/list")) == HIRES + 1
+    assert timed("reach/of_post", id=last_post)["late"] == current
+    assert timed("reach/forecast", id=None, timing=details("", [])["timing"])["reach"]["late"] == current
+    assert [it["late_count"] for it in timed("reports/everyone")] == [20] * current + [0] * (HIRES - current)
+    assert [len(it["hires"]) for it in timed("reports/late_posts")] == [current] * 20
+    assert timed("reports/late_post_count") == 20
 
 
 settings = {"ADMIN_EMAIL": "admin@example.com", "ADMIN_PASSWORD": "a-password", "SMTP": "log"}
