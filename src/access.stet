@@ -51,30 +51,34 @@ pub fn text_for_author(db: State, user: User, id: Str) -> PostText {
   stored.read(private_rows.read_as(stored.owner)) else panic("it's read as its owner")
 }
 
-// The progress of each hire who isn't finished. Show an author only counts that are made from it.
-pub fn current_progress(db: State, user: User, now: Moment) -> List<Progress> {
+// The ids of the hires who aren't finished.
+pub fn current_hire_ids(db: State, user: User) -> List<Text> {
   claim if succeeds {
-    every id: Text {
-      if db.hires.row(id)?.is_finished == false {
-        any progress in result { is_progress_of(progress, db, id, now) }
-      }
-    }
+    every id: Text { result.has(id) == (db.hires.row(id)?.is_finished == false) }
   }
 
   check_is_author(user)
-  current = db.hires.all().to_list().filter(((_, saved)) => not saved.is_finished)
-  current.map(((id, saved)) => progress_of(db, id, saved, now))
+  db.hires.all().to_map().filter((_, saved) => not saved.is_finished).keys()
+}
+
+// Show an author only counts that are made from this.
+pub fn progress_to_count(db: State, user: User, id: Str, now: Moment) -> Progress {
+  claim if succeeds {
+    user.role >= Role.author.rank() and is_progress_of(result, db, id, now)
+  }
+
+  check_is_author(user)
+  progress_of(db, id, db.hires.get(id) else panic("it's a current hire's id"), now)
 }
 
 // ## Coordinators
 // Only a coordinator's request has a Staff to pass to these.
 
-// Every hire's progress, by their id.
-pub fn all_progress(db: State, _: Staff, now: Moment) -> Map<Text, Progress> {
-  claim every id: Text { result.has(id) == (db.hires.row(id) is not none) }
-  claim every id, progress in result { is_progress_of(progress, db, id, now) }
+// Every hire by their id, including those who are finished.
+pub fn all_hires(db: State, _: Staff) -> Map<Text, Hire> {
+  claim every id: Text { result.get(id) == db.hires.row(id) }
 
-  Map.of(db.hires.all().to_list(), ((id, saved)) => (copy id, progress_of(db, id, saved, now)))
+  db.hires.all().to_map()
 }
 
 pub fn hire(db: State, _: Staff, id: Str) -> Hire {

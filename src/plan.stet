@@ -6,7 +6,7 @@ import ./prerequisites
 import ./rows { Hire, Post, Reading }
 import ./workdays
 
-// All that a plan is made from.
+// All that a plan is made from. It has a copy of every post, so take the hires one at a time.
 pub data Progress {
   hire: Hire,
   today: Date,

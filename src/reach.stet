@@ -12,7 +12,10 @@ pub data Reach { have_read: Int = 0, on_time: Int = 0, late: Int = 0, unfit: Int
 
 export query of_post(user: User, db: State, now: Now, id: Text) -> Reach {
   var reach = Reach {}
-  for progress in access.current_progress(db, user, now) { reach.count(progress, id) }
+  for hire_id in access.current_hire_ids(db, user) {
+    reach.count(access.progress_to_count(db, user, hire_id, now), id)
+  }
+
   reach
 }
 
@@ -36,29 +39,20 @@ const unsaved_id = "~"
 // post would be refused, or is withdrawn.
 export query forecast(user: User, db: State, now: Now, id: Text?, timing: Timing) -> Forecast? {
   post_id: Text = id else unsaved_id
-  var all_posts = access.all_posts(db, user)
+  all_posts = access.all_posts(db, user)
   if id is not none and not db.is_live(post_id) { return none }
   posts.check_prerequisites(all_posts, post_id, timing) catch _ { return none }
 
-  all_posts[post_id] = Post {
-    author_id: user.id,
-    title: "Draft",
-    department: "Draft",
-    timing,
-    timed_at: now,
-  }
+  draft = Post { author_id: user.id, title: "Draft", department: "Draft", timing, timed_at: now }
 
-  compare(access.current_progress(db, user, now), all_posts, post_id)
-}
-
-fn compare(take hires: List<Progress>, changed: Map<Text, Post>, id: Str) -> Forecast {
   var reach = Reach {}, pushed = Set<Text>()
-  for edit progress in hires {
+  for hire_id in access.current_hire_ids(db, user) {
+    var progress = access.progress_to_count(db, user, hire_id, now)
     before = troubled_ids(progress)
-    progress.posts = copy changed
-    reach.count(progress, id)
+    progress.posts[post_id] = draft
+    reach.count(progress, post_id)
     for other in troubled_ids(progress) {
-      if other != id and not before.has(other) { pushed.add(progress.post(other).title) }
+      if other != post_id and not before.has(other) { pushed.add(progress.post(other).title) }
     }
   }
 

@@ -30,7 +30,8 @@ pub data Summary {
 pub Summary is fields.Fields
 
 export query everyone(staff: Staff, db: State, now: Now) -> List<Summary> {
-  access.all_progress(db, staff, now).map((id, progress) => Summary(db, id, progress))
+  access.all_hires(db, staff)
+    .map((id, _) => Summary(db, id, access.hire_progress(db, staff, id, now)))
 }
 
 fn Summary.new(db: State, id: Str, progress: Progress) -> Summary {
@@ -104,45 +105,38 @@ export query late_posts(staff: Staff, db: State, now: Now) -> List<LatePost> {
   claim succeeds and every post in result { not post.hires.is_empty() }
 
   // A post has just the hires for whom it's late or can't fit, each once.
-  spec all_hires = access.all_progress(db, staff, now)
   claim succeeds and every post in result {
     every id: Text {
-      post.times_listed(id)
-        == if all_hires.get(id) is some(progress) and is_troubled(progress, post.id) {
-          1
-        } else {
-          0
-        }
+      post.times_listed(id) == if is_troubled_for(db, staff, now, id, post.id) { 1 } else { 0 }
     }
   }
 
   // Every post that's late or can't fit for someone is listed.
-  claim succeeds and every _, progress in all_hires {
+  claim succeeds and every id: Text {
     every post_id: Text {
-      if is_troubled(progress, post_id) {
+      if is_troubled_for(db, staff, now, id, post_id) {
         any post in result { post.id == post_id }
       }
     }
   }
 
   var by_post = Map<Text, LatePost>()
-  hires = access.all_progress(db, staff, now)
-  for id, progress in hires {
+  hires = access.all_hires(db, staff)
+  for id, hire in hires {
     invariant is_by_own_id(by_post)
     invariant every post_id: Text {
       every hire_id: Text {
         times_under(by_post, post_id, hire_id)
-          == if not _rest.has(hire_id)
-              and hires.get(hire_id) is some(theirs)
-              and is_troubled(theirs, post_id) {
-                1
-              } else {
-                0
-              }
+          == if not _rest.has(hire_id) and is_troubled_for(db, staff, now, hire_id, post_id) {
+            1
+          } else {
+            0
+          }
       }
     }
 
-    list_hire(edit by_post, db, id, progress)
+    if hire.is_finished { continue }
+    list_hire(edit by_post, db, id, access.hire_progress(db, staff, id, now))
   }
 
   by_post.values().sorted_by(post => {
@@ -183,6 +177,12 @@ fn list_hire(edit by_post: Map<Text, LatePost>, db: State, id: Str, progress: Pr
   }
 }
 
+spec fn is_troubled_for(db: State, staff: Staff, now: Moment, hire_id: Str, post_id: Str) -> Bool {
+  db.hires.row(hire_id)?.is_finished == false
+    and access.hire_progress(db, staff, hire_id, now) returns progress
+    and is_troubled(progress, post_id)
+}
+
 spec fn is_troubled(progress: Progress, post_id: Str) -> Bool {
   lateness.in_trouble(progress).any(slot => slot.item.id == post_id)
 }
@@ -208,6 +208,12 @@ fn LatePost.new(db: State, progress: Progress, id: Str) -> LatePost {
 
 // Every screen shows this, so that a coordinator needn't go looking.
 export query late_post_count(staff: Staff, db: State, now: Now) -> Int {
-  slots = access.all_progress(db, staff, now).values().flat_map(lateness.in_trouble)
-  Set.of(slots.map(slot => copy slot.item.id)).size
+  var post_ids = Set<Text>()
+  for id, hire in access.all_hires(db, staff) {
+    if hire.is_finished { continue }
+    progress = access.hire_progress(db, staff, id, now)
+    for slot in lateness.in_trouble(progress) { post_ids.add(slot.item.id) }
+  }
+
+  post_ids.size
 }
