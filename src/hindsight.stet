@@ -68,9 +68,7 @@ fn Hindsight.posts_to_plan(edit self, progress: Progress, order: Set<Text>) -> L
       } else {
         waiting.push(Waiting { item, read_on })
       }
-    } else if not post.is_withdrawn
-        and not progress.hire.is_finished
-        and item.minutes <= @room.limit {
+    } else if not post.is_withdrawn and item.minutes <= @room.limit {
       waiting.push(Waiting { item, read_on: none })
     }
   }

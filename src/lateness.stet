@@ -84,6 +84,7 @@ pub fn in_trouble(progress: Progress) -> List<Slot> {
 
 // The unread minutes that they'd have read before today if they had kept up.
 pub fn minutes_behind(progress: Progress) -> Int {
+  if progress.hire.is_finished { return 0 }
   Hindsight(progress).unread_minutes_before_today(progress)
 }
 

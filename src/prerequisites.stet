@@ -117,7 +117,8 @@ pub fn reading_order(posts: Map<Text, Post>, set_aside: Set<Text>) -> Set<Text> 
     if not post.is_withdrawn and not set_aside.has(id) and visited.add(id) {
       spec waits_at = waits_at.with_entry(id, stack.size)
       stack.push(id)  // It comes up again once its prerequisites have their places.
-      stack.append(latest_due_first(posts, post.timing.prerequisites))
+      unplaced = post.timing.prerequisites.filter(needed => not ordered.has(needed))
+      stack.append(latest_due_first(posts, unplaced))
     } else {
       ordered.add(id)
     }
