@@ -44,6 +44,12 @@ def details(text, needs):
     return {"title": "🌱" * 100, "department": "🌱" * 30, "text": text, "timing": timing}
 
 
+def seconds_to_forecast(needs):
+    start = time.monotonic()
+    timed("reach/forecast", id=None, timing=details("", needs)["timing"])
+    return time.monotonic() - start
+
+
 def check():
     call("account/sign_in", email="admin@example.com", password="a-password")
 
@@ -64,6 +70,9 @@ def check():
     ]
     assert timed("reports/one", id=hires[0])["advice"]["daily_limit"] == 40
     check_reports(post, current=HIRES)
+
+    # A prerequisite is planned once, however often it's named.
+    assert seconds_to_forecast([post] * 50_000) < 5 * seconds_to_forecast([post]) + 2
 
     # Finished hires are never removed, so they pile up over the years.
     for hire in hires[200:]:
