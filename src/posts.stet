@@ -139,6 +139,9 @@ fn tidied(take details: Details) -> Details {
 
 // Refuses prerequisites that would keep the post `id` locked for ever.
 pub fn check_prerequisites(posts: Map<Text, Post>, id: Str, timing: Timing) {
+  // Each repeat would be searched here, and then planned for every hire.
+  require Set.of(timing.prerequisites).size == timing.prerequisites.size
+
   for needed_id in timing.prerequisites {
     if needed_id == id { fail calls.invalid("A post can't be its own prerequisite.") }
     needed =
