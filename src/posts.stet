@@ -132,8 +132,7 @@ export mutation restore(user: User, edit db: State, edit tx: Tx, seen: Seen<Vers
 fn tidied(take details: Details) -> Details {
   details.department = Department.of(unicode.trim(details.department))
     else fail calls.invalid("Enter a department.", field: "department")
-  var listed = Set<Text>()
-  details.timing.prerequisites.retain(id => listed.add(id))
+  details.timing = details.timing.without_repeats()
   details
 }
 

@@ -41,9 +41,16 @@ export query forecast(user: User, db: State, now: Now, id: Text?, timing: Timing
   post_id: Text = id else unsaved_id
   all_posts = access.all_posts(db, user)
   if id is not none and not db.is_live(post_id) { return none }
-  posts.check_prerequisites(all_posts, post_id, timing) catch _ { return none }
 
-  draft = Post { author_id: user.id, title: "Draft", department: "Draft", timing, timed_at: now }
+  draft = Post {
+    author_id: user.id,
+    title: "Draft",
+    department: "Draft",
+    timing: timing.without_repeats(),
+    timed_at: now,
+  }
+
+  posts.check_prerequisites(all_posts, post_id, draft.timing) catch _ { return none }
 
   var reach = Reach {}, pushed = Set<Text>()
   for hire_id in access.current_hire_ids(db, user) {

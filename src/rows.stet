@@ -25,6 +25,10 @@ pub type DueDay = Int where 1 <= it <= 90, "Enter a day from 1 to 90."
 // All that a plan needs to know about a post.
 pub data Timing { minutes: Minutes, due_day: DueDay, prerequisites: List<Text> }
 
+pub fn Timing.without_repeats(self) -> Timing {
+  Timing { ..self, prerequisites: Set.of(@prerequisites).keys() }
+}
+
 pub data Post {
   author_id: Text,
   title: Title,
