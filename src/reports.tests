@@ -198,3 +198,14 @@ test "a hire isn't blamed for a post that's retimed or restored, or for a start 
     expect admin.send(Server.reports.one(id)).troubles[0].cause == :scheduled_late(march(3))
   })
 }
+
+test "giving a missed post a later due day doesn't hide that the hire fell behind" {
+  play(() => {
+    (admin, (_, id)) = (signed_in("admin"), hired("hal"))
+    missed = posted(admin, "Welcome", 20, due: 1)
+    wait(72h)
+    edit_post(admin, missed, post => post.timing.due_day = 2)
+    report = admin.send(Server.reports.one(id))
+    expect report.summary.minutes_behind == 20 and report.troubles[0].cause is :fell_behind
+  })
+}
