@@ -209,3 +209,29 @@ test "giving a missed post a later due day doesn't hide that the hire fell behin
     expect report.summary.minutes_behind == 20 and report.troubles[0].cause is :fell_behind
   })
 }
+
+// None of these changes when a post could have been read, or leaves less time for it.
+type MildEdit = reword | postpone | list_prerequisites_backward | repeat_prerequisites
+
+test "nor does any edit that asks nothing new of the hire" (edits: [(u8, MildEdit); 4]) {
+  play(() => {
+    (admin, (_, id)) = (signed_in("admin"), hired("hal"))
+    (first, second) = (posted(admin, "First"), posted(admin, "Second"))
+    missed = [first, second, posted(admin, "Third", needs: [first, second])]
+    wait(168h)  // to day 6, when even a post that's put off four times is late
+    for (n, mild_edit) in edits {
+      edit_post(admin, missed[Int(n) % 3], post => {
+        match mild_edit {
+          :reword => post.text = "Other words"
+          :postpone => post.timing.due_day += 1
+          :list_prerequisites_backward => post.timing.prerequisites.reverse()
+          :repeat_prerequisites => post.timing.prerequisites += copy post.timing.prerequisites
+        }
+      })
+
+      report = admin.send(Server.reports.one(id))
+      expect report.troubles.map(it => copy it.cause) == [:fell_behind, :fell_behind, :fell_behind]
+      expect report.summary.minutes_behind == 30
+    }
+  })
+}
