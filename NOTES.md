@@ -41,6 +41,7 @@ Posts:
 - A new start date has to be within a year of today.
 - A hire keeps getting new posts until a coordinator finishes their onboarding. Disabling them or giving them another role does that too. A finished hire can still open what they've read, and gets no more until a coordinator resumes it.
 - A hire is "behind" by the unread minutes that they'd have read before today, had they finished each day's list since they were last caught up. Days before a post was written or retimed, or before their plan began, don't count, and each day is judged by the limit that it ended with.
+- A post is retimed by a new reading time, other prerequisites or an earlier due day. A later due day forgives nothing.
 - A plan begins again when it's resumed, or gets a new start date or time zone. If a move west takes a hire back to yesterday, they get what's left of that day's limit, but aren't behind if they leave it.
 - A late post is put down to falling behind only if it would otherwise be on time.
 - The limit that's suggested to a coordinator is a multiple of 5, and at most about twice the present one unless a post is longer than that.

@@ -87,6 +87,7 @@ type Step =
   | read_all
   | add(Sketch)
   | retime(u8, Sketch)
+  | postpone(u8)
   | withdraw_or_restore(u8)
   | set_limit(SomeLimit)
   | set_start(DayInMarch)
@@ -114,6 +115,7 @@ fn Weeks.take_step(edit self, step: Step) {
     :read_all => read_all(edit @hire)
     :add(sketch) => @write("new {@hire.posts.size}", sketch)
     :retime(n, sketch) => @write(@pick(n), sketch)
+    :postpone(n) => @postpone(@pick(n))
     :withdraw_or_restore(n) => {
       saved = copy @hire.post(@pick(n))
       @save(Post { ..saved, is_withdrawn: not saved.is_withdrawn })
@@ -133,6 +135,13 @@ fn Weeks.pick(self, n: u8) -> Text { copy @hire.posts.key_at(Int(n) % @hire.post
 fn Weeks.write(edit self, id: Str, sketch: Sketch) {
   needs = sketch.needs[..min(sketch.needs.size, 2)].map(n => @pick(n))
   @save(post(id, sketch.minutes, sketch.due, needs))
+}
+
+fn Weeks.postpone(edit self, id: Str) {
+  var timing = copy @hire.post(id).timing
+  timing.due_day += 1
+  @hire.posts[id].retime(timing, @now)
+  @lose_twin()
 }
 
 // This does nothing if the server would refuse the change.

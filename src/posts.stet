@@ -99,8 +99,9 @@ export mutation update(
   Details { title, department, text, timing } = details
   check_prerequisites(access.all_posts(db, user), id, timing)
 
-  timed_at: Moment = if timing == saved.timing { saved.timed_at } else { tx.now }
-  db.posts.put(id, Post { ..saved, title, department, timing, timed_at })
+  var post = Post { ..saved, title, department }
+  post.retime(timing, tx.now)
+  db.posts.put(id, post)
   db.texts.put(id, Private(saved.author_id, text))
   details
 }

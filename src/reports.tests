@@ -235,3 +235,15 @@ test "nor does any edit that asks nothing new of the hire" (edits: [(u8, MildEdi
     }
   })
 }
+
+test "a hire isn't behind on a post that only an edit would have let them read" {
+  play(() => {
+    (admin, (_, id)) = (signed_in("admin"), hired("hal"))
+    long = posted(admin, "Long", 31)
+    locked = posted(admin, "Locked", needs: [long])
+    wait(24h)
+    edit_post(admin, locked, post => post.timing.prerequisites = [])
+    edit_post(admin, long, post => post.timing.minutes = 10)
+    expect admin.send(Server.reports.one(id)).summary.minutes_behind == 0
+  })
+}

@@ -34,10 +34,19 @@ pub data Post {
   title: Title,
   department: Department,
   timing: Timing,
-  // When it was posted or restored, or its timing last changed. No hire is counted as behind on it
-  // for the days before that.
+  // When it was posted or restored, or its timing last asked something new of the hires. None of
+  // them is counted as behind on it for the days before that.
   timed_at: Moment,
   is_withdrawn: Bool = false,
+}
+
+pub fn Post.retime(edit self, timing: Timing, now: Moment) {
+  // Even a shorter post asks something new, since it may fit on a day that had no room for it.
+  asks_nothing_new = timing.minutes == @timing.minutes
+    and timing.due_day >= @timing.due_day
+    and Set.of(timing.prerequisites) == Set.of(@timing.prerequisites)
+  if not asks_nothing_new { @timed_at = now }
+  @timing = timing
 }
 
 // ## Hires
