@@ -12,6 +12,9 @@ expect spans("See (https://a.example/b). Or http://c.example") == [
   :words(""),
 ]
 
+expect spans("“https://a.example/b”").has(:address("https://a.example/b"))
+expect spans("https://a.example/Leave_(UK)").has(:address("https://a.example/Leave_(UK)"))
+
 expect spans("javascript:alert(1)") == [:words("javascript:alert(1)")]
 
 test "finding the links loses none of the line" (before: Text, after: Text) {
