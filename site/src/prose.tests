@@ -17,6 +17,27 @@ expect spans("https://a.example/Leave_(UK)").has(:address("https://a.example/Lea
 
 expect spans("javascript:alert(1)") == [:words("javascript:alert(1)")]
 
+test "a link is just the address, however a sentence sets it off" {
+  path: Str =
+    each("", "/b/", "/b?c=1&d[]=2#e", "/Leave_(UK)", "/b?c[]", "/München", "/o'neil", "/a,b.pdf")
+  (before, after): (Str, Str) = each(
+    ("", ""),
+    ("(", ")"),
+    ("[", "]"),
+    ("<", ">"),
+    ("\"", "\""),
+    ("'", "'"),
+    ("“", "”"),
+    ("‘", "’"),
+    ("«", "»"),
+    ("(see ", ".)"),
+  )
+  ending: Str = each("", ".", "?!", ", and", "\tand", "\u{a0}and", "—and", "…", "。次")
+  address: Text = "https://a.example{path}"
+  expect spans("{before}{address}{after}{ending}")
+    == [:words(before), :address(address), :words("{after}{ending}")]
+}
+
 test "finding the links loses none of the line" (before: Text, after: Text) {
   line = "{before}https://{after}"
   pieces = spans(line).map(span => match span {
