@@ -22,12 +22,11 @@ pub fn blocks(text: Str) -> List<Block> {
 
 pub type Span = words(Text) | address(Text)
 
-// Cuts a line at each web address. Punctuation at the end of one belongs to the sentence.
+// Cuts a line at each web address.
 pub fn spans(line: Str) -> List<Span> {
   var found = List<Span>(), rest = line
   while address_start(rest) is some(start) {
-    var address = rest[start..].cut(' ').0
-    while closing_marks.has(address[address.size - 1]) { address = address[..address.size - 1] }
+    address = leading_address(rest[start..])
     found.push(:words(rest[..start]))
     found.push(:address(address))
     rest = rest[start + address.size..]
@@ -37,7 +36,21 @@ pub fn spans(line: Str) -> List<Span> {
   found
 }
 
-const closing_marks = ascii_set(".,;:!?)\"'")
+const never_in_address = "<>\"“”‘’«»—…。、，"
+const closing_marks = ascii_set(".,;:!?'")
+
+// A bracket that the address didn't open belongs to the sentence, as does punctuation at its end.
+fn leading_address(text: Str) -> Str {
+  var size = 0, open_brackets = 0
+  for char in text.chars {
+    if char is '(' | '[' { open_brackets += 1 }
+    if char is ')' | ']' { open_brackets -= 1 }
+    if open_brackets < 0 or char.is_space() or never_in_address.chars.has(char) { break }
+    size += char.utf8_size()
+  }
+
+  text[..size].trim_end_chars(closing_marks)
+}
 
 fn address_start(text: Str) -> Size? {
   ["https://", "http://"].filter_map(scheme => text.find_bytes(scheme)).min()
