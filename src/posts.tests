@@ -208,6 +208,28 @@ test "an author writes a post with a prerequisite, mends a mistake, and edits it
   })
 }
 
+test "Enter in the search for a prerequisite picks a match, and never posts"
+    with scenarios, test_tabs {
+  play(() => {
+    admin = signed_in("admin")
+    _ = posted(admin, "Welcome")
+    tab = admin.open_tab("/posts/new")
+    for field in ["Title", "Department", "Text", "Reading time in minutes", "Due on working day"] {
+      tab.type(field, "3")
+    }
+
+    tab.type("Must be read first", "wlecome")
+    tab.press("enter")
+    wait(1s)
+    expect admin.send(Server.posts.list()).size == 1
+
+    tab.type("Must be read first", "wel")
+    tab.press("enter")
+    tab.click("Post it")
+    expect tab.texts(css("[aria-label='Read first'] a")) == ["Welcome"]
+  })
+}
+
 test "a half-written post survives a reload" with scenarios, test_tabs {
   play(() => {
     tab = signed_in("admin").open_tab("/posts/new")
