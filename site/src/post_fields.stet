@@ -65,12 +65,14 @@ view PrerequisitesField(edit ids: Draft<List<Text>>, others: List<ListedPost>) {
 
   <div class="two-lines">
     <label for="prerequisites">"Must be read first"</label>
+    // If nothing matches, Enter would otherwise send the post without its prerequisite.
     <combobox.MultiSelect
       id="prerequisites"
       placeholder={if @chosen.is_empty() { "Find a post" }}
       chosen={@chosen}
       options={@offered.map(option_for)}
       on.search={@search = value}
+      on.keydown.enter.prevent={}
       on.change={@ids.set(value.map(option => option.value))}
     />
   </div>
