@@ -158,6 +158,22 @@ test "a post that was read under a higher limit isn't said to block another" {
   expect causes(progress) == [("blocked", :needs_too_long("long")), ("long", :too_long(30))]
 }
 
+test "nor is one that was read before its prerequisite" {
+  posts = [
+    post("missed", 30, 1),
+    post("read", 5, 2, ["added"], posted: march(2)),
+    post("added", 30, 9, posted: march(2)),
+    post("filler", 25, 1, posted: march(2)),
+    post("blocked", 5, 9, ["read", "long"]),
+    post("long", 99, 9),
+  ]
+  var progress = starting(posts, today: march(2))
+  for id in ["read", "filler"] { tick(edit progress, id) }
+  progress.today = march(3)
+  tick(edit progress, "added")
+  expect causes(progress).has(("blocked", :needs_too_long("long")))
+}
+
 test "a less urgent post that would fill a missed day doesn't count against what's free" {
   progress = starting([post("a", 25, 1), post("b", 10, 1), post("c", 5, 9)], today: march(2))
   expect causes(progress) == [("a", :fell_behind), ("b", :crowded(5))]
