@@ -70,6 +70,27 @@ test "a hire is behind by just what their twin has read, and is blamed for just 
   }
 }
 
+type DayInWeek = Int where 1 <= it <= 3
+data Tick { day: DayInWeek, is_withdrawn_since: Bool }
+
+// The reasons rely on this, and would name the wrong post or panic without it. After edits, the
+// ticks can be in any order, whatever the prerequisites are now.
+test "hindsight has a day for every post that's been read" (drawn: [(Sketch, Tick); 12]) {
+  posts = posts_from(drawn.map(it => copy it.0))
+  var progress = starting(posts)
+  for i, (_, Tick { day, is_withdrawn_since }) in reverse drawn {
+    id = Text(posts[i].title)
+    progress.today = march(day)
+    tick(edit progress, id)
+    progress.posts[id].is_withdrawn =
+      is_withdrawn_since and prerequisites.waiting_for(progress.posts, id).is_empty()
+  }
+
+  progress.today = march(3)
+  hindsight = Hindsight(progress)
+  expect progress.posts.keys().filter(id => not hindsight.has_day(id)) == []
+}
+
 // ## With changes along the way
 
 // Samoa and Kiribati are 25 hours apart, so a move can skip a whole date.
