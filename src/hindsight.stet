@@ -31,7 +31,7 @@ pub fn Hindsight.new(progress: Progress) -> Hindsight {
     caught_up_on = max(caught_up_on, made.fill(edit waiting, day))
   }
 
-  made.plan_the_rest(waiting, progress.current_day(), caught_up_on)
+  made.plan_the_rest(progress, waiting, caught_up_on)
   made.slots.sort_by(slot => order.position(slot.item.id) else panic("it's one of them"))
   made
 }
@@ -60,9 +60,9 @@ fn Hindsight.posts_to_plan(edit self, progress: Progress, order: Set<Text>) -> L
       first_day: @first_day_for(progress, id),
     }
 
-    if reading.map(it => progress.day_on(it.date)) is some(read_on) {
-      has_changed =
-        item.first_day > read_on or item.needs.any(needed => not progress.readings.has(needed))
+    if reading is some(tick) {
+      read_on = progress.day_on(tick.date)
+      has_changed = item.first_day > read_on or not progress.was_unlocked_on(id, tick.date)
       if has_changed {
         @keep(item, read_on, read_on)
       } else {
@@ -113,10 +113,18 @@ fn Hindsight.fill(edit self, edit waiting: List<Waiting>, day: Int) -> Int {
   all_read_on
 }
 
-fn Hindsight.plan_the_rest(edit self, take waiting: List<Waiting>, today: Int, caught_up_on: Int) {
-  // A post that was read under a higher limit would get no day now.
-  limit = @room.limit
-  @keep_ticks(edit waiting, today, (item, _) => caught_up_on < today or item.minutes > limit)
+fn Hindsight.plan_the_rest(
+  edit self,
+  progress: Progress,
+  take waiting: List<Waiting>,
+  caught_up_on: Int,
+) {
+  // A post that was read under a higher limit would get no day now. Nor might one that's withdrawn,
+  // since it no longer follows its prerequisites in the order.
+  (today, limit) = (progress.current_day(), @room.limit)
+  @keep_ticks(edit waiting, today, (item, _) => {
+    caught_up_on < today or item.minutes > limit or progress.post(item.id).is_withdrawn
+  })
 
   items = waiting.map(post => Item {
     ..post.item,

@@ -180,16 +180,17 @@ fn Progress.read_out_of_order(self) -> Set<Text> {
   claim every id in result { @readings.has(id) }
 
   var ids = Set<Text>()
-  for id, post in @posts {
-    reading = @readings.get(id) else continue
-    was_in_order = post.timing.prerequisites.all(needed => {
-      @readings.get(needed) is some(earlier) and earlier.date <= reading.date
-    })
-
-    if not was_in_order { ids.add(id) }
+  for id, reading in @readings {
+    if not @was_unlocked_on(id, reading.date) { ids.add(id) }
   }
 
   ids
+}
+
+// Whether the prerequisites that the post has now had been read by the end of that date.
+pub fn Progress.was_unlocked_on(self, id: Str, date: Date) -> Bool {
+  @posts.get(id) is some(post)
+    and post.timing.prerequisites.all(needed => @readings.get(needed) is some(it) and it.date <= date)
 }
 
 // The unread posts that are over the limit, or wait for one that is.
