@@ -18,6 +18,14 @@ test "it goes past twice the limit only for a post that's longer" {
   expect better_limit(starting([post("a", 478, 1)]))?.daily_limit == 480
 }
 
+test "a lower limit isn't advised, even if the posts happen to pack better under it" {
+  lengths: List<Minutes> = [44, 24, 24, 22, 21, 17, 8, 8, 6, 6]
+  var progress = starting(List.filled_by(lengths.size, i => post("{i}", lengths[i], 3)))
+  expect outcome_by_hand(progress, 60).late_count == 0
+  progress.hire.schedule.daily_limit = 61
+  expect better_limit(progress)?.daily_limit == 65
+}
+
 fn outcome_by_hand(progress: Progress, daily_limit: Minutes) -> Advice {
   schedule = Schedule { ..progress.hire.schedule, daily_limit }
   var counts = Advice { daily_limit, unfit_count: 0, late_count: 0 }
