@@ -1,11 +1,21 @@
 # Notes
 
 ## Open questions
+These can mislead or hinder someone, so they need an answer before a release:
+- **Should a post stay open once a hire has begun it?** A more urgent post, a new schedule or midnight can take it off their screen partway through, and that time doesn't count toward their limit. Holding its place would mean saving what's been opened.
+- **Should a missed day be judged by the posts as they were?** It's judged by them as they are. If A crowded B out of that day and is then withdrawn or retimed, B is wrongly put down to falling behind. Retiming a missed post, even by shortening it, forgives it. Getting both right would mean saving each post's history.
+- **When does a working day end?** At midnight. A post that's written at 23:58 and due that day is put down to falling behind two minutes later. The alternative is office hours.
+- **Should a prerequisite move up for a post that will be late anyway?** It does, so it can take the day from another post that's due as soon, and make that late too. The alternative is to put the first post off further.
+- **May two people have the same name?** They may, and anyone can change theirs. So an author can have their posts shown under a colleague's name. The alternative is that only a coordinator sets names.
+- **Should a new prerequisite lock a post for those who have read it?** It doesn't, so they can see its new text before they've read the prerequisite.
+- **Should inviting an address that's already invited be refused?** It replaces the name and the role. So inviting a waiting hire as an author finishes their onboarding, with no warning.
+- **Should a new time zone forgive what a hire has missed, or begin a new day?** It forgives, as a new start date does, though their late posts are still reported. A move east past midnight gives them a second list at once.
+
+These are readings of the brief:
 - **Is a due day a date?** Hires start on different dates, so it's taken to be a working day of each hire's own: "day 3" is their third.
 - **May a hire read ahead?** The brief says that no day's reading exceeds the limit, so they may not. A coordinator can raise the limit of someone who wants more.
 - **What does "can't fit" cover?** Both a post that's longer than the daily limit, which is never planned, and one that finds no room by its due day, which is planned late. Both are reported.
 - **Are public holidays working days?** The brief names only weekends, so they are. Reading that's missed on one is planned again, as on any other day.
-- **Should a new time zone forgive what a hire has missed?** It does, as a new start date does, since their earlier days were cut by another clock. Their late posts are still reported.
 - **Is every post for every hire?** The brief has no audiences, so it is.
 
 ## Rules that always hold
@@ -18,14 +28,14 @@ Who may see and do what:
 Reading:
 - No day's reading exceeds my daily limit. What I've already read today counts toward it.
 - I get no reading on a Saturday or a Sunday, or before my start date.
-- A post never opens for me before I've read its prerequisites.
+- An unread post never opens for me before I've read its prerequisites.
 - Only I can mark my reading done. A coordinator can't do it for me.
 - What I've read never comes back, whatever happens to the post or to my schedule.
 - Every post that I haven't read is either in my plan or reported to the coordinator.
 
 Posts:
-- Nobody can post in someone else's name.
-- No post waits for itself, even by way of others, or for a post that has been withdrawn.
+- A post always belongs to the account that wrote it.
+- No post waits for itself, even by way of others. Only a withdrawn post can wait for a withdrawn one.
 
 ## Other rules
 - Posts are planned earliest due first, and the older first if they tie. A prerequisite moves up to just before the first post that needs it, unless the hire has read that one, or it can't fit for them.
