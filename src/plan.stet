@@ -169,6 +169,8 @@ pub fn Progress.unread_ids(self) -> List<Text> {
 
 // Every post's id. A post keeps its place when it's ticked off, so that can't reshuffle the day.
 pub fn Progress.reading_order(self) -> Set<Text> {
+  claim every id: Text { result.has(id) == @posts.has(id) }
+
   // A post that no other needs never goes ahead of one that's due sooner, or ties and is older.
   claim every id in result { prerequisites.keeps_its_turn(@posts, Set(), result, id) }
 
@@ -190,7 +192,9 @@ fn Progress.read_out_of_order(self) -> Set<Text> {
 // Whether the prerequisites that the post has now had been read by the end of that date.
 pub fn Progress.was_unlocked_on(self, id: Str, date: Date) -> Bool {
   @posts.get(id) is some(post)
-    and post.timing.prerequisites.all(needed => @readings.get(needed) is some(it) and it.date <= date)
+    and post.timing.prerequisites.all(
+      needed => @readings.get(needed) is some(it) and it.date <= date
+    )
 }
 
 // The unread posts that are over the limit, or wait for one that is.
