@@ -3,20 +3,9 @@
 ## Open questions
 These can mislead or hinder someone, so they need an answer before a release:
 - **Should a post stay open once a hire has begun it?** A more urgent post, a new schedule or midnight can take it off their screen partway through, and that time doesn't count toward their limit. Holding its place would mean saving what's been opened.
-- **Should a missed day be judged by the posts as they were?** It's judged by them as they are. If A crowded B out of that day and is then withdrawn or retimed, B is wrongly put down to falling behind. Retiming a missed post, even by shortening it, forgives it. Getting both right would mean saving each post's history.
 - **When does a working day end?** At midnight. A post that's written at 23:58 and due that day is put down to falling behind two minutes later. The alternative is office hours.
-- **Should a prerequisite move up for a post that will be late anyway?** It does, so it can take the day from another post that's due as soon, and make that late too. The alternative is to put the first post off further.
 - **May two people have the same name?** They may, and anyone can change theirs. So an author can have their posts shown under a colleague's name. The alternative is that only a coordinator sets names.
-- **Should a new prerequisite lock a post for those who have read it?** It doesn't, so they can see its new text before they've read the prerequisite.
 - **Should inviting an address that's already invited be refused?** It replaces the name and the role. So inviting a waiting hire as an author finishes their onboarding, with no warning.
-- **Should a new time zone forgive what a hire has missed, or begin a new day?** It forgives, as a new start date does, though their late posts are still reported. A move east past midnight gives them a second list at once.
-
-These are readings of the brief:
-- **Is a due day a date?** Hires start on different dates, so it's taken to be a working day of each hire's own: "day 3" is their third.
-- **May a hire read ahead?** The brief says that no day's reading exceeds the limit, so they may not. A coordinator can raise the limit of someone who wants more.
-- **What does "can't fit" cover?** Both a post that's longer than the daily limit, which is never planned, and one that finds no room by its due day, which is planned late. Both are reported.
-- **Are public holidays working days?** The brief names only weekends, so they are. Reading that's missed on one is planned again, as on any other day.
-- **Is every post for every hire?** The brief has no audiences, so it is.
 
 ## Rules that always hold
 Who may see and do what:
@@ -38,10 +27,14 @@ Posts:
 - No post waits for itself, even by way of others. Only a withdrawn post can wait for a withdrawn one.
 
 ## Other rules
-- Posts are planned earliest due first, and the older first if they tie. A prerequisite moves up to just before the first post that needs it, unless the hire has read that one, or it can't fit for them.
+- A due day is a working day of each hire's own, so "day 3" is their third.
+- For now, public holidays are working days, and every post is for every hire.
+- The brief's "can't fit" covers both a post that's longer than the daily limit, which is never planned, and one that finds no room by its due day, which is planned late. Both are reported.
+- Posts are planned earliest due first, and the older first if they tie. A prerequisite moves up to just before the first post that needs it, unless the hire has read that one, or it can't fit for them. It moves up even for a post that will be late anyway.
 - Each post takes the first day that has room for all of it. So a short post may fill a gap ahead of a long one that's due sooner, but never delays it.
 - A post may be on the same day as its prerequisite, and is locked until that's ticked off.
-- A hire can open only what's on today's list, and what they've already read.
+- Nobody reads ahead. A hire can open only what's on today's list, and what they've already read.
+- A new prerequisite doesn't lock a post for those who have read it.
 - A new post or a new schedule takes effect at once, so it can move an unread post off today's list.
 - A post is ticked off at its end, and a tick can't be undone.
 - Each hire has a time zone, which says when their day begins. If their start date is on a weekend, day 1 is the Monday after.
@@ -51,7 +44,9 @@ Posts:
 - A new start date has to be within a year of today.
 - A hire keeps getting new posts until a coordinator finishes their onboarding. Disabling them or giving them another role does that too. A finished hire can still open what they've read, and gets no more until a coordinator resumes it.
 - A hire is "behind" by the unread minutes that they'd have read before today, had they finished each day's list since they were last caught up. Days before a post was written or retimed, or before their plan began, don't count, and each day is judged by the limit that it ended with.
+- A missed day is judged by the posts as they are now, and not as they were then.
 - A post is retimed by a new reading time, other prerequisites or an earlier due day. A later due day forgives nothing.
-- A plan begins again when it's resumed, or gets a new start date or time zone. If a move west takes a hire back to yesterday, they get what's left of that day's limit, but aren't behind if they leave it.
+- A plan begins again when it's resumed, or gets a new start date or time zone. That forgives missed reading, though late posts are still reported.
+- A new time zone may begin a new day, with a new list. If a move west takes a hire back to yesterday, they get what's left of that day's limit, but aren't behind if they leave it.
 - A late post is put down to falling behind only if it would otherwise be on time.
 - The limit that's suggested to a coordinator is a multiple of 5, and at most about twice the present one unless a post is longer than that.
