@@ -1,6 +1,7 @@
 import test_tabs { open_tab }
 import server/scenarios { TestClient, anonymous, checkpoint, wait }
 import ./account { mailed_code, signed_in }
+import ./hires { NewHire, usual }
 import ./main { play }
 import ./people
 import ./reset
@@ -86,5 +87,38 @@ test "an invitation can be sent again until it's accepted" with scenarios, test_
     expect signed_in("ann").send(Server.account.me()).role is :author
     expect admin.send(Server.people.invite_again(id_of(admin, "ann"))) fails e
       and e.message == "They've already accepted their invitation."
+  })
+}
+
+const already_invited = "That address has already been invited. You can send the invitation again, or withdraw it, from People."
+
+test "a second invitation leaves a waiting hire as she was" with scenarios, test_tabs {
+  play(() => {
+    (admin, since) = (signed_in("admin"), checkpoint())
+    ida = NewHire { name: "Ida", email: "ida@example.com", schedule: usual }
+    id = admin.send(Server.hires.add(ida))
+    (first_code, profile) = (mailed_code("ida", since), admin.send(Server.hires.profile(id)))
+
+    office = admin.open_tab("/people")
+    office.click("Invite a colleague")
+    office.type("Their name", "Harriet")
+    office.type("Their email", "IDA@example.com")
+    office.click("Invite")
+    expect admin.send(Server.hires.profile(id)) == profile
+    expect office.is_visible(already_invited)
+
+    anonymous().send(Server.reset.set_password(first_code, "a-password"))
+    expect signed_in("ida").send(Server.account.me()) == account.Me { name: "Ida", role: :hire }
+  })
+}
+
+test "an invited author's address is free for a hire only once that's withdrawn" with scenarios {
+  play(() => {
+    admin = signed_in("admin")
+    id = admin.send(Server.people.invite("Ann", "ann@example.com", :author))
+    adding = Server.hires.add(NewHire { name: "Anna", email: "ann@example.com", schedule: usual })
+    expect admin.send(adding) fails e and e.message == already_invited
+    admin.send(Server.people.withdraw(id))
+    expect admin.send(Server.hires.profile(admin.send(adding))).name == "Anna"
   })
 }
