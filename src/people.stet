@@ -76,6 +76,15 @@ Invitation is backend.Change {
 
 // Returns their account's id.
 pub fn add_invitee(staff: Staff, edit db: State, edit tx: Tx, invitation: Invitation) -> Text {
+  // Everyone who's invited or has an account has a name. They keep it, and their schedule.
+  claim if succeeds {
+    every id: Text {
+      if (old db).names.row(id) is not none {
+        db.names.row(id) == (old db).names.row(id) and db.hires.row(id) == (old db).hires.row(id)
+      }
+    }
+  }
+
   member = password_reset.invite(edit tx, invitation.email, members.as_staff(staff), database)
   give_role(staff, edit db, edit tx, member.id, invitation.role)
   db.names.put(member.id, invitation.name)

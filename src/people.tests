@@ -1,3 +1,4 @@
+import tasks
 import test_tabs { open_tab }
 import server/scenarios { TestClient, anonymous, checkpoint, wait }
 import ./account { mailed_code, signed_in }
@@ -6,6 +7,7 @@ import ./main { play }
 import ./people
 import ./reset
 import ./roles { Role }
+import ./reports
 
 // Returns someone whom the coordinator has invited, and their account's id.
 pub fn invited(name: Str, role: Role = :hire) -> (TestClient, Text) {
@@ -120,5 +122,58 @@ test "an invited author's address is free for a hire only once that's withdrawn"
     expect admin.send(adding) fails e and e.message == already_invited
     admin.send(Server.people.withdraw(id))
     expect admin.send(Server.hires.profile(admin.send(adding))).name == "Anna"
+  })
+}
+
+type Stage = waiting | expired | disabled_while_waiting | accepted | disabled
+
+// A hire is added from Hires, and anyone else is invited from People.
+fn invite_as(admin: TestClient, role: Role, name: UserName, email: Str) -> Text {
+  if role is not :hire { return admin.send(Server.people.invite(name, email, role)) }
+  admin.send(Server.hires.add(NewHire { name, email, schedule: usual }))
+}
+
+test "no invitation changes or mails someone who's invited or has an account" with scenarios {
+  set_time_limit(5m)
+  (stage, first_role, second_role) = (each(Stage.all), each(Role.all), each(Role.all))
+  play(() => {
+    (admin, at_start) = (signed_in("admin"), checkpoint())
+    id = invite_as(admin, first_role, "Ida", "ida@example.com")
+    accepting = Server.reset.set_password(mailed_code("ida", at_start), "a-password")
+    has_account = stage is :accepted | :disabled
+    if has_account { anonymous().send(accepting) }
+    if stage is :disabled | :disabled_while_waiting {
+      admin.send(Server.people.set_disabled(id, true))
+    }
+
+    if stage is :expired { wait(200h) }
+
+    (office, since) = (signed_in("admin"), checkpoint())
+    (listed, hires) = (office.send(Server.people.list()), office.send(Server.reports.everyone()))
+    for email in ["ida@example.com", "IDA@example.com", "ida@EXAMPLE.com", " Ida@example.com "] {
+      expect invite_as(office, second_role, "Harriet", email) fails e
+        and e.message.contains(if has_account { "already has an account" } else { already_invited })
+    }
+
+    wait(1m)
+    expect office.send(Server.people.list()) == listed
+    expect office.send(Server.reports.everyone()) == hires
+    expect since.outgoing_calls("MAIL").is_empty()
+    if stage is :waiting { anonymous().send(accepting) }
+  })
+}
+
+test "of invitations that race for an address, just one is taken" with scenarios {
+  play(() => {
+    admin = signed_in("admin")
+    are_taken = simulate(only: [], () => tasks.map(Role.all, role => {
+      _ = invite_as(admin, role, "The {role.name}", "ida@example.com") catch _ { return false }
+      true
+    }))
+
+    taken = Role.all.filter(role => are_taken[Int(role)])
+    waiting = admin.send(Server.people.list()).filter(it => it.is_invited)
+    expect taken.size == 1
+    expect waiting.map(it => (copy it.name, it.role)) == [("The {taken[0].name}", taken[0])]
   })
 }
