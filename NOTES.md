@@ -5,7 +5,6 @@ These can mislead or hinder someone, so they need an answer before a release:
 - **Should a post stay open once a hire has begun it?** A more urgent post, a new schedule or midnight can take it off their screen partway through, and that time doesn't count toward their limit. Holding its place would mean saving what's been opened.
 - **When does a working day end?** At midnight. A post that's written at 23:58 and due that day is put down to falling behind two minutes later. The alternative is office hours.
 - **May two people have the same name?** They may, and anyone can change theirs. So an author can have their posts shown under a colleague's name. The alternative is that only a coordinator sets names.
-- **Should inviting an address that's already invited be refused?** It replaces the name and the role. So inviting a waiting hire as an author finishes their onboarding, with no warning.
 
 ## Rules that always hold
 Who may see and do what:
@@ -13,6 +12,7 @@ Who may see and do what:
 - An **author** sees every post, writes posts, and changes only their own. They see how many hires have read a post or will be late with it, but not their names.
 - A **coordinator** does what an author does, to anyone's post. Only a coordinator invites people, gives roles, sets a start date or a daily limit, and sees each hire's plan.
 - A visitor can only sign in, or choose a password by a mailed link.
+- An invitation never changes someone who's already invited or has an account.
 
 Reading:
 - No day's reading exceeds my daily limit. What I've already read today counts toward it.
@@ -50,3 +50,4 @@ Posts:
 - A new time zone may begin a new day, with a new list. If a move west takes a hire back to yesterday, they get what's left of that day's limit, but aren't behind if they leave it.
 - A late post is put down to falling behind only if it would otherwise be on time.
 - The limit that's suggested to a coordinator is a multiple of 5, and at most about twice the present one unless a post is longer than that.
+- Inviting a colleague or adding a hire refuses an address that's already invited, whatever its capitals, and sends no mail. That holds even once the link has expired. From People, a coordinator can send the invitation again, or withdraw it to free the address.

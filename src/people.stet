@@ -53,7 +53,7 @@ export query list(staff: Staff) -> List<Person> {
   })
 }
 
-// Adds a member, and mails them a link. Until they've used it, inviting them again sends a new one.
+// Adds a member, and mails them a link.
 // Checking the mail settings needs a port, which a transaction can't use. So this returns `After`,
 // and Invitation's `save` is the transaction. The caller gets their id.
 export mutation invite(
@@ -85,7 +85,15 @@ pub fn add_invitee(staff: Staff, edit db: State, edit tx: Tx, invitation: Invita
     }
   }
 
+  // The library would take a second invitation for a reminder, and return the same member.
+  if tx.members.by_name(invitation.email)?.invited == true {
+    fail calls.invalid(
+      "That address has already been invited. You can send the invitation again, or withdraw it, from People."
+    )
+  }
+
   member = password_reset.invite(edit tx, invitation.email, members.as_staff(staff), database)
+  if db.names.has(member.id) { panic("the library refuses an address that has an account") }
   give_role(staff, edit db, edit tx, member.id, invitation.role)
   db.names.put(member.id, invitation.name)
   member.id

@@ -151,8 +151,9 @@ test "no invitation changes or mails someone who's invited or has an account" wi
     (office, since) = (signed_in("admin"), checkpoint())
     (listed, hires) = (office.send(Server.people.list()), office.send(Server.reports.everyone()))
     for email in ["ida@example.com", "IDA@example.com", "ida@EXAMPLE.com", " Ida@example.com "] {
+      as_taken = if email.has(' ') { "isn't a valid" } else { "already has an account" }
       expect invite_as(office, second_role, "Harriet", email) fails e
-        and e.message.contains(if has_account { "already has an account" } else { already_invited })
+        and e.message.contains(if has_account { as_taken } else { already_invited })
     }
 
     wait(1m)
