@@ -3,8 +3,11 @@ import test_tabs { BrowserTab, open_tab }
 import server/scenarios {
   Checkpoint, Reply, TestClient, anonymous, as_user, becomes_true, checkpoint, last_as_reply,
 }
+import ./hires { hired }
 import ./main { play }
 import ./people { invited }
+import ./posts { posted }
+import ./reading
 
 // `Server.FILE.NAME(…)` makes the call that the page would. A client's `send` sends it and returns
 // the result, or fails as it would on the page. `post_call` returns the whole reply.
@@ -88,5 +91,14 @@ test "the first coordinator can give themselves a name" with scenarios, test_tab
     tab.type("Name", "Cy")
     tab.click("Change name")
     expect admin.send(Server.account.me()).name == "Cy"
+  })
+}
+
+test "an author can't have their posts shown under a colleague's name" with scenarios {
+  play(() => {
+    (_, (bob, _), (hal, _)) = (invited("ann", :author), invited("bob", :author), hired("hal"))
+    id = posted(bob, "Welcome")
+    _ = bob.post_call(Server.account.rename(Edit.of("bob", "ann")))
+    expect hal.send(Server.reading.open(id)).author == "bob"
   })
 }
