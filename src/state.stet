@@ -45,11 +45,14 @@ pub State is saved_state.Stored {
     State { names, hires, posts: _, texts: _, readings: _, minutes_read: _ } = after
     is_coordinator = tx.role >= Role.coordinator.rank()
 
-    only_own_name = is_coordinator
-      or names.all_changes(before.names, (member_id, _, _) => member_id == tx.user_id)
-    kept_only_own_name =
-      tx.keeps_rule("only a coordinator can set someone else's name", only_own_name)
-    proved require kept_only_own_name
+    // Someone who makes their own account, as the first coordinator does, has no name yet.
+    named_by_coordinator = names.all_changes(before.names, (member_id, old_name, _) => {
+      is_coordinator or (old_name is none and member_id == tx.user_id)
+    })
+
+    kept_named_by_coordinator =
+      tx.keeps_rule("only a coordinator can change a name", named_by_coordinator)
+    proved require kept_named_by_coordinator
 
     by_coordinator = hires.all_changes(before.hires, (_, _, _) => is_coordinator)
     kept_by_coordinator = tx.keeps_rule("only a coordinator can set a schedule", by_coordinator)

@@ -43,6 +43,17 @@ fn is_allowed_from(
   tx.broken_rule is none
 }
 
+test "only a coordinator can change a name" {
+  var before = sample_state()
+  before.names.insert("ann", "Ann")
+  (user_id, role, is_removed) = (each("ann", "bo"), each(Role.all), each(true, false))
+  is_taken = is_allowed_from(before, march(2), user_id, role, db => {
+    if is_removed { db.names.remove("ann") } else { db.names.put("ann", "Bo") }
+  })
+
+  expect is_taken == (role is :coordinator)
+}
+
 test "only a coordinator can set someone else's name" {
   expect is_allowed("ann", :hire, db => db.names.put("ann", "Ann"))
   expect not is_allowed("bo", :author, db => db.names.put("ann", "Ann"))
