@@ -4,13 +4,12 @@
 These can mislead or hinder someone, so they need an answer before a release:
 - **Should a post stay open once a hire has begun it?** A more urgent post, a new schedule or midnight can take it off their screen partway through, and that time doesn't count toward their limit. Holding its place would mean saving what's been opened.
 - **When does a working day end?** At midnight. A post that's written at 23:58 and due that day is put down to falling behind two minutes later. The alternative is office hours.
-- **May two people have the same name?** They may, and anyone can change theirs. So an author can have their posts shown under a colleague's name. The alternative is that only a coordinator sets names.
 
 ## Rules that always hold
 Who may see and do what:
 - A **hire** sees their own list, plan and finished reading, and nothing about another hire.
 - An **author** sees every post, writes posts, and changes only their own. They see how many hires have read a post or will be late with it, but not their names.
-- A **coordinator** does what an author does, to anyone's post. Only a coordinator invites people, gives roles, sets a start date or a daily limit, and sees each hire's plan.
+- A **coordinator** does what an author does, to anyone's post. Only a coordinator invites people, changes a name, gives roles, sets a start date or a daily limit, and sees each hire's plan.
 - A visitor can only sign in, or choose a password by a mailed link.
 - An invitation never changes someone who's already invited or has an account.
 
@@ -51,3 +50,4 @@ Posts:
 - A late post is put down to falling behind only if it would otherwise be on time.
 - The limit that's suggested to a coordinator is a multiple of 5, and at most about twice the present one unless a post is longer than that.
 - Inviting a colleague or adding a hire refuses an address that's already invited, whatever its capitals, and sends no mail. That holds even once the link has expired. From People, a coordinator can send the invitation again, or withdraw it to free the address.
+- A coordinator changes names from People, for anyone, including themselves and those still invited. Two people may be given the same name. A post shows its author's present name.

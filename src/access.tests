@@ -46,11 +46,12 @@ test "only a coordinator can tell a hire's name, even if a post is late for them
       (hired("hal", limit: 15), hired("ivy"), invited("bo", :author))
     (first, _) = (posted(bo, "First"), posted(bo, "Second"))
     for hire in [copy hal, copy ivy] { read_through(hire, first) }
+    admin = signed_in("admin")
     _ = worlds.secretly_either(
-      owner: hal,
+      owner: admin,
       outsiders: [bo, ivy],
-      () => hal.post_call(Server.account.rename(Edit.of("hal", "Harold"))),
-      () => hal.post_call(Server.account.rename(Edit.of("hal", "Halima"))),
+      () => admin.post_call(Server.people.rename(hal_id, Edit.of("hal", "Harold"))),
+      () => admin.post_call(Server.people.rename(hal_id, Edit.of("hal", "Halima"))),
     )
     try_to_enroll([bo, ivy], hal_id)
   })

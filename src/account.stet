@@ -1,5 +1,5 @@
 // Joining, signing in, and a user's own account.
-import calls { Edit }
+import calls
 import server/backend { Password, Session, User }
 import ../share/joining { anyone_may_join }
 import ./account_mail
@@ -14,17 +14,8 @@ pub fn name_of(db: State, user_id: Str) -> Text { db.names.get(user_id) else "" 
 pub data Me { name: UserName, role: Role }
 
 export query me(user: User, db: State) -> Me {
-  Me { name: own_name(db, user), role: roles.with_rank(user.role) }
-}
-
-export mutation rename(user: User, edit db: State, change: Edit<UserName>) -> UserName {
-  name = change.over(own_name(db, user))
-  db.names.put(user.id, name)
-  name
-}
-
-fn own_name(db: State, user: User) -> UserName {
-  db.names.get(user.id) else panic("an account is saved with a name")
+  name = db.names.get(user.id) else panic("an account is saved with a name")
+  Me { name, role: roles.with_rank(user.role) }
 }
 
 // The page calls this twice: the first call mails a code, and the second brings it. Without that, a

@@ -1,5 +1,6 @@
 // Scenes get their users from `joined`, `signed_in` and `join_by_form`, and from people.tests.
-import test_tabs { BrowserTab, open_tab }
+import calls { Edit }
+import test_tabs { BrowserTab, css, open_tab }
 import server/scenarios {
   Checkpoint, Reply, TestClient, anonymous, as_user, becomes_true, checkpoint, last_as_reply,
 }
@@ -8,6 +9,7 @@ import ./main { play }
 import ./people { invited }
 import ./posts { posted }
 import ./reading
+import ./reset
 
 // `Server.FILE.NAME(…)` makes the call that the page would. A client's `send` sends it and returns
 // the result, or fails as it would on the page. `post_call` returns the whole reply.
@@ -84,21 +86,64 @@ test "nobody joins without the code that was mailed to their address" with scena
   })
 }
 
+fn rename_by_form(office: BrowserTab, email: Str, name: Str) {
+  office.click("Change {email}")
+  office.click("Change name")
+  office.type("New name", name)
+  office.click("Save")
+}
+
 test "the first coordinator can give themselves a name" with scenarios, test_tabs {
   play(() => {
     admin = signed_in("admin")
     tab = admin.open_tab("/account")
-    tab.type("Name", "Cy")
-    tab.click("Change name")
+    tab.click("the list of people")
+    rename_by_form(tab, "admin@example.com", "Cy")
     expect admin.send(Server.account.me()).name == "Cy"
+    tab.click("Change admin@example.com")
+    expect tab.texts(css("[role=menuitem]")) == ["Change name"]
   })
 }
 
-test "an author can't have their posts shown under a colleague's name" with scenarios {
+test "an author can't have their posts shown under a colleague's name" with scenarios, test_tabs {
   play(() => {
-    (_, (bob, _), (hal, _)) = (invited("ann", :author), invited("bob", :author), hired("hal"))
+    (_, (bob, bob_id), (hal, hal_id)) =
+      (invited("ann", :author), invited("bob", :author), hired("hal"))
     id = posted(bob, "Welcome")
-    _ = bob.post_call(Server.account.rename(Edit.of("bob", "ann")))
+    expect bob.send(Server.people.rename(bob_id, Edit.of("bob", "ann"))) fails e
+      and e.kind is :forbidden
+    expect hal.send(Server.people.rename(hal_id, Edit.of("hal", "ann"))) fails e
+      and e.kind is :forbidden
     expect hal.send(Server.reading.open(id)).author == "bob"
+    expect bob.open_tab("/account").texts(css("[aria-label='Your name'] hgroup > *"))
+      == ["bob", "A coordinator can change your name."]
+  })
+}
+
+test "a coordinator renames an author, and hires see that on his posts" with scenarios, test_tabs {
+  play(() => {
+    (admin, (bob, bob_id), (hal, _)) = (signed_in("admin"), invited("bob", :author), hired("hal"))
+    (id, office) = (posted(bob, "Welcome"), admin.open_tab("/people"))
+    rename_by_form(office, "bob@example.com", "  ")
+    expect office.is_visible("Enter a name of up to 100 characters.")
+    blank = `{"id": "ID", "change": {"was": "bob", "now": " "}}`.replace("ID", bob_id)
+    expect admin.post("/_calls/people/rename", blank).contains("Enter a name")
+
+    office.type("New name", "Robert")
+    office.click("Save")
+    expect office.texts(css("tbody strong")) == ["Coordinator", "hal", "Robert"]
+    expect hal.open_tab("/read/{id}").is_visible("Robert · 10 min")
+  })
+}
+
+test "someone who's still invited can be renamed, even to a name in use" with scenarios, test_tabs {
+  play(() => {
+    (admin, _, since) = (signed_in("admin"), invited("ann", :author), checkpoint())
+    id = admin.send(Server.people.invite("Anne", "anne@example.com", :author))
+    rename_by_form(admin.open_tab("/people"), "anne@example.com", "ann")
+    stale = Server.people.rename(id, Edit.of("Anne", "Annie"))
+    expect admin.send(stale) fails e and e.code == "changed_elsewhere"
+    anonymous().send(Server.reset.set_password(mailed_code("anne", since), "a-password"))
+    expect signed_in("anne").send(Server.account.me()).name == "ann"
   })
 }

@@ -1,9 +1,9 @@
-// What coordinators do to other people's accounts. They can demote or disable each other, but
-// nobody can change their own account, so a coordinator is always left.
+// What coordinators do to people's accounts. They can demote or disable each other, but not
+// themselves, so a coordinator is always left.
 //
 // Nothing here sets a password or an address, since whoever can do that can sign in as anyone, and
 // read what's private to them. People choose their own passwords, by a link that's mailed to them.
-import calls
+import calls { Edit }
 import fields
 import server/backend { After, Staff, Tx }
 import server/members
@@ -35,7 +35,7 @@ pub data Person {
   is_invited: Bool,
   is_disabled: Bool,
   needs_schedule: Bool,
-  may_change: Bool,
+  may_change_access: Bool,
 }
 
 pub Person is fields.Fields
@@ -49,7 +49,7 @@ export query list(staff: Staff) -> List<Person> {
     is_invited: member.invited,
     is_disabled: member.disabled,
     needs_schedule: member.role == Role.hire.rank() and not database.state().hires.has(member.id),
-    may_change: member.id != staff.id,
+    may_change_access: member.id != staff.id,
   })
 }
 
@@ -133,6 +133,13 @@ export mutation withdraw(staff: Staff, edit db: State, edit tx: Tx, id: Text) {
   members.withdraw_invitation(edit tx, id, members.as_staff(staff), database)
   db.names.remove(id)
   db.hires.remove(id)
+}
+
+export mutation rename(_: Staff, edit db: State, id: Text, change: Edit<UserName>) -> UserName {
+  saved = db.names.get(id) else fail calls.not_found("There's no such person.")
+  name = change.over(saved)
+  db.names.put(id, name)
+  name
 }
 
 export mutation set_role(staff: Staff, edit db: State, edit tx: Tx, id: Text, role: Role) {

@@ -42,7 +42,7 @@ fn set_up_department(name: Str) -> Customer {
   })
 
   coordinator.send(Server.hires.enroll(unscheduled[0], usual))
-  _ = hire.send(Server.account.rename(Edit.of(name, "Hire {name}")))
+  _ = coordinator.send(Server.people.rename(hire_id, Edit.of(name, "Hire {name}")))
 
   [gone, _] = ["gone", "pending"].map(it => {
     coordinator.send(Server.hires.add(NewHire {

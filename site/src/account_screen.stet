@@ -1,6 +1,4 @@
 // A user's own account.
-import editing { Draft }
-import widgets/toasts
 import ../../src/account
 import ./layout { Field, Shell }
 
@@ -9,25 +7,17 @@ view AccountScreen() at "/account" in Shell {
 
   <title>"Your account"</title>
   <h1>"Your account"</h1>
-  <NameForm name={@me.name}/>
+  <section class="card" aria-label="Your name">
+    <hgroup>
+      <h2>{@me.name}</h2>
+      if @me.role is :coordinator {
+        <p>"You can change your name from " <a href="/people">"the list of people"</a> "."</p>
+      } else {
+        <p>"A coordinator can change your name."</p>
+      }
+    </hgroup>
+  </section>
   <PasswordForm/>
-}
-
-view NameForm(name: account.UserName) {
-  var draft = Draft.of(name)
-
-  <form
-    class="card"
-    edits={edit @draft}
-    key={1}
-    on.submit={
-      await Server.account.rename(form)
-      toasts.show("Your name has been changed.", kind: :success)
-    }
-  >
-    <Field label="Name" value={edit @draft} required autocomplete="name"/>
-    <button>"Change name"</button>
-  </form>
 }
 
 view PasswordForm() {

@@ -1,5 +1,6 @@
 // The coordinators' table of accounts.
 import avatar { Avatar }
+import editing { Draft }
 import icons { Icon }
 import extra/data_table { DataTable }
 import widgets/dialog
@@ -7,6 +8,7 @@ import widgets/menus { Menu, MenuItem }
 import widgets/toasts
 import ../../src/people { Person }
 import ../../src/roles { Role }
+import ../../src/rows { UserName }
 import ./hire_forms { EnrollDialog }
 import ./layout { Field, FormButtons, Shell }
 
@@ -22,6 +24,7 @@ view PeopleScreen() at "/people" in Shell {
   live table = data_table.table(@everyone, person => person.id, @columns, default_sort: "name")
   var is_inviting = false
   var enrolling: Person? = none
+  var renaming_id: Text? = none
 
   <title>"People"</title>
   <header>
@@ -40,7 +43,7 @@ view PeopleScreen() at "/people" in Shell {
           <Avatar name={person.name}/><strong>{person.name}</strong>
         </span>
         "status" => <Status person={person} on.enroll={@enrolling = person}/>
-        "actions" => if person.may_change { <PersonMenu person={person}/> }
+        "actions" => <PersonMenu person={person} on.rename={@renaming_id = person.id}/>
         else => "{@table.cell_text(person, field)}"
       }
     }
@@ -48,6 +51,9 @@ view PeopleScreen() at "/people" in Shell {
   if @is_inviting { <InviteDialog on.close={@is_inviting = false}/> }
   if @enrolling is some(person) {
     <EnrollDialog id={person.id} name={person.name} on.close={@enrolling = none}/>
+  }
+  if @everyone.first_where(it => it.id == @renaming_id) is some(person) {
+    <RenameDialog person={person} on.close={@renaming_id = none}/>
   }
 }
 
@@ -63,7 +69,7 @@ view Status(person: Person, on.enroll) {
   }
 }
 
-view PersonMenu(person: Person) {
+view PersonMenu(person: Person, on.rename) {
   fn invite_again() {
     await Server.people.invite_again(person.id)
     toasts.show("A new invitation is on its way.", kind: :success)
@@ -71,22 +77,45 @@ view PersonMenu(person: Person) {
 
   <Menu class="ghost icon" aria-label="Change {person.email}">
     view label() { <Icon name={icons.ellipsis}/> }
-    for role in Role.all.filter(it => it != person.role) key role {
-      <MenuItem on.click={await Server.people.set_role(person.id, role)}>
-        "Make {role.name}"
-      </MenuItem>
-    }
-    if person.is_invited and not person.is_disabled {
-      <MenuItem on.click={await invite_again()}>"Send the invitation again"</MenuItem>
-      <MenuItem on.click={await Server.people.withdraw(person.id)}>
-        "Withdraw the invitation"
-      </MenuItem>
-    } else {
-      <MenuItem on.click={await Server.people.set_disabled(person.id, not person.is_disabled)}>
-        if person.is_disabled { "Enable" } else { "Disable" }
-      </MenuItem>
+    <MenuItem on.click={on.rename()}>"Change name"</MenuItem>
+    if person.may_change_access {
+      for role in Role.all.filter(it => it != person.role) key role {
+        <MenuItem on.click={await Server.people.set_role(person.id, role)}>
+          "Make {role.name}"
+        </MenuItem>
+      }
+      if person.is_invited and not person.is_disabled {
+        <MenuItem on.click={await invite_again()}>"Send the invitation again"</MenuItem>
+        <MenuItem on.click={await Server.people.withdraw(person.id)}>
+          "Withdraw the invitation"
+        </MenuItem>
+      } else {
+        <MenuItem on.click={await Server.people.set_disabled(person.id, not person.is_disabled)}>
+          if person.is_disabled { "Enable" } else { "Disable" }
+        </MenuItem>
+      }
     }
   </Menu>
+}
+
+view RenameDialog(person: Person, on.close) {
+  var draft = Draft<UserName>.of(person.name)
+
+  <dialog.Dialog aria-label="Rename {person.name}" on.close={on.close()}>
+    <form
+      edits={edit @draft}
+      key={person.id}
+      on.submit={
+        await Server.people.rename(person.id, form)
+        on.close()
+      }
+    >
+      <h2>"Rename {person.name}"</h2>
+      <Field label="New name" value={edit @draft} required autocomplete="off"/>
+      <small class="muted">"This is the account for {person.email}."</small>
+      <FormButtons accept="Save" on.cancel={on.close()}/>
+    </form>
+  </dialog.Dialog>
 }
 
 view InviteDialog(on.close) {

@@ -1,0 +1,1 @@
+section { max-width: 32rem; overflow-wrap: anywhere }
