@@ -3,6 +3,7 @@ import test_tabs { BrowserTab, css }
 import server/scenarios { wait }
 import ./account { signed_in }
 import ./hires { edit_schedule, hired }
+import ./lateness { Cause }
 import ./main { play }
 import ./posts { edit_post, posted, seen_by }
 import ./reading { read_through }
@@ -245,5 +246,37 @@ test "a hire isn't behind on a post that only an edit would have let them read" 
     edit_post(admin, locked, post => post.timing.prerequisites = [])
     edit_post(admin, long, post => post.timing.minutes = 10)
     expect admin.send(Server.reports.one(id)).summary.minutes_behind == 0
+  })
+}
+
+// How far behind the hire is, and the reason for each post that's late.
+pub fn blame(hire_id: Str) -> (Int, List<Cause>) {
+  report = signed_in("admin").send(Server.reports.one(hire_id))
+  (report.summary.minutes_behind, report.troubles.map(it => copy it.cause))
+}
+
+test "a post that comes at 17:00 by the hire's clock is offered, but may be left" {
+  play(() => {
+    (admin, (hal, hal_id)) = (signed_in("admin"), hired("hal"))
+    (_, in_new_york) = hired("ivy", zone: "America/New_York")
+    is_after_work = each(true, false)
+    wait(if is_after_work { 8h } else { 7h + 59m })
+    id = posted(admin, "Safety", 20, due: 1)
+    expect hal.send(Server.reading.my_agenda())?.today.entries[0].id == id
+
+    wait(16h)
+    expect blame(hal_id)
+      == if is_after_work { (0, [:posted_late(march(1))]) } else { (20, [:fell_behind]) }
+    expect blame(in_new_york) == (20, [:fell_behind])
+  })
+}
+
+test "a hire who is added in the evening isn't behind next morning" {
+  play(() => {
+    _ = posted(signed_in("admin"), "Safety", 20, due: 1)
+    wait(9h)
+    (_, id) = hired("hal")
+    wait(15h)
+    expect blame(id) == (0, [:scheduled_late(march(1))])
   })
 }
