@@ -1,5 +1,6 @@
-// Generated weeks, in which a hire has a twin who never leaves anything on a day's list. How far
-// behind the hire is, and what's put down to that, are compared with how the twin really fared.
+// Generated weeks, in which a hire has a twin who leaves nothing on a day's list but what came
+// after work. How far behind the hire is, and what's put down to that, are compared with how the
+// twin really fared.
 import ./lateness { Trouble, minutes_behind, troubles }
 import ./plan { DayInMarch, Sketch, SomeLimit, post, posts_from, starting, tick }
 import ./prerequisites
@@ -23,14 +24,27 @@ fn read_all(edit progress: Progress) {
   while ready(progress).first() is some(id) { tick(edit progress, id) }
 }
 
+// Reads what today's list would have had without the posts in `left_out`.
+fn read_all_but(edit progress: Progress, left_out: [Text]) {
+  day = progress.current_day()
+  if progress.date_of(day) != progress.today { return }
+  for slot in progress.plan() {
+    id = slot.item.id
+    is_ready = progress.titles_needed_for(id).is_empty() and not left_out.has(id)
+    if is_ready and slot.item.minutes <= progress.room_left().on(day) { tick(edit progress, id) }
+  }
+}
+
 // The minutes that the twin has read, and the hire hasn't.
 fn minutes_missed(hire: Progress, twin: Progress) -> Int {
   hire.unread_ids().sum(id => Int(twin.readings.get(id)?.minutes else 0))
 }
 
-fn expect_judged_by_twin(hire: Progress, twin: Progress) {
+fn expect_judged_by_twin(hire: Progress, twin: Progress, came_tonight: [Text]) {
   expect minutes_behind(hire) == minutes_missed(hire, twin)
   for trouble in troubles(hire) {
+    // The twin is offered this tonight and will leave it, so only tomorrow shows how they fare.
+    if came_tonight.has(trouble.post_id) and gets_to(twin, trouble.post_id, twin.today) { continue }
     expect (trouble.cause is :fell_behind) == gets_to(twin, trouble.post_id, trouble.due)
   }
 }
@@ -63,7 +77,7 @@ test "a hire is behind by just what their twin has read, and is blamed for just 
         :read_all => read_all(edit hire)
       }
 
-      expect_judged_by_twin(hire, twin)
+      expect_judged_by_twin(hire, twin, came_tonight: [])
     }
 
     read_all(edit twin)
@@ -119,13 +133,33 @@ type Step =
 // twin can say how far behind they are, since their past is judged by the posts as they are now.
 type Pace = never_behind | caught_up | behind(twin: Progress) | unknown
 
+// What came after work counts from the next date.
+data Arrival { date: Date, counts_from: Date }
+
+fn Arrival.is_too_late(self, said: Date, due: Date) -> Bool { said == @date and @counts_from > due }
+
 data Weeks {
   now: Moment,
   hire: Progress,
   pace: Pace = :never_behind,
-  began_on: Date = march(1),
-  timed_on: Map<Text, Date> = Map(),  // for the posts that came or changed along the way
+  began: Arrival = Arrival { date: march(1), counts_from: march(1) },
+  timed: Map<Text, Arrival> = Map(),  // for the posts that came or changed along the way
   limits: Map<Date, Int> = Map(),     // what each date has ended with, since the last move
+}
+
+fn Weeks.arrival(self) -> Arrival {
+  clock = @hire.hire.zone().to_local(@now)
+  next_date = clock.date.plus_days(1) else panic("tests stay in this century")
+  Arrival {
+    date: clock.date,
+    counts_from: if clock.time.hour < 17 { clock.date } else { next_date },
+  }
+}
+
+fn Weeks.came_tonight(self) -> List<Text> {
+  @hire.posts.keys().filter(id => {
+    max(@began.counts_from, @timed.get(id)?.counts_from else march(1)) > @hire.today
+  })
 }
 
 fn Weeks.take_step(edit self, step: Step) {
@@ -178,7 +212,7 @@ fn Weeks.save(edit self, take changed: Post) {
   if needs_withdrawn or prerequisites.all_before(posts, id).has(id) { return }
 
   if @hire.posts.has(id) or not changed.timing.prerequisites.is_empty() { @lose_twin() }
-  @timed_on[id] = @hire.today
+  @timed[id] = @arrival()
   @hire.posts = posts
 }
 
@@ -196,9 +230,14 @@ fn Weeks.reschedule(edit self, schedule: Schedule) {
 }
 
 fn Weeks.begin_again(edit self) {
-  today = @hire.hire.date_at(@now)
-  @began_on = max(@began_on, max(@hire.today, today))
-  @hire.today = today
+  (arrival, reached) = (@arrival(), max(@began.date, @hire.today))
+  @began = if arrival.date < reached {
+    Arrival { date: reached, counts_from: reached }
+  } else {
+    arrival
+  }
+
+  @hire.today = arrival.date
   @pace = :never_behind
 }
 
@@ -209,7 +248,12 @@ fn Weeks.lose_twin(edit self) {
 fn Weeks.twin(self) -> Progress? {
   match @pace {
     :never_behind | :caught_up => @hire
-    :behind(twin) => Progress { ..@hire, readings: twin.readings }
+    :behind(twin) => {
+      // The twin reads what came after work only if the hire does.
+      var readings = copy twin.readings
+      for id in @came_tonight() { readings[id] = @hire.readings.get(id) else continue }
+      Progress { ..@hire, readings }
+    }
     :unknown => none
   }
 }
@@ -220,14 +264,14 @@ fn Weeks.wait(edit self, time: Duration, keeps_up: Bool) {
   if next_date == @hire.today { return }
 
   if keeps_up { read_all(edit @hire) }
-  if @hire.today >= @began_on { @let_twin_read() }
+  if @hire.today >= @began.counts_from { @let_twin_read() }
   @limits[@hire.today] = @hire.hire.schedule.daily_limit
   @hire.today = next_date
 }
 
 fn Weeks.let_twin_read(edit self) {
   var twin = @twin() else return
-  read_all(edit twin)
+  read_all_but(edit twin, @came_tonight())
   if minutes_missed(@hire, twin) > 0 {
     @pace = :behind(twin)
   } else if @pace is :behind(_) {
@@ -245,8 +289,10 @@ fn Weeks.is_true(self, trouble: Trouble) -> Bool {
       and prerequisites.all_before(@hire.posts, trouble.post_id).has(id)
       and not @hire.readings.has(id)
       and @hire.post(id).timing.minutes > limit
-    :posted_late(date) => is_late and date > trouble.due and @timed_on.get(trouble.post_id) == date
-    :scheduled_late(date) => is_late and date > trouble.due and date == @began_on
+    :posted_late(date) => is_late
+      and @timed.get(trouble.post_id) is some(timed)
+      and timed.is_too_late(date, trouble.due)
+    :scheduled_late(date) => is_late and @began.is_too_late(date, trouble.due)
     :fell_behind => is_late
     :waits_for(id) =>
       is_late and needs.has(id) and not (@twin() is some(twin) and gets_to(twin, id, trouble.due))
@@ -268,7 +314,7 @@ test "that holds, and so does every reason, as posts, limits, start dates and ti
     for step in pair {
       weeks.take_step(step)
       hire = weeks.hire
-      if weeks.twin() is some(twin) { expect_judged_by_twin(hire, twin) }
+      if weeks.twin() is some(twin) { expect_judged_by_twin(hire, twin, weeks.came_tonight()) }
       expect troubles(hire).filter(trouble => not weeks.is_true(trouble)) == []
       expect hire.hire.limit_on(hire.today) == hire.hire.schedule.daily_limit
       expect weeks.limits.all((date, limit) => hire.hire.limit_on(date) == limit)

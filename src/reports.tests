@@ -1,7 +1,9 @@
 // What a coordinator sees on their screens.
 import test_tabs { BrowserTab, css }
+import tzdata
 import server/scenarios { wait }
 import ./account { signed_in }
+import ./hindsight { Place }
 import ./hires { edit_schedule, hired }
 import ./lateness { Cause }
 import ./main { play }
@@ -278,5 +280,58 @@ test "a hire who is added in the evening isn't behind next morning" {
     (_, id) = hired("hal")
     wait(15h)
     expect blame(id) == (0, [:scheduled_late(march(1))])
+  })
+}
+
+type Arriving = written | restored | retimed | added | resumed | new_start | new_zone
+type DayInWeek = Int where 8 <= it <= 12
+type MinutesAfterWork = Int where -600 <= it < 420
+
+test "however reading arrives, leaving it is falling behind just if it came before 17:00" (
+  place: Place,
+  day: DayInWeek,
+  after_work: MinutesAfterWork,
+) {
+  set_time_limit(5m)
+  (arriving, date) = (each(Arriving.all), march(day))
+  play(() => {
+    zone = tzdata.load(place.zone) else panic("there's no such zone")
+    var hire_id = "", post_id = ""
+    if arriving is not :added {
+      hire_id = hired(
+        "hal",
+        start: if arriving is :new_start { march(22) } else { date },
+        zone: if arriving is :new_zone { "Etc/GMT+12" } else { place.zone },
+      ).1
+    }
+
+    early = signed_in("admin")
+    if arriving is not :written {
+      post_id = posted(early, "Safety", if arriving is :retimed { 99 } else { 20 })
+    }
+
+    if arriving is :restored { early.send(Server.posts.withdraw(seen_by(early, post_id))) }
+    if arriving is :resumed { early.send(Server.hires.set_finished(hire_id, true)) }
+
+    wait(zone.start_of_day(date) + 17h + 1m * after_work - Clock.now())
+    admin = signed_in("admin")
+    match arriving {
+      :written => _ = posted(admin, "Safety", 20)
+      :restored => admin.send(Server.posts.restore(seen_by(admin, post_id)))
+      :retimed => edit_post(admin, post_id, post => post.timing.minutes = 20)
+      :added => hire_id = hired("hal", start: date, zone: place.zone).1
+      :resumed => admin.send(Server.hires.set_finished(hire_id, false))
+      :new_start => edit_schedule(admin, hire_id, it => it.start = date)
+      :new_zone => edit_schedule(admin, hire_id, it => it.zone = place.zone)
+    }
+
+    expect admin.send(Server.reports.one(hire_id)).agenda.today.entries.size == 1
+    wait(24h)
+    too_late: Cause = match arriving {
+      :written | :restored | :retimed => :posted_late(date)
+      else => :scheduled_late(date)
+    }
+
+    expect blame(hire_id) == if after_work < 0 { (20, [:fell_behind]) } else { (0, [too_late]) }
   })
 }
