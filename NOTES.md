@@ -3,7 +3,6 @@
 ## Open questions
 These can mislead or hinder someone, so they need an answer before a release:
 - **Should a post stay open once a hire has begun it?** A more urgent post, a new schedule or midnight can take it off their screen partway through, and that time doesn't count toward their limit. Holding its place would mean saving what's been opened.
-- **When does a working day end?** At midnight. A post that's written at 23:58 and due that day is put down to falling behind two minutes later. The alternative is office hours.
 
 ## Rules that always hold
 Who may see and do what:
@@ -43,6 +42,7 @@ Posts:
 - A new start date has to be within a year of today.
 - A hire keeps getting new posts until a coordinator finishes their onboarding. Disabling them or giving them another role does that too. A finished hire can still open what they've read, and gets no more until a coordinator resumes it.
 - A hire is "behind" by the unread minutes that they'd have read before today, had they finished each day's list since they were last caught up. Days before a post was written or retimed, or before their plan began, don't count, and each day is judged by the limit that it ended with.
+- A post that's written, restored or retimed at 17:00 or later, in the hire's time zone, is still offered that day, but leaving it isn't falling behind. For "behind" and for the reason, it counts as arriving on their next working day. So does a plan that begins, or begins again, that late. A reason still gives the real date.
 - A missed day is judged by the posts as they are now, and not as they were then.
 - A post is retimed by a new reading time, other prerequisites or an earlier due day. A later due day forgives nothing.
 - A plan begins again when it's resumed, or gets a new start date or time zone. That forgives missed reading, though late posts are still reported.

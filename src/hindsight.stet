@@ -4,6 +4,9 @@ import time { Date }
 import zone { Zone }
 import ./packing { Item, Room, Slot }
 import ./plan { Progress }
+import ./workdays
+
+const work_ends_at_hour = 17
 
 // `days` has a day for each post that's read or can fit. Some ticks are kept where they were, and
 // `room` is what those leave. `slots` has the other posts, planned again, in reading order.
@@ -140,10 +143,16 @@ fn Hindsight.place(edit self, take slot: Slot) {
   @slots.push(slot)
 }
 
-// The first day on which both the post and the hire's plan existed.
+// The first day on which both the post and the hire's plan had arrived.
 fn Hindsight.first_day_for(self, progress: Progress, id: Str) -> Int {
-  both_existed = @date_at(max(progress.post(id).timed_at, progress.hire.scheduled_at))
-  max(1, progress.day_on(both_existed))
+  max(1, @arrival_day(progress, max(progress.post(id).timed_at, progress.hire.scheduled_at)))
+}
+
+// What comes after work counts as arriving on the hire's next working day.
+pub fn Hindsight.arrival_day(self, progress: Progress, moment: Moment) -> Int {
+  clock = @zone.to_local(moment)
+  is_after_work = workdays.is_working_day(clock.date) and clock.time.hour >= work_ends_at_hour
+  progress.day_on(clock.date) + if is_after_work { 1 } else { 0 }
 }
 
 pub fn Hindsight.date_at(self, moment: Moment) -> Date { @zone.to_local(moment).date }
@@ -152,6 +161,14 @@ pub fn Hindsight.has_day(self, id: Str) -> Bool { @days.has(id) }
 
 pub fn Hindsight.is_done_by(self, id: Str, last_day: Int) -> Bool {
   @days.get(id) is some(day) and day <= last_day
+}
+
+// A post that came this evening may be on today's list, but being on time mustn't depend on that.
+pub fn Hindsight.is_on_time(self, progress: Progress, id: Str) -> Bool {
+  timing = progress.post(id).timing
+  day = @days.get(id) else return false
+  if day >= @first_day_for(progress, id) { return day <= timing.due_day }
+  timing.minutes <= @most_free_for(progress, id)
 }
 
 pub fn Hindsight.unread_minutes_before_today(self, progress: Progress) -> Int {

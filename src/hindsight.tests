@@ -143,12 +143,12 @@ data Weeks {
   hire: Progress,
   pace: Pace = :never_behind,
   began: Arrival = Arrival { date: march(1), counts_from: march(1) },
-  timed: Map<Text, Arrival> = Map(),  // for the posts that came or changed along the way
-  limits: Map<Date, Int> = Map(),     // what each date has ended with, since the last move
+  timed_at: Map<Text, Moment> = Map(),  // for the posts that came or changed along the way
+  limits: Map<Date, Int> = Map(),       // what each date has ended with, since the last move
 }
 
-fn Weeks.arrival(self) -> Arrival {
-  clock = @hire.hire.zone().to_local(@now)
+fn Weeks.arrival(self, moment: Moment) -> Arrival {
+  clock = @hire.hire.zone().to_local(moment)
   next_date = clock.date.plus_days(1) else panic("tests stay in this century")
   Arrival {
     date: clock.date,
@@ -158,7 +158,8 @@ fn Weeks.arrival(self) -> Arrival {
 
 fn Weeks.came_tonight(self) -> List<Text> {
   @hire.posts.keys().filter(id => {
-    max(@began.counts_from, @timed.get(id)?.counts_from else march(1)) > @hire.today
+    @began.counts_from > @hire.today
+      or (@timed_at.get(id) is some(moment) and @arrival(moment).counts_from > @hire.today)
   })
 }
 
@@ -212,7 +213,7 @@ fn Weeks.save(edit self, take changed: Post) {
   if needs_withdrawn or prerequisites.all_before(posts, id).has(id) { return }
 
   if @hire.posts.has(id) or not changed.timing.prerequisites.is_empty() { @lose_twin() }
-  @timed[id] = @arrival()
+  @timed_at[id] = @now
   @hire.posts = posts
 }
 
@@ -230,7 +231,7 @@ fn Weeks.reschedule(edit self, schedule: Schedule) {
 }
 
 fn Weeks.begin_again(edit self) {
-  (arrival, reached) = (@arrival(), max(@began.date, @hire.today))
+  (arrival, reached) = (@arrival(@now), max(@began.date, @hire.today))
   @began = if arrival.date < reached {
     Arrival { date: reached, counts_from: reached }
   } else {
@@ -290,8 +291,8 @@ fn Weeks.is_true(self, trouble: Trouble) -> Bool {
       and not @hire.readings.has(id)
       and @hire.post(id).timing.minutes > limit
     :posted_late(date) => is_late
-      and @timed.get(trouble.post_id) is some(timed)
-      and timed.is_too_late(date, trouble.due)
+      and @timed_at.get(trouble.post_id) is some(moment)
+      and @arrival(moment).is_too_late(date, trouble.due)
     :scheduled_late(date) => is_late and @began.is_too_late(date, trouble.due)
     :fell_behind => is_late
     :waits_for(id) =>

@@ -102,13 +102,16 @@ fn why_unplanned(progress: Progress, hindsight: Hindsight, id: Str) -> Cause {
 
 fn why_late(progress: Progress, hindsight: Hindsight, id: Str) -> Cause {
   Post { timing, timed_at, .. } = progress.post(id)
-  scheduled = hindsight.date_at(progress.hire.scheduled_at)
-  if progress.day_on(scheduled) > timing.due_day { return :scheduled_late(scheduled) }
+  scheduled_at = progress.hire.scheduled_at
+  if hindsight.arrival_day(progress, scheduled_at) > timing.due_day {
+    return :scheduled_late(hindsight.date_at(scheduled_at))
+  }
 
-  posted = hindsight.date_at(timed_at)
-  if progress.day_on(posted) > timing.due_day { return :posted_late(posted) }
+  if hindsight.arrival_day(progress, timed_at) > timing.due_day {
+    return :posted_late(hindsight.date_at(timed_at))
+  }
 
-  if hindsight.is_done_by(id, timing.due_day) { return :fell_behind }
+  if hindsight.is_on_time(progress, id) { return :fell_behind }
 
   match timing.prerequisites.first_where(it => not hindsight.is_done_by(it, timing.due_day)) {
     some(needed) => :waits_for(progress.post(needed).title)

@@ -99,6 +99,34 @@ test "a hire isn't behind on the days before they were added" {
   expect causes(progress) == [("a", :scheduled_late(march(3)))] and minutes_behind(progress) == 0
 }
 
+fn in_the_evening(take written: Post) -> Post {
+  written.timed_at += 17h
+  written
+}
+
+test "a post that comes on an evening from Friday to Sunday counts from Monday" {
+  var progress = starting([in_the_evening(post("a", 10, 6, posted: march(each(5, 6, 7))))])
+  progress.today = march(8)
+  expect causes(progress) == [] and minutes_behind(progress) == 0
+  progress.today = march(9)
+  expect causes(progress) == [("a", :fell_behind)] and minutes_behind(progress) == 10
+}
+
+test "an evening post doesn't excuse what was on the list all day" {
+  progress = starting([post("a", 25, 5), in_the_evening(post("b", 20, 1))], today: march(2))
+  expect causes(progress) == [("b", :posted_late(march(1)))] and minutes_behind(progress) == 25
+}
+
+test "a hire who's behind isn't blamed for a post that only had room on the evening it came" {
+  posts = [
+    post("a", 10, 1),
+    post("b", 20, 2, posted: march(2)),
+    post("c", 30, 3),
+    in_the_evening(post("d", 10, 3, posted: march(2))),
+  ]
+  expect causes(starting(posts, today: march(each(2, 3)))).has(("d", :crowded(0)))
+}
+
 test "raising a limit doesn't put a hire behind" {
   var progress = starting([post("a", 45, 2)], today: march(3))
   progress.hire.reschedule(

@@ -280,6 +280,8 @@ test "a hire who is added in the evening isn't behind next morning" {
     (_, id) = hired("hal")
     wait(15h)
     expect blame(id) == (0, [:scheduled_late(march(1))])
+    expect signed_in("admin").open_tab("/late").texts(css(".why"))
+      == ["Their plan began, or began again, on Mon, Mar 1, after work on the day this was due."]
   })
 }
 

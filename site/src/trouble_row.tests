@@ -22,3 +22,6 @@ expect why(:posted_late(friday)) == "It was posted or retimed on Fri, Mar 5, aft
 
 expect why(:scheduled_late(friday))
   == "Their plan began, or began again, on Fri, Mar 5, after this was due."
+
+expect why(:posted_late(monday))
+  == "It was posted or retimed on Mon, Mar 1, after work on the day it was due."
