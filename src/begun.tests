@@ -1,0 +1,111 @@
+// A post that a hire has opened keeps its place for the rest of their day.
+import test_tabs { css }
+import server/scenarios { TestClient, kill, start, wait }
+import ./account { signed_in }
+import ./hires { edit_schedule, hired }
+import ./main { play }
+import ./posts { details_of, edit_post, posted }
+import ./reach { Reach }
+import ./reading { as_opened }
+import ./reports { blame }
+
+with scenarios, test_tabs
+
+// Opens the post on the page, and leaves it unticked.
+fn look_at(hire: TestClient, id: Str) {
+  tab = hire.open_tab("/read/{id}")
+  expect tab.is_visible("Mark as read")
+  tab.close()
+}
+
+// Each unread post with its date in March, as in "Keys 1, Vault 2".
+fn dates(hire: TestClient) -> Text {
+  agenda = hire.send(Server.reading.my_agenda()) else panic("they have a schedule")
+  agenda.days
+    .flat_map(
+      day => day.entries.filter(it => not it.is_read).map(it => "{it.title} {day.date.day}")
+    )
+    .join(", ")
+}
+
+test "a post that's being read outlasts an urgent new one, and a restart" {
+  play(() => {
+    (admin, (hal, hal_id)) = (signed_in("admin"), hired("hal"))
+    _ = posted(admin, "Handbook", 25, due: 5)
+    tab = hal.open_tab("/")
+    tab.click("Handbook")
+    forecast = admin.send(Server.reach.forecast(none, details_of("Safety", 20, 1).timing))
+    safety = posted(admin, "Safety", 20, due: 1)
+    wait(5s)
+    expect tab.is_visible("All about Handbook.")
+    expect forecast?.reach == Reach { late: 1 }
+    expect admin.send(Server.reach.of_post(safety)) == Reach { late: 1 }
+
+    tab.close()
+    kill()
+    start([])
+    expect dates(hal) == "Handbook 1, Safety 2" and blame(hal_id) == (0, [:crowded(5)])
+    office = admin.open_tab("/late")
+    expect office.texts(css("nav .badge, .why"))
+      == ["1", "It takes 20 min, and no day that's early enough has over 5 free."]
+    office.close()
+
+    phone = signed_in("hal").open_tab("/")
+    phone.click("Handbook")
+    phone.click("Mark as read")
+    phone.close()
+    expect dates(hal) == "Safety 2" and blame(hal_id) == (0, [:crowded(5)])
+    wait(24h)
+    expect dates(hal) == "Safety 2" and blame(hal_id) == (0, [:crowded(5)])
+  })
+}
+
+test "a post isn't begun by being listed, or by a coordinator's looking at it" {
+  play(() => {
+    (admin, (hal, hal_id)) = (signed_in("admin"), hired("hal"))
+    id = posted(admin, "Handbook", 25, due: 5)
+    for path in ["/today", "/plan"] { hal.open_tab(path).close() }
+    for path in ["/posts/{id}", "/read/{id}", "/hires/{hal_id}"] { admin.open_tab(path).close() }
+    look_at(hired("ivy").0, id)
+    _ = posted(admin, "Safety", 20, due: 1)
+    expect dates(hal) == "Safety 1, Handbook 2"
+  })
+}
+
+test "a post that's unticked at the hire's midnight is planned like any other" {
+  play(() => {
+    (zone, until_midnight) = each(("UTC", 15h), ("America/New_York", 20h))
+    (admin, (hal, _)) = (signed_in("admin"), hired("hal", zone: zone))
+    handbook = posted(admin, "Handbook", 25, due: 5)
+    look_at(hal, handbook)
+    _ = posted(admin, "Safety", 20, due: 1)
+    wait(until_midnight - 1m)
+    expect dates(hal) == "Handbook 1, Safety 2"
+    wait(1m)
+    expect dates(hal) == "Safety 2, Handbook 3"
+    expect as_opened(hal, handbook) fails e and e.message.ends_with("March 3.")
+  })
+}
+
+test "a lower limit keeps the post that was first opened" {
+  play(() => {
+    (admin, (hal, hal_id)) = (signed_in("admin"), hired("hal"))
+    (benefits, access) =
+      (posted(admin, "Benefits", 15, due: 5), posted(admin, "Access", 10, due: 4))
+    for id in [copy benefits, access, benefits] { look_at(hal, id) }
+    edit_schedule(admin, hal_id, it => it.daily_limit = 20)
+    expect dates(hal) == "Benefits 1, Access 2"
+  })
+}
+
+test "a begun post loses its place to a new prerequisite" {
+  play(() => {
+    (admin, (hal, _)) = (signed_in("admin"), hired("hal"))
+    handbook = posted(admin, "Handbook", 25, due: 5)
+    look_at(hal, handbook)
+    values = posted(admin, "Values", 10, due: 5)
+    edit_post(admin, handbook, post => post.timing.prerequisites = [values])
+    expect as_opened(hal, handbook) fails e and e.message == "Read “Values” first."
+    expect dates(hal) == "Values 1, Handbook 2"
+  })
+}
