@@ -4,9 +4,10 @@ import server/scenarios { TestClient, kill, start, wait }
 import ./account { signed_in }
 import ./hires { edit_schedule, hired }
 import ./main { play }
+import ./plan { Sketch }
 import ./posts { details_of, edit_post, posted }
 import ./reach { Reach }
-import ./reading { as_opened }
+import ./reading { as_opened, read_through }
 import ./reports { blame }
 
 with scenarios, test_tabs
@@ -109,3 +110,42 @@ test "a begun post loses its place to a new prerequisite" {
     expect dates(hal) == "Values 1, Handbook 2"
   })
 }
+
+// A number picks one of the posts that the hire could open, or tick off.
+data Turn { new_posts: [Sketch; 4], opens: u8, ticks: u8?, is_restarted: Bool }
+
+test "whatever is posted, all that a hire has opened today stays open, and is within their limit" (
+  turns: [Turn; 6],
+) {
+  set_time_limit(5m)
+  play(() => {
+    (admin, (hal, _)) = (signed_in("admin"), hired("hal"))
+    var ids = List<Text>(), opened = Set<Text>()
+    for turn, Turn { new_posts, opens, ticks, is_restarted } in turns {
+      // Later posts tend to be due sooner, so that they compete for today.
+      for Sketch { minutes, due, needs } in new_posts {
+        needed = needs[..min(needs.size, 1)].filter(n => n < ids.size).map(n => pick(ids, n))
+        ids.push(posted(admin, "A post", minutes, due + 4 * (turns.size - turn), needed))
+      }
+
+      if is_restarted {
+        kill()
+        start([])
+      }
+
+      for id in opened { expect as_opened(hal, id) succeeds }
+      if ticks is some(n) and not opened.is_empty() { read_through(hal, pick(opened.keys(), n)) }
+
+      today = hal.send(Server.reading.my_agenda())?.today.entries else []
+      ready = today.filter(it => not it.is_read and it.waits_for.is_empty()).map(it => copy it.id)
+      if not ready.is_empty() {
+        look_at(hal, pick(ready, opens))
+        opened.add(pick(ready, opens))
+      }
+
+      expect opened.keys().sum(id => Int(as_opened(hal, id).value.minutes)) <= 30
+    }
+  })
+}
+
+fn pick(ids: [Text], n: u8) -> Text { copy ids[Int(n) % ids.size] }
