@@ -4,7 +4,8 @@ import time { Date }
 import ./rows { Post, Reading, Schedule }
 
 // The ids of the unread posts, in the order that they should be read.
-fn order(unread: Map<Text, Post>, limit: Int) -> List<Text> {
+pub fn order(posts: Map<Text, Post>, readings: Map<Text, Reading>, limit: Int) -> List<Text> {
+  unread = posts.filter((id, post) => not post.is_withdrawn and not readings.has(id))
   var ordered = List<Text>()
   loop {
     var next = due_soonest(unread, unread.keys(), ordered) else return ordered
@@ -30,22 +31,29 @@ fn due_soonest(posts: Map<Text, Post>, ids: [Text], taken: [Text]) -> Text? {
 }
 
 // Fills one date at a time, as a person with the list and a calendar would. It returns the unread
-// posts in order, each with its date if it gets one.
+// posts in the order that they get their turns, each with its date if it gets one.
 pub fn plan(
   posts: Map<Text, Post>,
   schedule: Schedule,
   readings: Map<Text, Reading>,
   today: Date,
+  begun_today: [Text] = [],
 ) -> List<(Text, Date?)> {
-  unread = order(
-    posts.filter((id, post) => not post.is_withdrawn and not readings.has(id)),
-    schedule.daily_limit,
-  )
-  var planned = Map<Text, Date>()
+  unread = order(posts, readings, schedule.daily_limit)
+  var planned = Map<Text, Date>(), kept = List<Text>()
   for date in weekdays_from(max(today, schedule.start), posts.size) {
     var left: Int = schedule.daily_limit
     for _, reading in readings {
       if reading.date == date { left -= reading.minutes }
+    }
+
+    for id in begun_today.filter(it => date == today and unread.has(it)) {
+      timing = posts[id].timing
+      is_open = timing.prerequisites.all(needed => readings.has(needed))
+      if planned.has(id) or not is_open or timing.minutes > left { continue }
+      planned[id] = date
+      left -= timing.minutes
+      kept.push(id)
     }
 
     for id in unread {
@@ -57,7 +65,7 @@ pub fn plan(
     }
   }
 
-  unread.map(id => (copy id, planned.get(id)))
+  (kept + unread.filter(id => not kept.has(id))).map(id => (copy id, planned.get(id)))
 }
 
 pub fn weekdays_from(first: Date, count: Int) -> List<Date> {

@@ -1,5 +1,6 @@
-// A hire's plan. It's never saved, but is worked out from what they've read whenever it's needed,
-// so it can't be out of date, and a hire who falls behind is planned again with no job to run.
+// A hire's plan. It's never saved, but is worked out from what they've read and begun whenever it's
+// needed, so it can't be out of date, and a hire who falls behind is planned again with no job to
+// run.
 import time { Date }
 import ./packing { Item, Room, Slot, day_of, minutes_on }
 import ./prerequisites
@@ -10,8 +11,9 @@ import ./workdays
 pub data Progress {
   hire: Hire,
   today: Date,
-  posts: Map<Text, Post>,        // by id
-  readings: Map<Text, Reading>,  // by post id
+  posts: Map<Text, Post>,                // by id
+  readings: Map<Text, Reading>,          // by post id
+  begun: Map<Date, List<Text>> = Map(),  // post ids, in the order that they were first opened
 }
 
 // Gives each unread post a working day from today on, or none if it can't fit.
@@ -150,7 +152,8 @@ spec fn Progress.is_unlocked_by(self, id: Text, day: Int, ahead: [Slot]) -> Bool
   }
 }
 
-// The posts that the hire still has to read, in reading order.
+// The posts that the hire still has to read: those that are held, and then the rest in reading
+// order.
 pub fn Progress.unread_ids(self) -> List<Text> {
   claim every id: Text {
     result.has(id)
@@ -164,7 +167,31 @@ pub fn Progress.unread_ids(self) -> List<Text> {
   }
 
   if @hire.is_finished { return [] }
-  @reading_order().keys().filter(id => not @post(id).is_withdrawn and not @readings.has(id))
+  held = @held_ids()
+  held.keys() + @reading_order().keys().filter(id => @is_to_read(id) and not held.has(id))
+}
+
+fn Progress.is_to_read(self, id: Str) -> Bool {
+  not @hire.is_finished and @posts.get(id)?.is_withdrawn == false and not @readings.has(id)
+}
+
+// The posts that were begun today and hold their place, in the order that they were first opened.
+pub fn Progress.held_ids(self) -> Set<Text> {
+  var held = Set<Text>()
+  begun = @begun.get(@today) else return held
+  var left = @room_left().on(@current_day())
+  for id in begun {
+    if not @may_hold(id) { continue }
+    minutes = @post(id).timing.minutes
+    if minutes <= left and held.add(id) { left -= minutes }
+  }
+
+  held
+}
+
+// Whether the hire could read the post now, if today had room for it.
+fn Progress.may_hold(self, id: Str) -> Bool {
+  @date_of(@current_day()) == @today and @is_to_read(id) and @unread_prerequisites(id).is_empty()
 }
 
 // Every post's id. A post keeps its place when it's ticked off, so that can't reshuffle the day.

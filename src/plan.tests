@@ -32,6 +32,10 @@ pub fn tick(edit progress: Progress, id: Str) {
   progress.readings[id] = Reading { hire_id: "hal", date: progress.today, minutes }
 }
 
+pub fn begin(edit progress: Progress, id: Str) {
+  progress.begun.get_or_insert(progress.today, []).push(id)
+}
+
 // Each post with its date in March, as in "a 1, b 2".
 fn dates(progress: Progress) -> Text {
   progress.plan()
@@ -100,6 +104,22 @@ test "a limit that's lowered below today's reading leaves today with no more" {
   expect dates(progress) == "b 2, c never"
 }
 
+test "a begun post that no longer fits leaves its room to one that was begun later" {
+  var progress = starting([post("a", 10, 9), post("b", 15, 9), post("c", 5, 9), post("d", 10, 1)])
+  for id in ["a", "b", "c"] { begin(edit progress, id) }
+  progress.hire.schedule.daily_limit = 20
+  expect dates(progress) == "a 1, c 1, d 2, b 3"
+  progress.hire.schedule.daily_limit = 30
+  expect dates(progress) == "a 1, b 1, c 1, d 2"
+}
+
+test "a begun post doesn't go first on a later day, if the start is put off" {
+  var progress = starting([post("a", 25, 5), post("b", 20, 1)])
+  begin(edit progress, "a")
+  progress.hire.schedule.start = march(2)
+  expect dates(progress) == "b 2, a 3"
+}
+
 // ## Generated posts
 
 type SomeMinutes = Int where 1 <= it <= 33
@@ -122,7 +142,9 @@ fn expect_plan_by_hand(progress: Progress, posts: [Post]) {
   by_id = Map.of(posts, it => (Text(it.title), copy it))
   planned =
     progress.plan().map(slot => (copy slot.item.id, slot.day.map(day => progress.date_of(day))))
-  expect planned == by_hand.plan(by_id, progress.hire.schedule, progress.readings, progress.today)
+  Progress { hire, readings, today, begun, .. } = progress
+  expect planned
+    == by_hand.plan(by_id, hire.schedule, readings, today, begun_today: begun.get(today) else [])
 }
 
 test "the first plan is the one that's made by hand" (sketches: List<Sketch>) {
@@ -168,6 +190,32 @@ test "so is the plan on any day, for any schedule, whatever is read or withdrawn
 ) {
   (progress, posts) = situation.set_up()
   expect_plan_by_hand(progress, posts)
+}
+
+test "and whatever has been begun, on this day or another" (
+  situation: Situation,
+  today: List<u8>,
+  earlier: List<(DayInMarch, u8)>,
+) {
+  (unopened, posts) = situation.set_up()
+  if posts.is_empty() { return }
+  var progress = unopened
+  for (day, n) in earlier + today.map(n => (situation.today, n)) {
+    progress.begun.get_or_insert(march(day), []).push(posts[Int(n) % posts.size].title)
+  }
+
+  expect_plan_by_hand(progress, posts)
+}
+
+test "beginning what's on today's list moves no post" (situation: Situation, picks: [u8; 4]) {
+  var progress = situation.set_up().0
+  days = Map.of(progress.plan(), slot => (copy slot.item.id, slot.day))
+  open = progress.plan().filter(it => it.day == progress.current_day() and it.item.needs.is_empty())
+  if open.is_empty() { return }
+  for n in picks {
+    begin(edit progress, open[Int(n) % open.size].item.id)
+    expect Map.of(progress.plan(), slot => (copy slot.item.id, slot.day)) == days
+  }
 }
 
 // This is from the brief alone, so it holds even if both planners follow a mistaken rule.
