@@ -1,8 +1,7 @@
 # Notes
 
 ## Open questions
-These can mislead or hinder someone, so they need an answer before a release:
-- **Should a post stay open once a hire has begun it?** A more urgent post, a new schedule or midnight can take it off their screen partway through, and that time doesn't count toward their limit. Holding its place would mean saving what's been opened.
+There are none.
 
 ## Rules that always hold
 Who may see and do what:
@@ -16,7 +15,8 @@ Reading:
 - No day's reading exceeds my daily limit. What I've already read today counts toward it.
 - I get no reading on a Saturday or a Sunday, or before my start date.
 - An unread post never opens for me before I've read its prerequisites.
-- Only I can mark my reading done. A coordinator can't do it for me.
+- A new post never takes away one that I've begun today.
+- Only I can begin a post, or mark my reading done. A coordinator can't do it for me.
 - What I've read never comes back, whatever happens to the post or to my schedule.
 - Every post that I haven't read is either in my plan or reported to the coordinator.
 
@@ -33,7 +33,10 @@ Posts:
 - A post may be on the same day as its prerequisite, and is locked until that's ticked off.
 - Nobody reads ahead. A hire can open only what's on today's list, and what they've already read.
 - A new prerequisite doesn't lock a post for those who have read it.
-- A new post or a new schedule takes effect at once, so it can move an unread post off today's list.
+- A new post or a new schedule takes effect at once, so it can move a post that isn't begun off today's list.
+- An unread post that a hire opens is begun for the rest of their day, on any device. Begun posts take what's left of today's limit first, in the order they were first opened. The rest are planned around them, and reports, counts and forecasts follow that plan. A day's list is still shown earliest due first.
+- A begun post loses its place only while it's withdrawn, has an unread prerequisite or doesn't fit, or while the hire has no reading today. If that ends on the same day, it has its old turn again, ahead of those that were opened later.
+- A begun post that's unticked at midnight is planned like any other. A tab that was left open begins it again only when the hire comes back to that tab, or reloads it.
 - A post is ticked off at its end, and a tick can't be undone.
 - Each hire has a time zone, which says when their day begins. If their start date is on a weekend, day 1 is the Monday after.
 - If a limit is lowered below what has been read today, that reading stands, and today gets no more.
@@ -43,6 +46,7 @@ Posts:
 - A hire keeps getting new posts until a coordinator finishes their onboarding. Disabling them or giving them another role does that too. A finished hire can still open what they've read, and gets no more until a coordinator resumes it.
 - A hire is "behind" by the unread minutes that they'd have read before today, had they finished each day's list since they were last caught up. Days before a post was written or retimed, or before their plan began, don't count, and each day is judged by the limit that it ended with.
 - A post that's written, restored or retimed at 17:00 or later, in the hire's time zone, is still offered that day, but leaving it isn't falling behind. For "behind" and for the reason, it counts as arriving on their next working day. So does a plan that begins, or begins again, that late. A reason still gives the real date.
+- If a hire who was caught up leaves a begun post, they're behind by that post, and aren't blamed for one that it crowded out. While they're behind, what they begin is judged as what they tick is: by the list that they'd have had if they had kept up.
 - A missed day is judged by the posts as they are now, and not as they were then.
 - A post is retimed by a new reading time, other prerequisites or an earlier due day. A later due day forgives nothing.
 - A plan begins again when it's resumed, or gets a new start date or time zone. That forgives missed reading, though late posts are still reported.

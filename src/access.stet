@@ -126,7 +126,11 @@ fn progress_of(db: State, hire_id: Str, saved: Hire, now: Moment) -> Progress {
     readings[row.key().1] = row.value()
   }
 
-  Progress { hire: saved, today: saved.date_at(now), posts: db.posts.all().to_map(), readings }
+  var begun = Map<time.Date, List<Text>>()
+  for row in db.begun.all().under(hire_id) { begun[row.key().1] = row.value() }
+
+  posts = db.posts.all().to_map()
+  Progress { hire: saved, today: saved.date_at(now), posts, readings, begun }
 }
 
 // A hire can open what they've already read, and what's ready on today's list.

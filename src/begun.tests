@@ -1,6 +1,6 @@
 // A post that a hire has opened keeps its place for the rest of their day.
 import test_tabs { css }
-import server/scenarios { TestClient, kill, start, wait }
+import server/scenarios { TestClient, anonymous, kill, start, wait }
 import ./account { signed_in }
 import ./hires { edit_schedule, hired }
 import ./main { play }
@@ -76,7 +76,7 @@ test "a post isn't begun by being listed, or by a coordinator's looking at it" {
 test "a post that's unticked at the hire's midnight is planned like any other" {
   play(() => {
     (zone, until_midnight) = each(("UTC", 15h), ("America/New_York", 20h))
-    (admin, (hal, _)) = (signed_in("admin"), hired("hal", zone: zone))
+    (admin, (hal, hal_id)) = (signed_in("admin"), hired("hal", zone: zone))
     handbook = posted(admin, "Handbook", 25, due: 5)
     look_at(hal, handbook)
     _ = posted(admin, "Safety", 20, due: 1)
@@ -85,6 +85,9 @@ test "a post that's unticked at the hire's midnight is planned like any other" {
     wait(1m)
     expect dates(hal) == "Safety 2, Handbook 3"
     expect as_opened(hal, handbook) fails e and e.message.ends_with("March 3.")
+
+    // What he left on Monday's list was Handbook, and Safety would be late even if he'd read it.
+    expect blame(hal_id) == (25, [:crowded(5)])
   })
 }
 
@@ -108,6 +111,33 @@ test "a begun post loses its place to a new prerequisite" {
     edit_post(admin, handbook, post => post.timing.prerequisites = [values])
     expect as_opened(hal, handbook) fails e and e.message == "Read “Values” first."
     expect dates(hal) == "Values 1, Handbook 2"
+  })
+}
+
+test "only a hire can begin a post, and only one that opens for them" {
+  play(() => {
+    (admin, (hal, _)) = (signed_in("admin"), hired("hal"))
+    _ = posted(admin, "Safety", 20, due: 1)
+    beginning = Server.reading.begin(posted(admin, "Handbook", 25, due: 5))
+    expect admin.send(beginning) fails e and e.message == "You don't have a reading list."
+    expect anonymous().send(beginning) fails e and e.kind is :signed_out
+    expect hal.send(beginning) fails e and e.message.ends_with("March 2.")
+    expect dates(hal) == "Safety 1, Handbook 2"
+  })
+}
+
+test "a tab that's left open overnight begins its post again only when the hire comes back to it" {
+  play(() => {
+    (admin, (hal, _)) = (signed_in("admin"), hired("hal"))
+    id = posted(admin, "Handbook", 25, due: 5)
+    wait(14h + 59m)
+    tab = hal.open_tab("/read/{id}")
+    wait(2m)
+    tab.hide()
+    comes_back = each(true, false)
+    if comes_back { tab.show() }
+    _ = posted(admin, "Safety", 20, due: 1)
+    expect dates(hal) == if comes_back { "Handbook 2, Safety 3" } else { "Safety 2, Handbook 3" }
   })
 }
 

@@ -8,8 +8,9 @@ import ./workdays
 
 const work_ends_at_hour = 17
 
-// `days` has a day for each post that's read or can fit. Some ticks are kept where they were, and
-// `room` is what those leave. `slots` has the other posts, planned again, in reading order.
+// `days` has a day for each post that's read or can fit. Some ticks and begun posts are kept where
+// they were, and `room` is what those leave. `slots` has the other posts, planned again, in reading
+// order.
 pub type Hindsight { days: Map<Text, Int>, slots: List<Slot>, room: Room, zone: Zone }
 
 // A post that has no day yet. Its item needs all of its prerequisites, even those that were read.
@@ -29,6 +30,7 @@ pub fn Hindsight.new(progress: Progress) -> Hindsight {
   for day in 1..progress.current_day() {
     if caught_up_on < day {
       made.keep_ticks(edit waiting, day, (_, read_on) => read_on <= day)
+      caught_up_on = made.keep_begun(progress, edit waiting, day)
     }
 
     caught_up_on = max(caught_up_on, made.fill(edit waiting, day))
@@ -93,9 +95,32 @@ fn Hindsight.keep_ticks(
   })
 }
 
-// The post takes its room from the day when it was read, and unlocks others from `done_by` on.
-fn Hindsight.keep(edit self, item: Item, read_on: Int, done_by: Int) {
-  @room.add(read_on, -item.minutes)
+// What was begun on an earlier day and left unticked was first on that day's list. This returns
+// what `fill` does.
+fn Hindsight.keep_begun(
+  edit self,
+  progress: Progress,
+  edit waiting: List<Waiting>,
+  day: Int,
+) -> Int {
+  date = progress.date_of(day)
+  begun = progress.begun.get(date) else return 0
+  var all_read_on = 0
+  for id in begun {
+    if @has_day(id) or not progress.was_unlocked_on(id, date) { continue }
+    at = waiting.find_where(post => post.item.id == id) else continue
+    if waiting[at].item.minutes > @room.on(day) or waiting[at].item.first_day > day { continue }
+    post = waiting.remove(at)
+    all_read_on = max(all_read_on, post.read_on else Int.max_value())
+    @keep(post.item, day, day)
+  }
+
+  all_read_on
+}
+
+// The post takes its room from `day`, and unlocks others from `done_by` on.
+fn Hindsight.keep(edit self, item: Item, day: Int, done_by: Int) {
+  @room.add(day, -item.minutes)
   @days[item.id] = done_by
 }
 
@@ -128,6 +153,12 @@ fn Hindsight.plan_the_rest(
   @keep_ticks(edit waiting, today, (item, _) => {
     caught_up_on < today or item.minutes > limit or progress.post(item.id).is_withdrawn
   })
+
+  if caught_up_on < today {
+    held = progress.held_ids()
+    for id in held { @keep(progress.item(id, first_day: today), today, today) }
+    waiting.retain(post => not held.has(post.item.id))
+  }
 
   items = waiting.map(post => Item {
     ..post.item,
@@ -173,10 +204,12 @@ pub fn Hindsight.is_on_time(self, progress: Progress, id: Str) -> Bool {
 
 pub fn Hindsight.unread_minutes_before_today(self, progress: Progress) -> Int {
   today = progress.current_day()
-  @slots.sum(slot => {
-    is_missed = slot.day is some(day) and day < today and not progress.readings.has(slot.item.id)
-    if is_missed { Int(slot.item.minutes) } else { 0 }
-  })
+  var minutes = 0
+  for id, day in @days {
+    if day < today and not progress.readings.has(id) { minutes += progress.post(id).timing.minutes }
+  }
+
+  minutes
 }
 
 // The most that the posts ahead of this one leave free, on any day when it could be read in time.

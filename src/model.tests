@@ -27,12 +27,14 @@ data Reader {
   schedule: Schedule = usual,
   is_finished: Bool = false,
   readings: Map<Text, Reading> = Map(),
+  openings: List<(Date, Text)> = [],
 }
 
 data Model { posts: Map<Text, Post> = Map(), hires: List<Reader> }
 
 // Each has what its sender's screen showed, which may be out of date by the time that it arrives.
 type Request =
+  | begin(Who, Text)
   | tick(Who, Content)
   | add(Timing)
   | retime(Version, Timing)
@@ -48,7 +50,8 @@ fn Reader.today(self) -> Date {
 
 fn Model.plan_for(self, hire: Reader) -> List<(Text, Date?)> {
   if hire.is_finished { return [] }
-  by_hand.plan(@posts, hire.schedule, hire.readings, hire.today())
+  begun = hire.openings.filter(it => it.0 == hire.today()).map(it => copy it.1)
+  by_hand.plan(@posts, hire.schedule, hire.readings, hire.today(), begun_today: begun)
 }
 
 fn Model.can_open(self, hire: Reader, id: Str) -> Bool {
@@ -76,6 +79,11 @@ fn Model.version(self, id: Str) -> Version {
 // Returns whether the request is accepted. A new post gets `new_id`.
 fn Model.accept(edit self, request: Request, new_id: Str) -> Bool {
   match request {
+    :begin(who, id) => {
+      if not @can_open(@hires[Int(who)], id) { return false }
+      edit hire = @hires[Int(who)]
+      hire.openings.push((hire.today(), id))
+    }
     :tick(who, Content { id, minutes, .. }) => {
       hire = copy @hires[Int(who)]
       if hire.readings.has(id) { return true }
@@ -141,7 +149,8 @@ fn Model.shown_for(self, hire: Reader) -> Shown {
       is_locked: false,
     })
     .sorted_by(line => copy line.id)
-  for (id, date) in plan {
+  for id in by_hand.order(@posts, hire.readings, hire.schedule.daily_limit) {
+    (_, date) = plan.first_where(it => it.0 == id) else continue
     Timing { minutes, prerequisites, .. } = @posts[id].timing
     is_locked = prerequisites.any(needed => not hire.readings.has(needed))
     agenda.push(Line { id, date, minutes, is_read: false, is_locked })
@@ -196,6 +205,7 @@ fn set_up() -> (Company, Model) {
 
 fn Company.send(self, model: Model, request: Request) -> Reply {
   reply = match request {
+    :begin(who, id) => @hires[Int(who)].post_call(Server.reading.begin(id))
     :tick(who, content) => @hires[Int(who)].post_call(Server.reading.mark_read(Seen.of(content)))
     :add(timing) => @admin.post_call(Server.posts.add(details_with(timing)))
     :retime(seen, timing) =>
@@ -253,6 +263,8 @@ fn Company.shown(self, model: Model) -> List<Shown> {
 
 // A number picks one of the posts.
 type Action =
+  | begin(Who, u8)
+  | begin_last(Who)
   | tick(Who, u8)
   | tick_next(Who)
   | add(Sketch)
@@ -265,6 +277,11 @@ type Action =
 
 fn Model.request_for(self, action: Action) -> Request {
   match action {
+    :begin(who, n) => :begin(who, @pick(n))
+    :begin_last(who) => {
+      hire = @hires[Int(who)]
+      :begin(who, @plan_for(hire).last_where(it => @can_open(hire, it.0))?.0 else @pick(0))
+    }
     :tick(who, n) => @tick(who, @pick(n))
     :tick_next(who) => @tick(who, @plan_for(@hires[Int(who)]).first()?.0 else @pick(0))
     :add(sketch) => :add(@timing(sketch))
@@ -318,6 +335,13 @@ test "the server accepts and shows just what the model does" (rounds: [Round; 8]
 const races: List<List<Action>> = [
   // The lower limit has room for only one of the ticks, and one of them is sent twice.
   [:tick(:hal, 0), :tick(:hal, 0), :tick(:hal, 2), :set_limit(:hal, 20)],
+  // Post 2 can be begun only once post 1 is put off, and the lower limit has room for just one.
+  [
+    :begin(:hal, 2),
+    :begin(:hal, 0),
+    :retime(1, Sketch { minutes: 10, due: 2, needs: [] }),
+    :set_limit(:hal, 20),
+  ],
   // A post races its prerequisite, which the other hire is ticking too.
   [:tick(:hal, 0), :tick(:hal, 1), :tick(:ivy, 0), :set_finished(:hal, true)],
   // A post is ticked as it's locked and withdrawn, and as the hire's date becomes Sunday.

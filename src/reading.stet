@@ -40,6 +40,18 @@ fn opened(db: State, user: User, id: Str, now: Moment) -> OpenPost {
   }
 }
 
+// A query saves nothing, so the page sends this as it shows an unread post. That then keeps its
+// place for the rest of the hire's day.
+export mutation begin(user: User, edit db: State, edit tx: Tx, id: Text) {
+  if opened(db, user, id, tx.now).read_on is not none { return }
+  hire = db.hires.get(user.id) else panic("only a hire can open a post")
+  today = hire.date_at(tx.now)
+  var ids = db.begun.get((user.id, today)) else []
+  if ids.has(id) { return }
+  ids.push(id)
+  db.begun.put((user.id, today), ids)
+}
+
 export mutation mark_read(user: User, edit db: State, edit tx: Tx, seen: Seen<Content>) {
   // A tick that's accepted is saved. A new one counts for the post's whole reading time, which the
   // rule about the daily limit takes on trust.

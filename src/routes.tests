@@ -33,6 +33,7 @@ fn set_up_department(name: Str) -> Customer {
   edit_post(author, third, post => post.timing.due_day = 2)
   author.send(Server.posts.withdraw(seen_by(author, third)))
   author.send(Server.posts.restore(seen_by(author, third)))
+  hire.send(Server.reading.begin(first))
   read_through(hire, first)
 
   edit_schedule(coordinator, hire_id, it => it.daily_limit = 20)

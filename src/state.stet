@@ -18,6 +18,9 @@ pub type State {
   pub hires: store.Table<Text, Hire> = store.Table(),                 // by user id
   pub readings: store.Table<(Text, Text), Reading> = store.Table(),   // by hire id and post id
   pub minutes_read: store.Table<(Text, Date), Size> = store.Table(),  // by hire id and date
+  // By hire id and date, the ids of the unread posts that they opened, first opened first. Earlier
+  // dates are kept, to tell what was on those days' lists.
+  pub begun: store.Table<(Text, Date), List<Text>> = store.Table(),
 }
 
 pub State is store.Tables
@@ -42,7 +45,7 @@ pub State is saved_state.Stored {
   // This runs after every change, and if a rule is broken, nothing is saved. Each `proved require`
   // also has `stet prove` show that no mutation can break that rule.
   fn rules(before: State, after: State, edit tx: saved_state.Tx) {
-    State { names, hires, posts: _, texts: _, readings: _, minutes_read: _ } = after
+    State { names, hires, posts: _, texts: _, readings: _, minutes_read: _, begun: _ } = after
     is_coordinator = tx.role >= Role.coordinator.rank()
 
     // Someone who makes their own account, as the first coordinator does, has no name yet.
@@ -141,7 +144,11 @@ fn rules_for_posts(before: State, after: State, edit tx: saved_state.Tx) {
 }
 
 fn rules_for_reading(before: State, after: State, edit tx: saved_state.Tx) {
-  State { hires, readings, minutes_read, .. } = after
+  State { hires, readings, minutes_read, begun, .. } = after
+
+  begun_by_hire = begun.all_changes(before.begun, ((hire_id, _), _, _) => hire_id == tx.user_id)
+  kept_begun_by_hire = tx.keeps_rule("only the hire can begin a post", begun_by_hire)
+  proved require kept_begun_by_hire
 
   only_own_ticks = readings.all_changes(before.readings, ((hire_id, _), _, reading) => {
     hire_id == tx.user_id and reading?.hire_id == tx.user_id

@@ -132,6 +132,12 @@ test "only the hire can mark their reading done" {
   expect not is_allowed("cy", each(Role.hire, Role.coordinator), db => force_tick(edit db, "first"))
 }
 
+test "only the hire can begin a post" {
+  (user_id, role) = (each("hal", "cy"), each(Role.all))
+  is_taken = is_allowed(user_id, role, db => db.begun.put(("hal", march(2)), ["first"]))
+  expect is_taken == (user_id == "hal")
+}
+
 test "what's been read never comes back" {
   expect not is_allowed_after_first_tick(db => {
     db.readings.remove(("hal", "first"))

@@ -2,6 +2,7 @@
 import calls
 import icons { Icon }
 import router
+import tab
 import widgets/toasts
 import ../../src/reading { Content }
 import ./layout { Shell }
@@ -10,6 +11,16 @@ import ./wording
 
 view ReadScreen(id: Text) at "/read/{id}" in Shell {
   live post = await Server.reading.open(id)
+  var is_begun = false
+
+  // Coming back to this tab opens the post again, perhaps on a new day.
+  task begin {
+    restart on tab.visible
+
+    if @post.read_on is not none or (@is_begun and not tab.visible) { return }
+    await Server.reading.begin(id)
+    @is_begun = true
+  }
 
   <title>{@post.content.title}</title>
   <article class="card paper">
