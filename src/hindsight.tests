@@ -2,7 +2,7 @@
 // after work. How far behind the hire is, and what's put down to that, are compared with how the
 // twin really fared.
 import ./lateness { Trouble, minutes_behind, troubles }
-import ./plan { DayInMarch, Sketch, SomeLimit, post, posts_from, starting, tick }
+import ./plan { DayInMarch, Sketch, SomeLimit, begin, post, posts_from, starting, tick }
 import ./prerequisites
 import ./rows { Post, Schedule }
 import ./workdays { march }
@@ -13,6 +13,11 @@ fn ready(progress: Progress) -> List<Text> {
     .filter(slot => slot.day is some(day) and progress.date_of(day) == progress.today)
     .filter(slot => slot.item.needs.is_empty())
     .map(slot => copy slot.item.id)
+}
+
+fn begin_one(edit progress: Progress, n: u8) {
+  open = ready(progress)
+  if not open.is_empty() { begin(edit progress, open[Int(n) % open.size]) }
 }
 
 fn read_one(edit progress: Progress, n: u8) {
@@ -28,10 +33,14 @@ fn read_all(edit progress: Progress) {
 fn read_all_but(edit progress: Progress, left_out: [Text]) {
   day = progress.current_day()
   if progress.date_of(day) != progress.today { return }
-  for slot in progress.plan() {
-    id = slot.item.id
-    is_ready = progress.titles_needed_for(id).is_empty() and not left_out.has(id)
-    if is_ready and slot.item.minutes <= progress.room_left().on(day) { tick(edit progress, id) }
+  unread = progress.unread_ids().filter(id => not left_out.has(id))
+  begun = (progress.begun.get(progress.today) else []).filter(
+    id => unread.has(id) and progress.titles_needed_for(id).is_empty()
+  )
+  for id in begun + unread {
+    is_ready = not progress.readings.has(id) and progress.titles_needed_for(id).is_empty()
+    fits = progress.post(id).timing.minutes <= progress.room_left().on(day)
+    if is_ready and fits { tick(edit progress, id) }
   }
 }
 
@@ -118,6 +127,8 @@ pub table Place | zone: Str {
 
 type Step =
   | nothing
+  | begin_one(u8)
+  | begin_then_add(u8, Sketch)
   | read_one(u8)
   | read_all
   | add(Sketch)
@@ -167,6 +178,11 @@ fn Weeks.take_step(edit self, step: Step) {
   schedule = copy @hire.hire.schedule
   match step {
     :nothing => {}
+    :begin_one(n) => begin_one(edit @hire, n)
+    :begin_then_add(n, sketch) => {
+      @take_step(:begin_one(n))
+      @take_step(:add(sketch))
+    }
     :read_one(n) => read_one(edit @hire, n)
     :read_all => read_all(edit @hire)
     :add(sketch) => @write("new {@hire.posts.size}", sketch)
@@ -253,7 +269,7 @@ fn Weeks.twin(self) -> Progress? {
       // The twin reads what came after work only if the hire does.
       var readings = copy twin.readings
       for id in @came_tonight() { readings[id] = @hire.readings.get(id) else continue }
-      Progress { ..@hire, readings }
+      Progress { ..@hire, readings, begun: Map() }
     }
     :unknown => none
   }
