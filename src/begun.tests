@@ -99,18 +99,22 @@ test "a lower limit keeps the post that was first opened" {
     for id in [copy benefits, access, benefits] { look_at(hal, id) }
     edit_schedule(admin, hal_id, it => it.daily_limit = 20)
     expect dates(hal) == "Benefits 1, Access 2"
+    wait(24h)
+    expect blame(hal_id) == (15, [])
   })
 }
 
 test "a begun post loses its place to a new prerequisite" {
   play(() => {
-    (admin, (hal, _)) = (signed_in("admin"), hired("hal"))
+    (admin, (hal, hal_id)) = (signed_in("admin"), hired("hal"))
     handbook = posted(admin, "Handbook", 25, due: 5)
     look_at(hal, handbook)
     values = posted(admin, "Values", 10, due: 5)
     edit_post(admin, handbook, post => post.timing.prerequisites = [values])
     expect as_opened(hal, handbook) fails e and e.message == "Read “Values” first."
     expect dates(hal) == "Values 1, Handbook 2"
+    wait(24h)
+    expect blame(hal_id) == (10, [])
   })
 }
 
