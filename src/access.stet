@@ -102,12 +102,13 @@ pub fn own_progress(db: State, user: User, now: Moment) -> Progress? {
   progress_of(db, user.id, try db.hires.get(user.id), now)
 }
 
-// A plan is made from this hire's schedule, every saved post, and all of their ticks and no others.
+// A plan is made from this hire's schedule, every saved post, and just what they've read and begun.
 pub spec fn is_progress_of(progress: Progress, db: State, hire_id: Str, now: Moment) -> Bool {
   db.hires.row(hire_id) == progress.hire
     and progress.today == progress.hire.date_at(now)
     and every id: Text { progress.posts.get(id) == db.posts.row(id) }
     and every id: Text { progress.readings.get(id) == db.readings.row((hire_id, id)) }
+    and every date: time.Date { progress.begun.get(date) == db.begun.row((hire_id, date)) }
 }
 
 fn progress_of(db: State, hire_id: Str, saved: Hire, now: Moment) -> Progress {
@@ -127,7 +128,16 @@ fn progress_of(db: State, hire_id: Str, saved: Hire, now: Moment) -> Progress {
   }
 
   var begun = Map<time.Date, List<Text>>()
-  for row in db.begun.all().under(hire_id) { begun[row.key().1] = row.value() }
+  for row in db.begun.all().under(hire_id) {
+    invariant every date, ids in begun { db.begun.row((hire_id, date)) == ids }
+    invariant every date: time.Date {
+      db.begun.row((hire_id, date)) is none
+        or begun.has(date)
+        or _rest.rows_left().has((hire_id, date))
+    }
+
+    begun[row.key().1] = row.value()
+  }
 
   posts = db.posts.all().to_map()
   Progress { hire: saved, today: saved.date_at(now), posts, readings, begun }

@@ -22,10 +22,11 @@ pub fn Progress.plan(self) -> List<Slot> {
   claim result.map(slot => slot.item.id) == @unread_ids()
   claim every slot in result { not @readings.has(slot.item.id) }
 
-  // The posts stay in reading order.
+  // Apart from those that are held, the posts stay in reading order.
   claim every j in 0..result.size {
     every i in 0..j {
-      prerequisites.comes_before(@reading_order(), result[i].item.id, result[j].item.id)
+      @held_ids().has(result[i].item.id)
+        or prerequisites.comes_before(@reading_order(), result[i].item.id, result[j].item.id)
     }
   }
 
@@ -84,6 +85,40 @@ pub fn Progress.plan(self) -> List<Slot> {
   slots
 }
 
+// A post that holds its place is planned for today.
+pub proof fn plans_held_for_today(progress: Progress, plan: List<Slot>, at: Int) {
+  require progress.plan() returns _ and progress.plan() == plan
+  require progress.held_ids() returns _ and 0 <= at < progress.held_ids().size
+  claim plan.get(at) is some(slot)
+    and slot.item.id == progress.held_ids().keys()[at]
+    and slot.day == progress.day_on(progress.today)
+
+  ids = progress.held_ids().keys()
+  today = progress.current_day()
+  prove every i in 0..ids.size { i < plan.size and plan[i].item.id == ids[i] }
+  prove progress.may_hold(ids[at]) and today == progress.day_on(progress.today)
+  takes_at_most_their_minutes(progress, plan, ids, today, at)
+  prove ids[..at + 1].sum(id => progress.minutes_of(id)) <= ids.sum(id => progress.minutes_of(id))
+  prove minutes_on(plan[..at], today) + plan[at].item.minutes <= progress.room_left().on(today)
+  prove progress.is_unlocked_by(ids[at], today, plan[..at])
+}
+
+proof fn takes_at_most_their_minutes(
+  progress: Progress,
+  plan: [Slot],
+  ids: [Text],
+  day: Int,
+  count: Int,
+) {
+  require 0 <= count <= min(plan.size, ids.size)
+  require every i in 0..count { plan[i].item.minutes == progress.minutes_of(ids[i]) }
+  claim minutes_on(plan[..count], day) <= ids[..count].sum(id => progress.minutes_of(id))
+
+  if count > 0 {
+    takes_at_most_their_minutes(progress, plan, ids, day, count - 1)
+  }
+}
+
 // No hire is kept from a post that they could read: one that's short enough is only left out along
 // with a prerequisite. `State.invariants` checks the two things that this asks of the saved posts.
 pub proof fn leaves_out_only_what_cannot_fit(
@@ -110,6 +145,7 @@ pub proof fn leaves_out_only_what_cannot_fit(
   id = plan[at].item.id
   prove progress.posts.get(id)?.is_withdrawn == false
   needs = progress.posts[id].timing.prerequisites
+  prove not progress.hire.is_finished
   unfit = progress.unfit_ids()
   if unfit.has(id) {
     gives_no_day_to_unfit(progress, plan, plan.size)
@@ -121,10 +157,16 @@ pub proof fn leaves_out_only_what_cannot_fit(
     return
   }
 
+  prove not progress.held_ids().has(id)
   prove every needed in needs {
     prerequisites.comes_before(progress.reading_order(), needed, id)
   }
 
+  prove every needed in needs {
+    progress.readings.has(needed) or any other in plan { other.item.id == needed }
+  }
+
+  prove every i in at..plan.size { not needs.has(plan[i].item.id) }
   prove every needed in needs {
     progress.readings.has(needed) or any i, other in plan { i < at and other.item.id == needed }
   }
@@ -160,15 +202,30 @@ pub fn Progress.unread_ids(self) -> List<Text> {
       == (not @hire.is_finished and @posts.get(id)?.is_withdrawn == false and not @readings.has(id))
   }
 
+  claim @held_ids() returns _ and (@hire.is_finished or @reading_order() returns _)
+  claim every i, id in @held_ids().keys() { result.get(i) == id }
+  claim every j in 0..result.size {
+    every i in 0..j { result[i] != result[j] }
+  }
+
   claim every j in 0..result.size {
     every i in 0..j {
-      prerequisites.comes_before(@reading_order(), result[i], result[j])
+      @held_ids().has(result[i])
+        or prerequisites.comes_before(@reading_order(), result[i], result[j])
     }
   }
 
-  if @hire.is_finished { return [] }
   held = @held_ids()
-  held.keys() + @reading_order().keys().filter(id => @is_to_read(id) and not held.has(id))
+  if @hire.is_finished { return [] }
+  rest = @reading_order().keys().filter(id => @is_to_read(id) and not held.has(id))
+  prove every id: Text { rest.has(id) == (@is_to_read(id) and not held.has(id)) }
+  prove every j in 0..rest.size {
+    every i in 0..j {
+      prerequisites.comes_before(@reading_order(), rest[i], rest[j])
+    }
+  }
+
+  held.keys() + rest
 }
 
 fn Progress.is_to_read(self, id: Str) -> Bool {
@@ -177,10 +234,34 @@ fn Progress.is_to_read(self, id: Str) -> Bool {
 
 // The posts that were begun today and hold their place, in the order that they were first opened.
 pub fn Progress.held_ids(self) -> Set<Text> {
+  claim every id in result {
+    @begun.get(@today) is some(ids) and ids.has(id) and @may_hold(id)
+  }
+
+  claim result.keys().sum(id => @minutes_of(id)) <= @room_left().on(@current_day())
+
+  // A post loses its room only to what's been read, and to held posts that were opened before it.
+  claim if @begun.get(@today) is some(ids) {
+    every at, id in ids {
+      if @may_hold(id) and not result.has(id) {
+        @minutes_among(result, ids, at) + @minutes_of(id) > @room_left().on(@current_day())
+      }
+    }
+  }
+
   var held = Set<Text>()
   begun = @begun.get(@today) else return held
   var left = @room_left().on(@current_day())
-  for id in begun {
+  for done, id in begun {
+    invariant every kept in held { begun[..done].has(kept) and @may_hold(kept) }
+    invariant 0 <= left
+      and left + held.keys().sum(it => @minutes_of(it)) == @room_left().on(@current_day())
+    invariant every at in 0..done {
+      if @may_hold(begun[at]) and not held.has(begun[at]) {
+        @minutes_among(held, begun, at) + @minutes_of(begun[at]) > @room_left().on(@current_day())
+      }
+    }
+
     if not @may_hold(id) { continue }
     minutes = @post(id).timing.minutes
     if minutes <= left and held.add(id) { left -= minutes }
@@ -189,8 +270,26 @@ pub fn Progress.held_ids(self) -> Set<Text> {
   held
 }
 
+spec fn Progress.minutes_of(self, id: Text) -> Int { @posts.get(id)?.timing.minutes else 0 }
+
+// The minutes of the held posts that are among the first `count` that were begun.
+spec fn Progress.minutes_among(self, held: Set<Text>, begun: [Text], count: Int) -> Int {
+  held.keys()
+    .sum(id => if (any i in 0..count { begun.get(i) == id }) { @minutes_of(id) } else { 0 })
+}
+
 // Whether the hire could read the post now, if today had room for it.
 fn Progress.may_hold(self, id: Str) -> Bool {
+  // The claims above and the code both call this, so only this claim would notice a mistake in it.
+  claim result
+    == (@today.weekday() <= 5
+      and @day_on(@today) >= 1
+      and not @hire.is_finished
+      and not @readings.has(id)
+      and @posts.get(id) is some(post)
+      and not post.is_withdrawn
+      and every needed in post.timing.prerequisites { @readings.has(needed) })
+
   @date_of(@current_day()) == @today and @is_to_read(id) and @unread_prerequisites(id).is_empty()
 }
 

@@ -43,6 +43,13 @@ fn opened(db: State, user: User, id: Str, now: Moment) -> OpenPost {
 // A query saves nothing, so the page sends this as it shows an unread post. That then keeps its
 // place for the rest of the hire's day.
 export mutation begin(user: User, edit db: State, edit tx: Tx, id: Text) {
+  // An unread post is saved as begun today, after those that already were.
+  claim if succeeds and not db.has_read(user.id, id) and db.hires.row(user.id) is some(hire) {
+    key = (user.id, hire.date_at(tx.now))
+    earlier = (old db).begun.row(key) else []
+    db.begun.row(key) is some(ids) and ids == if earlier.has(id) { earlier } else { earlier + [id] }
+  }
+
   if opened(db, user, id, tx.now).read_on is not none { return }
   hire = db.hires.get(user.id) else panic("only a hire can open a post")
   today = hire.date_at(tx.now)

@@ -3,7 +3,6 @@ import calls { Edit }
 import server/access_test { Customer }
 import server/request_search
 import server/scenarios
-import ./account { signed_in }
 import ./hires { NewHire, edit_schedule, hired, usual }
 import ./main { play }
 import ./people { invited }
