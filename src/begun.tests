@@ -145,6 +145,21 @@ test "a tab that's left open overnight begins its post again only when the hire 
   })
 }
 
+test "a post is begun once the server can be reached, however long that takes" {
+  play(() => {
+    (admin, (hal, _)) = (signed_in("admin"), hired("hal"))
+    _ = posted(admin, "Handbook", 25, due: 5)
+    tab = hal.open_tab("/")
+    tab.set_network(:lost_request(1000), only: "reading/begin")
+    tab.click("Handbook")
+    wait(2m)
+    tab.set_network(:ok)
+    wait(1m)
+    _ = posted(admin, "Safety", 20, due: 1)
+    expect dates(hal) == "Handbook 1, Safety 2" and not tab.is_visible("Dismiss")
+  })
+}
+
 // A number picks one of the posts that the hire could open, or tick off.
 data Turn { new_posts: [Sketch; 4], opens: u8, ticks: u8?, is_restarted: Bool }
 

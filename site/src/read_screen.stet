@@ -18,8 +18,17 @@ view ReadScreen(id: Text) at "/read/{id}" in Shell {
     restart on tab.visible
 
     if @post.read_on is not none or (@is_begun and not tab.visible) { return }
-    await Server.reading.begin(id)
-    @is_begun = true
+    // An outage mustn't leave the post without its place, and beginning it twice does no harm.
+    loop {
+      await Server.reading.begin(id) catch error {
+        if error.kind is not :unreachable | :uncertain { fail error }
+        await sleep(5s)
+        continue
+      }
+
+      @is_begun = true
+      return
+    }
   }
 
   <title>{@post.content.title}</title>
