@@ -69,6 +69,7 @@ def check():
         for n in range(HIRES)
     ]
     assert timed("reports/one", id=hires[0])["advice"]["daily_limit"] == 40
+    assert timed("people/rename", id=hires[0], change={"was": "A hire", "now": "🌱" * 100}) == "🌱" * 100
     check_reports(post, current=HIRES)
 
     # A prerequisite is planned once, however often it's named.
