@@ -1,7 +1,8 @@
 # Notes
 
 ## Open questions
-There are none.
+- **Should a begun post that lost its place get it back ahead of one that was opened since?** It does, since they go in the order they were first opened. So if Handbook is withdrawn, the hire opens Safety, and Handbook is restored that day, Safety may no longer fit, and closes.
+- **Should a limit that's raised at 17:00 or later count only from the next day?** It counts at once, since a day is judged by the limit that it ended with. So a hire can be behind by reading that only found room after work.
 
 ## Rules that always hold
 Who may see and do what:
