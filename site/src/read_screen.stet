@@ -18,6 +18,7 @@ view ReadScreen(id: Text) at "/read/{id}" in Shell {
     restart on tab.visible
 
     if @post.read_on is not none or (@is_begun and not tab.visible) { return }
+
     // An outage mustn't leave the post without its place, and beginning it twice does no harm.
     loop {
       await Server.reading.begin(id) catch error {
