@@ -1,14 +1,14 @@
 # Notes
 
 ## Open questions
-- **Should a begun post that lost its place get it back ahead of one that was opened since?** It does, since they go in the order they were first opened. So if Handbook is withdrawn, the hire opens Safety, and Handbook is restored that day, Safety may no longer fit, and closes.
-- **Should a limit that's raised at 17:00 or later count only from the next day?** It counts at once, since a day is judged by the limit that it ended with. So a hire can be behind by reading that only found room after work.
+- **Should filtering Posts by a team also show the posts for everyone?** It shows just those that name the team. "Everyone" is a choice of its own in that filter, so ticking both gives all that the team reads.
+- **Should a withdrawn post be editable while its prerequisite is too narrow for it?** Only by a save that mends that, as when its prerequisite is withdrawn.
 
 ## Rules that always hold
 Who may see and do what:
-- A **hire** sees their own list, plan and finished reading, and nothing about another hire.
-- An **author** sees every post, writes posts, and changes only their own. They see how many hires have read a post or will be late with it, but not their names.
-- A **coordinator** does what an author does, to anyone's post. Only a coordinator invites people, changes a name, gives roles, sets a start date or a daily limit, and sees each hire's plan.
+- A **hire** sees their own list, plan, teams and finished reading, and nothing about another hire.
+- An **author** sees every post, writes posts, and changes only their own. They see how many hires have read a post or will be late with it, but not their names. They see the teams' names, but never who's in them.
+- A **coordinator** does what an author does, to anyone's post. Only a coordinator invites people, changes a name, gives roles, sets a start date or a daily limit, creates, renames or deletes a team, sets a hire's teams, and sees each hire's plan.
 - A visitor can only sign in, or choose a password by a mailed link.
 - An invitation never changes someone who's already invited or has an account.
 
@@ -19,24 +19,36 @@ Reading:
 - A new post never takes away one that I've begun today.
 - Only I can begin a post, or mark my reading done. A coordinator can't do it for me.
 - What I've read never comes back, whatever happens to the post or to my schedule.
-- Every post that I haven't read is either in my plan or reported to the coordinator.
+- Every post of mine that I haven't read is either in my plan or reported to the coordinator.
+- I never get the title or text of a post that isn't for me, unless I've read it.
+- Whatever teams I'm in, every prerequisite of an unread post of mine is for me too.
+- No change of teams or audience undoes a tick, or takes a day over my limit.
 
 Posts:
 - A post always belongs to the account that wrote it.
 - No post waits for itself, even by way of others. Only a withdrawn post can wait for a withdrawn one.
+- Unless a post is withdrawn, each of its prerequisites is for everyone, or for every team that the post is for.
+- A team can't be deleted while any post or hire has it, even a withdrawn or finished one.
 
 ## Other rules
 - A due day is a working day of each hire's own, so "day 3" is their third.
-- For now, public holidays are working days, and every post is for every hire.
+- For now, public holidays are working days.
+- A team's name has up to 30 characters, isn't blank, and is unique whatever its capitals or surrounding spaces. A hire may have no team, or several.
+- A post is for everyone, or for one or more teams. It's a hire's if it's for everyone or any of their teams. A post for everyone can only need posts for everyone, even if another is for every team that there is.
+- An unread post that isn't a hire's takes none of their room, and is in none of their lists, progress, reports or suggested limit. Asking for it is refused just as for a post that doesn't exist. One that they've read stays read, still opens, and counts as before.
+- A save or a restore that would leave a prerequisite too narrow is refused, from either side, and names the other post. A withdrawn post doesn't stop its prerequisite from being narrowed.
+- A save that names a team which has since been deleted is refused. The post never goes to everyone in its place.
+- A post's counts and forecast cover the current hires that it's for, and those who have read it. The forecast follows the audience in the editor.
+- A team's minutes are those of the posts, apart from withdrawn ones, that someone in that team alone would get.
 - The brief's "can't fit" covers both a post that's longer than the daily limit, which is never planned, and one that finds no room by its due day, which is planned late. Both are reported.
 - Posts are planned earliest due first, and the older first if they tie. A prerequisite moves up to just before the first post that needs it, unless the hire has read that one, or it can't fit for them. It moves up even for a post that will be late anyway.
 - Each post takes the first day that has room for all of it. So a short post may fill a gap ahead of a long one that's due sooner, but never delays it.
 - A post may be on the same day as its prerequisite, and is locked until that's ticked off.
 - Nobody reads ahead. A hire can open only what's on today's list, and what they've already read.
 - A new prerequisite doesn't lock a post for those who have read it.
-- A new post or a new schedule takes effect at once, so it can move a post that isn't begun off today's list.
+- A new post, schedule, audience or set of teams takes effect at once, so it can move a post that isn't begun off today's list.
 - An unread post that a hire opens is begun for the rest of their day, on any device. Begun posts take what's left of today's limit first, in the order they were first opened. The rest are planned around them, and reports, counts and forecasts follow that plan. A day's list is still shown earliest due first.
-- A begun post loses its place only while it's withdrawn, has an unread prerequisite or doesn't fit, or while the hire has no reading today. If that ends on the same day, it has its old turn again, ahead of those that were opened later.
+- A begun post loses its place only while it's withdrawn, isn't the hire's, has an unread prerequisite or doesn't fit, or while the hire has no reading today. If that ends on the same day, it has its old turn again, ahead of those that were opened later.
 - A begun post that's unticked at midnight is planned like any other. A tab that was left open begins it again only when the hire comes back to that tab, or reloads it.
 - A post is ticked off at its end, and a tick can't be undone.
 - Each hire has a time zone, which says when their day begins. If their start date is on a weekend, day 1 is the Monday after.
@@ -45,10 +57,13 @@ Posts:
 - A reading time and a daily limit are from 1 to 480 minutes, a due day is from 1 to 90, and a post has up to 50,000 characters.
 - A new start date has to be within a year of today.
 - A hire keeps getting new posts until a coordinator finishes their onboarding. Disabling them or giving them another role does that too. A finished hire can still open what they've read, and gets no more until a coordinator resumes it.
-- A hire is "behind" by the unread minutes that they'd have read before today, had they finished each day's list since they were last caught up. Days before a post was written or retimed, or before their plan began, don't count, and each day is judged by the limit that it ended with.
-- A post that's written, restored or retimed at 17:00 or later, in the hire's time zone, is still offered that day, but leaving it isn't falling behind. For "behind" and for the reason, it counts as arriving on their next working day. So does a plan that begins, or begins again, that late. A reason still gives the real date.
+- A hire is "behind" by the unread minutes that they'd have read before today, had they finished each day's list since they were last caught up. Days before a post was written, was retimed or became theirs, or before their plan began, don't count.
+- A limit that's raised at 17:00 or later, in the hire's time zone, still gives room that day. But for "behind" and for reasons, a day is judged by the lower of the limit just before 17:00 and the one that it ended with. A change that was saved before this rule has no time, so its day is judged by the limit that it ended with.
+- When a change of teams or audience makes an unread post a hire's, it arrives then, for that hire alone. If that's after its due day, the reason is that it only became theirs on that date, unless their plan or the post itself came too late.
+- Such a change forgives nothing on a post that's theirs both before and after it. A post that stops being theirs and comes back arrives afresh.
+- A post that's written, restored, retimed or made theirs at 17:00 or later, in the hire's time zone, is still offered that day, but leaving it isn't falling behind. For "behind" and for the reason, it counts as arriving on their next working day. So does a plan that begins, or begins again, that late. A reason still gives the real date.
 - If a hire who was caught up leaves a begun post, they're behind by that post, and aren't blamed for one that it crowded out. While they're behind, what they begin is judged as what they tick is: by the list that they'd have had if they had kept up.
-- A missed day is judged by the posts as they are now, and not as they were then.
+- A missed day is judged by the posts as they are now, and not as they were then. So an unread post that's no longer theirs is treated as withdrawn.
 - A post is retimed by a new reading time, other prerequisites or an earlier due day. A later due day forgives nothing.
 - A plan begins again when it's resumed, or gets a new start date or time zone. That forgives missed reading, though late posts are still reported.
 - A new time zone may begin a new day, with a new list. If a move west takes a hire back to yesterday, they get what's left of that day's limit, but aren't behind if they leave it.
