@@ -20,10 +20,11 @@ pub fn Hindsight.new(progress: Progress) -> Hindsight {
   var made = Hindsight {
     days: Map(),
     slots: [],
-    room: room_as_it_was(progress),
+    room: Room { spare: Map(), limit: progress.hire.schedule.daily_limit },
     zone: progress.hire.zone(),
   }
 
+  for day in 1..progress.current_day() { made.use_limit_of(progress, day) }
   order = progress.reading_order()
   var waiting = made.posts_to_plan(progress, order)
   var caught_up_on = 0  // when the hire had really read all that this plan has so far
@@ -41,14 +42,16 @@ pub fn Hindsight.new(progress: Progress) -> Hindsight {
   made
 }
 
-// Each earlier day is judged by the limit that it had.
-fn room_as_it_was(progress: Progress) -> Room {
-  var room = Room { spare: Map(), limit: progress.hire.schedule.daily_limit }
-  for day in 1..progress.current_day() {
-    room.spare[day] = progress.hire.limit_on(progress.date_of(day))
-  }
+// A day is judged by the lower of the limit that work ended with, and the one that it ended with.
+fn Hindsight.use_limit_of(edit self, progress: Progress, day: Int) {
+  date = progress.date_of(day)
+  at_midnight = progress.hire.limit_on(date)
+  replaced_later = progress.hire.past_limits.first_where(past => {
+    date < past.until
+      or (date == past.until and past.replaced_at is some(at) and day < @arrival_day(progress, at))
+  })
 
-  room
+  @room.add(day, min(at_midnight, replaced_later?.minutes else at_midnight) - @room.limit)
 }
 
 // A tick is kept if its post has since been retimed, or the plan has begun again, since what it was
@@ -154,10 +157,14 @@ fn Hindsight.plan_the_rest(
     caught_up_on < today or item.minutes > limit or progress.post(item.id).is_withdrawn
   })
 
+  // A hire who's caught up has their real plan, or a limit that's raised tonight could get them
+  // blamed for what it pushes to tomorrow.
   if caught_up_on < today {
     held = progress.held_ids()
     for id in held { @keep(progress.item(id, first_day: today), today, today) }
     waiting.retain(post => not held.has(post.item.id))
+  } else {
+    @use_limit_of(progress, today)
   }
 
   items = waiting.map(post => Item {

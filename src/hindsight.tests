@@ -4,7 +4,7 @@
 import ./lateness { Trouble, minutes_behind, troubles }
 import ./plan { DayInMarch, Sketch, SomeLimit, begin, post, posts_from, starting, tick }
 import ./prerequisites
-import ./rows { Post, Schedule }
+import ./rows { Minutes, Post, Reading, Schedule }
 import ./workdays { march }
 
 // The posts on today's list that aren't locked.
@@ -156,6 +156,7 @@ data Weeks {
   began: Arrival = Arrival { date: march(1), counts_from: march(1) },
   timed_at: Map<Text, Moment> = Map(),  // for the posts that came or changed along the way
   limits: Map<Date, Int> = Map(),       // what each date has ended with, since the last move
+  limit_at_five: Int? = none,           // today's, if it has been changed since
 }
 
 fn Weeks.arrival(self, moment: Moment) -> Arrival {
@@ -237,7 +238,11 @@ fn Weeks.reschedule(edit self, schedule: Schedule) {
   was = copy @hire.hire.schedule
   @hire.hire.reschedule(schedule, @now)
   if schedule.start != was.start or schedule.zone != was.zone { @begin_again() }
-  if schedule.zone != was.zone { @limits.clear() }
+  if @arrival(@now).counts_from > @hire.today {
+    @limit_at_five = @limit_at_five else was.daily_limit
+  }
+
+  if schedule.zone != was.zone { (@limits, @limit_at_five) = (Map(), none) }
 
   changes_what_fits = @hire.posts.any((_, it) => {
     (it.timing.minutes <= was.daily_limit) != (it.timing.minutes <= schedule.daily_limit)
@@ -269,10 +274,19 @@ fn Weeks.twin(self) -> Progress? {
       // The twin reads what came after work only if the hire does.
       var readings = copy twin.readings
       for id in @came_tonight() { readings[id] = @hire.readings.get(id) else continue }
-      Progress { ..@hire, readings, begun: Map() }
+      @without_evening_room(Progress { ..@hire, readings, begun: Map() })
     }
     :unknown => none
   }
+}
+
+// A made-up tick takes the room that a limit which was raised after work gives today.
+fn Weeks.without_evening_room(self, take twin: Progress) -> Progress {
+  before = @limit_at_five else return twin
+  minutes = Minutes.of(@hire.hire.schedule.daily_limit - before) else return twin
+  if twin.today.weekday() > 5 { return twin }
+  twin.readings["evening of {twin.today}"] = Reading { hire_id: "hal", date: twin.today, minutes }
+  twin
 }
 
 fn Weeks.wait(edit self, time: Duration, keeps_up: Bool) {
@@ -283,11 +297,11 @@ fn Weeks.wait(edit self, time: Duration, keeps_up: Bool) {
   if keeps_up { read_all(edit @hire) }
   if @hire.today >= @began.counts_from { @let_twin_read() }
   @limits[@hire.today] = @hire.hire.schedule.daily_limit
-  @hire.today = next_date
+  (@hire.today, @limit_at_five) = (next_date, none)
 }
 
 fn Weeks.let_twin_read(edit self) {
-  var twin = @twin() else return
+  var twin = @without_evening_room(@twin() else return)
   read_all_but(edit twin, @came_tonight())
   if minutes_missed(@hire, twin) > 0 {
     @pace = :behind(twin)

@@ -1,5 +1,5 @@
 import ./plan { Sketch, post, posts_from, starting, tick }
-import ./rows { Schedule }
+import ./rows { Minutes, Schedule }
 import ./workdays { march }
 
 fn causes(progress: Progress) -> List<(Text, Cause)> {
@@ -134,6 +134,40 @@ test "raising a limit doesn't put a hire behind" {
     march(3).start_of_day(),
   )
   expect causes(progress) == [("a", :crowded(30))] and minutes_behind(progress) == 0
+}
+
+// Each change is an hour of the day and a new limit.
+fn change_limit(edit progress: Progress, changes: [(Int, Minutes)]) {
+  for (hour, daily_limit) in changes {
+    now = progress.today.start_of_day() + 1h * hour
+    progress.hire.reschedule(Schedule { ..progress.hire.schedule, daily_limit }, now)
+  }
+}
+
+fn behind_after_monday(changes: [(Int, Minutes)]) -> Int {
+  var progress = starting(List.filled_by(9, i => post("{i}", 10, 1)))
+  change_limit(edit progress, changes)
+  progress.today = march(2)
+  change_limit(edit progress, [(9, 90)])
+  minutes_behind(progress)
+}
+
+test "a day is judged by the lower of its limit before 17:00 and its last" {
+  expect behind_after_monday([(16, 60)]) == 60
+  expect behind_after_monday([(17, 60)]) == 30
+  expect behind_after_monday([(17, 10)]) == 10
+  expect behind_after_monday([(16, 20), (17, 40), (18, 60)]) == 20
+  expect behind_after_monday([(16, 60), (17, 10), (18, 40)]) == 40
+}
+
+test "a limit that's raised tonight gets nobody blamed tonight" {
+  var on_track = starting([post("a", 40, 1), post("b", 30, 1)])
+  change_limit(edit on_track, [(17, 45)])
+  expect causes(on_track) == [("b", :crowded(5))]
+
+  var behind = starting([post("a", 30, 1), post("b", 30, 2), post("c", 30, 2)], today: march(2))
+  change_limit(edit behind, [(17, 60)])
+  expect causes(behind) == [("a", :fell_behind), ("c", :crowded(0))]
 }
 
 test "a move to another time zone doesn't put a hire behind on a day before a post was written" {

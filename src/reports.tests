@@ -285,6 +285,22 @@ test "a hire who is added in the evening isn't behind next morning" {
   })
 }
 
+test "a limit that's raised at 17:00 by the hire's clock gives room, which may be left" {
+  play(() => {
+    (zone, until_five) = each(("UTC", 8h), ("America/New_York", 13h))
+    (admin, (hal, hal_id)) = (signed_in("admin"), hired("hal", zone: zone))
+    (a, b) = (posted(admin, "A", 30), posted(admin, "B", 30))
+    read_through(hal, a)
+    is_after_work = each(true, false)
+    wait(if is_after_work { until_five } else { until_five - 1m })
+    edit_schedule(admin, hal_id, it => it.daily_limit = 60)
+    expect hal.send(Server.reading.my_agenda())?.today.entries[1].id == b
+
+    wait(16h)
+    expect blame(hal_id) == if is_after_work { (0, [:crowded(0)]) } else { (30, [:fell_behind]) }
+  })
+}
+
 type Arriving = written | restored | retimed | added | resumed | new_start | new_zone
 type DayInWeek = Int where 8 <= it <= 12
 type MinutesAfterWork = Int where -600 <= it < 420

@@ -54,8 +54,8 @@ pub fn Post.retime(edit self, timing: Timing, now: Moment) {
 // What a coordinator sets. `zone` is a name such as Europe/Berlin.
 pub data Schedule { start: Date, daily_limit: Minutes = 30, zone: Text }
 
-// A limit that applied to the days before `until`.
-pub data PastLimit { until: Date, minutes: Minutes }
+// A limit that applied to the days before `until`. Older releases didn't save when it was replaced.
+pub data PastLimit { until: Date, minutes: Minutes, replaced_at: Moment? = none }
 
 pub data Hire {
   schedule: Schedule,
@@ -94,7 +94,7 @@ pub fn Hire.reschedule(edit self, schedule: Schedule, now: Moment) {
 
   for edit limit in @past_limits { limit.until = min(limit.until, today) }
   if schedule.daily_limit != was.daily_limit {
-    @past_limits.push(PastLimit { until: today, minutes: was.daily_limit })
+    @past_limits.push(PastLimit { until: today, minutes: was.daily_limit, replaced_at: now })
   }
 }
 
