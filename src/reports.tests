@@ -87,6 +87,18 @@ test "a hire who has fallen behind is shown with the post that it makes late" {
   })
 }
 
+test "on a phone, the last day with reading stays on one line" {
+  play(() => {
+    (admin, (_, id)) = (signed_in("admin"), hired("hal", start: march(10)))
+    _ = posted(admin, "Welcome")
+    tab = admin.open_tab("/hires/{id}")
+    tab.resize(each(320, 360, 390), 800)
+    (date, count) = (css(".stats dd", text: "Wed, Mar 10"), css(".stats dd", text: "0 of 1"))
+    expect tab.bounding_box(date).height <= tab.bounding_box(count).height
+    expect not tab.overflows_horizontally(date) and not tab.overflows_horizontally(css(".stats"))
+  })
+}
+
 test "posts that can't fit are reported until the limit is raised" {
   play(() => {
     set_up_company()

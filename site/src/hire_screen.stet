@@ -89,8 +89,12 @@ view Figures(report: Report) {
     <div><dt>"Late or can't fit"</dt><dd>"{report.troubles.size}"</dd></div>
     <div>
       <dt>"Last day with reading"</dt>
-      <dd>
-        if report.agenda.days.last() is some(day) { "{wording.short_date(day.date)}" } else { "–" }
+      <dd class="last-day">
+        if report.agenda.days.last() is some(day) {
+          <span>{wording.short_date(day.date)}</span>
+        } else {
+          "–"
+        }
       </dd>
     </div>
   </dl>
