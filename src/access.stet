@@ -6,7 +6,7 @@ import server/backend { Staff, User }
 import server/private_rows
 import ./plan { Progress }
 import ./roles { Role }
-import ./rows { Hire, Post, PostText, Reading }
+import ./rows { Hire, Post, PostText, Reading, TeamName }
 import ./state { State }
 
 // ## Authors
@@ -51,6 +51,12 @@ pub fn text_for_author(db: State, user: User, id: Str) -> PostText {
   stored.read(private_rows.read_as(stored.owner)) else panic("it's read as its owner")
 }
 
+// Every team's name by its id.
+pub fn all_teams(db: State, user: User) -> Map<Text, TeamName> {
+  check_is_author(user)
+  db.teams.all().to_map()
+}
+
 // The ids of the hires who aren't finished.
 pub fn current_hire_ids(db: State, user: User) -> List<Text> {
   claim if succeeds {
@@ -83,6 +89,10 @@ pub fn all_hires(db: State, _: Staff) -> Map<Text, Hire> {
 
 pub fn hire(db: State, _: Staff, id: Str) -> Hire {
   db.hires.get(id) else fail calls.not_found("There's no such hire.")
+}
+
+pub fn team_name(db: State, _: Staff, id: Str) -> TeamName {
+  db.teams.get(id) else fail calls.not_found("That team has been deleted.")
 }
 
 pub fn hire_progress(db: State, staff: Staff, id: Str, now: Moment) -> Progress {

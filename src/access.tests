@@ -95,7 +95,7 @@ fn try_to_enroll(outsiders: [TestClient], id: Str) {
 // An author who was once a hire keeps their own finished reading.
 const not_for_authors = """
   /_calls/* except /_calls/posts/* /_calls/account/* /_calls/reset/*
-  /_calls/reach/* /_calls/reading/* /_calls/session /_calls/sign_out
+  /_calls/reach/* /_calls/reading/* /_calls/teams/list /_calls/session /_calls/sign_out
   """
 
 // Posts are for every hire, so they belong to neither user's set-up.
@@ -127,7 +127,7 @@ fn set_up_users(name: Str) -> Customer {
     staff: [copy admin, copy author],
     staff_only: [
       "/_calls/hires/*", "/_calls/people/*", "/_calls/posts/*", "/_calls/reach/*",
-      "/_calls/reports/*",
+      "/_calls/reports/*", "/_calls/teams/*",
     ],
     refused: [(signed_out, "/_calls/account/me"), (author, not_for_authors)],
     leavers: [(leaver, admin.new_call(Server.people.set_disabled(leaver_id, true)))],

@@ -11,6 +11,7 @@ import ./reading
 import ./reports
 import ./reset
 import ./state { database }
+import ./teams
 
 // To keep one user from filling the server, add `calls_per_tenant` (`stet doc OVERLOAD`).
 pub fn config() -> http.Config {
@@ -29,6 +30,7 @@ pub fn add(edit router: backend.Router) {
   reading.add_routes(edit router)
   reports.add_routes(edit router)
   reset.add_routes(edit router)
+  teams.add_routes(edit router)
   backend.add_sign_out(edit router, database)
   router.background(() => account_mail.send_codes(database))
   router.background(() => account_mail.send_links(database))

@@ -8,6 +8,7 @@ import ./main { play }
 import ./people { invited }
 import ./posts { edit_post, posted, seen_by }
 import ./reading { read_through }
+import ./teams { delete_team }
 
 test "no request breaks a rule" with scenarios {
   set_time_limit(5m)
@@ -25,6 +26,12 @@ test "no request breaks a rule" with scenarios {
 fn set_up_department(name: Str) -> Customer {
   (coordinator, _) = invited("coordinator-{name}", :coordinator)
   ((author, _), (hire, hire_id)) = (invited("author-{name}", :author), hired(name))
+
+  [_, unused, deleted] = ["Sales", "Legal", "Gone"].map(
+    it => coordinator.send(Server.teams.add("{it} {name}"))
+  ) else panic("three were added")
+  _ = coordinator.send(Server.teams.rename(unused, Edit.of("Legal {name}", "Law {name}")))
+  delete_team(coordinator, deleted, "Gone {name}")
 
   first = posted(author, "First for {name}", 2)
   second = posted(author, "Second for {name}", 3, needs: [first])

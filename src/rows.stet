@@ -6,6 +6,11 @@ import zone { Zone }
 pub type UserName = Text
   where not it.is_blank() and it.char_count() <= 100, "Enter a name of up to 100 characters."
 
+// ## Teams
+
+pub type TeamName = Text
+  where not it.is_blank() and it.char_count() <= 30, "Enter a name of up to 30 characters."
+
 // ## Posts
 
 pub type Title = Text

@@ -1,13 +1,14 @@
 // What the server saves, and the rules that it follows. Rows are held in memory, and each change is
 // synced to a log on disk before the reply is sent.
 import time { Date }
+import unicode
 import server/members
 import server/private_rows { Private }
 import server/saved_state
 import server/store
 import ./prerequisites
 import ./roles { Role }
-import ./rows { Hire, Post, PostText, Reading, UserName }
+import ./rows { Hire, Post, PostText, Reading, TeamName, UserName }
 
 pub type State {
   // By user id. Show these to others, and not email addresses.
@@ -21,9 +22,16 @@ pub type State {
   // By hire id and date, the ids of the unread posts that they opened, first opened first. Earlier
   // dates are kept, to tell what was on those days' lists.
   pub begun: store.Table<(Text, Date), List<Text>> = store.Table(),
+  pub teams: store.Table<Text, TeamName, store.InMemory, TeamIndexes> = store.Table(),  // by id
 }
 
 pub State is store.Tables
+
+pub data TeamIndexes { name_key: store.Index<Text> }
+
+pub TeamIndexes is store.Indexes<Text, TeamName> {
+  fn add_keys(edit self, _id: Text, name: TeamName) { @name_key.add_unique(unicode.name_key(name)) }
+}
 
 pub const database = saved_state.Database<State>.new()
 
@@ -45,7 +53,8 @@ pub State is saved_state.Stored {
   // This runs after every change, and if a rule is broken, nothing is saved. Each `proved require`
   // also has `stet prove` show that no mutation can break that rule.
   fn rules(before: State, after: State, edit tx: saved_state.Tx) {
-    State { names, hires, posts: _, texts: _, readings: _, minutes_read: _, begun: _ } = after
+    State { names, hires, teams, posts: _, texts: _, readings: _, minutes_read: _, begun: _ } =
+      after
     is_coordinator = tx.role >= Role.coordinator.rank()
 
     // Someone who makes their own account, as the first coordinator does, has no name yet.
@@ -60,6 +69,11 @@ pub State is saved_state.Stored {
     by_coordinator = hires.all_changes(before.hires, (_, _, _) => is_coordinator)
     kept_by_coordinator = tx.keeps_rule("only a coordinator can set a schedule", by_coordinator)
     proved require kept_by_coordinator
+
+    teams_by_coordinator = teams.all_changes(before.teams, (_, _, _) => is_coordinator)
+    kept_teams_by_coordinator =
+      tx.keeps_rule("only a coordinator can change a team", teams_by_coordinator)
+    proved require kept_teams_by_coordinator
 
     rules_for_posts(before, after, edit tx)
     rules_for_reading(before, after, edit tx)

@@ -115,6 +115,17 @@ test "only a coordinator can set a schedule" {
   expect not is_allowed("hal", each(Role.hire, Role.author), db => db.hires.put("hal", hire))
 }
 
+test "only a coordinator can change a team" {
+  var before = sample_state()
+  before.teams.insert("legal", "Legal")
+  (role, id, is_removed) = (each(Role.all), each("legal", "new"), each(true, false))
+  is_taken = is_allowed_from(before, march(2), "cy", role, db => {
+    if is_removed { db.teams.remove("legal") } else { db.teams.put(id, "Law") }
+  })
+
+  expect is_taken == (role is :coordinator)
+}
+
 // Records that Hal has read a post, without any of the mutation's checks.
 fn force_tick(edit db: State, post_id: Str, minutes: Minutes = 10, date: Date = march(2)) {
   db.readings.insert(("hal", post_id), Reading { hire_id: "hal", date, minutes })

@@ -17,6 +17,7 @@ import ./posts_screen
 import ./read_screen
 import ./reset_screens
 import ./sign_in { SignInForm }
+import ./teams_screen
 import ./today_screen
 
 // The page's settings, which an ordinary app leaves as they are.

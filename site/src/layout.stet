@@ -55,6 +55,7 @@ pub view Shell(children: view()) in Layout {
           <NavLink to="posts"><Icon name={icons.newspaper}/>"Posts"</NavLink>
         }
         if @me.role is :coordinator {
+          <NavLink to="teams"><Icon name={icons.group}/>"Teams"</NavLink>
           <NavLink to="people"><Icon name={icons.users}/>"People"</NavLink>
         }
       </nav>
