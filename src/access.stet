@@ -112,6 +112,10 @@ pub fn own_progress(db: State, user: User, now: Moment) -> Progress? {
   progress_of(db, user.id, try db.hires.get(user.id), now)
 }
 
+pub fn own_team_names(db: State, user: User) -> List<TeamName> {
+  (db.hires.get(user.id)?.team_ids else []).map(id => db.teams.get(id) else panic("it's in use"))
+}
+
 // A plan is made from this hire's schedule, every saved post, and just what they've read and begun.
 pub spec fn is_progress_of(progress: Progress, db: State, hire_id: Str, now: Moment) -> Bool {
   db.hires.row(hire_id) == progress.hire

@@ -3,11 +3,12 @@ import server/access_test { Customer }
 import server/scenarios { TestClient, anonymous }
 import server/two_worlds
 import ./account { joined, signed_in }
-import ./hires { hired, usual }
+import ./hires { Enrollment, hired, usual }
 import ./main { play }
 import ./people { invited }
 import ./posts { Details, details_of, posted, seen_by }
 import ./reading { as_opened, read_through }
+import ./teams { created }
 
 // This fails if a hire can see or change what's another's, or if a role can use what isn't meant
 // for it. It finds each export by itself.
@@ -88,14 +89,17 @@ test "a hire can't tell what a locked post says" with scenarios {
 
 // two_worlds makes up a call to every other mutation by itself.
 fn try_to_enroll(outsiders: [TestClient], id: Str) {
-  for outsider in outsiders { _ = outsider.post_call(Server.hires.enroll(id, usual)) }
+  for outsider in outsiders {
+    _ = outsider.post_call(Server.hires.enroll(id, Enrollment { schedule: usual }))
+  }
 }
 
 // List what a lower role may use after `except`, so that a route that's added later is refused too.
 // An author who was once a hire keeps their own finished reading.
 const not_for_authors = """
   /_calls/* except /_calls/posts/* /_calls/account/* /_calls/reset/*
-  /_calls/reach/* /_calls/reading/* /_calls/teams/list /_calls/session /_calls/sign_out
+  /_calls/reach/* /_calls/reading/* /_calls/teams/list /_calls/teams/mine
+  /_calls/session /_calls/sign_out
   """
 
 // Posts are for every hire, so they belong to neither user's set-up.
@@ -110,7 +114,8 @@ fn play_with_posts(scene: fn()) {
 // This is called for each of two users, on one server. If the test can't make an export work, it
 // prints a line to add here, and a release waits for that.
 fn set_up_users(name: Str) -> Customer {
-  (user, _) = hired(name, limit: 480)  // so that the posts which the test adds don't fill the day
+  // The limit is high so that the posts which the test adds don't fill the day.
+  (user, _) = hired(name, limit: 480, team_ids: [created("Team of {name}")])
   (signed_out, admin) = (joined("old-{name}"), signed_in("admin"))
   expect signed_out.post("/_calls/sign_out", "").status() == 204
   (author, _) = invited("author-{name}", :author)
@@ -126,8 +131,12 @@ fn set_up_users(name: Str) -> Customer {
     people: [user],
     staff: [copy admin, copy author],
     staff_only: [
-      "/_calls/hires/*", "/_calls/people/*", "/_calls/posts/*", "/_calls/reach/*",
-      "/_calls/reports/*", "/_calls/teams/*",
+      "/_calls/hires/*",
+      "/_calls/people/*",
+      "/_calls/posts/*",
+      "/_calls/reach/*",
+      "/_calls/reports/*",
+      "/_calls/teams/* except /_calls/teams/mine",
     ],
     refused: [(signed_out, "/_calls/account/me"), (author, not_for_authors)],
     leavers: [(leaver, admin.new_call(Server.people.set_disabled(leaver_id, true)))],

@@ -10,17 +10,24 @@ import ./people { Invitation }
 import ./roles { Role }
 import ./rows { Hire, Schedule, UserName }
 import ./state { State }
+import ./teams
 
-pub data Profile { key id: Text, name: Text, schedule: Schedule, is_finished: Bool }
+pub data Profile {
+  key id: Text,
+  name: Text,
+  schedule: Schedule,
+  team_ids: List<Text>,
+  is_finished: Bool,
+}
 
 export query profile(staff: Staff, db: State, id: Text) -> Profile {
-  Hire { schedule, is_finished, .. } = access.hire(db, staff, id)
-  Profile { id, name: account.name_of(db, id), schedule, is_finished }
+  Hire { schedule, team_ids, is_finished, .. } = access.hire(db, staff, id)
+  Profile { id, name: account.name_of(db, id), schedule, team_ids, is_finished }
 }
 
 export query zones(_: Staff) -> List<Text> { tzdata.names() }
 
-pub data NewHire { name: UserName, email: Text, schedule: Schedule }
+pub data NewHire { name: UserName, email: Text, schedule: Schedule, team_ids: List<Text> = [] }
 
 // Invites someone and gives them a schedule, in one change. It returns their id.
 export mutation add(_: Staff, hire: NewHire) -> After<NewHire, Text> {
@@ -32,13 +39,16 @@ NewHire is backend.Change {
   fn save(self, staff: Staff, edit db: State, edit tx: Tx) -> Text {
     invitation = Invitation { name: @name, email: @email, role: :hire }
     id = people.add_invitee(staff, edit db, edit tx, invitation)
-    enroll(staff, edit db, edit tx, id, @schedule)
+    enroll(staff, edit db, edit tx, id, Enrollment { schedule: @schedule, team_ids: @team_ids })
     id
   }
 }
 
+pub data Enrollment { schedule: Schedule, team_ids: List<Text> = [] }
+
 // Gives a first schedule to someone who already has an account.
-export mutation enroll(_: Staff, edit db: State, edit tx: Tx, id: Text, schedule: Schedule) {
+export mutation enroll(_: Staff, edit db: State, edit tx: Tx, id: Text, enrollment: Enrollment) {
+  Enrollment { schedule, team_ids } = enrollment
   check_is_hire(tx, id)
   if db.hires.has(id) {
     fail calls.invalid("They've already been added, and have a start date.")
@@ -46,7 +56,7 @@ export mutation enroll(_: Staff, edit db: State, edit tx: Tx, id: Text, schedule
 
   check_zone(schedule.zone)
   check_start(schedule.start, tx.now)
-  db.hires.insert(id, Hire { schedule, scheduled_at: tx.now })
+  db.hires.insert(id, Hire { schedule, scheduled_at: tx.now, team_ids: teams.chosen(db, team_ids) })
 }
 
 export mutation reschedule(
@@ -63,6 +73,18 @@ export mutation reschedule(
   hire.reschedule(schedule, tx.now)
   db.hires.put(id, hire)
   schedule
+}
+
+export mutation set_teams(
+  staff: Staff,
+  edit db: State,
+  id: Text,
+  change: Edit<List<Text>>,
+) -> List<Text> {
+  saved = access.hire(db, staff, id)
+  team_ids = teams.chosen(db, change.over(saved.team_ids))
+  db.hires.put(id, Hire { ..saved, team_ids })
+  team_ids
 }
 
 export mutation set_finished(

@@ -12,10 +12,17 @@ pub fn hired(
   limit: Minutes = 30,
   start: time.Date = march(1),
   zone: Str = "UTC",
+  team_ids: List<Text> = [],
 ) -> (TestClient, Text) {
   (admin, since) = (signed_in("admin"), checkpoint())
   schedule = Schedule { start, daily_limit: limit, zone }
-  id = admin.send(Server.hires.add(NewHire { name, email: "{name}@example.com", schedule }))
+  id = admin.send(Server.hires.add(NewHire {
+    name,
+    email: "{name}@example.com",
+    schedule,
+    team_ids,
+  }))
+
   anonymous().send(Server.reset.set_password(mailed_code(name, since), "a-password"))
   (signed_in(name), id)
 }
@@ -25,6 +32,11 @@ pub fn edit_schedule(admin: TestClient, id: Str, make_edit: fn(edit Schedule)) {
   var edited = copy saved
   make_edit(edit edited)
   _ = admin.send(Server.hires.reschedule(id, Edit.of(saved, edited)))
+}
+
+pub fn put_in_teams(admin: TestClient, id: Str, team_ids: List<Text>) {
+  saved = admin.send(Server.hires.profile(id)).team_ids
+  _ = admin.send(Server.hires.set_teams(id, Edit.of(saved, team_ids)))
 }
 
 pub const usual = Schedule { start: march(1), zone: "UTC" }
@@ -62,7 +74,7 @@ test "one coordinator can't overwrite a schedule that another has just set" with
     edit_schedule(admin, id, it => it.daily_limit = 45)
     stale = Edit.of(usual, Schedule { ..usual, start: march(2) })
     expect admin.send(Server.hires.reschedule(id, stale)) fails e and e.code == "changed_elsewhere"
-    expect admin.send(Server.hires.enroll(id, usual)) fails e
+    expect admin.send(Server.hires.enroll(id, Enrollment { schedule: usual })) fails e
       and e.message.contains("already been added")
   })
 }

@@ -17,6 +17,7 @@ pub type Standing = cannot_fit | late | on_track | all_read | finished
 pub data Summary {
   key id: Text,
   name: Text,
+  team_ids: List<Text>,
   start: Date,
   daily_limit: Int,
   read_count: Int,
@@ -42,6 +43,7 @@ fn Summary.new(db: State, id: Str, progress: Progress) -> Summary {
   Summary {
     id,
     name: account.name_of(db, id),
+    team_ids: progress.hire.team_ids,
     start: progress.hire.schedule.start,
     daily_limit: progress.hire.schedule.daily_limit,
     read_count,

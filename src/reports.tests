@@ -38,11 +38,11 @@ test "the table has each hire's figures, with those who need help first" {
     set_up_company()
     tab = signed_in("admin").open_tab("/")
     expect tab.texts(css(".row-link")) == ["hal", "ivy", "jo", "kit"]
-    expect column(tab, 2) == ["Mar 1, 2027", "Mar 1, 2027", "Mar 8, 2027", "Mar 1, 2027"]
-    expect column(tab, 3) == ["30 min", "40 min", "45 min", "30 min"]
-    expect column(tab, 4) == ["2 of 5", "1 of 5", "0 of 5", "0 of 0"]
-    expect column(tab, 5) == ["–", "27 min", "–", "–"]
-    expect column(tab, 6) == ["2 can't fit", "1 late", "On track", "Finished"]
+    expect column(tab, 3) == ["Mar 1, 2027", "Mar 1, 2027", "Mar 8, 2027", "Mar 1, 2027"]
+    expect column(tab, 4) == ["30 min", "40 min", "45 min", "30 min"]
+    expect column(tab, 5) == ["2 of 5", "1 of 5", "0 of 5", "0 of 0"]
+    expect column(tab, 6) == ["–", "27 min", "–", "–"]
+    expect column(tab, 7) == ["2 can't fit", "1 late", "On track", "Finished"]
     expect tab.texts(css(".stats dd")) == ["3", "1", "1", "1"]
   })
 }
@@ -64,7 +64,7 @@ test "a coordinator adds a hire, and is told of each slip" {
     expect tab.is_visible("Choose a start date within a year of today.")
     tab.type(css("dialog [type=date]"), "2027-03-08")
     tab.click("Add and invite")
-    expect column(tab, 2) == ["Mar 8, 2027"] and column(tab, 3) == ["30 min"]
+    expect column(tab, 3) == ["Mar 8, 2027"] and column(tab, 4) == ["30 min"]
   })
 }
 
@@ -190,7 +190,7 @@ test "a hire who has read everything is shown so, with what they read late" {
     wait(24h)
     for id in ids { read_through(hal, id) }
     tab = admin.open_tab("/")
-    expect column(tab, 6) == ["All read"]
+    expect column(tab, 7) == ["All read"]
     tab.click("hal")
     expect tab.texts(css(".state")) == ["Read late", "Read"]
   })

@@ -3,7 +3,7 @@ import calls { Edit }
 import server/access_test { Customer }
 import server/request_search
 import server/scenarios
-import ./hires { NewHire, edit_schedule, hired, usual }
+import ./hires { Enrollment, NewHire, edit_schedule, hired, put_in_teams, usual }
 import ./main { play }
 import ./people { invited }
 import ./posts { edit_post, posted, seen_by }
@@ -27,11 +27,12 @@ fn set_up_department(name: Str) -> Customer {
   (coordinator, _) = invited("coordinator-{name}", :coordinator)
   ((author, _), (hire, hire_id)) = (invited("author-{name}", :author), hired(name))
 
-  [_, unused, deleted] = ["Sales", "Legal", "Gone"].map(
+  [sales, unused, deleted] = ["Sales", "Legal", "Gone"].map(
     it => coordinator.send(Server.teams.add("{it} {name}"))
   ) else panic("three were added")
   _ = coordinator.send(Server.teams.rename(unused, Edit.of("Legal {name}", "Law {name}")))
   delete_team(coordinator, deleted, "Gone {name}")
+  put_in_teams(coordinator, hire_id, [sales])
 
   first = posted(author, "First for {name}", 2)
   second = posted(author, "Second for {name}", 3, needs: [first])
@@ -48,7 +49,7 @@ fn set_up_department(name: Str) -> Customer {
     coordinator.send(Server.people.invite(name, "{it}-{name}@example.com", :hire))
   })
 
-  coordinator.send(Server.hires.enroll(unscheduled[0], usual))
+  coordinator.send(Server.hires.enroll(unscheduled[0], Enrollment { schedule: usual }))
   _ = coordinator.send(Server.people.rename(hire_id, Edit.of(name, "Hire {name}")))
 
   [gone, _] = ["gone", "pending"].map(it => {

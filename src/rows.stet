@@ -71,6 +71,7 @@ pub data Hire {
   past_limits: List<PastLimit> = [],
   // A hire whose first weeks are over gets no more reading, even if there are new posts.
   is_finished: Bool = false,
+  team_ids: List<Text> = [],
 }
 
 // This takes a while, so keep the result if there are many moments to convert.

@@ -87,6 +87,7 @@ pub State is saved_state.Stored {
   // These are tested after every change too, and on the rows that a new release starts with.
   fn invariants(before: State, after: State, edit checks: saved_state.Checks) {
     State { posts, readings, minutes_read, .. } = after
+    invariants_for_teams(before, after, edit checks)
 
     totals_add_up = readings.totals_match(
       before.readings,
@@ -116,6 +117,23 @@ pub State is saved_state.Stored {
 
     checks.guard_rule("no post waits for one that's withdrawn", waits_for_live_posts)
   }
+}
+
+fn invariants_for_teams(before: State, after: State, edit checks: saved_state.Checks) {
+  State { hires, teams, .. } = after
+
+  hires_teams_exist = hires.all_new_values(
+    before.hires,
+    hire => copy hire.team_ids,
+    ids => ids.all(id => teams.has(id)),
+  )
+  checks.guard_rule("a hire's teams exist", hires_teams_exist)
+
+  only_unused_go = teams.all_changes(before.teams, (id, _, name) => {
+    name is not none or after.hires_in(id).is_empty()
+  })
+
+  checks.guard_rule("a team that's in use isn't deleted", only_unused_go)
 }
 
 // No post waits for one that's withdrawn, or isn't there.
@@ -205,6 +223,11 @@ fn rules_for_reading(before: State, after: State, edit tx: saved_state.Tx) {
 
 // Whether there's such a post, and it isn't withdrawn.
 pub fn State.is_live(self, post_id: Str) -> Bool { @posts.get(post_id)?.is_withdrawn == false }
+
+// This includes those who are finished.
+pub fn State.hires_in(self, team_id: Str) -> Map<Text, Hire> {
+  @hires.all().to_map().filter((_, hire) => hire.team_ids.has(team_id))
+}
 
 pub fn State.has_read(self, hire_id: Str, post_id: Str) -> Bool {
   @readings.has((hire_id, post_id))

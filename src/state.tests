@@ -126,6 +126,23 @@ test "only a coordinator can change a team" {
   expect is_taken == (role is :coordinator)
 }
 
+test "a hire's teams exist, and can't be deleted" {
+  var before = sample_state()
+  before.teams.insert("sales", "Sales")
+  (id, is_finished) = (each("sales", "gone"), each(true, false))
+  is_taken = is_allowed_from(before, march(2), "cy", :coordinator, db => {
+    _ = db.hires.update("hal", hire => { hire.team_ids = [id] })
+  })
+
+  expect is_taken == (id == "sales")
+
+  _ = before.hires.update("hal", hire => {
+    (hire.team_ids, hire.is_finished) = (["sales"], is_finished)
+  })
+
+  expect not is_allowed_from(before, march(2), "cy", :coordinator, db => db.teams.remove("sales"))
+}
+
 // Records that Hal has read a post, without any of the mutation's checks.
 fn force_tick(edit db: State, post_id: Str, minutes: Minutes = 10, date: Date = march(2)) {
   db.readings.insert(("hal", post_id), Reading { hire_id: "hal", date, minutes })

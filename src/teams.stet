@@ -4,20 +4,43 @@ import fields
 import unicode
 import server/backend { Staff, Tx, User }
 import ./access
+import ./account
 import ./rows { TeamName }
 import ./state { State }
 
 pub data Team { key id: Text, name: TeamName }
 
-pub Team is fields.Fields
-
 // This is all that an author learns about the teams.
 export query list(user: User, db: State) -> List<Team> {
-  in_name_order(access.all_teams(db, user).map((id, name) => Team { id, name }))
+  access.all_teams(db, user)
+    .map((id, name) => Team { id, name })
+    .sorted_by(team => unicode.name_key(team.name))
 }
 
-fn in_name_order(teams: [Team]) -> List<Team> {
-  teams.sorted_by(team => unicode.name_key(team.name))
+export query mine(user: User, db: State) -> List<TeamName> {
+  access.own_team_names(db, user).sorted_by(name => unicode.name_key(name))
+}
+
+pub data TeamSummary { key id: Text, name: TeamName, hire_count: Int }
+
+pub TeamSummary is fields.Fields
+
+export query overview(staff: Staff, db: State) -> List<TeamSummary> {
+  current = access.all_hires(db, staff).values().filter(hire => not hire.is_finished)
+  db.teams.all().to_map().map((id, name) => TeamSummary {
+    id,
+    name,
+    hire_count: current.count(hire => hire.team_ids.has(id)),
+  })
+}
+
+// The ids that someone has chosen, each once. Their screen may still offer a team that has gone.
+pub fn chosen(db: State, ids: [Text]) -> List<Text> {
+  if not ids.all(id => db.teams.has(id)) {
+    fail calls.invalid("One of those teams has been deleted. Remove it, and choose again.")
+  }
+
+  Set.of(ids).keys()
 }
 
 export mutation add(_: Staff, edit db: State, edit tx: Tx, name: TeamName) -> Text {
@@ -46,5 +69,9 @@ fn free_name(db: State, id: Str, typed: Str) -> TeamName {
 export mutation delete(staff: Staff, edit db: State, seen: Seen<Team>) {
   id = seen.value.id
   seen.check_unchanged(Team { id, name: access.team_name(db, staff, id) })
+  if db.hires_in(id).keys().first() is some(hire_id) {
+    fail calls.invalid("{account.name_of(db, hire_id)} is in this team, so it can't be deleted.")
+  }
+
   db.teams.remove(id)
 }

@@ -1,10 +1,11 @@
 import tasks
-import test_tabs { css }
+import test_tabs { BrowserTab, css }
 import server/scenarios { TestClient }
 import ./account { signed_in }
-import ./hires { hired }
+import ./hires { hired, put_in_teams }
 import ./main { play }
 import ./people { invited }
+import ./reports { column }
 
 with scenarios, test_tabs
 
@@ -116,5 +117,97 @@ test "of coordinators who race for a name, just one gets it" {
 
     expect statuses.sorted() == [200, 400, 400]
     expect team_names(admin).count(name => name.lower_ascii() == "sales") == 1
+  })
+}
+
+// ## Hires' teams
+
+pub fn choose_team(tab: BrowserTab, name: Str) {
+  tab.type(css("#chosen-teams"), name)
+  tab.click(css("[role=option]", text: name))
+}
+
+pub fn toggle_filter(tab: BrowserTab, filter: Str, choice: Str) {
+  tab.click(css("button:not(th *)", showing: filter))
+  tab.click(css("[popover] label", showing: choice))
+  tab.press("escape")
+}
+
+test "a hire's teams are set as they're added or enrolled, and changed later" {
+  play(() => {
+    _ = (created("Sales"), created("Engineering"), invited("ivy"))
+    tab = signed_in("admin").open_tab("/people")
+    tab.click("Set a start date")
+    tab.type("Start date", "2027-03-01")
+    choose_team(tab, "Sales")
+    tab.click("Make their plan")
+
+    tab.click("Hires")
+    tab.click("Add a hire")
+    tab.type("Name", "jo")
+    tab.type("Email", "jo@example.com")
+    tab.type(css("dialog [type=date]"), "2027-03-01")
+    for name in ["Sales", "Engineering"] { choose_team(tab, name) }
+    tab.click("Add and invite")
+    expect tab.texts(css(".row-link, .team")) == ["ivy", "Sales", "jo", "Engineering", "Sales"]
+
+    tab.click("ivy")
+    tab.click("Change teams")
+    tab.click(css(".chip-remove"))
+    choose_team(tab, "Engineering")
+    tab.click("Save and plan again")
+    expect tab.texts(css(".team")) == ["Engineering"]
+  })
+}
+
+test "Hires is filtered by team, each team has its current hires, and a hire sees their own" {
+  play(() => {
+    (admin, engineering, sales, _) =
+      (signed_in("admin"), created("Engineering"), created("Sales"), created("Legal"))
+    (hal, _) = hired("hal", team_ids: [engineering])
+    (jo, _) = hired("jo", team_ids: [sales, engineering, sales])
+    (kit, _) = hired("kit")
+    admin.send(Server.hires.set_finished(hired("lu", team_ids: [sales]).1, true))
+    expect hal.open_tab("/").texts(css(".own-teams")) == ["Your team: Engineering"]
+    expect jo.open_tab("/").texts(css(".own-teams")) == ["Your teams: Engineering and Sales"]
+    expect kit.open_tab("/").count(css(".own-teams")) == 0
+
+    tab = admin.open_tab("/teams")
+    expect column(tab, 1) == ["Engineering", "Legal", "Sales"] and column(tab, 2) == ["2", "0", "1"]
+    tab.click("Hires")
+    toggle_filter(tab, "Teams", "Sales")
+    expect tab.texts(css(".row-link")) == ["jo", "lu"]
+    toggle_filter(tab, "Teams", "Engineering")
+    expect tab.texts(css(".row-link")) == ["hal", "jo", "lu"]
+  })
+}
+
+test "neither an author nor the hire can change a hire's teams, or count a team's hires" {
+  play(() => {
+    (sales, (hal, hal_id)) = (created("Sales"), hired("hal"))
+    for caller in [hal, invited("ann", :author).0] {
+      expect caller.send(Server.hires.set_teams(hal_id, Edit.of([], [sales]))) fails e
+        and e.kind is :forbidden
+      expect caller.send(Server.teams.overview()) fails e and e.kind is :forbidden
+    }
+  })
+}
+
+test "a team isn't deleted while a finished hire has it, or given to anyone once it is" {
+  play(() => {
+    (admin, sales) = (signed_in("admin"), created("Sales"))
+    (_, id) = hired("ivy", team_ids: [sales])
+    admin.send(Server.hires.set_finished(id, true))
+    expect delete_team(admin, sales, "Sales") fails e
+      and e.message == "ivy is in this team, so it can't be deleted."
+
+    put_in_teams(admin, id, [])
+    expect admin.send(
+      Server.hires.set_teams(id, Edit.of([sales], [sales, created("Legal")]))
+    ) fails e and e.code == "changed_elsewhere"
+    delete_team(admin, sales, "Sales")
+    expect put_in_teams(admin, id, [sales]) fails e and e.message.contains("has been deleted")
+    expect hired("jo", team_ids: [sales]) fails e and e.message.contains("has been deleted")
+    expect admin.send(Server.people.list()).size == 2
   })
 }

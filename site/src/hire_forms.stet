@@ -1,14 +1,16 @@
-// The dialogs in which a coordinator adds a hire, or sets a schedule.
+// The dialogs in which a coordinator adds a hire, or sets their schedule or teams.
 import editing { Draft }
 import locale
 import widgets/dialog
 import widgets/toasts
-import ../../src/hires { NewHire, Profile }
+import ../../src/hires { Enrollment, NewHire, Profile }
 import ../../src/rows { Schedule }
+import ../../src/teams { Team }
 import ./layout { Field, FormButtons }
 import ./suggesting_field { SuggestingField }
+import ./team_parts { TeamsField }
 
-pub view AddHireDialog(on.close) {
+pub view AddHireDialog(teams: List<Team>, on.close) {
   var draft = Draft<NewHire>.blank().preset((edit hire) => hire.schedule.zone.set(own_zone()))
 
   <dialog.Dialog aria-label="Add a hire" on.close={on.close()}>
@@ -25,14 +27,15 @@ pub view AddHireDialog(on.close) {
       <Field label="Name" value={edit @draft.name} required autocomplete="off"/>
       <Field label="Email" type="email" value={edit @draft.email} required autocomplete="off"/>
       <ScheduleFields schedule={edit @draft.schedule}/>
+      <TeamsField ids={edit @draft.team_ids} teams={teams}/>
       <FormButtons accept="Add and invite" on.cancel={on.close()}/>
     </form>
   </dialog.Dialog>
 }
 
 // For someone who became a hire after they had an account.
-pub view EnrollDialog(id: Text, name: Text, on.close) {
-  var draft = Draft<Schedule>.blank().preset((edit schedule) => schedule.zone.set(own_zone()))
+pub view EnrollDialog(id: Text, name: Text, teams: List<Team>, on.close) {
+  var draft = Draft<Enrollment>.blank().preset((edit hire) => hire.schedule.zone.set(own_zone()))
 
   <dialog.Dialog aria-label="{name}'s schedule" on.close={on.close()}>
     <form
@@ -44,7 +47,8 @@ pub view EnrollDialog(id: Text, name: Text, on.close) {
       }
     >
       <h2>"{name}'s schedule"</h2>
-      <ScheduleFields schedule={edit @draft}/>
+      <ScheduleFields schedule={edit @draft.schedule}/>
+      <TeamsField ids={edit @draft.team_ids} teams={teams}/>
       <FormButtons accept="Make their plan" on.cancel={on.close()}/>
     </form>
   </dialog.Dialog>
@@ -64,6 +68,25 @@ pub view RescheduleDialog(hire: Profile, on.close) {
     >
       <h2>"{hire.name}'s schedule"</h2>
       <ScheduleFields schedule={edit @draft}/>
+      <FormButtons accept="Save and plan again" on.cancel={on.close()}/>
+    </form>
+  </dialog.Dialog>
+}
+
+pub view TeamsDialog(hire: Profile, teams: List<Team>, on.close) {
+  var draft = Draft.of(hire.team_ids)
+
+  <dialog.Dialog aria-label="{hire.name}'s teams" on.close={on.close()}>
+    <form
+      edits={edit @draft}
+      key={hire.id}
+      on.submit={
+        await Server.hires.set_teams(hire.id, form)
+        on.close()
+      }
+    >
+      <h2>"{hire.name}'s teams"</h2>
+      <TeamsField ids={edit @draft} teams={teams}/>
       <FormButtons accept="Save and plan again" on.cancel={on.close()}/>
     </form>
   </dialog.Dialog>

@@ -6,18 +6,21 @@ import ../../src/advice { Advice }
 import ../../src/hires { Profile }
 import ../../src/reports { Report }
 import ../../src/rows { Schedule }
+import ../../src/teams { Team }
 import ./calendar { Calendar }
-import ./hire_forms { RescheduleDialog }
+import ./hire_forms { RescheduleDialog, TeamsDialog }
 import ./layout { Shell }
+import ./team_parts { TeamBadges }
 import ./trouble_row { TroubleRow }
 import ./wording
 
 view HireScreen(id: Text) at "/hires/{id}" in Shell {
   live hire = await Server.hires.profile(id)
   live report = await Server.reports.one(id)
+  live all_teams = await Server.teams.list()
 
   <title>{@hire.name}</title>
-  <Heading hire={@hire}/>
+  <Heading hire={@hire} teams={@all_teams}/>
   <Figures report={@report}/>
   if not @report.troubles.is_empty() {
     <section>
@@ -41,9 +44,10 @@ view HireScreen(id: Text) at "/hires/{id}" in Shell {
   </section>
 }
 
-view Heading(hire: Profile) {
+view Heading(hire: Profile, teams: List<Team>) {
   live schedule = hire.schedule
   var is_editing = false
+  var is_changing_teams = false
 
   fn finish() {
     is_sure = await dialog.confirm(
@@ -61,6 +65,7 @@ view Heading(hire: Profile) {
         if hire.is_finished { "Finished · " }
         "From {wording.long_date(@schedule.start)} · {@schedule.daily_limit} min a day · {@schedule.zone}"
       </p>
+      if not hire.team_ids.is_empty() { <p><TeamBadges ids={hire.team_ids} teams={teams}/></p> }
     </hgroup>
     if hire.is_finished {
       <button on.click={await Server.hires.set_finished(hire.id, false)}>
@@ -71,12 +76,16 @@ view Heading(hire: Profile) {
         <Icon name={icons.graduation_cap}/>"Finish onboarding"
       </button>
     }
+    <button on.click={@is_changing_teams = true}><Icon name={icons.group}/>"Change teams"</button>
     <button class="primary" on.click={@is_editing = true}>
       <Icon name={icons.calendar_cog}/>"Change schedule"
     </button>
   </header>
   if @is_editing {
     <RescheduleDialog hire={hire} on.close={@is_editing = false}/>
+  }
+  if @is_changing_teams {
+    <TeamsDialog hire={hire} teams={teams} on.close={@is_changing_teams = false}/>
   }
 }
 

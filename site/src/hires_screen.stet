@@ -4,11 +4,14 @@ import icons { Icon }
 import locale
 import extra/data_table { DataTable }
 import ../../src/reports { Summary }
+import ../../src/teams { Team }
 import ./hire_forms { AddHireDialog }
 import ./layout { Shell }
+import ./team_parts { TeamBadges }
 
 view HiresScreen() at "/hires" in Shell {
   live everyone = await Server.reports.everyone()
+  live all_teams = await Server.teams.list()
   live current = @everyone.filter(hire => hire.standing is not :finished)
   var is_adding = false
 
@@ -30,13 +33,22 @@ view HiresScreen() at "/hires" in Shell {
       <dt>"With a post that can't fit"</dt><dd>"{@current.count(it => it.unfit_count > 0)}"</dd>
     </div>
   </dl>
-  <HiresTable everyone={@everyone}/>
-  if @is_adding { <AddHireDialog on.close={@is_adding = false}/> }
+  <HiresTable everyone={@everyone} teams={@all_teams}/>
+  if @is_adding {
+    <AddHireDialog teams={@all_teams} on.close={@is_adding = false}/>
+  }
 }
 
-view HiresTable(everyone: List<Summary>) {
+view HiresTable(everyone: List<Summary>, teams: List<Team>) {
   live columns = [
     data_table.column("name", "Hire"),
+    data_table.column(
+      "team_ids",
+      "Teams",
+      sortable: false,
+      options: team_parts.filter_options(teams),
+      cell_class: "wrap",
+    ),
     data_table.column("start", "Start date"),
     data_table.column("daily_limit", "Daily limit"),
     data_table.column("read_count", "Read"),
@@ -56,6 +68,11 @@ view HiresTable(everyone: List<Summary>) {
           <Avatar name={hire.name}/>
           <a class="row-link" href="/hires/{hire.id}">{hire.name}</a>
         </span>
+        "team_ids" => if hire.team_ids.is_empty() {
+          "–"
+        } else {
+          <TeamBadges ids={hire.team_ids} teams={teams}/>
+        }
         "start" => "{locale.date(hire.start)}"
         "daily_limit" => "{hire.daily_limit} min"
         "read_count" => <span class="read">

@@ -9,11 +9,13 @@ import widgets/toasts
 import ../../src/people { Person }
 import ../../src/roles { Role }
 import ../../src/rows { UserName }
+import ../../src/teams
 import ./hire_forms { EnrollDialog }
 import ./layout { Field, FormButtons, Shell }
 
 view PeopleScreen() at "/people" in Shell {
   live everyone = await Server.people.list()
+  live all_teams = await Server.teams.list()
   live columns = [
     data_table.column("name", "Name"),
     data_table.column("email", "Email"),
@@ -50,7 +52,12 @@ view PeopleScreen() at "/people" in Shell {
   </DataTable>
   if @is_inviting { <InviteDialog on.close={@is_inviting = false}/> }
   if @enrolling is some(person) {
-    <EnrollDialog id={person.id} name={person.name} on.close={@enrolling = none}/>
+    <EnrollDialog
+      id={person.id}
+      name={person.name}
+      teams={@all_teams}
+      on.close={@enrolling = none}
+    />
   }
   if @everyone.first_where(it => it.id == @renaming_id) is some(person) {
     <RenameDialog person={person} on.close={@renaming_id = none}/>

@@ -5,12 +5,16 @@ import icons { Icon }
 import extra/data_table { DataTable }
 import widgets/dialog
 import widgets/menus { Menu, MenuItem }
-import ../../src/teams { Team }
+import ../../src/teams { Team, TeamSummary }
 import ./layout { Field, FormButtons, Shell }
 
 view TeamsScreen() at "/teams" in Shell {
-  live listed = await Server.teams.list()
-  live columns = [data_table.column("name", "Team"), data_table.actions_column("Actions")]
+  live listed = await Server.teams.overview()
+  live columns = [
+    data_table.column("name", "Team"),
+    data_table.column("hire_count", "Current hires"),
+    data_table.actions_column("Actions"),
+  ]
   live table = data_table.table(@listed, team => team.id, @columns, default_sort: "name")
   var is_adding = false
   var renaming_id: Text? = none
@@ -33,6 +37,7 @@ view TeamsScreen() at "/teams" in Shell {
     view cell(team, field) {
       match field {
         "name" => <strong>{team.name}</strong>
+        "hire_count" => "{team.hire_count}"
         else => <TeamMenu team={team} on.rename={@renaming_id = team.id}/>
       }
     }
@@ -43,8 +48,8 @@ view TeamsScreen() at "/teams" in Shell {
   }
 }
 
-view TeamMenu(team: Team, on.rename) {
-  live decision = calls.deciding_on(team)
+view TeamMenu(team: TeamSummary, on.rename) {
+  live decision = calls.deciding_on(Team { id: team.id, name: team.name })
 
   fn delete() {
     if await dialog.confirm("Delete {team.name}?", accept: "Delete it", is_destructive: true) {
@@ -74,7 +79,7 @@ view NewTeamDialog(on.close) {
   </dialog.Dialog>
 }
 
-view RenameDialog(team: Team, on.close) {
+view RenameDialog(team: TeamSummary, on.close) {
   var draft = Draft.of(team.name)
 
   <dialog.Dialog aria-label="Rename {team.name}" on.close={on.close()}>

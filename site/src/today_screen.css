@@ -3,3 +3,4 @@ section > header { display: flex; flex-wrap: wrap; align-items: baseline; justif
 .later { border-style: dashed; background: none; box-shadow: none }
 .with-aside > .overall { --gap: 0.75rem }
 progress { width: 100% }
+.own-teams { overflow-wrap: anywhere }

@@ -1,7 +1,9 @@
 // A hire's first screen, with today's reading and a glimpse of what's next.
 import icons { Icon }
+import locale
 import ../../src/agenda { Agenda, Day }
 import ../../src/reading
+import ../../src/teams
 import ./day_list { DayList }
 import ./entries { all_entries, minutes_in, minutes_read_in, next_to_read }
 import ./layout { Shell }
@@ -10,9 +12,14 @@ import ./wording
 
 view TodayScreen() at "/today" in Shell {
   live agenda = await Server.reading.my_agenda()
+  live my_teams = await Server.teams.mine()
 
   <title>"Today"</title>
-  if @agenda is some(agenda) { <Today agenda={agenda}/> } else { <NoSchedule/> }
+  if @agenda is some(agenda) {
+    <Today agenda={agenda} team_names={@my_teams}/>
+  } else {
+    <NoSchedule/>
+  }
 }
 
 pub view NoSchedule() {
@@ -22,7 +29,7 @@ pub view NoSchedule() {
   </div>
 }
 
-view Today(agenda: Agenda) {
+view Today(agenda: Agenda, team_names: [Text]) {
   live today = agenda.today
 
   <header>
@@ -67,7 +74,7 @@ view Today(agenda: Agenda) {
         <p class="empty">"Nothing is planned after today."</p>
       }
     </div>
-    <Overall agenda={agenda}/>
+    <Overall agenda={agenda} team_names={team_names}/>
   </div>
 }
 
@@ -83,12 +90,17 @@ fn headline(agenda: Agenda) -> Text {
   if is_weekend(today) { "Enjoy your weekend" } else { "Nothing to read today" }
 }
 
-view Overall(agenda: Agenda) {
+view Overall(agenda: Agenda, team_names: [Text]) {
   live entries = all_entries(agenda)
   live read_count = @entries.count(it => it.is_read)
 
   <aside class="card stack overall">
     <h2>"Your first weeks"</h2>
+    if not team_names.is_empty() {
+      <p class="own-teams">
+        "{if team_names.size == 1 { "Your team" } else { "Your teams" }}: {locale.list(team_names)}"
+      </p>
+    }
     <progress aria-label="Posts read" max={max(1, @entries.size)} value={@read_count}></progress>
     <p>"You've read {@read_count} of {@entries.size.with_noun("post", "posts")}."</p>
     <ul class="list">
