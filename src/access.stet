@@ -116,13 +116,20 @@ pub fn own_team_names(db: State, user: User) -> List<TeamName> {
   (db.hires.get(user.id)?.team_ids else []).map(id => db.teams.get(id) else panic("it's in use"))
 }
 
-// A plan is made from this hire's schedule, every saved post, and just what they've read and begun.
+// A plan is made from this hire's schedule, the posts that are for them or that they've read, and
+// just what they've read and begun.
 pub spec fn is_progress_of(progress: Progress, db: State, hire_id: Str, now: Moment) -> Bool {
   db.hires.row(hire_id) == progress.hire
     and progress.today == progress.hire.date_at(now)
-    and every id: Text { progress.posts.get(id) == db.posts.row(id) }
+    and every id: Text {
+      progress.posts.get(id) == if may_know_of(db, hire_id, id) { db.posts.row(id) } else { none }
+    }
     and every id: Text { progress.readings.get(id) == db.readings.row((hire_id, id)) }
     and every date: time.Date { progress.begun.get(date) == db.begun.row((hire_id, date)) }
+}
+
+pub spec fn may_know_of(db: State, hire_id: Str, post_id: Str) -> Bool {
+  db.is_for(hire_id, post_id) or db.readings.row((hire_id, post_id)) is not none
 }
 
 fn progress_of(db: State, hire_id: Str, saved: Hire, now: Moment) -> Progress {
@@ -153,7 +160,8 @@ fn progress_of(db: State, hire_id: Str, saved: Hire, now: Moment) -> Progress {
     begun[row.key().1] = row.value()
   }
 
-  posts = db.posts.all().to_map()
+  var posts = db.posts.all().to_map()
+  posts.retain((id, post) => post.audience.includes(saved.team_ids) or readings.has(id))
   Progress { hire: saved, today: saved.date_at(now), posts, readings, begun }
 }
 
@@ -163,6 +171,8 @@ pub fn text_for_hire(db: State, user: User, id: Str, now: Moment) -> PostText {
     db.readings.row((user.id, id)) is not none or db.has_read_prerequisites(user.id, id)
   }
 
+  claim if succeeds { may_know_of(db, user.id, id) }
+
   // It opens whenever it should, and an unread post opens on no other day than its own.
   claim succeeds
     == (own_progress(db, user, now) is some(own)
@@ -171,7 +181,9 @@ pub fn text_for_hire(db: State, user: User, id: Str, now: Moment) -> PostText {
         or (db.has_read_prerequisites(user.id, id) and is_for_today(own, id))))
 
   progress = own_progress(db, user, now) else fail calls.forbidden("You don't have a reading list.")
-  if not db.is_live(id) {
+
+  // A post that isn't theirs is refused as if there were no such post.
+  if progress.posts.get(id)?.is_withdrawn != false {
     fail calls.not_found("That post has been withdrawn, or never existed.")
   }
 

@@ -13,14 +13,14 @@ import ./reports { blame }
 with scenarios, test_tabs
 
 // Opens the post on the page, and leaves it unticked.
-fn look_at(hire: TestClient, id: Str) {
+pub fn look_at(hire: TestClient, id: Str) {
   tab = hire.open_tab("/read/{id}")
   expect tab.is_visible("Mark as read")
   tab.close()
 }
 
 // Each unread post with its date in March, as in "Keys 1, Vault 2".
-fn dates(hire: TestClient) -> Text {
+pub fn dates(hire: TestClient) -> Text {
   agenda = hire.send(Server.reading.my_agenda()) else panic("they have a schedule")
   agenda.days
     .flat_map(
@@ -35,7 +35,8 @@ test "a post that's being read outlasts an urgent new one, and a restart" {
     _ = posted(admin, "Handbook", 25, due: 5)
     tab = hal.open_tab("/")
     tab.click("Handbook")
-    forecast = admin.send(Server.reach.forecast(none, details_of("Safety", 20, 1).timing))
+    forecast =
+      admin.send(Server.reach.forecast(none, details_of("Safety", 20, 1).timing, :everyone))
     safety = posted(admin, "Safety", 20, due: 1)
     wait(5s)
     expect tab.is_visible("All about Handbook.")

@@ -69,7 +69,7 @@ fn Model.may_have(self, id: Str, timing: Timing) -> Bool {
 }
 
 fn details_with(timing: Timing) -> Details {
-  Details { title: "A post", department: "People", text: "Hello", timing }
+  Details { title: "A post", department: "People", text: "Hello", timing, audience: :everyone }
 }
 
 fn Model.version(self, id: Str) -> Version {

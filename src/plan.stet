@@ -7,7 +7,8 @@ import ./prerequisites
 import ./rows { Hire, Post, Reading }
 import ./workdays
 
-// All that a plan is made from. It has a copy of every post, so take the hires one at a time.
+// All that a plan is made from. It has a copy of each post that's for the hire or that they've
+// read, so take the hires one at a time.
 pub data Progress {
   hire: Hire,
   today: Date,
@@ -293,7 +294,7 @@ fn Progress.may_hold(self, id: Str) -> Bool {
   @date_of(@current_day()) == @today and @is_to_read(id) and @unread_prerequisites(id).is_empty()
 }
 
-// Every post's id. A post keeps its place when it's ticked off, so that can't reshuffle the day.
+// Each post's id. A post keeps its place when it's ticked off, so that can't reshuffle the day.
 pub fn Progress.reading_order(self) -> Set<Text> {
   claim every id: Text { result.has(id) == @posts.has(id) }
 

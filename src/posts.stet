@@ -7,8 +7,9 @@ import server/private_rows { Private }
 import ./access
 import ./account
 import ./prerequisites
-import ./rows { Department, Post, PostText, Timing, Title }
+import ./rows { Audience, Department, Post, PostText, Timing, Title }
 import ./state { State }
+import ./teams
 
 pub data ListedPost {
   key id: Text,
@@ -37,7 +38,13 @@ export query list(user: User, db: State) -> List<ListedPost> {
 }
 
 // What an author fills in.
-pub data Details { title: Title, department: Department, text: PostText, timing: Timing }
+pub data Details {
+  title: Title,
+  department: Department,
+  text: PostText,
+  timing: Timing,
+  audience: Audience,
+}
 
 // A post as someone saw it when they chose to withdraw or restore it.
 pub data Version { id: Text, details: Details, is_withdrawn: Bool }
@@ -73,16 +80,25 @@ export query details_to_edit(user: User, db: State, id: Text) -> Details {
 }
 
 fn version_of(db: State, user: User, id: Str) -> Version {
-  Post { title, department, timing, is_withdrawn, .. } = access.post(db, user, id)
+  Post { title, department, timing, audience, is_withdrawn, .. } = access.post(db, user, id)
   text = access.text_for_author(db, user, id)
-  Version { id, details: Details { title, department, text, timing }, is_withdrawn }
+  Version { id, details: Details { title, department, text, timing, audience }, is_withdrawn }
 }
 
 export mutation add(user: User, edit db: State, edit tx: Tx, details: Details) -> Text {
+  access.check_is_author(user)
   id = tx.new_id()
-  Details { title, department, text, timing } = tidied(details)
+  Details { title, department, text, timing, audience } = tidied(db, details)
   check_prerequisites(access.all_posts(db, user), id, timing)
-  db.posts.insert(id, Post { author_id: user.id, title, department, timing, timed_at: tx.now })
+  db.posts.insert(id, Post {
+    author_id: user.id,
+    title,
+    department,
+    timing,
+    audience,
+    timed_at: tx.now,
+  })
+
   db.texts.insert(id, Private(user.id, text))
   id
 }
@@ -95,11 +111,11 @@ export mutation update(
   change: Edit<Details>,
 ) -> Details {
   saved = access.post_to_change(db, user, id)
-  details = tidied(change.over(version_of(db, user, id).details))
-  Details { title, department, text, timing } = details
+  details = tidied(db, change.over(version_of(db, user, id).details))
+  Details { title, department, text, timing, audience } = details
   check_prerequisites(access.all_posts(db, user), id, timing)
 
-  var post = Post { ..saved, title, department }
+  var post = Post { ..saved, title, department, audience }
   post.retime(timing, tx.now)
   db.posts.put(id, post)
   db.texts.put(id, Private(saved.author_id, text))
@@ -130,10 +146,11 @@ export mutation restore(user: User, edit db: State, edit tx: Tx, seen: Seen<Vers
 }
 
 // Otherwise a stray space would make a second department, or a prerequisite could be listed twice.
-fn tidied(take details: Details) -> Details {
+fn tidied(db: State, take details: Details) -> Details {
   details.department = Department.of(unicode.trim(details.department))
     else fail calls.invalid("Enter a department.", field: "department")
   details.timing = details.timing.without_repeats()
+  details.audience = teams.chosen_audience(db, details.audience)
   details
 }
 

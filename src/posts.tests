@@ -10,9 +10,10 @@ pub fn details_of(
   minutes: Minutes,
   due_day: DueDay,
   needs: List<Text> = [],
+  audience: Audience = :everyone,
 ) -> Details {
   timing = Timing { minutes, due_day, prerequisites: needs }
-  Details { title, department: "People", text: "All about {title}.", timing }
+  Details { title, department: "People", text: "All about {title}.", timing, audience }
 }
 
 // Returns the new post's id.
@@ -22,8 +23,9 @@ pub fn posted(
   minutes: Minutes = 10,
   due: DueDay = 1,
   needs: List<Text> = [],
+  audience: Audience = :everyone,
 ) -> Text {
-  author.send(Server.posts.add(details_of(title, minutes, due, needs)))
+  author.send(Server.posts.add(details_of(title, minutes, due, needs, audience)))
 }
 
 pub fn seen_by(author: TestClient, id: Str) -> Seen<Version> {

@@ -6,7 +6,7 @@ import server/private_rows { Private }
 import ./posts
 import ./reach
 import ./reading
-import ./rows { PostText, Timing, UserName }
+import ./rows { Audience, PostText, Timing, UserName }
 import ./state { State }
 
 // A refusal could give a secret away too.
@@ -46,16 +46,16 @@ pub fn hides_names_in_reach(
   author: User,
   now: Now,
   asked_id: Text,
-  draft: (Text?, Timing),
+  draft: (Text?, Timing, Audience),
   hire_id: Str,
   other_name: UserName,
 ) -> ProofOnly<Bool> fails nothing {
   claim result
 
   counts = outcome(() => reach.of_post(author, db, now, asked_id))
-  forecast = outcome(() => reach.forecast(author, db, now, draft.0, draft.1))
+  forecast = outcome(() => reach.forecast(author, db, now, draft.0, draft.1, draft.2))
   db.names.put(hire_id, other_name)
   other_counts = outcome(() => reach.of_post(author, db, now, asked_id))
-  other_forecast = outcome(() => reach.forecast(author, db, now, draft.0, draft.1))
+  other_forecast = outcome(() => reach.forecast(author, db, now, draft.0, draft.1, draft.2))
   proof_only(identical(counts, other_counts) and identical(forecast, other_forecast))
 }

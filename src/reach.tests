@@ -46,9 +46,11 @@ test "a new post is forecast behind the older ones that are due on the same day"
     (admin, _) = (signed_in("admin"), hired("hal"))
     id = posted(admin, "Welcome", 20)
     timing = Timing { minutes: 25, due_day: 1, prerequisites: [] }
-    expect admin.send(Server.reach.forecast(none, timing))
+    expect admin.send(Server.reach.forecast(none, timing, :everyone))
       == Forecast { reach: Reach { late: 1 }, pushed_late: [] }
-    expect admin.send(Server.reach.forecast(id, timing))?.reach == Reach { on_time: 1 }
-    expect admin.send(Server.reach.forecast(id, Timing { ..timing, prerequisites: [id] })) is none
+    expect admin.send(Server.reach.forecast(id, timing, :everyone))?.reach == Reach { on_time: 1 }
+    expect admin.send(
+      Server.reach.forecast(id, Timing { ..timing, prerequisites: [id] }, :everyone)
+    ) is none
   })
 }

@@ -11,6 +11,29 @@ pub type UserName = Text
 pub type TeamName = Text
   where not it.is_blank() and it.char_count() <= 30, "Enter a name of up to 30 characters."
 
+// Who a post is for. The teams are given by their ids.
+pub type Audience = everyone | teams(List<Text>)
+
+pub fn Audience.team_ids(self) -> List<Text> {
+  if self is :teams(ids) { ids } else { [] }
+}
+
+// Whether it has someone who's in just these teams.
+pub fn Audience.includes(self, team_ids: [Text]) -> Bool {
+  // Claims and code both call this, so only this claim would notice a mistake in it.
+  claim result
+    == (self is :everyone or (self is :teams(ids) and any id in team_ids { ids.has(id) }))
+
+  :teams(ids) = self else return true
+  ids.any(id => team_ids.has(id))
+}
+
+// Whether a post for this audience may be a prerequisite of one for the other.
+pub fn Audience.covers(self, other: Audience) -> Bool {
+  :teams(ids) = self else return true
+  other is :teams(other_ids) and other_ids.all(id => ids.has(id))
+}
+
 // ## Posts
 
 pub type Title = Text
@@ -43,6 +66,7 @@ pub data Post {
   // them is counted as behind on it for the days before that.
   timed_at: Moment,
   is_withdrawn: Bool = false,
+  audience: Audience = :everyone,
 }
 
 pub fn Post.retime(edit self, timing: Timing, now: Moment) {

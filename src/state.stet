@@ -120,7 +120,7 @@ pub State is saved_state.Stored {
 }
 
 fn invariants_for_teams(before: State, after: State, edit checks: saved_state.Checks) {
-  State { hires, teams, .. } = after
+  State { hires, posts, teams, .. } = after
 
   hires_teams_exist = hires.all_new_values(
     before.hires,
@@ -129,8 +129,19 @@ fn invariants_for_teams(before: State, after: State, edit checks: saved_state.Ch
   )
   checks.guard_rule("a hire's teams exist", hires_teams_exist)
 
+  audiences_exist = posts.all_new_values(
+    before.posts,
+    post => copy post.audience,
+    audience => {
+      audience is :everyone
+        or (audience is :teams(ids) and not ids.is_empty() and ids.all(id => teams.has(id)))
+    },
+  )
+
+  checks.guard_rule("a post is for everyone, or for teams that exist", audiences_exist)
+
   only_unused_go = teams.all_changes(before.teams, (id, _, name) => {
-    name is not none or after.hires_in(id).is_empty()
+    name is not none or (after.hires_in(id).is_empty() and after.posts_for(id).is_empty())
   })
 
   checks.guard_rule("a team that's in use isn't deleted", only_unused_go)
@@ -193,6 +204,14 @@ fn rules_for_reading(before: State, after: State, edit tx: saved_state.Tx) {
   kept_ticks_last = tx.keeps_rule("what's been read never comes back", ticks_last)
   proved require kept_ticks_last
 
+  only_own_posts = readings.all_changes(before.readings, ((hire_id, post_id), _, _) => {
+    before.is_for(hire_id, post_id)
+  })
+
+  kept_only_own_posts =
+    tx.keeps_rule("a hire only ticks off a post that's for them", only_own_posts)
+  proved require kept_only_own_posts
+
   in_order = readings.all_changes(before.readings, ((hire_id, post_id), _, _) => {
     before.has_read_prerequisites(hire_id, post_id)
   })
@@ -227,6 +246,23 @@ pub fn State.is_live(self, post_id: Str) -> Bool { @posts.get(post_id)?.is_withd
 // This includes those who are finished.
 pub fn State.hires_in(self, team_id: Str) -> Map<Text, Hire> {
   @hires.all().to_map().filter((_, hire) => hire.team_ids.has(team_id))
+}
+
+// The posts that name this team, including those that are withdrawn.
+pub fn State.posts_for(self, team_id: Str) -> Map<Text, Post> {
+  @posts.all().to_map().filter((_, post) => post.audience.team_ids().has(team_id))
+}
+
+// Whether there's such a post, and it's for everyone or for one of this hire's teams.
+pub fn State.is_for(self, hire_id: Str, post_id: Str) -> Bool {
+  claim result
+    == (@hires.row(hire_id) is some(hire)
+      and @posts.row(post_id) is some(post)
+      and post.audience.includes(hire.team_ids))
+
+  @hires.get(hire_id) is some(hire)
+    and @posts.get(post_id) is some(post)
+    and post.audience.includes(hire.team_ids)
 }
 
 pub fn State.has_read(self, hire_id: Str, post_id: Str) -> Bool {

@@ -143,6 +143,25 @@ test "a hire's teams exist, and can't be deleted" {
   expect not is_allowed_from(before, march(2), "cy", :coordinator, db => db.teams.remove("sales"))
 }
 
+test "a post's teams exist, and can't be deleted" {
+  var before = sample_state()
+  before.teams.insert("sales", "Sales")
+  ids: List<Text> = each(["sales"], ["sales", "gone"], [])
+  is_taken = is_allowed_from(before, march(2), "ann", :author, db => {
+    db.posts.put("new", Post { ..post_by("ann"), audience: :teams(ids) })
+  })
+
+  expect is_taken == (ids == ["sales"])
+
+  before.posts.put("new", Post {
+    ..post_by("ann"),
+    audience: :teams(["sales"]),
+    is_withdrawn: true,
+  })
+
+  expect not is_allowed_from(before, march(2), "cy", :coordinator, db => db.teams.remove("sales"))
+}
+
 // Records that Hal has read a post, without any of the mutation's checks.
 fn force_tick(edit db: State, post_id: Str, minutes: Minutes = 10, date: Date = march(2)) {
   db.readings.insert(("hal", post_id), Reading { hire_id: "hal", date, minutes })
@@ -158,6 +177,16 @@ fn is_allowed_after_first_tick(make_edit: fn(edit State)) -> Bool {
 test "only the hire can mark their reading done" {
   expect is_allowed("hal", :hire, db => force_tick(edit db, "first"))
   expect not is_allowed("cy", each(Role.hire, Role.coordinator), db => force_tick(edit db, "first"))
+}
+
+test "a hire only ticks off a post that's for them" {
+  var before = sample_state()
+  for id in ["sales", "legal"] { before.teams.insert(id, id) }
+  before.posts.put("new", Post { ..post_by("ann"), audience: :teams(["sales"]) })
+  team_id = each("sales", "legal")
+  _ = before.hires.update("hal", hire => { hire.team_ids = [team_id] })
+  is_taken = is_allowed_from(before, march(2), "hal", :hire, db => force_tick(edit db, "new"))
+  expect is_taken == (team_id == "sales")
 }
 
 test "only the hire can begin a post" {

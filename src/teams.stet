@@ -5,7 +5,7 @@ import unicode
 import server/backend { Staff, Tx, User }
 import ./access
 import ./account
-import ./rows { TeamName }
+import ./rows { Audience, TeamName }
 import ./state { State }
 
 pub data Team { key id: Text, name: TeamName }
@@ -21,16 +21,21 @@ export query mine(user: User, db: State) -> List<TeamName> {
   access.own_team_names(db, user).sorted_by(name => unicode.name_key(name))
 }
 
-pub data TeamSummary { key id: Text, name: TeamName, hire_count: Int }
+// `minutes` is all the reading for someone who's in just this team.
+pub data TeamSummary { key id: Text, name: TeamName, hire_count: Int, minutes: Int }
 
 pub TeamSummary is fields.Fields
 
 export query overview(staff: Staff, db: State) -> List<TeamSummary> {
   current = access.all_hires(db, staff).values().filter(hire => not hire.is_finished)
+  posts = db.posts.all().values().filter(post => not post.is_withdrawn)
   db.teams.all().to_map().map((id, name) => TeamSummary {
     id,
     name,
     hire_count: current.count(hire => hire.team_ids.has(id)),
+    minutes: posts
+      .filter(post => post.audience.includes([id]))
+      .sum(post => Int(post.timing.minutes)),
   })
 }
 
@@ -41,6 +46,15 @@ pub fn chosen(db: State, ids: [Text]) -> List<Text> {
   }
 
   Set.of(ids).keys()
+}
+
+pub fn chosen_audience(db: State, audience: Audience) -> Audience {
+  :teams(ids) = audience else return :everyone
+  if ids.is_empty() {
+    fail calls.invalid("Choose a team, or make the post for everyone.")
+  }
+
+  :teams(chosen(db, ids))
 }
 
 export mutation add(_: Staff, edit db: State, edit tx: Tx, name: TeamName) -> Text {
@@ -71,6 +85,10 @@ export mutation delete(staff: Staff, edit db: State, seen: Seen<Team>) {
   seen.check_unchanged(Team { id, name: access.team_name(db, staff, id) })
   if db.hires_in(id).keys().first() is some(hire_id) {
     fail calls.invalid("{account.name_of(db, hire_id)} is in this team, so it can't be deleted.")
+  }
+
+  if db.posts_for(id).values().first() is some(post) {
+    fail calls.invalid("“{post.title}” is for this team, so it can't be deleted.")
   }
 
   db.teams.remove(id)

@@ -41,12 +41,12 @@ def wait_for_server():
 
 def details(text, needs):
     timing = {"minutes": 10, "due_day": 60, "prerequisites": needs}
-    return {"title": "🌱" * 100, "department": "🌱" * 30, "text": text, "timing": timing}
+    return {"title": "🌱" * 100, "department": "🌱" * 30, "text": text, "timing": timing, "audience": "everyone"}
 
 
 def seconds_to_forecast(needs):
     start = time.monotonic()
-    timed("reach/forecast", id=None, timing=details("", needs)["timing"])
+    timed("reach/forecast", id=None, timing=details("", needs)["timing"], audience="everyone")
     return time.monotonic() - start
 
 
@@ -85,7 +85,7 @@ def check_reports(last_post, current):
     """Asks each query that covers all the hires."""
     assert len(timed("people/list")) == HIRES + 1
     assert timed("reach/of_post", id=last_post)["late"] == current
-    assert timed("reach/forecast", id=None, timing=details("", [])["timing"])["reach"]["late"] == current
+    assert timed("reach/forecast", id=None, timing=details("", [])["timing"], audience="everyone")["reach"]["late"] == current
     assert [it["late_count"] for it in timed("reports/everyone")] == [20] * current + [0] * (HIRES - current)
     assert [len(it["hires"]) for it in timed("reports/late_posts")] == [current] * 20
     assert timed("reports/late_post_count") == 20

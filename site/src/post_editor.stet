@@ -9,7 +9,7 @@ import ./post_fields { PostFields }
 
 view NewPostScreen() at "/posts/new" in Shell {
   live others = await Server.posts.list()
-  var draft = Draft<Details>.blank()
+  var draft = Draft<Details>.blank().preset((edit post) => post.audience.set(:everyone))
 
   <title>"Write a post"</title>
   <h1>"Write a post"</h1>

@@ -51,7 +51,9 @@ pub view PostFields(
     </div>
     <PrerequisitesField ids={edit @post.timing.prerequisites} others={others}/>
     <div class="row">children()</div>
-    if @post.timing.value() is some(timing) { <ForecastPanel id={id} timing={timing}/> }
+    if @post.timing.value() is some(timing) and @post.audience.value() is some(audience) {
+      <ForecastPanel id={id} timing={timing} audience={audience}/>
+    }
   </aside>
 }
 

@@ -1,7 +1,7 @@
 // Tells an author how a post fares with the current hires, or how it would.
 import calls
 import ../../src/reach { Reach }
-import ../../src/rows { Timing }
+import ../../src/rows { Audience, Timing }
 import ./wording
 
 pub view ReachPanel(heading: Str, reach: Reach, children: view()) {
@@ -24,12 +24,12 @@ pub view ReachPanel(heading: Str, reach: Reach, children: view()) {
 
 fn hires(count: Int) -> Text { count.with_noun("hire", "hires") }
 
-pub view ForecastPanel(id: Text?, timing: Timing) {
-  live latest = Server.reach.forecast(id, timing)
+pub view ForecastPanel(id: Text?, timing: Timing, audience: Audience) {
+  live latest = Server.reach.forecast(id, timing, audience)
   live kept = calls.keep_previous(@latest)  // Otherwise it would blink at each key.
 
   if @kept.value is some(some(forecast)) {
-    <ReachPanel heading="With this timing" reach={forecast.reach}>
+    <ReachPanel heading="With this timing and audience" reach={forecast.reach}>
       if not forecast.pushed_late.is_empty() {
         titles = wording.quoted(forecast.pushed_late)
         <p class="alert warning">"{titles} would no longer be on time for someone."</p>

@@ -13,6 +13,7 @@ view TeamsScreen() at "/teams" in Shell {
   live columns = [
     data_table.column("name", "Team"),
     data_table.column("hire_count", "Current hires"),
+    data_table.column("minutes", "Reading"),
     data_table.actions_column("Actions"),
   ]
   live table = data_table.table(@listed, team => team.id, @columns, default_sort: "name")
@@ -23,7 +24,7 @@ view TeamsScreen() at "/teams" in Shell {
   <header>
     <hgroup>
       <h1>"Teams"</h1>
-      <p>"A hire gets the posts for everyone, and those for any of their teams."</p>
+      <p>"Reading is what someone in just that team gets, including the posts for everyone."</p>
     </hgroup>
     <button class="primary" on.click={@is_adding = true}>
       <Icon name={icons.plus}/>"Create a team"
@@ -38,6 +39,7 @@ view TeamsScreen() at "/teams" in Shell {
       match field {
         "name" => <strong>{team.name}</strong>
         "hire_count" => "{team.hire_count}"
+        "minutes" => "{team.minutes} min"
         else => <TeamMenu team={team} on.rename={@renaming_id = team.id}/>
       }
     }

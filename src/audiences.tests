@@ -1,0 +1,190 @@
+// Each hire gets only the posts that are for them.
+import calls { Seen }
+import test_tabs { css }
+import server/scenarios { TestClient }
+import ./account { signed_in }
+import ./begun { dates, look_at }
+import ./hires { hired, put_in_teams }
+import ./main { play }
+import ./posts { details_of, edit_post, posted, seen_by }
+import ./reach { Reach }
+import ./reading { Content, as_opened, read_through }
+import ./reports { column }
+import ./rows { Audience }
+import ./teams { created, delete_team }
+
+with scenarios, test_tabs
+
+data Starter { client: TestClient, id: Text }
+
+// Hal is in Engineering, Ivy in Sales, Jo in both and Kit in neither.
+data Firm {
+  admin: TestClient,
+  engineering: Text,
+  sales: Text,
+  hal: Starter,
+  ivy: Starter,
+  jo: Starter,
+  kit: Starter,
+}
+
+fn Firm.new() -> Firm {
+  (engineering, sales) = (created("Engineering"), created("Sales"))
+  Firm {
+    admin: signed_in("admin"),
+    hal: Starter("hal", [engineering]),
+    ivy: Starter("ivy", [sales]),
+    jo: Starter("jo", [engineering, sales]),
+    kit: Starter("kit", []),
+    engineering,
+    sales,
+  }
+}
+
+fn Starter.new(name: Str, team_ids: List<Text>) -> Starter {
+  (client, id) = hired(name, team_ids: team_ids)
+  Starter { client, id }
+}
+
+fn Firm.post_price_list(self) -> Text {
+  posted(@admin, "Price list", 20, audience: :teams([@sales]))
+}
+
+// Returns the ids of Welcome, Code review and Price list.
+fn Firm.post_all(self) -> (Text, Text, Text) {
+  welcome = posted(@admin, "Welcome", 10)
+  code_review = posted(@admin, "Code review", 20, audience: :teams([@engineering]))
+  (welcome, code_review, @post_price_list())
+}
+
+fn Firm.set_audience(self, id: Str, audience: Audience) {
+  edit_post(@admin, id, post => post.audience = audience)
+}
+
+// As in "0 of 2".
+fn Firm.posts_read(self, hire: Starter) -> Text {
+  summary = @admin.send(Server.reports.one(hire.id)).summary
+  "{summary.read_count} of {summary.post_count}"
+}
+
+// The replies to opening, beginning and ticking off a post.
+fn answers(hire: Starter, id: Str) -> List<(Int, Text)> {
+  content = Content { id, title: "Price list", text: "All about Price list.", minutes: 20 }
+  [
+    hire.client.post_call(Server.reading.open(id)),
+    hire.client.post_call(Server.reading.begin(id)),
+    hire.client.post_call(Server.reading.mark_read(Seen.of(content))),
+  ].map(reply => (Int(reply.status()), copy reply.body))
+}
+
+test "each hire's list, and each count, has just the posts for their teams" {
+  play(() => {
+    firm = Firm()
+    Firm { admin, hal, ivy, jo, kit, .. } = firm
+    (_, _, price_list) = firm.post_all()
+    expect dates(hal.client) == "Welcome 1, Code review 1"
+    expect dates(jo.client) == "Welcome 1, Code review 1, Price list 2"
+    expect dates(ivy.client) == "Welcome 1, Price list 1" and dates(kit.client) == "Welcome 1"
+
+    expect admin.open_tab("/late").texts(css("nav .badge, article a")) == ["1", "Price list", "jo"]
+    expect admin.send(Server.reach.of_post(price_list)) == Reach { on_time: 1, late: 1 }
+    expect firm.posts_read(hal) == "0 of 2"
+    expect hal.client.open_tab("/").is_visible("You've read 0 of 2 posts.")
+
+    demo = details_of("Demo", 10, 2).timing
+    expect admin.send(Server.reach.forecast(none, demo, :teams([firm.sales])))?.reach
+      == Reach { on_time: 2 }
+    expect admin.send(Server.reach.forecast(none, demo, :everyone))?.reach == Reach { on_time: 4 }
+
+    _ = created("Legal")
+    admin.send(Server.posts.withdraw(seen_by(admin, posted(admin, "Old news", 7))))
+    tab = admin.open_tab("/teams")
+    expect column(tab, 1) == ["Engineering", "Legal", "Sales"]
+    expect column(tab, 2) == ["2", "0", "2"] and column(tab, 3) == ["30 min", "10 min", "30 min"]
+  })
+}
+
+test "a post that isn't theirs is refused as one that doesn't exist is" {
+  play(() => {
+    firm = Firm()
+    (_, _, price_list) = firm.post_all()
+    locked =
+      posted(firm.admin, "Discounts", 99, needs: [price_list], audience: :teams([firm.sales]))
+    if each(false, true) {
+      firm.admin.send(Server.hires.set_finished(firm.hal.id, true))
+    }
+
+    for id in [price_list, locked] { expect answers(firm.hal, id) == answers(firm.hal, "nothing") }
+    expect answers(firm.hal, "nothing").all(answer => answer.0 == 404)
+  })
+}
+
+test "another team's long post isn't reported for a hire, and gets them no suggested limit" {
+  play(() => {
+    firm = Firm()
+    _ = posted(firm.admin, "Catalog", 99, audience: :teams([firm.sales]))
+    report = firm.admin.send(Server.reports.one(firm.hal.id))
+    expect report.troubles.is_empty()
+      and report.advice is none
+      and report.agenda.unplanned.is_empty()
+    expect firm.admin.send(Server.reports.one(firm.ivy.id)).advice?.daily_limit == 100
+  })
+}
+
+test "what a hire has read stays read, opens and counts when they change teams" {
+  play(() => {
+    firm = Firm()
+    Firm { admin, hal, .. } = firm
+    (_, code_review, _) = firm.post_all()
+    read_through(hal.client, code_review)
+    put_in_teams(admin, hal.id, [firm.sales])
+    expect as_opened(hal.client, code_review).value.text == "All about Code review."
+    expect admin.send(Server.reach.of_post(code_review)) == Reach { have_read: 1, on_time: 1 }
+    expect dates(hal.client) == "Welcome 1, Price list 2" and firm.posts_read(hal) == "1 of 3"
+
+    timing = seen_by(admin, code_review).value.details.timing
+    expect admin.send(Server.reach.forecast(code_review, timing, :teams([firm.engineering])))?.reach
+      == Reach { have_read: 1, on_time: 1 }
+    expect admin.send(Server.reach.forecast(code_review, timing, :teams([firm.sales])))
+      == reach.Forecast { reach: Reach { have_read: 1, on_time: 2 }, pushed_late: ["Price list"] }
+    expect admin.send(Server.reach.forecast(code_review, timing, :teams([created("Legal")])))?.reach
+      == Reach { have_read: 1 }
+
+    put_in_teams(admin, hal.id, [firm.engineering])
+    expect dates(hal.client) == "Welcome 1" and firm.posts_read(hal) == "1 of 2"
+  })
+}
+
+test "a begun post loses its place while it isn't theirs, and then has its old turn" {
+  play(() => {
+    firm = Firm()
+    Firm { admin, hal, .. } = firm
+    (_, code_review, price_list) = firm.post_all()
+    look_at(hal.client, code_review)
+    put_in_teams(admin, hal.id, [firm.sales])
+    expect answers(hal, code_review) == answers(hal, "nothing")
+    expect dates(hal.client) == "Welcome 1, Price list 1"
+
+    look_at(hal.client, price_list)
+    put_in_teams(admin, hal.id, [firm.sales, firm.engineering])
+    expect dates(hal.client) == "Welcome 1, Code review 1, Price list 2"
+  })
+}
+
+test "a team isn't deleted while a withdrawn post has it, and a post needs a team that's there" {
+  play(() => {
+    (admin, legal) = (signed_in("admin"), created("Legal"))
+    id = posted(admin, "Contracts", audience: :teams([legal, legal]))
+    expect seen_by(admin, id).value.details.audience == :teams([legal])
+    admin.send(Server.posts.withdraw(seen_by(admin, id)))
+    expect delete_team(admin, legal, "Legal") fails e
+      and e.message == "“Contracts” is for this team, so it can't be deleted."
+
+    edit_post(admin, id, post => post.audience = :everyone)
+    delete_team(admin, legal, "Legal")
+    expect edit_post(admin, id, post => post.audience = :teams([legal])) fails e
+      and e.message.contains("has been deleted")
+    expect posted(admin, "For nobody", audience: :teams([])) fails e
+      and e.message == "Choose a team, or make the post for everyone."
+  })
+}
