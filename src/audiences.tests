@@ -188,3 +188,44 @@ test "a team isn't deleted while a withdrawn post has it, and a post needs a tea
       and e.message == "Choose a team, or make the post for everyone."
   })
 }
+
+// ## Prerequisites
+
+test "a prerequisite has to be for everyone that the post which needs it is for" {
+  play(() => {
+    firm = Firm()
+    Firm { admin, engineering, sales, .. } = firm
+    (welcome, code_review, _) = firm.post_all()
+    edit_post(admin, code_review, post => post.timing.prerequisites = [welcome])
+    expect firm.set_audience(welcome, :teams([sales])) fails e
+      and e.message
+        == "“Code review” needs this post to be read first, so this has to be for everyone that it's for."
+    timing = seen_by(admin, welcome).value.details.timing
+    expect admin.send(Server.reach.forecast(welcome, timing, :teams([sales]))) is none
+
+    firm.set_audience(welcome, :teams([engineering, sales]))
+    too_narrow = "“Welcome” has to be read first, but it isn't for everyone that this post is for."
+    expect firm.set_audience(code_review, :everyone) fails e and e.message == too_narrow
+    expect posted(admin, "Values", needs: [welcome]) fails e and e.message == too_narrow
+
+    admin.send(Server.posts.withdraw(seen_by(admin, code_review)))
+    firm.set_audience(welcome, :teams([sales]))
+    expect admin.send(Server.posts.restore(seen_by(admin, code_review))) fails e
+      and e.message == too_narrow
+  })
+}
+
+test "a post that's been read doesn't give away a prerequisite that it has since been given" {
+  play(() => {
+    firm = Firm()
+    Firm { admin, ivy, .. } = firm
+    price_list = firm.post_price_list()
+    read_through(ivy.client, price_list)
+    put_in_teams(admin, ivy.id, [])
+    margins = posted(admin, "Margins", audience: :teams([firm.sales]))
+    edit_post(admin, price_list, post => post.timing.prerequisites = [margins])
+    expect not ivy.client.post_call(Server.reading.my_agenda()).contains("Margins")
+    expect as_opened(ivy.client, price_list) succeeds
+    expect firm.posts_read(ivy) == "1 of 1"
+  })
+}

@@ -89,7 +89,7 @@ export mutation add(user: User, edit db: State, edit tx: Tx, details: Details) -
   access.check_is_author(user)
   id = tx.new_id()
   Details { title, department, text, timing, audience } = tidied(db, details)
-  check_prerequisites(access.all_posts(db, user), id, timing)
+  check_prerequisites(access.all_posts(db, user), id, timing, audience)
   db.posts.insert(id, Post {
     author_id: user.id,
     title,
@@ -113,7 +113,7 @@ export mutation update(
   saved = access.post_to_change(db, user, id)
   details = tidied(db, change.over(version_of(db, user, id).details))
   Details { title, department, text, timing, audience } = details
-  check_prerequisites(access.all_posts(db, user), id, timing)
+  check_prerequisites(access.all_posts(db, user), id, timing, audience)
 
   var post = Post { ..saved, title, department, audience }
   post.retime(timing, tx.now)
@@ -141,7 +141,7 @@ export mutation restore(user: User, edit db: State, edit tx: Tx, seen: Seen<Vers
   saved = access.post_to_change(db, user, id)
   seen.check_unchanged(version_of(db, user, id))
   if not saved.is_withdrawn { return }
-  check_prerequisites(access.all_posts(db, user), id, saved.timing)
+  check_prerequisites(access.all_posts(db, user), id, saved.timing, saved.audience)
   db.posts.put(id, Post { ..saved, is_withdrawn: false, timed_at: tx.now })
 }
 
@@ -154,8 +154,8 @@ fn tidied(db: State, take details: Details) -> Details {
   details
 }
 
-// Refuses prerequisites that would keep the post `id` locked for ever.
-pub fn check_prerequisites(posts: Map<Text, Post>, id: Str, timing: Timing) {
+// Refuses what would keep the post `id`, or one that needs it, locked for ever for some hire.
+pub fn check_prerequisites(posts: Map<Text, Post>, id: Str, timing: Timing, audience: Audience) {
   // Each repeat would be searched here, and then planned for every hire.
   require Set.of(timing.prerequisites).size == timing.prerequisites.size
 
@@ -172,5 +172,17 @@ pub fn check_prerequisites(posts: Map<Text, Post>, id: Str, timing: Timing) {
         "“{needed.title}” already waits for this post, so neither would ever open."
       )
     }
+
+    if not needed.audience.covers(audience) {
+      fail calls.invalid(
+        "“{needed.title}” has to be read first, but it isn't for everyone that this post is for."
+      )
+    }
+  }
+
+  if prerequisites.left_out_by(posts, id, audience) is some(later) {
+    fail calls.invalid(
+      "“{later.title}” needs this post to be read first, so this has to be for everyone that it's for."
+    )
   }
 }

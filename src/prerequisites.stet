@@ -1,5 +1,5 @@
 // How posts wait for one another.
-import ./rows { Post }
+import ./rows { Audience, Post }
 
 // The ids of all the posts that have to be read before this one, directly or by way of others. If
 // it's in a circle, that includes its own.
@@ -45,6 +45,16 @@ pub fn waiting_for(posts: Map<Text, Post>, id: Str) -> Map<Text, Post> {
   claim result.is_empty() == (not is_needed(posts, id))
 
   posts.filter((_, post) => not post.is_withdrawn and post.timing.prerequisites.has(id))
+}
+
+// A post that needs this one, and is for someone whom that audience might leave out.
+pub fn left_out_by(posts: Map<Text, Post>, id: Str, audience: Audience) -> Post? {
+  // Both the refusal to narrow a post and the rule behind it rely on this.
+  claim (result is none) == every _, post in posts {
+    if not post.is_withdrawn and post.timing.prerequisites.has(id) { audience.covers(post.audience) }
+  }
+
+  waiting_for(posts, id).values().first_where(later => not audience.covers(later.audience))
 }
 
 // The posts' ids, earliest due first, with each prerequisite moved up to just before the first post

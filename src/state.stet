@@ -145,6 +145,18 @@ fn invariants_for_teams(before: State, after: State, edit checks: saved_state.Ch
   })
 
   checks.guard_rule("a team that's in use isn't deleted", only_unused_go)
+
+  are_wide_enough = posts.all_changes(before.posts, (id, _, new_post) => {
+    post = new_post else return true
+    has_its_own = post.is_withdrawn
+      or post.timing.prerequisites.all(
+        needed => posts.get(needed)?.audience.covers(post.audience) == true
+      )
+
+    has_its_own and prerequisites.left_out_by(posts.all().to_map(), id, post.audience) is none
+  })
+
+  checks.guard_rule("a prerequisite is for everyone who needs it", are_wide_enough)
 }
 
 // No post waits for one that's withdrawn, or isn't there.

@@ -1,6 +1,6 @@
 // These tests break each rule in `State.rules` on purpose. The mutations never do, so nothing else
 // would notice if a rule were weakened or removed.
-import ./rows { Minutes, Schedule, Timing }
+import ./rows { Audience, Minutes, Schedule, Timing }
 import ./workdays { march }
 
 fn post_by(author_id: Str, minutes: Minutes = 10, needs: List<Text> = []) -> Post {
@@ -160,6 +160,23 @@ test "a post's teams exist, and can't be deleted" {
   })
 
   expect not is_allowed_from(before, march(2), "cy", :coordinator, db => db.teams.remove("sales"))
+}
+
+test "a prerequisite is for everyone who needs it" {
+  var before = sample_state()
+  for id in ["sales", "legal"] { before.teams.insert(id, id) }
+  widest_first: List<Audience> = [:everyone, :teams(["sales", "legal"]), :teams(["sales"])]
+  (first, second, is_withdrawn) = (each(0..3), each(0..3), each(true, false))
+  needed = Post { ..post_by("ann"), audience: widest_first[first] }
+  later = Post { ..post_by("ann", needs: ["first"]), audience: widest_first[second], is_withdrawn }
+
+  // Either of the two may be the one that changes.
+  (id, changed, other_id, other) =
+    each(("first", needed, "second", later), ("second", later, "first", needed))
+  before.posts.put(other_id, other)
+  before.posts.put(id, Post { ..changed, title: "As it was" })
+  is_taken = is_allowed_from(before, march(2), "ann", :author, db => db.posts.put(id, changed))
+  expect is_taken == (is_withdrawn or first <= second)
 }
 
 // Records that Hal has read a post, without any of the mutation's checks.
