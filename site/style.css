@@ -12,6 +12,9 @@
 .shell nav .badge { color: var(--warning); background: var(--warning-soft); font-weight: 600 }
 .account-link { display: flex; align-items: center; gap: 0.5rem; color: inherit; text-decoration: none }
 
+/* A tablet's top bar has room for a coordinator's five links only without these. */
+@media (48rem < width <= 64rem) { .shell > header nav svg, .account-link .wide-only { display: none } }
+
 /* Layouts that several screens share */
 h2 { font-family: var(--font-heading); font-size: 1.2rem }
 dl.stats { margin-bottom: 1.25rem }

@@ -1,17 +1,18 @@
 // Each hire gets only the posts that are for them.
-import calls { Seen }
-import test_tabs { css }
-import server/scenarios { TestClient }
+import calls { Edit, Seen }
+import test_tabs { BrowserTab, css }
+import server/scenarios { TestClient, wait }
 import ./account { signed_in }
 import ./begun { dates, look_at }
 import ./hires { hired, put_in_teams }
 import ./main { play }
+import ./people { invited }
 import ./posts { details_of, edit_post, posted, seen_by }
 import ./reach { Reach }
 import ./reading { Content, as_opened, read_through }
 import ./reports { column }
 import ./rows { Audience }
-import ./teams { created, delete_team }
+import ./teams { choose_team, created, delete_team, toggle_filter }
 
 with scenarios, test_tabs
 
@@ -227,5 +228,101 @@ test "a post that's been read doesn't give away a prerequisite that it has since
     expect not ivy.client.post_call(Server.reading.my_agenda()).contains("Margins")
     expect as_opened(ivy.client, price_list) succeeds
     expect firm.posts_read(ivy) == "1 of 1"
+  })
+}
+
+// ## An author's screens
+
+test "Posts shows each audience, is filtered by team, and has a true total" {
+  play(() => {
+    firm = Firm()
+    _ = firm.post_all()
+    _ = posted(firm.admin, "Demo", 5, due: 2, audience: :teams([firm.sales, firm.engineering]))
+    tab = invited("ann", :author).0.open_tab("/")
+    expect tab.is_visible(
+      "1 post for every hire (10 min) and 3 for some teams (45 min), 55 min of reading in all"
+    )
+    expect column(tab, 3) == ["Everyone", "Engineering", "Sales", "Engineering Sales"]
+    toggle_filter(tab, "Audience", "Sales")
+    expect tab.texts(css(".row-link")) == ["Price list", "Demo"]
+    toggle_filter(tab, "Audience", "Everyone")
+    expect tab.texts(css(".row-link")) == ["Welcome", "Price list", "Demo"]
+    tab.type(css("[type=search]"), firm.sales)
+    wait(1s)
+    expect tab.texts(css(".row-link")) == []
+  })
+}
+
+fn start_writing(author: TestClient, title: Str) -> BrowserTab {
+  tab = author.open_tab("/posts/new")
+  for field in ["Title", "Department", "Text"] { tab.type(field, title) }
+  tab.type("Reading time in minutes", "10")
+  tab.type("Due on working day", "2")
+  tab
+}
+
+fn forecast_in(tab: BrowserTab) -> List<Text> {
+  wait(1s)
+  tab.texts(css(".reach p"))
+}
+
+test "an author chooses an audience, and the forecast follows it" {
+  play(() => {
+    _ = Firm().post_all()
+    tab = start_writing(invited("ann", :author).0, "Demo")
+    expect forecast_in(tab) == ["On time for 4 hires"]
+    tab.type("Audience", "teams")
+    expect forecast_in(tab) == []
+    choose_team(tab, "Sales")
+    expect forecast_in(tab) == ["On time for 2 hires"]
+    tab.click("Post it")
+    expect tab.texts(css("[aria-label=Audience] p, .reach p")) == ["Sales", "On time for 2 hires"]
+
+    tab.click("Edit")
+    choose_team(tab, "Engineering")
+    expect forecast_in(tab) == ["On time for 3 hires"]
+    tab.type("Audience", "everyone")
+    tab.click("Save")
+    expect tab.texts(css("[aria-label=Audience] p, .reach p"))
+      == ["Everyone", "On time for 4 hires"]
+  })
+}
+
+test "a post for a team that's deleted before it's saved is refused, and its text is kept" {
+  play(() => {
+    (firm, legal) = (Firm(), created("Legal"))
+    tab = start_writing(invited("ann", :author).0, "Contracts")
+    tab.type("Audience", "teams")
+    choose_team(tab, "Legal")
+    delete_team(firm.admin, legal, "Legal")
+    if each(true, false) { wait(5s) }  // The page may have heard of it, or not.
+    tab.click("Post it")
+    expect tab.is_visible("One of those teams has been deleted. Remove it, and choose again.")
+    expect tab.value("Text") == "Contracts"
+
+    wait(5s)
+    expect tab.has_text(css(".chip"), "A deleted team")
+    tab.click(css(".chip-remove"))
+    tab.click("Post it")
+    expect tab.is_visible("Choose a team, or make the post for everyone.")
+    expect firm.admin.send(Server.posts.list()).is_empty() and dates(firm.kit.client) == ""
+  })
+}
+
+test "a team's new name shows on its posts and its hires, and changes no plan" {
+  play(() => {
+    firm = Firm()
+    Firm { admin, ivy, .. } = firm
+    (_, _, price_list) = firm.post_all()
+    (reports, agenda) =
+      (admin.send(Server.reports.everyone()), ivy.client.send(Server.reading.my_agenda()))
+    _ = admin.send(Server.teams.rename(firm.sales, Edit.of("Sales", "Revenue")))
+    for path in ["/posts/{price_list}", "/hires/{ivy.id}"] {
+      expect admin.open_tab(path).texts(css(".team")) == ["Revenue"]
+    }
+
+    expect ivy.client.open_tab("/").is_visible("Your team: Revenue")
+    expect admin.send(Server.reports.everyone()) == reports
+    expect ivy.client.send(Server.reading.my_agenda()) == agenda
   })
 }

@@ -19,6 +19,7 @@ pub data ListedPost {
   minutes: Int,
   due_day: Int,
   needs: Text,  // the titles of its prerequisites
+  audience: Audience,
   is_withdrawn: Bool,
 }
 
@@ -33,6 +34,7 @@ export query list(user: User, db: State) -> List<ListedPost> {
     minutes: post.timing.minutes,
     due_day: post.timing.due_day,
     needs: post.timing.prerequisites.map(needed => access.post(db, user, needed).title).join(", "),
+    audience: post.audience,
     is_withdrawn: post.is_withdrawn,
   })
 }

@@ -51,7 +51,9 @@ pub fn waiting_for(posts: Map<Text, Post>, id: Str) -> Map<Text, Post> {
 pub fn left_out_by(posts: Map<Text, Post>, id: Str, audience: Audience) -> Post? {
   // Both the refusal to narrow a post and the rule behind it rely on this.
   claim (result is none) == every _, post in posts {
-    if not post.is_withdrawn and post.timing.prerequisites.has(id) { audience.covers(post.audience) }
+    if not post.is_withdrawn and post.timing.prerequisites.has(id) {
+      audience.covers(post.audience)
+    }
   }
 
   waiting_for(posts, id).values().first_where(later => not audience.covers(later.audience))

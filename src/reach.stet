@@ -59,7 +59,9 @@ export query forecast(
     timed_at: now,
   }
 
-  posts.check_prerequisites(all_posts, post_id, draft.timing, draft.audience) catch _ { return none }
+  posts.check_prerequisites(all_posts, post_id, draft.timing, draft.audience) catch _ {
+    return none
+  }
 
   var reach = Reach {}, pushed = Set<Text>()
   for hire_id in access.current_hire_ids(db, user) {

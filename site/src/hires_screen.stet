@@ -48,6 +48,7 @@ view HiresTable(everyone: List<Summary>, teams: List<Team>) {
       sortable: false,
       options: team_parts.filter_options(teams),
       cell_class: "wrap",
+      searchable: false,  // It would search their ids.
     ),
     data_table.column("start", "Start date"),
     data_table.column("daily_limit", "Daily limit"),
@@ -64,7 +65,7 @@ view HiresTable(everyone: List<Summary>, teams: List<Team>) {
   >
     view cell(hire, field) {
       match field {
-        "name" => <span class="facts">
+        "name" => <span class="facts name">
           <Avatar name={hire.name}/>
           <a class="row-link" href="/hires/{hire.id}">{hire.name}</a>
         </span>

@@ -4,11 +4,13 @@ import editing { Draft }
 import router
 import widgets/toasts
 import ../../src/posts { Details }
+import ../../src/teams
 import ./layout { Shell }
 import ./post_fields { PostFields }
 
 view NewPostScreen() at "/posts/new" in Shell {
   live others = await Server.posts.list()
+  live all_teams = await Server.teams.list()
   var draft = Draft<Details>.blank().preset((edit post) => post.audience.set(:everyone))
 
   <title>"Write a post"</title>
@@ -24,7 +26,7 @@ view NewPostScreen() at "/posts/new" in Shell {
       router.push("/posts/{id}")
     }
   >
-    <PostFields post={edit @draft} others={@others}>
+    <PostFields post={edit @draft} teams={@all_teams} others={@others}>
       <button class="primary">"Post it"</button>
       <button
         type="button"
@@ -43,6 +45,7 @@ view NewPostScreen() at "/posts/new" in Shell {
 view EditPostScreen(id: Text) at "/posts/{id}/edit" in Shell {
   live saved = await Server.posts.details_to_edit(id)
   live listed = await Server.posts.list()
+  live all_teams = await Server.teams.list()
   var draft = Draft.of(@saved)
 
   <title>"Edit a post"</title>
@@ -57,7 +60,12 @@ view EditPostScreen(id: Text) at "/posts/{id}/edit" in Shell {
       router.push("/posts/{id}")
     }
   >
-    <PostFields post={edit @draft} others={@listed.filter(post => post.id != id)} id={id}>
+    <PostFields
+      post={edit @draft}
+      teams={@all_teams}
+      others={@listed.filter(post => post.id != id)}
+      id={id}
+    >
       <button class="primary">"Save"</button>
       <button
         type="button"

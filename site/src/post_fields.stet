@@ -3,14 +3,18 @@ import editing { Draft }
 import text_search
 import widgets/combobox { Option }
 import ../../src/posts { Details, ListedPost }
+import ../../src/rows { Audience }
+import ../../src/teams { Team }
 import ./layout { Field }
 import ./prose
 import ./reach_panels { ForecastPanel }
 import ./suggesting_field { SuggestingField }
+import ./team_parts { TeamsField }
 
 // `id` is none for a new post, and the children are the form's buttons.
 pub view PostFields(
   edit post: Draft<Details>,
+  teams: List<Team>,
   others: List<ListedPost>,
   id: Text? = none,
   children: view(),
@@ -49,12 +53,27 @@ pub view PostFields(
       <Field label="Due on working day" type="number" value={edit @post.timing.due_day} required/>
       <small class="muted">"Day 1 is each hire's first. Weekends don't count."</small>
     </div>
+    <AudienceFields audience={edit @post.audience} teams={teams}/>
     <PrerequisitesField ids={edit @post.timing.prerequisites} others={others}/>
     <div class="row">children()</div>
     if @post.timing.value() is some(timing) and @post.audience.value() is some(audience) {
       <ForecastPanel id={id} timing={timing} audience={audience}/>
     }
   </aside>
+}
+
+// Everyone is a choice of its own, so that removing the last team can't send a post to them all.
+view AudienceFields(edit audience: Draft<Audience>, teams: List<Team>) {
+  <div class="stack">
+    <label>
+      "Audience"
+      <select value={edit @audience}>
+        <option value="everyone">"Everyone"</option>
+        <option value="teams">"Some teams"</option>
+      </select>
+    </label>
+    if @audience.teams.is_on() { <TeamsField ids={edit @audience.teams} teams={teams}/> }
+  </div>
 }
 
 view PrerequisitesField(edit ids: Draft<List<Text>>, others: List<ListedPost>) {

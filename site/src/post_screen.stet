@@ -4,13 +4,16 @@ import icons { Icon }
 import widgets/dialog
 import ../../src/posts { ShownPost }
 import ../../src/reach
+import ../../src/teams
 import ./layout { Shell }
 import ./post_parts { DepartmentBadge, Prose }
 import ./reach_panels { ReachPanel }
+import ./team_parts { AudienceBadges }
 
 view PostScreen(id: Text) at "/posts/{id}" in Shell {
   live post = await Server.posts.one(id)
   live counts = await Server.reach.of_post(id)
+  live all_teams = await Server.teams.list()
   live details = @post.version.details
 
   <title>{@details.title}</title>
@@ -32,6 +35,10 @@ view PostScreen(id: Text) at "/posts/{id}" in Shell {
     </article>
     <aside class="stack">
       if @post.may_change { <Actions post={@post}/> }
+      <section class="related" aria-label="Audience">
+        <h2>"Audience"</h2>
+        <p><AudienceBadges audience={@details.audience} teams={@all_teams}/></p>
+      </section>
       <ReachPanel heading="Current hires" reach={@counts}/>
       <Related heading="Read first" links={@post.needs} empty="It has no prerequisites."/>
       <Related heading="Unlocks" links={@post.unlocks} empty="No other post waits for it."/>

@@ -3,12 +3,20 @@ import editing { Draft }
 import text_search
 import extra/data_table { FilterOption }
 import widgets/combobox { Option }
+import ../../src/rows { Audience }
 import ../../src/teams { Team }
 
 pub view TeamBadges(ids: [Text], teams: [Team]) {
   <span class="facts">
     for team in teams if ids.has(team.id) { <span class="badge team">{team.name}</span> }
   </span>
+}
+
+pub view AudienceBadges(audience: Audience, teams: [Team]) {
+  match audience {
+    :everyone => "Everyone"
+    :teams(ids) => <TeamBadges ids={ids} teams={teams}/>
+  }
 }
 
 pub fn filter_options(teams: [Team]) -> List<FilterOption> {

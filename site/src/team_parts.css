@@ -1,0 +1,1 @@
+.team { max-width: 100%; height: auto; white-space: normal; overflow-wrap: anywhere }
