@@ -126,6 +126,7 @@ pub spec fn is_progress_of(progress: Progress, db: State, hire_id: Str, now: Mom
     }
     and every id: Text { progress.readings.get(id) == db.readings.row((hire_id, id)) }
     and every date: time.Date { progress.begun.get(date) == db.begun.row((hire_id, date)) }
+    and every id: Text { progress.gained.get(id) == db.gained.row((hire_id, id)) }
 }
 
 pub spec fn may_know_of(db: State, hire_id: Str, post_id: Str) -> Bool {
@@ -160,9 +161,19 @@ fn progress_of(db: State, hire_id: Str, saved: Hire, now: Moment) -> Progress {
     begun[row.key().1] = row.value()
   }
 
+  var gained = Map<Text, Moment>()
+  for row in db.gained.all().under(hire_id) {
+    invariant every id, moment in gained { db.gained.row((hire_id, id)) == moment }
+    invariant every id: Text {
+      db.gained.row((hire_id, id)) is none or gained.has(id) or _rest.rows_left().has((hire_id, id))
+    }
+
+    gained[row.key().1] = row.value()
+  }
+
   var posts = db.posts.all().to_map()
   posts.retain((id, post) => post.audience.includes(saved.team_ids) or readings.has(id))
-  Progress { hire: saved, today: saved.date_at(now), posts, readings, begun }
+  Progress { hire: saved, today: saved.date_at(now), posts, readings, begun, gained }
 }
 
 // A hire can open what they've already read, and what's ready on today's list.

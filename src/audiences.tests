@@ -1,18 +1,19 @@
 // Each hire gets only the posts that are for them.
 import calls { Edit, Seen }
 import test_tabs { BrowserTab, css }
-import server/scenarios { TestClient, wait }
+import server/scenarios { TestClient, kill, start, wait }
 import ./account { signed_in }
 import ./begun { dates, look_at }
-import ./hires { hired, put_in_teams }
+import ./hires { edit_schedule, hired, put_in_teams }
 import ./main { play }
 import ./people { invited }
 import ./posts { details_of, edit_post, posted, seen_by }
 import ./reach { Reach }
 import ./reading { Content, as_opened, read_through }
-import ./reports { column }
+import ./reports { blame, column }
 import ./rows { Audience }
 import ./teams { choose_team, created, delete_team, toggle_filter }
+import ./workdays { march }
 
 with scenarios, test_tabs
 
@@ -228,6 +229,85 @@ test "a post that's been read doesn't give away a prerequisite that it has since
     expect not ivy.client.post_call(Server.reading.my_agenda()).contains("Margins")
     expect as_opened(ivy.client, price_list) succeeds
     expect firm.posts_read(ivy) == "1 of 1"
+  })
+}
+
+// ## Falling behind
+
+test "a post arrives when a change of teams makes it theirs, or the next day if that's after work" {
+  play(() => {
+    firm = Firm()
+    Firm { admin, hal, .. } = firm
+    _ = (posted(admin, "Welcome", 10), firm.post_price_list())
+    is_after_work = each(false, true)
+    wait(if is_after_work { 56h } else { 48h })
+    put_in_teams(admin, hal.id, [firm.engineering, firm.sales])
+    expect dates(hal.client) == "Welcome 3, Price list 3"
+    tab = admin.open_tab("/hires/{hal.id}")
+    expect tab.texts(css(".stats dd"))[1] == "10 min"
+    expect tab.texts(css(".why")) == [
+      "They've fallen behind. It would be on time if they had kept up.",
+      "It only became theirs on Wed, Mar 3, after it was due.",
+    ]
+    tab.close()
+
+    kill()
+    wait(24h)
+    start([])
+    expect blame(hal.id)
+      == (if is_after_work { 10 } else { 30 }, [:fell_behind, :gained_late(march(3))])
+  })
+}
+
+test "a wider audience arrives for the new hires alone, and a move forgives nothing that stays" {
+  play(() => {
+    firm = Firm()
+    Firm { admin, hal, ivy, .. } = firm
+    price_list = firm.post_price_list()
+    wait(48h)
+    firm.set_audience(price_list, :teams([firm.sales, firm.engineering]))
+    expect blame(hal.id) == (0, [:gained_late(march(3))]) and blame(ivy.id) == (20, [:fell_behind])
+    put_in_teams(admin, ivy.id, [firm.engineering])
+    expect blame(ivy.id) == (20, [:fell_behind])
+    put_in_teams(admin, ivy.id, [])
+    expect blame(ivy.id) == (0, [])
+  })
+}
+
+test "if the post or the plan came too late as well, that's the reason" {
+  play(() => {
+    firm = Firm()
+    wait(24h)
+    _ = firm.post_price_list()
+    wait(24h)
+    put_in_teams(firm.admin, firm.hal.id, [firm.sales])
+    expect blame(firm.hal.id) == (0, [:posted_late(march(2))])
+    edit_schedule(firm.admin, firm.hal.id, it => it.zone = "Europe/London")
+    expect blame(firm.hal.id) == (0, [:scheduled_late(march(3))])
+  })
+}
+
+test "losing and regaining a post that they read late changes nothing that they're blamed for" {
+  play(() => {
+    firm = Firm()
+    Firm { admin, ivy, sales, .. } = firm
+    price_list = firm.post_price_list()
+    _ = posted(admin, "Handbook", 30, due: 2)
+    wait(24h)
+    read_through(ivy.client, price_list)
+    expect blame(ivy.id) == (0, [:fell_behind])
+
+    is_moved = each(true, false)
+    wait(1h + each(0h, 8h))
+    for team_id in [copy firm.engineering, sales] {
+      if is_moved {
+        put_in_teams(admin, ivy.id, [team_id])
+      } else {
+        firm.set_audience(price_list, :teams([team_id]))
+      }
+
+      expect blame(ivy.id) == (0, [:fell_behind])
+    }
   })
 }
 

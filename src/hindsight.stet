@@ -181,9 +181,11 @@ fn Hindsight.place(edit self, take slot: Slot) {
   @slots.push(slot)
 }
 
-// The first day on which both the post and the hire's plan had arrived.
+// The first day on which the post had arrived and was theirs, and the hire's plan had begun.
 fn Hindsight.first_day_for(self, progress: Progress, id: Str) -> Int {
-  max(1, @arrival_day(progress, max(progress.post(id).timed_at, progress.hire.scheduled_at)))
+  var arrived_at = max(progress.post(id).timed_at, progress.hire.scheduled_at)
+  if progress.gained.get(id) is some(gained_at) { arrived_at = max(arrived_at, gained_at) }
+  max(1, @arrival_day(progress, arrived_at))
 }
 
 // What comes after work counts as arriving on the hire's next working day.

@@ -324,6 +324,7 @@ fn Weeks.is_true(self, trouble: Trouble) -> Bool {
       and @timed_at.get(trouble.post_id) is some(moment)
       and @arrival(moment).is_too_late(date, trouble.due)
     :scheduled_late(date) => is_late and @began.is_too_late(date, trouble.due)
+    :gained_late(_) => false
     :fell_behind => is_late
     :waits_for(id) =>
       is_late and needs.has(id) and not (@twin() is some(twin) and gets_to(twin, id, trouble.due))

@@ -78,12 +78,18 @@ export mutation reschedule(
 export mutation set_teams(
   staff: Staff,
   edit db: State,
+  edit tx: Tx,
   id: Text,
   change: Edit<List<Text>>,
 ) -> List<Text> {
   saved = access.hire(db, staff, id)
   team_ids = teams.chosen(db, change.over(saved.team_ids))
   db.hires.put(id, Hire { ..saved, team_ids })
+  for post_id, post in db.posts.all().to_map() {
+    is_new = post.audience.includes(team_ids) and not post.audience.includes(saved.team_ids)
+    if is_new and not db.has_read(id, post_id) { db.gained.put((id, post_id), tx.now) }
+  }
+
   team_ids
 }
 

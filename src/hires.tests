@@ -1,9 +1,11 @@
-import server/scenarios { TestClient, anonymous, checkpoint }
+import server/scenarios { TestClient, anonymous, checkpoint, stored_rows }
 import ./account { mailed_code, signed_in }
 import ./main { play }
 import ./people { invited }
+import ./posts { posted }
 import ./reset
 import ./rows { Minutes }
+import ./teams { created }
 import ./workdays { march }
 
 // Returns a hire whom the coordinator has added, and their id.
@@ -90,7 +92,8 @@ test "a hire who is disabled or given another role is finished, and can't be res
   })
 }
 
-test "withdrawing a hire's invitation removes their schedule" with scenarios {
+test "withdrawing a hire's invitation removes their schedule, and the posts that they'd gained"
+    with scenarios {
   play(() => {
     admin = signed_in("admin")
     id = admin.send(Server.hires.add(NewHire {
@@ -99,7 +102,12 @@ test "withdrawing a hire's invitation removes their schedule" with scenarios {
       schedule: usual,
     }))
 
+    sales = created("Sales")
+    _ = posted(admin, "Price list", audience: :teams([sales]))
+    put_in_teams(admin, id, [sales])
+    expect stored_rows("gained").size == 1
     admin.send(Server.people.withdraw(id))
+    expect stored_rows("gained").is_empty()
     expect admin.send(Server.hires.profile(id)) fails e and e.kind is :not_found
   })
 }

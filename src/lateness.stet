@@ -10,6 +10,7 @@ pub type Cause =
   | needs_too_long(title: Text)  // It waits for this post, which is over the limit.
   | posted_late(on: Date)
   | scheduled_late(on: Date)    // The hire's plan began, or began again, then.
+  | gained_late(on: Date)       // A change of teams or audience only made it theirs then.
   | fell_behind                 // It would be on time if they had kept up.
   | waits_for(title: Text)      // This prerequisite has no room until after the due day.
   | crowded(free_minutes: Int)  // That's the most that any day could spare in time.
@@ -109,6 +110,11 @@ fn why_late(progress: Progress, hindsight: Hindsight, id: Str) -> Cause {
 
   if hindsight.arrival_day(progress, timed_at) > timing.due_day {
     return :posted_late(hindsight.date_at(timed_at))
+  }
+
+  if progress.gained.get(id) is some(gained_at)
+      and hindsight.arrival_day(progress, gained_at) > timing.due_day {
+    return :gained_late(hindsight.date_at(gained_at))
   }
 
   if hindsight.is_on_time(progress, id) { return :fell_behind }

@@ -15,6 +15,7 @@ pub data Progress {
   posts: Map<Text, Post>,                // by id
   readings: Map<Text, Reading>,          // by post id
   begun: Map<Date, List<Text>> = Map(),  // post ids, in the order that they were first opened
+  gained: Map<Text, Moment> = Map(),     // when a change of teams or audience made a post theirs
 }
 
 // Gives each unread post a working day from today on, or none if it can't fit.

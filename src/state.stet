@@ -22,6 +22,8 @@ pub type State {
   // By hire id and date, the ids of the unread posts that they opened, first opened first. Earlier
   // dates are kept, to tell what was on those days' lists.
   pub begun: store.Table<(Text, Date), List<Text>> = store.Table(),
+  // By hire id and post id, when a change of teams or audience last made that unread post theirs.
+  pub gained: store.Table<(Text, Text), Moment> = store.Table(),
   pub teams: store.Table<Text, TeamName, store.InMemory, TeamIndexes> = store.Table(),  // by id
 }
 
@@ -53,8 +55,18 @@ pub State is saved_state.Stored {
   // This runs after every change, and if a rule is broken, nothing is saved. Each `proved require`
   // also has `stet prove` show that no mutation can break that rule.
   fn rules(before: State, after: State, edit tx: saved_state.Tx) {
-    State { names, hires, teams, posts: _, texts: _, readings: _, minutes_read: _, begun: _ } =
-      after
+    State {
+      names,
+      hires,
+      teams,
+      posts: _,
+      texts: _,
+      readings: _,
+      minutes_read: _,
+      begun: _,
+      gained: _,
+    } = after
+
     is_coordinator = tx.role >= Role.coordinator.rank()
 
     // Someone who makes their own account, as the first coordinator does, has no name yet.
@@ -199,11 +211,24 @@ fn rules_for_posts(before: State, after: State, edit tx: saved_state.Tx) {
 }
 
 fn rules_for_reading(before: State, after: State, edit tx: saved_state.Tx) {
-  State { hires, readings, minutes_read, begun, .. } = after
+  State { hires, readings, minutes_read, begun, gained, .. } = after
 
   begun_by_hire = begun.all_changes(before.begun, ((hire_id, _), _, _) => hire_id == tx.user_id)
   kept_begun_by_hire = tx.keeps_rule("only the hire can begin a post", begun_by_hire)
   proved require kept_begun_by_hire
+
+  // This date forgives the days before it, so it mustn't move for a post that was already theirs.
+  only_when_gained = gained.all_changes(before.gained, ((hire_id, post_id), _, moment) => {
+    if moment is none { return not hires.has(hire_id) }
+    moment == tx.now
+      and after.is_for(hire_id, post_id)
+      and not before.is_for(hire_id, post_id)
+      and not before.has_read(hire_id, post_id)
+  })
+
+  kept_only_when_gained =
+    tx.keeps_rule("an unread post is only gained as it becomes the hire's", only_when_gained)
+  proved require kept_only_when_gained
 
   only_own_ticks = readings.all_changes(before.readings, ((hire_id, _), _, reading) => {
     hire_id == tx.user_id and reading?.hire_id == tx.user_id

@@ -206,6 +206,34 @@ test "a hire only ticks off a post that's for them" {
   expect is_taken == (team_id == "sales")
 }
 
+test "an unread post is only gained as it becomes the hire's" {
+  var before = sample_state()
+  before.teams.insert("sales", "Sales")
+  for_sales = Post { ..post_by("ann"), audience: :teams(["sales"]) }
+  (was_theirs, is_theirs, is_read, day) =
+    (each(true, false), each(true, false), each(true, false), each(2, 3))
+  before.posts.put("new", if was_theirs { post_by("ann") } else { copy for_sales })
+  if is_read { force_tick(edit before, "new") }
+  is_taken = is_allowed_from(before, march(2), "ann", :author, db => {
+    db.posts.put("new", if is_theirs { post_by("ann") } else { copy for_sales })
+    db.gained.put(("hal", "new"), march(day).start_of_day())
+  })
+
+  expect is_taken == (is_theirs and not was_theirs and not is_read and day == 2)
+}
+
+test "when a post was gained is only forgotten along with the hire" {
+  var before = sample_state()
+  before.gained.put(("hal", "first"), march(1).start_of_day())
+  is_removed = each(true, false)
+  is_taken = is_allowed_from(before, march(2), "cy", :coordinator, db => {
+    if is_removed { db.hires.remove("hal") }
+    db.gained.remove(("hal", "first"))
+  })
+
+  expect is_taken == is_removed
+}
+
 test "only the hire can begin a post" {
   (user_id, role) = (each("hal", "cy"), each(Role.all))
   is_taken = is_allowed(user_id, role, db => db.begun.put(("hal", march(2)), ["first"]))

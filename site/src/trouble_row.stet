@@ -27,6 +27,7 @@ fn explain(trouble: Trouble) -> Text {
     :posted_late(date) => "It was posted or retimed {too_late(date, trouble.due)} it was due."
     :scheduled_late(date) =>
       "Their plan began, or began again, {too_late(date, trouble.due)} this was due."
+    :gained_late(date) => "It only became theirs {too_late(date, trouble.due)} it was due."
     :fell_behind => "They've fallen behind. It would be on time if they had kept up."
     :waits_for(title) => "It has to follow “{title}”, which only finds room after this is due."
     :crowded(0) => "Other posts fill every day on which it could be read in time."

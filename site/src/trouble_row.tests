@@ -25,3 +25,6 @@ expect why(:scheduled_late(friday))
 
 expect why(:posted_late(monday))
   == "It was posted or retimed on Mon, Mar 1, after work on the day it was due."
+
+expect why(:gained_late(monday))
+  == "It only became theirs on Mon, Mar 1, after work on the day it was due."
