@@ -11,7 +11,17 @@ const work_ends_at_hour = 17
 // `days` has a day for each post that's read or can fit. Some ticks and begun posts are kept where
 // they were, and `room` is what those leave. `slots` has the other posts, planned again, in reading
 // order.
-pub type Hindsight { days: Map<Text, Int>, slots: List<Slot>, room: Room, zone: Zone }
+pub type Hindsight {
+  days: Map<Text, Int>,
+  slots: List<Slot>,
+  room: Room,
+  zone: Zone,
+  past_orders: List<PastOrder> = [],
+}
+
+// The reading order on the days before `until`, when the hire gained a post that may have changed
+// it.
+data PastOrder { until: Int, ids: Set<Text> }
 
 // A post that has no day yet. Its item needs all of its prerequisites, even those that were read.
 data Waiting { item: Item, read_on: Int? }
@@ -26,7 +36,8 @@ pub fn Hindsight.new(progress: Progress) -> Hindsight {
 
   for day in 1..progress.current_day() { made.use_limit_of(progress, day) }
   order = progress.reading_order()
-  var waiting = made.posts_to_plan(progress, order)
+  made.past_orders = made.orders_before_gains(progress)
+  var waiting = made.posts_to_plan(progress, made.past_order_on(1) else order)
   var caught_up_on = 0  // when the hire had really read all that this plan has so far
   for day in 1..progress.current_day() {
     if caught_up_on < day {
@@ -35,11 +46,39 @@ pub fn Hindsight.new(progress: Progress) -> Hindsight {
     }
 
     caught_up_on = max(caught_up_on, made.fill(edit waiting, day))
+    if made.past_orders.any(past => past.until == day + 1) {
+      next_order = made.past_order_on(day + 1) else order
+      waiting.sort_by(post => place_in(next_order, post.item.id))
+    }
   }
 
   made.plan_the_rest(progress, waiting, caught_up_on)
-  made.slots.sort_by(slot => order.position(slot.item.id) else panic("it's one of them"))
+  made.slots.sort_by(slot => place_in(order, slot.item.id))
   made
+}
+
+fn place_in(order: Set<Text>, id: Str) -> Int { order.position(id) else panic("it has every post") }
+
+// Without these, a gained post would move its prerequisites up on the days before it came, and so
+// forgive the posts that they displaced. The earliest is first.
+fn Hindsight.orders_before_gains(self, progress: Progress) -> List<PastOrder> {
+  var gained_on = Map<Text, Int>()
+  for id, moment in progress.gained {
+    post = progress.posts.get(id) else continue
+    if post.timing.prerequisites.is_empty() { continue }
+    day = min(@arrival_day(progress, moment), progress.current_day())
+    if day > 1 { gained_on[id] = day }
+  }
+
+  Set.of(gained_on.values()).keys().sorted().map(until => {
+    still_to_come = gained_on.filter((_, day) => day >= until).keys()
+    PastOrder { until, ids: progress.order_before_gaining(Set.of(still_to_come)) }
+  })
+}
+
+// This is none if the day has the present order.
+fn Hindsight.past_order_on(self, day: Int) -> read Set<Text>? {
+  @past_orders.first_where(past => day < past.until)?.ids
 }
 
 // A day is judged by the lower of the limit that work ended with, and the one that it ended with.
@@ -223,10 +262,16 @@ pub fn Hindsight.unread_minutes_before_today(self, progress: Progress) -> Int {
 
 // The most that the posts ahead of this one leave free, on any day when it could be read in time.
 pub fn Hindsight.most_free_for(self, progress: Progress, id: Str) -> Int {
-  var left = copy @room
+  var left = copy @room, is_ahead_now = true
   for slot in @slots {
-    if slot.item.id == id { break }
-    if slot.day is some(day) { left.add(day, -slot.item.minutes) }
+    if slot.item.id == id { is_ahead_now = false }
+    day = slot.day else continue
+    was_ahead = match @past_order_on(day) {
+      some(order) => place_in(order, slot.item.id) < place_in(order, id)
+      none => is_ahead_now
+    }
+
+    if was_ahead { left.add(day, -slot.item.minutes) }
   }
 
   timing = progress.post(id).timing

@@ -139,6 +139,8 @@ type Step =
   | set_start(DayInMarch)
   | move_to(Place)
   | finish_or_resume
+  | gain_new(Sketch)
+  | lose_or_regain(u8)
 
 // A hire who isn't behind is their own twin. If a post changes after they've missed something, no
 // twin can say how far behind they are, since their past is judged by the posts as they are now.
@@ -156,7 +158,9 @@ data Weeks {
   began: Arrival = Arrival { date: march(1), counts_from: march(1) },
   timed_at: Map<Text, Moment> = Map(),  // for the posts that came or changed along the way
   limits: Map<Date, Int> = Map(),       // what each date has ended with, since the last move
-  limit_at_five: Int? = none,           // today's, if it has been changed since
+  gained_at: Map<Text, Moment> = Map(),
+  lost: Map<Text, Post> = Map(),  // the unread posts that are no longer the hire's
+  limit_at_five: Int? = none,     // today's, if it has been changed since
 }
 
 fn Weeks.arrival(self, moment: Moment) -> Arrival {
@@ -171,8 +175,13 @@ fn Weeks.arrival(self, moment: Moment) -> Arrival {
 fn Weeks.came_tonight(self) -> List<Text> {
   @hire.posts.keys().filter(id => {
     @began.counts_from > @hire.today
-      or (@timed_at.get(id) is some(moment) and @arrival(moment).counts_from > @hire.today)
+      or @is_tonight(@timed_at.get(id))
+      or @is_tonight(@gained_at.get(id))
   })
+}
+
+fn Weeks.is_tonight(self, moment: Moment?) -> Bool {
+  moment is some(it) and @arrival(it).counts_from > @hire.today
 }
 
 fn Weeks.take_step(edit self, step: Step) {
@@ -186,7 +195,7 @@ fn Weeks.take_step(edit self, step: Step) {
     }
     :read_one(n) => read_one(edit @hire, n)
     :read_all => read_all(edit @hire)
-    :add(sketch) => @write("new {@hire.posts.size}", sketch)
+    :add(sketch) => @write("new {@count()}", sketch)
     :retime(n, sketch) => @write(@pick(n), sketch)
     :postpone(n) => @postpone(@pick(n))
     :withdraw_or_restore(n) => {
@@ -200,7 +209,38 @@ fn Weeks.take_step(edit self, step: Step) {
       @hire.hire.set_finished(not @hire.hire.is_finished, @now)
       @begin_again()
     }
+    :gain_new(sketch) => {
+      needs = sketch.needs[..min(sketch.needs.size, 2)].map(n => @pick(n))
+      @gain(post("gained {@count()}", sketch.minutes, sketch.due, needs))
+    }
+    :lose_or_regain(n) => if @lost.values().first() is some(lost) {
+      @gain(lost)
+    } else {
+      @lose(@pick(n))
+    }
   }
+}
+
+fn Weeks.count(self) -> Int { @hire.posts.size + @lost.size }
+
+// The post has been there all along, for other teams. The twin gets it at the same moment.
+fn Weeks.gain(edit self, gained: Post) {
+  id = Text(gained.title)
+  if not gained.timing.prerequisites.all(needed => @hire.posts.get(needed)?.is_withdrawn == false) {
+    return
+  }
+
+  @lost.swap_remove(id)
+  @hire.posts[id] = gained
+  @hire.gained[id] = @now
+  @gained_at[id] = @now
+}
+
+fn Weeks.lose(edit self, id: Str) {
+  is_needed = @hire.posts.any((_, it) => it.timing.prerequisites.has(id))
+  if is_needed or @hire.readings.has(id) or @hire.posts.size == 1 { return }
+  @lost[id] = @hire.posts.swap_remove(id) else panic("it was picked from them")
+  @lose_twin()
 }
 
 fn Weeks.pick(self, n: u8) -> Text { copy @hire.posts.key_at(Int(n) % @hire.posts.size) }
@@ -302,6 +342,7 @@ fn Weeks.wait(edit self, time: Duration, keeps_up: Bool) {
 
 fn Weeks.let_twin_read(edit self) {
   var twin = @without_evening_room(@twin() else return)
+  twin.posts.retain((id, _) => twin.readings.has(id) or not @is_tonight(@gained_at.get(id)))
   read_all_but(edit twin, @came_tonight())
   if minutes_missed(@hire, twin) > 0 {
     @pace = :behind(twin)
@@ -324,7 +365,9 @@ fn Weeks.is_true(self, trouble: Trouble) -> Bool {
       and @timed_at.get(trouble.post_id) is some(moment)
       and @arrival(moment).is_too_late(date, trouble.due)
     :scheduled_late(date) => is_late and @began.is_too_late(date, trouble.due)
-    :gained_late(_) => false
+    :gained_late(date) => is_late
+      and @gained_at.get(trouble.post_id) is some(moment)
+      and @arrival(moment).is_too_late(date, trouble.due)
     :fell_behind => is_late
     :waits_for(id) =>
       is_late and needs.has(id) and not (@twin() is some(twin) and gets_to(twin, id, trouble.due))
@@ -332,7 +375,7 @@ fn Weeks.is_true(self, trouble: Trouble) -> Bool {
   }
 }
 
-test "that holds, and so does every reason, as posts, limits, start dates and time zones change" (
+test "that holds, and so does every reason, as posts, teams, limits, starts and time zones change" (
   sketches: [Sketch; 6],
   steps: [[Step; 2]; 36],
   keeps_up: Bool,
@@ -353,5 +396,32 @@ test "that holds, and so does every reason, as posts, limits, start dates and ti
     }
 
     weeks.wait(8h, keeps_up)
+  }
+}
+
+// This is from the ticket alone, and needs no twin.
+test "gaining a post today changes nothing about the days that were missed" (
+  sketches: [Sketch; 8],
+  days: [Event; 4],
+  gained_on: [DayInWeek?; 8],
+) {
+  posts = posts_from(sketches)
+  var hire = starting([])
+  for i, event in days {
+    hire.today = march(i + 1)
+    behind = minutes_behind(hire)
+    for at, it in posts {
+      has_prerequisites = it.timing.prerequisites.all(needed => hire.posts.has(needed))
+      if hire.posts.has(it.title) or not has_prerequisites or (gained_on[at] else 0) > i {
+        continue
+      }
+
+      hire.posts[it.title] = it
+      hire.gained[it.title] = hire.today.start_of_day()
+      expect minutes_behind(hire) == behind
+    }
+
+    if event is :read_one(n) { read_one(edit hire, n) }
+    if event is :read_all { read_all(edit hire) }
   }
 }

@@ -99,6 +99,15 @@ test "a hire isn't behind on the days before they were added" {
   expect causes(progress) == [("a", :scheduled_late(march(3)))] and minutes_behind(progress) == 0
 }
 
+test "a gained post doesn't move its prerequisite up on the days before it was theirs" {
+  // Monday's list had just "b", which left no room for "c". "a" would have moved "c" ahead of it.
+  posts = [post("a", 5, 1, ["c"]), post("b", 30, 1), post("c", 10, 1)]
+  var progress = starting(posts, today: march(2))
+  progress.gained["a"] = each(march(1).start_of_day() + 17h, march(2).start_of_day())
+  expect minutes_behind(progress) == 30
+  expect causes(progress).filter(it => it.0 != "a") == [("c", :crowded(0)), ("b", :fell_behind)]
+}
+
 fn in_the_evening(take written: Post) -> Post {
   written.timed_at += 17h
   written

@@ -305,6 +305,14 @@ pub fn Progress.reading_order(self) -> Set<Text> {
   prerequisites.reading_order(@posts, set_aside: @read_out_of_order().union(@unfit_ids()))
 }
 
+// The order as it was before these posts became the hire's, when nothing moved up for them.
+pub fn Progress.order_before_gaining(self, ids: Set<Text>) -> Set<Text> {
+  prerequisites.reading_order(
+    @posts,
+    set_aside: @read_out_of_order().union(@unfit_ids()).union(ids),
+  )
+}
+
 // The posts that were given a prerequisite after the hire had read them.
 fn Progress.read_out_of_order(self) -> Set<Text> {
   claim every id in result { @readings.has(id) }
