@@ -5,6 +5,7 @@ import server/scenarios { TestClient, kill, start, wait }
 import ./account { signed_in }
 import ./begun { dates, look_at }
 import ./hires { edit_schedule, hired, put_in_teams }
+import ./lateness { Cause }
 import ./main { play }
 import ./people { invited }
 import ./posts { details_of, edit_post, posted, seen_by }
@@ -309,6 +310,52 @@ test "losing and regaining a post that they read late changes nothing that they'
       expect blame(ivy.id) == (0, [:fell_behind])
     }
   })
+}
+
+// Each has whether it names Engineering, and Sales. An audience that names neither is everyone.
+type Change = set_teams(Bool, Bool) | set_audience(Bool, Bool)
+type Hours = Int where 0 <= it <= 20
+
+test "however it came and went, a post counts from when it last became theirs" (
+  changes: [(Hours, Change); 5],
+) {
+  set_time_limit(5m)
+  play(() => {
+    firm = Firm()
+    Firm { admin, hal, engineering, sales, .. } = firm
+    id = firm.post_price_list()
+    var teams = (true, false), audience = (false, true), hour = 9, theirs_since: Int? = none
+    for (hours, change) in changes {
+      wait(1h * hours)
+      hour += hours
+      match change {
+        :set_teams(a, b) => teams = (a, b)
+        :set_audience(a, b) => audience = (a, b)
+      }
+
+      named = if change is :set_teams(_, _) { teams } else { audience }
+      ids = [copy engineering, copy sales].filter(it => if it == sales { named.1 } else { named.0 })
+      match change {
+        :set_teams(_, _) => put_in_teams(admin, hal.id, ids)
+        :set_audience(_, _) =>
+          firm.set_audience(id, if ids.is_empty() { :everyone } else { :teams(ids) })
+      }
+
+      is_theirs = audience == (false, false) or (audience.0 and teams.0) or (audience.1 and teams.1)
+      theirs_since = if is_theirs { theirs_since else hour } else { none }
+      expect blame(hal.id) == expected_blame(theirs_since, hour)
+    }
+  })
+}
+
+// For a post of 20 minutes that's due on Monday. The hours are counted from that day's start.
+fn expected_blame(theirs_since: Int?, hour: Int) -> (Int, List<Cause>) {
+  since = theirs_since else return (0, [])
+  (today, came_on) = (hour / 24 + 1, since / 24 + 1)
+  counts_from = if since % 24 < 17 { came_on } else { came_on + 1 }
+  if today == 1 { return (0, []) }
+  cause: Cause = if counts_from == 1 { :fell_behind } else { :gained_late(march(came_on)) }
+  (if counts_from < today { 20 } else { 0 }, [cause])
 }
 
 // ## An author's screens

@@ -13,34 +13,45 @@ import ./hires { hired, usual }
 import ./main { play }
 import ./plan { DayInMarch, Sketch, SomeLimit }
 import ./posts { Details, Version, posted }
+import ./reach { Reach }
 import ./reading { Content }
 import ./reports
-import ./rows { Post, Reading, Schedule, Timing }
+import ./rows { Audience, Post, Reading, Schedule, Timing }
+import ./teams { Team, created }
 import ./workdays { march }
 
 with scenarios
 
 type Who = hal | ivy
+type Group = engineering | sales | legal
 
 data Reader {
   id: Text,
   schedule: Schedule = usual,
   is_finished: Bool = false,
+  team_ids: List<Text> = [],
   readings: Map<Text, Reading> = Map(),
   openings: List<(Date, Text)> = [],
 }
 
-data Model { posts: Map<Text, Post> = Map(), hires: List<Reader> }
+data Model {
+  posts: Map<Text, Post> = Map(),
+  hires: List<Reader>,
+  team_ids: List<Text>,  // in the order of `Group`
+  is_legal_deleted: Bool = false,
+}
 
 // Each has what its sender's screen showed, which may be out of date by the time that it arrives.
 type Request =
   | begin(Who, Text)
   | tick(Who, Content)
-  | add(Timing)
-  | retime(Version, Timing)
+  | add(Timing, Audience)
+  | save(Version, Timing, Audience)
   | set_withdrawn(Version, Bool)
   | reschedule(Who, Schedule, Schedule)
   | set_finished(Who, Bool)
+  | set_teams(Who, List<Text>, List<Text>)
+  | delete_legal
 
 // ## The model
 
@@ -48,10 +59,21 @@ fn Reader.today(self) -> Date {
   tzdata.load(@schedule.zone)?.to_local(Clock.now()).date else panic("there's no such zone")
 }
 
+fn is_for(audience: Audience, team_ids: [Text]) -> Bool {
+  match audience {
+    :everyone => true
+    :teams(ids) => team_ids.any(id => ids.has(id))
+  }
+}
+
+fn Model.posts_of(self, hire: Reader) -> Map<Text, Post> {
+  @posts.filter((_, post) => is_for(post.audience, hire.team_ids))
+}
+
 fn Model.plan_for(self, hire: Reader) -> List<(Text, Date?)> {
   if hire.is_finished { return [] }
   begun = hire.openings.filter(it => it.0 == hire.today()).map(it => copy it.1)
-  by_hand.plan(@posts, hire.schedule, hire.readings, hire.today(), begun_today: begun)
+  by_hand.plan(@posts_of(hire), hire.schedule, hire.readings, hire.today(), begun_today: begun)
 }
 
 fn Model.can_open(self, hire: Reader, id: Str) -> Bool {
@@ -64,16 +86,35 @@ fn Model.leads_to(self, id: Str, target: Str) -> Bool {
   id == target or @posts[id].timing.prerequisites.any(needed => @leads_to(needed, target))
 }
 
-fn Model.may_have(self, id: Str, timing: Timing) -> Bool {
-  timing.prerequisites.all(needed => not @posts[needed].is_withdrawn and not @leads_to(needed, id))
+// Whether nobody, in no team or in any one, would get the later post without the one it needs.
+fn Model.reaches_all_of(self, needed: Audience, later: Audience) -> Bool {
+  alone: List<List<Text>> = [[]] + @team_ids.map(id => [copy id])
+  alone.all(team_ids => is_for(needed, team_ids) or not is_for(later, team_ids))
 }
 
-fn details_with(timing: Timing) -> Details {
-  Details { title: "A post", department: "People", text: "Hello", timing, audience: :everyone }
+fn Model.legal(self) -> Text { copy @team_ids[Int(Group.legal)] }
+
+fn Model.may_have(self, id: Str, timing: Timing, audience: Audience) -> Bool {
+  if @is_legal_deleted and audience is :teams(ids) and ids.has(@legal()) { return false }
+  for needed in timing.prerequisites {
+    if @posts[needed].is_withdrawn or @leads_to(needed, id) { return false }
+    if not @reaches_all_of(@posts[needed].audience, audience) { return false }
+  }
+
+  @posts.all((_, later) => {
+    later.is_withdrawn
+      or not later.timing.prerequisites.has(id)
+      or @reaches_all_of(audience, later.audience)
+  })
+}
+
+fn details_with(timing: Timing, audience: Audience) -> Details {
+  Details { title: "A post", department: "People", text: "Hello", timing, audience }
 }
 
 fn Model.version(self, id: Str) -> Version {
-  Version { id, details: details_with(@posts[id].timing), is_withdrawn: @posts[id].is_withdrawn }
+  Post { timing, audience, is_withdrawn, .. } = @posts[id]
+  Version { id, details: details_with(timing, audience), is_withdrawn }
 }
 
 // Returns whether the request is accepted. A new post gets `new_id`.
@@ -90,26 +131,28 @@ fn Model.accept(edit self, request: Request, new_id: Str) -> Bool {
       if not @can_open(hire, id) or minutes != @posts[id].timing.minutes { return false }
       @hires[Int(who)].readings[id] = Reading { hire_id: hire.id, date: hire.today(), minutes }
     }
-    :add(timing) => {
-      if not @may_have(new_id, timing) { return false }
+    :add(timing, audience) => {
+      if not @may_have(new_id, timing, audience) { return false }
       @posts[new_id] = Post {
         author_id: "",
         title: "A post",
         department: "People",
         timing,
+        audience,
         timed_at: Moment.epoch(),
       }
     }
-    :retime(seen, timing) => {
-      if @posts[seen.id].timing != seen.details.timing { return false }
-      if not @may_have(seen.id, timing) { return false }
+    :save(seen, timing, audience) => {
+      if @version(seen.id).details != seen.details { return false }
+      if not @may_have(seen.id, timing, audience) { return false }
       @posts[seen.id].timing = timing
+      @posts[seen.id].audience = audience
     }
     :set_withdrawn(seen, is_withdrawn) => {
       is_blocked = if is_withdrawn {
         @posts.any((_, it) => not it.is_withdrawn and it.timing.prerequisites.has(seen.id))
       } else {
-        not @may_have(seen.id, seen.details.timing)
+        not @may_have(seen.id, seen.details.timing, seen.details.audience)
       }
 
       if is_blocked or seen != @version(seen.id) { return false }
@@ -121,6 +164,18 @@ fn Model.accept(edit self, request: Request, new_id: Str) -> Bool {
       hire.schedule = schedule
     }
     :set_finished(who, is_finished) => @hires[Int(who)].is_finished = is_finished
+    :set_teams(who, seen, team_ids) => {
+      if @is_legal_deleted and team_ids.has(@legal()) { return false }
+      edit hire = @hires[Int(who)]
+      if hire.team_ids != seen { return false }
+      hire.team_ids = team_ids
+    }
+    :delete_legal => {
+      has_posts = @posts.any((_, post) => post.audience is :teams(ids) and ids.has(@legal()))
+      has_hires = @hires.any(hire => hire.team_ids.has(@legal()))
+      if @is_legal_deleted or has_posts or has_hires { return false }
+      @is_legal_deleted = true
+    }
   }
 
   true
@@ -132,6 +187,7 @@ data Line { id: Text, date: Date?, minutes: Int, is_read: Bool, is_locked: Bool 
 
 data Shown {
   schedule: Schedule,
+  team_ids: List<Text>,
   agenda: List<Line>,  // by date and then in reading order, with what can't fit last
   today: List<Text>,
   opens: List<Text>,
@@ -149,7 +205,7 @@ fn Model.shown_for(self, hire: Reader) -> Shown {
       is_locked: false,
     })
     .sorted_by(line => copy line.id)
-  for id in by_hand.order(@posts, hire.readings, hire.schedule.daily_limit) {
+  for id in by_hand.order(@posts_of(hire), hire.readings, hire.schedule.daily_limit) {
     (_, date) = plan.first_where(it => it.0 == id) else continue
     Timing { minutes, prerequisites, .. } = @posts[id].timing
     is_locked = prerequisites.any(needed => not hire.readings.has(needed))
@@ -159,6 +215,7 @@ fn Model.shown_for(self, hire: Reader) -> Shown {
   agenda.sort_by(line => line.date?.day_number() else Int.max_value())
   Shown {
     schedule: hire.schedule,
+    team_ids: hire.team_ids,
     today: agenda.filter(line => line.date == hire.today()).map(line => copy line.id).sorted(),
     agenda,
     opens: @posts.keys().filter(id => @can_open(hire, id)),
@@ -167,6 +224,21 @@ fn Model.shown_for(self, hire: Reader) -> Shown {
       not in_time.any(it => date == it)
     }),
   }
+}
+
+fn Model.reach(self, id: Str) -> Reach {
+  var reach = Reach {}
+  for hire in @hires.filter(it => not it.is_finished) {
+    if hire.readings.has(id) { reach.have_read += 1 }
+    (_, planned) = @plan_for(hire).first_where(it => it.0 == id) else continue
+    in_time = by_hand.weekdays_from(hire.schedule.start, @posts[id].timing.due_day)
+    match planned {
+      none => reach.unfit += 1
+      some(date) => if in_time.has(date) { reach.on_time += 1 } else { reach.late += 1 }
+    }
+  }
+
+  reach
 }
 
 // Within a day, the model doesn't say where the posts that are read go, so this puts them first.
@@ -190,11 +262,16 @@ fn lines_of(agenda: Agenda) -> List<Line> {
 
 data Company { admin: TestClient, hires: List<TestClient> }
 
-// Two hires, and four posts of 10 minutes that are due on day 1. The second needs the first.
+// Two hires in no team, and four posts for everyone, of 10 minutes and due on day 1. The second
+// needs the first.
 fn set_up() -> (Company, Model) {
   ((hal, hal_id), (ivy, ivy_id)) = (hired("hal"), hired("ivy"))
   company = Company { admin: signed_in("admin"), hires: [hal, ivy] }
-  var model = Model { hires: [Reader { id: hal_id }, Reader { id: ivy_id }] }
+  var model = Model {
+    hires: [Reader { id: hal_id }, Reader { id: ivy_id }],
+    team_ids: Group.all.map(group => created(group.name)),
+  }
+
   for i in 0..4 {
     sketch = Sketch { minutes: 10, due: 1, needs: if i == 1 { [0] } else { [] } }
     company.send_to_both(edit model, :add(sketch))
@@ -207,15 +284,20 @@ fn Company.send(self, model: Model, request: Request) -> Reply {
   reply = match request {
     :begin(who, id) => @hires[Int(who)].post_call(Server.reading.begin(id))
     :tick(who, content) => @hires[Int(who)].post_call(Server.reading.mark_read(Seen.of(content)))
-    :add(timing) => @admin.post_call(Server.posts.add(details_with(timing)))
-    :retime(seen, timing) =>
-      @admin.post_call(Server.posts.update(seen.id, Edit.of(seen.details, details_with(timing))))
+    :add(timing, audience) => @admin.post_call(Server.posts.add(details_with(timing, audience)))
+    :save(seen, timing, audience) => @admin.post_call(
+      Server.posts.update(seen.id, Edit.of(seen.details, details_with(timing, audience)))
+    )
     :set_withdrawn(seen, true) => @admin.post_call(Server.posts.withdraw(Seen.of(seen)))
     :set_withdrawn(seen, false) => @admin.post_call(Server.posts.restore(Seen.of(seen)))
     :reschedule(who, seen, schedule) =>
       @admin.post_call(Server.hires.reschedule(model.hires[Int(who)].id, Edit.of(seen, schedule)))
     :set_finished(who, is_finished) =>
       @admin.post_call(Server.hires.set_finished(model.hires[Int(who)].id, is_finished))
+    :set_teams(who, seen, team_ids) =>
+      @admin.post_call(Server.hires.set_teams(model.hires[Int(who)].id, Edit.of(seen, team_ids)))
+    :delete_legal =>
+      @admin.post_call(Server.teams.delete(Seen.of(Team { id: model.legal(), name: "legal" })))
   }
 
   expect reply.status() < 500
@@ -250,6 +332,7 @@ fn Company.shown(self, model: Model) -> List<Shown> {
     expect report.summary.late_count == report.troubles.count(it => it.planned is not none)
     Shown {
       schedule: @admin.send(Server.hires.profile(id)).schedule,
+      team_ids: report.summary.team_ids,
       agenda: lines_of(report.agenda),
       today: report.agenda.today.entries.map(it => copy it.id).sorted(),
       opens: model.posts.keys()
@@ -274,6 +357,10 @@ type Action =
   | set_start(Who, DayInMarch)
   | move_to(Who, Place)
   | set_finished(Who, Bool)
+  | add_for(Sketch, List<Group>)
+  | set_audience(u8, List<Group>)
+  | set_teams(Who, List<Group>)
+  | delete_legal
 
 fn Model.request_for(self, action: Action) -> Request {
   match action {
@@ -284,14 +371,27 @@ fn Model.request_for(self, action: Action) -> Request {
     }
     :tick(who, n) => @tick(who, @pick(n))
     :tick_next(who) => @tick(who, @plan_for(@hires[Int(who)]).first()?.0 else @pick(0))
-    :add(sketch) => :add(@timing(sketch))
-    :retime(n, sketch) => :retime(@version(@pick(n)), @timing(sketch))
+    :add(sketch) => :add(@timing(sketch), :everyone)
+    :retime(n, sketch) => :save(@version(@pick(n)), @timing(sketch), @posts[@pick(n)].audience)
     :withdraw_or_restore(n) => :set_withdrawn(@version(@pick(n)), not @posts[@pick(n)].is_withdrawn)
     :set_limit(who, limit) => @reschedule(who, it => it.daily_limit = limit)
     :set_start(who, day) => @reschedule(who, it => it.start = march(day))
     :move_to(who, place) => @reschedule(who, it => it.zone = place.zone)
     :set_finished(who, is_finished) => :set_finished(who, is_finished)
+    :add_for(sketch, groups) => :add(@timing(sketch), @audience(groups))
+    :set_audience(n, groups) =>
+      :save(@version(@pick(n)), @posts[@pick(n)].timing, @audience(groups))
+    :set_teams(who, groups) => :set_teams(who, @hires[Int(who)].team_ids, @ids_of(groups))
+    :delete_legal => :delete_legal
   }
+}
+
+fn Model.ids_of(self, groups: [Group]) -> List<Text> {
+  Set.of(groups[..min(groups.size, 2)].map(group => copy @team_ids[Int(group)])).keys()
+}
+
+fn Model.audience(self, groups: [Group]) -> Audience {
+  if groups.is_empty() { :everyone } else { :teams(@ids_of(groups)) }
 }
 
 fn Model.pick(self, n: u8) -> Text { copy @posts.key_at(Int(n) % @posts.size) }
@@ -312,7 +412,7 @@ fn Model.reschedule(self, who: Who, make_edit: fn(edit Schedule)) -> Request {
 }
 
 type Hours = Int where 0 <= it <= 40
-data Round { actions: [Action; 3], then_wait: Hours, is_down_meanwhile: Bool }
+data Round { actions: [Action; 4], then_wait: Hours, is_down_meanwhile: Bool }
 
 test "the server accepts and shows just what the model does" (rounds: [Round; 8]) {
   set_time_limit(5m)
@@ -322,6 +422,10 @@ test "the server accepts and shows just what the model does" (rounds: [Round; 8]
     for round in rounds {
       for action in round.actions { company.send_to_both(edit model, action) }
       expect company.shown(model) == model.hires.map(hire => model.shown_for(hire))
+      for id, _ in model.posts {
+        expect company.admin.send(Server.reach.of_post(id)) == model.reach(id)
+      }
+
       if round.is_down_meanwhile { kill() }
       wait(1h * round.then_wait)
       if round.is_down_meanwhile { start([]) }
@@ -357,6 +461,15 @@ const races: List<List<Action>> = [
     :retime(0, Sketch { minutes: 10, due: 1, needs: [2] }),
     :withdraw_or_restore(2),
     :add(Sketch { minutes: 10, due: 1, needs: [2] }),
+  ],
+  // A team is deleted as it's given to a post and to the hire who's ticking that post off.
+  [:delete_legal, :set_audience(2, [:legal]), :set_teams(:hal, [:legal]), :tick(:hal, 2)],
+  // A post is narrowed as others come to need it, and as a later one is narrowed too.
+  [
+    :set_audience(2, [:sales]),
+    :retime(0, Sketch { minutes: 10, due: 1, needs: [2] }),
+    :add_for(Sketch { minutes: 10, due: 1, needs: [2] }, [:sales, :engineering]),
+    :set_audience(1, [:sales]),
   ],
 ]
 
