@@ -17,7 +17,7 @@ test "each route keeps users apart" with scenarios {
   access_test.run(play_with_posts, set_up_users, [
     :shared("/_calls/account/join"),
     :shared("/_calls/reset/*"),
-    // Every post is for every hire, so the same post works for them all.
+    // A post for everyone is for every hire, so the same post works for them all.
     :shared_input("/_calls/reading/*", "id"),
     :shared_input("/_calls/reading/mark_read", "seen"),
   ])
@@ -87,6 +87,49 @@ test "a hire can't tell what a locked post says" with scenarios {
   })
 }
 
+test "a hire can't tell the title or the text of another team's post" with scenarios {
+  set_time_limit(5m)
+  two_worlds.run(play, worlds => {
+    (admin, engineering, sales) = (signed_in("admin"), created("Engineering"), created("Sales"))
+    (hal, hal_id) = hired("hal", team_ids: [engineering])
+    (first, _) = (posted(admin, "First"), posted(admin, "Second"))
+    prices = details_of("Price list", 5, 1, needs: [first], audience: :teams([sales]))
+    reply = worlds.secretly_either(
+      owner: admin,
+      outsiders: [hal, anonymous()],
+      () => admin.post_call(Server.posts.add(prices)),
+      () => admin.post_call(Server.posts.add(Details {
+        ..prices,
+        title: "Job cuts",
+        text: "Soon",
+      })),
+    )
+    read_through(hal, first)
+    id = reply.body.replace("\"", "")
+    _ = (hal.post_call(Server.reading.open(id)), hal.post_call(Server.reading.begin(id)))
+    try_to_enroll([hal, anonymous()], hal_id)
+  })
+}
+
+test "neither an author nor another hire can tell who's in a team" with scenarios {
+  set_time_limit(5m)
+  two_worlds.run(play, worlds => {
+    ((_, hal_id), (_, ivy_id), (kit, _), (bo, _)) =
+      (hired("hal"), hired("ivy"), hired("kit"), invited("bo", :author))
+    (admin, sales) = (signed_in("admin"), created("Sales"))
+    (first, _) = (posted(bo, "First"), posted(bo, "Second"))
+    _ = posted(bo, "Price list", audience: :teams([sales]))
+    read_through(kit, first)
+    _ = worlds.secretly_either(
+      owner: admin,
+      outsiders: [bo, kit],
+      () => admin.post_call(Server.hires.set_teams(hal_id, Edit.of([], [sales]))),
+      () => admin.post_call(Server.hires.set_teams(ivy_id, Edit.of([], [sales]))),
+    )
+    try_to_enroll([bo, kit], hal_id)
+  })
+}
+
 // two_worlds makes up a call to every other mutation by itself.
 fn try_to_enroll(outsiders: [TestClient], id: Str) {
   for outsider in outsiders {
@@ -102,7 +145,7 @@ const not_for_authors = """
   /_calls/session /_calls/sign_out
   """
 
-// Posts are for every hire, so they belong to neither user's set-up.
+// These posts are for every hire, so they belong to neither user's set-up.
 fn play_with_posts(scene: fn()) {
   play(() => {
     admin = signed_in("admin")

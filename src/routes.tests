@@ -8,6 +8,7 @@ import ./main { play }
 import ./people { invited }
 import ./posts { edit_post, posted, seen_by }
 import ./reading { read_through }
+import ./rows { Audience }
 import ./teams { delete_team }
 
 test "no request breaks a rule" with scenarios {
@@ -27,10 +28,10 @@ fn set_up_department(name: Str) -> Customer {
   (coordinator, _) = invited("coordinator-{name}", :coordinator)
   ((author, _), (hire, hire_id)) = (invited("author-{name}", :author), hired(name))
 
-  [sales, unused, deleted] = ["Sales", "Legal", "Gone"].map(
+  [sales, other, deleted, _] = ["Sales", "Legal", "Gone", "Unused"].map(
     it => coordinator.send(Server.teams.add("{it} {name}"))
-  ) else panic("three were added")
-  _ = coordinator.send(Server.teams.rename(unused, Edit.of("Legal {name}", "Law {name}")))
+  ) else panic("four were added")
+  _ = coordinator.send(Server.teams.rename(other, Edit.of("Legal {name}", "Law {name}")))
   delete_team(coordinator, deleted, "Gone {name}")
   put_in_teams(coordinator, hire_id, [sales])
 
@@ -38,6 +39,10 @@ fn set_up_department(name: Str) -> Customer {
   second = posted(author, "Second for {name}", 3, needs: [first])
   third = posted(author, "Third for {name}", 30, needs: [first, second])
   edit_post(author, third, post => post.timing.due_day = 2)
+  for audience in [Audience.teams([other]), :teams([sales, other])] {
+    edit_post(author, third, post => post.audience = audience)
+  }
+
   author.send(Server.posts.withdraw(seen_by(author, third)))
   author.send(Server.posts.restore(seen_by(author, third)))
   hire.send(Server.reading.begin(first))
