@@ -78,6 +78,11 @@ pub spec fn Agenda.shows(self, progress: Progress) -> Bool {
     }
 }
 
+pub spec fn Agenda.lists(self, id: Text) -> Bool {
+  times_listed(@today.entries, id) + times_listed(@unplanned, id) > 0
+    or any day in @days { times_listed(day.entries, id) > 0 }
+}
+
 spec fn Day.lists_its_posts(self, progress: Progress, plan: [Slot]) -> Bool {
   every id: Text {
     times_listed(@entries, id) == once_if(belongs_on(progress, plan, id, @date))

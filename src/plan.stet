@@ -122,7 +122,7 @@ proof fn takes_at_most_their_minutes(
 }
 
 // No hire is kept from a post that they could read: one that's short enough is only left out along
-// with a prerequisite. `State.invariants` checks the two things that this asks of the saved posts.
+// with a prerequisite. `State.invariants` checks what this asks of the saved posts.
 pub proof fn leaves_out_only_what_cannot_fit(
   progress: Progress,
   depths: Map<Text, Int>,
@@ -130,10 +130,12 @@ pub proof fn leaves_out_only_what_cannot_fit(
   at: Int,
 ) {
   require prerequisites.shows_no_circle(depths, progress.posts)
-  require every _, post in progress.posts {
-    post.is_withdrawn or every needed in post.timing.prerequisites {
-      progress.posts.get(needed)?.is_withdrawn == false
-    }
+  require every post_id, post in progress.posts {
+    post.is_withdrawn
+      or progress.readings.has(post_id)
+      or every needed in post.timing.prerequisites {
+        progress.posts.get(needed)?.is_withdrawn == false
+      }
   }
 
   require progress.plan() returns _ and progress.plan() == plan

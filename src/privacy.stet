@@ -40,6 +40,21 @@ pub fn hides_locked_text(
   proof_only(identical(agenda, other_agenda) and identical(opened, other_opened))
 }
 
+// If an unread post isn't for a hire, they get the same by opening it as if there were no such
+// post.
+pub fn hides_others_posts(edit db: State, hire: User, now: Now, id: Text) -> ProofOnly<Bool>
+    fails nothing {
+  claim result
+
+  if db.readings.has((hire.id, id)) or db.is_for(hire.id, id) { return proof_only(true) }
+
+  opened = outcome(() => reading.open(hire, db, now, id))
+  db.posts.remove(id)
+  db.texts.remove(id)
+  other_opened = outcome(() => reading.open(hire, db, now, id))
+  proof_only(identical(opened, other_opened))
+}
+
 // A hire's name makes no difference to what an author is told about how a post fares.
 pub fn hides_names_in_reach(
   edit db: State,

@@ -17,6 +17,11 @@ export query my_agenda(user: User, db: State, now: Now) -> Agenda? {
     none => result is none
   }
 
+  // It lists no post that isn't for them, unless they've read it.
+  claim if succeeds and result is some(agenda) {
+    every id: Text { access.may_know_of(db, user.id, id) or not agenda.lists(id) }
+  }
+
   Agenda(try access.own_progress(db, user, now))
 }
 

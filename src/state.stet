@@ -90,9 +90,10 @@ pub State is saved_state.Stored {
     rules_for_posts(before, after, edit tx)
     rules_for_reading(before, after, edit tx)
 
-    // `invariants` guards this, and tests it on the rows that a release starts with.
+    // `invariants` guards these, and tests them on the rows that a release starts with.
     if not tx.skips_proof {
       proved require if before.waits_only_for_live_posts() { after.waits_only_for_live_posts() }
+      proved require if before.has_wide_prerequisites() { after.has_wide_prerequisites() }
     }
   }
 
@@ -180,7 +181,28 @@ spec fn State.waits_only_for_live_posts(self) -> Bool {
   }
 }
 
-pub proof fn new_state_waits_for_nothing() { claim State {}.waits_only_for_live_posts() }
+// Each prerequisite is for everyone, or for every team that the post needing it is for.
+spec fn State.has_wide_prerequisites(self) -> Bool {
+  every id: Text {
+    if @posts.row(id) is some(post) and not post.is_withdrawn {
+      every needed in post.timing.prerequisites {
+        @posts.row(needed) is some(first) and first.audience.covers(post.audience)
+      }
+    }
+  }
+}
+
+pub proof fn new_state_waits_for_nothing() {
+  claim State {}.waits_only_for_live_posts() and State {}.has_wide_prerequisites()
+}
+
+// Whatever teams a hire is in, no post of theirs waits for one that they can't get.
+pub proof fn prerequisites_are_theirs_too(db: State, hire_id: Text, post_id: Text) {
+  require db.has_wide_prerequisites() and db.is_for(hire_id, post_id)
+  claim db.posts.row(post_id) is some(post)
+    and (post.is_withdrawn
+      or every needed in post.timing.prerequisites { db.is_for(hire_id, needed) })
+}
 
 fn rules_for_posts(before: State, after: State, edit tx: saved_state.Tx) {
   State { posts, texts, .. } = after
