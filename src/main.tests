@@ -1,6 +1,12 @@
 // Scenes run the real main on a simulated network, disk and clock.
-import server/scenarios
-import ./account { joined }  // so that stet eval has it
+import server/scenarios { kill, start, wait, write_file }
+import ./account { joined, signed_in }  // so that stet eval has `joined` too
+import ./begun { dates }
+import ./posts
+import ./reading
+import ./reports { blame }
+import ./teams
+import ./workdays { march }
 
 // Starts the server and runs a scene.
 pub fn play(scene: fn()) {
@@ -13,4 +19,28 @@ pub fn play(scene: fn()) {
   ]
 
   scenarios.run(main, settings: settings, scene)
+}
+
+// The last release before teams saved these files, in a scene on Monday morning. Hal ticked off
+// Welcome, had his limit raised to 40 and began Handbook, and then Safety was posted.
+const saved_before_teams = embed "before_teams/"
+
+test "data from before teams opens with none, and with each plan, tick and begun post as it was"
+    with scenarios {
+  play(() => {
+    kill()
+    for (name, bytes) in saved_before_teams { write_file("data/{name}", bytes) }
+    wait(1h)
+    start([])
+
+    (admin, hal) = (signed_in("admin"), signed_in("hal"))
+    [summary] = admin.send(Server.reports.everyone()) else panic("Hal is the only hire")
+    listed = admin.send(Server.posts.list())
+    expect admin.send(Server.teams.list()).is_empty() and summary.team_ids.is_empty()
+    expect listed.size == 4 and listed.all(post => post.audience is :everyone)
+    expect hal.send(Server.reading.open(listed[0].id)).read_on == march(1)
+    expect dates(hal) == "Handbook 1, Safety 2" and blame(summary.id) == (0, [:crowded(5)])
+    wait(24h)
+    expect dates(hal) == "Safety 2, Handbook 3" and blame(summary.id) == (25, [:crowded(5)])
+  })
 }
