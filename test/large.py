@@ -9,7 +9,7 @@ import urllib.error
 import urllib.request
 
 # A request hasn't enough memory for a copy of these posts for each of these hires.
-POSTS, HIRES = 200, 2000
+POSTS, HIRES, TEAMS = 200, 2000, 20
 URL = os.environ["URL"].rstrip("/")
 cookie = ""
 
@@ -56,11 +56,13 @@ def check():
     # An edit sends the text twice, so this is the largest request that the page can make.
     longest, edited = details("🌱" * 50_000, []), details("🌿" * 50_000, [])
     post = call("posts/add", details=longest)
+    posts = [post]
     assert call("posts/update", id=post, change={"was": longest, "now": edited}) == edited
 
     # The posts make one chain. At three a day, 180 fit by day 60, and the other 20 are late.
     for _ in range(POSTS - 1):
         post = call("posts/add", details=details("Hello", [post]))
+        posts.append(post)
 
     start = datetime.date.today() + datetime.timedelta(days=7)
     schedule = {"start": start.isoformat(), "daily_limit": 30, "zone": "Europe/Berlin"}
@@ -75,10 +77,38 @@ def check():
     # A prerequisite is planned once, however often it's named.
     assert seconds_to_forecast([post] * 50_000) < 5 * seconds_to_forecast([post]) + 2
 
+    check_teams(posts, hires)
+
     # Finished hires are never removed, so they pile up over the years.
     for hire in hires[200:]:
         call("hires/set_finished", id=hire, is_finished=True)
     check_reports(post, current=200)
+
+
+def set_audience(post, audience):
+    was = call("posts/details_to_edit", id=post)
+    return call("posts/update", id=post, change={"was": was, "now": was | {"audience": audience}})["audience"]
+
+
+def check_teams(posts, hires):
+    """Narrows every post to all the teams, and has every hire gain it by joining one."""
+    teams = [call("teams/add", name="🌱" * 28 + f"{n:02}") for n in range(TEAMS)]
+    for post in reversed(posts):
+        set_audience(post, {"teams": teams})
+    assert timed("reports/late_post_count") == 0
+
+    for n, hire in enumerate(hires):
+        call("hires/set_teams", id=hire, change={"was": [], "now": [teams[n % TEAMS]]})
+    assert [(it["hire_count"], it["minutes"]) for it in timed("teams/overview")] == [(HIRES // TEAMS, POSTS * 10)] * TEAMS
+
+    # A team is saved once, however often it's named. Then nearly every hire gains a post at once.
+    assert set_audience(posts[-1], {"teams": teams[:1] * 10_000}) == {"teams": teams[:1]}
+    assert timed("reach/of_post", id=posts[-1])["late"] == HIRES // TEAMS
+    set_audience(posts[-1], {"teams": teams})
+    check_reports(posts[-1], current=HIRES)
+
+    unused = timed("teams/add", name="Unused")
+    timed("teams/delete", seen={"id": unused, "name": "Unused"})
 
 
 def check_reports(last_post, current):
