@@ -3,6 +3,7 @@
 ## Open questions
 - **Should filtering Posts by a team also show the posts for everyone?** It shows just those that name the team. "Everyone" is a choice of its own in that filter, so ticking both gives all that the team reads.
 - **Should a withdrawn post be editable while its prerequisite is too narrow for it?** Only by a save that mends that, as when its prerequisite is withdrawn.
+- **May losing one post change the blame for another that stays?** It can, since the lost one is treated as withdrawn, and a missed day is then filled without it. Gaining a post never changes a missed day.
 
 ## Rules that always hold
 Who may see and do what:
@@ -58,7 +59,7 @@ Posts:
 - A new start date has to be within a year of today.
 - A hire keeps getting new posts until a coordinator finishes their onboarding. Disabling them or giving them another role does that too. A finished hire can still open what they've read, and gets no more until a coordinator resumes it.
 - A hire is "behind" by the unread minutes that they'd have read before today, had they finished each day's list since they were last caught up. Days before a post was written, was retimed or became theirs, or before their plan began, don't count.
-- A limit that's raised at 17:00 or later, in the hire's time zone, still gives room that day. But for "behind" and for reasons, a day is judged by the lower of the limit just before 17:00 and the one that it ended with. A change that was saved before this rule has no time, so its day is judged by the limit that it ended with.
+- A limit that's raised at 17:00 or later, in the hire's time zone, still gives room that day. But for "behind" and for reasons, a day is judged by the lower of the limit just before 17:00 and the one that it ended with. For a hire who's caught up, that evening's reasons still follow their real plan. A change that was saved before this rule has no time, so its day is judged by the limit that it ended with.
 - When a change of teams or audience makes an unread post a hire's, it arrives then, for that hire alone. If that's after its due day, the reason is that it only became theirs on that date, unless their plan or the post itself came too late.
 - Such a change forgives nothing on a post that's theirs both before and after it. A post that stops being theirs and comes back arrives afresh.
 - A post that's written, restored, retimed or made theirs at 17:00 or later, in the hire's time zone, is still offered that day, but leaving it isn't falling behind. For "behind" and for the reason, it counts as arriving on their next working day. So does a plan that begins, or begins again, that late. A reason still gives the real date.

@@ -201,6 +201,10 @@ test "a team isn't deleted while a finished hire has it, or given to anyone once
     expect delete_team(admin, sales, "Sales") fails e
       and e.message == "ivy is in this team, so it can't be deleted."
 
+    tab = admin.open_tab("/teams")
+    for label in ["Change Sales", "Delete", "Delete it"] { tab.click(label) }
+    expect tab.screen().contains("ivy is in this team") and column(tab, 2) == ["0"]
+
     put_in_teams(admin, id, [])
     expect admin.send(
       Server.hires.set_teams(id, Edit.of([sales], [sales, created("Legal")]))
