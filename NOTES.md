@@ -1,9 +1,9 @@
 # Notes
 
 ## Open questions
-- **Should filtering Posts by a team also show the posts for everyone?** It shows just those that name the team. "Everyone" is a choice of its own in that filter, so ticking both gives all that the team reads.
-- **Should a withdrawn post be editable while its prerequisite is too narrow for it?** Only by a save that mends that, as when its prerequisite is withdrawn.
-- **May losing one post change the blame for another that stays?** It can, since the lost one is treated as withdrawn, and a missed day is then filled without it. Gaining a post never changes a missed day.
+- **Should a search look in the text of a locked post?** It doesn't, though the ticket makes no exception. Passages would let a hire read it before its prerequisites, which a rule below forbids. It's still found by its title and department.
+- **Should a search look in the text of a withdrawn post that the hire had read?** It doesn't, since they can no longer open it. It's still on My plan, so it's found by its title and department.
+- **Should a post that's planned for a later day, or can't fit, give a passage?** It does unless it's locked, since the ticket searches posts that are still to come. So a hire can see a little of a post before they can open it, and with many searches, all of it.
 
 ## Rules that always hold
 Who may see and do what:
@@ -16,7 +16,7 @@ Who may see and do what:
 Reading:
 - No day's reading exceeds my daily limit. What I've already read today counts toward it.
 - I get no reading on a Saturday or a Sunday, or before my start date.
-- An unread post never opens for me before I've read its prerequisites.
+- An unread post never opens for me before I've read its prerequisites. Until then, a search tells me nothing of its text.
 - A new post never takes away one that I've begun today.
 - Only I can begin a post, or mark my reading done. A coordinator can't do it for me.
 - What I've read never comes back, whatever happens to the post or to my schedule.
@@ -24,6 +24,8 @@ Reading:
 - I never get the title or text of a post that isn't for me, unless I've read it.
 - Whatever teams I'm in, every prerequisite of an unread post of mine is for me too.
 - No change of teams or audience undoes a tick, or takes a day over my limit.
+- Searching never begins a post, ticks one off or changes my plan.
+- A post that I can see on My plan is always found by its title.
 
 Posts:
 - A post always belongs to the account that wrote it.
@@ -37,15 +39,16 @@ Posts:
 - A team's name has up to 30 characters, isn't blank, and is unique whatever its capitals or surrounding spaces. A hire may have no team, or several.
 - A post is for everyone, or for one or more teams. It's a hire's if it's for everyone or any of their teams. A post for everyone can only need posts for everyone, even if another is for every team that there is.
 - An unread post that isn't a hire's takes none of their room, and is in none of their lists, progress, reports or suggested limit. Asking for it is refused just as for a post that doesn't exist. One that they've read stays read, still opens, and counts as before.
-- A save or a restore that would leave a prerequisite too narrow is refused, from either side, and names the other post. A withdrawn post doesn't stop its prerequisite from being narrowed.
+- A save or a restore that would leave a prerequisite too narrow is refused, from either side, and names the other post. A withdrawn post doesn't stop its prerequisite from being narrowed. While that's too narrow or is withdrawn, the withdrawn post can only be edited by a save that mends this.
 - A save that names a team which has since been deleted is refused. The post never goes to everyone in its place.
+- Filtering Posts by a team shows just the posts that name it. "Everyone" is a choice of its own in that filter, so ticking both gives all that the team reads.
 - A post's counts and forecast cover the current hires that it's for, and those who have read it. The forecast follows the audience in the editor.
 - A team's minutes are those of the posts, apart from withdrawn ones, that someone in that team alone would get.
 - The brief's "can't fit" covers both a post that's longer than the daily limit, which is never planned, and one that finds no room by its due day, which is planned late. Both are reported.
 - Posts are planned earliest due first, and the older first if they tie. A prerequisite moves up to just before the first post that needs it, unless the hire has read that one, or it can't fit for them. It moves up even for a post that will be late anyway.
 - Each post takes the first day that has room for all of it. So a short post may fill a gap ahead of a long one that's due sooner, but never delays it.
 - A post may be on the same day as its prerequisite, and is locked until that's ticked off.
-- Nobody reads ahead. A hire can open only what's on today's list, and what they've already read.
+- Nobody reads ahead, apart from a search's passages. A hire can open only what's on today's list, and what they've already read.
 - A new prerequisite doesn't lock a post for those who have read it.
 - A new post, schedule, audience or set of teams takes effect at once, so it can move a post that isn't begun off today's list.
 - An unread post that a hire opens is begun for the rest of their day, on any device. Begun posts take what's left of today's limit first, in the order they were first opened. The rest are planned around them, and reports, counts and forecasts follow that plan. A day's list is still shown earliest due first.
@@ -64,7 +67,7 @@ Posts:
 - Such a change forgives nothing on a post that's theirs both before and after it. A post that stops being theirs and comes back arrives afresh.
 - A post that's written, restored, retimed or made theirs at 17:00 or later, in the hire's time zone, is still offered that day, but leaving it isn't falling behind. For "behind" and for the reason, it counts as arriving on their next working day. So does a plan that begins, or begins again, that late. A reason still gives the real date.
 - If a hire who was caught up leaves a begun post, they're behind by that post, and aren't blamed for one that it crowded out. While they're behind, what they begin is judged as what they tick is: by the list that they'd have had if they had kept up.
-- A missed day is judged by the posts as they are now, and not as they were then. So an unread post that's no longer theirs is treated as withdrawn.
+- A missed day is judged by the posts as they are now, and not as they were then. So an unread post that's no longer theirs is treated as withdrawn, and losing it can change the blame for another that stays. Gaining a post never changes a missed day.
 - A post is retimed by a new reading time, other prerequisites or an earlier due day. A later due day forgives nothing.
 - A plan begins again when it's resumed, or gets a new start date or time zone. That forgives missed reading, though late posts are still reported.
 - A new time zone may begin a new day, with a new list. If a move west takes a hire back to yesterday, they get what's left of that day's limit, but aren't behind if they leave it.
@@ -72,3 +75,9 @@ Posts:
 - The limit that's suggested to a coordinator is a multiple of 5, and at most about twice the present one unless a post is longer than that.
 - Inviting a colleague or adding a hire refuses an address that's already invited, whatever its capitals, and sends no mail. That holds even once the link has expired. From People, a coordinator can send the invitation again, or withdraw it to free the address.
 - A coordinator changes names from People, for anyone, including themselves and those still invited. Two people may be given the same name. A post shows its author's present name.
+- A search on My plan covers the posts that are on it, so for a finished hire, just those that they've read. It looks in titles, departments and text, apart from the text of a post that's locked or withdrawn.
+- A search ignores capitals, and spaces around the phrase. Every other character stands for itself, so "cafe" doesn't find "café", nor "ss" "ß". A match may be part of a word, but doesn't run from one line to the next.
+- A phrase of over 100 characters, not counting the spaces around it, is refused with a message.
+- Until the box is blank again, results take the place of the calendar and its warning about what can't fit. Each post comes once, in the calendar's order, and those that can't fit come last. A result has the title, the department, and the date when it was read or is planned, or says that it can't fit. It's a link wherever the calendar's card is one.
+- Where the phrase is in the text, a result has a passage. That's the line with the first match, as it was typed, cut to 40 characters on each side of the highlighted match, with "…" at each end that was cut.
+- The phrase is kept in My plan's address, so Back from a result returns to the results.
