@@ -210,6 +210,21 @@ pub fn text_for_hire(db: State, user: User, id: Str, now: Moment) -> PostText {
   stored.read(private_rows.read_as(stored.owner)) else panic("it's read as its owner")
 }
 
+// A search may look in a post that's planned for a later day, but not in one that's locked or
+// withdrawn. Even whether a phrase was found would give its text away.
+pub fn text_to_search(db: State, user: User, id: Str) -> PostText? {
+  claim (result is not none)
+    == (may_know_of(db, user.id, id)
+      and db.posts.row(id)?.is_withdrawn == false
+      and (db.readings.row((user.id, id)) is not none or db.has_read_prerequisites(user.id, id)))
+
+  is_unlocked =
+    db.has_read(user.id, id) or (db.is_for(user.id, id) and db.has_read_prerequisites(user.id, id))
+  if not is_unlocked or db.posts.get(id)?.is_withdrawn != false { return none }
+  stored = db.texts.get(id) else panic("a post is saved with its text")
+  stored.read(private_rows.read_as(stored.owner)) else panic("it's read as its owner")
+}
+
 spec fn is_for_today(progress: Progress, id: Str) -> Bool {
   progress.today.weekday() <= 5 and any slot in progress.plan() {
     slot.item.id == id and slot.day == progress.day_on(progress.today)

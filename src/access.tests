@@ -9,6 +9,7 @@ import ./people { invited }
 import ./posts { Details, details_of, posted, seen_by }
 import ./reading { as_opened, read_through }
 import ./teams { created }
+import ./search
 
 // This fails if a hire can see or change what's another's, or if a role can use what isn't meant
 // for it. It finds each export by itself.
@@ -83,6 +84,7 @@ test "a hire can't tell what a locked post says" with scenarios {
       () => admin.post_call(Server.posts.add(Details { ..locked, text: "Something else" })),
     )
     read_through(hal, first)
+    for typed in ["Locked", "Something"] { _ = hal.post_call(Server.search.my_posts(typed)) }
     try_to_enroll([hal, anonymous()], hal_id)
   })
 }
@@ -107,6 +109,7 @@ test "a hire can't tell the title or the text of another team's post" with scena
     read_through(hal, first)
     id = reply.body.replace("\"", "")
     _ = (hal.post_call(Server.reading.open(id)), hal.post_call(Server.reading.begin(id)))
+    for typed in ["Job cuts", "Soon"] { _ = hal.post_call(Server.search.my_posts(typed)) }
     try_to_enroll([hal, anonymous()], hal_id)
   })
 }
@@ -141,7 +144,7 @@ fn try_to_enroll(outsiders: [TestClient], id: Str) {
 // An author who was once a hire keeps their own finished reading.
 const not_for_authors = """
   /_calls/* except /_calls/posts/* /_calls/account/* /_calls/reset/*
-  /_calls/reach/* /_calls/reading/* /_calls/teams/list /_calls/teams/mine
+  /_calls/reach/* /_calls/reading/* /_calls/search/* /_calls/teams/list /_calls/teams/mine
   /_calls/session /_calls/sign_out
   """
 

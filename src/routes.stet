@@ -10,6 +10,7 @@ import ./reach
 import ./reading
 import ./reports
 import ./reset
+import ./search
 import ./state { database }
 import ./teams
 
@@ -30,6 +31,7 @@ pub fn add(edit router: backend.Router) {
   reading.add_routes(edit router)
   reports.add_routes(edit router)
   reset.add_routes(edit router)
+  search.add_routes(edit router)
   teams.add_routes(edit router)
   backend.add_sign_out(edit router, database)
   router.background(() => account_mail.send_codes(database))
