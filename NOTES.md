@@ -80,4 +80,4 @@ Posts:
 - A phrase of over 100 characters, not counting the spaces around it, is refused with a message.
 - Until the box is blank again, results take the place of the calendar and its warning about what can't fit. Each post comes once, in the calendar's order, and those that can't fit come last. A result has the title, the department, and the date when it was read or is planned, or says that it can't fit. It's a link wherever the calendar's card is one.
 - Where the phrase is in the text, a result has a passage. That's the line with the first match, as it was typed, cut to 40 characters on each side of the highlighted match, with "…" at each end that was cut.
-- The phrase is kept in My plan's address, so Back from a result returns to the results.
+- Back from a result returns to the results. The link to My plan starts with a blank box.

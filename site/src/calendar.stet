@@ -1,7 +1,8 @@
 // A hire's reading as weeks of five days, with how full each day is.
 import icons { Icon }
+import time { Date }
 import ../../src/agenda { Agenda, Day, Entry }
-import ./entries { minutes_in }
+import ./entries { can_open, minutes_in }
 import ./wording
 
 // With `has_links`, the posts that the hire can open are links.
@@ -23,7 +24,7 @@ pub view Calendar(agenda: Agenda, has_links: Bool = false) {
               {if date == agenda.today.date { "Today" } else { wording.short_date(date) }}
             </h3>
             if day is some(busy) {
-              <DayPosts day={busy} has_links={has_links and date <= agenda.today.date}/>
+              <DayPosts day={busy} today={agenda.today.date} has_links={has_links}/>
             }
           </li>
         }
@@ -32,7 +33,7 @@ pub view Calendar(agenda: Agenda, has_links: Bool = false) {
   </div>
 }
 
-view DayPosts(day: Day, has_links: Bool) {
+view DayPosts(day: Day, today: Date, has_links: Bool) {
   live minutes = minutes_in(day.entries)
 
   <small class="load muted">"{@minutes} of {day.limit} min"</small>
@@ -40,7 +41,7 @@ view DayPosts(day: Day, has_links: Bool) {
   for entry in day.entries {
     is_late = day.date > entry.due
     <div class="post" class.done={entry.is_read} class.late={is_late and not entry.is_read}>
-      if has_links and entry.waits_for.is_empty() and not entry.is_withdrawn {
+      if has_links and can_open(entry, day.date, today) {
         <a class="title" href="/read/{entry.id}">{entry.title}</a>
       } else {
         <span class="title">{entry.title}</span>
