@@ -6,7 +6,7 @@ import time { Date }
 import tzdata
 import server/scenarios { Reply, TestClient, kill, start, wait }
 import ./account { signed_in }
-import ./agenda { Agenda }
+import ./agenda { Agenda, Entry }
 import ./by_hand
 import ./hindsight { Place }
 import ./hires { hired, usual }
@@ -19,6 +19,7 @@ import ./reports
 import ./rows { Audience, Post, Reading, Schedule, Timing }
 import ./teams { Team, created }
 import ./workdays { march }
+import ./search
 
 with scenarios
 
@@ -191,6 +192,7 @@ data Shown {
   agenda: List<Line>,  // by date and then in reading order, with what can't fit last
   today: List<Text>,
   opens: List<Text>,
+  passages: List<Text>,  // the posts whose text a search finds
   late: List<(Text, Date?)>,
 }
 
@@ -217,6 +219,10 @@ fn Model.shown_for(self, hire: Reader) -> Shown {
     schedule: hire.schedule,
     team_ids: hire.team_ids,
     today: agenda.filter(line => line.date == hire.today()).map(line => copy line.id).sorted(),
+    passages: agenda
+      .filter(line => not line.is_locked and not @posts[line.id].is_withdrawn)
+      .map(line => copy line.id)
+      .sorted(),
     agenda,
     opens: @posts.keys().filter(id => @can_open(hire, id)),
     late: plan.filter(((id, date)) => {
@@ -256,6 +262,11 @@ fn lines_of(agenda: Agenda) -> List<Line> {
       is_locked: not it.waits_for.is_empty(),
     })
   })
+}
+
+fn dated_entries(agenda: Agenda) -> List<(Entry, Date?)> {
+  agenda.days.flat_map(day => day.entries.map(it => (copy it, some(day.date))))
+    + agenda.unplanned.map(it => (copy it, none))
 }
 
 // ## The server
@@ -325,6 +336,10 @@ fn Company.shown(self, model: Model) -> List<Shown> {
     report = @admin.send(Server.reports.one(id))
     expect hire.send(Server.reading.my_agenda()) == report.agenda and everyone.has(report.summary)
 
+    // Every post has an o in its title and in its text.
+    found = hire.send(Server.search.my_posts("O"))
+    expect found.map(it => (copy it.entry, it.date)) == dated_entries(report.agenda)
+
     listed = late_posts.flat_map(post => post.hires.filter(it => it.id == id))
     expect listed.map(it => copy it.trouble).sorted_by(it => copy it.post_id)
       == report.troubles.sorted_by(it => copy it.post_id)
@@ -337,6 +352,7 @@ fn Company.shown(self, model: Model) -> List<Shown> {
       today: report.agenda.today.entries.map(it => copy it.id).sorted(),
       opens: model.posts.keys()
         .filter(it => hire.post_call(Server.reading.open(it)).status() == 200),
+      passages: found.filter(it => it.passage is not none).map(it => copy it.entry.id).sorted(),
       late: report.troubles.map(it => (copy it.post_id, it.planned)),
     }
   })

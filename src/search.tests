@@ -303,3 +303,23 @@ test "a search that can't reach the server says so, and catches up" {
     expect becomes_true(10s, () => in_results(tab, ".title") == ["Laptop"])
   })
 }
+
+// test/large.py times this on the built server.
+test "a phrase at the very end of 200 of the longest posts finds just the last" {
+  set_time_limit(3m)
+  play(() => {
+    (admin, (hal, _)) = (signed_in("admin"), hired("hal", limit: 480))
+    for number in 1..=200 {
+      ending = if number == 200 { "needle" } else { "noodle" }
+      text = "{"a".repeat(49_994)}{ending}"
+      read_through(hal, admin.send(Server.posts.add(Details {
+        ..details_of("Post {number}", 1, 1),
+        text,
+      })))
+    }
+
+    tab = hal.open_tab("/plan")
+    tab.paste(search_box, "needle")
+    expect in_results(tab, ".title, .passage") == ["Post 200", "…{"a".repeat(40)}needle"]
+  })
+}

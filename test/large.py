@@ -1,8 +1,9 @@
 #!/usr/bin/env python3
-"""Fills the built server as a large company would, and checks that the reports still come."""
+"""Fills the built server as a large company would, and checks that reports and searches still come."""
 import datetime
 import json
 import os
+import re
 import subprocess
 import time
 import urllib.error
@@ -84,6 +85,10 @@ def check():
         call("hires/set_finished", id=hire, is_finished=True)
     check_reports(post, current=200)
 
+    check_search("prose", "The guest Wi-Fi is called Orchard. " * 2000)
+    check_search("capitals", "Ⱥ𐐀" * 25_000)
+    check_search("lines", "É\n" * 25_000)
+
 
 def set_audience(post, audience):
     was = call("posts/details_to_edit", id=post)
@@ -119,6 +124,39 @@ def check_reports(last_post, current):
     assert [it["late_count"] for it in timed("reports/everyone")] == [20] * current + [0] * (HIRES - current)
     assert [len(it["hires"]) for it in timed("reports/late_posts")] == [current] * 20
     assert timed("reports/late_post_count") == 20
+
+
+def mailed_code(address):
+    for _ in range(600):
+        with open("server.log") as mails:
+            if found := re.search(re.escape(address) + r".*?/reset#([\w.-]+)", mails.read(), re.DOTALL):
+                return found[1]
+        time.sleep(0.1)
+    raise SystemExit("No invitation came.")
+
+
+def check_search(name, filler):
+    """Gives a new hire 200 of the longest posts, and looks for what's at the very end of the last."""
+    team, address, phrase = call("teams/add", name=name), f"{name}@example.com", "The needle"
+    timing = {"minutes": 1, "due_day": 1, "prerequisites": []}
+    texts = [filler[:50_000]] * (POSTS - 1) + [filler[: 50_000 - len(phrase)] + phrase]
+    posts = [call("posts/add", details=details(it, []) | {"timing": timing, "audience": {"teams": [team]}}) for it in texts]
+    schedule = {"start": (datetime.date.today() - datetime.timedelta(days=1)).isoformat(), "daily_limit": 480, "zone": "UTC"}
+    call("hires/add", hire={"name": name, "email": address, "schedule": schedule, "team_ids": [team]})
+    call("reset/set_password", code=mailed_code(address), password="a-password")
+    call("account/sign_in", email=address, password="a-password")
+
+    # At a weekend nothing can be ticked off, so the same posts are searched while they're to come.
+    for entry in call("reading/my_agenda")["today"]["entries"]:
+        call("reading/mark_read", seen=call("reading/open", id=entry["id"])["content"])
+
+    start = time.monotonic()
+    found = timed("search/my_posts", typed=phrase.upper())
+    assert time.monotonic() - start < 2
+    assert [(it["entry"]["id"], it["passage"]["matched"]) for it in found] == [(posts[-1], phrase)]
+    assert [it["entry"]["id"] for it in timed("search/my_posts", typed=filler[0])] == posts
+    assert timed("search/my_posts", typed=filler[:99] + "!") == []
+    call("account/sign_in", email="admin@example.com", password="a-password")
 
 
 settings = {"ADMIN_EMAIL": "admin@example.com", "ADMIN_PASSWORD": "a-password", "SMTP": "log"}
