@@ -19,7 +19,11 @@ import ./routes
 import ./state { database }
 
 // A post's text can only be reached through these, and each has a claim about who gets it.
-claim never uses private_rows.read_as except [access.text_for_author, access.text_for_hire, access.text_to_search]
+claim never uses private_rows.read_as except [
+  access.text_for_author,
+  access.text_for_hire,
+  access.text_to_search,
+]
 
 fn main() {
   system.private_file_modes()  // so that this machine's other users can't read what it saves

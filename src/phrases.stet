@@ -8,6 +8,12 @@ const characters_each_side = 40
 pub type Phrase { folded: Text }
 
 pub fn Phrase.new(typed: Str) -> Phrase {
+  claim fails == (unicode.trim(typed).char_count() > 100)
+
+  // What's typed is found in itself, and is never refused if it's no longer than a title may be.
+  claim if typed.char_count() <= 100 { succeeds }
+  claim if succeeds { result.is_in(typed) }
+
   trimmed = unicode.trim(typed)
   if trimmed.char_count() > longest_phrase {
     fail calls.invalid("Search for up to {longest_phrase} characters.")
@@ -16,7 +22,9 @@ pub fn Phrase.new(typed: Str) -> Phrase {
   Phrase { folded: unicode.fold_simple(trimmed) }
 }
 
-pub fn Phrase.is_in(self, text: Str) -> Bool { unicode.fold_simple(text).contains(@folded) }
+pub fn Phrase.is_in(self, text: Str) -> Bool {
+  unicode.fold_simple(unicode.trim(text)).contains(@folded)
+}
 
 // Part of a line, as it was typed. Each end that was cut has "…".
 pub data Passage { before: Text, matched: Text, after: Text }

@@ -7,6 +7,7 @@ import ./posts
 import ./reach
 import ./reading
 import ./rows { Audience, PostText, Timing, UserName }
+import ./search
 import ./state { State }
 
 // A refusal could give a secret away too.
@@ -38,6 +39,29 @@ pub fn hides_locked_text(
   other_agenda = outcome(() => reading.my_agenda(hire, db, now))
   other_opened = outcome(() => reading.open(hire, db, now, asked_id))
   proof_only(identical(agenda, other_agenda) and identical(opened, other_opened))
+}
+
+// Nor does it make a difference to what they find, whatever they search for.
+pub fn hides_locked_text_from_search(
+  edit db: State,
+  hire: User,
+  now: Now,
+  typed: Text,
+  locked_id: Str,
+  other_text: Private<PostText>,
+) -> ProofOnly<Bool> fails nothing {
+  claim result
+
+  if db.readings.has((hire.id, locked_id)) or db.has_read_prerequisites(hire.id, locked_id) {
+    return proof_only(true)
+  }
+
+  found = outcome(() => search.my_posts(hire, db, now, typed))
+  spec first_db = db
+  db.texts.put(locked_id, other_text)
+  other_found = outcome(() => search.my_posts(hire, db, now, typed))
+  proof search.uses_no_other_text(first_db, db, hire, now, typed)
+  proof_only(identical(found, other_found))
 }
 
 // If an unread post isn't for a hire, they get the same by opening it as if there were no such

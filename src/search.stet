@@ -4,6 +4,7 @@ import server/backend { Now, User }
 import ./access
 import ./agenda { Agenda, Entry }
 import ./phrases { Passage, Phrase }
+import ./reading
 import ./state { State }
 
 pub data Found {
@@ -14,30 +15,88 @@ pub data Found {
 
 // The posts are in the calendar's order, and those that can't fit come last.
 export query my_posts(user: User, db: State, now: Now, typed: Text) -> List<Found> {
-  phrase = Phrase(typed)
-  agenda = Agenda(access.own_progress(db, user, now) else return [])
-  var found = List<Found>()
-  for day in agenda.days {
-    found.append(found_among(db, user, phrase, day.entries, day.date))
+  claim if typed.char_count() <= 100 { succeeds }
+
+  // A post that's on My plan is always found by its title.
+  claim if succeeds and reading.my_agenda(user, db, now) is some(shown) {
+    finds_by_title(result, shown.unplanned, typed)
+      and every day in shown.days { finds_by_title(result, day.entries, typed) }
   }
 
-  found + found_among(db, user, phrase, agenda.unplanned, none)
+  // No post is found that isn't for them, unless they've read it.
+  claim if succeeds {
+    every it in result { access.may_know_of(db, user.id, it.entry.id) }
+  }
+
+  phrase = Phrase(typed)
+  agenda = reading.my_agenda(user, db, now) else return []
+  matching(phrase, with_passages(db, user, phrase, in_order(agenda)))
 }
 
-fn found_among(
-  db: State,
-  user: User,
-  phrase: Phrase,
-  entries: [Entry],
-  date: Date?,
-) -> List<Found> {
-  entries.filter_map(entry => {
-    passage = passage_for(db, user, phrase, entry.id)
-    is_found = passage is not none or phrase.is_in(entry.title) or phrase.is_in(entry.department)
-    if is_found { some(Found { entry, date, passage }) } else { none }
+spec fn finds_by_title(found: [Found], entries: [Entry], typed: Str) -> Bool {
+  every entry in entries {
+    entry.title != typed or any it in found { it.entry.id == entry.id }
+  }
+}
+
+fn in_order(agenda: Agenda) -> List<(Entry, Date?)> {
+  claim every it in result { agenda.lists(it.0.id) }
+  claim every entry in agenda.unplanned {
+    any it in result { it.0 == entry }
+  }
+
+  claim every day in agenda.days {
+    every entry in day.entries {
+      any it in result { it.0 == entry }
+    }
+  }
+
+  agenda.days.flat_map(day => day.entries.map(entry => (copy entry, some(day.date))))
+    + agenda.unplanned.map(entry => (copy entry, none))
+}
+
+fn with_passages(db: State, user: User, phrase: Phrase, listed: [(Entry, Date?)]) -> List<Found> {
+  listed.map(((entry, date)) => Found {
+    entry,
+    date,
+    passage: passage_for(db, user, phrase, entry.id),
   })
 }
 
 fn passage_for(db: State, user: User, phrase: Phrase, id: Str) -> Passage? {
   phrase.passage_in(try access.text_to_search(db, user, id))
+}
+
+fn matching(phrase: Phrase, candidates: [Found]) -> List<Found> {
+  candidates.filter(it => {
+    it.passage is not none or phrase.is_in(it.entry.title) or phrase.is_in(it.entry.department)
+  })
+}
+
+// A search goes by the hire's agenda and the text that it may look in, and by nothing else.
+pub proof fn uses_no_other_text(db: State, other_db: State, user: User, now: Now, typed: Text) {
+  require if reading.my_agenda(user, db, now) returns shown
+      and reading.my_agenda(user, other_db, now) returns other_shown {
+    identical(shown, other_shown)
+  }
+
+  require every id: Text {
+    if access.text_to_search(db, user, id) returns text
+        and access.text_to_search(other_db, user, id) returns other_text {
+      identical(text, other_text)
+    }
+  }
+
+  claim if my_posts(user, db, now, typed) returns found
+      and my_posts(user, other_db, now, typed) returns other_found {
+    identical(found, other_found)
+  }
+
+  if Phrase(typed) returns phrase
+      and reading.my_agenda(user, db, now) returns some(agenda)
+      and with_passages(db, user, phrase, in_order(agenda)) returns these
+      and with_passages(other_db, user, phrase, in_order(agenda)) returns those {
+    prove every i in 0..these.size { identical(these[i], those[i]) }
+    prove identical(these, those)
+  }
 }

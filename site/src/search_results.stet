@@ -14,7 +14,11 @@ pub view SearchResults(typed: Text, today: Date) {
     <p class="alert warning" role="alert">{error.message}</p>
   } else if @kept.value is some(results) {
     <p role="status" class={if results.is_empty() { "empty" } else { "muted" }}>
-      if results.is_empty() { "Nothing found" } else { "{results.size.with_noun("post", "posts")} found" }
+      if results.is_empty() {
+        "Nothing found"
+      } else {
+        "{results.size.with_noun("post", "posts")} found"
+      }
     </p>
     if not results.is_empty() {
       <ol class="list card" aria-label="Results" aria-busy={@kept.is_stale}>
