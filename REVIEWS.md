@@ -37,3 +37,46 @@ Each of these was seen. A rule allows it, or it's a gap that's already named, bu
   - He misses Tuesday too, with A and C (30 each, day 2) and P (5, day 9). A new post that needs P and is due on day 1 takes him from 60 minutes behind to 35, and C is then said to have had no room.
 - **An author can follow one hire's reading.** If a team has one hire, the counts on a post for that team show when that person ticks it off.
 - **Late posts is slow when most posts are late.** With 2,000 hires and 197 of 200 posts late, the reply is 96 MB and took 5 to 8 seconds. With 100 hires it's 5 MB.
+
+## 2027-01-08, a second look at the same code (6cd4159)
+Four more small bugs, and the three above are still open. I saw no lost data, no panic and no day over its limit.
+
+**Tried on the built server:** a mail relay that refuses, hangs or defers, with a restart while mail waits; replaced and withdrawn invitations; a journal that's cut short, altered, missing, linked or opened by two servers; old names for time zones; and a hire's requests while six coordinators load the reports for 2,000 hires (0.02 s at worst). I didn't try a release, or a backup and restore.
+
+**Tried in scenes, with Chromium for the layout:** tabs left open for days; a session that ends; due days that move after a missed day; the tables' filters and sorting; posting with a lost reply and a reload; clashing changes to audiences, prerequisites and teams; odd links in a post; and the coordinator's screens on a phone.
+
+### Bugs
+Hal's limit is 30, and he starts on Monday 1 March, in UTC.
+
+**1. A later due day forgives missed reading, or puts a hire behind who wasn't.**
+- Input: Handbook (30 minutes, day 1) and Parking (5, day 3). Hal misses Monday, and on Tuesday he's behind by 30. Handbook's due day is changed to 4, which is what Late posts advises.
+- Right: he's still behind by 30. NOTES.md says "A later due day forgives nothing."
+- Seen: "Behind by 5 min", though he has read nothing.
+- The other way: A and B take 30 minutes, and are due on day 1. Hal misses Monday and reads A on Tuesday, so he's behind by 0, and B is crowded out. Once A is put off to day 5, he's behind by 30, and B is put down to falling behind.
+- NOTES.md also says that a missed day is judged by the posts as they are now, which would allow this. If that rule is meant to win, the one about a later due day is untrue as it stands.
+
+**2. After signing in again, a post is taken away while it's being read.**
+- Input: Hal opens Handbook (25 minutes, day 5) on Monday, and switches tabs. His session ends, because he changes his password elsewhere. On Tuesday he comes back to the tab, signs in, and is shown Handbook. Safety (20, day 2) is then posted.
+- Right: Handbook stays, as it does if his session hadn't ended. NOTES.md says that coming back to the tab begins the post again, and "A new post never takes away one that I've begun today."
+- Seen: the text is replaced by "That isn't on today's list. It's planned for March 3." The only hint was "You're signed in now. Please try again.", which doesn't say what to try. A session that runs out after its 30 days does the same.
+
+**3. A tab that's left showing over a weekend begins its post by itself.**
+- Input: on Friday 5 March, Hal opens Handbook (25 minutes, day 9), and leaves the tab showing. He never touches it again. On Monday, Safety (20, day 6) is posted.
+- Right: Safety on Monday, and Handbook on Tuesday. NOTES.md says that a tab which was left open begins a post again "only when the hire comes back to that tab, or reloads it."
+- Seen: Handbook holds Monday, so Safety is late, and that's put down to Hal's falling behind. It doesn't happen from Thursday to Friday, or if the tab is hidden.
+
+**4. Some web addresses in a post get no link, or a wrong one.** The editor says "Web addresses become links."
+- Input: the lines `# Enrol at https://benefits.example/enrol` and `詳しくは（https://wiki.example/vpn）を見てください。`
+- Right: links to `https://benefits.example/enrol` and `https://wiki.example/vpn`.
+- Seen: the first has no link. The second leads to `https://wiki.example/vpn）を見てください`.
+
+### For the owner to decide
+Each of these was seen.
+- **A hire may be unable to sign in, and nobody is told.** An invitation lasts a week, though the start date may be a year away. Once it has expired, People still says "Invited", and the hire is reported as falling behind. If the relay refuses the address, only the server's log says so.
+- **Narrowing a post doesn't hide what's then added to it.** Hal read a post for everyone. It was then made for Finance alone and rewritten as "Salary bands", and he could open the new text.
+- **A disabled coordinator's invitations still work.** One that they had sent for another coordinator was accepted after they were disabled.
+- **An author can restore their post after a coordinator has withdrawn it.**
+- **Reading in the evening can get a hire blamed.** Quiz (5 minutes, day 1) needs Policy (45, day 1), which is cut to 20 at 18:00 on Monday. If Hal leaves both, he isn't behind. If he reads just Policy that evening, he's behind by 5, and is blamed for Quiz.
+- **An earlier due day marks past reading as late.** A post that was read on day 2, when it was due on day 5, says "Read late" once it's moved to day 1.
+- **In the editor,** two departments' posts with the same title look alike among the prerequisites, and 10,000 characters of Chinese are said to take "about 1 min".
+- **On a phone,** a prerequisite whose title is one long word, such as a file's name, makes two screens scroll sideways: the post that needs it, as an author sees it, and the refusal that a hire gets for opening that post early.
