@@ -4,10 +4,11 @@ import server/scenarios { anonymous, checkpoint, kill, start, wait }
 import ./account { mailed_code, signed_in }
 import ./hires { NewHire, usual }
 import ./main { play }
-import ./people
+import ./people { invite_as }
 import ./posts { posted }
 import ./reports { blame }
 import ./reset
+import ./roles { Role }
 import ./rows { Schedule }
 import ./workdays { march }
 
@@ -58,5 +59,93 @@ test "an invitation is shown until it's accepted, and as expired after a week" {
     wait(5s)
     expect said_of(ivy) == ["", "", expired] and not office.is_visible("Send the invitation again")
     expect blame(ivy) == (20, [:fell_behind])
+  })
+}
+
+// ## Generated invitations
+
+// These are in the order of their names, as People lists them.
+type Guest = dan | eve | gus
+
+// The model's record of someone who's invited, or has accepted.
+data Invitee { id: Text, role: Role, code: Text, sent_at: Moment, has_accepted: Bool = false }
+
+fn Invitee.has_live_link(self) -> Bool { not @has_accepted and Clock.now() < @sent_at + 168h }
+
+fn Invitee.status(self) -> List<Text> {
+  if @has_accepted { [] } else if @has_live_link() { ["Invited"] } else { ["Invitation expired"] }
+}
+
+type Step =
+  | invite(Guest, Role)  // or send it again, if they're already invited
+  | ask_for_link(Guest)
+  | accept(Guest)
+  | withdraw(Guest)
+
+data Office { invitees: Map<Guest, Invitee> = Map() }
+
+fn Office.take_step(edit self, step: Step) {
+  (admin, since) = (signed_in("admin"), checkpoint())
+  match step {
+    :invite(guest, role) => if edit @invitees.get(guest) is some(invitee) {
+      if invitee.has_accepted { return }
+      admin.send(Server.people.invite_again(invitee.id))
+      (invitee.code, invitee.sent_at) = (mailed_code(guest.name, since), Clock.now())
+    } else {
+      id = invite_as(admin, role, guest.name, "{guest.name}@example.com")
+      code = mailed_code(guest.name, since)
+      @invitees[guest] = Invitee { id, role, code, sent_at: Clock.now() }
+    }
+    // "Forgot your password?" may mail another link, which gives them no more time.
+    :ask_for_link(guest) => if edit @invitees.get(guest) is some(invitee) {
+      if invitee.has_accepted { return }
+      anonymous().send(Server.reset.send_link("{guest.name}@example.com"))
+      wait(5s)
+      if not since.outgoing_calls("MAIL").is_empty() {
+        invitee.code = mailed_code(guest.name, since)
+      }
+    }
+    :accept(guest) => if edit @invitees.get(guest) is some(invitee) {
+      expect is_accepted(invitee.code) == invitee.has_live_link()
+      if invitee.has_live_link() { invitee.has_accepted = true }
+    }
+    :withdraw(guest) => if @invitees.get(guest) is some(invitee) and not invitee.has_accepted {
+      admin.send(Server.people.withdraw(invitee.id))
+      @invitees.swap_remove(guest)
+    }
+  }
+}
+
+fn Office.expect_shown(self) {
+  listed = Guest.all.filter_map(guest => @invitees.get(guest).map(it => copy it))
+  hires = listed.filter(it => it.role is :hire)
+  expect said_on("/people") == listed.flat_map(it => it.status())
+  expect said_on("/hires").sorted() == hires.flat_map(it => it.status()).sorted()
+  for hire in hires { expect said_on("/hires/{hire.id}") == hire.status() }
+}
+
+table Pause     | length: Duration {
+  short         | 20m
+  days          | 75h
+  nearly_a_week | 168h - 10m
+}
+
+data Round { steps: [Step; 3], then_wait: Pause, is_restarted: Bool }
+
+test "every screen says Invited just while the person's link would let them in" (
+  rounds: [Round; 4],
+) {
+  set_time_limit(5m)
+  play(() => {
+    var office = Office {}
+    for round in rounds {
+      for step in round.steps { office.take_step(step) }
+      if round.is_restarted { kill() }
+      wait(round.then_wait.length)
+      if round.is_restarted { start([]) }
+      office.expect_shown()
+    }
+
+    for guest in Guest.all { office.take_step(:accept(guest)) }
   })
 }

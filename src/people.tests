@@ -128,7 +128,7 @@ test "an invited author's address is free for a hire only once that's withdrawn"
 type Stage = waiting | expired | disabled_while_waiting | accepted | disabled
 
 // A hire is added from Hires, and anyone else is invited from People.
-fn invite_as(admin: TestClient, role: Role, name: UserName, email: Str) -> Text {
+pub fn invite_as(admin: TestClient, role: Role, name: UserName, email: Str) -> Text {
   if role is not :hire { return admin.send(Server.people.invite(name, email, role)) }
   admin.send(Server.hires.add(NewHire { name, email, schedule: usual }))
 }
