@@ -74,6 +74,7 @@ Posts:
 - A late post is put down to falling behind only if it would otherwise be on time.
 - The limit that's suggested to a coordinator is a multiple of 5, and at most about twice the present one unless a post is longer than that.
 - Inviting a colleague or adding a hire refuses an address that's already invited, whatever its capitals, and sends no mail. That holds even once the link has expired. From People, a coordinator can send the invitation again, or withdraw it to free the address.
+- Until someone accepts, People says "Invited". For a hire, so do Hires and their page, which offers "Send the invitation again". A week after a coordinator last sent it, that becomes "Invitation expired". An older one whose date isn't known stays "Invited", and a disabled account says neither. A hire who hasn't accepted is planned and judged like any other.
 - A coordinator changes names from People, for anyone, including themselves and those still invited. Two people may be given the same name. A post shows its author's present name.
 - A search on My plan covers the posts that are on it, so for a finished hire, just those that they've read. It looks in titles, departments and text, apart from the text of a post that's locked or withdrawn.
 - A search ignores capitals, and spaces around the phrase. Every other character stands for itself, so "cafe" doesn't find "café", nor "ss" "ß". A match may be part of a word, but doesn't run from one line to the next.

@@ -1,10 +1,10 @@
 // What becomes of an invitation that hasn't been accepted, and what a coordinator is told of it.
 import test_tabs { css }
-import server/scenarios { anonymous, checkpoint, kill, start, wait }
+import server/scenarios { anonymous, checkpoint, kill, start, wait, write_file }
 import ./account { mailed_code, signed_in }
 import ./hires { NewHire, usual }
 import ./main { play }
-import ./people { invite_as }
+import ./people { id_of, invite_as }
 import ./posts { posted }
 import ./reports { blame }
 import ./reset
@@ -59,6 +59,43 @@ test "an invitation is shown until it's accepted, and as expired after a week" {
     wait(5s)
     expect said_of(ivy) == ["", "", expired] and not office.is_visible("Send the invitation again")
     expect blame(ivy) == (20, [:fell_behind])
+  })
+}
+
+test "the label changes as the link stops working, even for a hire who has no start date" {
+  play(() => {
+    (admin, since, is_in_time) = (signed_in("admin"), checkpoint(), each(true, false))
+    _ = admin.send(Server.people.invite("Ivy", "ivy@example.com", :hire))
+    code = mailed_code("ivy", since)
+    wait(if is_in_time { 168h - 1m } else { 168h })
+    expect said_on("/people") == [if is_in_time { "Invited" } else { "Invitation expired" }]
+    expect admin.open_tab("/people").is_visible("Set a start date")
+    expect is_accepted(code) == is_in_time
+  })
+}
+
+// The last release that didn't record invitations saved these files. On Monday, Cora and Hal had
+// accepted. Cora invited Dan as a coordinator and added Ivy as a hire, and the first coordinator
+// invited Fay as an author. Hal missed that day, when he had Handbook (30 minutes, day 1) and then
+// Parking (5, day 3). On Tuesday at 09:00, Handbook was moved to day 4.
+const saved_before_senders = embed "before_senders/"
+
+pub fn start_on_older_data() {
+  kill()
+  for (name, bytes) in saved_before_senders { write_file("data/{name}", bytes) }
+  wait(25h)
+  start([])
+}
+
+test "an older invitation stays Invited, until a week after it's sent again" {
+  play(() => {
+    start_on_older_data()
+    wait(24h * 10)
+    ivy = id_of(signed_in("admin"), "ivy")
+    expect said_of(ivy) == ["Invited", "Invited", "Invited, Invited, Invited"]
+    signed_in("admin").send(Server.people.invite_again(ivy))
+    wait(168h)
+    expect said_on("/people") == ["Invited", "Invited", "Invitation expired"]
   })
 }
 

@@ -10,9 +10,11 @@ import server/compression
 import server/config
 import server/earlier_pages
 import server/http
+import server/password_reset
 import server/private_rows
 import server/saved_state
 import ./access
+import ./invitations
 import ./people
 import ./privacy  // so that its claims are proved
 import ./routes
@@ -24,6 +26,9 @@ claim never uses private_rows.read_as except [
   access.text_for_hire,
   access.text_to_search,
 ]
+
+// No invitation goes out without a record of it.
+claim never uses password_reset.invite except [invitations.send]
 
 fn main() {
   system.private_file_modes()  // so that this machine's other users can't read what it saves

@@ -5,12 +5,13 @@
 // read what's private to them. People choose their own passwords, by a link that's mailed to them.
 import calls { Edit }
 import fields
-import server/backend { After, Staff, Tx }
+import server/backend { After, Now, Staff, Tx }
 import server/members
-import server/password_reset
 import ./account
 import ./account { UserName }
 import ./account_mail
+import ./invitations
+import ./invitations { InvitationStatus }
 import ./roles
 import ./roles { Role }
 import ./state { database, State }
@@ -32,7 +33,7 @@ pub data Person {
   name: Text,
   email: Text,
   role: Role,
-  is_invited: Bool,
+  invitation: InvitationStatus?,
   is_disabled: Bool,
   needs_schedule: Bool,
   may_change_access: Bool,
@@ -40,17 +41,27 @@ pub data Person {
 
 pub Person is fields.Fields
 
-export query list(staff: Staff) -> List<Person> {
+export query list(staff: Staff, now: Now) -> List<Person> {
   database.members().list().items.map(member => Person {
     id: member.id,
     name: account.name_of(database.state(), member.id),
     email: member.name,
     role: roles.with_rank(member.role),
-    is_invited: member.invited,
+    invitation: invitations.status(database.state(), member, now),
     is_disabled: member.disabled,
     needs_schedule: member.role == Role.hire.rank() and not database.state().hires.has(member.id),
     may_change_access: member.id != staff.id,
   })
+}
+
+// By user id, for just those who haven't accepted.
+export query open_invitations(_: Staff, now: Now) -> Map<Text, InvitationStatus> {
+  var statuses = Map<Text, InvitationStatus>()
+  for member in database.members().list().items {
+    statuses[member.id] = invitations.status(database.state(), member, now) else continue
+  }
+
+  statuses
 }
 
 // Adds a member, and mails them a link.
@@ -92,7 +103,7 @@ pub fn add_invitee(staff: Staff, edit db: State, edit tx: Tx, invitation: Invita
     )
   }
 
-  member = password_reset.invite(edit tx, invitation.email, members.as_staff(staff), database)
+  member = invitations.send(staff, edit db, edit tx, invitation.email)
   if db.names.has(member.id) { panic("the library refuses an address that has an account") }
   give_role(staff, edit db, edit tx, member.id, invitation.role)
   db.names.put(member.id, invitation.name)
@@ -118,19 +129,20 @@ export mutation invite_again(_: Staff, id: Text) -> After<Reminder, ()> {
 data Reminder { id: Text }
 
 Reminder is backend.Change {
-  fn save(self, staff: Staff, edit _db: State, edit tx: Tx) {
+  fn save(self, staff: Staff, edit db: State, edit tx: Tx) {
     member = tx.members.get(@id) else fail calls.not_found("That invitation has been withdrawn.")
     if not member.invited {
       fail calls.invalid("They've already accepted their invitation.")
     }
 
-    _ = password_reset.invite(edit tx, member.name, members.as_staff(staff), database)
+    _ = invitations.send(staff, edit db, edit tx, member.name)
   }
 }
 
 // Removes someone who hasn't accepted, which ends their link and frees their address.
 export mutation withdraw(staff: Staff, edit db: State, edit tx: Tx, id: Text) {
   members.withdraw_invitation(edit tx, id, members.as_staff(staff), database)
+  db.invitations.remove(id)
   db.names.remove(id)
   db.hires.remove(id)
   for key in db.gained.all().under(id).keys() { db.gained.remove(key) }

@@ -17,7 +17,7 @@ pub fn invited(name: Str, role: Role = :hire) -> (TestClient, Text) {
   (signed_in(name), id)
 }
 
-fn id_of(staff: TestClient, name: Str) -> Text {
+pub fn id_of(staff: TestClient, name: Str) -> Text {
   everyone = staff.send(Server.people.list())
   copy (everyone.first_where(it => it.email == "{name}@example.com") else panic("not listed")).id
 }
@@ -173,7 +173,7 @@ test "of invitations that race for an address, just one is taken" with scenarios
     }))
 
     taken = Role.all.filter(role => are_taken[Int(role)])
-    waiting = admin.send(Server.people.list()).filter(it => it.is_invited)
+    waiting = admin.send(Server.people.list()).filter(it => it.invitation is :waiting)
     expect taken.size == 1
     expect waiting.map(it => (copy it.name, it.role)) == [("The {taken[0].name}", taken[0])]
   })

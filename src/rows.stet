@@ -6,6 +6,9 @@ import zone { Zone }
 pub type UserName = Text
   where not it.is_blank() and it.char_count() <= 100, "Enter a name of up to 100 characters."
 
+// What's known of someone's invitation. Older releases saved none of this.
+pub data SentInvitation { last_sent_at: Moment? = none }
+
 // ## Teams
 
 pub type TeamName = Text

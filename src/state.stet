@@ -8,7 +8,7 @@ import server/saved_state
 import server/store
 import ./prerequisites
 import ./roles { Role }
-import ./rows { Hire, Post, PostText, Reading, TeamName, UserName }
+import ./rows { Hire, Post, PostText, Reading, SentInvitation, TeamName, UserName }
 
 pub type State {
   // By user id. Show these to others, and not email addresses.
@@ -25,6 +25,8 @@ pub type State {
   // By hire id and post id, when a change of teams or audience last made that unread post theirs.
   pub gained: store.Table<(Text, Text), Moment> = store.Table(),
   pub teams: store.Table<Text, TeamName, store.InMemory, TeamIndexes> = store.Table(),  // by id
+  // By user id. Their account says whether it has been accepted.
+  pub invitations: store.Table<Text, SentInvitation> = store.Table(),
 }
 
 pub State is store.Tables
@@ -59,6 +61,7 @@ pub State is saved_state.Stored {
       names,
       hires,
       teams,
+      invitations,
       posts: _,
       texts: _,
       readings: _,
@@ -86,6 +89,12 @@ pub State is saved_state.Stored {
     kept_teams_by_coordinator =
       tx.keeps_rule("only a coordinator can change a team", teams_by_coordinator)
     proved require kept_teams_by_coordinator
+
+    invited_by_coordinator =
+      invitations.all_changes(before.invitations, (_, _, _) => is_coordinator)
+    kept_invited_by_coordinator =
+      tx.keeps_rule("only a coordinator can change an invitation", invited_by_coordinator)
+    proved require kept_invited_by_coordinator
 
     rules_for_posts(before, after, edit tx)
     rules_for_reading(before, after, edit tx)

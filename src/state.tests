@@ -60,6 +60,12 @@ test "only a coordinator can set someone else's name" {
   expect is_allowed("bo", :coordinator, db => db.names.put("ann", "Ann"))
 }
 
+test "only a coordinator can change an invitation" {
+  role = each(Role.all)
+  is_taken = is_allowed("ann", role, db => db.invitations.put("ann", SentInvitation {}))
+  expect is_taken == (role is :coordinator)
+}
+
 test "a post stays in the name of whoever wrote it" {
   expect is_allowed("bo", :author, db => db.posts.put("new", post_by("bo")))
   expect not is_allowed("bo", :coordinator, db => db.posts.put("new", post_by("ann")))

@@ -4,11 +4,13 @@ import icons { Icon }
 import widgets/dialog
 import ../../src/advice { Advice }
 import ../../src/hires { Profile }
+import ../../src/people
 import ../../src/reports { Report }
 import ../../src/rows { Schedule }
 import ../../src/teams { Team }
 import ./calendar { Calendar }
 import ./hire_forms { RescheduleDialog, TeamsDialog }
+import ./invitation_parts { InvitationLabel, invite_again }
 import ./layout { Shell }
 import ./team_parts { TeamBadges }
 import ./trouble_row { TroubleRow }
@@ -18,9 +20,16 @@ view HireScreen(id: Text) at "/hires/{id}" in Shell {
   live hire = await Server.hires.profile(id)
   live report = await Server.reports.one(id)
   live all_teams = await Server.teams.list()
+  live invited = await Server.people.open_invitations()
 
   <title>{@hire.name}</title>
   <Heading hire={@hire} teams={@all_teams}/>
+  if @invited.get(id) is some(status) {
+    <div class="row">
+      <InvitationLabel status={status}/>
+      <button class="small" on.click={await invite_again(id)}>"Send the invitation again"</button>
+    </div>
+  }
   <Figures report={@report}/>
   if not @report.troubles.is_empty() {
     <section>

@@ -3,15 +3,19 @@ import avatar { Avatar }
 import icons { Icon }
 import locale
 import extra/data_table { DataTable }
+import ../../src/invitations { InvitationStatus }
+import ../../src/people
 import ../../src/reports { Summary }
 import ../../src/teams { Team }
 import ./hire_forms { AddHireDialog }
+import ./invitation_parts { InvitationLabel }
 import ./layout { Shell }
 import ./team_parts { TeamBadges }
 
 view HiresScreen() at "/hires" in Shell {
   live everyone = await Server.reports.everyone()
   live all_teams = await Server.teams.list()
+  live invited = await Server.people.open_invitations()
   live current = @everyone.filter(hire => hire.standing is not :finished)
   var is_adding = false
 
@@ -33,13 +37,13 @@ view HiresScreen() at "/hires" in Shell {
       <dt>"With a post that can't fit"</dt><dd>"{@current.count(it => it.unfit_count > 0)}"</dd>
     </div>
   </dl>
-  <HiresTable everyone={@everyone} teams={@all_teams}/>
+  <HiresTable everyone={@everyone} teams={@all_teams} invited={@invited}/>
   if @is_adding {
     <AddHireDialog teams={@all_teams} on.close={@is_adding = false}/>
   }
 }
 
-view HiresTable(everyone: List<Summary>, teams: List<Team>) {
+view HiresTable(everyone: List<Summary>, teams: List<Team>, invited: Map<Text, InvitationStatus>) {
   live columns = [
     data_table.column("name", "Hire"),
     data_table.column(
@@ -85,14 +89,15 @@ view HiresTable(everyone: List<Summary>, teams: List<Team>) {
           "{hire.read_count} of {hire.post_count}"
         </span>
         "minutes_behind" => if hire.minutes_behind > 0 { "{hire.minutes_behind} min" } else { "–" }
-        else => <Outlook hire={hire}/>
+        else => <Outlook hire={hire} invitation={invited.get(hire.id)}/>
       }
     }
   </DataTable>
 }
 
-view Outlook(hire: Summary) {
+view Outlook(hire: Summary, invitation: InvitationStatus?) {
   <span class="facts">
+    if invitation is some(status) { <InvitationLabel status={status}/> }
     if hire.unfit_count > 0 {
       <span class="badge danger">"{hire.unfit_count} can't fit"</span>
     }

@@ -11,6 +11,7 @@ import ../../src/roles { Role }
 import ../../src/rows { UserName }
 import ../../src/teams
 import ./hire_forms { EnrollDialog }
+import ./invitation_parts { InvitationLabel, invite_again }
 import ./layout { Field, FormButtons, Shell }
 
 view PeopleScreen() at "/people" in Shell {
@@ -67,21 +68,19 @@ view PeopleScreen() at "/people" in Shell {
 view Status(person: Person, on.enroll) {
   if person.is_disabled {
     <span class="status">"Disabled"</span>
-  } else if person.needs_schedule {
-    <button class="small" on.click={on.enroll()}>"Set a start date"</button>
-  } else if person.is_invited {
-    <span class="status warning">"Invited"</span>
+  } else if person.invitation is not none or person.needs_schedule {
+    <span class="facts">
+      if person.invitation is some(status) { <InvitationLabel status={status}/> }
+      if person.needs_schedule {
+        <button class="small" on.click={on.enroll()}>"Set a start date"</button>
+      }
+    </span>
   } else {
     <span class="status success">"Active"</span>
   }
 }
 
 view PersonMenu(person: Person, on.rename) {
-  fn invite_again() {
-    await Server.people.invite_again(person.id)
-    toasts.show("A new invitation is on its way.", kind: :success)
-  }
-
   <Menu class="ghost icon" aria-label="Change {person.email}">
     view label() { <Icon name={icons.ellipsis}/> }
     <MenuItem on.click={on.rename()}>"Change name"</MenuItem>
@@ -91,8 +90,8 @@ view PersonMenu(person: Person, on.rename) {
           "Make {role.name}"
         </MenuItem>
       }
-      if person.is_invited and not person.is_disabled {
-        <MenuItem on.click={await invite_again()}>"Send the invitation again"</MenuItem>
+      if person.invitation is not none {
+        <MenuItem on.click={await invite_again(person.id)}>"Send the invitation again"</MenuItem>
         <MenuItem on.click={await Server.people.withdraw(person.id)}>
           "Withdraw the invitation"
         </MenuItem>
