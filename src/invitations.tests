@@ -1,10 +1,10 @@
 // What becomes of an invitation that hasn't been accepted, and what a coordinator is told of it.
-import test_tabs { css }
+import test_tabs { BrowserTab, css }
 import server/scenarios { anonymous, checkpoint, kill, start, wait, write_file }
 import ./account { mailed_code, signed_in }
 import ./hires { NewHire, usual }
 import ./main { play }
-import ./people { id_of, invite_as }
+import ./people { id_of, invite_as, invited }
 import ./posts { posted }
 import ./reports { blame }
 import ./reset
@@ -96,6 +96,60 @@ test "an older invitation stays Invited, until a week after it's sent again" {
     signed_in("admin").send(Server.people.invite_again(ivy))
     wait(168h)
     expect said_on("/people") == ["Invited", "Invited", "Invitation expired"]
+  })
+}
+
+// ## When a coordinator leaves
+
+// Returns the first coordinator's tab, in which they've chosen that from the person's menu.
+fn choose_for(name: Str, choice: Str) -> BrowserTab {
+  office = signed_in("admin").open_tab("/people")
+  office.click("Change {name}@example.com")
+  office.click(choice)
+  office
+}
+
+fn listed_names() -> List<Text> {
+  signed_in("admin").send(Server.people.list()).map(it => copy it.name).sorted()
+}
+
+test "disabling a coordinator withdraws their invitations, apart from a hire's" {
+  play(() => {
+    (admin, (cora, cora_id), since) =
+      (signed_in("admin"), invited("cora", :coordinator), checkpoint())
+    _ = invite_as(cora, :coordinator, "Dan", "dan@example.com")
+    _ = invite_as(cora, :author, "Eve", "eve@example.com")
+    _ = invite_as(cora, :hire, "Ivy", "ivy@example.com")
+    _ = invite_as(admin, :author, "Fay", "fay@example.com")
+    codes = Map.of(["dan", "eve", "ivy", "fay"], name => (Text(name), mailed_code(name, since)))
+    expect is_accepted(codes["eve"])
+    kill()
+    start([])
+
+    office = choose_for("cora", "Disable")
+    expect not is_accepted(codes["dan"])
+    expect office.is_visible("The invitation for Dan has been withdrawn.")
+    expect office.texts(css("tbody strong")) == ["Coordinator", "cora", "Eve", "Fay", "Ivy"]
+    expect signed_in("eve").send(Server.account.me()).role is :author
+    expect is_accepted(codes["ivy"]) and is_accepted(codes["fay"])
+
+    _ = admin.send(Server.people.set_disabled(cora_id, false))
+    expect not is_accepted(codes["dan"]) and not listed_names().has("Dan")
+    expect invite_as(admin, :author, "Dan", "dan@example.com") succeeds
+  })
+}
+
+test "demoting a coordinator withdraws the invitation of someone whom they gave a role" {
+  play(() => {
+    (admin, (cora, _), since) = (signed_in("admin"), invited("cora", :coordinator), checkpoint())
+    gus = invite_as(admin, :hire, "Gus", "gus@example.com")
+    code = mailed_code("gus", since)
+    _ = cora.send(Server.people.set_role(gus, :coordinator))
+
+    office = choose_for("cora", "Make author")
+    expect not is_accepted(code)
+    expect office.is_visible("The invitation for Gus has been withdrawn.")
+    expect admin.send(Server.reports.everyone()).is_empty()
   })
 }
 
