@@ -158,8 +158,24 @@ test "demoting a coordinator withdraws the invitation of someone whom they gave 
 // These are in the order of their names, as People lists them.
 type Guest = dan | eve | gus
 
+type Boss = admin | bob | cora
+
 // The model's record of someone who's invited, or has accepted.
-data Invitee { id: Text, role: Role, code: Text, sent_at: Moment, has_accepted: Bool = false }
+data Invitee {
+  id: Text,
+  role: Role,
+  code: Text,
+  sent_at: Moment,
+  link_from: Boss,
+  invited_by: List<Boss>,
+  role_from: List<Boss>,
+  has_accepted: Bool = false,
+}
+
+fn Invitee.get_new_link(edit self, code: Str, boss: Boss) {
+  (@code, @sent_at, @link_from) = (Text(code), Clock.now(), boss)
+  @invited_by.push(boss)
+}
 
 fn Invitee.has_live_link(self) -> Bool { not @has_accepted and Clock.now() < @sent_at + 168h }
 
@@ -173,19 +189,26 @@ type Step =
   | accept(Guest)
   | withdraw(Guest)
 
-data Office { invitees: Map<Guest, Invitee> = Map() }
+data Office { invitees: Map<Guest, Invitee> = Map(), gone: Set<Boss> = Set() }
 
-fn Office.take_step(edit self, step: Step) {
-  (admin, since) = (signed_in("admin"), checkpoint())
+fn Office.take_step(edit self, step: Step, boss: Boss = :admin) {
+  (staff, since) = (signed_in(boss.name), checkpoint())
   match step {
     :invite(guest, role) => if edit @invitees.get(guest) is some(invitee) {
       if invitee.has_accepted { return }
-      admin.send(Server.people.invite_again(invitee.id))
-      (invitee.code, invitee.sent_at) = (mailed_code(guest.name, since), Clock.now())
+      staff.send(Server.people.invite_again(invitee.id))
+      invitee.get_new_link(mailed_code(guest.name, since), boss)
     } else {
-      id = invite_as(admin, role, guest.name, "{guest.name}@example.com")
-      code = mailed_code(guest.name, since)
-      @invitees[guest] = Invitee { id, role, code, sent_at: Clock.now() }
+      id = invite_as(staff, role, guest.name, "{guest.name}@example.com")
+      @invitees[guest] = Invitee {
+        id,
+        role,
+        code: mailed_code(guest.name, since),
+        sent_at: Clock.now(),
+        link_from: boss,
+        invited_by: [boss],
+        role_from: [boss],
+      }
     }
     // "Forgot your password?" may mail another link, which gives them no more time.
     :ask_for_link(guest) => if edit @invitees.get(guest) is some(invitee) {
@@ -198,10 +221,16 @@ fn Office.take_step(edit self, step: Step) {
     }
     :accept(guest) => if edit @invitees.get(guest) is some(invitee) {
       expect is_accepted(invitee.code) == invitee.has_live_link()
-      if invitee.has_live_link() { invitee.has_accepted = true }
+      if not invitee.has_live_link() { return }
+      invitee.has_accepted = true
+      role = signed_in(guest.name).send(Server.account.me()).role
+      expect role == invitee.role
+
+      // This is the harm, whatever the rest of the model allows.
+      expect role is :hire or not @gone.has(invitee.link_from)
     }
     :withdraw(guest) => if @invitees.get(guest) is some(invitee) and not invitee.has_accepted {
-      admin.send(Server.people.withdraw(invitee.id))
+      staff.send(Server.people.withdraw(invitee.id))
       @invitees.swap_remove(guest)
     }
   }
@@ -235,6 +264,100 @@ test "every screen says Invited just while the person's link would let them in" 
       wait(round.then_wait.length)
       if round.is_restarted { start([]) }
       office.expect_shown()
+    }
+
+    for guest in Guest.all { office.take_step(:accept(guest)) }
+  })
+}
+
+type Leaving = disabled | made_author | made_hire
+
+type Change =
+  | step(Boss, Step)
+  | give_role(Boss, Guest, Role)
+  | leave_or_return(Boss, Leaving)
+  | restart
+
+fn Office.make_change(edit self, change: Change) {
+  match change {
+    :step(boss, step) => @take_step(step, boss: @stand_in_for(boss))
+    :give_role(boss, guest, role) => @give_role(@stand_in_for(boss), guest, role)
+    :leave_or_return(:admin, _) => {}
+    :leave_or_return(boss, how) => if @gone.has(boss) {
+      @bring_back(boss)
+    } else {
+      @see_off(boss, how)
+    }
+    :restart => {
+      kill()
+      start([])
+    }
+  }
+}
+
+fn Office.stand_in_for(self, boss: Boss) -> Boss {
+  if @gone.has(boss) { :admin } else { boss }
+}
+
+fn Office.give_role(edit self, boss: Boss, guest: Guest, role: Role) {
+  edit invitee = @invitees.get(guest) else return
+  since = checkpoint()
+  _ = signed_in(boss.name).send(Server.people.set_role(invitee.id, role))
+  if role != invitee.role { invitee.role_from = [] }
+  invitee.role = role
+  invitee.role_from.push(boss)
+
+  // A link from someone who has left may only make a hire, so it has to be replaced.
+  wait(5s)
+  is_replaced = not invitee.has_accepted and role is not :hire and @gone.has(invitee.link_from)
+  expect since.outgoing_calls("MAIL").is_empty() != is_replaced
+  if is_replaced {
+    expect not is_accepted(invitee.code)
+    invitee.get_new_link(mailed_code(guest.name, since), boss)
+  }
+}
+
+fn Office.see_off(edit self, boss: Boss, how: Leaving) {
+  admin = signed_in("admin")
+  id = id_of(admin, boss.name)
+  _ = admin.send(match how {
+    :disabled => Server.people.set_disabled(id, true)
+    :made_author => Server.people.set_role(id, :author)
+    :made_hire => Server.people.set_role(id, :hire)
+  })
+
+  @gone.add(boss)
+  withdrawn = @invitees.filter((_, it) => {
+    not it.has_accepted and it.role is not :hire and (it.invited_by + it.role_from).has(boss)
+  })
+
+  for guest, invitee in withdrawn {
+    expect not is_accepted(invitee.code)
+    @invitees.swap_remove(guest)
+  }
+}
+
+fn Office.bring_back(edit self, boss: Boss) {
+  admin = signed_in("admin")
+  _ = admin.send(Server.people.set_disabled(id_of(admin, boss.name), false))
+  _ = admin.send(Server.people.set_role(id_of(admin, boss.name), :coordinator))
+  @gone.swap_remove(boss)
+}
+
+test "a coordinator's leaving ends just the invitations that would make their people staff" (
+  first: [(Boss, Role); 3],
+  changes: [Change; 16],
+  how: Leaving,
+) {
+  set_time_limit(5m)
+  play(() => {
+    for name in ["bob", "cora"] { _ = invited(name, :coordinator) }
+    var office = Office {}
+    for i, (boss, role) in first { office.take_step(:invite(Guest.all[i], role), boss: boss) }
+    for change in changes[..] + [Change.leave_or_return(:cora, how)] {
+      office.make_change(change)
+      names = ["Coordinator", "bob", "cora"] + office.invitees.keys().map(it => Text(it.name))
+      expect listed_names() == names.sorted()
     }
 
     for guest in Guest.all { office.take_step(:accept(guest)) }
