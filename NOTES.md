@@ -12,6 +12,7 @@ Who may see and do what:
 - A **coordinator** does what an author does, to anyone's post. Only a coordinator invites people, changes a name, gives roles, sets a start date or a daily limit, creates, renames or deletes a team, sets a hire's teams, and sees each hire's plan.
 - A visitor can only sign in, or choose a password by a mailed link.
 - An invitation never changes someone who's already invited or has an account.
+- Once a coordinator is disabled or demoted, no invitation of theirs makes anyone an author or a coordinator.
 
 Reading:
 - No day's reading exceeds my daily limit. What I've already read today counts toward it.
@@ -75,6 +76,9 @@ Posts:
 - The limit that's suggested to a coordinator is a multiple of 5, and at most about twice the present one unless a post is longer than that.
 - Inviting a colleague or adding a hire refuses an address that's already invited, whatever its capitals, and sends no mail. That holds even once the link has expired. From People, a coordinator can send the invitation again, or withdraw it to free the address.
 - Until someone accepts, People says "Invited". For a hire, so do Hires and their page, which offers "Send the invitation again". A week after a coordinator last sent it, that becomes "Invitation expired". An older one whose date isn't known stays "Invited", and a disabled account says neither. A hire who hasn't accepted is planned and judged like any other.
+- Disabling a coordinator, or giving them another role, withdraws the invitation of each author or coordinator who hasn't accepted, if they sent it, sent it again or gave that person their present role. A message names those people. Hires' invitations stay, and enabling the coordinator brings none back.
+- An older invitation whose first sender isn't known counts as that of any coordinator who leaves, unless that coordinator never accepted their own.
+- If someone who hasn't accepted is made an author or a coordinator, and their link isn't known to be from a present coordinator, that link ends and they're mailed a new one.
 - A coordinator changes names from People, for anyone, including themselves and those still invited. Two people may be given the same name. A post shows its author's present name.
 - A search on My plan covers the posts that are on it, so for a finished hire, just those that they've read. It looks in titles, departments and text, apart from the text of a post that's locked or withdrawn.
 - A search ignores capitals, and spaces around the phrase. Every other character stands for itself, so "cafe" doesn't find "café", nor "ss" "ß". A match may be part of a word, but doesn't run from one line to the next.

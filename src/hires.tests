@@ -85,7 +85,7 @@ test "a hire who is disabled or given another role is finished, and can't be res
     with scenarios {
   play(() => {
     (admin, (_, id)) = (signed_in("admin"), hired("hal"))
-    admin.send(each(Server.people.set_disabled(id, true), Server.people.set_role(id, :author)))
+    _ = admin.send(each(Server.people.set_disabled(id, true), Server.people.set_role(id, :author)))
     expect admin.send(Server.hires.profile(id)).is_finished
     expect admin.send(Server.hires.set_finished(id, false)) fails e
       and e.message.contains("role of hire")

@@ -1,4 +1,5 @@
 // What becomes of an invitation that hasn't been accepted, and what a coordinator is told of it.
+import tasks
 import test_tabs { BrowserTab, css }
 import server/scenarios { anonymous, checkpoint, kill, start, wait, write_file }
 import ./account { mailed_code, signed_in }
@@ -150,6 +151,67 @@ test "demoting a coordinator withdraws the invitation of someone whom they gave 
     expect not is_accepted(code)
     expect office.is_visible("The invitation for Gus has been withdrawn.")
     expect admin.send(Server.reports.everyone()).is_empty()
+  })
+}
+
+test "a hire's link from someone who has left is replaced if the hire is given a role" {
+  play(() => {
+    ((cora, _), since) = (invited("cora", :coordinator), checkpoint())
+    _ = invite_as(cora, :hire, "Ivy", "ivy@example.com")
+    old_code = mailed_code("ivy", since)
+    expect not choose_for("cora", "Disable").screen().contains("withdrawn")
+
+    later = checkpoint()
+    expect choose_for("ivy", "Make coordinator")
+      .is_visible("Their old link no longer works, and a new invitation is on its way.")
+    expect not is_accepted(old_code) and is_accepted(mailed_code("ivy", later))
+  })
+}
+
+// Dan's link in the older data.
+const older_code = "5f8f653369851bae0ea9c3ddc0e1b70n"
+
+test "an older invitation counts as any leaver's, even once it's been sent again" {
+  play(() => {
+    start_on_older_data()
+    admin = signed_in("admin")
+    admin.send(Server.people.invite_again(id_of(admin, "fay")))
+
+    // Neither a hire nor a coordinator who never accepted can have sent it.
+    zed = invite_as(admin, :coordinator, "Zed", "zed@example.com")
+    for id in [id_of(admin, "hal"), zed] {
+      expect admin.send(Server.people.set_disabled(id, true)).withdrawn.is_empty()
+    }
+
+    if each(true, false) {
+      expect is_accepted(older_code)
+      return
+    }
+
+    office = choose_for("cora", "Make hire")
+    wait(1m)
+    expect office.is_visible("The invitations for Dan and Fay have been withdrawn.")
+    expect not is_accepted(older_code)
+    expect listed_names() == ["Coordinator", "Ivy", "Zed", "cora", "hal"]
+  })
+}
+
+test "nobody who's invited or accepts just as their coordinator leaves is left with a link" {
+  is_disabled = each(true, false)
+  play(() => {
+    (admin, (cora, id), since) = (signed_in("admin"), invited("cora", :coordinator), checkpoint())
+    _ = invite_as(cora, :coordinator, "Dan", "dan@example.com")
+    accepting = Server.reset.set_password(mailed_code("dan", since), "a-password")
+    inviting = Server.people.invite("Eve", "eve@example.com", :coordinator)
+    leaving = if is_disabled { Server.people.set_disabled(id, true) } else { Server.people.set_role(id, :author) }
+    calls = [anonymous().new_call(accepting), cora.new_call(inviting), admin.new_call(leaving)]
+    replies = simulate(only: [], () => tasks.map(calls, call => call.send()))
+
+    (has_dan_accepted, was_eve_invited) = (replies[0].status() < 300, replies[1].status() == 200)
+    expect replies[2].status() == 200
+    expect replies[2].contains("Dan") != has_dan_accepted
+    expect replies[2].contains("Eve") == was_eve_invited
+    expect listed_names().has("Dan") == has_dan_accepted and not listed_names().has("Eve")
   })
 }
 
@@ -320,7 +382,7 @@ fn Office.give_role(edit self, boss: Boss, guest: Guest, role: Role) {
 fn Office.see_off(edit self, boss: Boss, how: Leaving) {
   admin = signed_in("admin")
   id = id_of(admin, boss.name)
-  _ = admin.send(match how {
+  aftermath = admin.send(match how {
     :disabled => Server.people.set_disabled(id, true)
     :made_author => Server.people.set_role(id, :author)
     :made_hire => Server.people.set_role(id, :hire)
@@ -331,6 +393,7 @@ fn Office.see_off(edit self, boss: Boss, how: Leaving) {
     not it.has_accepted and it.role is not :hire and (it.invited_by + it.role_from).has(boss)
   })
 
+  expect aftermath.withdrawn == withdrawn.keys().map(it => Text(it.name)).sorted()
   for guest, invitee in withdrawn {
     expect not is_accepted(invitee.code)
     @invitees.swap_remove(guest)

@@ -4,9 +4,11 @@
 // Nothing here sets a password or an address, since whoever can do that can sign in as anyone, and
 // read what's private to them. People choose their own passwords, by a link that's mailed to them.
 import calls { Edit }
+import error
 import fields
 import server/backend { After, Now, Staff, Tx }
 import server/members
+import server/members { Member }
 import ./account
 import ./account { UserName }
 import ./account_mail
@@ -155,8 +157,42 @@ export mutation rename(_: Staff, edit db: State, id: Text, change: Edit<UserName
   name
 }
 
-export mutation set_role(staff: Staff, edit db: State, edit tx: Tx, id: Text, role: Role) {
+// What a change of someone's access did to invitations. `withdrawn` has those people's names.
+pub data Aftermath { withdrawn: List<Text> = [], has_new_link: Bool = false }
+
+export mutation set_role(
+  staff: Staff,
+  edit db: State,
+  edit tx: Tx,
+  id: Text,
+  role: Role,
+) -> Aftermath {
+  was = error.found(tx.members.get(id))
   give_role(staff, edit db, edit tx, id, role)
+  if not was.invited {
+    return if role is :coordinator { Aftermath {} } else { see_off(staff, edit db, edit tx, was) }
+  }
+
+  invitations.record_role(staff, edit db, was, role)
+
+  // A hire's invitation outlasts its sender, whose link mustn't then make an author or a
+  // coordinator.
+  if role is :hire or was.disabled or invitations.has_trusted_link(db, tx, id) {
+    return Aftermath {}
+  }
+
+  _ = invitations.send(staff, edit db, edit tx, was.name)
+  Aftermath { has_new_link: true }
+}
+
+// Stops someone who was a coordinator from still letting people in. One who never accepted can't
+// have invited anyone.
+fn see_off(staff: Staff, edit db: State, edit tx: Tx, was: Member) -> Aftermath {
+  if was.role != Role.coordinator.rank() or was.invited { return Aftermath {} }
+  ids = invitations.resting_on(db, tx, was.id)
+  names = ids.map(id => account.name_of(db, id))
+  for id in ids { withdraw(staff, edit db, edit tx, id) }
+  Aftermath { withdrawn: names.sorted() }
 }
 
 // For someone who has left. They're signed out and can't sign in, and their rows stay.
@@ -166,11 +202,13 @@ export mutation set_disabled(
   edit tx: Tx,
   id: Text,
   is_disabled: Bool,
-) {
+) -> Aftermath {
   if is_disabled {
     members.disable(edit tx, id, members.as_staff(staff), database)
     stop_planning(edit db, id)
+    see_off(staff, edit db, edit tx, error.found(tx.members.get(id)))
   } else {
     members.enable(edit tx, id, members.as_staff(staff), database)
+    Aftermath {}
   }
 }

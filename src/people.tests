@@ -57,7 +57,7 @@ test "only a coordinator can invite someone or give a role" with scenarios {
 test "a coordinator can disable another, even the first, but not themselves" with scenarios {
   play(() => {
     ((ann, ann_id), first) = (invited("ann", :coordinator), signed_in("admin"))
-    ann.send(Server.people.set_disabled(id_of(ann, "admin"), true))
+    _ = ann.send(Server.people.set_disabled(id_of(ann, "admin"), true))
     expect first.send(Server.people.list()) fails e and e.kind is :signed_out
     expect ann.send(Server.people.set_disabled(ann_id, true)) fails e and e.kind is :forbidden
   })
@@ -143,7 +143,7 @@ test "no invitation changes or mails someone who's invited or has an account" wi
     has_account = stage is :accepted | :disabled
     if has_account { anonymous().send(accepting) }
     if stage is :disabled | :disabled_while_waiting {
-      admin.send(Server.people.set_disabled(id, true))
+      _ = admin.send(Server.people.set_disabled(id, true))
     }
 
     if stage is :expired { wait(200h) }

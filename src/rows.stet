@@ -6,8 +6,18 @@ import zone { Zone }
 pub type UserName = Text
   where not it.is_blank() and it.char_count() <= 100, "Enter a name of up to 100 characters."
 
-// What's known of someone's invitation. Older releases saved none of this.
-pub data SentInvitation { last_sent_at: Moment? = none }
+// What's known of someone's invitation. Older releases saved none of this, so the defaults
+// describe one of theirs.
+pub data SentInvitation {
+  last_sent_at: Moment? = none,
+  sender_ids: List<Text> = [],  // each once, ending with whoever sent the present link
+  has_unknown_sender: Bool = true,
+  role_giver_ids: List<Text> = [],  // who gave them their present role, once they were invited
+}
+
+pub fn SentInvitation.counts_as_from(self, coordinator_id: Str) -> Bool {
+  @has_unknown_sender or @sender_ids.has(coordinator_id) or @role_giver_ids.has(coordinator_id)
+}
 
 // ## Teams
 

@@ -2,11 +2,12 @@
 import avatar { Avatar }
 import editing { Draft }
 import icons { Icon }
+import locale
 import extra/data_table { DataTable }
 import widgets/dialog
 import widgets/menus { Menu, MenuItem }
 import widgets/toasts
-import ../../src/people { Person }
+import ../../src/people { Aftermath, Person }
 import ../../src/roles { Role }
 import ../../src/rows { UserName }
 import ../../src/teams
@@ -86,7 +87,7 @@ view PersonMenu(person: Person, on.rename) {
     <MenuItem on.click={on.rename()}>"Change name"</MenuItem>
     if person.may_change_access {
       for role in Role.all.filter(it => it != person.role) key role {
-        <MenuItem on.click={await Server.people.set_role(person.id, role)}>
+        <MenuItem on.click={announce(await Server.people.set_role(person.id, role))}>
           "Make {role.name}"
         </MenuItem>
       }
@@ -96,12 +97,28 @@ view PersonMenu(person: Person, on.rename) {
           "Withdraw the invitation"
         </MenuItem>
       } else {
-        <MenuItem on.click={await Server.people.set_disabled(person.id, not person.is_disabled)}>
+        <MenuItem on.click={announce(await Server.people.set_disabled(person.id, not person.is_disabled))}>
           if person.is_disabled { "Enable" } else { "Disable" }
         </MenuItem>
       }
     }
   </Menu>
+}
+
+fn announce(aftermath: Aftermath) {
+  if aftermath.has_new_link {
+    toasts.show("Their old link no longer works, and a new invitation is on its way.")
+  }
+
+  names = locale.list(aftermath.withdrawn)
+  message = match aftermath.withdrawn.size {
+    0 => return
+    1 => "The invitation for {names} has been withdrawn."
+    else => "The invitations for {names} have been withdrawn."
+  }
+
+  // It stays until it's dismissed, since their names are nowhere else now.
+  toasts.show(message, kind: :warning, duration: 0s)
 }
 
 view RenameDialog(person: Person, on.close) {
