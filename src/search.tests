@@ -2,7 +2,7 @@
 import test_tabs { BrowserTab, css }
 import server/scenarios { TestClient, becomes_true, wait }
 import ./account { signed_in }
-import ./hires { hired, put_in_teams }
+import ./hires { edit_schedule, hired, put_in_teams }
 import ./main { play }
 import ./people { invited }
 import ./phrases { marked }
@@ -10,6 +10,7 @@ import ./posts { Details, details_of, edit_post, posted, seen_by }
 import ./reading { read_through }
 import ./rows { Title }
 import ./teams { created }
+import ./workdays { march }
 
 with scenarios, test_tabs
 
@@ -54,6 +55,38 @@ test "a locked post is found by its title and department, and by its text once i
     alarm = posted(admin, "Alarm")
     edit_post(admin, vault, post => post.timing.prerequisites = [alarm])
     expect search(hal, "about v") == ["Vault 1: All [about V]ault."]
+  })
+}
+
+test "an unread post is found by its text only once the start date begins where the hire is" {
+  play(() => {
+    (ivy, _) = hired("ivy", start: march(15), zone: "Pacific/Auckland")
+    _ = signed_in("admin").send(Server.posts.add(Details {
+      ..details_of("Office", 5, 1),
+      department: "Facilities",
+      text: "The door code is 4711.",
+    }))
+
+    wait(march(14).start_of_day() + 10h + 59m - Clock.now())
+    tab = ivy.open_tab("/plan")
+    tab.type(search_box, "door")
+    expect tab.is_visible("Nothing found")
+    for typed in ["office", "facil"] { expect search(ivy, typed) == ["Office 15"] }
+
+    wait(2m)
+    expect in_results(tab, ".title, .passage") == ["Office", "The door code is 4711."]
+  })
+}
+
+test "a post that was read is still found by its text if the start date is put off" {
+  play(() => {
+    (admin, (hal, id)) = (signed_in("admin"), hired("hal"))
+    (welcome, office) = (posted(admin, "Welcome", 10), posted(admin, "Office", 5))
+    edit_post(admin, welcome, post => post.text = "Lunch is at noon.")
+    edit_post(admin, office, post => post.text = "The door locks at noon.")
+    read_through(hal, welcome)
+    edit_schedule(admin, id, it => it.start = march(15))
+    expect search(hal, "noon") == ["Welcome 1: Lunch is at [noon]."]
   })
 }
 
