@@ -221,6 +221,7 @@ fn Model.shown_for(self, hire: Reader) -> Shown {
     today: agenda.filter(line => line.date == hire.today()).map(line => copy line.id).sorted(),
     passages: agenda
       .filter(line => not line.is_locked and not @posts[line.id].is_withdrawn)
+      .filter(line => line.is_read or hire.today() >= hire.schedule.start)
       .map(line => copy line.id)
       .sorted(),
     agenda,

@@ -64,6 +64,36 @@ pub fn hides_locked_text_from_search(
   proof_only(identical(found, other_found))
 }
 
+// Until a hire's start date, an unread post's text makes no difference to their agenda, to what they
+// get by opening any post, or to what they find.
+pub fn hides_text_before_start(
+  edit db: State,
+  hire: User,
+  now: Now,
+  asked_id: Text,
+  typed: Text,
+  unread_id: Str,
+  other_text: Private<PostText>,
+) -> ProofOnly<Bool> fails nothing {
+  claim result
+
+  saved = db.hires.get(hire.id) else return proof_only(true)
+  if db.readings.has((hire.id, unread_id)) or saved.date_at(now) >= saved.schedule.start {
+    return proof_only(true)
+  }
+
+  agenda = outcome(() => reading.my_agenda(hire, db, now))
+  opened = outcome(() => reading.open(hire, db, now, asked_id))
+  found = outcome(() => search.my_posts(hire, db, now, typed))
+  spec first_db = db
+  db.texts.put(unread_id, other_text)
+  other_agenda = outcome(() => reading.my_agenda(hire, db, now))
+  other_opened = outcome(() => reading.open(hire, db, now, asked_id))
+  other_found = outcome(() => search.my_posts(hire, db, now, typed))
+  proof search.uses_no_other_text(first_db, db, hire, now, typed)
+  proof_only(identical(agenda, other_agenda) and identical(opened, other_opened) and identical(found, other_found))
+}
+
 // If an unread post isn't for a hire, they get the same by opening it as if there were no such
 // post.
 pub fn hides_others_posts(edit db: State, hire: User, now: Now, id: Text) -> ProofOnly<Bool>
