@@ -203,7 +203,12 @@ test "nobody who's invited or accepts just as their coordinator leaves is left w
     _ = invite_as(cora, :coordinator, "Dan", "dan@example.com")
     accepting = Server.reset.set_password(mailed_code("dan", since), "a-password")
     inviting = Server.people.invite("Eve", "eve@example.com", :coordinator)
-    leaving = if is_disabled { Server.people.set_disabled(id, true) } else { Server.people.set_role(id, :author) }
+    leaving = if is_disabled {
+      Server.people.set_disabled(id, true)
+    } else {
+      Server.people.set_role(id, :author)
+    }
+
     calls = [anonymous().new_call(accepting), cora.new_call(inviting), admin.new_call(leaving)]
     replies = simulate(only: [], () => tasks.map(calls, call => call.send()))
 

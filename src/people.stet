@@ -191,7 +191,15 @@ fn see_off(staff: Staff, edit db: State, edit tx: Tx, was: Member) -> Aftermath 
   if was.role != Role.coordinator.rank() or was.invited { return Aftermath {} }
   ids = invitations.resting_on(db, tx, was.id)
   names = ids.map(id => account.name_of(db, id))
-  for id in ids { withdraw(staff, edit db, edit tx, id) }
+  for id in ids {
+    invariant every key: (Text, Text) {
+      db.gained.row(key) == (old db).gained.row(key)
+        or (db.gained.row(key) is none and db.hires.row(key.0) is none)
+    }
+
+    withdraw(staff, edit db, edit tx, id)
+  }
+
   Aftermath { withdrawn: names.sorted() }
 }
 

@@ -97,7 +97,9 @@ view PersonMenu(person: Person, on.rename) {
           "Withdraw the invitation"
         </MenuItem>
       } else {
-        <MenuItem on.click={announce(await Server.people.set_disabled(person.id, not person.is_disabled))}>
+        <MenuItem
+          on.click={announce(await Server.people.set_disabled(person.id, not person.is_disabled))}
+        >
           if person.is_disabled { "Enable" } else { "Disable" }
         </MenuItem>
       }
