@@ -18,6 +18,7 @@ Reading:
 - No day's reading exceeds my daily limit. What I've already read today counts toward it.
 - I get no reading on a Saturday or a Sunday, or before my start date.
 - An unread post never opens for me before I've read its prerequisites. Until then, a search tells me nothing of its text.
+- Before my start date, a search tells me nothing of an unread post's text.
 - A new post never takes away one that I've begun today.
 - Only I can begin a post, or mark my reading done. A coordinator can't do it for me.
 - What I've read never comes back, whatever happens to the post or to my schedule.
@@ -80,7 +81,7 @@ Posts:
 - An older invitation whose first sender isn't known counts as that of any coordinator who leaves, unless that coordinator never accepted their own.
 - If someone who hasn't accepted is made an author or a coordinator, and their link isn't known to be from a present coordinator, that link ends and they're mailed a new one.
 - A coordinator changes names from People, for anyone, including themselves and those still invited. Two people may be given the same name. A post shows its author's present name.
-- A search on My plan covers the posts that are on it, so for a finished hire, just those that they've read. It looks in titles, departments and text, apart from the text of a post that's locked or withdrawn.
+- A search on My plan covers the posts that are on it, so for a finished hire, just those that they've read. It looks in titles, departments and text, apart from the text of a post that's locked or withdrawn. Until the start date begins in the hire's time zone, it doesn't look in an unread post's text either.
 - A search ignores capitals, and spaces around the phrase. Every other character stands for itself, so "cafe" doesn't find "café", nor "ss" "ß". A match may be part of a word, but doesn't run from one line to the next.
 - A phrase of over 100 characters, not counting the spaces around it, is refused with a message.
 - Until the box is blank again, results take the place of the calendar and its warning about what can't fit. Each post comes once, in the calendar's order, and those that can't fit come last. A result has the title, the department, and the date when it was read or is planned, or says that it can't fit. It's a link wherever the calendar's card is one.

@@ -183,6 +183,9 @@ pub fn text_for_hire(db: State, user: User, id: Str, now: Moment) -> PostText {
   }
 
   claim if succeeds { may_know_of(db, user.id, id) }
+  claim if succeeds {
+    db.readings.row((user.id, id)) is not none or has_started(db, user, now)
+  }
 
   // It opens whenever it should, and an unread post opens on no other day than its own.
   claim succeeds
@@ -211,18 +214,28 @@ pub fn text_for_hire(db: State, user: User, id: Str, now: Moment) -> PostText {
 }
 
 // A search may look in a post that's planned for a later day, but not in one that's locked or
-// withdrawn. Even whether a phrase was found would give its text away.
-pub fn text_to_search(db: State, user: User, id: Str) -> PostText? {
+// withdrawn, nor in an unread one before the hire starts. Even whether a phrase was found would
+// give its text away.
+pub fn text_to_search(db: State, user: User, id: Str, now: Moment) -> PostText? {
   claim (result is not none)
     == (may_know_of(db, user.id, id)
       and db.posts.row(id)?.is_withdrawn == false
-      and (db.readings.row((user.id, id)) is not none or db.has_read_prerequisites(user.id, id)))
+      and (db.readings.row((user.id, id)) is not none
+        or (db.has_read_prerequisites(user.id, id)
+          and db.hires.row(user.id) is some(own)
+          and own.date_at(now) >= own.schedule.start)))
 
-  is_unlocked =
-    db.has_read(user.id, id) or (db.is_for(user.id, id) and db.has_read_prerequisites(user.id, id))
+  is_unlocked = db.has_read(user.id, id)
+    or (db.is_for(user.id, id)
+      and db.has_read_prerequisites(user.id, id)
+      and has_started(db, user, now))
   if not is_unlocked or db.posts.get(id)?.is_withdrawn != false { return none }
   stored = db.texts.get(id) else panic("a post is saved with its text")
   stored.read(private_rows.read_as(stored.owner)) else panic("it's read as its owner")
+}
+
+fn has_started(db: State, user: User, now: Moment) -> Bool {
+  db.hires.get(user.id) is some(own) and own.date_at(now) >= own.schedule.start
 }
 
 spec fn is_for_today(progress: Progress, id: Str) -> Bool {

@@ -64,8 +64,8 @@ pub fn hides_locked_text_from_search(
   proof_only(identical(found, other_found))
 }
 
-// Until a hire's start date, an unread post's text makes no difference to their agenda, to what they
-// get by opening any post, or to what they find.
+// Until a hire's start date, an unread post's text makes no difference to their agenda, to what
+// they get by opening any post, or to what they find.
 pub fn hides_text_before_start(
   edit db: State,
   hire: User,
@@ -91,7 +91,11 @@ pub fn hides_text_before_start(
   other_opened = outcome(() => reading.open(hire, db, now, asked_id))
   other_found = outcome(() => search.my_posts(hire, db, now, typed))
   proof search.uses_no_other_text(first_db, db, hire, now, typed)
-  proof_only(identical(agenda, other_agenda) and identical(opened, other_opened) and identical(found, other_found))
+  proof_only(
+    identical(agenda, other_agenda)
+      and identical(opened, other_opened)
+      and identical(found, other_found)
+  )
 }
 
 // If an unread post isn't for a hire, they get the same by opening it as if there were no such

@@ -30,7 +30,7 @@ export query my_posts(user: User, db: State, now: Now, typed: Text) -> List<Foun
 
   phrase = Phrase(typed)
   agenda = reading.my_agenda(user, db, now) else return []
-  matching(phrase, with_passages(db, user, phrase, in_order(agenda)))
+  matching(phrase, with_passages(db, user, now, phrase, in_order(agenda)))
 }
 
 spec fn finds_by_title(found: [Found], entries: [Entry], typed: Str) -> Bool {
@@ -55,16 +55,22 @@ fn in_order(agenda: Agenda) -> List<(Entry, Date?)> {
     + agenda.unplanned.map(entry => (copy entry, none))
 }
 
-fn with_passages(db: State, user: User, phrase: Phrase, listed: [(Entry, Date?)]) -> List<Found> {
+fn with_passages(
+  db: State,
+  user: User,
+  now: Moment,
+  phrase: Phrase,
+  listed: [(Entry, Date?)],
+) -> List<Found> {
   listed.map(((entry, date)) => Found {
     entry,
     date,
-    passage: passage_for(db, user, phrase, entry.id),
+    passage: passage_for(db, user, now, phrase, entry.id),
   })
 }
 
-fn passage_for(db: State, user: User, phrase: Phrase, id: Str) -> Passage? {
-  phrase.passage_in(try access.text_to_search(db, user, id))
+fn passage_for(db: State, user: User, now: Moment, phrase: Phrase, id: Str) -> Passage? {
+  phrase.passage_in(try access.text_to_search(db, user, id, now))
 }
 
 fn matching(phrase: Phrase, candidates: [Found]) -> List<Found> {
@@ -81,8 +87,8 @@ pub proof fn uses_no_other_text(db: State, other_db: State, user: User, now: Now
   }
 
   require every id: Text {
-    if access.text_to_search(db, user, id) returns text
-        and access.text_to_search(other_db, user, id) returns other_text {
+    if access.text_to_search(db, user, id, now) returns text
+        and access.text_to_search(other_db, user, id, now) returns other_text {
       identical(text, other_text)
     }
   }
@@ -94,8 +100,8 @@ pub proof fn uses_no_other_text(db: State, other_db: State, user: User, now: Now
 
   if Phrase(typed) returns phrase
       and reading.my_agenda(user, db, now) returns some(agenda)
-      and with_passages(db, user, phrase, in_order(agenda)) returns these
-      and with_passages(other_db, user, phrase, in_order(agenda)) returns those {
+      and with_passages(db, user, now, phrase, in_order(agenda)) returns these
+      and with_passages(other_db, user, now, phrase, in_order(agenda)) returns those {
     prove every i in 0..these.size { identical(these[i], those[i]) }
     prove identical(these, those)
   }
