@@ -1,6 +1,6 @@
 // A post that a hire has opened keeps its place for the rest of their day.
 import test_tabs { css }
-import server/scenarios { TestClient, anonymous, kill, start, wait }
+import server/scenarios { TestClient, anonymous, kill, move_clock, start, wait }
 import ./account { signed_in }
 import ./hires { edit_schedule, hired }
 import ./main { play }
@@ -143,6 +143,33 @@ test "a tab that's left open overnight begins its post again only when the hire 
     if comes_back { tab.show() }
     _ = posted(admin, "Safety", 20, due: 1)
     expect dates(hal) == if comes_back { "Handbook 2, Safety 3" } else { "Safety 2, Handbook 3" }
+  })
+}
+
+// A tab that's showing asks every two seconds, which would take too long to play out.
+fn skip_a_day() {
+  move_clock(24h)
+  wait(10s)
+}
+
+test "so does a tab that's left showing over a weekend" {
+  comes_back = each(true, false)
+  play(() => {
+    (admin, (hal, hal_id)) = (signed_in("admin"), hired("hal"))
+    wait(24h * 4)
+    tab = hal.open_tab("/read/{posted(admin, "Handbook", 25, due: 9)}")
+    skip_a_day()
+    expect not tab.is_visible("Mark as read")
+    for _ in 0..2 { skip_a_day() }
+    expect tab.is_visible("Mark as read")
+    if comes_back {
+      tab.hide()
+      tab.show()
+    }
+
+    _ = posted(admin, "Safety", 20, due: 6)
+    expect dates(hal) == if comes_back { "Handbook 8, Safety 9" } else { "Safety 8, Handbook 9" }
+    expect comes_back or blame(hal_id).1.is_empty()
   })
 }
 
