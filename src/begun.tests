@@ -1,14 +1,15 @@
 // A post that a hire has opened keeps its place for the rest of their day.
-import test_tabs { css }
-import server/scenarios { TestClient, anonymous, kill, move_clock, start, wait }
+import test_tabs { BrowserTab, css }
+import server/scenarios { TestClient, anonymous, kill, move_clock, start, stored_rows, wait }
 import ./account { signed_in }
 import ./hires { edit_schedule, hired }
 import ./main { play }
 import ./plan { Sketch }
-import ./posts { details_of, edit_post, posted }
+import ./posts { details_of, edit_post, posted, seen_by }
 import ./reach { Reach }
 import ./reading { as_opened, read_through }
 import ./reports { blame }
+import ./workdays { march }
 
 with scenarios, test_tabs
 
@@ -162,10 +163,7 @@ test "so does a tab that's left showing over a weekend" {
     expect not tab.is_visible("Mark as read")
     for _ in 0..2 { skip_a_day() }
     expect tab.is_visible("Mark as read")
-    if comes_back {
-      tab.hide()
-      tab.show()
-    }
+    if comes_back { come_back(tab, :switch_back) }
 
     _ = posted(admin, "Safety", 20, due: 6)
     expect dates(hal) == if comes_back { "Handbook 8, Safety 9" } else { "Safety 8, Handbook 9" }
@@ -186,6 +184,69 @@ test "a post is begun once the server can be reached, however long that takes" {
     _ = posted(admin, "Safety", 20, due: 1)
     expect dates(hal) == "Handbook 1, Safety 2" and not tab.is_visible("Dismiss")
   })
+}
+
+type Return = switch_back | reload | go_back
+type Happening = next_day | withdraw_or_restore | block_or_unblock_begin | come_back(Return)
+
+test "whatever happens to a tab, its post is begun on just the days when the hire comes to it" (
+  happenings: [Happening; 12],
+) {
+  set_time_limit(5m)
+  play(() => {
+    (admin, (hal, _)) = (signed_in("admin"), hired("hal"))
+    move_clock(24h * 3)
+    id = posted(admin, "Handbook", 25, due: 9)
+    tab = hal.open_tab("/read/{id}")
+    var day = 4, came_on = 4, begun_on = Set.of([4]), is_withdrawn = false, is_blocked = false
+    for happening in happenings {
+      match happening {
+        :next_day => {
+          skip_a_day()
+          day += 1
+        }
+        :withdraw_or_restore => {
+          seen = seen_by(admin, id)
+          admin.send(
+            if is_withdrawn { Server.posts.restore(seen) } else { Server.posts.withdraw(seen) }
+          )
+          is_withdrawn = not is_withdrawn
+        }
+        :block_or_unblock_begin => {
+          is_blocked = not is_blocked
+          tab.set_network(
+            if is_blocked { :lost_request(100_000) } else { :ok },
+            only: "reading/begin",
+            optional: true,
+          )
+        }
+        :come_back(how) => {
+          come_back(tab, how)
+          came_on = day
+        }
+      }
+
+      wait(1m)
+      can_begin = march(day).weekday() <= 5 and not is_withdrawn and not is_blocked
+      if came_on == day and can_begin { begun_on.add(day) }
+      expect stored_rows("begun").size == begun_on.size
+    }
+  })
+}
+
+fn come_back(tab: BrowserTab, how: Return) {
+  match how {
+    :switch_back => {
+      tab.hide()
+      tab.show()
+    }
+    :reload => tab.reload()
+    :go_back => {
+      tab.click("My plan")
+      wait(1m)
+      tab.back()
+    }
+  }
 }
 
 // A number picks one of the posts that the hire could open, or tick off.
