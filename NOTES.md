@@ -55,7 +55,7 @@ Posts:
 - A new post, schedule, audience or set of teams takes effect at once, so it can move a post that isn't begun off today's list.
 - An unread post that a hire opens is begun for the rest of their day, on any device. Begun posts take what's left of today's limit first, in the order they were first opened. The rest are planned around them, and reports, counts and forecasts follow that plan. A day's list is still shown earliest due first.
 - A begun post loses its place only while it's withdrawn, isn't the hire's, has an unread prerequisite or doesn't fit, or while the hire has no reading today. If that ends on the same day, it has its old turn again, ahead of those that were opened later.
-- A begun post that's unticked at midnight is planned like any other. A tab that was left open begins it again only when the hire comes back to that tab, or reloads it.
+- A begun post that's unticked at midnight is planned like any other. A tab begins its post only on a day when the hire has opened it, come back to that tab, reloaded it or signed in there. Otherwise it may show the post again by itself, as after a weekend, but doesn't begin it.
 - A post is ticked off at its end, and a tick can't be undone.
 - Each hire has a time zone, which says when their day begins. If their start date is on a weekend, day 1 is the Monday after.
 - If a limit is lowered below what has been read today, that reading stands, and today gets no more.

@@ -1,7 +1,7 @@
 // A post that a hire has opened keeps its place for the rest of their day.
 import test_tabs { BrowserTab, css }
 import server/scenarios { TestClient, anonymous, kill, move_clock, start, stored_rows, wait }
-import ./account { signed_in }
+import ./account { sign_in_by_form, signed_in }
 import ./hires { edit_schedule, hired }
 import ./main { play }
 import ./plan { Sketch }
@@ -168,6 +168,28 @@ test "so does a tab that's left showing over a weekend" {
     _ = posted(admin, "Safety", 20, due: 6)
     expect dates(hal) == if comes_back { "Handbook 8, Safety 9" } else { "Safety 8, Handbook 9" }
     expect comes_back or blame(hal_id).1.is_empty()
+  })
+}
+
+test "signing in again counts as coming back to a tab" {
+  play(() => {
+    (admin, (hal, _)) = (signed_in("admin"), hired("hal"))
+    tab = hal.open_tab("/read/{posted(admin, "Handbook", 25, due: 5)}")
+    signed_in("hal").send(Server.account.change_password("a-password", "another-password"))
+    for _ in 0..each(1, 7) { skip_a_day() }
+    sign_in_by_form(tab, "hal", "another-password")
+    expect tab.is_visible("Mark as read") and stored_rows("begun").size == 2
+  })
+}
+
+test "a request to begin a post does nothing if the hire came on another day, however far off" {
+  play(() => {
+    (admin, (hal, _)) = (signed_in("admin"), hired("hal", zone: "America/New_York"))
+    id = posted(admin, "Handbook", 25, due: 5)
+    far = 24h * 365 * 36_000
+    came_ago = each(4h - 1m, 4h + 1m, far, 0s - far)
+    hal.send(Server.reading.begin(id, came_ago))
+    expect stored_rows("begun").is_empty() != (came_ago == 4h - 1m)
   })
 }
 

@@ -9,25 +9,33 @@ import ./layout { Shell }
 import ./post_parts { DepartmentBadge, Prose }
 import ./wording
 
+// When the hire last came to this tab or this address. It's kept outside the screen, which goes
+// while its post is refused, as at a weekend, and then appears again with nobody there.
+var came_at = Clock.now()
+
+task note_coming {
+  restart on router.url, tab.visible, Server.session_ended
+
+  if tab.visible and not Server.session_ended { @came_at = Clock.now() }
+}
+
 view ReadScreen(id: Text) at "/read/{id}" in Shell {
   live post = await Server.reading.open(id)
-  var is_begun = false
 
   // Coming back to this tab opens the post again, perhaps on a new day.
   task begin {
-    restart on tab.visible
+    restart on @came_at
 
-    if @post.read_on is not none or (@is_begun and not tab.visible) { return }
+    if @post.read_on is not none { return }
 
     // An outage mustn't leave the post without its place, and beginning it twice does no harm.
     loop {
-      await Server.reading.begin(id) catch error {
+      await Server.reading.begin(id, Clock.now() - @came_at) catch error {
         if error.kind is not :unreachable | :uncertain { fail error }
         await sleep(5s)
         continue
       }
 
-      @is_begun = true
       return
     }
   }
