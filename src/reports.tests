@@ -1,8 +1,9 @@
 // What a coordinator sees on their screens.
 import test_tabs { BrowserTab, css }
 import tzdata
-import server/scenarios { wait }
+import server/scenarios { kill, start, wait }
 import ./account { signed_in }
+import ./begun { dates }
 import ./hindsight { Place }
 import ./hires { edit_schedule, hired }
 import ./lateness { Cause }
@@ -222,6 +223,32 @@ test "giving a missed post a later due day doesn't hide that the hire fell behin
     edit_post(admin, missed, post => post.timing.due_day = 2)
     report = admin.send(Server.reports.one(id))
     expect report.summary.minutes_behind == 20 and report.troubles[0].cause is :fell_behind
+  })
+}
+
+test "nor does it make him less behind, though it changes his plan" {
+  play(() => {
+    (admin, (hal, id)) = (signed_in("admin"), hired("hal"))
+    (handbook, _) = (posted(admin, "Handbook", 30, due: 1), posted(admin, "Parking", 5, due: 3))
+    wait(24h)
+    expect blame(id) == (30, [:fell_behind])
+    edit_post(admin, handbook, post => post.timing.due_day = 4)
+    expect blame(id) == (30, [])
+    kill()
+    start([])
+    expect blame(id) == (30, []) and dates(hal) == "Parking 2, Handbook 3"
+  })
+}
+
+test "nor does it put a hire behind who wasn't" {
+  play(() => {
+    (admin, (hal, id)) = (signed_in("admin"), hired("hal"))
+    (a, _) = (posted(admin, "A", 30), posted(admin, "B", 30))
+    wait(24h)
+    read_through(hal, a)
+    expect blame(id) == (0, [:crowded(0)]) and dates(hal) == "B 3"
+    edit_post(admin, a, post => post.timing.due_day = 5)
+    expect blame(id) == (0, [:crowded(0)])
   })
 }
 
