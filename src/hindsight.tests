@@ -4,7 +4,7 @@
 import ./lateness { Trouble, minutes_behind, troubles }
 import ./plan { DayInMarch, Sketch, SomeLimit, begin, post, posts_from, starting, tick }
 import ./prerequisites
-import ./rows { Minutes, Post, Reading, Schedule }
+import ./rows { DueDay, Minutes, Post, Reading, Schedule }
 import ./workdays { march }
 
 // The posts on today's list that aren't locked.
@@ -42,6 +42,15 @@ fn read_all_but(edit progress: Progress, left_out: [Text]) {
     fits = progress.post(id).timing.minutes <= progress.room_left().on(day)
     if is_ready and fits { tick(edit progress, id) }
   }
+}
+
+// This mustn't change how far behind the hire is, whatever has happened so far.
+fn postpone(edit progress: Progress, id: Str, days: Int, now: Moment) {
+  behind = minutes_behind(progress)
+  var timing = copy progress.post(id).timing
+  timing.due_day = DueDay.of(timing.due_day + days) else return
+  progress.posts[id].retime(timing, now)
+  expect minutes_behind(progress) == behind
 }
 
 // The minutes that the twin has read, and the hire hasn't.
@@ -133,7 +142,7 @@ type Step =
   | read_all
   | add(Sketch)
   | retime(u8, Sketch)
-  | postpone(u8)
+  | postpone(u8, DayInWeek)
   | withdraw_or_restore(u8)
   | set_limit(SomeLimit)
   | set_start(DayInMarch)
@@ -144,6 +153,7 @@ type Step =
 
 // A hire who isn't behind is their own twin. If a post changes after they've missed something, no
 // twin can say how far behind they are, since their past is judged by the posts as they are now.
+// A later due day is the exception.
 type Pace = never_behind | caught_up | behind(twin: Progress) | unknown
 
 // What came after work counts from the next date.
@@ -197,7 +207,7 @@ fn Weeks.take_step(edit self, step: Step) {
     :read_all => read_all(edit @hire)
     :add(sketch) => @write("new {@count()}", sketch)
     :retime(n, sketch) => @write(@pick(n), sketch)
-    :postpone(n) => @postpone(@pick(n))
+    :postpone(n, days) => postpone(edit @hire, @pick(n), days, @now)
     :withdraw_or_restore(n) => {
       saved = copy @hire.post(@pick(n))
       @save(Post { ..saved, is_withdrawn: not saved.is_withdrawn })
@@ -248,13 +258,6 @@ fn Weeks.pick(self, n: u8) -> Text { copy @hire.posts.key_at(Int(n) % @hire.post
 fn Weeks.write(edit self, id: Str, sketch: Sketch) {
   needs = sketch.needs[..min(sketch.needs.size, 2)].map(n => @pick(n))
   @save(post(id, sketch.minutes, sketch.due, needs))
-}
-
-fn Weeks.postpone(edit self, id: Str) {
-  var timing = copy @hire.post(id).timing
-  timing.due_day += 1
-  @hire.posts[id].retime(timing, @now)
-  @lose_twin()
 }
 
 // This does nothing if the server would refuse the change.
@@ -396,6 +399,26 @@ test "that holds, and so does every reason, as posts, teams, limits, starts and 
     }
 
     weeks.wait(8h, keeps_up)
+  }
+}
+
+// Few of the weeks above keep their twin for long, so in these only due days change. The posts are
+// long and all due at first on day 1, so that putting one off changes what a day has room for.
+test "a hire is judged by the due days that their twin had on each day" (
+  sketches: [Sketch; 10],
+  place: Place,
+  steps: [(Event, u8, DayInWeek); 30],
+) {
+  posts = posts_from(sketches.map(it => Sketch { ..it, minutes: it.minutes % 23 + 8, due: 1 }))
+  var weeks = Weeks { now: march(1).start_of_day() + 2h + 30m, hire: starting(posts) }
+  weeks.take_step(:move_to(place))
+  for i, (event, n, days) in steps {
+    if event is :read_one(which) { weeks.take_step(:read_one(which)) }
+    if event is :read_all and i % 4 == 0 { weeks.take_step(:read_all) }
+    weeks.take_step(:postpone(n, days))
+    expect_judged_by_twin(weeks.hire, weeks.twin() else panic("it's kept"), weeks.came_tonight())
+    expect troubles(weeks.hire).all(trouble => weeks.is_true(trouble))
+    weeks.wait(8h, keeps_up: false)
   }
 }
 
