@@ -27,6 +27,7 @@ Reading:
 - Whatever teams I'm in, every prerequisite of an unread post of mine is for me too.
 - No change of teams or audience undoes a tick, or takes a day over my limit.
 - Searching never begins a post, ticks one off or changes my plan.
+- Moving a due day later never changes how far behind I am at that moment.
 - A post that I can see on My plan is always found by its title.
 
 Posts:
@@ -69,8 +70,9 @@ Posts:
 - Such a change forgives nothing on a post that's theirs both before and after it. A post that stops being theirs and comes back arrives afresh.
 - A post that's written, restored, retimed or made theirs at 17:00 or later, in the hire's time zone, is still offered that day, but leaving it isn't falling behind. For "behind" and for the reason, it counts as arriving on their next working day. So does a plan that begins, or begins again, that late. A reason still gives the real date.
 - If a hire who was caught up leaves a begun post, they're behind by that post, and aren't blamed for one that it crowded out. While they're behind, what they begin is judged as what they tick is: by the list that they'd have had if they had kept up.
-- A missed day is judged by the posts as they are now, and not as they were then. So an unread post that's no longer theirs is treated as withdrawn, and losing it can change the blame for another that stays. Gaining a post never changes a missed day.
-- A post is retimed by a new reading time, other prerequisites or an earlier due day. A later due day forgives nothing.
+- Apart from a later due day, a missed day is judged by the posts as they are now, and not as they were then. So an unread post that's no longer theirs is treated as withdrawn, and losing it can change the blame for another that stays. Gaining a post never changes a missed day.
+- A post is retimed by a new reading time, other prerequisites or an earlier due day.
+- A later due day counts from the hire's date when it's saved, even after 17:00. Earlier days are judged with the due day that they had, unless it was moved before those were recorded. A post is only late by its present due day.
 - A plan begins again when it's resumed, or gets a new start date or time zone. That forgives missed reading, though late posts are still reported.
 - A new time zone may begin a new day, with a new list. If a move west takes a hire back to yesterday, they get what's left of that day's limit, but aren't behind if they leave it.
 - A late post is put down to falling behind only if it would otherwise be on time.

@@ -4,6 +4,7 @@ import time { Date }
 import zone { Zone }
 import ./packing { Item, Room, Slot }
 import ./plan { Progress }
+import ./rows { DueDay }
 import ./workdays
 
 const work_ends_at_hour = 17
@@ -19,9 +20,12 @@ pub type Hindsight {
   past_orders: List<PastOrder> = [],
 }
 
-// The reading order on the days before `until`, when the hire gained a post that may have changed
-// it.
+// The reading order on the days before `until`, when a post was gained or put off, which may have
+// changed it.
 data PastOrder { until: Int, ids: Set<Text> }
+
+// The post had this due day on the days before `until`.
+data PutOff { id: Text, due_day: DueDay, until: Int }
 
 // A post that has no day yet. Its item needs all of its prerequisites, even those that were read.
 data Waiting { item: Item, read_on: Int? }
@@ -36,7 +40,7 @@ pub fn Hindsight.new(progress: Progress) -> Hindsight {
 
   for day in 1..progress.current_day() { made.use_limit_of(progress, day) }
   order = progress.reading_order()
-  made.past_orders = made.orders_before_gains(progress)
+  made.past_orders = made.earlier_orders(progress)
   var waiting = made.posts_to_plan(progress, made.past_order_on(1) else order)
   var caught_up_on = 0  // when the hire had really read all that this plan has so far
   for day in 1..progress.current_day() {
@@ -59,9 +63,23 @@ pub fn Hindsight.new(progress: Progress) -> Hindsight {
 
 fn place_in(order: Set<Text>, id: Str) -> Int { order.position(id) else panic("it has every post") }
 
-// Without these, a gained post would move its prerequisites up on the days before it came, and so
-// forgive the posts that they displaced. The earliest is first.
-fn Hindsight.orders_before_gains(self, progress: Progress) -> List<PastOrder> {
+// Without these, a gained post would move its prerequisites up on the days before it came, and a
+// later due day would move its post down on the days before it was saved. Either would change what
+// the hire missed. The earliest is first.
+fn Hindsight.earlier_orders(self, progress: Progress) -> List<PastOrder> {
+  (gained_on, put_off) = (@days_gained(progress), @posts_put_off(progress))
+  Set.of(gained_on.values() + put_off.map(it => it.until)).keys().sorted().map(until => {
+    var due_days = Map<Text, DueDay>()
+    for it in put_off {
+      if it.until >= until and not due_days.has(it.id) { due_days[it.id] = it.due_day }
+    }
+
+    still_to_come = gained_on.filter((_, day) => day >= until).keys()
+    PastOrder { until, ids: progress.earlier_order(due_days, Set.of(still_to_come)) }
+  })
+}
+
+fn Hindsight.days_gained(self, progress: Progress) -> Map<Text, Int> {
   var gained_on = Map<Text, Int>()
   for id, moment in progress.gained {
     post = progress.posts.get(id) else continue
@@ -70,10 +88,20 @@ fn Hindsight.orders_before_gains(self, progress: Progress) -> List<PastOrder> {
     if day > 1 { gained_on[id] = day }
   }
 
-  Set.of(gained_on.values()).keys().sorted().map(until => {
-    still_to_come = gained_on.filter((_, day) => day >= until).keys()
-    PastOrder { until, ids: progress.order_before_gaining(Set.of(still_to_come)) }
-  })
+  gained_on
+}
+
+// A later due day counts from the day when it's saved, even after work. A post's oldest is first.
+fn Hindsight.posts_put_off(self, progress: Progress) -> List<PutOff> {
+  var put_off = List<PutOff>()
+  for id, post in progress.posts {
+    for past in post.past_due_days {
+      until = min(progress.day_on(@date_at(past.replaced_at)), progress.current_day())
+      if until > 1 { put_off.push(PutOff { id, due_day: past.due_day, until }) }
+    }
+  }
+
+  put_off
 }
 
 // This is none if the day has the present order.

@@ -417,7 +417,7 @@ test "a hire is judged by the due days that their twin had on each day" (
     if event is :read_all and i % 4 == 0 { weeks.take_step(:read_all) }
     weeks.take_step(:postpone(n, days))
     expect_judged_by_twin(weeks.hire, weeks.twin() else panic("it's kept"), weeks.came_tonight())
-    expect troubles(weeks.hire).all(trouble => weeks.is_true(trouble))
+    expect troubles(weeks.hire).filter(trouble => not weeks.is_true(trouble)) == []
     weeks.wait(8h, keeps_up: false)
   }
 }

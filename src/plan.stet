@@ -4,7 +4,7 @@
 import time { Date }
 import ./packing { Item, Room, Slot, day_of, minutes_on }
 import ./prerequisites
-import ./rows { Hire, Post, Reading }
+import ./rows { DueDay, Hire, Post, Reading }
 import ./workdays
 
 // All that a plan is made from. It has a copy of each post that's for the hire or that they've
@@ -307,11 +307,14 @@ pub fn Progress.reading_order(self) -> Set<Text> {
   prerequisites.reading_order(@posts, set_aside: @read_out_of_order().union(@unfit_ids()))
 }
 
-// The order as it was before these posts became the hire's, when nothing moved up for them.
-pub fn Progress.order_before_gaining(self, ids: Set<Text>) -> Set<Text> {
+// The order as it was when some posts had these due days, and nothing moved up for those that the
+// hire had still to gain.
+pub fn Progress.earlier_order(self, due_days: Map<Text, DueDay>, to_gain: Set<Text>) -> Set<Text> {
+  var posts = copy @posts
+  for id, due_day in due_days { posts[id].timing.due_day = due_day }
   prerequisites.reading_order(
-    @posts,
-    set_aside: @read_out_of_order().union(@unfit_ids()).union(ids),
+    posts,
+    set_aside: @read_out_of_order().union(@unfit_ids()).union(to_gain),
   )
 }
 

@@ -48,13 +48,20 @@ fn opened(db: State, user: User, id: Str, now: Moment) -> OpenPost {
 // A query saves nothing, so the page sends this as it shows an unread post. That then keeps its
 // place for the rest of the hire's day. The page says how long ago the hire came to it, and not
 // when, since its clock may be wrong.
-export mutation begin(user: User, edit db: State, edit tx: Tx, id: Text, came_ago: Milliseconds = 0s) {
+export mutation begin(
+  user: User,
+  edit db: State,
+  edit tx: Tx,
+  id: Text,
+  came_ago: Milliseconds = 0s,
+) {
   // An unread post is saved as begun today, after those that already were, just if they came today.
   claim if succeeds and not db.has_read(user.id, id) and db.hires.row(user.id) is some(hire) {
     key = (user.id, hire.date_at(tx.now))
     earlier = (old db).begun.row(key) else []
     if hire.date_at(tx.now - came_ago) == hire.date_at(tx.now) {
-      db.begun.row(key) is some(ids) and ids == if earlier.has(id) { earlier } else { earlier + [id] }
+      db.begun.row(key) is some(ids)
+        and ids == if earlier.has(id) { earlier } else { earlier + [id] }
     } else {
       db.begun.row(key) == (old db).begun.row(key)
     }

@@ -6,8 +6,10 @@ import ./account { signed_in }
 import ./begun { dates }
 import ./hindsight { Place }
 import ./hires { edit_schedule, hired }
+import ./invitations { start_on_older_data }
 import ./lateness { Cause }
 import ./main { play }
+import ./people { id_of }
 import ./posts { edit_post, posted, seen_by }
 import ./reading { read_through }
 import ./workdays { march }
@@ -249,6 +251,25 @@ test "nor does it put a hire behind who wasn't" {
     expect blame(id) == (0, [:crowded(0)]) and dates(hal) == "B 3"
     edit_post(admin, a, post => post.timing.due_day = 5)
     expect blame(id) == (0, [:crowded(0)])
+  })
+}
+
+test "a later due day counts from the hire's own date when it's saved, even after work" {
+  play(() => {
+    admin = signed_in("admin")
+    (in_london, in_new_york) = (hired("hal").1, hired("ivy", zone: "America/New_York").1)
+    (handbook, _) = (posted(admin, "Handbook", 30, due: 1), posted(admin, "Parking", 5, due: 3))
+    wait(16h)
+    edit_post(admin, handbook, post => post.timing.due_day = 4)
+    wait(8h)
+    expect blame(in_london).0 == 30 and blame(in_new_york).0 == 5
+  })
+}
+
+test "a due day that an older release moved is taken as it is now" {
+  play(() => {
+    start_on_older_data()
+    expect blame(id_of(signed_in("admin"), "hal")) == (5, [])
   })
 }
 

@@ -70,6 +70,9 @@ pub fn Timing.without_repeats(self) -> Timing {
   Timing { ..self, prerequisites: Set.of(@prerequisites).keys() }
 }
 
+// A due day that was replaced by a later one.
+pub data PastDueDay { due_day: DueDay, replaced_at: Moment }
+
 pub data Post {
   author_id: Text,
   title: Title,
@@ -80,6 +83,8 @@ pub data Post {
   timed_at: Moment,
   is_withdrawn: Bool = false,
   audience: Audience = :everyone,
+  // Oldest first. Without these, putting a post off would reorder the days that a hire has missed.
+  past_due_days: List<PastDueDay> = [],
 }
 
 pub fn Post.retime(edit self, timing: Timing, now: Moment) {
@@ -88,6 +93,10 @@ pub fn Post.retime(edit self, timing: Timing, now: Moment) {
     and timing.due_day >= @timing.due_day
     and Set.of(timing.prerequisites) == Set.of(@timing.prerequisites)
   if not asks_nothing_new { @timed_at = now }
+  if timing.due_day > @timing.due_day {
+    @past_due_days.push(PastDueDay { due_day: @timing.due_day, replaced_at: now })
+  }
+
   @timing = timing
 }
 

@@ -8,7 +8,7 @@ import server/saved_state
 import server/store
 import ./prerequisites
 import ./roles { Role }
-import ./rows { Hire, Post, PostText, Reading, SentInvitation, TeamName, UserName }
+import ./rows { Hire, PastDueDay, Post, PostText, Reading, SentInvitation, TeamName, UserName }
 
 pub type State {
   // By user id. Show these to others, and not email addresses.
@@ -231,6 +231,19 @@ fn rules_for_posts(before: State, after: State, edit tx: saved_state.Tx) {
   kept_only_own_posts =
     tx.keeps_rule("only its author or a coordinator can write a post", only_own_posts)
   proved require kept_only_own_posts
+
+  // A hire's earlier days are judged by these, so they mustn't be lost or made up.
+  keeps_due_days = posts.all_changes(before.posts, (_, old_post, new_post) => {
+    was = old_post else return true
+    post = new_post else return true
+    if post.timing.due_day <= was.timing.due_day { return post.past_due_days == was.past_due_days }
+    replaced = PastDueDay { due_day: was.timing.due_day, replaced_at: tx.now }
+    post.past_due_days == was.past_due_days + [replaced]
+  })
+
+  kept_keeps_due_days =
+    tx.keeps_rule("a post that's put off keeps its earlier due days", keeps_due_days)
+  proved require kept_keeps_due_days
 
   only_own_texts = texts.all_changes(before.texts, (id, _, _) => {
     is_coordinator or (tx.role >= Role.author.rank() and posts.get(id)?.author_id == tx.user_id)

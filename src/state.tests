@@ -89,6 +89,18 @@ test "only its author or a coordinator can write a post's text" {
   expect not is_allowed("ann", :hire, db => db.texts.put("first", text))
 }
 
+test "a post that's put off keeps its earlier due days" {
+  (is_put_off, day) = (each(true, false), each(none, some(1), some(2)))
+  var post = post_by("ann")
+  if is_put_off { post.timing.due_day = 2 }
+  if day is some(it) {
+    post.past_due_days = [PastDueDay { due_day: 1, replaced_at: march(it).start_of_day() }]
+  }
+
+  is_taken = is_allowed("ann", :author, db => db.posts.put("first", post))
+  expect is_taken == if is_put_off { day == 2 } else { day is none }
+}
+
 test "no post waits for itself" {
   in_a_circle = post_by("ann", needs: [each("first", "second")])
   expect not is_allowed("ann", :author, db => db.posts.put("first", in_a_circle))
