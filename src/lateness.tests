@@ -33,6 +33,22 @@ test "a post can be late for a prerequisite that isn't" {
   expect causes(progress) == [("c", :waits_for("b"))]
 }
 
+test "but not for one that the hire had read in time" {
+  // Leaving "a" on Monday makes a gap for "d" on Tuesday, which would have had just "c".
+  posts = [
+    post("a", 10, 1),
+    post("b", 20, 1),
+    post("c", 25, 2),
+    post("d", 20, 2),
+    post("e", 15, 2, ["d"]),
+  ]
+  var progress = starting(posts)
+  tick(edit progress, "b")
+  progress.today = march(2)
+  for id in ["a", "d"] { tick(edit progress, id) }
+  expect causes(progress) == [("c", :fell_behind), ("e", :crowded(0))]
+}
+
 test "falling behind is blamed only for what would have been on time" {
   var progress = starting([post("a", 10, 1), post("b", 20, 1), post("c", 30, 2), post("d", 30, 2)])
   tick(edit progress, "a")
