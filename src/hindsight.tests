@@ -372,8 +372,10 @@ fn Weeks.is_true(self, trouble: Trouble) -> Bool {
       and @gained_at.get(trouble.post_id) is some(moment)
       and @arrival(moment).is_too_late(date, trouble.due)
     :fell_behind => is_late
-    :waits_for(id) =>
-      is_late and needs.has(id) and not (@twin() is some(twin) and gets_to(twin, id, trouble.due))
+    :waits_for(id) => is_late
+      and needs.has(id)
+      and not (@twin() is some(twin) and gets_to(twin, id, trouble.due))
+      and not (@hire.readings.get(id) is some(reading) and reading.date <= trouble.due)
     :crowded(free) => is_late and free < trouble.minutes
   }
 }
