@@ -75,7 +75,7 @@ Posts:
 - A later due day counts from the hire's date when it's saved, even after 17:00. Earlier days are judged with the due day that they had, unless it was moved before those were recorded. A post is only late by its present due day.
 - A plan begins again when it's resumed, or gets a new start date or time zone. That forgives missed reading, though late posts are still reported.
 - A new time zone may begin a new day, with a new list. If a move west takes a hire back to yesterday, they get what's left of that day's limit, but aren't behind if they leave it.
-- A late post is put down to falling behind only if it would otherwise be on time.
+- A late post is put down to falling behind only if it would otherwise be on time. It's never put down to a prerequisite that the hire had read by its due day.
 - The limit that's suggested to a coordinator is a multiple of 5, and at most about twice the present one unless a post is longer than that.
 - Inviting a colleague or adding a hire refuses an address that's already invited, whatever its capitals, and sends no mail. That holds even once the link has expired. From People, a coordinator can send the invitation again, or withdraw it to free the address.
 - Until someone accepts, People says "Invited". For a hire, so do Hires and their page, which offers "Send the invitation again". A week after a coordinator last sent it, that becomes "Invitation expired". An older one whose date isn't known stays "Invited", and a disabled account says neither. A hire who hasn't accepted is planned and judged like any other.

@@ -119,7 +119,14 @@ fn why_late(progress: Progress, hindsight: Hindsight, id: Str) -> Cause {
 
   if hindsight.is_on_time(progress, id) { return :fell_behind }
 
-  match timing.prerequisites.first_where(it => not hindsight.is_done_by(it, timing.due_day)) {
+  // A hire who's behind may have read a prerequisite sooner than if they had kept up.
+  late_prerequisite = timing.prerequisites.first_where(it => {
+    was_read_in_time =
+      progress.readings.get(it) is some(tick) and progress.day_on(tick.date) <= timing.due_day
+    not was_read_in_time and not hindsight.is_done_by(it, timing.due_day)
+  })
+
+  match late_prerequisite {
     some(needed) => :waits_for(progress.post(needed).title)
     none => :crowded(hindsight.most_free_for(progress, id))
   }
