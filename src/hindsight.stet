@@ -17,12 +17,17 @@ pub type Hindsight {
   slots: List<Slot>,
   room: Room,
   zone: Zone,
-  past_orders: List<PastOrder> = [],
+  past_orders: List<PastOrder> = [],  // earliest first, for just the days that have a slot
 }
 
 // The reading order on the days before `until`, when a post was gained or put off, which may have
 // changed it.
 data PastOrder { until: Int, ids: Set<Text> }
+
+// Without these, a gained post would move its prerequisites up on the days before it came, and a
+// later due day would move its post down on the days before it was saved. Either would change what
+// the hire missed.
+data OrderChanges { gained_on: Map<Text, Int>, put_off: List<PutOff> }
 
 // The post had this due day on the days before `until`.
 data PutOff { id: Text, due_day: DueDay, until: Int }
@@ -40,22 +45,35 @@ pub fn Hindsight.new(progress: Progress) -> Hindsight {
 
   for day in 1..progress.current_day() { made.use_limit_of(progress, day) }
   order = progress.reading_order()
-  made.past_orders = made.earlier_orders(progress)
-  var waiting = made.posts_to_plan(progress, made.past_order_on(1) else order)
-  var caught_up_on = 0  // when the hire had really read all that this plan has so far
+  changes = OrderChanges {
+    gained_on: made.days_gained(progress),
+    put_off: made.posts_put_off(progress),
+  }
+
+  change_days = changes.days()
+  var waiting = made.posts_to_plan(progress, order)
+  var sorted_until: Int? = none  // This is none while they're in the present order.
+  var caught_up_on = 0           // when the hire had really read all that this plan has so far
   for day in 1..progress.current_day() {
     if caught_up_on < day {
       made.keep_ticks(edit waiting, day, (_, read_on) => read_on <= day)
       caught_up_on = made.keep_begun(progress, edit waiting, day)
     }
 
-    caught_up_on = max(caught_up_on, made.fill(edit waiting, day))
-    if made.past_orders.any(past => past.until == day + 1) {
-      next_order = made.past_order_on(day + 1) else order
-      waiting.sort_by(post => place_in(next_order, post.item.id))
+    // An order takes a while to work out, and a day that the hire finished doesn't need its own.
+    if not waiting.any(post => made.can_take(post.item, day, made.room.on(day))) { continue }
+    until = change_days.first_where(it => it > day)
+    if until != sorted_until {
+      if until is some(next) { made.past_orders.push(changes.order_before(progress, next)) }
+      days_order = made.past_order_on(day) else order
+      waiting.sort_by(post => place_in(days_order, post.item.id))
+      sorted_until = until
     }
+
+    caught_up_on = max(caught_up_on, made.fill(edit waiting, day))
   }
 
+  if sorted_until is not none { waiting.sort_by(post => place_in(order, post.item.id)) }
   made.plan_the_rest(progress, waiting, caught_up_on)
   made.slots.sort_by(slot => place_in(order, slot.item.id))
   made
@@ -63,20 +81,18 @@ pub fn Hindsight.new(progress: Progress) -> Hindsight {
 
 fn place_in(order: Set<Text>, id: Str) -> Int { order.position(id) else panic("it has every post") }
 
-// Without these, a gained post would move its prerequisites up on the days before it came, and a
-// later due day would move its post down on the days before it was saved. Either would change what
-// the hire missed. The earliest is first.
-fn Hindsight.earlier_orders(self, progress: Progress) -> List<PastOrder> {
-  (gained_on, put_off) = (@days_gained(progress), @posts_put_off(progress))
-  Set.of(gained_on.values() + put_off.map(it => it.until)).keys().sorted().map(until => {
-    var due_days = Map<Text, DueDay>()
-    for it in put_off {
-      if it.until >= until and not due_days.has(it.id) { due_days[it.id] = it.due_day }
-    }
+fn OrderChanges.days(self) -> List<Int> {
+  (@gained_on.values() + @put_off.map(it => it.until)).sorted()
+}
 
-    still_to_come = gained_on.filter((_, day) => day >= until).keys()
-    PastOrder { until, ids: progress.earlier_order(due_days, Set.of(still_to_come)) }
-  })
+fn OrderChanges.order_before(self, progress: Progress, until: Int) -> PastOrder {
+  var due_days = Map<Text, DueDay>()
+  for it in @put_off {
+    if it.until >= until and not due_days.has(it.id) { due_days[it.id] = it.due_day }
+  }
+
+  still_to_come = @gained_on.filter((_, day) => day >= until).keys()
+  PastOrder { until, ids: progress.earlier_order(due_days, Set.of(still_to_come)) }
 }
 
 fn Hindsight.days_gained(self, progress: Progress) -> Map<Text, Int> {
@@ -200,8 +216,7 @@ fn Hindsight.fill(edit self, edit waiting: List<Waiting>, day: Int) -> Int {
   var left = @room.on(day), all_read_on = 0
   waiting.retain(post => {
     item = post.item
-    if item.minutes > left or item.first_day > day { return true }
-    if not item.needs.all(needed => @is_done_by(needed, day)) { return true }
+    if not @can_take(item, day, left) { return true }
     left -= item.minutes
     all_read_on = max(all_read_on, post.read_on else Int.max_value())
     @place(Slot { item, day })
@@ -209,6 +224,12 @@ fn Hindsight.fill(edit self, edit waiting: List<Waiting>, day: Int) -> Int {
   })
 
   all_read_on
+}
+
+fn Hindsight.can_take(self, item: Item, day: Int, minutes_left: Int) -> Bool {
+  item.minutes <= minutes_left
+    and item.first_day <= day
+    and item.needs.all(needed => @is_done_by(needed, day))
 }
 
 fn Hindsight.plan_the_rest(
