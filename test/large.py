@@ -88,6 +88,7 @@ def check():
     check_search("prose", "The guest Wi-Fi is called Orchard. " * 2000)
     check_search("capitals", "Ⱥ𐐀" * 25_000)
     check_search("lines", "É\n" * 25_000)
+    check_leaver()
 
 
 def set_audience(post, audience):
@@ -119,6 +120,7 @@ def check_teams(posts, hires):
 def check_reports(last_post, current):
     """Asks each query that covers all the hires."""
     assert len(timed("people/list")) == HIRES + 1
+    assert len(timed("people/open_invitations")) == HIRES
     assert timed("reach/of_post", id=last_post)["late"] == current
     assert timed("reach/forecast", id=None, timing=details("", [])["timing"], audience="everyone")["reach"]["late"] == current
     assert [it["late_count"] for it in timed("reports/everyone")] == [20] * current + [0] * (HIRES - current)
@@ -146,6 +148,8 @@ def check_search(name, filler):
     call("reset/set_password", code=mailed_code(address), password="a-password")
     call("account/sign_in", email=address, password="a-password")
 
+    assert len(timed("search/my_posts", typed=phrase)) == 1
+
     # At a weekend nothing can be ticked off, so the same posts are searched while they're to come.
     for entry in call("reading/my_agenda")["today"]["entries"]:
         call("reading/mark_read", seen=call("reading/open", id=entry["id"])["content"])
@@ -157,6 +161,19 @@ def check_search(name, filler):
     assert [it["entry"]["id"] for it in timed("search/my_posts", typed=filler[0])] == posts
     assert timed("search/my_posts", typed=filler[:99] + "!") == []
     call("account/sign_in", email="admin@example.com", password="a-password")
+
+
+def check_leaver():
+    """Disables a coordinator who has invited as many authors as there are hires."""
+    cora = call("people/invite", name="Cora", email="cora@example.com", role="coordinator")
+    call("reset/set_password", code=mailed_code("cora@example.com"), password="a-password")
+    call("account/sign_in", email="cora@example.com", password="a-password")
+    for n in range(HIRES):
+        call("people/invite", name="🌱" * 100, email=f"author{n}@example.com", role="author")
+
+    call("account/sign_in", email="admin@example.com", password="a-password")
+    assert len(timed("people/set_disabled", id=cora, is_disabled=True)["withdrawn"]) == HIRES
+    assert len(call("people/open_invitations")) == HIRES
 
 
 settings = {"ADMIN_EMAIL": "admin@example.com", "ADMIN_PASSWORD": "a-password", "SMTP": "log"}
