@@ -1,9 +1,9 @@
 # Notes
 
 ## Open questions
-- **Should a search look in the text of a locked post?** It doesn't, though the ticket makes no exception. Passages would let a hire read it before its prerequisites, which a rule below forbids. It's still found by its title and department.
-- **Should a search look in the text of a withdrawn post that the hire had read?** It doesn't, since they can no longer open it. It's still on My plan, so it's found by its title and department.
-- **Should a post that's planned for a later day, or can't fit, give a passage?** It does unless it's locked, since the ticket searches posts that are still to come. So a hire can see a little of a post before they can open it, and with many searches, all of it.
+- **Does sending an invitation again count as inviting that person?** It does, since the link is then that coordinator's. It doesn't let off whoever sent it first, so it's withdrawn if either leaves.
+- **What if a hire whom a leaver invited is given another role before accepting?** The ticket keeps a hire's invitation, but lets none of a leaver's make an author or a coordinator. So the role is given, the old link ends, and a new one is mailed.
+- **Should an upgrade withdraw the invitations of coordinators who had already left?** It doesn't, since nothing says which are theirs. Those links work until their week is up, so look over People after upgrading.
 
 ## Rules that always hold
 Who may see and do what:
@@ -83,7 +83,9 @@ Posts:
 - An older invitation whose first sender isn't known counts as that of any coordinator who leaves, unless that coordinator never accepted their own.
 - If someone who hasn't accepted is made an author or a coordinator, and their link isn't known to be from a present coordinator, that link ends and they're mailed a new one.
 - A coordinator changes names from People, for anyone, including themselves and those still invited. Two people may be given the same name. A post shows its author's present name.
-- A search on My plan covers the posts that are on it, so for a finished hire, just those that they've read. It looks in titles, departments and text, apart from the text of a post that's locked or withdrawn. Until the start date begins in the hire's time zone, it doesn't look in an unread post's text either.
+- A search on My plan covers the posts that are on it, so for a finished hire, just those that they've read. It looks in titles, departments and text.
+- A search finds three kinds of post only by their title or department, with no passage: one that's locked, a withdrawn one that the hire had read, and any unread one until the start date begins in the hire's time zone.
+- From the start date on, an unlocked post gives a passage even if it's planned for a later day, or can't fit. So with many searches a hire can see all of it before it opens.
 - A search ignores capitals, and spaces around the phrase. Every other character stands for itself, so "cafe" doesn't find "café", nor "ss" "ß". A match may be part of a word, but doesn't run from one line to the next.
 - A phrase of over 100 characters, not counting the spaces around it, is refused with a message.
 - Until the box is blank again, results take the place of the calendar and its warning about what can't fit. Each post comes once, in the calendar's order, and those that can't fit come last. A result has the title, the department, and the date when it was read or is planned, or says that it can't fit. It's a link wherever the calendar's card is one.

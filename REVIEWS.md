@@ -80,3 +80,5 @@ Each of these was seen.
 - **An earlier due day marks past reading as late.** A post that was read on day 2, when it was due on day 5, says "Read late" once it's moved to day 1.
 - **In the editor,** two departments' posts with the same title look alike among the prerequisites, and 10,000 characters of Chinese are said to take "about 1 min".
 - **On a phone,** a prerequisite whose title is one long word, such as a file's name, makes two screens scroll sideways: the post that needs it, as an author sees it, and the refusal that a hire gets for opening that post early.
+
+**Since mended:** bugs 1, 2 and 3 of this review, expired invitations, a disabled coordinator's invitations, and passages before the start date. The other findings of both reviews are still open.
