@@ -1,12 +1,12 @@
 # Notes
 
-This page has the rules that must always hold, and then the others that neither SPEC.md nor README.md gives.
+This page has the rules that must always hold, and then the others that neither SPEC.md nor README.md gives. Where the program falls short of one, the rule points to README.md's [known faults](README.md#known-faults-and-limits).
 
 ## Rules that always hold
 
 ### Who may see and do what
 - A **hire** sees their own list, plan, teams and finished reading, and nothing about another hire.
-- An **author** sees every post, writes posts, and changes only their own. They see how many hires have read a post or will be late with it, but not their names. They see the teams' names, but never who's in them.
+- An **author** sees every post, writes posts, and changes only their own. They see how many hires have read a post or will be late with it, but not their names. They see the teams' names, but never who's in them. The [known faults](README.md#known-faults-and-limits) say what the counts give away about a team of one.
 - A **coordinator** does what an author does, to anyone's post. Only a coordinator invites people, changes a name, gives roles, sets a start date or a daily limit, creates, renames or deletes a team, sets a hire's teams, and sees each hire's plan.
 - A visitor can only sign in, or choose a password by a mailed link.
 - An invitation never changes someone who's already invited or has an account.
@@ -26,7 +26,7 @@ This page has the rules that must always hold, and then the others that neither 
 ### A hire's searches
 - A search tells me nothing of an unread post's text until my start date has come and I've read its prerequisites.
 - Searching never begins a post, ticks one off or changes my plan.
-- A post that I can see on My plan is always found by its title.
+- A post that I can see on My plan is always found by its title. The [known faults](README.md#known-faults-and-limits) have titles that only look like what I type.
 
 ### Posts and teams
 - A post always belongs to the account that wrote it.
@@ -71,7 +71,8 @@ This page has the rules that must always hold, and then the others that neither 
 - A post may be on the same day as its prerequisite, and is locked until that's ticked off. A new prerequisite doesn't lock a post for those who have read it.
 - The brief's "can't fit" covers both a post that's longer than the daily limit, which is never planned, and one that finds no room by its due day, which is planned late. Both are reported.
 - A new post, schedule, audience or set of teams takes effect at once, so it can move a post that isn't begun off today's list.
-- A hire can open only what's on today's list, and what they've already read. A post is ticked off at its end, and a tick can't be undone.
+- A hire can open only what's on today's list, and what they've already read. The [known faults](README.md#known-faults-and-limits) say how a search gets round that, and when a post that was read has no link.
+- A post is ticked off at its end, and a tick can't be undone.
 
 ### Begun posts
 - An unread post that a hire opens is begun until their midnight, on any device, and is then planned like any other. A tab begins its post only on a day when the hire has opened it, come back to that tab, reloaded it or signed in there. Otherwise it may show the post again by itself, as after a weekend, but doesn't begin it.
@@ -89,7 +90,7 @@ This page has the rules that must always hold, and then the others that neither 
 - A later due day counts from the hire's date when it's saved, even after 17:00. Earlier days are judged with the due day that they had, unless it was moved before those were recorded. A post is only late by its present due day.
 - Apart from that, a missed day is judged by the posts as they are now. So an unread post that's no longer the hire's is treated as withdrawn, and losing it can change the blame for another that stays. Gaining a post never changes a missed day.
 - If a hire who was caught up leaves a begun post, they're behind by that post, and aren't blamed for one that it crowded out. While they're behind, what they begin is judged as what they tick is: by the list that they'd have had if they had kept up.
-- A late post is put down to falling behind only if it would otherwise be on time. It's never put down to a prerequisite that the hire had read by its due day.
+- A late post is put down to falling behind only if it would otherwise be on time. It's never put down to a prerequisite that the hire had read by its due day. The [known faults](README.md#known-faults-and-limits) have cases where the blame is wrong, after a missed day or an evening's reading.
 - The limit that's suggested to a coordinator is a multiple of 5, and at most about twice the present one unless a post is longer than that.
 
 ### Searching
@@ -97,4 +98,4 @@ This page has the rules that must always hold, and then the others that neither 
 - A search ignores capitals, and spaces around the phrase. Every other character stands for itself, so "cafe" doesn't find "café", nor "ss" "ß". A match may be part of a word, but doesn't run from one line to the next. A phrase of over 100 characters, not counting the spaces around it, is refused with a message.
 - Until the box is blank again, results take the place of the calendar and its warning about what can't fit. Each post comes once, in the calendar's order, and those that can't fit come last.
 - A result has the title, the department, and the date when it was read or is planned, or says that it can't fit. It's a link wherever the calendar's card is one. If the phrase was found in the text, it has a passage. That's the line with the first match, as it was typed, cut to 40 characters on each side of the highlighted match, with "…" at each end that was cut.
-- Back from a result returns to the results. The link to My plan starts with a blank box.
+- Back from a result returns to the results. The link to My plan starts with a blank box. Neither always holds, as the [known faults](README.md#known-faults-and-limits) say.
