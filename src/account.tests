@@ -2,7 +2,7 @@
 import calls { Edit }
 import test_tabs { BrowserTab, css, open_tab }
 import server/scenarios {
-  Checkpoint, Reply, TestClient, anonymous, as_user, becomes_true, checkpoint, last_as_reply,
+  Checkpoint, Reply, TestClient, anonymous, as_user, becomes_true, checkpoint, last_as_reply, wait,
 }
 import ./hires { hired }
 import ./main { play }
@@ -82,6 +82,24 @@ test "nobody joins without the code that was mailed to their address" with scena
     code = if anyone_may_join { mailed_code("ann", since) } else { "" }
     refusal = if anyone_may_join { "That code is wrong" } else { "You need an invitation" }
     expect post_join("bo", code).contains(refusal)
+    expect anonymous().send(Server.account.sign_in("bo@example.com", "a-password")) fails _
+  })
+}
+
+test "a visitor is offered no way to join, and a request to join is refused"
+    with scenarios, test_tabs {
+  play(() => {
+    (tab, since) = (open_tab("/"), checkpoint())
+    expect tab.is_visible("New here? Your coordinator will email you an invitation.")
+    expect tab.texts(css("main :is(button, a)"))
+      == ["First Weeks", "Sign in", "Forgot your password?"]
+
+    code: Text? = each(none, some(""), some("k7qm-2x9d-ht4b"))
+    expect anonymous().send(Server.account.join("bo", "bo@example.com", "a-password", code)) fails e
+      and e.kind is :forbidden
+      and e.message == "You need an invitation to join."
+    wait(1m)
+    expect since.outgoing_calls("MAIL").is_empty()
     expect anonymous().send(Server.account.sign_in("bo@example.com", "a-password")) fails _
   })
 }
