@@ -2,7 +2,7 @@ import calls { Edit }
 import server/access_test { Customer }
 import server/scenarios { TestClient, anonymous }
 import server/two_worlds
-import ./account { joined, signed_in }
+import ./account { signed_in }
 import ./hires { Enrollment, hired, usual }
 import ./main { play }
 import ./people { invited }
@@ -162,7 +162,7 @@ fn play_with_posts(scene: fn()) {
 fn set_up_users(name: Str) -> Customer {
   // The limit is high so that the posts which the test adds don't fill the day.
   (user, _) = hired(name, limit: 480, team_ids: [created("Team of {name}")])
-  (signed_out, admin) = (joined("old-{name}"), signed_in("admin"))
+  (signed_out, admin) = (invited("old-{name}").0, signed_in("admin"))
   expect signed_out.post("/_calls/sign_out", "").status() == 204
   (author, _) = invited("author-{name}", :author)
   (leaver, leaver_id) = invited("left-{name}", :coordinator)

@@ -1,6 +1,6 @@
 // Scenes run the real main on a simulated network, disk and clock.
 import server/scenarios { kill, start, wait, write_file }
-import ./account { joined, signed_in }  // so that stet eval has `joined` too
+import ./account { signed_in }
 import ./begun { dates }
 import ./posts
 import ./reading

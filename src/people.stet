@@ -10,15 +10,15 @@ import server/backend { After, Now, Staff, Tx }
 import server/members
 import server/members { Member }
 import ./account
-import ./account { UserName }
 import ./account_mail
 import ./invitations
 import ./invitations { InvitationStatus }
 import ./roles
 import ./roles { Role }
+import ./rows { UserName }
 import ./state { database, State }
 
-// If the role went to whoever joined first, a stranger could take over a new server. If no
+// If the role went to whoever came first, a stranger could take over a new server. If no
 // coordinator can sign in, a new ADMIN_EMAIL adds another, who can then disable the old ones.
 pub fn add_first_coordinator() {
   members.add_admin_from_env_with(
