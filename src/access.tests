@@ -8,8 +8,8 @@ import ./main { play }
 import ./people { invited }
 import ./posts { Details, details_of, posted, seen_by }
 import ./reading { as_opened, read_through }
-import ./teams { created }
 import ./search
+import ./teams { created }
 
 // This fails if a hire can see or change what's another's, or if a role can use what isn't meant
 // for it. It finds each export by itself.

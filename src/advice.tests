@@ -1,7 +1,6 @@
 import ./by_hand
-import ./plan { Sketch, SomeLimit, post, posts_from, starting, tick }
 import ./rows { Schedule }
-import ./workdays { march }
+import ./value_helpers { Sketch, SomeLimit, march, post, posts_from, starting, tick }
 
 test "there's no advice if nothing is late, or if no limit could help" {
   expect better_limit(starting([post("a", 30, 1)], today: march(each(1, 2)))) is none

@@ -7,7 +7,7 @@ import ./main { play }
 import ./people { invited }
 import ./posts { edit_post, posted, seen_by }
 import ./reading { read_through }
-import ./workdays { march }
+import ./value_helpers { march }
 
 with scenarios, test_tabs
 

@@ -14,7 +14,7 @@ import ./reading { Content, as_opened, read_through }
 import ./reports { blame, column }
 import ./rows { Audience }
 import ./teams { choose_team, created, delete_team, toggle_filter }
-import ./workdays { march }
+import ./value_helpers { march }
 
 with scenarios, test_tabs
 

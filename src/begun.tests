@@ -4,12 +4,11 @@ import server/scenarios { TestClient, anonymous, kill, move_clock, start, stored
 import ./account { sign_in_by_form, signed_in }
 import ./hires { edit_schedule, hired }
 import ./main { play }
-import ./plan { Sketch }
 import ./posts { details_of, edit_post, posted, seen_by }
 import ./reach { Reach }
 import ./reading { as_opened, read_through }
 import ./reports { blame }
-import ./workdays { march }
+import ./value_helpers { Sketch, march }
 
 with scenarios, test_tabs
 

@@ -2,10 +2,11 @@
 // after work. How far behind the hire is, and what's put down to that, are compared with how the
 // twin really fared.
 import ./lateness { Trouble, minutes_behind, troubles }
-import ./plan { DayInMarch, Sketch, SomeLimit, begin, post, posts_from, starting, tick }
 import ./prerequisites
 import ./rows { DueDay, Minutes, Post, Reading, Schedule }
-import ./workdays { march }
+import ./value_helpers {
+  DayInMarch, Place, Sketch, SomeLimit, begin, march, post, posts_from, starting, tick,
+}
 
 // The posts on today's list that aren't locked.
 fn ready(progress: Progress) -> List<Text> {
@@ -124,15 +125,6 @@ test "hindsight has a day for every post that's been read" (drawn: [(Sketch, Tic
 }
 
 // ## With changes along the way
-
-// Samoa and Kiribati are 25 hours apart, so a move can skip a whole date.
-pub table Place | zone: Str {
-  london        | "UTC"
-  samoa         | "Pacific/Pago_Pago"
-  california    | "America/Los_Angeles"
-  auckland      | "Pacific/Auckland"
-  kiribati      | "Pacific/Kiritimati"
-}
 
 type Step =
   | nothing

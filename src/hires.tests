@@ -6,7 +6,7 @@ import ./posts { posted }
 import ./reset
 import ./rows { Minutes }
 import ./teams { created }
-import ./workdays { march }
+import ./value_helpers { march }
 
 // Returns a hire whom the coordinator has added, and their id.
 pub fn hired(

@@ -11,7 +11,7 @@ import ./reports { blame }
 import ./reset
 import ./roles { Role }
 import ./rows { Schedule }
-import ./workdays { march }
+import ./value_helpers { march }
 
 with scenarios, test_tabs
 

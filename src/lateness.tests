@@ -1,6 +1,5 @@
-import ./plan { Sketch, post, posts_from, starting, tick }
 import ./rows { Minutes, Schedule }
-import ./workdays { march }
+import ./value_helpers { Sketch, march, post, posts_from, starting, tick }
 
 fn causes(progress: Progress) -> List<(Text, Cause)> {
   troubles(progress).map(trouble => (copy trouble.title, copy trouble.cause))

@@ -6,7 +6,7 @@ import ./posts
 import ./reading
 import ./reports { blame }
 import ./teams
-import ./workdays { march }
+import ./value_helpers { march }
 
 // Starts the server and runs a scene.
 pub fn play(scene: fn()) {

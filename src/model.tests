@@ -8,18 +8,16 @@ import server/scenarios { Reply, TestClient, kill, start, wait }
 import ./account { signed_in }
 import ./agenda { Agenda, Entry }
 import ./by_hand
-import ./hindsight { Place }
 import ./hires { hired, usual }
 import ./main { play }
-import ./plan { DayInMarch, Sketch, SomeLimit }
-import ./posts { Details, Version, posted }
+import ./posts { Details, Version }
 import ./reach { Reach }
 import ./reading { Content }
 import ./reports
 import ./rows { Audience, Post, Reading, Schedule, Timing }
-import ./teams { Team, created }
-import ./workdays { march }
 import ./search
+import ./teams { Team, created }
+import ./value_helpers { DayInMarch, Place, Sketch, SomeLimit, march }
 
 with scenarios
 

@@ -4,10 +4,9 @@ import server/scenarios { TestClient, anonymous, checkpoint, wait }
 import ./account { mailed_code, signed_in }
 import ./hires { NewHire, usual }
 import ./main { play }
-import ./people
+import ./reports
 import ./reset
 import ./roles { Role }
-import ./reports
 
 // Returns someone whom the coordinator has invited, and their account's id.
 pub fn invited(name: Str, role: Role = :hire) -> (TestClient, Text) {

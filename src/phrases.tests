@@ -1,7 +1,4 @@
-// Writes the match in square brackets.
-pub fn marked(passage: Passage?) -> Text? {
-  passage.map(it => "{it.before}[{it.matched}]{it.after}")
-}
+import ./value_helpers { marked }
 
 fn passage(typed: Str, text: Str) -> Text? { marked(Phrase(typed).passage_in(text)) }
 

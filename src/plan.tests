@@ -1,39 +1,6 @@
 import ./by_hand
-import ./rows { DueDay, Minutes, Schedule, Timing }
-import ./workdays { march }
-
-// In these tests a post's title is also its id.
-pub fn post(
-  title: Str,
-  minutes: Minutes,
-  due: DueDay,
-  needs: List<Text> = [],
-  posted: Date = march(1),
-) -> Post {
-  timing = Timing { minutes, due_day: due, prerequisites: needs }
-  Post { author_id: "ann", title, department: "People", timing, timed_at: posted.start_of_day() }
-}
-
-// A hire who has 30 minutes a day, and has read nothing.
-pub fn starting(posts: [Post], today: Date = march(1), start: Date = march(1)) -> Progress {
-  Progress {
-    hire: Hire {
-      schedule: Schedule { start, daily_limit: 30, zone: "UTC" },
-      scheduled_at: Moment.epoch(),
-    },
-    today,
-    posts: Map.of(posts, it => (Text(it.title), copy it)),
-    readings: Map(),
-  }
-}
-
-pub fn tick(edit progress: Progress, id: Str) {
-  minutes = progress.post(id).timing.minutes
-  progress.readings[id] = Reading { hire_id: "hal", date: progress.today, minutes }
-}
-
-pub fn begin(edit progress: Progress, id: Str) {
-  progress.begun.get_or_insert(progress.today, []).push(id)
+import ./value_helpers {
+  DayInMarch, Sketch, SomeLimit, SomeMinutes, begin, march, post, posts_from, starting, tick,
 }
 
 // Each post with its date in March, as in "a 1, b 2".
@@ -122,22 +89,6 @@ test "a begun post doesn't go first on a later day, if the start is put off" {
 
 // ## Generated posts
 
-type SomeMinutes = Int where 1 <= it <= 33
-type SomeDay = Int where 1 <= it <= 8
-pub data Sketch { minutes: SomeMinutes, due: SomeDay, needs: List<u8> }
-
-// A post only needs ones before it in the list, so there's no circle. The ids are in another order.
-pub fn posts_from(sketches: [Sketch]) -> List<Post> {
-  var posts = List<Post>()
-  for i, sketch in sketches[..min(sketches.size, 20)] {
-    needs =
-      sketch.needs[..min(sketch.needs.size, min(i, 2))].map(n => Text(posts[Int(n) % i].title))
-    posts.push(post("{(i * 7 + 5) % 20}", sketch.minutes, sketch.due, needs))
-  }
-
-  posts
-}
-
 fn expect_plan_by_hand(progress: Progress, posts: [Post]) {
   by_id = Map.of(posts, it => (Text(it.title), copy it))
   planned =
@@ -151,9 +102,6 @@ test "the first plan is the one that's made by hand" (sketches: List<Sketch>) {
   posts = posts_from(sketches)
   expect_plan_by_hand(starting(posts), posts)
 }
-
-pub type SomeLimit = Int where 1 <= it <= 60
-pub type DayInMarch = Int where 1 <= it <= 14
 
 // After an edit or a new schedule, a tick can have other minutes than its post, be dated before the
 // start or after today, or be for a post whose prerequisites are unread. So any tick is drawn.

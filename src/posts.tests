@@ -1,9 +1,9 @@
 import test_tabs { css }
 import server/scenarios { TestClient, kill, start, wait }
+import ./account { signed_in }
 import ./main { play }
 import ./people { invited }
 import ./rows { DueDay, Minutes }
-import ./account { signed_in }
 
 pub fn details_of(
   title: Title,

@@ -5,7 +5,7 @@ import ./account { signed_in }
 import ./hires { edit_schedule, hired }
 import ./main { play }
 import ./posts { edit_post, posted, seen_by }
-import ./workdays { march }
+import ./value_helpers { march }
 
 with scenarios
 

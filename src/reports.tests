@@ -4,7 +4,6 @@ import tzdata
 import server/scenarios { kill, start, wait }
 import ./account { signed_in }
 import ./begun { dates }
-import ./hindsight { Place }
 import ./hires { edit_schedule, hired }
 import ./invitations { start_on_older_data }
 import ./lateness { Cause }
@@ -12,7 +11,7 @@ import ./main { play }
 import ./people { id_of }
 import ./posts { edit_post, posted, seen_by }
 import ./reading { read_through }
-import ./workdays { march }
+import ./value_helpers { Place, march }
 
 with scenarios, test_tabs
 

@@ -5,12 +5,11 @@ import ./account { signed_in }
 import ./hires { edit_schedule, hired, put_in_teams }
 import ./main { play }
 import ./people { invited }
-import ./phrases { marked }
 import ./posts { Details, details_of, edit_post, posted, seen_by }
 import ./reading { read_through }
 import ./rows { Title }
 import ./teams { created }
-import ./workdays { march }
+import ./value_helpers { march, marked }
 
 with scenarios, test_tabs
 

@@ -1,7 +1,7 @@
 // These tests break each rule in `State.rules` on purpose. The mutations never do, so nothing else
 // would notice if a rule were weakened or removed.
 import ./rows { Audience, Minutes, Schedule, Timing }
-import ./workdays { march }
+import ./value_helpers { march }
 
 fn post_by(author_id: Str, minutes: Minutes = 10, needs: List<Text> = []) -> Post {
   Post {

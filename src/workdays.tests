@@ -1,5 +1,4 @@
-// The first of March 2027 is a Monday, and it's the day on which a scene begins.
-pub fn march(day: Int) -> Date { Date.of(2027, 3, day) else panic("March has no such day") }
+import ./value_helpers { march }
 
 expect date_of(march(1), 5) == march(5)
 expect date_of(march(1), 6) == march(8)
