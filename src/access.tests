@@ -2,14 +2,15 @@ import calls { Edit }
 import server/access_test { Customer }
 import server/scenarios { TestClient, anonymous }
 import server/two_worlds
-import ./account { signed_in }
-import ./hires { Enrollment, hired, usual }
+import ./hires { Enrollment }
 import ./main { play }
-import ./people { invited }
-import ./posts { Details, details_of, posted, seen_by }
-import ./reading { as_opened, read_through }
+import ./people
+import ./posts { Details }
+import ./reading
+import ./scene_helpers {
+  as_opened, created, details_of, hired, invited, posted, read_through, seen_by, signed_in, usual,
+}
 import ./search
-import ./teams { created }
 
 // This fails if a hire can see or change what's another's, or if a role can use what isn't meant
 // for it. It finds each export by itself.

@@ -1,12 +1,13 @@
 // What a hire sees on their screens.
 import test_tabs { BrowserTab, css }
 import server/scenarios { becomes_true, kill, start, wait }
-import ./account { signed_in }
-import ./hires { edit_schedule, hired }
+import ./hires
 import ./main { play }
-import ./people { invited }
-import ./posts { edit_post, posted, seen_by }
-import ./reading { read_through }
+import ./posts
+import ./reading
+import ./scene_helpers {
+  edit_post, edit_schedule, hired, invited, posted, read_through, seen_by, signed_in,
+}
 import ./value_helpers { march }
 
 with scenarios, test_tabs

@@ -2,18 +2,20 @@
 import calls { Edit, Seen }
 import test_tabs { BrowserTab, css }
 import server/scenarios { TestClient, kill, start, wait }
-import ./account { signed_in }
-import ./begun { dates, look_at }
-import ./hires { edit_schedule, hired, put_in_teams }
+import ./hires
 import ./lateness { Cause }
 import ./main { play }
-import ./people { invited }
-import ./posts { details_of, edit_post, posted, seen_by }
+import ./posts
 import ./reach { Reach }
-import ./reading { Content, as_opened, read_through }
-import ./reports { blame, column }
+import ./reading { Content }
+import ./reports
 import ./rows { Audience }
-import ./teams { choose_team, created, delete_team, toggle_filter }
+import ./scene_helpers {
+  as_opened, blame, choose_team, column, created, dates, delete_team, details_of, edit_post,
+  edit_schedule, hired, invited, look_at, posted, put_in_teams, read_through, seen_by, signed_in,
+  toggle_filter,
+}
+import ./teams
 import ./value_helpers { march }
 
 with scenarios, test_tabs

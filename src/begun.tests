@@ -1,33 +1,18 @@
 // A post that a hire has opened keeps its place for the rest of their day.
 import test_tabs { BrowserTab, css }
-import server/scenarios { TestClient, anonymous, kill, move_clock, start, stored_rows, wait }
-import ./account { sign_in_by_form, signed_in }
-import ./hires { edit_schedule, hired }
+import server/scenarios { anonymous, kill, move_clock, start, stored_rows, wait }
+import ./account
 import ./main { play }
-import ./posts { details_of, edit_post, posted, seen_by }
+import ./posts
 import ./reach { Reach }
-import ./reading { as_opened, read_through }
-import ./reports { blame }
+import ./reading
+import ./scene_helpers {
+  as_opened, blame, dates, details_of, edit_post, edit_schedule, hired, look_at, posted,
+  read_through, seen_by, sign_in_by_form, signed_in,
+}
 import ./value_helpers { Sketch, march }
 
 with scenarios, test_tabs
-
-// Opens the post on the page, and leaves it unticked.
-pub fn look_at(hire: TestClient, id: Str) {
-  tab = hire.open_tab("/read/{id}")
-  expect tab.is_visible("Mark as read")
-  tab.close()
-}
-
-// Each unread post with its date in March, as in "Keys 1, Vault 2".
-pub fn dates(hire: TestClient) -> Text {
-  agenda = hire.send(Server.reading.my_agenda()) else panic("they have a schedule")
-  agenda.days
-    .flat_map(
-      day => day.entries.filter(it => not it.is_read).map(it => "{it.title} {day.date.day}")
-    )
-    .join(", ")
-}
 
 test "a post that's being read outlasts an urgent new one, and a restart" {
   play(() => {

@@ -1,47 +1,9 @@
-import server/scenarios { TestClient, anonymous, checkpoint, stored_rows }
-import ./account { mailed_code, signed_in }
+import server/scenarios { stored_rows }
 import ./main { play }
-import ./people { invited }
-import ./posts { posted }
-import ./reset
-import ./rows { Minutes }
-import ./teams { created }
+import ./scene_helpers {
+  created, edit_schedule, hired, invited, posted, put_in_teams, signed_in, usual,
+}
 import ./value_helpers { march }
-
-// Returns a hire whom the coordinator has added, and their id.
-pub fn hired(
-  name: UserName,
-  limit: Minutes = 30,
-  start: time.Date = march(1),
-  zone: Str = "UTC",
-  team_ids: List<Text> = [],
-) -> (TestClient, Text) {
-  (admin, since) = (signed_in("admin"), checkpoint())
-  schedule = Schedule { start, daily_limit: limit, zone }
-  id = admin.send(Server.hires.add(NewHire {
-    name,
-    email: "{name}@example.com",
-    schedule,
-    team_ids,
-  }))
-
-  anonymous().send(Server.reset.set_password(mailed_code(name, since), "a-password"))
-  (signed_in(name), id)
-}
-
-pub fn edit_schedule(admin: TestClient, id: Str, make_edit: fn(edit Schedule)) {
-  saved = admin.send(Server.hires.profile(id)).schedule
-  var edited = copy saved
-  make_edit(edit edited)
-  _ = admin.send(Server.hires.reschedule(id, Edit.of(saved, edited)))
-}
-
-pub fn put_in_teams(admin: TestClient, id: Str, team_ids: List<Text>) {
-  saved = admin.send(Server.hires.profile(id)).team_ids
-  _ = admin.send(Server.hires.set_teams(id, Edit.of(saved, team_ids)))
-}
-
-pub const usual = Schedule { start: march(1), zone: "UTC" }
 
 test "neither a hire nor an author can see or change a schedule" with scenarios {
   play(() => {

@@ -1,16 +1,18 @@
 // What becomes of an invitation that hasn't been accepted, and what a coordinator is told of it.
 import tasks
 import test_tabs { BrowserTab, css }
-import server/scenarios { anonymous, checkpoint, kill, start, wait, write_file }
-import ./account { mailed_code, signed_in }
-import ./hires { NewHire, usual }
+import server/scenarios { anonymous, checkpoint, kill, start, wait }
+import ./account
+import ./hires { NewHire }
 import ./main { play }
-import ./people { id_of, invite_as, invited }
-import ./posts { posted }
-import ./reports { blame }
+import ./people
+import ./reports
 import ./reset
 import ./roles { Role }
 import ./rows { Schedule }
+import ./scene_helpers {
+  blame, id_of, invite_as, invited, mailed_code, posted, signed_in, start_on_older_data, usual,
+}
 import ./value_helpers { march }
 
 with scenarios, test_tabs
@@ -75,22 +77,9 @@ test "the label changes as the link stops working, even for a hire who has no st
   })
 }
 
-// The last release that didn't record invitations saved these files. On Monday, Cora and Hal had
-// accepted. Cora invited Dan as a coordinator and added Ivy as a hire, and the first coordinator
-// invited Fay as an author. Hal missed that day, when he had Handbook (30 minutes, day 1) and then
-// Parking (5, day 3). On Tuesday at 09:00, Handbook was moved to day 4.
-const saved_before_senders = embed "before_senders/"
-
-pub fn start_on_older_data() {
-  kill()
-  for (name, bytes) in saved_before_senders { write_file("data/{name}", bytes) }
-  wait(25h)
-  start([])
-}
-
 test "an older invitation stays Invited, until a week after it's sent again" {
   play(() => {
-    start_on_older_data()
+    start_on_older_data(:before_senders)
     wait(24h * 10)
     ivy = id_of(signed_in("admin"), "ivy")
     expect said_of(ivy) == ["Invited", "Invited", "Invited, Invited, Invited"]
@@ -173,7 +162,7 @@ const older_code = "5f8f653369851bae0ea9c3ddc0e1b70n"
 
 test "an older invitation counts as any leaver's, even once it's been sent again" {
   play(() => {
-    start_on_older_data()
+    start_on_older_data(:before_senders)
     admin = signed_in("admin")
     admin.send(Server.people.invite_again(id_of(admin, "fay")))
 

@@ -1,10 +1,9 @@
 // Scenes run the real main on a simulated network, disk and clock.
-import server/scenarios { kill, start, wait, write_file }
-import ./account { signed_in }
-import ./begun { dates }
+import server/scenarios { wait }
 import ./posts
 import ./reading
-import ./reports { blame }
+import ./reports
+import ./scene_helpers { blame, dates, signed_in, start_on_older_data }
 import ./teams
 import ./value_helpers { march }
 
@@ -21,18 +20,10 @@ pub fn play(scene: fn()) {
   scenarios.run(main, settings: settings, scene)
 }
 
-// The last release before teams saved these files, in a scene on Monday morning. Hal ticked off
-// Welcome, had his limit raised to 40 and began Handbook, and then Safety was posted.
-const saved_before_teams = embed "before_teams/"
-
 test "data from before teams opens with none, and with each plan, tick and begun post as it was"
     with scenarios {
   play(() => {
-    kill()
-    for (name, bytes) in saved_before_teams { write_file("data/{name}", bytes) }
-    wait(1h)
-    start([])
-
+    start_on_older_data(:before_teams)
     (admin, hal) = (signed_in("admin"), signed_in("hal"))
     [summary] = admin.send(Server.reports.everyone()) else panic("Hal is the only hire")
     listed = admin.send(Server.posts.list())

@@ -5,18 +5,18 @@ import tasks
 import time { Date }
 import tzdata
 import server/scenarios { Reply, TestClient, kill, start, wait }
-import ./account { signed_in }
 import ./agenda { Agenda, Entry }
 import ./by_hand
-import ./hires { hired, usual }
+import ./hires
 import ./main { play }
 import ./posts { Details, Version }
 import ./reach { Reach }
 import ./reading { Content }
 import ./reports
 import ./rows { Audience, Post, Reading, Schedule, Timing }
+import ./scene_helpers { created, hired, signed_in, usual }
 import ./search
-import ./teams { Team, created }
+import ./teams { Team }
 import ./value_helpers { DayInMarch, Place, Sketch, SomeLimit, march }
 
 with scenarios

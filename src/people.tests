@@ -1,25 +1,12 @@
 import tasks
-import test_tabs { open_tab }
-import server/scenarios { TestClient, anonymous, checkpoint, wait }
-import ./account { mailed_code, signed_in }
-import ./hires { NewHire, usual }
+import test_tabs
+import server/scenarios { anonymous, checkpoint, wait }
+import ./hires { NewHire }
 import ./main { play }
 import ./reports
 import ./reset
 import ./roles { Role }
-
-// Returns someone whom the coordinator has invited, and their account's id.
-pub fn invited(name: Str, role: Role = :hire) -> (TestClient, Text) {
-  (admin, since) = (signed_in("admin"), checkpoint())
-  id = admin.send(Server.people.invite(name, "{name}@example.com", role))
-  anonymous().send(Server.reset.set_password(mailed_code(name, since), "a-password"))
-  (signed_in(name), id)
-}
-
-pub fn id_of(staff: TestClient, name: Str) -> Text {
-  everyone = staff.send(Server.people.list())
-  copy (everyone.first_where(it => it.email == "{name}@example.com") else panic("not listed")).id
-}
+import ./scene_helpers { id_of, invite_as, invited, mailed_code, signed_in, usual }
 
 test "a coordinator invites another, demotes them, and disables them" with scenarios, test_tabs {
   play(() => {
@@ -125,12 +112,6 @@ test "an invited author's address is free for a hire only once that's withdrawn"
 }
 
 type Stage = waiting | expired | disabled_while_waiting | accepted | disabled
-
-// A hire is added from Hires, and anyone else is invited from People.
-pub fn invite_as(admin: TestClient, role: Role, name: UserName, email: Str) -> Text {
-  if role is not :hire { return admin.send(Server.people.invite(name, email, role)) }
-  admin.send(Server.hires.add(NewHire { name, email, schedule: usual }))
-}
 
 test "no invitation changes or mails someone who's invited or has an account" with scenarios {
   set_time_limit(5m)

@@ -1,43 +1,7 @@
 import test_tabs { css }
-import server/scenarios { TestClient, kill, start, wait }
-import ./account { signed_in }
+import server/scenarios { kill, start, wait }
 import ./main { play }
-import ./people { invited }
-import ./rows { DueDay, Minutes }
-
-pub fn details_of(
-  title: Title,
-  minutes: Minutes,
-  due_day: DueDay,
-  needs: List<Text> = [],
-  audience: Audience = :everyone,
-) -> Details {
-  timing = Timing { minutes, due_day, prerequisites: needs }
-  Details { title, department: "People", text: "All about {title}.", timing, audience }
-}
-
-// Returns the new post's id.
-pub fn posted(
-  author: TestClient,
-  title: Title,
-  minutes: Minutes = 10,
-  due: DueDay = 1,
-  needs: List<Text> = [],
-  audience: Audience = :everyone,
-) -> Text {
-  author.send(Server.posts.add(details_of(title, minutes, due, needs, audience)))
-}
-
-pub fn seen_by(author: TestClient, id: Str) -> Seen<Version> {
-  Seen.of(author.send(Server.posts.one(id)).version)
-}
-
-pub fn edit_post(author: TestClient, id: Str, make_edit: fn(edit Details)) {
-  saved = copy seen_by(author, id).value.details
-  var edited = copy saved
-  make_edit(edit edited)
-  _ = author.send(Server.posts.update(id, Edit.of(saved, edited)))
-}
+import ./scene_helpers { details_of, edit_post, invited, posted, seen_by, signed_in }
 
 test "only authors and coordinators can list the posts" with scenarios {
   play(() => {

@@ -1,11 +1,7 @@
 import test_tabs { css }
 import server/scenarios { wait }
-import ./account { signed_in }
-import ./hires { hired }
 import ./main { play }
-import ./people { invited }
-import ./posts { posted }
-import ./reports { set_up_company }
+import ./scene_helpers { hired, invited, posted, set_up_company, signed_in }
 
 with scenarios, test_tabs
 

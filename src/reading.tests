@@ -1,21 +1,15 @@
 // These call the server directly, as anyone could.
 import tasks
 import server/scenarios { TestClient, anonymous, wait }
-import ./account { signed_in }
-import ./hires { edit_schedule, hired }
+import ./hires
 import ./main { play }
-import ./posts { edit_post, posted, seen_by }
+import ./posts
+import ./scene_helpers {
+  as_opened, edit_post, edit_schedule, hired, posted, read_through, seen_by, signed_in,
+}
 import ./value_helpers { march }
 
 with scenarios
-
-pub fn read_through(hire: TestClient, id: Str) {
-  hire.send(Server.reading.mark_read(as_opened(hire, id)))
-}
-
-pub fn as_opened(hire: TestClient, id: Str) -> Seen<Content> {
-  Seen.of(hire.send(Server.reading.open(id)).content)
-}
 
 // Checks that the post can be neither opened nor ticked off, and returns the reason that's given.
 fn refusal(hire: TestClient, id: Str) -> Text {

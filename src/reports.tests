@@ -2,38 +2,18 @@
 import test_tabs { BrowserTab, css }
 import tzdata
 import server/scenarios { kill, start, wait }
-import ./account { signed_in }
-import ./begun { dates }
-import ./hires { edit_schedule, hired }
-import ./invitations { start_on_older_data }
+import ./hires
 import ./lateness { Cause }
 import ./main { play }
-import ./people { id_of }
-import ./posts { edit_post, posted, seen_by }
-import ./reading { read_through }
+import ./posts
+import ./reading
+import ./scene_helpers {
+  blame, column, dates, edit_post, edit_schedule, hired, id_of, posted, read_through, seen_by,
+  set_up_company, signed_in, start_on_older_data,
+}
 import ./value_helpers { Place, march }
 
 with scenarios, test_tabs
-
-// It ends on Tuesday. Hal has kept up, but Handbook is too long for him. Ivy read only Welcome of
-// Monday's three posts. Jo starts next week, and Kit's onboarding is finished.
-pub fn set_up_company() {
-  admin = signed_in("admin")
-  (welcome, laptop) = (posted(admin, "Welcome", 10, due: 1), posted(admin, "Laptop", 15, due: 1))
-  _ = posted(admin, "Payroll", 12, due: 2)
-  _ = posted(admin, "Quiz", 5, due: 4, needs: [posted(admin, "Handbook", 35, due: 3)])
-
-  admin.send(Server.hires.set_finished(hired("kit").1, true))
-  _ = hired("jo", limit: 45, start: march(8))
-  ((ivy, _), (hal, _)) = (hired("ivy", limit: 40), hired("hal"))
-  for id in [copy welcome, laptop] { read_through(hal, id) }
-  read_through(ivy, welcome)
-  wait(24h)
-}
-
-pub fn column(tab: BrowserTab, number: Int) -> List<Text> {
-  tab.texts(css("tbody td:nth-child({number})"))
-}
 
 test "the table has each hire's figures, with those who need help first" {
   play(() => {
@@ -267,7 +247,7 @@ test "a later due day counts from the hire's own date when it's saved, even afte
 
 test "a due day that an older release moved is taken as it is now" {
   play(() => {
-    start_on_older_data()
+    start_on_older_data(:before_senders)
     expect blame(id_of(signed_in("admin"), "hal")) == (5, [])
   })
 }
@@ -308,12 +288,6 @@ test "a hire isn't behind on a post that only an edit would have let them read" 
     edit_post(admin, long, post => post.timing.minutes = 10)
     expect admin.send(Server.reports.one(id)).summary.minutes_behind == 0
   })
-}
-
-// How far behind the hire is, and the reason for each post that's late.
-pub fn blame(hire_id: Str) -> (Int, List<Cause>) {
-  report = signed_in("admin").send(Server.reports.one(hire_id))
-  (report.summary.minutes_behind, report.troubles.map(it => copy it.cause))
 }
 
 test "a post that comes at 17:00 by the hire's clock is offered, but may be left" {

@@ -3,13 +3,13 @@ import calls { Edit }
 import server/access_test { Customer }
 import server/request_search
 import server/scenarios
-import ./hires { Enrollment, NewHire, edit_schedule, hired, put_in_teams, usual }
+import ./hires { Enrollment, NewHire }
 import ./main { play }
-import ./people { invited }
-import ./posts { edit_post, posted, seen_by }
-import ./reading { read_through }
 import ./rows { Audience }
-import ./teams { delete_team }
+import ./scene_helpers {
+  delete_team, edit_post, edit_schedule, hired, invited, posted, put_in_teams, read_through,
+  seen_by, usual,
+}
 
 test "no request breaks a rule" with scenarios {
   set_time_limit(5m)

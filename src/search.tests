@@ -1,14 +1,14 @@
 // What a hire finds by searching their plan.
 import test_tabs { BrowserTab, css }
 import server/scenarios { TestClient, becomes_true, wait }
-import ./account { signed_in }
-import ./hires { edit_schedule, hired, put_in_teams }
+import ./hires
 import ./main { play }
-import ./people { invited }
-import ./posts { Details, details_of, edit_post, posted, seen_by }
-import ./reading { read_through }
+import ./posts { Details }
 import ./rows { Title }
-import ./teams { created }
+import ./scene_helpers {
+  created, details_of, edit_post, edit_schedule, hired, invited, posted, put_in_teams, read_through,
+  seen_by, signed_in,
+}
 import ./value_helpers { march, marked }
 
 with scenarios, test_tabs

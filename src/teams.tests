@@ -1,20 +1,14 @@
 import tasks
-import test_tabs { BrowserTab, css }
+import test_tabs { css }
 import server/scenarios { TestClient }
-import ./account { signed_in }
-import ./hires { hired, put_in_teams }
+import ./hires
 import ./main { play }
-import ./people { invited }
-import ./reports { column }
+import ./people
+import ./scene_helpers {
+  choose_team, column, created, delete_team, hired, invited, put_in_teams, signed_in, toggle_filter,
+}
 
 with scenarios, test_tabs
-
-// Returns the new team's id.
-pub fn created(name: TeamName) -> Text { signed_in("admin").send(Server.teams.add(name)) }
-
-pub fn delete_team(admin: TestClient, id: Str, name: TeamName) {
-  admin.send(Server.teams.delete(Seen.of(Team { id, name })))
-}
 
 fn team_names(author: TestClient) -> List<Text> {
   author.send(Server.teams.list()).map(team => Text(team.name))
@@ -121,17 +115,6 @@ test "of coordinators who race for a name, just one gets it" {
 }
 
 // ## Hires' teams
-
-pub fn choose_team(tab: BrowserTab, name: Str) {
-  tab.type(css("#chosen-teams"), name)
-  tab.click(css("[role=option]", text: name))
-}
-
-pub fn toggle_filter(tab: BrowserTab, filter: Str, choice: Str) {
-  tab.click(css("button:not(th *)", showing: filter))
-  tab.click(css("[popover] label", showing: choice))
-  tab.press("escape")
-}
 
 test "a hire's teams are set as they're added or enrolled, and changed later" {
   play(() => {
