@@ -8,7 +8,7 @@ import ./people
 import ./posts { Details }
 import ./reading
 import ./scene_helpers {
-  as_opened, created, details_of, hired, invited, posted, read_through, seen_by, signed_in, usual,
+  as_opened, created, details_of, hired, new_user, posted, read_through, seen_by, signed_in, usual,
 }
 import ./search
 
@@ -30,7 +30,7 @@ test "each route keeps users apart" with scenarios {
 test "only a coordinator can tell what someone's email address is" with scenarios {
   set_time_limit(5m)
   two_worlds.run(play, worlds => {
-    (admin, (bo, bo_id)) = (signed_in("admin"), invited("bo", :author))
+    (admin, (bo, bo_id)) = (signed_in("admin"), new_user("bo", :author))
     _ = worlds.secretly_either(
       owner: admin,
       outsiders: [bo, anonymous()],
@@ -46,7 +46,7 @@ test "only a coordinator can tell a hire's name, even if a post is late for them
   set_time_limit(5m)
   two_worlds.run(play, worlds => {
     ((hal, hal_id), (ivy, _), (bo, _)) =
-      (hired("hal", limit: 15), hired("ivy"), invited("bo", :author))
+      (hired("hal", limit: 15), hired("ivy"), new_user("bo", :author))
     (first, _) = (posted(bo, "First"), posted(bo, "Second"))
     for hire in [copy hal, copy ivy] { read_through(hire, first) }
     admin = signed_in("admin")
@@ -119,7 +119,7 @@ test "neither an author nor another hire can tell who's in a team" with scenario
   set_time_limit(5m)
   two_worlds.run(play, worlds => {
     ((_, hal_id), (_, ivy_id), (kit, _), (bo, _)) =
-      (hired("hal"), hired("ivy"), hired("kit"), invited("bo", :author))
+      (hired("hal"), hired("ivy"), hired("kit"), new_user("bo", :author))
     (admin, sales) = (signed_in("admin"), created("Sales"))
     (first, _) = (posted(bo, "First"), posted(bo, "Second"))
     _ = posted(bo, "Price list", audience: :teams([sales]))
@@ -163,10 +163,10 @@ fn play_with_posts(scene: fn()) {
 fn set_up_users(name: Str) -> Customer {
   // The limit is high so that the posts which the test adds don't fill the day.
   (user, _) = hired(name, limit: 480, team_ids: [created("Team of {name}")])
-  (signed_out, admin) = (invited("old-{name}").0, signed_in("admin"))
+  (signed_out, admin) = (new_user("old-{name}", :hire).0, signed_in("admin"))
   expect signed_out.post("/_calls/sign_out", "").status() == 204
-  (author, _) = invited("author-{name}", :author)
-  (leaver, leaver_id) = invited("left-{name}", :coordinator)
+  (author, _) = new_user("author-{name}", :author)
+  (leaver, leaver_id) = new_user("left-{name}", :coordinator)
   first_two = [0, 1].map(i => user.send(Server.reading.my_agenda())?.today.entries[i].id else "")
   for id in first_two { read_through(user, id) }
 

@@ -4,12 +4,13 @@ import server/scenarios { anonymous, checkpoint, wait }
 import ./main { play }
 import ./people
 import ./reading
-import ./reset
-import ./scene_helpers { hired, invited, mailed_code, posted, sign_in_by_form, signed_in }
+import ./scene_helpers {
+  accept_invitation, hired, new_user, posted, send_invitation, sign_in_by_form, signed_in,
+}
 
 test "signing in takes the right password, which its owner can change" with scenarios, test_tabs {
   play(() => {
-    (_, tab) = (invited("ann"), open_tab("/"))
+    (_, tab) = (new_user("ann", :hire), open_tab("/"))
     sign_in_by_form(tab, "ann", "a-wrong-one")
     expect tab.is_visible("Those details don't match an account.")
     sign_in_by_form(tab, "ann", "a-password")
@@ -61,7 +62,7 @@ test "the first coordinator can give themselves a name" with scenarios, test_tab
 test "an author can't have their posts shown under a colleague's name" with scenarios, test_tabs {
   play(() => {
     (_, (bob, bob_id), (hal, hal_id)) =
-      (invited("ann", :author), invited("bob", :author), hired("hal"))
+      (new_user("ann", :author), new_user("bob", :author), hired("hal"))
     id = posted(bob, "Welcome")
     expect bob.send(Server.people.rename(bob_id, Edit.of("bob", "ann"))) fails e
       and e.kind is :forbidden
@@ -75,7 +76,7 @@ test "an author can't have their posts shown under a colleague's name" with scen
 
 test "a coordinator renames an author, and hires see that on his posts" with scenarios, test_tabs {
   play(() => {
-    (admin, (bob, bob_id), (hal, _)) = (signed_in("admin"), invited("bob", :author), hired("hal"))
+    (admin, (bob, bob_id), (hal, _)) = (signed_in("admin"), new_user("bob", :author), hired("hal"))
     (id, office) = (posted(bob, "Welcome"), admin.open_tab("/people"))
     rename_by_form(office, "bob@example.com", "  ")
     expect office.is_visible("Enter a name of up to 100 characters.")
@@ -91,12 +92,12 @@ test "a coordinator renames an author, and hires see that on his posts" with sce
 
 test "someone who's still invited can be renamed, even to a name in use" with scenarios, test_tabs {
   play(() => {
-    (admin, _, since) = (signed_in("admin"), invited("ann", :author), checkpoint())
-    id = admin.send(Server.people.invite("Anne", "anne@example.com", :author))
+    (admin, _, since) = (signed_in("admin"), new_user("ann", :author), checkpoint())
+    id = send_invitation(admin, "Anne", :author)
     rename_by_form(admin.open_tab("/people"), "anne@example.com", "ann")
     stale = Server.people.rename(id, Edit.of("Anne", "Annie"))
     expect admin.send(stale) fails e and e.code == "changed_elsewhere"
-    anonymous().send(Server.reset.set_password(mailed_code("anne", since), "a-password"))
+    accept_invitation("anne", since)
     expect signed_in("anne").send(Server.account.me()).name == "ann"
   })
 }

@@ -6,7 +6,7 @@ import ./main { play }
 import ./posts
 import ./reading
 import ./scene_helpers {
-  edit_post, edit_schedule, hired, invited, posted, read_through, seen_by, signed_in,
+  edit_post, edit_schedule, hired, new_user, posted, read_through, seen_by, signed_in,
 }
 import ./value_helpers { march }
 
@@ -122,7 +122,7 @@ test "a day with no reading says why" {
     expect headline_for(hal) == "Enjoy your weekend"
     admin.send(Server.hires.set_finished(id, true))
     expect headline_for(hal) == "Your first weeks are over"
-    expect invited("ivy").0
+    expect new_user("ivy", :hire).0
       .open_tab("/")
       .has_text(css("main"), "once a coordinator has set your start date")
   })

@@ -12,7 +12,7 @@ import ./reports
 import ./rows { Audience }
 import ./scene_helpers {
   as_opened, blame, choose_team, column, created, dates, delete_team, details_of, edit_post,
-  edit_schedule, hired, invited, look_at, posted, put_in_teams, read_through, seen_by, signed_in,
+  edit_schedule, hired, look_at, new_user, posted, put_in_teams, read_through, seen_by, signed_in,
   toggle_filter,
 }
 import ./teams
@@ -367,7 +367,7 @@ test "Posts shows each audience, is filtered by team, and has a true total" {
     firm = Firm()
     _ = firm.post_all()
     _ = posted(firm.admin, "Demo", 5, due: 2, audience: :teams([firm.sales, firm.engineering]))
-    tab = invited("ann", :author).0.open_tab("/")
+    tab = new_user("ann", :author).0.open_tab("/")
     expect tab.is_visible(
       "1 post for every hire (10 min) and 3 for some teams (45 min), 55 min of reading in all"
     )
@@ -398,7 +398,7 @@ fn forecast_in(tab: BrowserTab) -> List<Text> {
 test "an author chooses an audience, and the forecast follows it" {
   play(() => {
     _ = Firm().post_all()
-    tab = start_writing(invited("ann", :author).0, "Demo")
+    tab = start_writing(new_user("ann", :author).0, "Demo")
     expect forecast_in(tab) == ["On time for 4 hires"]
     tab.type("Audience", "teams")
     expect forecast_in(tab) == []
@@ -420,7 +420,7 @@ test "an author chooses an audience, and the forecast follows it" {
 test "a post for a team that's deleted before it's saved is refused, and its text is kept" {
   play(() => {
     (firm, legal) = (Firm(), created("Legal"))
-    tab = start_writing(invited("ann", :author).0, "Contracts")
+    tab = start_writing(new_user("ann", :author).0, "Contracts")
     tab.type("Audience", "teams")
     choose_team(tab, "Legal")
     delete_team(firm.admin, legal, "Legal")

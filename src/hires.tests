@@ -1,14 +1,14 @@
 import server/scenarios { stored_rows }
 import ./main { play }
 import ./scene_helpers {
-  created, edit_schedule, hired, invited, posted, put_in_teams, signed_in, usual,
+  created, edit_schedule, hired, new_user, posted, put_in_teams, send_invitation, signed_in, usual,
 }
 import ./value_helpers { march }
 
 test "neither a hire nor an author can see or change a schedule" with scenarios {
   play(() => {
     (hal, id) = hired("hal")
-    for caller in [hal, invited("ann", :author).0] {
+    for caller in [hal, new_user("ann", :author).0] {
       change = Edit.of(usual, Schedule { ..usual, daily_limit: 480 })
       expect caller.send(Server.hires.reschedule(id, change)) fails e and e.kind is :forbidden
       expect caller.send(Server.hires.set_finished(id, true)) fails e and e.kind is :forbidden
@@ -58,12 +58,7 @@ test "withdrawing a hire's invitation removes their schedule, and the posts that
     with scenarios {
   play(() => {
     admin = signed_in("admin")
-    id = admin.send(Server.hires.add(NewHire {
-      name: "Hal",
-      email: "hal@example.com",
-      schedule: usual,
-    }))
-
+    id = send_invitation(admin, "Hal", :hire)
     sales = created("Sales")
     _ = posted(admin, "Price list", audience: :teams([sales]))
     put_in_teams(admin, id, [sales])

@@ -3,7 +3,6 @@ import tasks
 import test_tabs { BrowserTab, css }
 import server/scenarios { anonymous, checkpoint, kill, start, wait }
 import ./account
-import ./hires { NewHire }
 import ./main { play }
 import ./people
 import ./reports
@@ -11,7 +10,8 @@ import ./reset
 import ./roles { Role }
 import ./rows { Schedule }
 import ./scene_helpers {
-  blame, id_of, invite_as, invited, mailed_code, posted, signed_in, start_on_older_data, usual,
+  blame, id_of, mailed_code, new_user, posted, send_invitation, signed_in, start_on_older_data,
+  usual,
 }
 import ./value_helpers { march }
 
@@ -37,9 +37,8 @@ fn said_of(hire_id: Str) -> List<Text> {
 test "an invitation is shown until it's accepted, and as expired after a week" {
   play(() => {
     admin = signed_in("admin")
-    schedule = Schedule { ..usual, start: march(15) }
-    ivy = admin.send(Server.hires.add(NewHire { name: "Ivy", email: "ivy@example.com", schedule }))
-    _ = admin.send(Server.people.invite("Ann", "ann@example.com", :author))
+    ivy = send_invitation(admin, "Ivy", :hire, schedule: Schedule { ..usual, start: march(15) })
+    _ = send_invitation(admin, "Ann", :author)
     _ = posted(admin, "Welcome", 20)
     wait(24h * 6)
     expect said_of(ivy) == ["Invited", "Invited", "Invited, Invited"]
@@ -68,7 +67,7 @@ test "an invitation is shown until it's accepted, and as expired after a week" {
 test "the label changes as the link stops working, even for a hire who has no start date" {
   play(() => {
     (admin, since, is_in_time) = (signed_in("admin"), checkpoint(), each(true, false))
-    _ = admin.send(Server.people.invite("Ivy", "ivy@example.com", :hire))
+    _ = send_invitation(admin, "Ivy", :hire, schedule: none)
     code = mailed_code("ivy", since)
     wait(if is_in_time { 168h - 1m } else { 168h })
     expect said_on("/people") == [if is_in_time { "Invited" } else { "Invitation expired" }]
@@ -106,11 +105,11 @@ fn listed_names() -> List<Text> {
 test "disabling a coordinator withdraws their invitations, apart from a hire's" {
   play(() => {
     (admin, (cora, cora_id), since) =
-      (signed_in("admin"), invited("cora", :coordinator), checkpoint())
-    _ = invite_as(cora, :coordinator, "Dan", "dan@example.com")
-    _ = invite_as(cora, :author, "Eve", "eve@example.com")
-    _ = invite_as(cora, :hire, "Ivy", "ivy@example.com")
-    _ = invite_as(admin, :author, "Fay", "fay@example.com")
+      (signed_in("admin"), new_user("cora", :coordinator), checkpoint())
+    _ = send_invitation(cora, "Dan", :coordinator)
+    _ = send_invitation(cora, "Eve", :author)
+    _ = send_invitation(cora, "Ivy", :hire)
+    _ = send_invitation(admin, "Fay", :author)
     codes = Map.of(["dan", "eve", "ivy", "fay"], name => (Text(name), mailed_code(name, since)))
     expect is_accepted(codes["eve"])
     kill()
@@ -125,14 +124,14 @@ test "disabling a coordinator withdraws their invitations, apart from a hire's" 
 
     _ = admin.send(Server.people.set_disabled(cora_id, false))
     expect not is_accepted(codes["dan"]) and not listed_names().has("Dan")
-    expect invite_as(admin, :author, "Dan", "dan@example.com") succeeds
+    expect send_invitation(admin, "Dan", :author) succeeds
   })
 }
 
 test "demoting a coordinator withdraws the invitation of someone whom they gave a role" {
   play(() => {
-    (admin, (cora, _), since) = (signed_in("admin"), invited("cora", :coordinator), checkpoint())
-    gus = invite_as(admin, :hire, "Gus", "gus@example.com")
+    (admin, (cora, _), since) = (signed_in("admin"), new_user("cora", :coordinator), checkpoint())
+    gus = send_invitation(admin, "Gus", :hire)
     code = mailed_code("gus", since)
     _ = cora.send(Server.people.set_role(gus, :coordinator))
 
@@ -145,8 +144,8 @@ test "demoting a coordinator withdraws the invitation of someone whom they gave 
 
 test "a hire's link from someone who has left is replaced if the hire is given a role" {
   play(() => {
-    ((cora, _), since) = (invited("cora", :coordinator), checkpoint())
-    _ = invite_as(cora, :hire, "Ivy", "ivy@example.com")
+    ((cora, _), since) = (new_user("cora", :coordinator), checkpoint())
+    _ = send_invitation(cora, "Ivy", :hire)
     old_code = mailed_code("ivy", since)
     expect not choose_for("cora", "Disable").screen().contains("withdrawn")
 
@@ -167,7 +166,7 @@ test "an older invitation counts as any leaver's, even once it's been sent again
     admin.send(Server.people.invite_again(id_of(admin, "fay")))
 
     // Neither a hire nor a coordinator who never accepted can have sent it.
-    zed = invite_as(admin, :coordinator, "Zed", "zed@example.com")
+    zed = send_invitation(admin, "Zed", :coordinator)
     for id in [id_of(admin, "hal"), zed] {
       expect admin.send(Server.people.set_disabled(id, true)).withdrawn.is_empty()
     }
@@ -188,8 +187,8 @@ test "an older invitation counts as any leaver's, even once it's been sent again
 test "nobody who's invited or accepts just as their coordinator leaves is left with a link" {
   is_disabled = each(true, false)
   play(() => {
-    (admin, (cora, id), since) = (signed_in("admin"), invited("cora", :coordinator), checkpoint())
-    _ = invite_as(cora, :coordinator, "Dan", "dan@example.com")
+    (admin, (cora, id), since) = (signed_in("admin"), new_user("cora", :coordinator), checkpoint())
+    _ = send_invitation(cora, "Dan", :coordinator)
     accepting = Server.reset.set_password(mailed_code("dan", since), "a-password")
     inviting = Server.people.invite("Eve", "eve@example.com", :coordinator)
     leaving = if is_disabled {
@@ -255,7 +254,7 @@ fn Office.take_step(edit self, step: Step, boss: Boss = :admin) {
       staff.send(Server.people.invite_again(invitee.id))
       invitee.get_new_link(mailed_code(guest.name, since), boss)
     } else {
-      id = invite_as(staff, role, guest.name, "{guest.name}@example.com")
+      id = send_invitation(staff, guest.name, role)
       @invitees[guest] = Invitee {
         id,
         role,
@@ -408,7 +407,7 @@ test "a coordinator's leaving ends just the invitations that would make their pe
 ) {
   set_time_limit(5m)
   play(() => {
-    for name in ["bob", "cora"] { _ = invited(name, :coordinator) }
+    for name in ["bob", "cora"] { _ = new_user(name, :coordinator) }
     var office = Office {}
     for i, (boss, role) in first { office.take_step(:invite(Guest.all[i], role), boss: boss) }
     for change in changes[..] + [Change.leave_or_return(:cora, how)] {

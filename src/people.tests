@@ -6,7 +6,9 @@ import ./main { play }
 import ./reports
 import ./reset
 import ./roles { Role }
-import ./scene_helpers { id_of, invite_as, invited, mailed_code, signed_in, usual }
+import ./scene_helpers {
+  accept_invitation, id_of, mailed_code, new_user, send_invitation, signed_in, usual,
+}
 
 test "a coordinator invites another, demotes them, and disables them" with scenarios, test_tabs {
   play(() => {
@@ -17,7 +19,7 @@ test "a coordinator invites another, demotes them, and disables them" with scena
     office.type("Their email", "ann@example.com")
     office.type("Their role", "coordinator")
     office.click("Invite")
-    anonymous().send(Server.reset.set_password(mailed_code("ann", since), "a-password"))
+    accept_invitation("ann", since)
 
     wait(5s)
     ann = signed_in("ann")
@@ -33,7 +35,7 @@ test "a coordinator invites another, demotes them, and disables them" with scena
 
 test "only a coordinator can invite someone or give a role" with scenarios {
   play(() => {
-    (ann, ann_id) = invited("ann", each(Role.hire, Role.author))
+    (ann, ann_id) = new_user("ann", each(Role.hire, Role.author))
     inviting = Server.people.invite("cy", "cy@example.com", :hire)
     expect ann.send(inviting) fails e and e.kind is :forbidden
     expect ann.send(Server.people.set_role(ann_id, :coordinator)) fails e and e.kind is :forbidden
@@ -42,7 +44,7 @@ test "only a coordinator can invite someone or give a role" with scenarios {
 
 test "a coordinator can disable another, even the first, but not themselves" with scenarios {
   play(() => {
-    ((ann, ann_id), first) = (invited("ann", :coordinator), signed_in("admin"))
+    ((ann, ann_id), first) = (new_user("ann", :coordinator), signed_in("admin"))
     _ = ann.send(Server.people.set_disabled(id_of(ann, "admin"), true))
     expect first.send(Server.people.list()) fails e and e.kind is :signed_out
     expect ann.send(Server.people.set_disabled(ann_id, true)) fails e and e.kind is :forbidden
@@ -51,7 +53,7 @@ test "a coordinator can disable another, even the first, but not themselves" wit
 
 test "someone who is made a hire is given a start date from the table" with scenarios, test_tabs {
   play(() => {
-    (ann, _) = invited("ann", :author)
+    (ann, _) = new_user("ann", :author)
     office = signed_in("admin").open_tab("/people")
     office.click("Change ann@example.com")
     office.click("Make hire")
@@ -65,13 +67,13 @@ test "someone who is made a hire is given a start date from the table" with scen
 
 test "an invitation can be sent again until it's accepted" with scenarios, test_tabs {
   play(() => {
-    _ = signed_in("admin").send(Server.people.invite("ann", "ann@example.com", :author))
+    _ = send_invitation(signed_in("admin"), "ann", :author)
     wait(1h)
     (admin, since) = (signed_in("admin"), checkpoint())
     office = admin.open_tab("/people")
     office.click("Change ann@example.com")
     office.click("Send the invitation again")
-    anonymous().send(Server.reset.set_password(mailed_code("ann", since), "a-password"))
+    accept_invitation("ann", since)
     expect signed_in("ann").send(Server.account.me()).role is :author
     expect admin.send(Server.people.invite_again(id_of(admin, "ann"))) fails e
       and e.message == "They've already accepted their invitation."
@@ -83,8 +85,7 @@ const already_invited = "That address has already been invited. You can send the
 test "a second invitation leaves a waiting hire as she was" with scenarios, test_tabs {
   play(() => {
     (admin, since) = (signed_in("admin"), checkpoint())
-    ida = NewHire { name: "Ida", email: "ida@example.com", schedule: usual }
-    id = admin.send(Server.hires.add(ida))
+    id = send_invitation(admin, "Ida", :hire)
     (first_code, profile) = (mailed_code("ida", since), admin.send(Server.hires.profile(id)))
 
     office = admin.open_tab("/people")
@@ -103,7 +104,7 @@ test "a second invitation leaves a waiting hire as she was" with scenarios, test
 test "an invited author's address is free for a hire only once that's withdrawn" with scenarios {
   play(() => {
     admin = signed_in("admin")
-    id = admin.send(Server.people.invite("Ann", "ann@example.com", :author))
+    id = send_invitation(admin, "Ann", :author)
     adding = Server.hires.add(NewHire { name: "Anna", email: "ann@example.com", schedule: usual })
     expect admin.send(adding) fails e and e.message == already_invited
     admin.send(Server.people.withdraw(id))
@@ -118,7 +119,7 @@ test "no invitation changes or mails someone who's invited or has an account" wi
   (stage, first_role, second_role) = (each(Stage.all), each(Role.all), each(Role.all))
   play(() => {
     (admin, at_start) = (signed_in("admin"), checkpoint())
-    id = invite_as(admin, first_role, "Ida", "ida@example.com")
+    id = send_invitation(admin, "Ida", first_role)
     accepting = Server.reset.set_password(mailed_code("ida", at_start), "a-password")
     has_account = stage is :accepted | :disabled
     if has_account { anonymous().send(accepting) }
@@ -132,7 +133,7 @@ test "no invitation changes or mails someone who's invited or has an account" wi
     (listed, hires) = (office.send(Server.people.list()), office.send(Server.reports.everyone()))
     for email in ["ida@example.com", "IDA@example.com", "ida@EXAMPLE.com", " Ida@example.com "] {
       as_taken = if email.has(' ') { "isn't a valid" } else { "already has an account" }
-      expect invite_as(office, second_role, "Harriet", email) fails e
+      expect send_invitation(office, "Harriet", second_role, email: email) fails e
         and e.message.contains(if has_account { as_taken } else { already_invited })
     }
 
@@ -148,7 +149,10 @@ test "of invitations that race for an address, just one is taken" with scenarios
   play(() => {
     admin = signed_in("admin")
     are_taken = simulate(only: [], () => tasks.map(Role.all, role => {
-      _ = invite_as(admin, role, "The {role.name}", "ida@example.com") catch _ { return false }
+      _ = send_invitation(admin, "The {role.name}", role, email: "ida@example.com") catch _ {
+        return false
+      }
+
       true
     }))
 

@@ -1,19 +1,19 @@
 import test_tabs { css }
 import server/scenarios { kill, start, wait }
 import ./main { play }
-import ./scene_helpers { details_of, edit_post, invited, posted, seen_by, signed_in }
+import ./scene_helpers { details_of, edit_post, new_user, posted, seen_by, signed_in }
 
 test "only authors and coordinators can list the posts" with scenarios {
   play(() => {
-    expect invited("ann", :author).0.send(Server.posts.list()).is_empty()
-    expect invited("hal").0.send(Server.posts.list()) fails e
+    expect new_user("ann", :author).0.send(Server.posts.list()).is_empty()
+    expect new_user("hal", :hire).0.send(Server.posts.list()) fails e
       and e.message == "Only authors and coordinators can work on posts."
   })
 }
 
 test "a hire can't write a post, or open one as an author would" with scenarios {
   play(() => {
-    (id, (hal, _)) = (posted(signed_in("admin"), "Welcome"), invited("hal"))
+    (id, (hal, _)) = (posted(signed_in("admin"), "Welcome"), new_user("hal", :hire))
     expect posted(hal, "Mine") fails e and e.kind is :forbidden
     expect hal.send(Server.posts.one(id)) fails e and e.kind is :forbidden
   })
@@ -21,7 +21,7 @@ test "a hire can't write a post, or open one as an author would" with scenarios 
 
 test "a post is added once, even if it's sent again after the server is killed" with scenarios {
   play(() => {
-    (ann, _) = invited("ann", :author)
+    (ann, _) = new_user("ann", :author)
     same_call = ann.with_header("idempotency-key", "k1")
     id = posted(same_call, "Welcome")
     kill()
@@ -33,7 +33,7 @@ test "a post is added once, even if it's sent again after the server is killed" 
 
 test "another author can read a post but not change it, and a coordinator can" with scenarios {
   play(() => {
-    ((ann, _), (bo, _)) = (invited("ann", :author), invited("bo", :author))
+    ((ann, _), (bo, _)) = (new_user("ann", :author), new_user("bo", :author))
     id = posted(ann, "Welcome")
     expect not bo.send(Server.posts.one(id)).may_change
     expect edit_post(bo, id, post => post.title = "Mine") fails e and e.kind is :forbidden
@@ -106,7 +106,7 @@ test "a screen that's out of date can't overwrite a post or withdraw it" with sc
 test "the table is in order of due day, and its total leaves out what's withdrawn"
     with scenarios, test_tabs {
   play(() => {
-    (ann, _) = invited("ann", :author)
+    (ann, _) = new_user("ann", :author)
     welcome = posted(ann, "Welcome", minutes: 5, due: 2)
     _ = posted(ann, "Payroll", minutes: 15, due: 10, needs: [welcome])
     _ = posted(ann, "Parking", minutes: 7, due: 1)
@@ -134,7 +134,7 @@ test "a post links to its neighbors, and offers another author no buttons"
     admin = signed_in("admin")
     second = posted(admin, "Second", needs: [posted(admin, "First")])
     _ = posted(admin, "Third", needs: [second])
-    tab = invited("bo", :author).0.open_tab("/posts/{second}")
+    tab = new_user("bo", :author).0.open_tab("/posts/{second}")
     expect tab.texts(css("[aria-label='Read first'] a")) == ["First"]
     expect tab.texts(css("[aria-label='Unlocks'] a")) == ["Third"]
     expect not tab.is_visible("Withdraw") and not tab.is_visible("Edit")
@@ -146,7 +146,7 @@ test "a post links to its neighbors, and offers another author no buttons"
 test "an author writes a post with a prerequisite, mends a mistake, and edits it"
     with scenarios, test_tabs {
   play(() => {
-    (ann, _) = invited("ann", :author)
+    (ann, _) = new_user("ann", :author)
     _ = posted(ann, "Welcome")
     tab = ann.open_tab("/")
     tab.click("Write a post")

@@ -1,14 +1,14 @@
 import test_tabs { css }
 import server/scenarios { wait }
 import ./main { play }
-import ./scene_helpers { hired, invited, posted, set_up_company, signed_in }
+import ./scene_helpers { hired, new_user, posted, set_up_company, signed_in }
 
 with scenarios, test_tabs
 
 test "an author sees how each post fares with the hires who aren't finished" {
   play(() => {
     set_up_company()
-    tab = invited("ann", :author).0.open_tab("/")
+    tab = new_user("ann", :author).0.open_tab("/")
     tab.click("Laptop")
     expect tab.texts(css(".reach p")) == ["Read by 1 hire", "On time for 1 hire", "Late for 1 hire"]
     tab.click("Posts")
@@ -20,7 +20,7 @@ test "an author sees how each post fares with the hires who aren't finished" {
 test "an author is told before posting whose post theirs would make late" {
   play(() => {
     set_up_company()
-    tab = invited("ann", :author).0.open_tab("/posts/new")
+    tab = new_user("ann", :author).0.open_tab("/posts/new")
     tab.type("Reading time in minutes", "20")
     tab.type("Due on working day", "1")
     wait(1s)

@@ -2,11 +2,11 @@ import test_tabs { open_tab }
 import server/scenarios { anonymous, checkpoint }
 import ./account
 import ./main { play }
-import ./scene_helpers { invited, mailed_code, sign_in_by_form }
+import ./scene_helpers { mailed_code, new_user, sign_in_by_form }
 
 test "a mailed link replaces a forgotten password, and works once" with scenarios, test_tabs {
   play(() => {
-    (old_session, tab, since) = (invited("ann").0, open_tab("/"), checkpoint())
+    (old_session, tab, since) = (new_user("ann", :hire).0, open_tab("/"), checkpoint())
     tab.click("Forgot your password?")
     tab.type("Email", "ann@example.com")
     tab.click("Send a link")

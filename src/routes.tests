@@ -7,7 +7,7 @@ import ./hires { Enrollment, NewHire }
 import ./main { play }
 import ./rows { Audience }
 import ./scene_helpers {
-  delete_team, edit_post, edit_schedule, hired, invited, posted, put_in_teams, read_through,
+  delete_team, edit_post, edit_schedule, hired, new_user, posted, put_in_teams, read_through,
   seen_by, usual,
 }
 
@@ -25,8 +25,8 @@ test "no request breaks a rule" with scenarios {
 // Only `people` send the search's requests, so all three roles are there. It copies the requests
 // that it sees here, so this makes each change whose arguments it couldn't guess.
 fn set_up_department(name: Str) -> Customer {
-  (coordinator, _) = invited("coordinator-{name}", :coordinator)
-  ((author, _), (hire, hire_id)) = (invited("author-{name}", :author), hired(name))
+  (coordinator, _) = new_user("coordinator-{name}", :coordinator)
+  ((author, _), (hire, hire_id)) = (new_user("author-{name}", :author), hired(name))
 
   [sales, other, deleted, _] = ["Sales", "Legal", "Gone", "Unused"].map(
     it => coordinator.send(Server.teams.add("{it} {name}"))

@@ -44,21 +44,42 @@ pub fn mailed_code(name: Str, since: Checkpoint) -> Text {
   Text(line.cut('#').1 else panic("it's a link"))
 }
 
-// A hire is added from Hires, and anyone else is invited from People.
-pub fn invite_as(admin: TestClient, role: Role, name: UserName, email: Str) -> Text {
-  if role is not :hire { return admin.send(Server.people.invite(name, email, role)) }
-  admin.send(Server.hires.add(NewHire { name, email, schedule: usual }))
+// Returns the person's id. A hire with a schedule is added from Hires, and anyone else is invited
+// from People.
+pub fn send_invitation(
+  sender: TestClient,
+  name: UserName,
+  role: Role,
+  email: Text? = none,
+  schedule: Schedule? = usual,
+  team_ids: List<Text> = [],
+) -> Text {
+  address: Text = email else "{name.lower_ascii()}@example.com"
+  if role is :hire and schedule is some(theirs) {
+    sender.send(Server.hires.add(NewHire { name, email: address, schedule: theirs, team_ids }))
+  } else {
+    sender.send(Server.people.invite(name, address, role))
+  }
 }
 
-// Returns someone whom the coordinator has invited, and their account's id.
-pub fn invited(name: Str, role: Role = :hire) -> (TestClient, Text) {
-  (admin, since) = (signed_in("admin"), checkpoint())
-  id = admin.send(Server.people.invite(name, "{name}@example.com", role))
+pub fn accept_invitation(name: Str, since: Checkpoint) {
   anonymous().send(Server.reset.set_password(mailed_code(name, since), "a-password"))
+}
+
+// Returns someone who has accepted the first coordinator's invitation and signed in, and their id.
+pub fn new_user(
+  name: UserName,
+  role: Role,
+  schedule: Schedule? = none,
+  team_ids: List<Text> = [],
+) -> (TestClient, Text) {
+  (admin, since) = (signed_in("admin"), checkpoint())
+  id = send_invitation(admin, name, role, schedule: schedule, team_ids: team_ids)
+  accept_invitation(name, since)
   (signed_in(name), id)
 }
 
-// Returns a hire whom the coordinator has added, and their id.
+// A new user who's a hire with a schedule.
 pub fn hired(
   name: UserName,
   limit: Minutes = 30,
@@ -66,17 +87,7 @@ pub fn hired(
   zone: Str = "UTC",
   team_ids: List<Text> = [],
 ) -> (TestClient, Text) {
-  (admin, since) = (signed_in("admin"), checkpoint())
-  schedule = Schedule { start, daily_limit: limit, zone }
-  id = admin.send(Server.hires.add(NewHire {
-    name,
-    email: "{name}@example.com",
-    schedule,
-    team_ids,
-  }))
-
-  anonymous().send(Server.reset.set_password(mailed_code(name, since), "a-password"))
-  (signed_in(name), id)
+  new_user(name, :hire, schedule: Schedule { start, daily_limit: limit, zone }, team_ids: team_ids)
 }
 
 pub fn id_of(staff: TestClient, name: Str) -> Text {

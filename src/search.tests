@@ -6,8 +6,8 @@ import ./main { play }
 import ./posts { Details }
 import ./rows { Title }
 import ./scene_helpers {
-  created, details_of, edit_post, edit_schedule, hired, invited, posted, put_in_teams, read_through,
-  seen_by, signed_in,
+  created, details_of, edit_post, edit_schedule, hired, new_user, posted, put_in_teams,
+  read_through, seen_by, signed_in,
 }
 import ./value_helpers { march, marked }
 
@@ -108,7 +108,7 @@ test "a search finds only what's on the hire's own plan" {
     put_in_teams(admin, id, [])
     expect search(hal, "all") == ["Prices 1: [All] about Prices.", "Lunch 1: [All] about Lunch."]
     expect search(hal, "leads").is_empty() and search(hired("ivy").0, "prices").is_empty()
-    expect search(admin, "all").is_empty() and search(invited("kit").0, "all").is_empty()
+    expect search(admin, "all").is_empty() and search(new_user("kit", :hire).0, "all").is_empty()
 
     admin.send(Server.hires.set_finished(id, true))
     expect search(hal, "all") == ["Prices 1: [All] about Prices."]

@@ -5,7 +5,8 @@ import ./hires
 import ./main { play }
 import ./people
 import ./scene_helpers {
-  choose_team, column, created, delete_team, hired, invited, put_in_teams, signed_in, toggle_filter,
+  choose_team, column, created, delete_team, hired, new_user, put_in_teams, signed_in,
+  toggle_filter,
 }
 
 with scenarios, test_tabs
@@ -74,7 +75,7 @@ test "a name is unique whatever its capitals or spaces, isn't blank, and has up 
 
 test "an author sees the teams' names, a hire doesn't, and neither can change a team" {
   play(() => {
-    ((ann, _), (hal, _), id) = (invited("ann", :author), hired("hal"), created("Sales"))
+    ((ann, _), (hal, _), id) = (new_user("ann", :author), hired("hal"), created("Sales"))
     for caller in [copy ann, copy hal] {
       expect caller.send(Server.teams.add("Legal")) fails e and e.kind is :forbidden
       expect caller.send(Server.teams.rename(id, Edit.of("Sales", "Mine"))) fails e
@@ -118,7 +119,7 @@ test "of coordinators who race for a name, just one gets it" {
 
 test "a hire's teams are set as they're added or enrolled, and changed later" {
   play(() => {
-    _ = (created("Sales"), created("Engineering"), invited("ivy"))
+    _ = (created("Sales"), created("Engineering"), new_user("ivy", :hire))
     tab = signed_in("admin").open_tab("/people")
     tab.click("Set a start date")
     tab.type("Start date", "2027-03-01")
@@ -168,7 +169,7 @@ test "Hires is filtered by team, each team has its current hires, and a hire see
 test "neither an author nor the hire can change a hire's teams, or count a team's hires" {
   play(() => {
     (sales, (hal, hal_id)) = (created("Sales"), hired("hal"))
-    for caller in [hal, invited("ann", :author).0] {
+    for caller in [hal, new_user("ann", :author).0] {
       expect caller.send(Server.hires.set_teams(hal_id, Edit.of([], [sales]))) fails e
         and e.kind is :forbidden
       expect caller.send(Server.teams.overview()) fails e and e.kind is :forbidden
