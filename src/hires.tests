@@ -1,8 +1,6 @@
-import server/scenarios { stored_rows }
+import server/scenarios
 import ./main { play }
-import ./scene_helpers {
-  created, edit_schedule, hired, new_user, posted, put_in_teams, send_invitation, signed_in, usual,
-}
+import ./scene_helpers { edit_schedule, hired, new_user, signed_in, usual }
 import ./value_helpers { march }
 
 test "neither a hire nor an author can see or change a schedule" with scenarios {
@@ -51,21 +49,6 @@ test "a hire who is disabled or given another role is finished, and can't be res
     expect admin.send(Server.hires.profile(id)).is_finished
     expect admin.send(Server.hires.set_finished(id, false)) fails e
       and e.message.contains("role of hire")
-  })
-}
-
-test "withdrawing a hire's invitation removes their schedule, and the posts that they'd gained"
-    with scenarios {
-  play(() => {
-    admin = signed_in("admin")
-    id = send_invitation(admin, "Hal", :hire)
-    sales = created("Sales")
-    _ = posted(admin, "Price list", audience: :teams([sales]))
-    put_in_teams(admin, id, [sales])
-    expect stored_rows("gained").size == 1
-    admin.send(Server.people.withdraw(id))
-    expect stored_rows("gained").is_empty()
-    expect admin.send(Server.hires.profile(id)) fails e and e.kind is :not_found
   })
 }
 

@@ -1,8 +1,9 @@
 // What becomes of an invitation that hasn't been accepted, and what a coordinator is told of it.
 import tasks
 import test_tabs { BrowserTab, css }
-import server/scenarios { anonymous, checkpoint, kill, start, wait }
+import server/scenarios { anonymous, checkpoint, kill, start, stored_rows, wait }
 import ./account
+import ./hires { NewHire }
 import ./main { play }
 import ./people
 import ./reports
@@ -10,8 +11,8 @@ import ./reset
 import ./roles { Role }
 import ./rows { Schedule }
 import ./scene_helpers {
-  blame, id_of, mailed_code, new_user, posted, send_invitation, signed_in, start_on_older_data,
-  usual,
+  accept_invitation, blame, created, id_of, mailed_code, new_user, posted, put_in_teams,
+  send_invitation, signed_in, start_on_older_data, usual,
 }
 import ./value_helpers { march }
 
@@ -20,6 +21,122 @@ with scenarios, test_tabs
 fn is_accepted(code: Str) -> Bool {
   anonymous().post_call(Server.reset.set_password(code, "a-password")).status() < 300
 }
+
+// ## Sending and withdrawing
+
+test "an invitation can be sent again until it's accepted" {
+  play(() => {
+    _ = send_invitation(signed_in("admin"), "ann", :author)
+    wait(1h)
+    (admin, since) = (signed_in("admin"), checkpoint())
+    office = admin.open_tab("/people")
+    office.click("Change ann@example.com")
+    office.click("Send the invitation again")
+    accept_invitation("ann", since)
+    expect signed_in("ann").send(Server.account.me()).role is :author
+    expect admin.send(Server.people.invite_again(id_of(admin, "ann"))) fails e
+      and e.message == "They've already accepted their invitation."
+  })
+}
+
+test "withdrawing a hire's invitation removes their schedule, and the posts that they'd gained" {
+  play(() => {
+    admin = signed_in("admin")
+    id = send_invitation(admin, "Hal", :hire)
+    sales = created("Sales")
+    _ = posted(admin, "Price list", audience: :teams([sales]))
+    put_in_teams(admin, id, [sales])
+    expect stored_rows("gained").size == 1
+    admin.send(Server.people.withdraw(id))
+    expect stored_rows("gained").is_empty()
+    expect admin.send(Server.hires.profile(id)) fails e and e.kind is :not_found
+  })
+}
+
+const already_invited = "That address has already been invited. You can send the invitation again, or withdraw it, from People."
+
+test "a second invitation leaves a waiting hire as she was" {
+  play(() => {
+    (admin, since) = (signed_in("admin"), checkpoint())
+    id = send_invitation(admin, "Ida", :hire)
+    (first_code, profile) = (mailed_code("ida", since), admin.send(Server.hires.profile(id)))
+
+    office = admin.open_tab("/people")
+    office.click("Invite a colleague")
+    office.type("Their name", "Harriet")
+    office.type("Their email", "IDA@example.com")
+    office.click("Invite")
+    expect admin.send(Server.hires.profile(id)) == profile
+    expect office.is_visible(already_invited)
+
+    anonymous().send(Server.reset.set_password(first_code, "a-password"))
+    expect signed_in("ida").send(Server.account.me()) == account.Me { name: "Ida", role: :hire }
+  })
+}
+
+test "an invited author's address is free for a hire only once that's withdrawn" {
+  play(() => {
+    admin = signed_in("admin")
+    id = send_invitation(admin, "Ann", :author)
+    adding = Server.hires.add(NewHire { name: "Anna", email: "ann@example.com", schedule: usual })
+    expect admin.send(adding) fails e and e.message == already_invited
+    admin.send(Server.people.withdraw(id))
+    expect admin.send(Server.hires.profile(admin.send(adding))).name == "Anna"
+  })
+}
+
+type Stage = waiting | expired | disabled_while_waiting | accepted | disabled
+
+test "no invitation changes or mails someone who's invited or has an account" {
+  set_time_limit(5m)
+  (stage, first_role, second_role) = (each(Stage.all), each(Role.all), each(Role.all))
+  play(() => {
+    (admin, at_start) = (signed_in("admin"), checkpoint())
+    id = send_invitation(admin, "Ida", first_role)
+    accepting = Server.reset.set_password(mailed_code("ida", at_start), "a-password")
+    has_account = stage is :accepted | :disabled
+    if has_account { anonymous().send(accepting) }
+    if stage is :disabled | :disabled_while_waiting {
+      _ = admin.send(Server.people.set_disabled(id, true))
+    }
+
+    if stage is :expired { wait(200h) }
+
+    (office, since) = (signed_in("admin"), checkpoint())
+    (listed, hires) = (office.send(Server.people.list()), office.send(Server.reports.everyone()))
+    for email in ["ida@example.com", "IDA@example.com", "ida@EXAMPLE.com", " Ida@example.com "] {
+      as_taken = if email.has(' ') { "isn't a valid" } else { "already has an account" }
+      expect send_invitation(office, "Harriet", second_role, email: email) fails e
+        and e.message.contains(if has_account { as_taken } else { already_invited })
+    }
+
+    wait(1m)
+    expect office.send(Server.people.list()) == listed
+    expect office.send(Server.reports.everyone()) == hires
+    expect since.outgoing_calls("MAIL").is_empty()
+    if stage is :waiting { anonymous().send(accepting) }
+  })
+}
+
+test "of invitations that race for an address, just one is taken" {
+  play(() => {
+    admin = signed_in("admin")
+    are_taken = simulate(only: [], () => tasks.map(Role.all, role => {
+      _ = send_invitation(admin, "The {role.name}", role, email: "ida@example.com") catch _ {
+        return false
+      }
+
+      true
+    }))
+
+    taken = Role.all.filter(role => are_taken[Int(role)])
+    waiting = admin.send(Server.people.list()).filter(it => it.invitation is :waiting)
+    expect taken.size == 1
+    expect waiting.map(it => (copy it.name, it.role)) == [("The {taken[0].name}", taken[0])]
+  })
+}
+
+// ## What the screens say
 
 // What a screen says of invitations, from top to bottom.
 fn said_on(path: Str) -> List<Text> {

@@ -1,16 +1,17 @@
-import tasks
-import test_tabs
-import server/scenarios { anonymous, checkpoint, wait }
-import ./hires { NewHire }
+// A coordinator gives people roles and names, and disables them.
+import calls { Edit }
+import test_tabs { BrowserTab, css }
+import server/scenarios { checkpoint, wait }
 import ./main { play }
-import ./reports
-import ./reset
+import ./reading
 import ./roles { Role }
 import ./scene_helpers {
-  accept_invitation, id_of, mailed_code, new_user, send_invitation, signed_in, usual,
+  accept_invitation, hired, id_of, new_user, posted, send_invitation, signed_in,
 }
 
-test "a coordinator invites another, demotes them, and disables them" with scenarios, test_tabs {
+with scenarios, test_tabs
+
+test "a coordinator invites another, demotes them, and disables them" {
   play(() => {
     (office, since) = (signed_in("admin").open_tab("/account"), checkpoint())
     office.click("People")
@@ -33,7 +34,7 @@ test "a coordinator invites another, demotes them, and disables them" with scena
   })
 }
 
-test "only a coordinator can invite someone or give a role" with scenarios {
+test "only a coordinator can invite someone or give a role" {
   play(() => {
     (ann, ann_id) = new_user("ann", each(Role.hire, Role.author))
     inviting = Server.people.invite("cy", "cy@example.com", :hire)
@@ -42,7 +43,7 @@ test "only a coordinator can invite someone or give a role" with scenarios {
   })
 }
 
-test "a coordinator can disable another, even the first, but not themselves" with scenarios {
+test "a coordinator can disable another, even the first, but not themselves" {
   play(() => {
     ((ann, ann_id), first) = (new_user("ann", :coordinator), signed_in("admin"))
     _ = ann.send(Server.people.set_disabled(id_of(ann, "admin"), true))
@@ -51,7 +52,7 @@ test "a coordinator can disable another, even the first, but not themselves" wit
   })
 }
 
-test "someone who is made a hire is given a start date from the table" with scenarios, test_tabs {
+test "someone who is made a hire is given a start date from the table" {
   play(() => {
     (ann, _) = new_user("ann", :author)
     office = signed_in("admin").open_tab("/people")
@@ -65,100 +66,66 @@ test "someone who is made a hire is given a start date from the table" with scen
   })
 }
 
-test "an invitation can be sent again until it's accepted" with scenarios, test_tabs {
-  play(() => {
-    _ = send_invitation(signed_in("admin"), "ann", :author)
-    wait(1h)
-    (admin, since) = (signed_in("admin"), checkpoint())
-    office = admin.open_tab("/people")
-    office.click("Change ann@example.com")
-    office.click("Send the invitation again")
-    accept_invitation("ann", since)
-    expect signed_in("ann").send(Server.account.me()).role is :author
-    expect admin.send(Server.people.invite_again(id_of(admin, "ann"))) fails e
-      and e.message == "They've already accepted their invitation."
-  })
+// ## Names
+
+fn rename_by_form(office: BrowserTab, email: Str, name: Str) {
+  office.click("Change {email}")
+  office.click("Change name")
+  office.type("New name", name)
+  office.click("Save")
 }
 
-const already_invited = "That address has already been invited. You can send the invitation again, or withdraw it, from People."
-
-test "a second invitation leaves a waiting hire as she was" with scenarios, test_tabs {
-  play(() => {
-    (admin, since) = (signed_in("admin"), checkpoint())
-    id = send_invitation(admin, "Ida", :hire)
-    (first_code, profile) = (mailed_code("ida", since), admin.send(Server.hires.profile(id)))
-
-    office = admin.open_tab("/people")
-    office.click("Invite a colleague")
-    office.type("Their name", "Harriet")
-    office.type("Their email", "IDA@example.com")
-    office.click("Invite")
-    expect admin.send(Server.hires.profile(id)) == profile
-    expect office.is_visible(already_invited)
-
-    anonymous().send(Server.reset.set_password(first_code, "a-password"))
-    expect signed_in("ida").send(Server.account.me()) == account.Me { name: "Ida", role: :hire }
-  })
-}
-
-test "an invited author's address is free for a hire only once that's withdrawn" with scenarios {
+test "the first coordinator can give themselves a name" {
   play(() => {
     admin = signed_in("admin")
-    id = send_invitation(admin, "Ann", :author)
-    adding = Server.hires.add(NewHire { name: "Anna", email: "ann@example.com", schedule: usual })
-    expect admin.send(adding) fails e and e.message == already_invited
-    admin.send(Server.people.withdraw(id))
-    expect admin.send(Server.hires.profile(admin.send(adding))).name == "Anna"
+    tab = admin.open_tab("/account")
+    tab.click("the list of people")
+    rename_by_form(tab, "admin@example.com", "Cy")
+    expect admin.send(Server.account.me()).name == "Cy"
+    tab.click("Change admin@example.com")
+    expect tab.texts(css("[role=menuitem]")) == ["Change name"]
   })
 }
 
-type Stage = waiting | expired | disabled_while_waiting | accepted | disabled
-
-test "no invitation changes or mails someone who's invited or has an account" with scenarios {
-  set_time_limit(5m)
-  (stage, first_role, second_role) = (each(Stage.all), each(Role.all), each(Role.all))
+test "an author can't have their posts shown under a colleague's name" {
   play(() => {
-    (admin, at_start) = (signed_in("admin"), checkpoint())
-    id = send_invitation(admin, "Ida", first_role)
-    accepting = Server.reset.set_password(mailed_code("ida", at_start), "a-password")
-    has_account = stage is :accepted | :disabled
-    if has_account { anonymous().send(accepting) }
-    if stage is :disabled | :disabled_while_waiting {
-      _ = admin.send(Server.people.set_disabled(id, true))
-    }
-
-    if stage is :expired { wait(200h) }
-
-    (office, since) = (signed_in("admin"), checkpoint())
-    (listed, hires) = (office.send(Server.people.list()), office.send(Server.reports.everyone()))
-    for email in ["ida@example.com", "IDA@example.com", "ida@EXAMPLE.com", " Ida@example.com "] {
-      as_taken = if email.has(' ') { "isn't a valid" } else { "already has an account" }
-      expect send_invitation(office, "Harriet", second_role, email: email) fails e
-        and e.message.contains(if has_account { as_taken } else { already_invited })
-    }
-
-    wait(1m)
-    expect office.send(Server.people.list()) == listed
-    expect office.send(Server.reports.everyone()) == hires
-    expect since.outgoing_calls("MAIL").is_empty()
-    if stage is :waiting { anonymous().send(accepting) }
+    (_, (bob, bob_id), (hal, hal_id)) =
+      (new_user("ann", :author), new_user("bob", :author), hired("hal"))
+    id = posted(bob, "Welcome")
+    expect bob.send(Server.people.rename(bob_id, Edit.of("bob", "ann"))) fails e
+      and e.kind is :forbidden
+    expect hal.send(Server.people.rename(hal_id, Edit.of("hal", "ann"))) fails e
+      and e.kind is :forbidden
+    expect hal.send(Server.reading.open(id)).author == "bob"
+    expect bob.open_tab("/account").texts(css("[aria-label='Your name'] hgroup > *"))
+      == ["bob", "A coordinator can change your name."]
   })
 }
 
-test "of invitations that race for an address, just one is taken" with scenarios {
+test "a coordinator renames an author, and hires see that on his posts" {
   play(() => {
-    admin = signed_in("admin")
-    are_taken = simulate(only: [], () => tasks.map(Role.all, role => {
-      _ = send_invitation(admin, "The {role.name}", role, email: "ida@example.com") catch _ {
-        return false
-      }
+    (admin, (bob, bob_id), (hal, _)) = (signed_in("admin"), new_user("bob", :author), hired("hal"))
+    (id, office) = (posted(bob, "Welcome"), admin.open_tab("/people"))
+    rename_by_form(office, "bob@example.com", "  ")
+    expect office.is_visible("Enter a name of up to 100 characters.")
+    blank = `{"id": "ID", "change": {"was": "bob", "now": " "}}`.replace("ID", bob_id)
+    expect admin.post("/_calls/people/rename", blank).contains("Enter a name")
 
-      true
-    }))
+    office.type("New name", "Robert")
+    office.click("Save")
+    expect office.texts(css("tbody strong")) == ["Coordinator", "hal", "Robert"]
+    expect hal.open_tab("/read/{id}").is_visible("Robert · 10 min")
+  })
+}
 
-    taken = Role.all.filter(role => are_taken[Int(role)])
-    waiting = admin.send(Server.people.list()).filter(it => it.invitation is :waiting)
-    expect taken.size == 1
-    expect waiting.map(it => (copy it.name, it.role)) == [("The {taken[0].name}", taken[0])]
+test "someone who's still invited can be renamed, even to a name in use" {
+  play(() => {
+    (admin, _, since) = (signed_in("admin"), new_user("ann", :author), checkpoint())
+    id = send_invitation(admin, "Anne", :author)
+    rename_by_form(admin.open_tab("/people"), "anne@example.com", "ann")
+    stale = Server.people.rename(id, Edit.of("Anne", "Annie"))
+    expect admin.send(stale) fails e and e.code == "changed_elsewhere"
+    accept_invitation("anne", since)
+    expect signed_in("anne").send(Server.account.me()).name == "ann"
   })
 }
