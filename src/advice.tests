@@ -11,7 +11,7 @@ test "the advice is the lowest round limit that's enough" {
   expect advice == Advice { daily_limit: 45, unfit_count: 0, late_count: 0 }
 }
 
-test "it goes past twice the limit only for a post that's longer" {
+test "the advice goes past twice the limit only for a post that's longer" {
   crowded = starting([post("a", 30, 1), post("b", 30, 1), post("c", 30, 1)])
   expect better_limit(crowded) == Advice { daily_limit: 60, unfit_count: 0, late_count: 1 }
   expect better_limit(starting([post("a", 478, 1)]))?.daily_limit == 480

@@ -277,7 +277,7 @@ test "a wider audience arrives for the new hires alone, and a move forgives noth
   })
 }
 
-test "if the post or the plan came too late as well, that's the reason" {
+test "a post that's gained late is put down to being posted or scheduled late, if it also was" {
   play(() => {
     firm = Firm()
     wait(24h)
@@ -318,7 +318,7 @@ test "losing and regaining a post that they read late changes nothing that they'
 type Change = set_teams(Bool, Bool) | set_audience(Bool, Bool)
 type Hours = Int where 0 <= it <= 20
 
-test "however it came and went, a post counts from when it last became theirs" (
+test "however a post came and went, it counts from when it last became the hire's" (
   changes: [(Hours, Change); 5],
 ) {
   set_time_limit(5m)

@@ -137,7 +137,7 @@ fn skip_a_day() {
   wait(10s)
 }
 
-test "so does a tab that's left showing over a weekend" {
+test "a tab that's left showing over a weekend begins its post only when the hire comes back to it" {
   comes_back = each(true, false)
   play(() => {
     (admin, (hal, hal_id)) = (signed_in("admin"), hired("hal"))

@@ -47,7 +47,7 @@ test "giving a missed post a later due day doesn't hide that the hire fell behin
   })
 }
 
-test "nor does it make him less behind, though it changes his plan" {
+test "a later due day doesn't make a hire less behind, though it changes their plan" {
   play(() => {
     (admin, (hal, id)) = (signed_in("admin"), hired("hal"))
     (handbook, _) = (posted(admin, "Handbook", 30, due: 1), posted(admin, "Parking", 5, due: 3))
@@ -61,7 +61,7 @@ test "nor does it make him less behind, though it changes his plan" {
   })
 }
 
-test "nor does it put a hire behind who wasn't" {
+test "a later due day doesn't put a hire behind who wasn't" {
   play(() => {
     (admin, (hal, id)) = (signed_in("admin"), hired("hal"))
     (a, _) = (posted(admin, "A", 30), posted(admin, "B", 30))
@@ -95,7 +95,9 @@ test "a due day that an older release moved is taken as it is now" {
 // None of these changes when a post could have been read, or leaves less time for it.
 type MildEdit = reword | postpone | list_prerequisites_backward | repeat_prerequisites
 
-test "nor does any edit that asks nothing new of the hire" (edits: [(u8, MildEdit); 4]) {
+test "no edit that asks nothing new of a hire hides that they fell behind" (
+  edits: [(u8, MildEdit); 4],
+) {
   play(() => {
     (admin, (_, id)) = (signed_in("admin"), hired("hal"))
     (first, second) = (posted(admin, "First"), posted(admin, "Second"))
@@ -177,12 +179,12 @@ test "a limit that's raised at 17:00 by the hire's clock gives room, which may b
 }
 
 type Arriving = written | restored | retimed | added | resumed | new_start | new_zone
-type DayInWeek = Int where 8 <= it <= 12
+type DayOfSecondWeek = Int where 8 <= it <= 12
 type MinutesAfterWork = Int where -600 <= it < 420
 
 test "however reading arrives, leaving it is falling behind just if it came before 17:00" (
   place: Place,
-  day: DayInWeek,
+  day: DayOfSecondWeek,
   after_work: MinutesAfterWork,
 ) {
   set_time_limit(5m)

@@ -103,8 +103,8 @@ test "a hire is behind by just what their twin has read, and is blamed for just 
   }
 }
 
-type DayInWeek = Int where 1 <= it <= 3
-data Tick { day: DayInWeek, is_withdrawn_since: Bool }
+type EarlyDay = Int where 1 <= it <= 3
+data Tick { day: EarlyDay, is_withdrawn_since: Bool }
 
 // The reasons rely on this, and would name the wrong post or panic without it. After edits, the
 // ticks can be in any order, whatever the prerequisites are now.
@@ -126,6 +126,8 @@ test "hindsight has a day for every post that's been read" (drawn: [(Sketch, Tic
 
 // ## With changes along the way
 
+type FewDays = Int where 1 <= it <= 3
+
 type Step =
   | nothing
   | begin_one(u8)
@@ -134,7 +136,7 @@ type Step =
   | read_all
   | add(Sketch)
   | retime(u8, Sketch)
-  | postpone(u8, DayInWeek)
+  | postpone(u8, FewDays)
   | withdraw_or_restore(u8)
   | set_limit(SomeLimit)
   | set_start(DayInMarch)
@@ -372,7 +374,7 @@ fn Weeks.is_true(self, trouble: Trouble) -> Bool {
   }
 }
 
-test "that holds, and so does every reason, as posts, teams, limits, starts and time zones change" (
+test "the blame matches the twin's, and each reason is true, as posts, teams and schedules change" (
   sketches: [Sketch; 6],
   steps: [[Step; 2]; 36],
   keeps_up: Bool,
@@ -401,7 +403,7 @@ test "that holds, and so does every reason, as posts, teams, limits, starts and 
 test "a hire is judged by the due days that their twin had on each day" (
   sketches: [Sketch; 10],
   place: Place,
-  steps: [(Event, u8, DayInWeek); 30],
+  steps: [(Event, u8, FewDays); 30],
 ) {
   posts = posts_from(sketches.map(it => Sketch { ..it, minutes: it.minutes % 23 + 8, due: 1 }))
   var weeks = Weeks { now: march(1).start_of_day() + 2h + 30m, hire: starting(posts) }
@@ -420,7 +422,7 @@ test "a hire is judged by the due days that their twin had on each day" (
 test "gaining a post today changes nothing about the days that were missed" (
   sketches: [Sketch; 8],
   days: [Event; 4],
-  gained_on: [DayInWeek?; 8],
+  gained_on: [EarlyDay?; 8],
 ) {
   posts = posts_from(sketches)
   var hire = starting([])

@@ -181,7 +181,7 @@ test "an invitation is shown until it's accepted, and as expired after a week" {
   })
 }
 
-test "the label changes as the link stops working, even for a hire who has no start date" {
+test "Invited becomes Invitation expired as the link stops working, even with no start date" {
   play(() => {
     (admin, since, is_in_time) = (signed_in("admin"), checkpoint(), each(true, false))
     _ = send_invitation(admin, "Ivy", :hire, schedule: none)

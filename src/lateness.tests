@@ -32,7 +32,7 @@ test "a post can be late for a prerequisite that isn't" {
   expect causes(progress) == [("c", :waits_for("b"))]
 }
 
-test "but not for one that the hire had read in time" {
+test "a late post isn't put down to a prerequisite that the hire had read in time" {
   // Leaving "a" on Monday makes a gap for "d" on Tuesday, which would have had just "c".
   posts = [
     post("a", 10, 1),
@@ -225,7 +225,7 @@ test "changing a post that was read late doesn't add to what a hire is blamed fo
   expect minutes_behind(changed) == 30
 }
 
-test "nor does withdrawing it" {
+test "withdrawing a post that was read late doesn't add to what a hire is blamed for" {
   var progress = starting([post("a", 30, 1), post("b", 30, 1)], today: march(2))
   tick(edit progress, "a")
   progress.posts["a"].is_withdrawn = true
@@ -244,7 +244,7 @@ test "a post that was read under a higher limit isn't said to block another" {
   expect causes(progress) == [("blocked", :needs_too_long("long")), ("long", :too_long(30))]
 }
 
-test "nor is one that was read before its prerequisite" {
+test "a post that was read before its prerequisite isn't said to block another" {
   posts = [
     post("missed", 30, 1),
     post("read", 5, 2, ["added"], posted: march(2)),

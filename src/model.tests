@@ -538,7 +538,7 @@ test "requests that are sent together end as some order of them would" {
 }
 
 // A simulation only has time for a dozen orders, so this tries all 24, overlapping and apart.
-test "so do requests that arrive in every order" {
+test "requests end as some order of them would, whichever order they arrive in" {
   set_time_limit(5m)
   actions = races[each(0..races.size)]
   (order, gap) = (copy orders_of(4)[each(0..24)], each(0.1ms, 1s))

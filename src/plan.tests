@@ -33,7 +33,7 @@ test "a withdrawn post isn't planned, and doesn't move its prerequisites up" {
   expect dates(starting([post("a", 30, 9), post("b", 30, 2), withdrawn])) == "b 1, a 2"
 }
 
-test "nor does a post that can't fit, until the limit is raised" {
+test "a post that can't fit doesn't move its prerequisites up, until the limit is raised" {
   long_one = each(post("c", 60, 1, ["a"]), post("c", 60, 9))
   var progress =
     starting([post("a", 30, 9), post("b", 30, 2), long_one, post("d", 30, 1, ["a", "c"])])
@@ -42,7 +42,7 @@ test "nor does a post that can't fit, until the limit is raised" {
   expect dates(progress) == "a 1, c 2, d 3, b 1"
 }
 
-test "nor does a post that was given a prerequisite after the hire had read it" {
+test "a post doesn't move up a prerequisite that it was given after the hire had read it" {
   posts = [post("a", 30, 9), post("b", 30, 3), post("c", 30, 1, ["a"]), post("d", 30, 2, ["c"])]
   var progress = starting(posts)
   tick(edit progress, "c")
@@ -133,14 +133,14 @@ fn Situation.set_up(self) -> (Progress, List<Post>) {
   (progress, posts)
 }
 
-test "so is the plan on any day, for any schedule, whatever is read or withdrawn" (
+test "the plan is the one that's made by hand, on any day and whatever is read or withdrawn" (
   situation: Situation,
 ) {
   (progress, posts) = situation.set_up()
   expect_plan_by_hand(progress, posts)
 }
 
-test "and whatever has been begun, on this day or another" (
+test "the plan is the one that's made by hand, whatever has been begun on this day or another" (
   situation: Situation,
   today: List<u8>,
   earlier: List<(DayInMarch, u8)>,

@@ -8,7 +8,7 @@ expect date_of(march(each(6, 7)), 1) == march(8)
 expect day_on(march(1), march(each(6, 7, 8))) == 6
 expect day_on(march(8), march(5)) == 0
 
-test "it agrees with counting on a calendar" (offset: i16) {
+test "working days are numbered as they would be by counting on a calendar" (offset: i16) {
   start = march(1).plus_days(offset) else panic("that's within a century")
   var day = 1
   for date in start.through(start.plus_days(30) else panic("so is that")) {
