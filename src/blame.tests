@@ -9,8 +9,8 @@ import ./posts
 import ./reading
 import ./reports
 import ./scene_helpers {
-  blame, dates, edit_post, edit_schedule, hired, id_of, posted, read_through, seen_by, signed_in,
-  start_on_older_data,
+  blame, created, dates, edit_post, edit_schedule, hired, id_of, posted, put_in_teams, read_through,
+  seen_by, signed_in, start_on_older_data,
 }
 import ./value_helpers { Place, march }
 
@@ -71,6 +71,47 @@ test "a later due day doesn't put a hire behind who wasn't" {
     edit_post(admin, a, post => post.timing.due_day = 5)
     expect blame(id) == (0, [:crowded(0)])
   })
+}
+
+test "a post that's put off twice leaves each missed day with the due day that it had" {
+  play(() => {
+    (admin, (hal, id)) = (signed_in("admin"), hired("hal"))
+    handbook = posted(admin, "Handbook", 30, due: 1)
+    _ = (posted(admin, "Parking", 5, due: 3), posted(admin, "Payroll", 20, due: 5))
+    wait(24h)
+    edit_post(admin, handbook, post => post.timing.due_day = 4)
+    expect blame(id).0 == 30
+
+    wait(24h)
+    expect blame(id).0 == 55
+    edit_post(admin, handbook, post => post.timing.due_day = 9)
+    expect blame(id).0 == 55 and dates(hal) == "Parking 3, Payroll 3, Handbook 4"
+
+    wait(24h)
+    expect blame(id) == (55, [:fell_behind]) and late_titles(id) == ["Parking"]
+  })
+}
+
+test "a post that's gained and one that's put off on the same day leave the day before as it was" {
+  play(() => {
+    (admin, (hal, id), sales) = (signed_in("admin"), hired("hal"), created("Sales"))
+    (handbook, basics) =
+      (posted(admin, "Handbook", 30, due: 1), posted(admin, "Basics", 10, due: 5))
+    _ = posted(admin, "Prices", 15, due: 2, needs: [basics], audience: :teams([sales]))
+    wait(24h)
+    put_in_teams(admin, id, [sales])
+    edit_post(admin, handbook, post => post.timing.due_day = 3)
+    expect blame(id) == (30, [])
+
+    wait(24h)
+    expect dates(hal) == "Basics 3, Prices 3, Handbook 4"
+    expect blame(id) == (55, [:fell_behind, :fell_behind])
+    expect late_titles(id) == ["Prices", "Handbook"]
+  })
+}
+
+fn late_titles(hire_id: Str) -> List<Text> {
+  signed_in("admin").send(Server.reports.one(hire_id)).troubles.map(it => copy it.title)
 }
 
 test "a later due day counts from the hire's own date when it's saved, even after work" {

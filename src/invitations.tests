@@ -1,6 +1,6 @@
 // What becomes of an invitation that hasn't been accepted, and what a coordinator is told of it.
 import tasks
-import test_tabs { BrowserTab, css }
+import test_tabs { css }
 import server/scenarios { anonymous, checkpoint, kill, start, stored_rows, wait }
 import ./account
 import ./hires { NewHire }
@@ -11,7 +11,7 @@ import ./reset
 import ./roles { Role }
 import ./rows { Schedule }
 import ./scene_helpers {
-  accept_invitation, blame, created, id_of, mailed_code, new_user, posted, put_in_teams,
+  accept_invitation, blame, choose_for, created, id_of, mailed_code, new_user, posted, put_in_teams,
   send_invitation, signed_in, start_on_older_data, usual,
 }
 import ./value_helpers { march }
@@ -50,6 +50,24 @@ test "withdrawing a hire's invitation removes their schedule, and the posts that
     admin.send(Server.people.withdraw(id))
     expect stored_rows("gained").is_empty()
     expect admin.send(Server.hires.profile(id)) fails e and e.kind is :not_found
+  })
+}
+
+test "a hire whose invitation is withdrawn from People is gone from every screen" {
+  play(() => {
+    (admin, since) = (signed_in("admin"), checkpoint())
+    ivy = send_invitation(admin, "Ivy", :hire)
+    code = mailed_code("ivy", since)
+
+    office = choose_for("ivy", "Withdraw the invitation")
+    expect office.texts(css("tbody strong")) == ["Coordinator"]
+    office.click("Hires")
+    expect office.has_text(css("main"), "There are no hires yet.")
+    office.visit("/hires/{ivy}")
+    expect office.is_visible("There's no such hire.")
+    expect not is_accepted(code)
+    expect admin.send(Server.people.invite_again(ivy)) fails e
+      and e.message == "That invitation has been withdrawn."
   })
 }
 
@@ -207,14 +225,6 @@ test "an older invitation stays Invited, until a week after it's sent again" {
 
 // ## When a coordinator leaves
 
-// Returns the first coordinator's tab, in which they've chosen that from the person's menu.
-fn choose_for(name: Str, choice: Str) -> BrowserTab {
-  office = signed_in("admin").open_tab("/people")
-  office.click("Change {name}@example.com")
-  office.click(choice)
-  office
-}
-
 fn listed_names() -> List<Text> {
   signed_in("admin").send(Server.people.list()).map(it => copy it.name).sorted()
 }
@@ -256,6 +266,34 @@ test "demoting a coordinator withdraws the invitation of someone whom they gave 
     expect not is_accepted(code)
     expect office.is_visible("The invitation for Gus has been withdrawn.")
     expect admin.send(Server.reports.everyone()).is_empty()
+  })
+}
+
+test "an invitation outlasts a coordinator if the role that they gave has since been replaced" {
+  play(() => {
+    (admin, (cora, cora_id), since) =
+      (signed_in("admin"), new_user("cora", :coordinator), checkpoint())
+    gus = send_invitation(admin, "Gus", :author)
+    first_code = mailed_code("gus", since)
+    _ = cora.send(Server.people.set_role(gus, :coordinator))
+    _ = admin.send(Server.people.set_role(gus, :author))
+
+    expect admin.send(Server.people.set_disabled(cora_id, true)).withdrawn.is_empty()
+    expect is_accepted(first_code) and signed_in("gus").send(Server.account.me()).role is :author
+  })
+}
+
+test "disabling a coordinator withdraws an invitation that they only sent again" {
+  play(() => {
+    (admin, (cora, _)) = (signed_in("admin"), new_user("cora", :coordinator))
+    ann = send_invitation(admin, "Ann", :author)
+    wait(1h)
+    since = checkpoint()
+    cora.send(Server.people.invite_again(ann))
+    new_code = mailed_code("ann", since)
+
+    expect choose_for("cora", "Disable").is_visible("The invitation for Ann has been withdrawn.")
+    expect not is_accepted(new_code)
   })
 }
 

@@ -6,8 +6,10 @@ import ./main { play }
 import ./reading
 import ./roles { Role }
 import ./scene_helpers {
-  accept_invitation, hired, id_of, new_user, posted, send_invitation, signed_in,
+  accept_invitation, blame, choose_for, column, dates, hired, id_of, new_user, posted,
+  send_invitation, signed_in,
 }
+import ./value_helpers { march }
 
 with scenarios, test_tabs
 
@@ -63,6 +65,28 @@ test "someone who is made a hire is given a start date from the table" {
     office.click("Make their plan")
     expect not office.is_visible("Set a start date")
     expect ann.open_tab("/").is_visible("See you on Monday, Mar 8")
+  })
+}
+
+test "a hire who's disabled and enabled stays finished, and isn't behind once they're resumed" {
+  play(() => {
+    (_, id) = hired("hal")
+    _ = posted(signed_in("admin"), "Welcome", 10, due: 1)
+    monday = choose_for("hal", "Disable")
+    expect column(monday, 4) == ["Active", "Disabled"]
+    monday.click("Hires")
+    expect column(monday, 7) == ["Finished"]
+    monday.close()
+
+    wait(24h)
+    tuesday = choose_for("hal", "Enable")
+    expect column(tuesday, 4) == ["Active", "Active"]
+    hal = signed_in("hal")
+    expect hal.open_tab("/").is_visible("Your first weeks are over")
+
+    tuesday.visit("/hires/{id}")
+    tuesday.click("Resume onboarding")
+    expect dates(hal) == "Welcome 2" and blame(id) == (0, [:scheduled_late(march(2))])
   })
 }
 

@@ -1,7 +1,7 @@
 import test_tabs { css }
 import server/scenarios { wait }
 import ./main { play }
-import ./scene_helpers { hired, new_user, posted, set_up_company, signed_in }
+import ./scene_helpers { hired, new_user, posted, read_through, seen_by, set_up_company, signed_in }
 
 with scenarios, test_tabs
 
@@ -48,5 +48,25 @@ test "a new post is forecast behind the older ones that are due on the same day"
     expect admin.send(
       Server.reach.forecast(id, Timing { ..timing, prerequisites: [id] }, :everyone)
     ) is none
+  })
+}
+
+test "a withdrawn post counts just those who had read it, and has no forecast" {
+  play(() => {
+    (admin, (hal, _), _) = (signed_in("admin"), hired("hal"), hired("ivy"))
+    id = posted(admin, "Welcome", 10, due: 1)
+    read_through(hal, id)
+    editor = admin.open_tab("/posts/{id}/edit")
+    wait(1s)
+    expect editor.texts(css(".reach p")) == ["Read by 1 hire", "On time for 1 hire"]
+    editor.close()
+    admin.send(Server.posts.withdraw(seen_by(admin, id)))
+
+    tab = admin.open_tab("/posts/{id}")
+    expect tab.is_visible("This post has been withdrawn, so it's in nobody's plan.")
+    expect tab.texts(css(".reach p")) == ["Read by 1 hire"]
+    tab.click("Edit")
+    wait(1s)
+    expect tab.value("Title") == "Welcome" and tab.count(css(".reach")) == 0
   })
 }

@@ -204,6 +204,15 @@ pub fn toggle_filter(tab: BrowserTab, filter: Str, choice: Str) {
   tab.press("escape")
 }
 
+// Returns the first coordinator's tab, in which they've chosen that from the person's menu on
+// People.
+pub fn choose_for(name: Str, choice: Str) -> BrowserTab {
+  office = signed_in("admin").open_tab("/people")
+  office.click("Change {name}@example.com")
+  office.click(choice)
+  office
+}
+
 // ## Starting points
 
 // It ends on Tuesday. Hal has kept up, but Handbook is too long for him. Ivy read only Welcome of
