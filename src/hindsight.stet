@@ -1,13 +1,9 @@
 // The plan that a hire would have now if they had read each day's whole list, ever since they last
 // had nothing to catch up on. A post that's late even in this plan isn't late because of them.
-import time { Date }
-import zone { Zone }
+import ./arrivals { WorkClock }
 import ./packing { Item, Room, Slot }
 import ./plan { Progress }
 import ./rows { DueDay }
-import ./workdays
-
-const work_ends_at_hour = 17
 
 // `days` has a day for each post that's read or can fit. Some ticks and begun posts are kept where
 // they were, and `room` is what those leave. `slots` has the other posts, planned again, in reading
@@ -16,7 +12,7 @@ pub type Hindsight {
   days: Map<Text, Int>,
   slots: List<Slot>,
   room: Room,
-  zone: Zone,
+  pub readonly clock: WorkClock,
   past_orders: List<PastOrder> = [],  // earliest first, for just the days that have a slot
 }
 
@@ -40,7 +36,7 @@ pub fn Hindsight.new(progress: Progress) -> Hindsight {
     days: Map(),
     slots: [],
     room: Room { spare: Map(), limit: progress.hire.schedule.daily_limit },
-    zone: progress.hire.zone(),
+    clock: WorkClock(progress.hire),
   }
 
   for day in 1..progress.current_day() { made.use_limit_of(progress, day) }
@@ -100,7 +96,7 @@ fn Hindsight.days_gained(self, progress: Progress) -> Map<Text, Int> {
   for id, moment in progress.gained {
     post = progress.posts.get(id) else continue
     if post.timing.prerequisites.is_empty() { continue }
-    day = min(@arrival_day(progress, moment), progress.current_day())
+    day = min(@clock.arrival_day(moment), progress.current_day())
     if day > 1 { gained_on[id] = day }
   }
 
@@ -112,7 +108,7 @@ fn Hindsight.posts_put_off(self, progress: Progress) -> List<PutOff> {
   var put_off = List<PutOff>()
   for id, post in progress.posts {
     for past in post.past_due_days {
-      until = min(progress.day_on(@date_at(past.replaced_at)), progress.current_day())
+      until = min(@clock.day_at(past.replaced_at), progress.current_day())
       if until > 1 { put_off.push(PutOff { id, due_day: past.due_day, until }) }
     }
   }
@@ -131,7 +127,7 @@ fn Hindsight.use_limit_of(edit self, progress: Progress, day: Int) {
   at_midnight = progress.hire.limit_on(date)
   replaced_later = progress.hire.past_limits.first_where(past => {
     date < past.until
-      or (date == past.until and past.replaced_at is some(at) and day < @arrival_day(progress, at))
+      or (date == past.until and past.replaced_at is some(at) and day < @clock.arrival_day(at))
   })
 
   @room.add(day, min(at_midnight, replaced_later?.minutes else at_midnight) - @room.limit)
@@ -148,7 +144,7 @@ fn Hindsight.posts_to_plan(edit self, progress: Progress, order: Set<Text>) -> L
       id,
       minutes: reading?.minutes else post.timing.minutes,
       needs: post.timing.prerequisites,
-      first_day: @first_day_for(progress, id),
+      first_day: arrivals.first_day(@clock, progress, id),
     }
 
     if reading is some(tick) {
@@ -269,22 +265,6 @@ fn Hindsight.place(edit self, take slot: Slot) {
   @slots.push(slot)
 }
 
-// The first day on which the post had arrived and was theirs, and the hire's plan had begun.
-fn Hindsight.first_day_for(self, progress: Progress, id: Str) -> Int {
-  var arrived_at = max(progress.post(id).timed_at, progress.hire.scheduled_at)
-  if progress.gained.get(id) is some(gained_at) { arrived_at = max(arrived_at, gained_at) }
-  max(1, @arrival_day(progress, arrived_at))
-}
-
-// What comes after work counts as arriving on the hire's next working day.
-pub fn Hindsight.arrival_day(self, progress: Progress, moment: Moment) -> Int {
-  clock = @zone.to_local(moment)
-  is_after_work = workdays.is_working_day(clock.date) and clock.time.hour >= work_ends_at_hour
-  progress.day_on(clock.date) + if is_after_work { 1 } else { 0 }
-}
-
-pub fn Hindsight.date_at(self, moment: Moment) -> Date { @zone.to_local(moment).date }
-
 pub fn Hindsight.has_day(self, id: Str) -> Bool { @days.has(id) }
 
 pub fn Hindsight.is_done_by(self, id: Str, last_day: Int) -> Bool {
@@ -295,7 +275,7 @@ pub fn Hindsight.is_done_by(self, id: Str, last_day: Int) -> Bool {
 pub fn Hindsight.is_on_time(self, progress: Progress, id: Str) -> Bool {
   timing = progress.post(id).timing
   day = @days.get(id) else return false
-  if day >= @first_day_for(progress, id) { return day <= timing.due_day }
+  if day >= arrivals.first_day(@clock, progress, id) { return day <= timing.due_day }
   timing.minutes <= @most_free_for(progress, id)
 }
 
@@ -326,7 +306,7 @@ pub fn Hindsight.most_free_for(self, progress: Progress, id: Str) -> Int {
   timing = progress.post(id).timing
   unlocked_on = timing.prerequisites.filter_map(needed => @days.get(needed)).max() else 1
   var most = 0
-  for day in max(@first_day_for(progress, id), unlocked_on)..=timing.due_day {
+  for day in max(arrivals.first_day(@clock, progress, id), unlocked_on)..=timing.due_day {
     most = max(most, left.on(day))
   }
 

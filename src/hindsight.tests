@@ -1,6 +1,7 @@
 // Generated weeks, in which a hire has a twin who leaves nothing on a day's list but what came
 // after work. How far behind the hire is, and what's put down to that, are compared with how the
 // twin really fared.
+import time { Date }
 import ./lateness { Trouble, minutes_behind, troubles }
 import ./prerequisites
 import ./rows { DueDay, Minutes, Post, Reading, Schedule }

@@ -1,9 +1,9 @@
 // Which of a hire's posts will be late or can't fit, and why.
 import time { Date }
+import ./arrivals
 import ./hindsight { Hindsight }
 import ./packing { Slot }
 import ./plan { Progress }
-import ./rows { Post }
 
 pub type Cause =
   | too_long(limit: Int)
@@ -102,24 +102,18 @@ fn why_unplanned(progress: Progress, hindsight: Hindsight, id: Str) -> Cause {
 }
 
 fn why_late(progress: Progress, hindsight: Hindsight, id: Str) -> Cause {
-  Post { timing, timed_at, .. } = progress.post(id)
-  scheduled_at = progress.hire.scheduled_at
-  if hindsight.arrival_day(progress, scheduled_at) > timing.due_day {
-    return :scheduled_late(hindsight.date_at(scheduled_at))
-  }
-
-  if hindsight.arrival_day(progress, timed_at) > timing.due_day {
-    return :posted_late(hindsight.date_at(timed_at))
-  }
-
-  if progress.gained.get(id) is some(gained_at)
-      and hindsight.arrival_day(progress, gained_at) > timing.due_day {
-    return :gained_late(hindsight.date_at(gained_at))
+  if arrivals.late_milestone(hindsight.clock, progress, id) is some((milestone, date)) {
+    return match milestone {
+      :scheduled => :scheduled_late(date)
+      :posted => :posted_late(date)
+      :gained => :gained_late(date)
+    }
   }
 
   if hindsight.is_on_time(progress, id) { return :fell_behind }
 
   // A hire who's behind may have read a prerequisite sooner than if they had kept up.
+  timing = progress.post(id).timing
   late_prerequisite = timing.prerequisites.first_where(it => {
     was_read_in_time =
       progress.readings.get(it) is some(tick) and progress.day_on(tick.date) <= timing.due_day

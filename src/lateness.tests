@@ -1,4 +1,4 @@
-import ./rows { Minutes, Schedule }
+import ./rows { Minutes, Post, Schedule }
 import ./value_helpers { Sketch, march, post, posts_from, starting, tick }
 
 fn causes(progress: Progress) -> List<(Text, Cause)> {
