@@ -1,9 +1,9 @@
 // The plan that a hire would have now if they had read each day's whole list, ever since they last
 // had nothing to catch up on. A post that's late even in this plan isn't late because of them.
 import ./arrivals { WorkClock }
+import ./order_history { OrderHistory, place_in }
 import ./packing { Item, Room, Slot }
 import ./plan { Progress }
-import ./rows { DueDay }
 
 // `days` has a day for each post that's read or can fit. Some ticks and begun posts are kept where
 // they were, and `room` is what those leave. `slots` has the other posts, planned again, in reading
@@ -13,44 +13,27 @@ pub type Hindsight {
   slots: List<Slot>,
   room: Room,
   pub readonly clock: WorkClock,
-  past_orders: List<PastOrder> = [],  // earliest first, for just the days that have a slot
+  orders: OrderHistory,
 }
-
-// The reading order on the days before `until`, when a post was gained or put off, which may have
-// changed it.
-data PastOrder { until: Int, ids: Set<Text> }
-
-// Without these, a gained post would move its prerequisites up on the days before it came, and a
-// later due day would move its post down on the days before it was saved. Either would change what
-// the hire missed.
-data OrderChanges { gained_on: Map<Text, Int>, put_off: List<PutOff> }
-
-// The post had this due day on the days before `until`.
-data PutOff { id: Text, due_day: DueDay, until: Int }
 
 // A post that has no day yet. Its item needs all of its prerequisites, even those that were read.
 data Waiting { item: Item, read_on: Int? }
 
 pub fn Hindsight.new(progress: Progress) -> Hindsight {
+  (clock, today) = (WorkClock(progress.hire), progress.current_day())
   var made = Hindsight {
     days: Map(),
     slots: [],
     room: Room { spare: Map(), limit: progress.hire.schedule.daily_limit },
-    clock: WorkClock(progress.hire),
+    orders: OrderHistory(clock, progress),
+    clock,
   }
 
-  for day in 1..progress.current_day() { made.use_limit_of(progress, day) }
-  order = progress.reading_order()
-  changes = OrderChanges {
-    gained_on: made.days_gained(progress),
-    put_off: made.posts_put_off(progress),
-  }
-
-  change_days = changes.days()
-  var waiting = made.posts_to_plan(progress, order)
-  var sorted_until: Int? = none  // This is none while they're in the present order.
-  var caught_up_on = 0           // when the hire had really read all that this plan has so far
-  for day in 1..progress.current_day() {
+  for day in 1..today { made.use_limit_of(progress, day) }
+  var waiting = made.posts_to_plan(progress, copy made.orders.present)
+  var sorted_for = today
+  var caught_up_on = 0  // when the hire had really read all that this plan has so far
+  for day in 1..today {
     if caught_up_on < day {
       made.keep_ticks(edit waiting, day, (_, read_on) => read_on <= day)
       caught_up_on = made.keep_begun(progress, edit waiting, day)
@@ -58,67 +41,29 @@ pub fn Hindsight.new(progress: Progress) -> Hindsight {
 
     // An order takes a while to work out, and a day that the hire finished doesn't need its own.
     if not waiting.any(post => made.can_take(post.item, day, made.room.on(day))) { continue }
-    until = change_days.first_where(it => it > day)
-    if until != sorted_until {
-      if until is some(next) { made.past_orders.push(changes.order_before(progress, next)) }
-      days_order = made.past_order_on(day) else order
-      waiting.sort_by(post => place_in(days_order, post.item.id))
-      sorted_until = until
-    }
-
+    made.sort_for(progress, edit waiting, edit sorted_for, day)
     caught_up_on = max(caught_up_on, made.fill(edit waiting, day))
   }
 
-  if sorted_until is not none { waiting.sort_by(post => place_in(order, post.item.id)) }
+  made.sort_for(progress, edit waiting, edit sorted_for, today)
   made.plan_the_rest(progress, waiting, caught_up_on)
-  made.slots.sort_by(slot => place_in(order, slot.item.id))
+  made.slots.sort_by(slot => place_in(made.orders.present, slot.item.id))
   made
 }
 
-fn place_in(order: Set<Text>, id: Str) -> Int { order.position(id) else panic("it has every post") }
-
-fn OrderChanges.days(self) -> List<Int> {
-  (@gained_on.values() + @put_off.map(it => it.until)).sorted()
-}
-
-fn OrderChanges.order_before(self, progress: Progress, until: Int) -> PastOrder {
-  var due_days = Map<Text, DueDay>()
-  for it in @put_off {
-    if it.until >= until and not due_days.has(it.id) { due_days[it.id] = it.due_day }
-  }
-
-  still_to_come = @gained_on.filter((_, day) => day >= until).keys()
-  PastOrder { until, ids: progress.earlier_order(due_days, Set.of(still_to_come)) }
-}
-
-fn Hindsight.days_gained(self, progress: Progress) -> Map<Text, Int> {
-  var gained_on = Map<Text, Int>()
-  for id, moment in progress.gained {
-    post = progress.posts.get(id) else continue
-    if post.timing.prerequisites.is_empty() { continue }
-    day = min(@clock.arrival_day(moment), progress.current_day())
-    if day > 1 { gained_on[id] = day }
-  }
-
-  gained_on
-}
-
-// A later due day counts from the day when it's saved, even after work. A post's oldest is first.
-fn Hindsight.posts_put_off(self, progress: Progress) -> List<PutOff> {
-  var put_off = List<PutOff>()
-  for id, post in progress.posts {
-    for past in post.past_due_days {
-      until = min(@clock.day_at(past.replaced_at), progress.current_day())
-      if until > 1 { put_off.push(PutOff { id, due_day: past.due_day, until }) }
-    }
-  }
-
-  put_off
-}
-
-// This is none if the day has the present order.
-fn Hindsight.past_order_on(self, day: Int) -> read Set<Text>? {
-  @past_orders.first_where(past => day < past.until)?.ids
+// `sorted_for` is a day whose order the waiting posts are in.
+fn Hindsight.sort_for(
+  edit self,
+  progress: Progress,
+  edit waiting: List<Waiting>,
+  edit sorted_for: Int,
+  day: Int,
+) {
+  if @orders.is_same_on(sorted_for, day) { return }
+  @orders.work_out(progress, day)
+  order = @orders.past_order_on(day) else @orders.present
+  waiting.sort_by(post => place_in(order, post.item.id))
+  sorted_for = day
 }
 
 // A day is judged by the lower of the limit that work ended with, and the one that it ended with.
@@ -295,7 +240,7 @@ pub fn Hindsight.most_free_for(self, progress: Progress, id: Str) -> Int {
   for slot in @slots {
     if slot.item.id == id { is_ahead_now = false }
     day = slot.day else continue
-    was_ahead = match @past_order_on(day) {
+    was_ahead = match @orders.past_order_on(day) {
       some(order) => place_in(order, slot.item.id) < place_in(order, id)
       none => is_ahead_now
     }
