@@ -52,8 +52,12 @@ pub fn first_day(clock: WorkClock, progress: Progress, id: Str) -> Int {
 }
 
 // What kept the post from arriving by its due day, and the date of that. It's none if nothing did.
-pub fn late_milestone(clock: WorkClock, progress: Progress, id: Str) -> (Milestone, Date)? {
-  due_day = progress.post(id).timing.due_day
+pub fn late_milestone(
+  clock: WorkClock,
+  progress: Progress,
+  id: Str,
+  due_day: Int,
+) -> (Milestone, Date)? {
   for milestone in Milestone.all {
     moment = milestone.reached_at(progress, id) else continue
     if clock.arrival_day(moment) > due_day { return (milestone, clock.date_at(moment)) }

@@ -102,7 +102,9 @@ fn why_unplanned(progress: Progress, hindsight: Hindsight, id: Str) -> Cause {
 }
 
 fn why_late(progress: Progress, hindsight: Hindsight, id: Str) -> Cause {
-  if arrivals.late_milestone(hindsight.clock, progress, id) is some((milestone, date)) {
+  timing = progress.post(id).timing
+  too_late = arrivals.late_milestone(hindsight.clock, progress, id, timing.due_day)
+  if too_late is some((milestone, date)) {
     return match milestone {
       :scheduled => :scheduled_late(date)
       :posted => :posted_late(date)
@@ -113,7 +115,6 @@ fn why_late(progress: Progress, hindsight: Hindsight, id: Str) -> Cause {
   if hindsight.is_on_time(progress, id) { return :fell_behind }
 
   // A hire who's behind may have read a prerequisite sooner than if they had kept up.
-  timing = progress.post(id).timing
   late_prerequisite = timing.prerequisites.first_where(it => {
     was_read_in_time =
       progress.readings.get(it) is some(tick) and progress.day_on(tick.date) <= timing.due_day
