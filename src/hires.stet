@@ -6,7 +6,7 @@ import server/backend { After, Staff, Tx }
 import ./access
 import ./account
 import ./account_mail
-import ./people { Invitation }
+import ./invitations
 import ./roles { Role }
 import ./rows { Hire, Schedule, UserName }
 import ./state { State }
@@ -37,8 +37,7 @@ export mutation add(_: Staff, hire: NewHire) -> After<NewHire, Text> {
 
 NewHire is backend.Change {
   fn save(self, staff: Staff, edit db: State, edit tx: Tx) -> Text {
-    invitation = Invitation { name: @name, email: @email, role: :hire }
-    id = people.add_invitee(staff, edit db, edit tx, invitation)
+    id = invitations.invite(staff, edit db, edit tx, @name, @email, :hire)
     enroll(staff, edit db, edit tx, id, Enrollment { schedule: @schedule, team_ids: @team_ids })
     id
   }

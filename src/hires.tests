@@ -2,6 +2,7 @@ import server/scenarios
 import ./main { play }
 import ./scene_helpers { edit_schedule, hired, new_user, signed_in, usual }
 import ./value_helpers { march }
+import ./people
 
 test "neither a hire nor an author can see or change a schedule" with scenarios {
   play(() => {

@@ -2,13 +2,11 @@
 import tasks
 import test_tabs { css }
 import server/scenarios { anonymous, checkpoint, kill, start, stored_rows, wait }
-import ./account
 import ./hires { NewHire }
 import ./main { play }
 import ./people
 import ./reports
 import ./reset
-import ./roles { Role }
 import ./rows { Schedule }
 import ./scene_helpers {
   accept_invitation, blame, choose_for, created, id_of, mailed_code, new_user, posted, put_in_teams,
@@ -496,7 +494,7 @@ fn Office.make_change(edit self, change: Change) {
     :leave_or_return(boss, how) => if @gone.has(boss) {
       @bring_back(boss)
     } else {
-      @see_off(boss, how)
+      @remove_coordinator(boss, how)
     }
     :restart => {
       kill()
@@ -527,10 +525,10 @@ fn Office.give_role(edit self, boss: Boss, guest: Guest, role: Role) {
   }
 }
 
-fn Office.see_off(edit self, boss: Boss, how: Leaving) {
+fn Office.remove_coordinator(edit self, boss: Boss, how: Leaving) {
   admin = signed_in("admin")
   id = id_of(admin, boss.name)
-  aftermath = admin.send(match how {
+  changes = admin.send(match how {
     :disabled => Server.people.set_disabled(id, true)
     :made_author => Server.people.set_role(id, :author)
     :made_hire => Server.people.set_role(id, :hire)
@@ -541,7 +539,7 @@ fn Office.see_off(edit self, boss: Boss, how: Leaving) {
     not it.has_accepted and it.role is not :hire and (it.invited_by + it.role_from).has(boss)
   })
 
-  expect aftermath.withdrawn == withdrawn.keys().map(it => Text(it.name)).sorted()
+  expect changes.withdrawn == withdrawn.keys().map(it => Text(it.name)).sorted()
   for guest, invitee in withdrawn {
     expect not is_accepted(invitee.code)
     @invitees.swap_remove(guest)

@@ -1,5 +1,5 @@
 // What coordinators do to people's accounts. They can demote or disable each other, but not
-// themselves, so a coordinator is always left.
+// themselves, so a coordinator is always left. The rules for invitations are in invitations.stet.
 //
 // Nothing here sets a password or an address, since whoever can do that can sign in as anyone, and
 // read what's private to them. People choose their own passwords, by a link that's mailed to them.
@@ -8,11 +8,10 @@ import error
 import fields
 import server/backend { After, Now, Staff, Tx }
 import server/members
-import server/members { Member }
 import ./account
 import ./account_mail
 import ./invitations
-import ./invitations { InvitationStatus }
+import ./invitations { InvitationChanges, InvitationStatus }
 import ./roles
 import ./roles { Role }
 import ./rows { UserName }
@@ -66,63 +65,27 @@ export query open_invitations(_: Staff, now: Now) -> Map<Text, InvitationStatus>
   statuses
 }
 
-// Adds a member, and mails them a link.
 // Checking the mail settings needs a port, which a transaction can't use. So this returns `After`,
-// and Invitation's `save` is the transaction. The caller gets their id.
+// and NewPerson's `save` is the transaction. The caller gets their id.
 export mutation invite(
   _: Staff,
   name: UserName,
   email: Text,
   role: Role,
-) -> After<Invitation, Text> {
+) -> After<NewPerson, Text> {
   account_mail.check_can_send()
-  After(Invitation { name, email, role })
+  After(NewPerson { name, email, role })
 }
 
-pub data Invitation { name: UserName, email: Text, role: Role }
+data NewPerson { name: UserName, email: Text, role: Role }
 
-Invitation is backend.Change {
+NewPerson is backend.Change {
   fn save(self, staff: Staff, edit db: State, edit tx: Tx) -> Text {
-    add_invitee(staff, edit db, edit tx, self)
+    invitations.invite(staff, edit db, edit tx, @name, @email, @role)
   }
 }
 
-// Returns their account's id.
-pub fn add_invitee(staff: Staff, edit db: State, edit tx: Tx, invitation: Invitation) -> Text {
-  // Everyone who's invited or has an account has a name. They keep it, and their schedule.
-  claim if succeeds {
-    every id: Text {
-      if (old db).names.row(id) is not none {
-        db.names.row(id) == (old db).names.row(id) and db.hires.row(id) == (old db).hires.row(id)
-      }
-    }
-  }
-
-  // The library would take a second invitation for a reminder, and return the same member.
-  if tx.members.by_name(invitation.email)?.invited == true {
-    fail calls.invalid(
-      "That address has already been invited. You can send the invitation again, or withdraw it, from People."
-    )
-  }
-
-  member = invitations.send(staff, edit db, edit tx, invitation.email)
-  if db.names.has(member.id) { panic("the library refuses an address that has an account") }
-  give_role(staff, edit db, edit tx, member.id, invitation.role)
-  db.names.put(member.id, invitation.name)
-  member.id
-}
-
-fn give_role(staff: Staff, edit db: State, edit tx: Tx, id: Str, role: Role) {
-  members.set_role(edit tx, id, role.rank(), members.as_staff(staff), database)
-  if role is not :hire { stop_planning(edit db, id) }
-}
-
-// Someone who has left, or is no longer a hire, shouldn't be reported as ever further behind.
-fn stop_planning(edit db: State, id: Str) {
-  _ = db.hires.update(id, hire => { hire.is_finished = true })
-}
-
-// Mails a new link. It takes no role, so a screen that's out of date can't bring back an old one.
+// It takes no role, so a screen that's out of date can't bring back an old one.
 export mutation invite_again(_: Staff, id: Text) -> After<Reminder, ()> {
   account_mail.check_can_send()
   After(Reminder { id })
@@ -132,22 +95,12 @@ data Reminder { id: Text }
 
 Reminder is backend.Change {
   fn save(self, staff: Staff, edit db: State, edit tx: Tx) {
-    member = tx.members.get(@id) else fail calls.not_found("That invitation has been withdrawn.")
-    if not member.invited {
-      fail calls.invalid("They've already accepted their invitation.")
-    }
-
-    _ = invitations.send(staff, edit db, edit tx, member.name)
+    invitations.send_again(staff, edit db, edit tx, @id)
   }
 }
 
-// Removes someone who hasn't accepted, which ends their link and frees their address.
 export mutation withdraw(staff: Staff, edit db: State, edit tx: Tx, id: Text) {
-  members.withdraw_invitation(edit tx, id, members.as_staff(staff), database)
-  db.invitations.remove(id)
-  db.names.remove(id)
-  db.hires.remove(id)
-  for key in db.gained.all().under(id).keys() { db.gained.remove(key) }
+  invitations.withdraw(staff, edit db, edit tx, id)
 }
 
 export mutation rename(_: Staff, edit db: State, id: Text, change: Edit<UserName>) -> UserName {
@@ -157,50 +110,17 @@ export mutation rename(_: Staff, edit db: State, id: Text, change: Edit<UserName
   name
 }
 
-// What a change of someone's access did to invitations. `withdrawn` has those people's names.
-pub data Aftermath { withdrawn: List<Text> = [], has_new_link: Bool = false }
-
 export mutation set_role(
   staff: Staff,
   edit db: State,
   edit tx: Tx,
   id: Text,
   role: Role,
-) -> Aftermath {
+) -> InvitationChanges {
   was = error.found(tx.members.get(id))
-  give_role(staff, edit db, edit tx, id, role)
-  if not was.invited {
-    return if role is :coordinator { Aftermath {} } else { see_off(staff, edit db, edit tx, was) }
-  }
-
-  invitations.record_role(staff, edit db, was, role)
-
-  // A hire's invitation outlasts its sender, whose link mustn't then make an author or a
-  // coordinator.
-  if role is :hire or was.disabled or invitations.has_trusted_link(db, tx, id) {
-    return Aftermath {}
-  }
-
-  _ = invitations.send(staff, edit db, edit tx, was.name)
-  Aftermath { has_new_link: true }
-}
-
-// Stops someone who was a coordinator from still letting people in. One who never accepted can't
-// have invited anyone.
-fn see_off(staff: Staff, edit db: State, edit tx: Tx, was: Member) -> Aftermath {
-  if was.role != Role.coordinator.rank() or was.invited { return Aftermath {} }
-  ids = invitations.resting_on(db, tx, was.id)
-  names = ids.map(id => account.name_of(db, id))
-  for id in ids {
-    invariant every key: (Text, Text) {
-      db.gained.row(key) == (old db).gained.row(key)
-        or (db.gained.row(key) is none and db.hires.row(key.0) is none)
-    }
-
-    withdraw(staff, edit db, edit tx, id)
-  }
-
-  Aftermath { withdrawn: names.sorted() }
+  members.set_role(edit tx, id, role.rank(), members.as_staff(staff), database)
+  if role is not :hire { stop_planning(edit db, id) }
+  invitations.after_new_role(staff, edit db, edit tx, was, role)
 }
 
 // For someone who has left. They're signed out and can't sign in, and their rows stay.
@@ -210,13 +130,18 @@ export mutation set_disabled(
   edit tx: Tx,
   id: Text,
   is_disabled: Bool,
-) -> Aftermath {
+) -> InvitationChanges {
   if is_disabled {
     members.disable(edit tx, id, members.as_staff(staff), database)
     stop_planning(edit db, id)
-    see_off(staff, edit db, edit tx, error.found(tx.members.get(id)))
+    invitations.after_leaving(staff, edit db, edit tx, error.found(tx.members.get(id)))
   } else {
     members.enable(edit tx, id, members.as_staff(staff), database)
-    Aftermath {}
+    InvitationChanges {}
   }
+}
+
+// Someone who has left, or is no longer a hire, shouldn't be reported as ever further behind.
+fn stop_planning(edit db: State, id: Str) {
+  _ = db.hires.update(id, hire => { hire.is_finished = true })
 }

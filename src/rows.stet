@@ -15,10 +15,6 @@ pub data SentInvitation {
   role_giver_ids: List<Text> = [],  // who gave them their present role, once they were invited
 }
 
-pub fn SentInvitation.counts_as_from(self, coordinator_id: Str) -> Bool {
-  @has_unknown_sender or @sender_ids.has(coordinator_id) or @role_giver_ids.has(coordinator_id)
-}
-
 // ## Teams
 
 pub type TeamName = Text

@@ -7,7 +7,8 @@ import extra/data_table { DataTable }
 import widgets/dialog
 import widgets/menus { Menu, MenuItem }
 import widgets/toasts
-import ../../src/people { Aftermath, Person }
+import ../../src/invitations { InvitationChanges }
+import ../../src/people { Person }
 import ../../src/roles { Role }
 import ../../src/rows { UserName }
 import ../../src/teams
@@ -107,13 +108,13 @@ view PersonMenu(person: Person, on.rename) {
   </Menu>
 }
 
-fn announce(aftermath: Aftermath) {
-  if aftermath.has_new_link {
+fn announce(changes: InvitationChanges) {
+  if changes.has_new_link {
     toasts.show("Their old link no longer works, and a new invitation is on its way.")
   }
 
-  names = locale.list(aftermath.withdrawn)
-  message = match aftermath.withdrawn.size {
+  names = locale.list(changes.withdrawn)
+  message = match changes.withdrawn.size {
     0 => return
     1 => "The invitation for {names} has been withdrawn."
     else => "The invitations for {names} have been withdrawn."
