@@ -6,6 +6,7 @@ import server/backend { After, Staff, Tx }
 import ./access
 import ./account
 import ./account_mail
+import ./gains
 import ./invitations
 import ./roles { Role }
 import ./rows { Hire, Schedule, UserName }
@@ -84,11 +85,7 @@ export mutation set_teams(
   saved = access.hire(db, staff, id)
   team_ids = teams.chosen(db, change.over(saved.team_ids))
   db.hires.put(id, Hire { ..saved, team_ids })
-  for post_id, post in db.posts.all().to_map() {
-    is_new = post.audience.includes(team_ids) and not post.audience.includes(saved.team_ids)
-    if is_new and not db.has_read(id, post_id) { db.gained.put((id, post_id), tx.now) }
-  }
-
+  gains.after_new_teams(edit db, id, saved.team_ids, team_ids, tx.now)
   team_ids
 }
 

@@ -6,6 +6,7 @@ import server/backend { Tx, User }
 import server/private_rows { Private }
 import ./access
 import ./account
+import ./gains
 import ./prerequisites
 import ./rows { Audience, Department, Post, PostText, Timing, Title }
 import ./state { State }
@@ -121,15 +122,11 @@ export mutation update(
   post.retime(timing, tx.now)
   db.posts.put(id, post)
   db.texts.put(id, Private(saved.author_id, text))
-  if audience != saved.audience { record_gains(edit db, id, saved.audience, audience, tx.now) }
-  details
-}
-
-fn record_gains(edit db: State, id: Str, was: Audience, audience: Audience, now: Moment) {
-  for hire_id, hire in db.hires.all().to_map() {
-    is_new = audience.includes(hire.team_ids) and not was.includes(hire.team_ids)
-    if is_new and not db.has_read(hire_id, id) { db.gained.put((hire_id, id), now) }
+  if audience != saved.audience {
+    gains.after_new_audience(edit db, id, saved.audience, audience, tx.now)
   }
+
+  details
 }
 
 // Takes a post out of every plan. Those who have read it keep their tick.
