@@ -1,5 +1,5 @@
 // Finds a daily limit that would get more of a hire's posts read on time.
-import ./lateness
+import ./lateness { TroubleCounts }
 import ./plan { Progress }
 import ./rows { Minutes }
 
@@ -25,7 +25,6 @@ pub fn better_limit(take progress: Progress) -> Advice? {
 
 fn outcome(edit progress: Progress, daily_limit: Minutes) -> Advice {
   progress.hire.schedule.daily_limit = daily_limit
-  in_trouble = lateness.in_trouble(progress)
-  unfit_count = in_trouble.count(slot => slot.day is none)
-  Advice { daily_limit, unfit_count, late_count: in_trouble.size - unfit_count }
+  TroubleCounts { unfit_count, late_count } = lateness.count_troubles(progress)
+  Advice { daily_limit, unfit_count, late_count }
 }

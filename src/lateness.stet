@@ -77,10 +77,29 @@ pub fn in_trouble(progress: Progress) -> List<Slot> {
     every i in 0..j { result[i].item.id != result[j].item.id }
   }
 
-  progress.plan().filter(slot => match slot.day {
-    some(day) => day > progress.post(slot.item.id).timing.due_day
-    none => true
-  })
+  progress.plan().filter(slot => outlook(progress, slot) is not :on_time)
+}
+
+pub type Outlook = on_time | late | unfit
+
+pub fn outlook(progress: Progress, slot: Slot) -> Outlook {
+  day = slot.day else return :unfit
+  if day > progress.post(slot.item.id).timing.due_day { :late } else { :on_time }
+}
+
+pub data TroubleCounts { unfit_count: Int = 0, late_count: Int = 0 }
+
+pub fn count_troubles(progress: Progress) -> TroubleCounts {
+  var counts = TroubleCounts {}
+  for slot in progress.plan() {
+    match outlook(progress, slot) {
+      :unfit => counts.unfit_count += 1
+      :late => counts.late_count += 1
+      :on_time => {}
+    }
+  }
+
+  counts
 }
 
 // The unread minutes that they'd have read before today if they had kept up.

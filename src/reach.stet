@@ -23,10 +23,10 @@ export query of_post(user: User, db: State, now: Now, id: Text) -> Reach {
 fn Reach.count(edit self, progress: Progress, id: Str) {
   if progress.readings.has(id) { @have_read += 1 }
   slot = progress.plan().first_where(it => it.item.id == id) else return
-  match slot.day {
-    none => @unfit += 1
-    some(day) if day > progress.post(id).timing.due_day => @late += 1
-    some(_) => @on_time += 1
+  match lateness.outlook(progress, slot) {
+    :on_time => @on_time += 1
+    :late => @late += 1
+    :unfit => @unfit += 1
   }
 }
 

@@ -6,7 +6,7 @@ import ./access
 import ./account
 import ./advice { Advice }
 import ./agenda { Agenda }
-import ./lateness { Trouble }
+import ./lateness { Trouble, TroubleCounts }
 import ./plan { Progress }
 import ./rows { Post }
 import ./state { State }
@@ -36,9 +36,7 @@ export query everyone(staff: Staff, db: State, now: Now) -> List<Summary> {
 }
 
 fn Summary.new(db: State, id: Str, progress: Progress) -> Summary {
-  in_trouble = lateness.in_trouble(progress)
-  unfit_count = in_trouble.count(slot => slot.day is none)
-  late_count = in_trouble.size - unfit_count
+  TroubleCounts { unfit_count, late_count } = lateness.count_troubles(progress)
   (read_count, unread_count) = (progress.readings.size, progress.unread_ids().size)
   Summary {
     id,
