@@ -304,7 +304,7 @@ pub fn Progress.reading_order(self) -> Set<Text> {
   // A post that no other needs never goes ahead of one that's due sooner, or ties and is older.
   claim every id in result { prerequisites.keeps_its_turn(@posts, Set(), result, id) }
 
-  prerequisites.reading_order(@posts, set_aside: @read_out_of_order().union(@unfit_ids()))
+  prerequisites.reading_order(@posts, set_aside: @set_aside_ids())
 }
 
 // The order as it was when some posts had these due days, and nothing moved up for those that the
@@ -312,11 +312,11 @@ pub fn Progress.reading_order(self) -> Set<Text> {
 pub fn Progress.earlier_order(self, due_days: Map<Text, DueDay>, to_gain: Set<Text>) -> Set<Text> {
   var posts = copy @posts
   for id, due_day in due_days { posts[id].timing.due_day = due_day }
-  prerequisites.reading_order(
-    posts,
-    set_aside: @read_out_of_order().union(@unfit_ids()).union(to_gain),
-  )
+  prerequisites.reading_order(posts, set_aside: @set_aside_ids().union(to_gain))
 }
+
+// The posts for which no prerequisite moves up.
+fn Progress.set_aside_ids(self) -> Set<Text> { @read_out_of_order().union(@unfit_ids()) }
 
 // The posts that were given a prerequisite after the hire had read them.
 fn Progress.read_out_of_order(self) -> Set<Text> {
