@@ -197,7 +197,7 @@ pub fn text_for_hire(db: State, user: User, id: Str, now: Moment) -> PostText {
   progress = own_progress(db, user, now) else fail calls.forbidden("You don't have a reading list.")
 
   // A post that isn't theirs is refused as if there were no such post.
-  if progress.posts.get(id)?.is_withdrawn != false {
+  if not progress.posts.has(id) or not db.is_live(id) {
     fail calls.not_found("That post has been withdrawn, or never existed.")
   }
 
@@ -225,13 +225,14 @@ pub fn text_to_search(db: State, user: User, id: Str, now: Moment) -> PostText? 
           and db.hires.row(user.id) is some(own)
           and own.date_at(now) >= own.schedule.start)))
 
-  is_unlocked = db.has_read(user.id, id)
-    or (db.is_for(user.id, id)
-      and db.has_read_prerequisites(user.id, id)
-      and has_started(db, user, now))
-  if not is_unlocked or db.posts.get(id)?.is_withdrawn != false { return none }
+  may_search = db.has_read(user.id, id) or may_search_unread(db, user, id, now)
+  if not may_search or not db.is_live(id) { return none }
   stored = db.texts.get(id) else panic("a post is saved with its text")
   stored.read(private_rows.read_as(stored.owner)) else panic("it's read as its owner")
+}
+
+fn may_search_unread(db: State, user: User, id: Str, now: Moment) -> Bool {
+  db.is_for(user.id, id) and db.has_read_prerequisites(user.id, id) and has_started(db, user, now)
 }
 
 fn has_started(db: State, user: User, now: Moment) -> Bool {
