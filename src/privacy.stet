@@ -17,56 +17,9 @@ fn outcome<T, E>(ask: fn() -> T fails E) -> Outcome<T, E> {
   :replied(ask() catch refusal { return :refused(refusal) })
 }
 
-// While a post is locked for a hire, its text makes no difference to their agenda, or to what they
-// get by opening any post.
-pub fn hides_locked_text(
-  edit db: State,
-  hire: User,
-  now: Now,
-  asked_id: Text,
-  locked_id: Str,
-  other_text: Private<PostText>,
-) -> ProofOnly<Bool> fails nothing {
-  claim result
-
-  if db.readings.has((hire.id, locked_id)) or db.has_read_prerequisites(hire.id, locked_id) {
-    return proof_only(true)
-  }
-
-  agenda = outcome(() => reading.my_agenda(hire, db, now))
-  opened = outcome(() => reading.open(hire, db, now, asked_id))
-  db.texts.put(locked_id, other_text)
-  other_agenda = outcome(() => reading.my_agenda(hire, db, now))
-  other_opened = outcome(() => reading.open(hire, db, now, asked_id))
-  proof_only(identical(agenda, other_agenda) and identical(opened, other_opened))
-}
-
-// Nor does it make a difference to what they find, whatever they search for.
-pub fn hides_locked_text_from_search(
-  edit db: State,
-  hire: User,
-  now: Now,
-  typed: Text,
-  locked_id: Str,
-  other_text: Private<PostText>,
-) -> ProofOnly<Bool> fails nothing {
-  claim result
-
-  if db.readings.has((hire.id, locked_id)) or db.has_read_prerequisites(hire.id, locked_id) {
-    return proof_only(true)
-  }
-
-  found = outcome(() => search.my_posts(hire, db, now, typed))
-  spec first_db = db
-  db.texts.put(locked_id, other_text)
-  other_found = outcome(() => search.my_posts(hire, db, now, typed))
-  proof search.uses_no_other_text(first_db, db, hire, now, typed)
-  proof_only(identical(found, other_found))
-}
-
-// Until a hire's start date, an unread post's text makes no difference to their agenda, to what
-// they get by opening any post, or to what they find.
-pub fn hides_text_before_start(
+// While an unread post is locked for a hire, and until their start date, its text makes no
+// difference to their agenda, to what they get by opening any post, or to what they find.
+pub fn hides_unread_text(
   edit db: State,
   hire: User,
   now: Now,
@@ -77,8 +30,10 @@ pub fn hides_text_before_start(
 ) -> ProofOnly<Bool> fails nothing {
   claim result
 
-  saved = db.hires.get(hire.id) else return proof_only(true)
-  if db.readings.has((hire.id, unread_id)) or saved.date_at(now) >= saved.schedule.start {
+  is_locked = not db.has_read_prerequisites(hire.id, unread_id)
+  is_before_start =
+    db.hires.get(hire.id) is some(saved) and saved.date_at(now) < saved.schedule.start
+  if db.readings.has((hire.id, unread_id)) or not (is_locked or is_before_start) {
     return proof_only(true)
   }
 
