@@ -207,6 +207,9 @@ pub fn text_for_hire(db: State, user: User, id: Str, now: Moment) -> PostText {
     }
 
     check_is_for_today(progress, id)
+    prove progress.day_on(progress.today) >= 1
+    prove progress.date_of(progress.day_on(progress.today)) == progress.today
+    prove progress.today >= progress.hire.schedule.start
   }
 
   stored = db.texts.get(id) else panic("a post is saved with its text")
